@@ -1,0 +1,3 @@
+# Relay Translation Queue
+
+A TCP work queue that routes documents through intermediate languages. SPEC.md describes it.

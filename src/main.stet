@@ -1,0 +1,43 @@
+// relay --listen HOST:PORT [--data DIR]
+//
+// A work queue that routes documents through intermediate languages. The variables TRANSLATORS and
+// REQUESTERS list who may sign in, as name:token pairs. README.md describes the protocol.
+
+import cli
+import net
+import system
+import tasks
+import server/listener
+import server/saved_state
+import ./callers { Accounts }
+import ./state { database }
+import ./talk
+
+data Options is cli.Cli {
+  listen: net.Address,  // where clients connect
+  data: cli.File?,      // the folder that holds the queue (data by default)
+}
+
+fn serve(address: net.Address, accounts: Accounts) {
+  has_listened = listener.serve(
+    address.host,
+    address.port,
+    talk.options,
+    port => Console.line("listening on {address.line_with_port(port)}"),
+    connection => talk.handle_connection(edit connection, accounts),
+    talk.send_goodbye,
+  )
+  if not has_listened { tasks.quit(1) }
+}
+
+// The exit code is 2 for a bad setting, 3 if the data is in use, 4 if it's damaged, and 1 for any
+// other failure.
+fn main() {
+  system.private_file_modes()  // so that this machine's other users can't read what it saves
+  options = cli.read<Options>("relay")
+  accounts = Accounts.from_env()
+  data: Path = options.data?.path() else "data"
+  with saved_state.Store = database.open_in(data, saved_state.Options {}) {
+    database.upkeep().run(() => serve(options.listen, accounts))
+  }
+}
