@@ -1,0 +1,194 @@
+// One document, and its tree of versions. The original is the root, and every other version is
+// translated from its parent, which is called its source. The texts are kept elsewhere.
+//
+// Other modules can't write a Document's fields, so its claims hold whatever they do.
+import server/store
+import ./languages { Language, Pair }
+
+pub type Targets = List<Language> where 1 <= it.size <= 100
+pub type MaxIntermediates = Int where 0 <= it <= 10
+
+// Each text that's confirmed takes its document's next number. So a revision stands for one exact
+// text, and work on an outdated text can be told from work on the present one.
+pub type Revision = Int where it >= 1
+
+// Who translates a version, and from which text.
+pub data Job { translator: Text, source_revision: Revision }
+
+// The original has no job.
+pub data Confirmation { revision: Revision, job: Job? }
+
+pub type Stage = waiting | held(Job) | confirmed(Confirmation)
+
+// `ancestors` are the languages that lead to this version, from the original's to its source's.
+pub data Version { ancestors: List<Language>, stage: Stage }
+
+pub fn Version.source(self) -> Language? { copy (try @ancestors.last()) }
+
+pub fn Version.revision(self) -> Revision? {
+  if @stage is :confirmed(confirmation) { confirmation.revision } else { none }
+}
+
+pub fn Version.job(self) -> Job? {
+  match @stage {
+    :waiting => none
+    :held(job) => job
+    :confirmed(confirmation) => confirmation.job
+  }
+}
+
+// A target that has no version has no route yet.
+pub type Document {
+  pub readonly original: Language,
+  pub readonly targets: Targets,
+  pub readonly max_intermediates: MaxIntermediates,
+  pub readonly versions: Map<Language, Version>,
+  pub readonly last_revision: Revision,
+}
+  // **The limit.** The first ancestor is the original, and the rest are intermediate languages.
+  claim every _, version in @versions { version.ancestors.size <= @max_intermediates + 1 }
+
+  // **One tree.** The original is the only root, and a version's route is its source's route and
+  // one more step.
+  claim @versions.get(@original) is some(root)
+    and root.ancestors.is_empty()
+    and root.stage is :confirmed(_)
+  claim every language, version in @versions {
+    if version.source() is some(source) {
+      @versions.get(source) is some(parent) and version.ancestors == parent.ancestors + [source]
+    } else {
+      language == @original
+    }
+  }
+
+  // **Nothing is early or outdated.** A translation that's under way or finished was made from the
+  // confirmed text that its source has now.
+  claim every _, version in @versions {
+    if version.source() is some(source) and version.stage is not :waiting {
+      version.job() is some(job)
+        and @versions.get(source) is some(parent)
+        and parent.revision() == some(job.source_revision)
+    }
+  }
+
+  // No revision is used again for a later text.
+  claim every _, version in @versions {
+    if version.revision() is some(revision) { revision <= @last_revision }
+  }
+
+pub Document is store.Row
+
+pub fn Document.new(
+  original: Language,
+  targets: Targets,
+  max_intermediates: MaxIntermediates,
+) -> Document {
+  claim result.original == original and result.targets == targets
+  claim result.max_intermediates == max_intermediates
+
+  var versions = Map<Language, Version>()
+  stage = Stage.confirmed(Confirmation { revision: 1, job: none })
+  versions[original] = Version { ancestors: [], stage }
+  Document { original, targets, max_intermediates, versions, last_revision: 1 }
+}
+
+// Returns none unless this language's version is confirmed.
+pub fn Document.revision_of(self, language: Language) -> Revision? {
+  (try @versions.get(language)).revision()
+}
+
+pub fn Document.is_finished(self) -> Bool {
+  @versions.all((_, version) => version.stage is :confirmed(_))
+    and @targets.all(target => @versions.has(target))
+}
+
+// ## Planning
+
+// Replaces the versions that nobody has started. Each step adds one, after the step for its source.
+// This panics if the planner's steps aren't a tree within the limit.
+pub fn Document.set_plan(edit self, steps: [Pair]) {
+  claim keeps_started_work(old self, self)
+
+  @drop_waiting()
+  for step in steps {
+    invariant keeps_started_work(old self, self)
+
+    @add_step(step)
+  }
+}
+
+// Work that's under way or finished is left exactly as it was.
+pub spec fn keeps_started_work(before: Document, after: Document) -> Bool {
+  every language, version in before.versions {
+    if version.stage is not :waiting { after.versions.get(language) == some(version) }
+  }
+}
+
+fn Document.drop_waiting(edit self) {
+  claim keeps_started_work(old self, self)
+
+  @versions.retain((_, version) => version.stage is not :waiting)
+}
+
+fn Document.add_step(edit self, step: Pair) {
+  claim keeps_started_work(old self, self)
+
+  parent = @versions.get(step.from) else panic("a step comes after the step for its source")
+  if @versions.has(step.to) { panic("a plan has one version of each language") }
+  if parent.ancestors.size > @max_intermediates { panic("a plan keeps within the limit") }
+  @versions[step.to] = Version { ancestors: parent.ancestors + [step.from], stage: :waiting }
+}
+
+// ## Translating
+
+// Returns the translations that nobody holds, and whose sources are confirmed.
+pub fn Document.ready_pairs(self) -> List<Pair> {
+  @versions.filter_map((language, version) => {
+    source = try version.source()
+    if version.stage is not :waiting or @revision_of(source) is none { return none }
+    Pair { from: source, to: language }
+  })
+}
+
+// Gives a translation to a translator. Returns none unless it's ready.
+pub fn Document.assign(edit self, pair: Pair, translator: Str) -> Job? {
+  claim (result is not none)
+    == (old @versions.get(pair.to) is some(version)
+      and version.stage is :waiting
+      and version.source() == some(pair.from)
+      and old @revision_of(pair.from) is not none)
+  claim if result is some(job) {
+    job.translator == translator
+      and @revision_of(pair.from) == some(job.source_revision)
+      and @versions.get(pair.to)?.stage == some(:held(job))
+  }
+
+  claim every other: Language {
+    if result is none or other != pair.to { @versions.get(other) == (old @versions).get(other) }
+  }
+
+  version = try @versions.get(pair.to)
+  if version.stage is not :waiting or version.source() != some(pair.from) { return none }
+  job = Job { translator, source_revision: try @revision_of(pair.from) }
+  @versions[pair.to].stage = :held(job)
+  job
+}
+
+// Confirms a returned translation. Returns none unless the version is held for this very job.
+pub fn Document.confirm(edit self, language: Language, job: Job) -> Revision? {
+  claim (result is not none) == (old @versions.get(language)?.stage == some(:held(job)))
+  claim if result is some(revision) {
+    revision > old @last_revision
+      and @versions.get(language)?.stage == some(:confirmed(Confirmation { revision, job }))
+  }
+
+  claim every other: Language {
+    if result is none or other != language { @versions.get(other) == (old @versions).get(other) }
+  }
+
+  if @versions.get(language)?.stage != some(:held(job)) { return none }
+  revision = @last_revision + 1
+  @last_revision = revision
+  @versions[language].stage = :confirmed(Confirmation { revision, job })
+  revision
+}
