@@ -141,13 +141,16 @@ fn Document.add_step(edit self, step: Pair) {
 
 // ## Translating
 
-// Returns the translations that nobody holds, and whose sources are confirmed.
+// Returns the pair that makes this version, if nobody holds it and its source is confirmed.
+pub fn Document.ready_pair(self, language: Language) -> Pair? {
+  version = try @versions.get(language)
+  source = try version.source()
+  if version.stage is not :waiting or @revision_of(source) is none { return none }
+  Pair { from: source, to: language }
+}
+
 pub fn Document.ready_pairs(self) -> List<Pair> {
-  @versions.filter_map((language, version) => {
-    source = try version.source()
-    if version.stage is not :waiting or @revision_of(source) is none { return none }
-    Pair { from: source, to: language }
-  })
+  @versions.filter_map((language, _) => @ready_pair(language))
 }
 
 // Gives a translation to a translator. Returns none unless it's ready.

@@ -9,6 +9,7 @@ import system
 import tasks
 import server/listener
 import server/saved_state
+import server/saved_state_disk
 import ./callers { Accounts }
 import ./state { database }
 import ./talk
@@ -37,7 +38,7 @@ fn main() {
   options = cli.read<Options>("relay")
   accounts = Accounts.from_env()
   data: Path = options.data?.path() else "data"
-  with saved_state.Store = database.open_in(data, saved_state.Options {}) {
+  with saved_state.Store = saved_state_disk.open_in(database, data) {
     database.upkeep().run(() => serve(options.listen, accounts))
   }
 }

@@ -1,7 +1,9 @@
 // These tests run the real main on a simulated network, disk and clock. Each client has a
 // connection that's named after them.
 import json
-import server/scenarios { checkpoint, send_sigterm, stored_rows, write_bytes }
+import server/scenarios { checkpoint, send_sigterm, write_bytes }
+import ./languages { Pair }
+import ./protocol { Reply }
 
 with scenarios
 
@@ -50,6 +52,47 @@ fn sign_in_request(role: Str, token: Str) -> Text {
   request("sign_in").put("role", role).put("token", token).finish()
 }
 
+// Takes pairs such as "en>fr fr>mt".
+fn register_request(pairs: Str, capacity: Int) -> Text {
+  listed = pairs.words().map(word => {
+    (from, to) = word.cut('>')
+    Pair { from, to: to else panic("a pair has a >") }
+  })
+
+  request("register").put("pairs", listed).put("daily_capacity", capacity).finish()
+}
+
+fn register(name: Str, pairs: Str, capacity: Int = 100) {
+  expect send(name, register_request(pairs, capacity)) == ok
+}
+
+fn submit_request(reference: Str, targets: Str, limit: Int = 2) -> Text {
+  request("submit")
+    .put("reference", reference)
+    .put("language", "en")
+    .put("targets", targets.words().map(word => Text(word)))
+    .put("max_intermediates", limit)
+    .put("text", "Hello")
+    .finish()
+}
+
+// Rita submits an English text.
+fn submit(reference: Str, targets: Str, limit: Int = 2) {
+  expect kind(send("rita", submit_request(reference, targets, limit))) == "status"
+}
+
+fn status_request(id: Int) -> Text { request("status").put("document", id).finish() }
+
+// Sums up the translations of one of Rita's documents, as in "en>fr held, en>fr>mt blocked".
+fn progress(id: Int = 1) -> Text {
+  :status(status) = json.decode<Reply>(send("rita", status_request(id))) else return "no status"
+  routed = status.versions[1..].map(version => {
+    "en{version.route.map(leg => ">{leg.to}").join("")} {version.state.name}"
+  })
+
+  (routed + status.unrouted.map(language => "{language} unrouted")).join(", ")
+}
+
 // ## Connections
 
 test "a client signs in once, with a token for its role" {
@@ -73,7 +116,8 @@ test "any other first line closes the connection, and the lines after it aren't 
     reply = write_bytes("stranger", "{line}\n{registration}\n", 1s)
     expect kind(reply.bytes().utf8_lossy()) == code
     expect reply.is_closed()
-    expect stored_rows("translators").is_empty()
+    submit("memo", "fr")
+    expect progress() == "fr unrouted"
   })
 }
 
@@ -97,8 +141,79 @@ test "only a translator can register, and a malformed request is explained" {
     }
 
     expect send("ann", registration.replace("fr\"", "FR\"")).contains("must be a lower-case code")
-    expect stored_rows("translators").is_empty()
+    submit("before", "fr")
+    expect progress(1) == "fr unrouted"
+
     expect send("ann", registration) == ok
-    expect stored_rows("translators").size == 1
+    submit("after", "fr")
+    expect progress(2) == "en>fr ready"
+  })
+}
+
+test "a registration that would be a 201st language is refused, and changes nothing" {
+  with_server(() => {
+    register("ann", List.filled_by(199, i => "en>xx-{i}").join(" "))
+    expect kind(send("bo", register_request("xx-1>en en>fr", 1))) == "too_many_languages"
+    submit("memo", "fr xx-198")
+    expect progress() == "en>xx-198 ready, fr unrouted"
+
+    register("ann", "en>de")
+    register("bo", "xx-1>en en>fr")
+  })
+}
+
+// ## Submitting
+
+test "a submitted document gets a tree that shares its intermediate version" {
+  with_server(() => {
+    register("ann", "en>fi en>de")
+    register("bo", "fi>et fi>lv de>lv")
+    submit("memo", "lv et ga")
+    expect progress() == "en>fi ready, en>fi>et blocked, en>fi>lv blocked, ga unrouted"
+
+    submit("direct only", "fi et", limit: 0)
+    expect progress(2) == "en>fi ready, et unrouted"
+  })
+}
+
+test "routes use only what's registered now, by someone who isn't pausing" {
+  with_server(() => {
+    register("ann", "en>fr en>de")
+    register("ann", "en>fr en>fr")
+    register("bo", "en>it", capacity: 0)
+    submit("memo", "fr de it")
+    expect progress() == "en>fr ready, de unrouted, it unrouted"
+  })
+}
+
+test "a repeated submission names the first, and each requester has their own references" {
+  with_server(() => {
+    submit("memo", "fr")
+    expect send("rita", submit_request("memo", "fr"))
+      == `{"reply":"error","code":"exists","message":"you already have this reference","document":1}`
+    expect kind(send("ray", submit_request("memo", "fr"))) == "status"
+  })
+}
+
+test "only its owner sees a document's status" {
+  with_server(() => {
+    submit("memo", "fr")
+    expect send("ray", status_request(1)) == send("ray", status_request(2))
+    expect kind(send("ray", status_request(1))) == "not_found"
+    expect kind(send("ann", status_request(1))) == "wrong_role"
+  })
+}
+
+test "a submission needs distinct targets, a limit in range and a text" {
+  with_server(() => {
+    for targets in ["", "fr fr", "fr en"] {
+      expect kind(send("rita", submit_request("memo", targets))) == "malformed"
+    }
+
+    for limit in [-1, 11] {
+      expect kind(send("rita", submit_request("memo", "fr", limit))) == "malformed"
+    }
+
+    expect kind(send("rita", submit_request("memo", "fr").replace("Hello", ""))) == "malformed"
   })
 }

@@ -1,28 +1,50 @@
 // The messages. Each is a JSON object on one line, and each request gets exactly one reply.
 import json { Json }
 import ./callers { Caller, Role }
+import ./document { MaxIntermediates, Targets }
+import ./languages { Language, Pair }
 import ./rejection { Rejection }
-import ./translator { Capacity, Pairs }
+import ./reports { Status }
+import ./state { Content, DocumentId, Reference }
+import ./translator { Capacity }
 
 // ## Requests
 
-pub type Request = sign_in(SignIn) | register(Registration)
+pub type Request =
+  | sign_in(SignIn)
+  | register(Registration)
+  | submit(NewDocument)
+  | status(DocumentName)
 
 pub Request is Json { tag = :member("op") }
 
 pub data SignIn { role: Role, token: Text }
+
+pub type Pairs = List<Pair> where 1 <= it.size <= 1_000
 pub data Registration { pairs: Pairs, daily_capacity: Capacity }
+
+pub data NewDocument {
+  reference: Reference,
+  language: Language,
+  targets: Targets,
+  max_intermediates: MaxIntermediates,
+  text: Content,
+}
+  where not targets.has(language) and Set.of(targets).size == targets.size,
+    "targets must differ from each other and from the original's language"
+
+pub data DocumentName { document: DocumentId }
 
 // Unknown fields are refused, so that a misspelled one isn't silently ignored.
 pub fn parse(line: [u8]) -> Request { json.decode_strict<Request>(line) }
 
 // ## Replies
 
-pub type Reply = ok | error(Problem) | welcome(Caller)
+pub type Reply = ok | error(Problem) | welcome(Caller) | status(Status)
 
 pub Reply is Json { tag = :member("reply") }
 
-pub data Problem { code: Text, message: Text }
+pub data Problem { code: Text, message: Text, document: DocumentId? = none }
 
 pub fn Reply.rejected(reason: Rejection) -> Reply {
   :error(Problem { code: reason.name, message: reason.message })
@@ -30,6 +52,10 @@ pub fn Reply.rejected(reason: Rejection) -> Reply {
 
 pub fn Reply.malformed(problem: json.Error) -> Reply {
   :error(Problem { code: "malformed", message: "{problem}" })
+}
+
+pub fn Reply.already_submitted(id: DocumentId) -> Reply {
+  :error(Problem { code: "exists", message: "you already have this reference", document: id })
 }
 
 pub fn Reply.line(self) -> Text { "{json.encode(self)}\n" }

@@ -1,10 +1,13 @@
 // Why a request was rejected. The client gets the case's name as a code, along with its message.
-pub table Rejection | message: Str {
-  bad_token         | "the token isn't known"
-  try_later         | "nothing was changed, so try again later"
-  not_signed_in     | "the first request has to be sign_in"
-  already_signed_in | "this connection is already signed in"
-  too_long          | "the line is too long"
-  outcome_unknown   | "the change may or may not have been saved"
-  wrong_role        | "this request isn't for your role"
+pub table Rejection  | message: Str {
+  bad_token          | "the token isn't known"
+  try_later          | "nothing was changed, so try again later"
+  not_signed_in      | "the first request has to be sign_in"
+  already_signed_in  | "this connection is already signed in"
+  too_long           | "the line is too long"
+  outcome_unknown    | "the change may or may not have been saved"
+  wrong_role         | "this request isn't for your role"
+  not_found          | "you have no such document"
+  too_many_languages | "the service can't have more languages"
+  too_many_documents | "you can't have more documents"
 }

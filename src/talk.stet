@@ -6,9 +6,12 @@ import ./callers { Accounts, Caller }
 import ./commands
 import ./protocol { Reply }
 import ./rejection { Rejection }
+import ./state { max_text_size }
 
 const max_sign_in_size = 1_024
-const max_line_size = 1 << 20
+
+// JSON may write one byte of a text as six.
+const max_line_size = 6 * max_text_size + (64 << 10)
 
 pub const options: listener.Options = listener.Options {
   idle_timeout: 10m,

@@ -1,0 +1,89 @@
+// What clients are told about a document and its routes.
+import ./document { Document, Revision }
+import ./languages { Language }
+import ./state { DocumentId, Reference, Submission }
+
+pub type Progress =
+  | blocked  // Its source isn't confirmed yet.
+  | ready    // A translator can take it.
+  | held     // A translator has it.
+  | finished
+
+// One translation along a route. It has a translator once somebody has taken it.
+pub data Leg { from: Language, to: Language, translator: Text? }
+
+// The route is only a plan until the version is held.
+pub data VersionReport {
+  language: Language,
+  state: Progress,
+  revision: Revision?,
+  route: List<Leg>,
+}
+
+pub data Status {
+  document: DocumentId,
+  reference: Reference,
+  finished: Bool,
+  unrouted: List<Language>,
+  versions: List<VersionReport>,
+}
+
+// Lists the original first, and each source before what's made from it.
+pub fn status(id: DocumentId, submission: Submission) -> Status {
+  document = submission.document
+  var versions = document.versions.map((language, _) => describe(document, language))
+  versions.sort_by(version => (version.route.size, version.language[..]))
+  Status {
+    document: id,
+    reference: submission.reference,
+    finished: document.is_finished(),
+    unrouted: document.targets.filter(target => not document.versions.has(target)),
+    versions,
+  }
+}
+
+pub fn describe(document: Document, language: Language) -> VersionReport {
+  version = document.versions[language]
+  state: Progress = match version.stage {
+    :waiting => if document.ready_pair(language) is none { :blocked } else { :ready }
+    :held(_) => :held
+    :confirmed(_) => :finished
+  }
+
+  VersionReport { language, state, revision: version.revision(), route: route(document, language) }
+}
+
+fn route(document: Document, language: Language) -> List<Leg> {
+  // The legs lead from the original to this language, through no more than the limit.
+  claim leads(result, document.original, language)
+  claim result.size <= document.max_intermediates + 1
+  claim every leg in result { is_real(document, leg) }
+
+  var legs = List<Leg>(), to = copy language
+  loop {
+    invariant leads(legs, to, language)
+    invariant every leg in legs { is_real(document, leg) }
+    invariant if document.versions.get(to) is some(reached) {
+      legs.size + reached.ancestors.size <= document.max_intermediates + 1
+    }
+
+    version = document.versions[to]
+    from = version.source() else return legs
+    legs.insert(0, Leg { from, to, translator: version.job()?.translator })
+    to = from
+  }
+}
+
+spec fn leads(legs: [Leg], start: Language, end: Language) -> Bool {
+  if legs.size == 0 { return start == end }
+  legs[0].from == start
+    and legs[legs.size - 1].to == end
+    and every i in 1..legs.size { legs[i - 1].to == legs[i].from }
+}
+
+// The leg names the real source and translator of the version that it leads to.
+spec fn is_real(document: Document, leg: Leg) -> Bool {
+  document.versions.get(leg.to) is some(version)
+    and version.source() == some(leg.from)
+    and leg.translator == version.job()?.translator
+}

@@ -1,0 +1,41 @@
+// What a requester does with their own documents.
+import ./document { Document }
+import ./planner
+import ./protocol { NewDocument }
+import ./rejection { Rejection }
+import ./state { DocumentId, SavedText, State, Submission }
+
+const max_documents_per_requester = 100_000
+
+// The owner already has a document with this reference.
+pub data AlreadySubmitted { id: DocumentId }
+
+// A target that has no route is accepted too, since a translator for it may yet register.
+pub fn submit(edit state: State, owner: Str, new: NewDocument) -> DocumentId {
+  if state.submissions.find(it => it.reference, (owner, new.reference)) is some((id, _)) {
+    fail AlreadySubmitted { id }
+  }
+
+  if state.submissions.count_by(it => it.owner, owner) >= max_documents_per_requester {
+    fail Rejection.too_many_documents
+  }
+
+  var document = Document(new.language, new.targets, new.max_intermediates)
+  document.set_plan(planner.plan(document, state.network()))
+
+  state.submission_count += 1
+  id: DocumentId = state.submission_count
+  state.submissions.insert(id, Submission { owner, reference: new.reference, document })
+  state.texts.put((id, new.language), SavedText { text: new.text })
+  id
+}
+
+// Someone else's document looks the same as one that doesn't exist.
+pub fn owned_by(state: State, owner: Str, id: DocumentId) -> Submission {
+  claim succeeds == (state.submissions.row(id) is some(submission) and submission.owner == owner)
+  claim if succeeds { state.submissions.row(id) == some(result) }
+
+  submission = state.submissions.get(id) else fail Rejection.not_found
+  if submission.owner != owner { fail Rejection.not_found }
+  submission
+}
