@@ -1,15 +1,19 @@
 // Carries out a signed-in caller's requests. A change gets its reply only once it's safely on disk,
 // and one that's rejected partway changes nothing.
 import error
+import time
 import server/rules
 import ./callers { Caller }
-import ./protocol { DocumentName, Reply, Request }
+import ./protocol {
+  HeldTasks, Idle, NewDocument, Receipt, Registration, Reply, Request, Translation,
+}
 import ./rejection { Rejection }
 import ./reports
 import ./roster
-import ./state { database }
+import ./state { DocumentId, database }
 import ./submissions { AlreadySubmitted }
 import ./translator { Translator }
+import ./work
 
 pub fn respond(caller: Caller, request: Request) -> Reply {
   run(caller, request) catch e {
@@ -27,25 +31,54 @@ pub fn respond(caller: Caller, request: Request) -> Reply {
 fn run(caller: Caller, request: Request) -> Reply {
   match request {
     :sign_in(_) => fail Rejection.already_signed_in
-    :register(offer) => {
-      name = caller.name_as(:translator)
-      translator = Translator { pairs: Set.of(offer.pairs), daily_capacity: offer.daily_capacity }
-      database.change(
-        rules.no_caller(),
-        (state, _) => roster.register(edit state, name, translator),
-      )
-      :ok
-    }
-    :submit(new) => {
-      owner = caller.name_as(:requester)
-      :status(database.change(rules.no_caller(), (state, _) => {
-        id = submissions.submit(edit state, owner, new)
-        reports.status(id, submissions.owned_by(state, owner, id))
-      }))
-    }
-    :status(DocumentName { document: id }) => {
-      owner = caller.name_as(:requester)
-      :status(reports.status(id, submissions.owned_by(database.state(), owner, id)))
-    }
+    :register(registration) => register(caller.name_as(:translator), registration)
+    :take_task => take_task(caller.name_as(:translator))
+    :held => held_tasks(caller.name_as(:translator))
+    :return_task(translation) => return_task(caller.name_as(:translator), translation)
+    :submit(new) => submit(caller.name_as(:requester), new)
+    :status(named) => status(caller.name_as(:requester), named.document)
   }
+}
+
+// ## Translators
+
+fn register(name: Str, registration: Registration) -> Reply {
+  Registration { pairs, daily_capacity } = registration
+  translator = Translator { pairs: Set.of(pairs), daily_capacity }
+  database.change(rules.no_caller(), (state, _) => roster.register(edit state, name, translator))
+  :ok
+}
+
+fn take_task(name: Str) -> Reply {
+  taken = database.change(rules.no_caller(), (state, tx) => {
+    work.take_task(edit state, name, time.date(tx.now))
+  })
+
+  match taken {
+    :delivery(delivery) => :task(delivery)
+    :nothing(reason) => :no_task(Idle { reason })
+  }
+}
+
+fn held_tasks(name: Str) -> Reply {
+  :held(HeldTasks { tasks: work.held_tasks(database.state(), name) })
+}
+
+fn return_task(name: Str, translation: Translation) -> Reply {
+  database.change(rules.no_caller(), (state, _) => {
+    Reply.confirmed(Receipt { revision: work.return_task(edit state, name, translation) })
+  })
+}
+
+// ## Requesters
+
+fn submit(owner: Str, new: NewDocument) -> Reply {
+  database.change(rules.no_caller(), (state, _) => {
+    id = submissions.submit(edit state, owner, new)
+    Reply.status(reports.status(id, submissions.owned_by(state, owner, id)))
+  })
+}
+
+fn status(owner: Str, id: DocumentId) -> Reply {
+  :status(reports.status(id, submissions.owned_by(database.state(), owner, id)))
 }

@@ -102,6 +102,11 @@ pub fn Document.is_finished(self) -> Bool {
     and @targets.all(target => @versions.has(target))
 }
 
+// Returns the languages whose routes pass through this one.
+pub fn Document.derived_from(self, ancestor: Language) -> List<Language> {
+  @versions.keys().filter(language => @versions[language].ancestors.has(ancestor))
+}
+
 // ## Planning
 
 // Replaces the versions that nobody has started. Each step adds one, after the step for its source.
@@ -151,6 +156,14 @@ pub fn Document.ready_pair(self, language: Language) -> Pair? {
 
 pub fn Document.ready_pairs(self) -> List<Pair> {
   @versions.filter_map((language, _) => @ready_pair(language))
+}
+
+// Returns the translations that are under way.
+pub fn Document.holds(self) -> List<(Pair, Job)> {
+  @versions.filter_map((language, version) => {
+    :held(job) = version.stage else return none
+    (Pair { from: try version.source(), to: language }, job)
+  })
 }
 
 // Gives a translation to a translator. Returns none unless it's ready.

@@ -1,18 +1,22 @@
 // The messages. Each is a JSON object on one line, and each request gets exactly one reply.
 import json { Json }
 import ./callers { Caller, Role }
-import ./document { MaxIntermediates, Targets }
+import ./document { MaxIntermediates, Revision, Targets }
 import ./languages { Language, Pair }
 import ./rejection { Rejection }
 import ./reports { Status }
 import ./state { Content, DocumentId, Reference }
 import ./translator { Capacity }
+import ./work { Delivery, NoTask, Task }
 
 // ## Requests
 
 pub type Request =
   | sign_in(SignIn)
   | register(Registration)
+  | take_task
+  | held
+  | return_task(Translation)
   | submit(NewDocument)
   | status(DocumentName)
 
@@ -22,6 +26,13 @@ pub data SignIn { role: Role, token: Text }
 
 pub type Pairs = List<Pair> where 1 <= it.size <= 1_000
 pub data Registration { pairs: Pairs, daily_capacity: Capacity }
+
+pub data Translation {
+  document: DocumentId,
+  language: Language,
+  source_revision: Revision,
+  text: Content,
+}
 
 pub data NewDocument {
   reference: Reference,
@@ -40,11 +51,22 @@ pub fn parse(line: [u8]) -> Request { json.decode_strict<Request>(line) }
 
 // ## Replies
 
-pub type Reply = ok | error(Problem) | welcome(Caller) | status(Status)
+pub type Reply =
+  | ok
+  | error(Problem)
+  | welcome(Caller)
+  | status(Status)
+  | task(Delivery)
+  | no_task(Idle)
+  | held(HeldTasks)
+  | confirmed(Receipt)
 
 pub Reply is Json { tag = :member("reply") }
 
 pub data Problem { code: Text, message: Text, document: DocumentId? = none }
+pub data Idle { reason: NoTask }
+pub data HeldTasks { tasks: List<Task> }
+pub data Receipt { revision: Revision }
 
 pub fn Reply.rejected(reason: Rejection) -> Reply {
   :error(Problem { code: reason.name, message: reason.message })

@@ -7,6 +7,8 @@ pub table Rejection  | message: Str {
   too_long           | "the line is too long"
   outcome_unknown    | "the change may or may not have been saved"
   wrong_role         | "this request isn't for your role"
+  not_registered     | "you have to register first"
+  not_held           | "you don't hold that task, or its source has changed"
   not_found          | "you have no such document"
   too_many_languages | "the service can't have more languages"
   too_many_documents | "you can't have more documents"

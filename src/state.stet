@@ -1,4 +1,5 @@
 // The stored data, and the rules that every change to it has to follow.
+import time
 import server/saved_state
 import server/store
 import ./document { Document }
@@ -19,12 +20,19 @@ pub type Reference = Text where 1 <= it.size <= 200, "must be 1 to 200 bytes"
 
 pub data Submission { owner: Text, reference: Reference, document: Document }
 
-pub data SubmissionIndexes { owner: store.Index<Text>, reference: store.Index<(Text, Text)> }
+pub data SubmissionIndexes {
+  owner: store.Index<Text>,
+  reference: store.Index<(Text, Text)>,
+  ready: store.Index<(Language, Language)>,  // This is each pair's queue.
+  holder: store.Index<Text>,                 // Its amounts count each translator's tasks.
+}
 
 pub SubmissionIndexes is store.Indexes<DocumentId, Submission> {
   fn add_keys(edit self, _id: DocumentId, submission: Submission) {
     @owner.add(submission.owner)
     @reference.add_unique((submission.owner, submission.reference))
+    for pair in submission.document.ready_pairs() { @ready.add((pair.from, pair.to)) }
+    for (_, job) in submission.document.holds() { @holder.add_amount(job.translator, 1) }
   }
 }
 
@@ -33,9 +41,14 @@ pub data SavedText { text: Content }
 // The daily capacities of all who handle a pair, added up. A pair with none has no row.
 pub data Supply { capacity: Int }
 
+// How many tasks a translator was given on one day. It outlasts their registration, and each day
+// has its own row, so neither registering again nor a clock that's set back gives them more.
+pub data Deliveries { count: Size }
+
 pub type State {
   pub translators: store.Table<Text, Translator> = store.Table(),
   pub supplies: store.Table<(Language, Language), Supply> = store.Table(),
+  pub deliveries: store.Table<(Text, time.Date), Deliveries> = store.Table(),
   pub submissions: store.Table<DocumentId, Submission, store.InMemory, SubmissionIndexes> =
     store.Table(),
   pub submission_count: Size = 0,
@@ -50,7 +63,41 @@ pub const database = saved_state.Database<State>.new()
 
 pub State is saved_state.Stored {
   // This runs after every change, and nothing is saved if a rule is broken.
-  fn rules(_before: State, _after: State, edit _tx: saved_state.Tx) {}
+  fn rules(before: State, after: State, edit tx: saved_state.Tx) {
+    // Either a document or a translator can change so as to break this one.
+    documents_fit = after.submissions.all_changes(before.submissions, (_, _, changed) => {
+      if changed is some(submission) { after.holders_fit(submission.document) } else { true }
+    })
+
+    translators_fit = after.translators.all_changes(before.translators, (name, _, _) => {
+      held = after.submissions.all_with_key(it => it.holder, name).values()
+      held.all(submission => after.holders_fit(submission.document))
+    })
+
+    tx.guard_rule("a task's holder handles its pair", documents_fit and translators_fit)
+  }
+}
+
+fn State.holders_fit(self, document: Document) -> Bool {
+  document.holds().all(((pair, job)) => @handles(job.translator, pair))
+}
+
+pub fn State.handles(self, name: Str, pair: Pair) -> Bool {
+  @translators.read(name, translator => translator.pairs.has(pair)) == some(true)
+}
+
+// These three are for an id that came from the State itself.
+pub fn State.document(self, id: DocumentId) -> Document {
+  @submissions.get(id)?.document else panic("the document exists")
+}
+
+pub fn State.set_document(edit self, id: DocumentId, document: Document) {
+  exists = @submissions.update(id, submission => { submission.document = document })
+  if not exists { panic("the document exists") }
+}
+
+pub fn State.text(self, id: DocumentId, language: Language) -> Content {
+  @texts.get((id, language))?.text else panic("a confirmed version has a text")
 }
 
 pub fn State.network(self) -> Network {

@@ -1,0 +1,124 @@
+// Handing out tasks and taking back their texts. A task isn't reserved for anyone in advance: it
+// goes to the first translator of its pair who asks.
+import time
+import ./document { Document, Job, Revision }
+import ./languages { Language, Pair }
+import ./protocol { Translation }
+import ./rejection { Rejection }
+import ./state { Content, Deliveries, DocumentId, SavedText, State }
+import ./translator { Translator }
+
+// This keeps the change small in which someone leaves and gives up all that they hold.
+const max_held_tasks = 500
+
+pub data Task { document: DocumentId, from: Language, to: Language, source_revision: Revision }
+pub data Delivery { task: Task, text: Content }
+
+pub type NoTask = nothing_ready | at_capacity | holding_too_many
+pub type Offer = ready(DocumentId, Pair) | nothing(NoTask)
+
+// Finds the task that this translator would be given now.
+pub fn offer_for(state: State, name: Str, today: time.Date) -> Offer {
+  claim if succeeds and result is :ready(_, pair) { may_take(state, name, pair, today) }
+
+  translator = state.translators.get(name) else fail Rejection.not_registered
+  delivered = state.deliveries.get((name, today))?.count else 0
+  if delivered >= translator.daily_capacity { return :nothing(:at_capacity) }
+  if state.submissions.sum_by(it => it.holder, name) >= max_held_tasks {
+    return :nothing(:holding_too_many)
+  }
+
+  id = oldest_ready_document(state, translator) else return :nothing(:nothing_ready)
+  :ready(id, most_awaited_pair(state.document(id), translator))
+}
+
+fn oldest_ready_document(state: State, translator: Translator) -> DocumentId? {
+  oldest = translator.pairs.keys().flat_map(pair => {
+    state.submissions.all_with_key(it => it.ready, (pair.from, pair.to)).limit(1).keys()
+  })
+
+  oldest.min()
+}
+
+// An intermediate version goes first, since other translators are waiting for it.
+fn most_awaited_pair(document: Document, translator: Translator) -> Pair {
+  claim translator.pairs.has(result)
+
+  pairs = document.ready_pairs().filter(pair => translator.pairs.has(pair))
+  pairs.min_by(pair => (-document.derived_from(pair.to).size, pair.to[..]))
+    else panic("the index lists only the pairs that are ready")
+}
+
+spec fn may_take(state: State, name: Str, pair: Pair, today: time.Date) -> Bool {
+  state.translators.row(name) is some(translator)
+    and translator.pairs.has(pair)
+    and delivered_on(state, name, today) < translator.daily_capacity
+}
+
+spec fn delivered_on(state: State, name: Str, day: time.Date) -> Int {
+  state.deliveries.row((name, day))?.count else 0
+}
+
+pub type Taken = delivery(Delivery) | nothing(NoTask)
+
+pub fn take_task(edit state: State, name: Str, today: time.Date) -> Taken {
+  // A task goes only to someone who handles its pair and has capacity left, and it's counted.
+  claim if succeeds and result is :delivery(Delivery { task, .. }) {
+    may_take(old state, name, Pair { from: task.from, to: task.to }, today)
+      and delivered_on(state, name, today) == delivered_on(old state, name, today) + 1
+  }
+
+  // Its source was confirmed, and nobody else had it.
+  claim if succeeds and result is :delivery(Delivery { task, .. }) {
+    (old state).submissions.row(task.document) is some(before)
+      and before.document.revision_of(task.from) == some(task.source_revision)
+      and before.document.versions.get(task.to)?.stage == some(:waiting)
+  }
+
+  // It comes with the text that's saved for its source.
+  claim if succeeds and result is :delivery(Delivery { task, text }) {
+    state.texts.row((task.document, task.from))?.text == some(text)
+  }
+
+  (id, pair) = match offer_for(state, name, today) {
+    :ready(id, pair) => (id, pair)
+    :nothing(reason) => return :nothing(reason)
+  }
+
+  var document = state.document(id)
+  job = document.assign(pair, name) else panic("a task that's offered is ready")
+  state.set_document(id, document)
+
+  count = (state.deliveries.get((name, today))?.count else 0) + 1
+  state.deliveries.put((name, today), Deliveries { count })
+
+  task = Task { document: id, from: pair.from, to: pair.to, source_revision: job.source_revision }
+  :delivery(Delivery { task, text: state.text(id, pair.from) })
+}
+
+// A client that has lost a reply or restarted finds its work here.
+pub fn held_tasks(state: State, name: Str) -> List<Task> {
+  state.submissions.all_with_key(it => it.holder, name).to_list().flat_map(((id, submission)) => {
+    submission.document.holds().filter_map(((pair, job)) => {
+      if job.translator != name { return none }
+      Task { document: id, from: pair.from, to: pair.to, source_revision: job.source_revision }
+    })
+  })
+}
+
+// Confirms a translation, which releases the next stage. Sending the same one again is harmless.
+pub fn return_task(edit state: State, name: Str, returned: Translation) -> Revision {
+  Translation { document: id, language, source_revision, text } = returned
+  job = Job { translator: name, source_revision }
+  var document = state.submissions.get(id)?.document else fail Rejection.not_held
+  if document.versions.get(language)?.stage is some(:confirmed(earlier))
+      and earlier.job == some(job)
+      and state.text(id, language) == text {
+    return earlier.revision
+  }
+
+  revision = document.confirm(language, job) else fail Rejection.not_held
+  state.set_document(id, document)
+  state.texts.put((id, language), SavedText { text })
+  revision
+}
