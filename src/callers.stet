@@ -22,6 +22,8 @@ pub fn Accounts.from_env() -> Accounts {
   Accounts { translators, requesters }
 }
 
+pub fn Accounts.has_translator(self, name: Str) -> Bool { @translators.has(name) }
+
 pub fn Accounts.sign_in(self, socket: net.Conn, role: Role, token: Str) -> Caller {
   tokens = match role {
     :translator => @translators

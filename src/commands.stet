@@ -32,6 +32,7 @@ fn run(caller: Caller, request: Request) -> Reply {
   match request {
     :sign_in(_) => fail Rejection.already_signed_in
     :register(registration) => register(caller.name_as(:translator), registration)
+    :leave => leave(caller.name_as(:translator))
     :take_task => take_task(caller.name_as(:translator))
     :held => held_tasks(caller.name_as(:translator))
     :return_task(translation) => return_task(caller.name_as(:translator), translation)
@@ -46,6 +47,11 @@ fn register(name: Str, registration: Registration) -> Reply {
   Registration { pairs, daily_capacity } = registration
   translator = Translator { pairs: Set.of(pairs), daily_capacity }
   database.change(rules.no_caller(), (state, _) => roster.register(edit state, name, translator))
+  :ok
+}
+
+fn leave(name: Str) -> Reply {
+  database.change(rules.no_caller(), (state, _) => roster.leave(edit state, name))
   :ok
 }
 

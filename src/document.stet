@@ -208,3 +208,18 @@ pub fn Document.confirm(edit self, language: Language, job: Job) -> Revision? {
   @versions[language].stage = :confirmed(Confirmation { revision, job })
   revision
 }
+
+// Puts a task back in the queue, for someone else to take.
+pub fn Document.release(edit self, language: Language) {
+  claim if old @versions.get(language) is some(version) and version.stage is :held(_) {
+    @versions.get(language) == some(Version { ..version, stage: :waiting })
+  } else {
+    @versions.get(language) == (old @versions).get(language)
+  }
+
+  claim every other: Language {
+    other == language or @versions.get(other) == (old @versions).get(other)
+  }
+
+  if @versions.get(language)?.stage is some(:held(_)) { @versions[language].stage = :waiting }
+}

@@ -10,6 +10,7 @@ import tasks
 import server/listener
 import server/saved_state
 import server/saved_state_disk
+import ./background
 import ./callers { Accounts }
 import ./state { database }
 import ./talk
@@ -27,6 +28,7 @@ fn serve(address: net.Address, accounts: Accounts) {
     port => Console.line("listening on {address.line_with_port(port)}"),
     connection => talk.handle_connection(edit connection, accounts),
     talk.send_goodbye,
+    background: () => background.run(accounts),
   )
   if not has_listened { tasks.quit(1) }
 }

@@ -2,7 +2,9 @@
 // connection that's named after them.
 import json
 import tasks
-import server/scenarios { checkpoint, close, day, move_clock, send_sigterm, write_bytes }
+import server/scenarios {
+  checkpoint, close, day, kill, move_clock, set_disk_fault, start, wait, send_sigterm, write_bytes,
+}
 import ./languages { Pair }
 import ./protocol { Reply }
 import ./work { Task }
@@ -67,6 +69,10 @@ fn register_request(pairs: Str, capacity: Int) -> Text {
 fn register(name: Str, pairs: Str, capacity: Int = 100) {
   expect send(name, register_request(pairs, capacity)) == ok
 }
+
+const leave_request = `{"op":"leave"}`
+
+fn leave(name: Str) { expect send(name, leave_request) == ok }
 
 fn submit_request(reference: Str, targets: Str, limit: Int = 2) -> Text {
   request("submit")
@@ -353,5 +359,112 @@ test "a translator's connections share one capacity" {
     _ = send("laptop", sign_in_request("translator", token_of("ann")))
     replies = simulate(only: [], () => tasks.map(["ann", "laptop"], name => take_task(name)))
     expect replies.sorted() == ["1 en>fr: Hello", "at_capacity"]
+  })
+}
+
+// ## Leaving and replanning
+
+test "a leaver's task goes to a colleague, and their late text is refused" {
+  with_server(() => {
+    for name in ["ann", "bo"] { register(name, "en>fr") }
+    submit("memo", "fr")
+    _ = take_task("ann")
+    task = held("ann")[0]
+    for _ in 0..2 { leave("ann") }
+    expect kind(send("ann", return_request(task, "Bonjour"))) == "not_held"
+    expect take_task("ann") == "not_registered"
+    expect take_task("bo") == "1 en>fr: Hello"
+  })
+}
+
+test "when someone leaves, only the unfinished branches are replanned" {
+  with_server(() => {
+    register("ann", "en>fi en>de")
+    register("bo", "fi>et fi>lt fi>lv")
+    register("cy", "de>lt")
+    submit("memo", "et lt lv")
+    for name in ["ann", "bo"] {
+      _ = take_task(name)
+      finish(name, "Hei")
+    }
+
+    expect take_task("bo") == "1 fi>lt: Hei"
+    leave("bo")
+    expect progress()
+      == "en>de ready, en>fi finished, en>fi>et finished, en>de>lt blocked, lv unrouted"
+  })
+}
+
+test "a newcomer gives a target a route or a shorter one, but work under way stays" {
+  with_server(() => {
+    register("ann", "en>fr fr>it fr>mt")
+    submit("memo", "it mt ga")
+    _ = take_task("ann")
+    finish("ann", "Bonjour")
+    expect take_task("ann") == "1 fr>it: Bonjour"
+
+    register("bo", "en>it en>mt en>ga")
+    expect progress() == "en>fr finished, en>ga ready, en>mt ready, en>fr>it held"
+  })
+}
+
+test "dropping a pair gives up its tasks, and pausing doesn't" {
+  with_server(() => {
+    register("ann", "en>de en>fr")
+    submit("memo", "de fr")
+    for _ in 0..2 { _ = take_task("ann") }
+    register("ann", "en>fr", capacity: 0)
+    expect progress() == "en>fr held, de unrouted"
+    finish("ann", "Bonjour")
+  })
+}
+
+test "a translator whose token is withdrawn has left after the restart" {
+  with_server(() => {
+    register("ann", "en>fr")
+    register("bo", "en>de de>fr")
+    submit("memo", "fr")
+    _ = take_task("ann")
+
+    kill()
+    start(["TRANSLATORS={token_list(["bo"])}"])
+    close("rita")
+    connect("rita", "requester")
+    expect progress() == "en>de ready, en>de>fr blocked"
+  })
+}
+
+test "a return that races with leaving is either confirmed or requeued" {
+  with_server(() => {
+    for name in ["ann", "bo"] { register(name, "en>fr") }
+    submit("memo", "fr")
+    _ = take_task("ann")
+    _ = send("laptop", sign_in_request("translator", token_of("ann")))
+    returning = return_request(held("ann")[0], "Bonjour")
+    (reply, _) =
+      simulate(only: [], () => tasks.all(() => send("ann", returning), () => leave("laptop")))
+    expect (kind(reply), progress()) is ("confirmed", "en>fr finished")
+      | ("not_held", "en>fr ready")
+  })
+}
+
+test "replanning that has many batches goes on by itself, even after a kill" {
+  with_server(() => {
+    for i in 0..210 { submit("memo {i}", "fr") }
+    if each(false, true) {
+      set_disk_fault(:slow(1s))
+      register("ann", "en>fr")
+      expect progress(210) == "fr unrouted"
+      kill()
+      set_disk_fault(:ok)
+      start([])
+      close("rita")
+      connect("rita", "requester")
+    } else {
+      register("ann", "en>fr")
+    }
+
+    wait(1s)
+    expect progress(210) == "en>fr ready"
   })
 }

@@ -14,6 +14,7 @@ import ./work { Delivery, NoTask, Task }
 pub type Request =
   | sign_in(SignIn)
   | register(Registration)
+  | leave
   | take_task
   | held
   | return_task(Translation)

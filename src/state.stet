@@ -24,13 +24,15 @@ pub data SubmissionIndexes {
   owner: store.Index<Text>,
   reference: store.Index<(Text, Text)>,
   ready: store.Index<(Language, Language)>,  // This is each pair's queue.
-  holder: store.Index<Text>,                 // Its amounts count each translator's tasks.
+  is_finished: store.Index<Bool>,
+  holder: store.Index<Text>,  // Its amounts count each translator's tasks.
 }
 
 pub SubmissionIndexes is store.Indexes<DocumentId, Submission> {
   fn add_keys(edit self, _id: DocumentId, submission: Submission) {
     @owner.add(submission.owner)
     @reference.add_unique((submission.owner, submission.reference))
+    @is_finished.add(submission.document.is_finished())
     for pair in submission.document.ready_pairs() { @ready.add((pair.from, pair.to)) }
     for (_, job) in submission.document.holds() { @holder.add_amount(job.translator, 1) }
   }
@@ -45,6 +47,9 @@ pub data Supply { capacity: Int }
 // has its own row, so neither registering again nor a clock that's set back gives them more.
 pub data Deliveries { count: Size }
 
+// A pass over the unfinished documents. It's outdated if the roster has changed since it began.
+pub data Replanning { last_done: DocumentId? = none, is_outdated: Bool = false }
+
 pub type State {
   pub translators: store.Table<Text, Translator> = store.Table(),
   pub supplies: store.Table<(Language, Language), Supply> = store.Table(),
@@ -52,6 +57,7 @@ pub type State {
   pub submissions: store.Table<DocumentId, Submission, store.InMemory, SubmissionIndexes> =
     store.Table(),
   pub submission_count: Size = 0,
+  pub replanning: Replanning? = none,
 
   // The text of each confirmed version.
   pub texts: store.Table<(DocumentId, Language), SavedText, store.OnDisk> = store.Table(),

@@ -1,0 +1,39 @@
+// Brings the unfinished documents' plans up to date after the roster changes. That's done in
+// batches, so that other requests go on meanwhile. An outdated plan can only delay a task, since
+// the pair is checked when a task is taken.
+import ./planner
+import ./state { Replanning, State }
+
+const batch_size = 100
+
+// Does the first batch at once, so a small queue is replanned in the same change as the roster.
+pub fn begin(edit state: State) {
+  // A pass that's under way goes on to its end, or frequent changes would starve later documents.
+  state.replanning = match state.replanning {
+    some(pass) => Replanning { ..pass, is_outdated: true }
+    none => Replanning {}
+  }
+
+  next_batch(edit state)
+}
+
+pub fn next_batch(edit state: State) {
+  pass = state.replanning else return
+  unfinished = state.submissions.all_with_key(it => it.is_finished, false)
+  batch = unfinished.after(pass.last_done).limit(batch_size).to_list()
+
+  network = state.network()
+  for (id, submission) in batch {
+    var document = copy submission.document
+    document.set_plan(planner.plan(document, network))
+    if document != submission.document { state.set_document(id, document) }
+  }
+
+  state.replanning = if batch.size == batch_size {
+    Replanning { ..pass, last_done: batch[batch_size - 1].0 }
+  } else if pass.is_outdated {
+    Replanning {}
+  } else {
+    none
+  }
+}
