@@ -3,9 +3,10 @@
 import error
 import time
 import server/rules
+import server/store
 import ./callers { Caller }
 import ./protocol {
-  HeldTasks, Idle, NewDocument, Receipt, Registration, Reply, Request, Translation,
+  HeldTasks, Idle, NewDocument, Receipt, Registration, Reply, Request, Translation, VersionName,
 }
 import ./rejection { Rejection }
 import ./reports
@@ -13,6 +14,7 @@ import ./roster
 import ./state { DocumentId, database }
 import ./submissions { AlreadySubmitted }
 import ./translator { Translator }
+import ./versions
 import ./work
 
 pub fn respond(caller: Caller, request: Request) -> Reply {
@@ -38,6 +40,7 @@ fn run(caller: Caller, request: Request) -> Reply {
     :return_task(translation) => return_task(caller.name_as(:translator), translation)
     :submit(new) => submit(caller.name_as(:requester), new)
     :status(named) => status(caller.name_as(:requester), named.document)
+    :read_version(named) => read_version(caller, named)
   }
 }
 
@@ -87,4 +90,12 @@ fn submit(owner: Str, new: NewDocument) -> Reply {
 
 fn status(owner: Str, id: DocumentId) -> Reply {
   :status(reports.status(id, submissions.owned_by(database.state(), owner, id)))
+}
+
+// ## Either role
+
+fn read_version(caller: Caller, named: VersionName) -> Reply {
+  :version(store.read_state(database.state(), state => {
+    versions.read_version(state, caller, named.document, named.language)
+  }))
 }

@@ -134,6 +134,22 @@ fn finish(name: Str, text: Str) {
   expect kind(send(name, return_request(task, text))) == "confirmed"
 }
 
+// Takes the next task and returns this text for it.
+fn translate(name: Str, text: Str) {
+  _ = take_task(name)
+  finish(name, text)
+}
+
+fn read_request(language: Str) -> Text {
+  request("read_version").put("document", 1).put("language", language).finish()
+}
+
+// Returns a version of the first document, or else an error's code.
+fn text_of(name: Str, language: Str) -> Text {
+  reply = send(name, read_request(language))
+  if json.try_decode<Reply>(reply) is some(:version(version)) { version.text } else { kind(reply) }
+}
+
 // ## Connections
 
 test "a client signs in once, with a token for its role" {
@@ -383,11 +399,7 @@ test "when someone leaves, only the unfinished branches are replanned" {
     register("bo", "fi>et fi>lt fi>lv")
     register("cy", "de>lt")
     submit("memo", "et lt lv")
-    for name in ["ann", "bo"] {
-      _ = take_task(name)
-      finish(name, "Hei")
-    }
-
+    for name in ["ann", "bo"] { translate(name, "Hei") }
     expect take_task("bo") == "1 fi>lt: Hei"
     leave("bo")
     expect progress()
@@ -399,8 +411,7 @@ test "a newcomer gives a target a route or a shorter one, but work under way sta
   with_server(() => {
     register("ann", "en>fr fr>it fr>mt")
     submit("memo", "it mt ga")
-    _ = take_task("ann")
-    finish("ann", "Bonjour")
+    translate("ann", "Bonjour")
     expect take_task("ann") == "1 fr>it: Bonjour"
 
     register("bo", "en>it en>mt en>ga")
@@ -466,5 +477,48 @@ test "replanning that has many batches goes on by itself, even after a kill" {
 
     wait(1s)
     expect progress(210) == "en>fr ready"
+  })
+}
+
+// ## Reading
+
+test "a finished version comes with its route" {
+  with_server(() => {
+    register("ann", "en>fr")
+    submit("memo", "fr")
+    expect text_of("rita", "fr") == "not_finished" and text_of("rita", "de") == "not_finished"
+    translate("ann", "« Bonjour »\n")
+    expect send("rita", read_request("fr"))
+      == `{"reply":"version","revision":2,"route":[{"from":"en","to":"fr","translator":"ann"}],"text":"« Bonjour »\n"}`
+    expect text_of("ray", "fr") == "not_found"
+  })
+}
+
+test "a translator reads only the source of a task that they hold, and their own version" {
+  with_server(() => {
+    register("ann", "en>fr")
+    register("bo", "fr>mt en>fr")
+    submit("memo", "mt")
+    expect text_of("ann", "en") == "not_found"
+    _ = take_task("ann")
+    expect text_of("ann", "en") == "Hello" and text_of("bo", "en") == "not_found"
+
+    finish("ann", "Bonjour")
+    expect text_of("ann", "fr") == "Bonjour" and text_of("bo", "fr") == "not_found"
+    _ = take_task("bo")
+    expect text_of("bo", "fr") == "Bonjour" and text_of("bo", "en") == "not_found"
+
+    leave("ann")
+    expect text_of("ann", "fr") == "not_found"
+  })
+}
+
+test "a translator with a requester's name doesn't own their documents" {
+  with_server(() => {
+    submit("memo", "fr")
+    kill()
+    start(["TRANSLATORS=rita:{token_of("namesake")}"])
+    expect kind(send("other", sign_in_request("translator", token_of("namesake")))) == "welcome"
+    expect text_of("other", "en") == "not_found"
   })
 }

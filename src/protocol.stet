@@ -7,6 +7,7 @@ import ./rejection { Rejection }
 import ./reports { Status }
 import ./state { Content, DocumentId, Reference }
 import ./translator { Capacity }
+import ./versions { FinishedVersion }
 import ./work { Delivery, NoTask, Task }
 
 // ## Requests
@@ -20,6 +21,7 @@ pub type Request =
   | return_task(Translation)
   | submit(NewDocument)
   | status(DocumentName)
+  | read_version(VersionName)
 
 pub Request is Json { tag = :member("op") }
 
@@ -46,6 +48,7 @@ pub data NewDocument {
     "targets must differ from each other and from the original's language"
 
 pub data DocumentName { document: DocumentId }
+pub data VersionName { document: DocumentId, language: Language }
 
 // Unknown fields are refused, so that a misspelled one isn't silently ignored.
 pub fn parse(line: [u8]) -> Request { json.decode_strict<Request>(line) }
@@ -61,6 +64,7 @@ pub type Reply =
   | no_task(Idle)
   | held(HeldTasks)
   | confirmed(Receipt)
+  | version(FinishedVersion)
 
 pub Reply is Json { tag = :member("reply") }
 

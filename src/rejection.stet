@@ -10,6 +10,7 @@ pub table Rejection  | message: Str {
   not_registered     | "you have to register first"
   not_held           | "you don't hold that task, or its source has changed"
   not_found          | "you have no such document"
+  not_finished       | "that version isn't finished"
   too_many_languages | "the service can't have more languages"
   too_many_documents | "you can't have more documents"
 }

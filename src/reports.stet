@@ -42,7 +42,7 @@ pub fn status(id: DocumentId, submission: Submission) -> Status {
   }
 }
 
-pub fn describe(document: Document, language: Language) -> VersionReport {
+fn describe(document: Document, language: Language) -> VersionReport {
   version = document.versions[language]
   state: Progress = match version.stage {
     :waiting => if document.ready_pair(language) is none { :blocked } else { :ready }
@@ -53,7 +53,7 @@ pub fn describe(document: Document, language: Language) -> VersionReport {
   VersionReport { language, state, revision: version.revision(), route: route(document, language) }
 }
 
-fn route(document: Document, language: Language) -> List<Leg> {
+pub fn route(document: Document, language: Language) -> List<Leg> {
   // The legs lead from the original to this language, through no more than the limit.
   claim leads(result, document.original, language)
   claim result.size <= document.max_intermediates + 1

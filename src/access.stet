@@ -1,0 +1,40 @@
+// Who may do what with a version. Whatever is refused looks as if it didn't exist.
+import ./callers { Caller }
+import ./document { Document }
+import ./languages { Language, Pair }
+import ./rejection { Rejection }
+import ./state { DocumentId, State }
+
+// The owner can read any version. A translator can read the source of a task that they hold, and
+// what they translated themselves.
+pub fn document_to_read(
+  state: State,
+  caller: Caller,
+  id: DocumentId,
+  language: Language,
+) -> Document {
+  // No requester reads another's document.
+  claim if succeeds and caller.role is :requester {
+    state.submissions.row(id)?.owner == some(caller.name)
+  }
+
+  submission = state.submissions.get(id) else fail Rejection.not_found
+  document = submission.document
+  is_allowed = match caller.role {
+    :requester => submission.owner == caller.name
+    :translator => is_author(state, caller.name, document, language)
+      or document.holds()
+        .any(((pair, job)) => pair.from == language and job.translator == caller.name)
+  }
+
+  if not is_allowed { fail Rejection.not_found }
+  document
+}
+
+// Someone who has left, or has dropped the pair, has no more say.
+fn is_author(state: State, name: Str, document: Document, language: Language) -> Bool {
+  version = document.versions.get(language) else return false
+  :confirmed(confirmation) = version.stage else return false
+  from = version.source() else return false
+  confirmation.job?.translator == some(name) and state.handles(name, Pair { from, to: language })
+}
