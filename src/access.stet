@@ -1,4 +1,4 @@
-// Who may do what with a version. Whatever is refused looks as if it didn't exist.
+// Who may do what with a version. Whatever a caller can't read looks as if it didn't exist.
 import ./callers { Caller }
 import ./document { Document }
 import ./languages { Language, Pair }
@@ -28,6 +28,29 @@ pub fn document_to_read(
   }
 
   if not is_allowed { fail Rejection.not_found }
+  document
+}
+
+// The owner can correct any version, and a translator their own.
+pub fn document_to_correct(
+  state: State,
+  caller: Caller,
+  id: DocumentId,
+  language: Language,
+) -> Document {
+  // Nobody corrects a version that they neither asked for nor translated.
+  claim if succeeds {
+    state.submissions.row(id) is some(row) and match caller.role {
+      :requester => row.owner == caller.name
+      :translator => row.document.versions.get(language)?.job()?.translator == some(caller.name)
+    }
+  }
+
+  document = document_to_read(state, caller, id, language)
+  if caller.role is :translator and not is_author(state, caller.name, document, language) {
+    fail Rejection.not_yours
+  }
+
   document
 }
 

@@ -6,7 +6,8 @@ import server/rules
 import server/store
 import ./callers { Caller }
 import ./protocol {
-  HeldTasks, Idle, NewDocument, Receipt, Registration, Reply, Request, Translation, VersionName,
+  Correction, HeldTasks, Idle, NewDocument, Receipt, Registration, Reply, Request, Translation,
+  VersionName,
 }
 import ./rejection { Rejection }
 import ./reports
@@ -41,6 +42,7 @@ fn run(caller: Caller, request: Request) -> Reply {
     :submit(new) => submit(caller.name_as(:requester), new)
     :status(named) => status(caller.name_as(:requester), named.document)
     :read_version(named) => read_version(caller, named)
+    :correct(correction) => correct(caller, correction)
   }
 }
 
@@ -98,4 +100,10 @@ fn read_version(caller: Caller, named: VersionName) -> Reply {
   :version(store.read_state(database.state(), state => {
     versions.read_version(state, caller, named.document, named.language)
   }))
+}
+
+fn correct(caller: Caller, correction: Correction) -> Reply {
+  database.change(rules.no_caller(), (state, _) => {
+    Reply.corrected(versions.correct(edit state, caller, correction))
+  })
 }

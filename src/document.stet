@@ -15,8 +15,10 @@ pub type Revision = Int where it >= 1
 // Who translates a version, and from which text.
 pub data Job { translator: Text, source_revision: Revision }
 
+pub type Corrector = requester | translator
+
 // The original has no job.
-pub data Confirmation { revision: Revision, job: Job? }
+pub data Confirmation { revision: Revision, job: Job?, corrected_by: Corrector? = none }
 
 pub type Stage = waiting | held(Job) | confirmed(Confirmation)
 
@@ -27,6 +29,10 @@ pub fn Version.source(self) -> Language? { copy (try @ancestors.last()) }
 
 pub fn Version.revision(self) -> Revision? {
   if @stage is :confirmed(confirmation) { confirmation.revision } else { none }
+}
+
+pub fn Version.corrected_by(self) -> Corrector? {
+  if @stage is :confirmed(confirmation) { confirmation.corrected_by } else { none }
 }
 
 pub fn Version.job(self) -> Job? {
@@ -222,4 +228,69 @@ pub fn Document.release(edit self, language: Language) {
   }
 
   if @versions.get(language)?.stage is some(:held(_)) { @versions[language].stage = :waiting }
+}
+
+// ## Correcting
+
+// Gives a confirmed version a new revision. Returns none unless `replaced` is its present one.
+pub fn Document.correct(
+  edit self,
+  language: Language,
+  replaced: Revision,
+  corrector: Corrector,
+) -> Revision? {
+  claim (result is not none) == (old @revision_of(language) == some(replaced))
+  claim if result is none { identical(self, old self) }
+  claim if result is some(revision) {
+    revision > old @last_revision and @revision_of(language) == some(revision)
+  }
+
+  // **Exactly.** What's derived from it waits again, on the same route, and nothing else changes.
+  claim if result is not none {
+    every other, version in old @versions {
+      if version.ancestors.has(language) {
+        @versions.get(other) == some(Version { ..version, stage: :waiting })
+      } else {
+        other == language or @versions.get(other) == some(version)
+      }
+    }
+  }
+
+  claim every other: Language { @versions.has(other) == (old @versions).has(other) }
+
+  if @revision_of(language) != some(replaced) { return none }
+  proof ancestors_are_shallower(self, language, language)  // So it isn't derived from itself.
+
+  revision = @last_revision + 1
+  @last_revision = revision
+  job = @versions[language].job()
+  @versions[language].stage = :confirmed(Confirmation { revision, job, corrected_by: corrector })
+  requeue_derived(edit @versions, language)
+  revision
+}
+
+fn requeue_derived(edit versions: Map<Language, Version>, corrected: Language) {
+  claim every language: Language {
+    versions.get(language) == match (old versions).get(language) {
+      some(version) if version.ancestors.has(corrected) =>
+        some(Version { ..version, stage: :waiting })
+      else => (old versions).get(language)
+    }
+  }
+
+  for _, edit version in versions {
+    if version.ancestors.has(corrected) { version.stage = :waiting }
+  }
+}
+
+proof fn ancestors_are_shallower(document: Document, language: Language, ancestor: Language) {
+  claim if document.versions.get(language) is some(version) and version.ancestors.has(ancestor) {
+    document.versions.get(ancestor) is some(found) and found.ancestors.size < version.ancestors.size
+  }
+
+  decreases document.versions.get(language)?.ancestors.size else 0
+
+  if document.versions.get(language)?.source() is some(source) {
+    ancestors_are_shallower(document, source, ancestor)
+  }
 }

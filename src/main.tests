@@ -150,6 +150,22 @@ fn text_of(name: Str, language: Str) -> Text {
   if json.try_decode<Reply>(reply) is some(:version(version)) { version.text } else { kind(reply) }
 }
 
+fn correct_request(language: Str, revision: Int, text: Str) -> Text {
+  request("correct")
+    .put("document", 1)
+    .put("language", language)
+    .put("revision", revision)
+    .put("text", text)
+    .finish()
+}
+
+// Corrects the first document. Returns what was requeued, as in "it mt", or else an error's code.
+fn correct(name: Str, language: Str, revision: Int, text: Str) -> Text {
+  reply = send(name, correct_request(language, revision, text))
+  some(:corrected(corrected)) = json.try_decode<Reply>(reply) else return kind(reply)
+  corrected.requeued.join(" ")
+}
+
 // ## Connections
 
 test "a client signs in once, with a token for its role" {
@@ -520,5 +536,116 @@ test "a translator with a requester's name doesn't own their documents" {
     start(["TRANSLATORS=rita:{token_of("namesake")}"])
     expect kind(send("other", sign_in_request("translator", token_of("namesake")))) == "welcome"
     expect text_of("other", "en") == "not_found"
+  })
+}
+
+// ## Correcting
+
+// Finishes en>fr>it>mt and en>de. Their revisions are fr 2, it 3, mt 4 and de 5.
+fn finish_relay() {
+  register("ann", "en>fr")
+  register("bo", "fr>it")
+  register("cy", "it>mt")
+  register("di", "en>de")
+  submit("memo", "mt de")
+  for (name, text) in [("ann", "Bonjour"), ("bo", "Ciao"), ("cy", "Bonġu"), ("di", "Hallo")] {
+    translate(name, text)
+  }
+}
+
+test "a correction requeues what's derived from it, and nothing else" {
+  with_server(() => {
+    finish_relay()
+    expect correct("ann", "fr", 2, "Salut") == "it mt"
+    expect progress() == "en>de finished, en>fr finished, en>fr>it ready, en>fr>it>mt blocked"
+    expect text_of("rita", "mt") == "not_finished" and text_of("rita", "de") == "Hallo"
+    expect send("rita", read_request("fr"))
+      .contains(`"translator":"ann","corrected_by":"translator"`)
+    expect take_task("bo") == "1 fr>it: Salut"
+  })
+}
+
+test "correcting the original requeues everything, and correcting a leaf nothing" {
+  with_server(() => {
+    finish_relay()
+    expect correct("rita", "mt", 4, "Ħello") == "" and text_of("rita", "mt") == "Ħello"
+    expect correct("rita", "en", 1, "Hi") == "de fr it mt"
+    expect take_task("ann") == "1 en>fr: Hi"
+  })
+}
+
+test "a translation of the old text is refused, even from someone who has taken the task again" {
+  with_server(() => {
+    register("ann", "en>fr")
+    submit("memo", "fr")
+    _ = take_task("ann")
+    old_task = held("ann")[0]
+    expect correct("rita", "en", 1, "Goodbye") == "fr"
+    expect held("ann").is_empty()
+    expect take_task("ann") == "1 en>fr: Goodbye"
+    expect kind(send("ann", return_request(old_task, "Bonjour"))) == "not_held"
+  })
+}
+
+test "a repeated correction requeues nothing, and one of an older revision is refused" {
+  with_server(() => {
+    finish_relay()
+    expect correct("rita", "it", 3, "Salve") == "mt"
+    translate("cy", "Sliem")
+    expect correct("rita", "it", 3, "Salve") == ""
+    expect correct("bo", "it", 3, "Buongiorno") == "outdated"
+    expect text_of("rita", "it") == "Salve" and text_of("rita", "mt") == "Sliem"
+  })
+}
+
+test "only the requester or its translator can correct a version, and only a finished one" {
+  with_server(() => {
+    finish_relay()
+    for name in ["ray", "bo"] { expect correct(name, "fr", 2, "Salut") == "not_found" }
+    _ = correct("ann", "fr", 2, "Salut")
+    _ = take_task("bo")
+    expect correct("bo", "fr", 6, "Coucou") == "not_yours"
+    expect correct("rita", "it", 3, "Salve") == "not_finished"
+  })
+}
+
+test "requeued versions keep their routes, unless a translator has gone" {
+  with_server(() => {
+    finish_relay()
+    register("di", "en>de de>mt")
+    _ = correct("rita", "it", 3, "Salve")
+    expect progress().ends_with("en>fr>it finished, en>fr>it>mt ready")
+
+    translate("cy", "Sliem")
+    leave("bo")
+    _ = correct("rita", "fr", 2, "Salut")
+    expect progress() == "en>de finished, en>fr finished, en>de>mt ready"
+  })
+}
+
+test "a correction lets a target use a route that a finished version was too deep for" {
+  with_server(() => {
+    register("ann", "en>fr fr>it")
+    submit("memo", "it mt", limit: 1)
+    for text in ["Bonjour", "Ciao"] { translate("ann", text) }
+    register("bo", "en>it it>mt")
+    expect progress() == "en>fr finished, en>fr>it finished, mt unrouted"
+
+    _ = correct("rita", "en", 1, "Hi")
+    expect progress() == "en>it ready, en>it>mt blocked"
+  })
+}
+
+test "a return that races with a correction of its source never stays finished" {
+  with_server(() => {
+    register("ann", "en>fr")
+    submit("memo", "fr")
+    _ = take_task("ann")
+    returning = return_request(held("ann")[0], "Bonjour")
+    (_, requeued) = simulate(only: [], () => {
+      tasks.all(() => send("ann", returning), () => correct("rita", "en", 1, "Goodbye"))
+    })
+
+    expect requeued == "fr" and progress() == "en>fr ready"
   })
 }

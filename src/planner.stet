@@ -22,7 +22,7 @@ fn Network.capacity(self, from: Language, to: Language) -> Int {
   (@capacities.get(from) else return 0).get(to) else 0
 }
 
-fn Network.links(self, from: Language, to: Language) -> Bool { @capacity(from, to) > 0 }
+pub fn Network.links(self, from: Language, to: Language) -> Bool { @capacity(from, to) > 0 }
 
 // A language that the document can reach.
 data Stop {

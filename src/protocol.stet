@@ -7,7 +7,7 @@ import ./rejection { Rejection }
 import ./reports { Status }
 import ./state { Content, DocumentId, Reference }
 import ./translator { Capacity }
-import ./versions { FinishedVersion }
+import ./versions { Corrected, FinishedVersion }
 import ./work { Delivery, NoTask, Task }
 
 // ## Requests
@@ -22,6 +22,7 @@ pub type Request =
   | submit(NewDocument)
   | status(DocumentName)
   | read_version(VersionName)
+  | correct(Correction)
 
 pub Request is Json { tag = :member("op") }
 
@@ -50,6 +51,9 @@ pub data NewDocument {
 pub data DocumentName { document: DocumentId }
 pub data VersionName { document: DocumentId, language: Language }
 
+// `revision` is the one that was corrected, so that a newer text isn't overwritten unseen.
+pub data Correction { document: DocumentId, language: Language, revision: Revision, text: Content }
+
 // Unknown fields are refused, so that a misspelled one isn't silently ignored.
 pub fn parse(line: [u8]) -> Request { json.decode_strict<Request>(line) }
 
@@ -65,6 +69,7 @@ pub type Reply =
   | held(HeldTasks)
   | confirmed(Receipt)
   | version(FinishedVersion)
+  | corrected(Corrected)
 
 pub Reply is Json { tag = :member("reply") }
 

@@ -1,7 +1,8 @@
 // Brings the unfinished documents' plans up to date after the roster changes. That's done in
 // batches, so that other requests go on meanwhile. An outdated plan can only delay a task, since
 // the pair is checked when a task is taken.
-import ./planner
+import ./document { Document }
+import ./planner { Network }
 import ./state { Replanning, State }
 
 const batch_size = 100
@@ -36,4 +37,23 @@ pub fn next_batch(edit state: State) {
   } else {
     none
   }
+}
+
+// Versions that a correction requeues keep their routes, so that the corrected text is used. But
+// the roster may have changed since they were planned, so this replans if a route has lost its
+// translator, or if a target that had no route can now have one.
+pub fn mend(edit document: Document, network: Network) {
+  var replanned = copy document
+  replanned.set_plan(planner.plan(document, network))
+
+  has_broken_route = document.versions.any((language, version) => {
+    version.stage is :waiting
+      and version.source() is some(from)
+      and not network.links(from, language)
+  })
+
+  reaches_more = document.targets.any(
+    target => replanned.versions.has(target) and not document.versions.has(target)
+  )
+  if has_broken_route or reaches_more { document = replanned }
 }

@@ -1,5 +1,5 @@
 // What clients are told about a document and its routes.
-import ./document { Document, Revision }
+import ./document { Corrector, Document, Revision }
 import ./languages { Language }
 import ./state { DocumentId, Reference, Submission }
 
@@ -10,7 +10,7 @@ pub type Progress =
   | finished
 
 // One translation along a route. It has a translator once somebody has taken it.
-pub data Leg { from: Language, to: Language, translator: Text? }
+pub data Leg { from: Language, to: Language, translator: Text?, corrected_by: Corrector? }
 
 // The route is only a plan until the version is held.
 pub data VersionReport {
@@ -69,7 +69,8 @@ pub fn route(document: Document, language: Language) -> List<Leg> {
 
     version = document.versions[to]
     from = version.source() else return legs
-    legs.insert(0, Leg { from, to, translator: version.job()?.translator })
+    translator = version.job()?.translator
+    legs.insert(0, Leg { from, to, translator, corrected_by: version.corrected_by() })
     to = from
   }
 }
@@ -86,4 +87,5 @@ spec fn is_real(document: Document, leg: Leg) -> Bool {
   document.versions.get(leg.to) is some(version)
     and version.source() == some(leg.from)
     and leg.translator == version.job()?.translator
+    and leg.corrected_by == version.corrected_by()
 }
