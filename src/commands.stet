@@ -1,13 +1,13 @@
 // Carries out a signed-in caller's requests. A change gets its reply only once it's safely on disk,
 // and one that's rejected partway changes nothing.
 import error
-import time
+import server/listener
 import server/rules
 import server/store
 import ./callers { Caller }
 import ./protocol {
-  Correction, HeldTasks, Idle, NewDocument, Receipt, Registration, Reply, Request, Translation,
-  VersionName,
+  Correction, HeldTasks, Idle, NewDocument, Patience, Receipt, Registration, Reply, Request,
+  Translation, VersionName,
 }
 import ./rejection { Rejection }
 import ./reports
@@ -16,13 +16,15 @@ import ./state { DocumentId, database }
 import ./submissions { AlreadySubmitted }
 import ./translator { Translator }
 import ./versions
+import ./waiting
 import ./work
 
-pub fn respond(caller: Caller, request: Request) -> Reply {
-  run(caller, request) catch e {
+pub fn respond(edit connection: listener.Connection, caller: Caller, request: Request) -> Reply {
+  run(edit connection, caller, request) catch e {
     match e {
       Rejection(reason) => Reply.rejected(reason)
       AlreadySubmitted(earlier) => Reply.already_submitted(earlier.id)
+      listener.EndReason(reason) => fail reason
       error.Error(failure) => {
         Log.line("the store failed: {failure}")
         Reply.rejected(if failure.had_no_effect() { :try_later } else { :outcome_unknown })
@@ -31,12 +33,12 @@ pub fn respond(caller: Caller, request: Request) -> Reply {
   }
 }
 
-fn run(caller: Caller, request: Request) -> Reply {
+fn run(edit connection: listener.Connection, caller: Caller, request: Request) -> Reply {
   match request {
     :sign_in(_) => fail Rejection.already_signed_in
     :register(registration) => register(caller.name_as(:translator), registration)
     :leave => leave(caller.name_as(:translator))
-    :take_task => take_task(caller.name_as(:translator))
+    :take_task(patience) => take_task(edit connection, caller.name_as(:translator), patience)
     :held => held_tasks(caller.name_as(:translator))
     :return_task(translation) => return_task(caller.name_as(:translator), translation)
     :submit(new) => submit(caller.name_as(:requester), new)
@@ -60,12 +62,8 @@ fn leave(name: Str) -> Reply {
   :ok
 }
 
-fn take_task(name: Str) -> Reply {
-  taken = database.change(rules.no_caller(), (state, tx) => {
-    work.take_task(edit state, name, time.date(tx.now))
-  })
-
-  match taken {
+fn take_task(edit connection: listener.Connection, name: Str, patience: Patience) -> Reply {
+  match waiting.take_within(edit connection, name, Duration.from_seconds(patience.wait_seconds)) {
     :delivery(delivery) => :task(delivery)
     :nothing(reason) => :no_task(Idle { reason })
   }

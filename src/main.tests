@@ -649,3 +649,86 @@ test "a return that races with a correction of its source never stays finished" 
     expect requeued == "fr" and progress() == "en>fr ready"
   })
 }
+
+// ## Waiting
+
+fn begin_waiting(name: Str, seconds: Int = 3_600) {
+  expect send(name, request("take_task").put("wait_seconds", seconds).finish()) == ""
+}
+
+fn arrived(name: Str) -> Text { summary(write_bytes(name, "", 1s).bytes().utf8_lossy()) }
+
+test "a waiting translator gets the next stage as soon as its source is confirmed" {
+  with_server(() => {
+    register("ann", "en>fr")
+    register("bo", "fr>mt")
+    for name in ["ann", "bo"] { begin_waiting(name) }
+    submit("memo", "mt")
+    expect arrived("ann") == "1 en>fr: Hello" and arrived("bo") == "no reply"
+    finish("ann", "Bonjour")
+    expect arrived("bo") == "1 fr>mt: Bonjour"
+  })
+}
+
+test "of several who wait, one gets the task and the rest wait for the next" {
+  with_server(() => {
+    names = translators[..3]
+    for name in names {
+      register(name, "en>fr")
+      begin_waiting(name)
+    }
+
+    simulate(only: [], () => submit("first", "fr"))
+    expect names.map(name => arrived(name)).sorted() == ["1 en>fr: Hello", "no reply", "no reply"]
+    submit("second", "fr")
+    expect names.map(name => arrived(name)).sorted() == ["2 en>fr: Hello", "no reply", "no reply"]
+  })
+}
+
+test "a wait ends at its time, at the next request, or when the translator leaves" {
+  with_server(() => {
+    register("ann", "en>fr")
+    begin_waiting("ann", seconds: 60)
+    wait(45s)
+    expect arrived("ann") == "no reply"
+    wait(5s)
+    expect arrived("ann") == "nothing_ready"
+
+    begin_waiting("ann")
+    expect send("ann", `{"op":"held"}`).lines().map(line => kind(line)) == ["no_task", "held"]
+
+    begin_waiting("ann")
+    _ = send("laptop", sign_in_request("translator", token_of("ann")))
+    leave("laptop")
+    expect arrived("ann") == "not_registered"
+  })
+}
+
+test "a wait for capacity ends at midnight" {
+  with_server(() => {
+    register("ann", "en>fr", capacity: 1)
+    for reference in ["a", "b"] { submit(reference, "fr") }
+    _ = take_task("ann")
+    move_clock(14h + 30m)  // A scene begins just after 09:00.
+    begin_waiting("ann")
+    wait(28m)
+    expect arrived("ann") == "no reply"
+    wait(2m)
+    expect arrived("ann") == "2 en>fr: Hello"
+  })
+}
+
+test "a client that disconnects while it waits is given nothing, and a shutdown ends a wait" {
+  with_server(() => {
+    register("ann", "en>fr")
+    register("bo", "en>de")
+    for name in ["ann", "bo"] { begin_waiting(name) }
+    close("ann")
+    submit("memo", "fr")
+    expect progress() == "en>fr ready"
+
+    since = checkpoint()
+    send_sigterm()
+    expect since.exit_codes() == [0] and checkpoint().at - since.at < 1000
+  })
+}

@@ -16,7 +16,7 @@ pub type Request =
   | sign_in(SignIn)
   | register(Registration)
   | leave
-  | take_task
+  | take_task(Patience)
   | held
   | return_task(Translation)
   | submit(NewDocument)
@@ -30,6 +30,9 @@ pub data SignIn { role: Role, token: Text }
 
 pub type Pairs = List<Pair> where 1 <= it.size <= 1_000
 pub data Registration { pairs: Pairs, daily_capacity: Capacity }
+
+pub type WaitSeconds = Int where 0 <= it <= 3_600
+pub data Patience { wait_seconds: WaitSeconds = 0 }
 
 pub data Translation {
   document: DocumentId,

@@ -38,7 +38,8 @@ pub fn handle_connection(edit connection: listener.Connection, accounts: Account
       continue
     }
 
-    connection.send(commands.respond(caller, request).line())
+    reply = commands.respond(edit connection, caller, request)
+    connection.send(reply.line())
   }
 }
 

@@ -1,0 +1,40 @@
+// Lets a translator's client wait for a task, so that it doesn't have to poll.
+import time
+import server/listener
+import server/rules
+import ./state { database }
+import ./work { Taken }
+
+// The wait also ends when the client sends another request, so a connection is never stuck in it.
+pub fn take_within(edit connection: listener.Connection, name: Str, patience: Duration) -> Taken {
+  deadline = Clock.monotonic() + patience
+  loop {
+    now = Clock.now()
+    today = time.date(now)
+    taken = try_to_take(name, today)
+    :nothing(reason) = taken else return taken
+
+    time_left = deadline - Clock.monotonic()
+    if time_left <= 0s { return :nothing(reason) }
+
+    // Capacity comes back at midnight, with no change to the store.
+    timeout = min(time_left, today.start_of_day() + 24h - now)
+    news = database.watch(state => {
+      (work.offer_for(state, name, today) catch _ { return true }) is :ready(_, _)
+    })
+
+    connection.mark_idle()
+    if connection.wait_for_input_or(news.key, timeout, () => news.is_due()) is :input {
+      return :nothing(reason)
+    }
+  }
+}
+
+// Looks before it makes a change, so that clients who have nothing to take don't hold up writes.
+fn try_to_take(name: Str, today: time.Date) -> Taken {
+  if work.offer_for(database.state(), name, today) is :nothing(reason) { return :nothing(reason) }
+  database.change(
+    rules.no_caller(),
+    (state, tx) => work.take_task(edit state, name, time.date(tx.now)),
+  )
+}
