@@ -6,8 +6,8 @@ import server/rules
 import server/store
 import ./callers { Caller }
 import ./protocol {
-  Correction, HeldTasks, Idle, NewDocument, Patience, Receipt, Registration, Reply, Request,
-  Translation, VersionName,
+  Correction, HeldTasks, Idle, Listing, NewDocument, Patience, Receipt, Registration, Reply,
+  Request, Translation, VersionName,
 }
 import ./rejection { Rejection }
 import ./reports
@@ -43,6 +43,8 @@ fn run(edit connection: listener.Connection, caller: Caller, request: Request) -
     :return_task(translation) => return_task(caller.name_as(:translator), translation)
     :submit(new) => submit(caller.name_as(:requester), new)
     :status(named) => status(caller.name_as(:requester), named.document)
+    :list(page) => list(caller.name_as(:requester), page.after)
+    :delete(named) => delete(caller.name_as(:requester), named.document)
     :read_version(named) => read_version(caller, named)
     :correct(correction) => correct(caller, correction)
   }
@@ -90,6 +92,15 @@ fn submit(owner: Str, new: NewDocument) -> Reply {
 
 fn status(owner: Str, id: DocumentId) -> Reply {
   :status(reports.status(id, submissions.owned_by(database.state(), owner, id)))
+}
+
+fn list(owner: Str, after: DocumentId?) -> Reply {
+  :list(Listing { documents: submissions.list(database.state(), owner, after) })
+}
+
+fn delete(owner: Str, id: DocumentId) -> Reply {
+  database.change(rules.no_caller(), (state, _) => submissions.delete(edit state, owner, id))
+  :ok
 }
 
 // ## Either role

@@ -732,3 +732,40 @@ test "a client that disconnects while it waits is given nothing, and a shutdown 
     expect since.exit_codes() == [0] and checkpoint().at - since.at < 1000
   })
 }
+
+// ## Listing and deleting
+
+fn listed(name: Str, list_request: Str) -> List<Int> {
+  :list(listing) = json.decode<Reply>(send(name, list_request)) else panic("it isn't a list")
+  listing.documents.map(entry => entry.document)
+}
+
+test "a requester lists their own documents, a page at a time" {
+  with_server(() => {
+    _ = send("ray", submit_request("memo", "fr"))
+    for i in 0..101 { submit("memo {i}", "fr") }
+    expect send("ray", `{"op":"list"}`)
+      == `{"reply":"list","documents":[{"document":1,"reference":"memo","finished":false}]}`
+    expect listed("rita", `{"op":"list"}`) == List.filled_by(100, i => i + 2)
+    expect listed("rita", `{"op":"list","after":101}`) == [102]
+    expect listed("rita", `{"op":"list","after":102}`).is_empty()
+  })
+}
+
+test "deleting a document withdraws its tasks, and frees its reference but not its number" {
+  with_server(() => {
+    register("ann", "en>de en>fr")
+    submit("memo", "de fr")
+    _ = take_task("ann")
+    task = held("ann")[0]
+    deletion = `{"op":"delete","document":1}`
+    expect kind(send("ray", deletion)) == "not_found"
+    expect send("rita", deletion) == ok
+
+    expect held("ann").is_empty() and take_task("ann") == "nothing_ready"
+    expect text_of("rita", "en") == "not_found"
+    submit("memo", "de")
+    expect take_task("ann") == "2 en>de: Hello"
+    expect kind(send("ann", return_request(task, "Hallo"))) == "not_held"
+  })
+}

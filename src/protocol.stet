@@ -6,6 +6,7 @@ import ./languages { Language, Pair }
 import ./rejection { Rejection }
 import ./reports { Status }
 import ./state { Content, DocumentId, Reference }
+import ./submissions { Summary }
 import ./translator { Capacity }
 import ./versions { Corrected, FinishedVersion }
 import ./work { Delivery, NoTask, Task }
@@ -21,6 +22,8 @@ pub type Request =
   | return_task(Translation)
   | submit(NewDocument)
   | status(DocumentName)
+  | list(Page)
+  | delete(DocumentName)
   | read_version(VersionName)
   | correct(Correction)
 
@@ -51,6 +54,7 @@ pub data NewDocument {
   where not targets.has(language) and Set.of(targets).size == targets.size,
     "targets must differ from each other and from the original's language"
 
+pub data Page { after: DocumentId? }
 pub data DocumentName { document: DocumentId }
 pub data VersionName { document: DocumentId, language: Language }
 
@@ -67,6 +71,7 @@ pub type Reply =
   | error(Problem)
   | welcome(Caller)
   | status(Status)
+  | list(Listing)
   | task(Delivery)
   | no_task(Idle)
   | held(HeldTasks)
@@ -79,6 +84,7 @@ pub Reply is Json { tag = :member("reply") }
 pub data Problem { code: Text, message: Text, document: DocumentId? = none }
 pub data Idle { reason: NoTask }
 pub data HeldTasks { tasks: List<Task> }
+pub data Listing { documents: List<Summary> }
 pub data Receipt { revision: Revision }
 
 pub fn Reply.rejected(reason: Rejection) -> Reply {

@@ -3,9 +3,10 @@ import ./document { Document }
 import ./planner
 import ./protocol { NewDocument }
 import ./rejection { Rejection }
-import ./state { DocumentId, SavedText, State, Submission }
+import ./state { DocumentId, Reference, SavedText, State, Submission }
 
 const max_documents_per_requester = 100_000
+const page_size = 100
 
 // The owner already has a document with this reference.
 pub data AlreadySubmitted { id: DocumentId }
@@ -38,4 +39,23 @@ pub fn owned_by(state: State, owner: Str, id: DocumentId) -> Submission {
   submission = state.submissions.get(id) else fail Rejection.not_found
   if submission.owner != owner { fail Rejection.not_found }
   submission
+}
+
+pub data Summary { document: DocumentId, reference: Reference, finished: Bool }
+
+// Returns a page of the owner's documents, oldest first.
+pub fn list(state: State, owner: Str, after: DocumentId?) -> List<Summary> {
+  page = state.submissions.all_with_key(it => it.owner, owner).after(after).limit(page_size)
+  page.to_list().map(((id, submission)) => Summary {
+    document: id,
+    reference: submission.reference,
+    finished: submission.document.is_finished(),
+  })
+}
+
+// Its tasks go with it, even those that are held.
+pub fn delete(edit state: State, owner: Str, id: DocumentId) {
+  document = owned_by(state, owner, id).document
+  for language in document.versions.keys() { state.texts.remove((id, language)) }
+  state.submissions.remove(id)
 }
