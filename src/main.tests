@@ -769,3 +769,59 @@ test "deleting a document withdraws its tasks, and frees its reference but not i
     expect kind(send("ann", return_request(task, "Hallo"))) == "not_held"
   })
 }
+
+// ## Failures
+
+// Each of these runs many times, with a different crash, power loss or disk fault in `simulate`.
+
+fn sign_everyone_in_again() {
+  for name in translators + requesters { close(name) }
+  sign_everyone_in()
+}
+
+test "whatever fails, a returned text is kept if it was confirmed, and is otherwise still held" {
+  with_server(() => {
+    register("ann", "en>fr")
+    register("bo", "fr>mt")
+    submit("memo", "mt")
+    _ = take_task("ann")
+    returning = return_request(held("ann")[0], "Bonjour")
+    reply = simulate(() => send("ann", returning))
+
+    sign_everyone_in_again()
+    if progress() != "en>fr finished, en>fr>mt ready" {
+      expect kind(reply) != "confirmed" and progress() == "en>fr held, en>fr>mt blocked"
+    }
+
+    expect kind(send("ann", returning)) == "confirmed"
+    expect take_task("bo") == "1 fr>mt: Bonjour"
+  })
+}
+
+test "whatever fails, a correction and its requeuing happen together or not at all" {
+  with_server(() => {
+    register("ann", "en>fr")
+    submit("memo", "fr")
+    translate("ann", "Bonjour")
+    reply = simulate(() => correct("rita", "en", 1, "Goodbye"))
+
+    sign_everyone_in_again()
+    texts = "{text_of("rita", "en")} {text_of("rita", "fr")}"
+    expect texts == "Goodbye not_finished" or (texts == "Hello Bonjour" and reply != "fr")
+  })
+}
+
+test "whatever fails, a task is either held or still in the queue" {
+  with_server(() => {
+    register("ann", "en>fr", capacity: 1)
+    submit("memo", "fr")
+    reply = simulate(() => take_task("ann"))
+
+    sign_everyone_in_again()
+    if held("ann").is_empty() {
+      expect reply != "1 en>fr: Hello" and take_task("ann") == "1 en>fr: Hello"
+    } else {
+      expect text_of("ann", "en") == "Hello" and take_task("ann") == "at_capacity"
+    }
+  })
+}
