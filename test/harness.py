@@ -1,0 +1,68 @@
+"""Starts the built server and talks to it, for the scripts here and in slow/.
+
+PROGRAM is the built server, and PORT is a free port. The data goes in the current folder.
+"""
+import contextlib
+import json
+import os
+import socket
+import subprocess
+
+PORT = int(os.environ["PORT"])
+
+
+def token(name):
+    return f"secret-token-of-{name}"
+
+
+def command_and_environment(translators, requesters):
+    def listed(names):
+        return ",".join(f"{name}:{token(name)}" for name in names)
+
+    command = [os.environ["PROGRAM"], "--listen", f"127.0.0.1:{PORT}"]
+    return command, {**os.environ, "TRANSLATORS": listed(translators), "REQUESTERS": listed(requesters)}
+
+
+@contextlib.contextmanager
+def server(translators, requesters=("rita",)):
+    """Runs the server, and kills it at the end of the block."""
+    command, environment = command_and_environment(translators, requesters)
+    process = subprocess.Popen(command, env=environment, stdout=subprocess.PIPE)
+    try:
+        assert process.stdout.readline().startswith(b"listening"), "the server didn't start"
+        yield process
+    finally:
+        process.kill()
+        process.wait()
+
+
+class Client:
+    def __init__(self, name, role="translator"):
+        self.socket = socket.create_connection(("127.0.0.1", PORT), timeout=120)
+        self.lines = self.socket.makefile("rb")
+        self.call("welcome", "sign_in", role=role, token=token(name))
+
+    def send(self, op, **fields):
+        self.socket.sendall(json.dumps({"op": op, **fields}).encode() + b"\n")
+
+    def receive(self):
+        return json.loads(self.lines.readline())
+
+    def call(self, expected, op, **fields):
+        """Sends a request, and checks the reply's kind or its error code."""
+        self.send(op, **fields)
+        reply = self.receive()
+        assert reply.get("code", reply["reply"]) == expected, (op, str(reply)[:300])
+        return reply
+
+    def register(self, pairs, capacity=1_000_000):
+        listed = [{"from": source, "to": target} for source, target in pairs]
+        self.call("ok", "register", pairs=listed, daily_capacity=capacity)
+
+    def submit(self, reference, targets, text="Hello", limit=10, expected="status"):
+        return self.call(expected, "submit", reference=reference, language="en", targets=targets,
+                         max_intermediates=limit, text=text)
+
+    def finish(self, task, text):
+        self.call("confirmed", "return_task", document=task["document"], language=task["to"],
+                  source_revision=task["source_revision"], text=text)

@@ -1,0 +1,96 @@
+#!/usr/bin/env python3
+"""Checks the built server, for what a simulation can't show: real sockets and the largest sizes."""
+import subprocess
+import sys
+from concurrent.futures import ThreadPoolExecutor
+
+sys.dont_write_bytecode = True
+from harness import Client, command_and_environment, server
+
+MIB = 1 << 20
+CROWD = [f"crowd-{i}" for i in range(40)]
+TRANSLATORS = ["ann"] + CROWD
+
+
+def a_token_has_only_one_role():
+    command, environment = command_and_environment(["ann"], ["ann"])
+    assert subprocess.run(command, env=environment, timeout=20).returncode == 2
+
+
+def largest_document(rita, ann):
+    targets = [f"xx-{i}" for i in range(100)]
+    ann.register([("en", target) for target in targets])
+    rita.submit("too large", targets, "x" * (MIB + 1), expected="malformed")
+    id = rita.submit("largest", targets, "x" * MIB)["document"]
+    for _ in targets:
+        ann.finish(ann.call("task", "take_task")["task"], "y" * MIB)
+    assert rita.call("status", "status", document=id)["finished"]
+
+    escaped = "\x01" * MIB  # JSON writes this in 6 MiB.
+    corrected = rita.call("corrected", "correct", document=id, language="en", revision=1, text=escaped)
+    assert corrected["requeued"] == sorted(targets)
+    assert ann.call("task", "take_task")["text"] == escaped
+    rita.call("ok", "delete", document=id)
+
+
+def longest_route(rita, ann):
+    chain = ["en"] + [f"xx-{i}" for i in range(12)]
+    ann.register(zip(chain, chain[1:]))
+    status = rita.submit("longest", chain[-2:])
+    assert status["unrouted"] == [chain[-1]]
+    for _ in range(11):
+        ann.finish(ann.call("task", "take_task")["task"], "text")
+    version = rita.call("version", "read_version", document=status["document"], language=chain[-2])
+    assert [leg["to"] for leg in version["route"]] == chain[1:-1]
+
+
+def most_held_tasks(rita, ann):
+    targets = [f"yy-{i}" for i in range(100)]
+    ann.register([("en", target) for target in targets])
+    for i in range(6):
+        rita.submit(f"held {i}", targets)
+    for _ in range(500):
+        ann.call("task", "take_task")
+    assert ann.call("no_task", "take_task")["reason"] == "holding_too_many"
+    assert len(ann.call("held", "held")["tasks"]) == 500
+    ann.call("ok", "leave")
+    assert ann.call("held", "held")["tasks"] == []
+
+
+def a_crowd_does_each_task_once(rita):
+    """Each translator waits for exactly their capacity, which adds up to the work that there is."""
+    def work(index):
+        client = Client(CROWD[index])
+        client.register([("en", "fr") if index % 2 else ("fr", "mt")], capacity=10)
+        done = []
+        for _ in range(10):
+            delivery = client.call("task", "take_task", wait_seconds=100)
+            task = delivery["task"]
+            client.finish(task, f"{delivery['text']} {task['to']}")
+            done.append((task["document"], task["to"]))
+        return done
+
+    with ThreadPoolExecutor(len(CROWD)) as pool:
+        results = pool.map(work, range(len(CROWD)))
+        ids = [rita.submit(f"crowd {i}", ["mt"], text=str(i))["document"] for i in range(200)]
+        done = sorted(task for result in results for task in result)
+    assert done == [(id, language) for id in ids for language in ["fr", "mt"]]
+    return ids
+
+
+a_token_has_only_one_role()
+
+with server(TRANSLATORS):
+    rita, ann = Client("rita", "requester"), Client("ann")
+    largest_document(rita, ann)
+    longest_route(rita, ann)
+    most_held_tasks(rita, ann)
+    ids = a_crowd_does_each_task_once(rita)
+
+# The first server was killed.
+with server(TRANSLATORS) as process:
+    rita = Client("rita", "requester")
+    for i, id in enumerate(ids):
+        assert rita.call("version", "read_version", document=id, language="mt")["text"] == f"{i} fr mt"
+    process.terminate()
+    assert process.wait(timeout=30) == 0
