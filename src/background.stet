@@ -31,7 +31,7 @@ fn dismiss_withdrawn(accounts: Accounts) {
 }
 
 fn keep_replanning() {
-  while store.on_sync.wait_until(forever, () => database.state().replanning is not none) {
+  while store.on_sync.wait_until(forever, () => database.state().replanning() is not none) {
     database.change(rules.no_caller(), (state, _) => replanning.next_batch(edit state))
   }
 }

@@ -23,7 +23,7 @@ type Limit = Int where 0 <= it <= 3
 data Given { task: Task, translator: Text, text: Text? = none }
 
 type World {
-  state: State = State {},
+  state: State = State(),
   limit: Limit,
   today: time.Date = time.Date { year: 2027, month: 1, day: 1 },
   roster: Map<Text, Translator> = Map(),

@@ -24,6 +24,12 @@ fn Network.capacity(self, from: Language, to: Language) -> Int {
 
 pub fn Network.links(self, from: Language, to: Language) -> Bool { @capacity(from, to) > 0 }
 
+// Returns a capacity for each of these languages that `from` can be translated into.
+fn Network.capacities_among(self, from: Language, languages: [Language]) -> List<Int> {
+  outgoing = @capacities.get(from) else return []
+  languages.filter_map(to => outgoing.get(to))
+}
+
 // A language that the document can reach.
 data Stop {
   language: Language,
@@ -99,9 +105,8 @@ fn choose_sources(layer: [Stop], needed: [Language], network: Network) -> List<L
   var unserved = needed.filter(to => not sources.any(from => network.links(from, to)))
   while not unserved.is_empty() {
     best = layer.min_by(stop => {
-      served = unserved.count(to => network.links(stop.language, to))
-      capacity = unserved.sum(to => network.capacity(stop.language, to))
-      (-served, stop.extra_work, -capacity)
+      capacities = network.capacities_among(stop.language, unserved)
+      (-capacities.size, stop.extra_work, -capacities.sum())
     }) else panic("a language is in a layer because the one before leads to it")
 
     unserved.retain(to => not network.links(best.language, to))

@@ -10,16 +10,16 @@ const batch_size = 100
 // Does the first batch at once, so a small queue is replanned in the same change as the roster.
 pub fn begin(edit state: State) {
   // A pass that's under way goes on to its end, or frequent changes would starve later documents.
-  state.replanning = match state.replanning {
+  state.set_replanning(match state.replanning() {
     some(pass) => Replanning { ..pass, is_outdated: true }
     none => Replanning {}
-  }
+  })
 
   next_batch(edit state)
 }
 
 pub fn next_batch(edit state: State) {
-  pass = state.replanning else return
+  pass = state.replanning() else return
   unfinished = state.submissions.all_with_key(it => it.is_finished, false)
   batch = unfinished.after(pass.last_done).limit(batch_size).to_list()
 
@@ -30,13 +30,15 @@ pub fn next_batch(edit state: State) {
     if document != submission.document { state.set_document(id, document) }
   }
 
-  state.replanning = if batch.size == batch_size {
+  remaining: Replanning? = if batch.size == batch_size {
     Replanning { ..pass, last_done: batch[batch_size - 1].0 }
   } else if pass.is_outdated {
     Replanning {}
   } else {
     none
   }
+
+  state.set_replanning(remaining)
 }
 
 // Versions that a correction requeues keep their routes, so that the corrected text is used. But

@@ -14,7 +14,7 @@ fn routed_count(state: State, language: Str) -> Size {
 }
 
 test "a change during a pass doesn't restart it, and still reaches every document" {
-  var state = State {}
+  var state = State()
   count = each(2 * batch_size, 2 * batch_size + 50)
   for i in 0..count {
     _ = submissions.submit(edit state, "rita", NewDocument {
@@ -32,6 +32,6 @@ test "a change during a pass doesn't restart it, and still reaches every documen
   expect routed_count(state, "fr") == 2 * batch_size
 
   for _ in 0..4 { next_batch(edit state) }
-  expect state.replanning is none
+  expect state.replanning() is none
   expect routed_count(state, "fr") == count and routed_count(state, "de") == count
 }

@@ -50,20 +50,25 @@ pub data Deliveries { count: Size }
 // A pass over the unfinished documents. It's outdated if the roster has changed since it began.
 pub data Replanning { last_done: DocumentId? = none, is_outdated: Bool = false }
 
+data Counters { submitted: Size = 0, replanning: Replanning? = none }
+
 pub type State {
   pub translators: store.Table<Text, Translator> = store.Table(),
   pub supplies: store.Table<(Language, Language), Supply> = store.Table(),
   pub deliveries: store.Table<(Text, time.Date), Deliveries> = store.Table(),
   pub submissions: store.Table<DocumentId, Submission, store.InMemory, SubmissionIndexes> =
     store.Table(),
-  pub submission_count: Size = 0,
-  pub replanning: Replanning? = none,
+
+  // This has one row. Saving a field of State that isn't a table would wake every waiting client.
+  counters: store.Table<Int, Counters> = store.Table(),
 
   // The text of each confirmed version.
   pub texts: store.Table<(DocumentId, Language), SavedText, store.OnDisk> = store.Table(),
 }
 
 pub State is store.Tables
+
+pub fn State.new() -> State { State {} }
 
 pub const database = saved_state.Database<State>.new()
 
@@ -110,4 +115,20 @@ pub fn State.network(self) -> Network {
   Network(
     @supplies.all().to_list().map((((from, to), supply)) => (Pair { from, to }, supply.capacity))
   )
+}
+
+fn State.current_counters(self) -> Counters { @counters.get(0) else Counters {} }
+
+pub fn State.new_document_id(edit self) -> DocumentId {
+  counters = @current_counters()
+  id = counters.submitted + 1
+  @counters.put(0, Counters { ..counters, submitted: id })
+  id
+}
+
+// Returns none when every plan is up to date.
+pub fn State.replanning(self) -> Replanning? { @current_counters().replanning }
+
+pub fn State.set_replanning(edit self, pass: Replanning?) {
+  @counters.put(0, Counters { ..@current_counters(), replanning: pass })
 }

@@ -24,8 +24,7 @@ pub fn submit(edit state: State, owner: Str, new: NewDocument) -> DocumentId {
   var document = Document(new.language, new.targets, new.max_intermediates)
   document.set_plan(planner.plan(document, state.network()))
 
-  state.submission_count += 1
-  id: DocumentId = state.submission_count
+  id = state.new_document_id()
   state.submissions.insert(id, Submission { owner, reference: new.reference, document })
   state.texts.put((id, new.language), SavedText { text: new.text })
   id
