@@ -82,6 +82,13 @@ pub type Document {
     if version.revision() is some(revision) { revision <= @last_revision }
   }
 
+  // What the requester asked for never changes.
+  claim every method {
+    @original == old @original
+      and @targets == old @targets
+      and @max_intermediates == old @max_intermediates
+  }
+
 pub Document is store.Row
 
 pub fn Document.new(
@@ -103,9 +110,15 @@ pub fn Document.revision_of(self, language: Language) -> Revision? {
   (try @versions.get(language)).revision()
 }
 
+// Someone may still hold an intermediate version that a later plan did without.
 pub fn Document.is_finished(self) -> Bool {
-  @versions.all((_, version) => version.stage is :confirmed(_))
-    and @targets.all(target => @versions.has(target))
+  @targets.all(target => @revision_of(target) is not none)
+}
+
+// Whether a change to the roster could change its plan.
+pub fn Document.has_unstarted_work(self) -> Bool {
+  @versions.any((_, version) => version.stage is :waiting)
+    or @targets.any(target => not @versions.has(target))
 }
 
 // Returns the languages whose routes pass through this one.

@@ -435,6 +435,21 @@ test "a newcomer gives a target a route or a shorter one, but work under way sta
   })
 }
 
+test "an intermediate that's no longer needed doesn't keep a document unfinished, or get requeued" {
+  with_server(() => {
+    register("ann", "en>fr fr>mt")
+    submit("memo", "mt")
+    _ = take_task("ann")
+    register("bo", "en>mt")
+    translate("bo", "Bonġu")
+    expect progress() == "en>fr held, en>mt finished"
+    expect json.parse(send("rita", status_request(1))).at("finished").bool()
+
+    leave("ann")
+    expect progress() == "en>mt finished"
+  })
+}
+
 test "dropping a pair gives up its tasks, and pausing doesn't" {
   with_server(() => {
     register("ann", "en>de en>fr")

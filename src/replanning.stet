@@ -20,7 +20,7 @@ pub fn begin(edit state: State) {
 
 pub fn next_batch(edit state: State) {
   pass = state.replanning() else return
-  unfinished = state.submissions.all_with_key(it => it.is_finished, false)
+  unfinished = state.submissions.all_with_key(it => it.has_unstarted_work, true)
   batch = unfinished.after(pass.last_done).limit(batch_size).to_list()
 
   network = state.network()

@@ -24,7 +24,7 @@ pub data SubmissionIndexes {
   owner: store.Index<Text>,
   reference: store.Index<(Text, Text)>,
   ready: store.Index<(Language, Language)>,  // This is each pair's queue.
-  is_finished: store.Index<Bool>,
+  has_unstarted_work: store.Index<Bool>,
   holder: store.Index<Text>,  // Its amounts count each translator's tasks.
 }
 
@@ -32,7 +32,7 @@ pub SubmissionIndexes is store.Indexes<DocumentId, Submission> {
   fn add_keys(edit self, _id: DocumentId, submission: Submission) {
     @owner.add(submission.owner)
     @reference.add_unique((submission.owner, submission.reference))
-    @is_finished.add(submission.document.is_finished())
+    @has_unstarted_work.add(submission.document.has_unstarted_work())
     for pair in submission.document.ready_pairs() { @ready.add((pair.from, pair.to)) }
     for (_, job) in submission.document.holds() { @holder.add_amount(job.translator, 1) }
   }
