@@ -14,3 +14,19 @@
 5. No work is lost. A task stays with one translator until they return it, leave or its source is corrected, and replanning or a crash never undoes a confirmed version.
 6. I'm never given more tasks in a day than my capacity.
 7. Nobody sees or changes my document, except translators, for the part that they were given.
+
+## Other rules
+- A target takes the fewest intermediates that it can, even if a longer route would share more. Among those routes, languages that the document needs anyway come first, then those that serve the most targets, and then greater capacity.
+- A target that has no route is accepted, and gets one when a suitable translator registers.
+- A document has one version of each language. So if a held or finished version is already at the limit, no target can be made from it, even if a shorter way to it has since appeared. Submitting the text again plans it afresh.
+- Joining, or changing a registration, replans the work that nobody has started, as leaving does. In a queue of over 100 unfinished documents, that goes on in the background, so a status may briefly show the old plan.
+- An intermediate version that a new plan does without is dropped if nobody has started it, and otherwise kept. A document is finished when its targets are.
+- A task isn't reserved for anyone. The oldest document goes first, and within it the version that the most others wait for.
+- A capacity of 0 is a pause: the translator keeps what they hold, and no route is planned through them. Dropping a pair gives up its tasks.
+- A task counts toward capacity when it's delivered, even if it's later withdrawn. Leaving and registering again doesn't reset the count.
+- A translator isn't told when a task is withdrawn by a correction or a deletion. It's gone from `held`, and returning it gets `not_held`.
+- A withdrawn token takes effect when the server restarts.
+- A requester can read and correct every finished version of their document, including the original. A translator can read the source of a task that they hold, and can read and correct their own version while they still handle its pair.
+- A correction with the same text changes nothing.
+- Requeued versions keep their routes, and can go to any translator of the pair. But if a route has lost its translator, or a target that had no route can now have one, the document's unstarted work is replanned.
+- A wait for a task ends early, with `no_task`, if the client sends another request.
