@@ -134,11 +134,7 @@ pub fn Document.set_plan(edit self, steps: [Pair]) {
   claim keeps_started_work(old self, self)
 
   @drop_waiting()
-  for step in steps {
-    invariant keeps_started_work(old self, self)
-
-    @add_step(step)
-  }
+  for step in steps { @add_step(step) }
 }
 
 // Work that's under way or finished is left exactly as it was.
