@@ -5,6 +5,7 @@
 - **Is a lost connection leaving?** Here it isn't, because a translation takes hours and a task is held until its text is returned. A translator leaves by saying so, or when the operator withdraws their token. So the tasks of someone who vanishes stay held until the operator does that.
 - **What does daily capacity count?** Here it's tasks delivered in one UTC day, whatever their length.
 - **Is a translator who is full for today "available"?** Here they are, so the task waits for tomorrow, and doesn't go through one more language.
+- **Does a correction requeue an intermediate version that no target needs any more?** Here it does, since the spec says "exactly the translations derived from it", and the requester may have been using that version. It costs a translator a task, unless the next replan drops it first. The document is finished without it.
 
 ## Rules that must always hold
 1. No version passes through more intermediate languages than I allowed.
@@ -20,7 +21,7 @@
 - A target that has no route is accepted, and gets one when a suitable translator registers.
 - A document has one version of each language. So if a held or finished version is already at the limit, no target can be made from it, even if a shorter way to it has since appeared. Submitting the text again plans it afresh.
 - Joining, or changing a registration, replans the work that nobody has started, as leaving does. In a queue of over 100 unfinished documents, that goes on in the background, so a status may briefly show the old plan.
-- An intermediate version that a new plan does without is dropped if nobody has started it, and otherwise kept. A document is finished when its targets are.
+- An intermediate version that a new plan does without is dropped if it's waiting, even after a correction has requeued it, and is kept if it's held or finished. A document is finished when its targets are.
 - A task isn't reserved for anyone. The oldest document goes first, and within it the version that the most others wait for.
 - A capacity of 0 is a pause: the translator keeps what they hold, and no route is planned through them. Dropping a pair gives up its tasks.
 - A task counts toward capacity when it's delivered, even if it's later withdrawn. Leaving and registering again doesn't reset the count.

@@ -435,7 +435,7 @@ test "a newcomer gives a target a route or a shorter one, but work under way sta
   })
 }
 
-test "an intermediate that's no longer needed doesn't keep a document unfinished, or get requeued" {
+test "an unneeded intermediate doesn't keep a document unfinished, and goes when its holder does" {
   with_server(() => {
     register("ann", "en>fr fr>mt")
     submit("memo", "mt")
@@ -635,6 +635,29 @@ test "requeued versions keep their routes, unless a translator has gone" {
     leave("bo")
     _ = correct("rita", "fr", 2, "Salut")
     expect progress() == "en>de finished, en>fr finished, en>de>mt ready"
+  })
+}
+
+test "a correction requeues an intermediate that no target needs, until the next replan drops it" {
+  with_server(() => {
+    register("ann", "en>fr fr>mt")
+    submit("memo", "mt")
+    translate("ann", "Bonjour")
+    register("bo", "en>mt")
+    translate("bo", "Bonġu")
+
+    expect correct("rita", "en", 1, "Goodbye") == "fr mt"
+    expect text_of("rita", "fr") == "not_finished"
+    translate("bo", "Saħħa")
+    expect progress() == "en>fr ready, en>mt finished"
+    expect json.parse(send("rita", status_request(1))).at("finished").bool()
+
+    if each(false, true) {
+      expect take_task("ann") == "1 en>fr: Goodbye"
+    } else {
+      register("cy", "en>de")
+      expect progress() == "en>mt finished" and take_task("ann") == "nothing_ready"
+    }
   })
 }
 
