@@ -82,6 +82,10 @@ pub type Document {
     if version.revision() is some(revision) { revision <= @last_revision }
   }
 
+  // **The route is history.** While a version stays under way or finished, nothing can change
+  // where it came from or who translated it.
+  claim every method { keeps_history(old self, self) }
+
   // What the requester asked for never changes.
   claim every method {
     @original == old @original
@@ -90,6 +94,16 @@ pub type Document {
   }
 
 pub Document is store.Row
+
+spec fn keeps_history(before: Document, after: Document) -> Bool {
+  every language, earlier in before.versions {
+    if earlier.stage is not :waiting
+        and after.versions.get(language) is some(later)
+        and later.stage is not :waiting {
+      later.ancestors == earlier.ancestors and later.job() == earlier.job()
+    }
+  }
+}
 
 pub fn Document.new(
   original: Language,
@@ -252,6 +266,15 @@ pub fn Document.correct(
   claim if result is none { identical(self, old self) }
   claim if result is some(revision) {
     revision > old @last_revision and @revision_of(language) == some(revision)
+  }
+
+  // It keeps its route and its translator, and records who corrected it.
+  claim if result is some(revision) {
+    old @versions.get(language) is some(before)
+      and @versions.get(language) is some(after)
+      and after.ancestors == before.ancestors
+      and after.stage
+        == :confirmed(Confirmation { revision, job: before.job(), corrected_by: corrector })
   }
 
   // **Exactly.** What's derived from it waits again, on the same route, and nothing else changes.
