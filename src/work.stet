@@ -1,11 +1,12 @@
 // Handing out tasks and taking back their texts. A task isn't reserved for anyone in advance: it
 // goes to the first translator of its pair who asks.
 import time
-import ./document { Document, Job, Revision }
+import ./document { Confirmation, Document, Job, Revision, Version }
 import ./languages { Language, Pair }
 import ./protocol { Translation }
 import ./rejection { Rejection }
 import ./state { Content, Deliveries, DocumentId, SavedText, State }
+import ./terms { leaves_other_versions, leaves_translators, saved_text, saved_version }
 import ./translator { Translator }
 
 // This keeps the change small in which someone leaves and gives up all that they hold.
@@ -80,6 +81,25 @@ pub fn take_task(edit state: State, name: Str, today: time.Date) -> Taken {
     state.texts.row((task.document, task.from))?.text == some(text)
   }
 
+  // Afterward it's saved as held by this translator, in the pair that they were told.
+  claim if succeeds and result is :delivery(Delivery { task, .. }) {
+    saved_version(state, task.document, task.to) is some(version)
+      and version.source() == some(task.from)
+      and version.stage is :held(job)
+      and job.translator == name
+      and job.source_revision == task.source_revision
+  }
+
+  // No other version changes, and no other count.
+  claim if succeeds and result is :delivery(Delivery { task, .. }) {
+    leaves_other_versions(old state, state, task.document, task.to)
+      and state.deliveries.differs_only_at(old state.deliveries, (name, today))
+  }
+
+  claim identical(state.texts, old state.texts)
+  claim identical(state.translators, old state.translators)
+  claim if fails or result is :nothing(_) { identical(state, old state) }
+
   (id, pair) = match offer_for(state, name, today) {
     :ready(id, pair) => (id, pair)
     :nothing(reason) => return :nothing(reason)
@@ -108,6 +128,25 @@ pub fn held_tasks(state: State, name: Str) -> List<Task> {
 
 // Confirms a translation, which releases the next stage. Sending the same one again is harmless.
 pub fn return_task(edit state: State, name: Str, returned: Translation) -> Revision {
+  spec before = saved_version(old state, returned.document, returned.language)
+  spec this_job = Job { translator: name, source_revision: returned.source_revision }
+  spec is_held = before?.stage == some(:held(this_job))
+
+  // Its holder can always return it. Nothing else changes anything, so no text is overwritten.
+  claim if is_held { succeeds } else { identical(state, old state) }
+
+  // Whoever is told that it's confirmed has their own text saved, under that revision.
+  claim if succeeds {
+    saved_version(state, returned.document, returned.language) is some(version)
+      and version.revision() == some(result)
+      and version.job() == some(this_job)
+      and some(version.ancestors) == before?.ancestors
+      and saved_text(state, returned.document, returned.language) == some(returned.text)
+  }
+
+  claim leaves_other_versions(old state, state, returned.document, returned.language)
+  claim leaves_translators(old state, state)
+
   Translation { document: id, language, source_revision, text } = returned
   job = Job { translator: name, source_revision }
   var document = state.submissions.get(id)?.document else fail Rejection.not_held

@@ -1,0 +1,46 @@
+// The terms in which claims describe the saved state, and what a request does to it.
+import ./document { Version }
+import ./languages { Language }
+import ./state { Content, DocumentId, State }
+
+pub spec fn saved_version(state: State, id: DocumentId, language: Language) -> Version? {
+  (try state.submissions.row(id)).document.versions.get(language)
+}
+
+pub spec fn saved_text(state: State, id: DocumentId, language: Language) -> Content? {
+  state.texts.row((id, language))?.text
+}
+
+// Every other document is as it was, and so are its texts.
+pub spec fn leaves_other_documents(before: State, after: State, id: DocumentId) -> Bool {
+  every other: DocumentId {
+    if other != id {
+      identical(after.submissions.row(other), before.submissions.row(other))
+        and every language: Language {
+          saved_text(after, other, language) == saved_text(before, other, language)
+        }
+    }
+  }
+}
+
+// So is every other version of this document.
+pub spec fn leaves_other_versions(
+  before: State,
+  after: State,
+  id: DocumentId,
+  language: Language,
+) -> Bool {
+  leaves_other_documents(before, after, id) and every other: Language {
+    if other != language {
+      saved_version(after, id, other) == saved_version(before, id, other)
+        and saved_text(after, id, other) == saved_text(before, id, other)
+    }
+  }
+}
+
+// Nobody's registration has changed, and nor has any day's count of their tasks.
+pub spec fn leaves_translators(before: State, after: State) -> Bool {
+  identical(after.translators, before.translators)
+    and identical(after.supplies, before.supplies)
+    and identical(after.deliveries, before.deliveries)
+}
