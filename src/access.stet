@@ -13,6 +13,10 @@ pub fn document_to_read(
   id: DocumentId,
   language: Language,
 ) -> Document {
+  claim if succeeds {
+    state.submissions.row(id) is some(row) and identical(result, row.document)
+  }
+
   // No requester reads another's document.
   claim if succeeds and caller.role is :requester {
     state.submissions.row(id)?.owner == some(caller.name)
@@ -38,6 +42,10 @@ pub fn document_to_correct(
   id: DocumentId,
   language: Language,
 ) -> Document {
+  claim if succeeds {
+    state.submissions.row(id) is some(row) and identical(result, row.document)
+  }
+
   // Nobody corrects a version that they neither asked for nor translated.
   claim if succeeds {
     state.submissions.row(id) is some(row) and match caller.role {

@@ -137,6 +137,11 @@ pub fn Document.has_unstarted_work(self) -> Bool {
 
 // Returns the languages whose routes pass through this one.
 pub fn Document.derived_from(self, ancestor: Language) -> List<Language> {
+  claim every language: Language {
+    result.has(language)
+      == (@versions.get(language) is some(version) and version.ancestors.has(ancestor))
+  }
+
   @versions.keys().filter(language => @versions[language].ancestors.has(ancestor))
 }
 
@@ -151,11 +156,15 @@ pub fn Document.set_plan(edit self, steps: [Pair]) {
   for step in steps { @add_step(step) }
 }
 
-// Work that's under way or finished is left exactly as it was.
+// Work that's under way or finished is left exactly as it was, and no more is started.
 pub spec fn keeps_started_work(before: Document, after: Document) -> Bool {
-  every language, version in before.versions {
-    if version.stage is not :waiting { after.versions.get(language) == some(version) }
-  }
+  every language: Language { after.started(language) == before.started(language) }
+}
+
+// This is none unless the version is held or finished.
+pub spec fn Document.started(self, language: Language) -> Version? {
+  version = try @versions.get(language)
+  if version.stage is :waiting { none } else { version }
 }
 
 fn Document.drop_waiting(edit self) {

@@ -1,7 +1,7 @@
 // Brings the unfinished documents' plans up to date after the roster changes. That's done in
 // batches, so that other requests go on meanwhile. An outdated plan can only delay a task, since
 // the pair is checked when a task is taken.
-import ./document { Document }
+import ./document { Document, keeps_started_work }
 import ./planner { Network }
 import ./state { Replanning, State }
 
@@ -45,6 +45,9 @@ pub fn next_batch(edit state: State) {
 // the roster may have changed since they were planned, so this replans if a route has lost its
 // translator, or if a target that had no route can now have one.
 pub fn mend(edit document: Document, network: Network) {
+  claim keeps_started_work(old document, document)
+  claim if is_workable(old document, network) { identical(document, old document) }
+
   var replanned = copy document
   replanned.set_plan(planner.plan(document, network))
 
@@ -58,4 +61,12 @@ pub fn mend(edit document: Document, network: Network) {
     target => replanned.versions.has(target) and not document.versions.has(target)
   )
   if has_broken_route or reaches_more { document = replanned }
+}
+
+// Every target has a route, and somebody handles each of its pairs.
+pub spec fn is_workable(document: Document, network: Network) -> Bool {
+  every target in document.targets { document.versions.has(target) }
+    and every language, version in document.versions {
+      if version.source() is some(from) { network.links(from, language) }
+    }
 }

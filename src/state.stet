@@ -108,7 +108,25 @@ pub fn State.set_document(edit self, id: DocumentId, document: Document) {
 }
 
 pub fn State.text(self, id: DocumentId, language: Language) -> Content {
+  claim @texts.row((id, language))?.text == some(result)
+
   @texts.get((id, language))?.text else panic("a confirmed version has a text")
+}
+
+pub fn State.remove_texts(edit self, id: DocumentId, languages: [Language]) {
+  claim identical(self, State { ..old self, texts: @texts })
+  claim every other: DocumentId {
+    every language: Language {
+      @texts.row((other, language))
+        == if other == id and languages.has(language) {
+          none
+        } else {
+          (old @texts).row((other, language))
+        }
+    }
+  }
+
+  for language in languages { @texts.remove((id, language)) }
 }
 
 pub fn State.network(self) -> Network {

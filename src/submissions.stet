@@ -55,6 +55,6 @@ pub fn list(state: State, owner: Str, after: DocumentId?) -> List<Summary> {
 // Its tasks go with it, even those that are held.
 pub fn delete(edit state: State, owner: Str, id: DocumentId) {
   document = owned_by(state, owner, id).document
-  for language in document.versions.keys() { state.texts.remove((id, language)) }
+  state.remove_texts(id, document.versions.keys())
   state.submissions.remove(id)
 }

@@ -7,6 +7,11 @@ pub spec fn saved_version(state: State, id: DocumentId, language: Language) -> V
   (try state.submissions.row(id)).document.versions.get(language)
 }
 
+// This is none unless the version is held or finished.
+pub spec fn started_version(state: State, id: DocumentId, language: Language) -> Version? {
+  (try state.submissions.row(id)).document.started(language)
+}
+
 pub spec fn saved_text(state: State, id: DocumentId, language: Language) -> Content? {
   state.texts.row((id, language))?.text
 }

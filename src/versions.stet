@@ -1,13 +1,16 @@
 // Reading and correcting a finished version.
 import ./access
 import ./callers { Caller }
-import ./document { Corrector, Revision }
+import ./document { Corrector, Document, Revision }
 import ./languages { Language }
 import ./protocol { Correction }
 import ./rejection { Rejection }
 import ./replanning
 import ./reports { Leg }
 import ./state { Content, DocumentId, SavedText, State }
+import ./terms {
+  leaves_other_documents, leaves_translators, saved_text, saved_version, started_version,
+}
 
 pub data FinishedVersion { revision: Revision, route: List<Leg>, text: Content }
 
@@ -31,23 +34,104 @@ pub data Corrected { revision: Revision, requeued: List<Language> }
 
 // The same text again corrects nothing, so it's safe to repeat this after a lost reply.
 pub fn correct(edit state: State, caller: Caller, correction: Correction) -> Corrected {
+  spec before = saved_version(old state, correction.document, correction.language)
+  spec is_new_text =
+    saved_text(old state, correction.document, correction.language) != some(correction.text)
+
+  // The text is saved under the revision in the reply. The version keeps its route and translator.
+  claim if succeeds {
+    saved_text(state, correction.document, correction.language) == some(correction.text)
+      and saved_version(state, correction.document, correction.language) is some(version)
+      and version.revision() == some(result.revision)
+      and some(version.ancestors) == before?.ancestors
+      and version.job() == before?.job()
+  }
+
+  // A new text replaces only the revision that the caller named, and their role is recorded.
+  claim if succeeds and is_new_text {
+    before?.revision() == some(correction.revision)
+      and result.revision > correction.revision
+      and saved_version(state, correction.document, correction.language)?.corrected_by()
+        == some(if caller.role is :requester { :requester } else { :translator })
+  }
+
+  // **Exactly.** The reply names the held and finished versions that are derived from it. Those are
+  // no longer held or finished, and have no text. The others are untouched, and none is added.
+  claim if succeeds and is_new_text {
+    every other: Language {
+      result.requeued.has(other)
+        == (started_version(old state, correction.document, other) is some(version)
+          and version.ancestors.has(correction.language))
+    }
+  }
+
+  claim if succeeds {
+    every other: Language {
+      if result.requeued.has(other) {
+        started_version(state, correction.document, other) is none
+          and saved_text(state, correction.document, other) is none
+      } else if other != correction.language {
+        started_version(state, correction.document, other)
+            == started_version(old state, correction.document, other)
+          and saved_text(state, correction.document, other)
+            == saved_text(old state, correction.document, other)
+      }
+    }
+  }
+
+  // Unless there's a reason to replan, each of them is back in the queue on the same route.
+  claim if succeeds
+      and (old state).submissions.row(correction.document) is some(row)
+      and replanning.is_workable(row.document, (old state).network()) {
+    every other: Language {
+      saved_version(state, correction.document, other)?.ancestors
+        == row.document.versions.get(other)?.ancestors
+    }
+  }
+
+  claim if fails or not is_new_text { identical(state, old state) }
+  claim if succeeds and not is_new_text { result.requeued.is_empty() }
+  claim leaves_other_documents(old state, state, correction.document)
+  claim leaves_translators(old state, state)
+
   Correction { document: id, language, revision: replaced, text } = correction
   var document = access.document_to_correct(state, caller, id, language)
   present = document.revision_of(language) else fail Rejection.not_finished
   if state.text(id, language) == text { return Corrected { revision: present, requeued: [] } }
 
-  requeued = document.derived_from(language)
-    .filter(derived => document.versions[derived].stage is not :waiting)
+  requeued = started_from(document, language)
   corrector: Corrector = match caller.role {
     :requester => :requester
     :translator => :translator
   }
 
   revision = document.correct(language, replaced, corrector) else fail Rejection.outdated
-  replanning.mend(edit document, state.network())
+  network = state.network()
+  prove identical(network, (old state).network())
+  prove every other: Language {
+    document.versions.get(other)?.ancestors == saved_version(old state, id, other)?.ancestors
+  }
+
+  prove every other, version in document.versions {
+    saved_version(old state, id, other) is some(earlier) and earlier.source() == version.source()
+  }
+
+  replanning.mend(edit document, network)
   state.set_document(id, document)
   state.texts.put((id, language), SavedText { text })
-  for derived in requeued { state.texts.remove((id, derived)) }
+  state.remove_texts(id, requeued)
 
-  Corrected { revision, requeued: requeued.sorted() }
+  Corrected { revision, requeued }
+}
+
+// Returns the held and finished versions whose routes pass through this one, in order.
+fn started_from(document: Document, ancestor: Language) -> List<Language> {
+  claim every language: Language {
+    result.has(language)
+      == (document.started(language) is some(version) and version.ancestors.has(ancestor))
+  }
+
+  document.derived_from(ancestor)
+    .filter(derived => document.versions[derived].stage is not :waiting)
+    .sorted()
 }
