@@ -4,11 +4,14 @@
 import ./document { Document, keeps_started_work }
 import ./planner { Network }
 import ./state { Replanning, State }
+import ./terms { only_replans }
 
 const batch_size = 100
 
 // Does the first batch at once, so a small queue is replanned in the same change as the roster.
 pub fn begin(edit state: State) {
+  claim only_replans(old state, state)
+
   // A pass that's under way goes on to its end, or frequent changes would starve later documents.
   state.set_replanning(match state.replanning() {
     some(pass) => Replanning { ..pass, is_outdated: true }
@@ -19,12 +22,16 @@ pub fn begin(edit state: State) {
 }
 
 pub fn next_batch(edit state: State) {
+  claim only_replans(old state, state)
+
   pass = state.replanning() else return
   unfinished = state.submissions.all_with_key(it => it.has_unstarted_work, true)
   batch = unfinished.after(pass.last_done).limit(batch_size).to_list()
 
   network = state.network()
   for (id, submission) in batch {
+    invariant only_replans(old state, state)
+
     var document = copy submission.document
     document.set_plan(planner.plan(document, network))
     if document != submission.document { state.set_document(id, document) }

@@ -4,6 +4,7 @@ import ./planner
 import ./protocol { NewDocument }
 import ./rejection { Rejection }
 import ./state { DocumentId, Reference, SavedText, State, Submission }
+import ./terms { leaves_other_documents, leaves_translators, saved_text }
 
 const max_documents_per_requester = 100_000
 const page_size = 100
@@ -13,6 +14,22 @@ pub data AlreadySubmitted { id: DocumentId }
 
 // A target that has no route is accepted too, since a translator for it may yet register.
 pub fn submit(edit state: State, owner: Str, new: NewDocument) -> DocumentId {
+  // It's saved as a new document of this owner's, with the text and the limit that they gave.
+  claim if succeeds {
+    (old state).submissions.row(result) is none
+      and state.submissions.row(result) is some(row)
+      and row.owner == owner
+      and row.reference == new.reference
+      and row.document.original == new.language
+      and row.document.targets == new.targets
+      and row.document.max_intermediates == new.max_intermediates
+      and saved_text(state, result, new.language) == some(new.text)
+  }
+
+  claim if succeeds { leaves_other_documents(old state, state, result) }
+  claim if fails { identical(state, old state) }
+  claim leaves_translators(old state, state)
+
   if state.submissions.find(it => it.reference, (owner, new.reference)) is some((id, _)) {
     fail AlreadySubmitted { id }
   }
@@ -54,6 +71,12 @@ pub fn list(state: State, owner: Str, after: DocumentId?) -> List<Summary> {
 
 // Its tasks go with it, even those that are held.
 pub fn delete(edit state: State, owner: Str, id: DocumentId) {
+  // Its owner can always delete it, and nobody else can.
+  claim succeeds == ((old state).submissions.row(id)?.owner == some(owner))
+  claim if succeeds { state.submissions.row(id) is none } else { identical(state, old state) }
+  claim leaves_other_documents(old state, state, id)
+  claim leaves_translators(old state, state)
+
   document = owned_by(state, owner, id).document
   state.remove_texts(id, document.versions.keys())
   state.submissions.remove(id)

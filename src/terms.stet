@@ -1,7 +1,7 @@
 // The terms in which claims describe the saved state, and what a request does to it.
 import ./document { Version }
 import ./languages { Language }
-import ./state { Content, DocumentId, State }
+import ./state { Content, DocumentId, State, Submission }
 
 pub spec fn saved_version(state: State, id: DocumentId, language: Language) -> Version? {
   (try state.submissions.row(id)).document.versions.get(language)
@@ -48,4 +48,31 @@ pub spec fn leaves_translators(before: State, after: State) -> Bool {
   identical(after.translators, before.translators)
     and identical(after.supplies, before.supplies)
     and identical(after.deliveries, before.deliveries)
+}
+
+// The same documents are there, with the same owners and limits, and no text has changed.
+pub spec fn keeps_documents(before: State, after: State) -> Bool {
+  identical(after.texts, before.texts) and every id: DocumentId {
+    match (before.submissions.row(id), after.submissions.row(id)) {
+      (some(earlier), some(later)) => is_same_request(earlier, later)
+      (earlier, later) => earlier is none and later is none
+    }
+  }
+}
+
+spec fn is_same_request(earlier: Submission, later: Submission) -> Bool {
+  later.owner == earlier.owner
+    and later.reference == earlier.reference
+    and later.document.original == earlier.document.original
+    and later.document.targets == earlier.document.targets
+    and later.document.max_intermediates == earlier.document.max_intermediates
+}
+
+// Nothing has changed but the plans for work that nobody has started.
+pub spec fn only_replans(before: State, after: State) -> Bool {
+  keeps_documents(before, after) and leaves_translators(before, after) and every id: DocumentId {
+    every language: Language {
+      started_version(after, id, language) == started_version(before, id, language)
+    }
+  }
 }
