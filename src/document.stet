@@ -198,10 +198,24 @@ pub fn Document.ready_pairs(self) -> List<Pair> {
 
 // Returns the translations that are under way.
 pub fn Document.holds(self) -> List<(Pair, Job)> {
+  claim every (pair, job) in result {
+    @versions.get(pair.to) is some(version)
+      and version.source() == some(pair.from)
+      and version.stage == :held(job)
+  }
+
+  claim every language, version in @versions {
+    if version.stage is :held(job) { result.any(hold => hold.0.to == language and hold.1 == job) }
+  }
+
   @versions.filter_map((language, version) => {
     :held(job) = version.stage else return none
     (Pair { from: try version.source(), to: language }, job)
   })
+}
+
+pub spec fn Document.is_held_by(self, name: Str) -> Bool {
+  any _, version in @versions { version.stage is :held(job) and job.translator == name }
 }
 
 // Gives a translation to a translator. Returns none unless it's ready.

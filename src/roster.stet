@@ -2,7 +2,8 @@
 import ./languages { Language, Pair }
 import ./rejection { Rejection }
 import ./replanning
-import ./state { State, Supply }
+import ./state { DocumentId, State, Supply }
+import ./terms { keeps_documents, leaves_translators, offers, started_version }
 import ./translator { Translator }
 import ./work
 
@@ -12,6 +13,16 @@ const max_languages = 200
 // Replaces whatever the translator had registered before. They keep the tasks that they hold,
 // except in a pair that they've dropped.
 pub fn register(edit state: State, name: Str, translator: Translator) {
+  claim if succeeds { state.translators.row(name) == some(translator) }
+  claim if succeeds { changes_one_registration(old state, state, name) }
+
+  // Registering the same again changes nothing.
+  claim if (old state).translators.row(name) == some(translator) {
+    succeeds and identical(state, old state)
+  } else if succeeds {
+    releases_unhandled(old state, state, name)
+  }
+
   if state.translators.get(name) is some(earlier) {
     if earlier == translator { return }  // A client may well register whenever it connects.
     add_supply(edit state, earlier, -earlier.daily_capacity)
@@ -26,6 +37,14 @@ pub fn register(edit state: State, name: Str, translator: Translator) {
 
 // What they've returned stays finished. Leaving twice is harmless.
 pub fn leave(edit state: State, name: Str) {
+  claim state.translators.row(name) is none
+  claim changes_one_registration(old state, state, name)
+  claim if (old state).translators.row(name) is none {
+    identical(state, old state)
+  } else {
+    releases_unhandled(old state, state, name)
+  }
+
   translator = state.translators.get(name) else return
   add_supply(edit state, translator, -translator.daily_capacity)
   state.translators.remove(name)
@@ -33,8 +52,63 @@ pub fn leave(edit state: State, name: Str) {
   replanning.begin(edit state)
 }
 
+// Nobody else's registration changes, nor any day's count, and no document or text comes or goes.
+spec fn changes_one_registration(before: State, after: State, name: Str) -> Bool {
+  keeps_documents(before, after)
+    and identical(after.deliveries, before.deliveries)
+    and every other: Text {
+      other == name or identical(after.translators.row(other), before.translators.row(other))
+    }
+}
+
+// This translator has given up exactly the tasks whose pairs they no longer handle. All other work
+// that's held or finished is as it was.
+spec fn releases_unhandled(before: State, after: State, name: Str) -> Bool {
+  every id: DocumentId {
+    every language: Language {
+      started_version(after, id, language)
+        == if is_unhandled(before, after, name, id, language) {
+          none
+        } else {
+          started_version(before, id, language)
+        }
+    }
+  }
+}
+
+spec fn is_unhandled(
+  before: State,
+  after: State,
+  name: Str,
+  id: DocumentId,
+  language: Language,
+) -> Bool {
+  started_version(before, id, language) is some(version)
+    and version.stage is :held(job)
+    and job.translator == name
+    and version.source() is some(from)
+    and not offers(after, name, from, language)
+}
+
 fn release_unhandled_tasks(edit state: State, name: Str) {
-  for task in work.held_tasks(state, name) {
+  claim releases_unhandled(old state, state, name)
+  claim keeps_documents(old state, state) and leaves_translators(old state, state)
+
+  tasks = work.held_tasks(state, name)
+  for done, task in tasks {
+    invariant keeps_documents(old state, state) and leaves_translators(old state, state)
+    invariant every id: DocumentId {
+      every language: Language {
+        started_version(state, id, language)
+          == if is_unhandled(old state, old state, name, id, language)
+              and tasks[..done].any(it => it.document == id and it.to == language) {
+                none
+              } else {
+                started_version(old state, id, language)
+              }
+      }
+    }
+
     if state.handles(name, Pair { from: task.from, to: task.to }) { continue }
     var document = state.document(task.document)
     document.release(task.to)

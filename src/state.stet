@@ -30,11 +30,26 @@ pub data SubmissionIndexes {
 
 pub SubmissionIndexes is store.Indexes<DocumentId, Submission> {
   fn add_keys(edit self, _id: DocumentId, submission: Submission) {
+    claim every name: Text {
+      @holder.has(name) == ((old @holder).has(name) or submission.document.is_held_by(name))
+    }
+
     @owner.add(submission.owner)
     @reference.add_unique((submission.owner, submission.reference))
     @has_unstarted_work.add(submission.document.has_unstarted_work())
     for pair in submission.document.ready_pairs() { @ready.add((pair.from, pair.to)) }
-    for (_, job) in submission.document.holds() { @holder.add_amount(job.translator, 1) }
+    spec holds = submission.document.holds()
+    spec var done = 0
+    for (_, job) in submission.document.holds() {
+      invariant 0 <= done <= holds.size
+      invariant every name: Text {
+        @holder.has(name)
+          == ((old @holder).has(name) or holds[..done].any(hold => hold.1.translator == name))
+      }
+
+      spec done += 1
+      @holder.add_amount(job.translator, 1)
+    }
   }
 }
 

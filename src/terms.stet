@@ -1,6 +1,6 @@
 // The terms in which claims describe the saved state, and what a request does to it.
 import ./document { Version }
-import ./languages { Language }
+import ./languages { Language, Pair }
 import ./state { Content, DocumentId, State, Submission }
 
 pub spec fn saved_version(state: State, id: DocumentId, language: Language) -> Version? {
@@ -14,6 +14,13 @@ pub spec fn started_version(state: State, id: DocumentId, language: Language) ->
 
 pub spec fn saved_text(state: State, id: DocumentId, language: Language) -> Content? {
   state.texts.row((id, language))?.text
+}
+
+// Whether this translator is registered for the pair.
+pub spec fn offers(state: State, name: Str, from: Language, to: Language) -> Bool {
+  from != to
+    and state.translators.row(name) is some(translator)
+    and translator.pairs.has(Pair { from, to })
 }
 
 // Every other document is as it was, and so are its texts.

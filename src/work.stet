@@ -60,6 +60,14 @@ spec fn delivered_on(state: State, name: Str, day: time.Date) -> Int {
   state.deliveries.row((name, day))?.count else 0
 }
 
+spec fn is_held_by(state: State, name: Str, task: Task) -> Bool {
+  saved_version(state, task.document, task.to) is some(version)
+    and version.source() == some(task.from)
+    and version.stage is :held(job)
+    and job.translator == name
+    and job.source_revision == task.source_revision
+}
+
 pub type Taken = delivery(Delivery) | nothing(NoTask)
 
 pub fn take_task(edit state: State, name: Str, today: time.Date) -> Taken {
@@ -82,13 +90,7 @@ pub fn take_task(edit state: State, name: Str, today: time.Date) -> Taken {
   }
 
   // Afterward it's saved as held by this translator, in the pair that they were told.
-  claim if succeeds and result is :delivery(Delivery { task, .. }) {
-    saved_version(state, task.document, task.to) is some(version)
-      and version.source() == some(task.from)
-      and version.stage is :held(job)
-      and job.translator == name
-      and job.source_revision == task.source_revision
-  }
+  claim if succeeds and result is :delivery(Delivery { task, .. }) { is_held_by(state, name, task) }
 
   // No other version changes, and no other count.
   claim if succeeds and result is :delivery(Delivery { task, .. }) {
@@ -118,11 +120,42 @@ pub fn take_task(edit state: State, name: Str, today: time.Date) -> Taken {
 
 // A client that has lost a reply or restarted finds its work here.
 pub fn held_tasks(state: State, name: Str) -> List<Task> {
-  state.submissions.all_with_key(it => it.holder, name).to_list().flat_map(((id, submission)) => {
-    submission.document.holds().filter_map(((pair, job)) => {
-      if job.translator != name { return none }
-      Task { document: id, from: pair.from, to: pair.to, source_revision: job.source_revision }
-    })
+  // It lists only what this translator holds, and all of that.
+  claim every task in result { is_held_by(state, name, task) }
+  claim every id: DocumentId {
+    every language: Language {
+      if saved_version(state, id, language)?.stage is some(:held(job)) and job.translator == name {
+        result.any(task => task.document == id and task.to == language)
+      }
+    }
+  }
+
+  rows = state.submissions.all_with_key(it => it.holder, name).to_list()
+  prove every id: DocumentId {
+    if state.submissions.row(id) is some(submission) and submission.document.is_held_by(name) {
+      state.submissions.rows_with(it => it.holder, name).has(id)
+    }
+  }
+
+  prove every id: DocumentId {
+    if state.submissions.row(id) is some(submission) and submission.document.is_held_by(name) {
+      rows.any(row => row.0 == id and identical(row.1, submission))
+    }
+  }
+
+  rows.flat_map(((id, submission)) => held_in(id, submission.document, name))
+}
+
+fn held_in(id: DocumentId, document: Document, name: Str) -> List<Task> {
+  claim every language, version in document.versions {
+    if version.stage is :held(job) and job.translator == name {
+      result.any(task => task.document == id and task.to == language)
+    }
+  }
+
+  document.holds().filter_map(((pair, job)) => {
+    if job.translator != name { return none }
+    Task { document: id, from: pair.from, to: pair.to, source_revision: job.source_revision }
   })
 }
 
