@@ -1,8 +1,10 @@
 // The stored data, and the rules that every change to it has to follow.
+part state_rules
+
 import time
 import server/saved_state
 import server/store
-import ./document { Document }
+import ./document { Document, Revision }
 import ./languages { Language, Pair }
 import ./planner { Network }
 import ./translator { Translator }
@@ -101,6 +103,12 @@ pub State is saved_state.Stored {
     })
 
     tx.guard_rule("a task's holder handles its pair", documents_fit and translators_fit)
+
+    kept_texts = tx.keeps_rule(
+      "a version has a text exactly when it's confirmed",
+      texts_match_versions(before, after),
+    )
+    proved require kept_texts
   }
 }
 

@@ -3,40 +3,120 @@ import ./document { Document }
 
 const en_fr = Pair { from: "en", to: "fr" }
 const fr_en = Pair { from: "fr", to: "en" }
+const fr_mt = Pair { from: "fr", to: "mt" }
 
-fn State.enroll(edit self, name: Str, pair: Pair) {
-  @translators.put(name, Translator { pairs: Set.of([pair]), daily_capacity: 1 })
+// These are the three documents that each test starts with. Each goes from English to Maltese by
+// way of French, and Ann has the French of the last two.
+const ready = 1
+const held = 2
+const finished = 3
+
+fn State.enroll(edit self, name: Str, pairs: [Pair]) {
+  @translators.put(name, Translator { pairs: Set.of(pairs), daily_capacity: 3 })
 }
 
-fn State.give_task_to(edit self, name: Str) {
-  var document = Document("en", ["fr"], 0)
-  document.set_plan([en_fr])
-  _ = document.assign(en_fr, name)
-  @submissions.put(1, Submission { owner: "rita", reference: "memo", document })
+fn State.edit_document(edit self, id: DocumentId, make_edit: fn(edit Document)) {
+  var document = @document(id)
+  make_edit(edit document)
+  @set_document(id, document)
 }
 
-// Returns whether the rules allow this edit, starting from a State in which Ann holds a task.
-fn is_allowed(make_edit: fn(edit State)) -> Bool {
-  var before = State {}
-  before.enroll("ann", en_fr)
-  before.enroll("bo", en_fr)
-  before.enroll("cy", fr_en)
-  before.give_task_to("ann")
+fn State.put_text(edit self, id: DocumentId, language: Language, text: Content = "new") {
+  @texts.put((id, language), SavedText { text })
+}
 
+fn State.add_document(edit self, id: DocumentId) {
+  var document = Document("en", ["mt"], 1)
+  document.set_plan([en_fr, fr_mt])
+  @submissions.put(id, Submission { owner: "rita", reference: "memo {id}", document })
+}
+
+fn State.give_task_to(edit self, name: Str, id: DocumentId = ready, pair: Pair = en_fr) {
+  @edit_document(id, document => { _ = document.assign(pair, name) })
+}
+
+fn State.confirm(edit self, id: DocumentId, language: Language) {
+  @edit_document(id, document => {
+    job = document.versions[language].job() else panic("it's held")
+    _ = document.confirm(language, job)
+  })
+}
+
+fn State.correct_french(edit self) {
+  @edit_document(finished, document => { _ = document.correct("fr", 2, :requester) })
+}
+
+fn sample_state() -> State {
+  var state = State {}
+  state.enroll("ann", [en_fr])
+  state.enroll("bo", [en_fr, fr_mt])
+  state.enroll("cy", [fr_en])
+  for id in [ready, held, finished] {
+    state.add_document(id)
+    state.put_text(id, "en", "Hello")
+  }
+
+  state.give_task_to("ann", held)
+  for (name, pair) in [("ann", en_fr), ("bo", fr_mt)] {
+    state.give_task_to(name, finished, pair)
+    state.confirm(finished, pair.to)
+    state.put_text(finished, pair.to, "old")
+  }
+
+  state
+}
+
+// Returns the name of the first rule that this edit breaks, or else "allowed".
+fn verdict(make_edit: fn(edit State)) -> Text {
+  before = sample_state()
   var after = copy before, tx = saved_state.fake_tx("", Moment.epoch())
   make_edit(edit after)
   saved_state.run_rules(before, after, edit tx)
-  tx.broken_rule is none
+  tx.broken_rule?.text() else "allowed"
 }
 
+const holder_rule = "a task's holder handles its pair"
+
 test "a task can't be given to someone who doesn't handle its pair" {
-  expect is_allowed(state => state.give_task_to("bo"))
-  expect not is_allowed(state => state.give_task_to("cy"))
-  expect not is_allowed(state => state.give_task_to("nobody"))
+  expect verdict(state => state.give_task_to("bo")) == "allowed"
+  expect verdict(state => state.give_task_to("cy")) == holder_rule
+  expect verdict(state => state.give_task_to("nobody")) == holder_rule
 }
 
 test "a translator can't drop a pair or leave while they still hold a task in it" {
-  expect is_allowed(state => state.translators.remove("bo"))
-  expect not is_allowed(state => state.translators.remove("ann"))
-  expect not is_allowed(state => state.enroll("ann", fr_en))
+  expect verdict(state => state.translators.remove("bo")) == "allowed"
+  expect verdict(state => state.translators.remove("ann")) == holder_rule
+  expect verdict(state => state.enroll("ann", [fr_en])) == holder_rule
+}
+
+const text_rule = "a version has a text exactly when it's confirmed"
+
+test "a version is confirmed together with its text" {
+  expect verdict(state => state.confirm(held, "fr")) == text_rule
+  expect verdict(state => state.put_text(held, "fr")) == text_rule
+  expect verdict(state => state.add_document(4)) == text_rule
+  expect verdict(state => state.put_text(4, "en")) == text_rule
+  expect verdict(state => {
+    state.confirm(held, "fr")
+    state.put_text(held, "fr")
+  }) == "allowed"
+}
+
+test "a confirmed text can't be removed, or replaced under the same revision" {
+  expect verdict(state => state.texts.remove((finished, "mt"))) == text_rule
+  expect verdict(state => state.put_text(finished, "mt")) == text_rule
+}
+
+test "a correction or a deletion can't leave a text behind" {
+  (removed, expected) = each((true, "allowed"), (false, text_rule))
+  expect verdict(state => {
+    state.correct_french()
+    state.put_text(finished, "fr")
+    if removed { state.texts.remove((finished, "mt")) }
+  }) == expected
+
+  expect verdict(state => {
+    state.submissions.remove(held)
+    if removed { state.texts.remove((held, "en")) }
+  }) == expected
 }

@@ -1,10 +1,13 @@
 // What a requester does with their own documents.
 import ./document { Document }
+import ./languages { Language }
 import ./planner
 import ./protocol { NewDocument }
 import ./rejection { Rejection }
 import ./state { DocumentId, Reference, SavedText, State, Submission }
-import ./terms { leaves_other_documents, leaves_translators, saved_text }
+import ./terms {
+  leaves_other_documents, leaves_translators, saved_text, saved_version, started_version,
+}
 
 const max_documents_per_requester = 100_000
 const page_size = 100
@@ -24,6 +27,16 @@ pub fn submit(edit state: State, owner: Str, new: NewDocument) -> DocumentId {
       and row.document.targets == new.targets
       and row.document.max_intermediates == new.max_intermediates
       and saved_text(state, result, new.language) == some(new.text)
+  }
+
+  // Only its original is finished, and nobody holds any of it.
+  claim if succeeds {
+    saved_version(state, result, new.language)?.revision() == some(1) and every other: Language {
+      if other != new.language {
+        started_version(state, result, other) is none
+          and saved_text(state, result, other) == saved_text(old state, result, other)
+      }
+    }
   }
 
   claim if succeeds { leaves_other_documents(old state, state, result) }

@@ -1,0 +1,45 @@
+// The rules that every change to the stored data has to follow. `State.rules` applies them. Each
+// looks only at what changed, and none of them knows who asked for the change.
+part of state
+
+// ## Texts
+
+// A version has a text exactly when it's confirmed, and a revision's text never changes.
+fn texts_match_versions(before: State, after: State) -> Bool {
+  texts_fit = after.texts.all_changes(before.texts, ((id, language), _, text) => {
+    revision = after.revision_of(id, language)
+    if text is none {
+      revision is none
+    } else {
+      revision is not none and revision != before.revision_of(id, language)
+    }
+  })
+
+  // Looking for a text reads it from the disk, so this looks only where a version has changed.
+  texts_fit and after.submissions.all_changes(before.submissions, (id, earlier, later) => {
+    newly_confirmed(earlier, later).all(language => after.texts.has((id, language)))
+      and newly_confirmed(later, earlier).all(language => not after.texts.has((id, language)))
+  })
+}
+
+fn State.revision_of(self, id: DocumentId, language: Language) -> Revision? {
+  try @submissions.read(id, submission => submission.document.revision_of(language))
+}
+
+// Returns the versions that are confirmed in the second and not in the first.
+fn newly_confirmed(first: Submission?, second: Submission?) -> List<Language> {
+  claim every language: Language {
+    result.has(language)
+      == (second?.document.revision_of(language) is not none
+        and first?.document.revision_of(language) is none)
+  }
+
+  document = second?.document else return []
+  document.versions.filter_map((language, version) => {
+    if version.stage is :confirmed(_) and first?.document.revision_of(language) is none {
+      copy language
+    } else {
+      none
+    }
+  })
+}
