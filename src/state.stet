@@ -4,7 +4,7 @@ part state_rules
 import time
 import server/saved_state
 import server/store
-import ./document { Document, Revision }
+import ./document { Document, Revision, Version }
 import ./languages { Language, Pair }
 import ./planner { Network }
 import ./translator { Translator }
@@ -109,6 +109,9 @@ pub State is saved_state.Stored {
       texts_match_versions(before, after),
     )
     proved require kept_texts
+
+    kept_work = tx.keeps_rule("no work is lost", no_work_is_lost(before, after))
+    proved require kept_work
   }
 }
 

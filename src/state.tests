@@ -120,3 +120,28 @@ test "a correction or a deletion can't leave a text behind" {
     if removed { state.texts.remove((held, "en")) }
   }) == expected
 }
+
+const work_rule = "no work is lost"
+
+test "a task is taken from its holder only when they give up its pair" {
+  has_left = each(false, true)
+  expect verdict(state => {
+    state.edit_document(held, document => document.release("fr"))
+    if has_left { state.translators.remove("ann") } else { state.translators.remove("bo") }
+  }) == if has_left { "allowed" } else { work_rule }
+
+  expect verdict(state => {
+    state.edit_document(held, document => document.release("fr"))
+    state.give_task_to("bo", held)
+  }) == work_rule
+}
+
+test "a finished version isn't undone, even when its translator leaves" {
+  expect verdict(state => {
+    state.translators.remove("bo")
+    state.add_document(finished)
+    state.give_task_to("ann", finished)
+    state.confirm(finished, "fr")
+    state.texts.remove((finished, "mt"))
+  }) == work_rule
+}

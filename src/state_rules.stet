@@ -43,3 +43,41 @@ fn newly_confirmed(first: Submission?, second: Submission?) -> List<Language> {
     }
   })
 }
+
+// ## Work
+
+// What's held or finished stays so, with the same route and translator, unless a version that it's
+// derived from is corrected, or its holder gives up the pair. This allows deleting a document.
+fn no_work_is_lost(before: State, after: State) -> Bool {
+  after.submissions.all_changes(before.submissions, (_, old_row, new_row) => {
+    (some(earlier), some(later)) = (old_row, new_row) else return true
+    earlier.document.versions.all((language, version) => {
+      version.stage is :waiting
+        or is_kept(version, later.document.versions.get(language))
+        or version.ancestors.any(
+          ancestor => is_corrected(earlier.document, later.document, ancestor)
+        )
+        or after.is_given_up(language, version)
+    })
+  })
+}
+
+fn is_kept(earlier: Version, found: read Version?) -> Bool {
+  later = found else return false
+  later.stage is not :waiting
+    and later.ancestors == earlier.ancestors
+    and later.job() == earlier.job()
+    and (later.revision() else 0) >= (earlier.revision() else 0)
+}
+
+fn is_corrected(earlier: Document, later: Document, language: Language) -> Bool {
+  earlier.revision_of(language) is some(replaced)
+    and later.revision_of(language) is some(revision)
+    and revision > replaced
+}
+
+fn State.is_given_up(self, language: Language, version: Version) -> Bool {
+  version.stage is :held(job)
+    and version.source() is some(from)
+    and not @handles(job.translator, Pair { from, to: language })
+}

@@ -67,7 +67,7 @@ pub spec fn keeps_documents(before: State, after: State) -> Bool {
   }
 }
 
-spec fn is_same_request(earlier: Submission, later: Submission) -> Bool {
+pub spec fn is_same_request(earlier: Submission, later: Submission) -> Bool {
   later.owner == earlier.owner
     and later.reference == earlier.reference
     and later.document.original == earlier.document.original

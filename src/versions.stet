@@ -9,7 +9,8 @@ import ./replanning
 import ./reports { Leg }
 import ./state { Content, DocumentId, SavedText, State }
 import ./terms {
-  leaves_other_documents, leaves_translators, saved_text, saved_version, started_version,
+  is_same_request, leaves_other_documents, leaves_translators, saved_text, saved_version,
+  started_version,
 }
 
 pub data FinishedVersion { revision: Revision, route: List<Leg>, text: Content }
@@ -77,6 +78,18 @@ pub fn correct(edit state: State, caller: Caller, correction: Correction) -> Cor
             == saved_text(old state, correction.document, other)
       }
     }
+  }
+
+  // Whatever the reply says, no work is lost that didn't depend on this version.
+  claim if (old state).submissions.row(correction.document) is some(earlier) {
+    state.submissions.row(correction.document) is some(later)
+      and is_same_request(earlier, later)
+      and every other, version in earlier.document.versions {
+        version.stage is :waiting
+          or other == correction.language
+          or version.ancestors.has(correction.language)
+          or later.document.versions.get(other) == some(version)
+      }
   }
 
   // Unless there's a reason to replan, each of them is back in the queue on the same route.
