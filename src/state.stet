@@ -4,7 +4,7 @@ part state_rules
 import time
 import server/saved_state
 import server/store
-import ./document { Document, Revision, Version }
+import ./document { Document, Job, Revision, Version }
 import ./languages { Language, Pair }
 import ./planner { Network }
 import ./translator { Translator }
@@ -112,6 +112,17 @@ pub State is saved_state.Stored {
 
     kept_work = tx.keeps_rule("no work is lost", no_work_is_lost(before, after))
     proved require kept_work
+
+    today = time.date(tx.now)
+    kept_capacity = tx.keeps_rule(
+      "a task is counted, within the day's capacity",
+      tasks_are_counted(before, after, today),
+    )
+    proved require kept_capacity
+
+    kept_counts =
+      tx.keeps_rule("only a task changes a day's count", counts_follow_tasks(before, after, today))
+    proved require kept_counts
   }
 }
 

@@ -6,13 +6,13 @@ const fr_en = Pair { from: "fr", to: "en" }
 const fr_mt = Pair { from: "fr", to: "mt" }
 
 // These are the three documents that each test starts with. Each goes from English to Maltese by
-// way of French, and Ann has the French of the last two.
+// way of French. Ann has the French of the last two, which uses up her capacity for today.
 const ready = 1
 const held = 2
 const finished = 3
 
 fn State.enroll(edit self, name: Str, pairs: [Pair]) {
-  @translators.put(name, Translator { pairs: Set.of(pairs), daily_capacity: 3 })
+  @translators.put(name, Translator { pairs: Set.of(pairs), daily_capacity: 2 })
 }
 
 fn State.edit_document(edit self, id: DocumentId, make_edit: fn(edit Document)) {
@@ -31,8 +31,21 @@ fn State.add_document(edit self, id: DocumentId) {
   @submissions.put(id, Submission { owner: "rita", reference: "memo {id}", document })
 }
 
-fn State.give_task_to(edit self, name: Str, id: DocumentId = ready, pair: Pair = en_fr) {
+const today = time.Date { year: 2027, month: 1, day: 7 }
+const yesterday = time.Date { year: 2027, month: 1, day: 6 }
+
+fn State.add_to_count(edit self, name: Str, amount: Int = 1, day: time.Date = today) {
+  count = (@deliveries.get((name, day))?.count else 0) + amount
+  @deliveries.put((name, day), Deliveries { count })
+}
+
+fn State.assign(edit self, name: Str, id: DocumentId = ready, pair: Pair = en_fr) {
   @edit_document(id, document => { _ = document.assign(pair, name) })
+}
+
+fn State.give_task_to(edit self, name: Str, id: DocumentId = ready, pair: Pair = en_fr) {
+  @assign(name, id, pair)
+  @add_to_count(name)
 }
 
 fn State.confirm(edit self, id: DocumentId, language: Language) {
@@ -69,7 +82,7 @@ fn sample_state() -> State {
 // Returns the name of the first rule that this edit breaks, or else "allowed".
 fn verdict(make_edit: fn(edit State)) -> Text {
   before = sample_state()
-  var after = copy before, tx = saved_state.fake_tx("", Moment.epoch())
+  var after = copy before, tx = saved_state.fake_tx("", today.start_of_day())
   make_edit(edit after)
   saved_state.run_rules(before, after, edit tx)
   tx.broken_rule?.text() else "allowed"
@@ -144,4 +157,38 @@ test "a finished version isn't undone, even when its translator leaves" {
     state.confirm(finished, "fr")
     state.texts.remove((finished, "mt"))
   }) == work_rule
+}
+
+const capacity_rule = "a task is counted, within the day's capacity"
+const count_rule = "only a task changes a day's count"
+
+test "a task can't be given uncounted, or beyond the day's capacity" {
+  expect verdict(state => state.assign("bo")) == capacity_rule
+  expect verdict(state => state.give_task_to("ann")) == capacity_rule
+  expect verdict(state => {
+    state.assign("ann")
+    state.add_to_count("ann", day: yesterday)
+  }) == capacity_rule
+}
+
+test "two tasks can't be counted as one" {
+  expect verdict(state => {
+    state.give_task_to("bo")
+    state.confirm(ready, "fr")
+    state.put_text(ready, "fr")
+    state.assign("bo", ready, fr_mt)
+  }) == capacity_rule
+}
+
+test "a day's count can't be reset, lowered, or raised without a task" {
+  expect verdict(state => state.deliveries.remove(("ann", today))) == count_rule
+  expect verdict(state => state.add_to_count("ann", each(-1, 1))) == count_rule
+  expect verdict(state => {
+    state.give_task_to("bo")
+    if each(false, true) {
+      state.add_to_count("cy")
+    } else {
+      state.add_to_count("bo", day: yesterday)
+    }
+  }) == count_rule
 }

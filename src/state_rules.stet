@@ -81,3 +81,53 @@ fn State.is_given_up(self, language: Language, version: Version) -> Bool {
     and version.source() is some(from)
     and not @handles(job.translator, Pair { from, to: language })
 }
+
+// ## Capacity
+
+// A count only ever goes up by one, for today, when that translator is given a task.
+fn counts_follow_tasks(before: State, after: State, today: time.Date) -> Bool {
+  after.deliveries.all_changes(before.deliveries, ((name, day), earlier, later) => {
+    day == today
+      and (later?.count else 0) - 1 == (earlier?.count else 0)
+      and is_given_a_task(before, after, name)
+  })
+}
+
+fn is_given_a_task(before: State, after: State, name: Str) -> Bool {
+  claim every id: DocumentId {
+    every language: Language {
+      if after.submissions.has_same_origin(before.submissions)
+          and after.submissions.row(id)?.document.versions.get(language)?.job()?.translator
+            == some(name)
+          and before.submissions.row(id)?.document.versions.get(language)?.stage == some(:waiting) {
+        result
+      }
+    }
+  }
+
+  not after.submissions.all_changes(before.submissions, (_, earlier, later) => {
+    all_new_jobs(earlier, later, (_, job) => job.translator != name)
+  })
+}
+
+// A document gives out at most one task at a time. It's counted, within its translator's capacity.
+fn tasks_are_counted(before: State, after: State, today: time.Date) -> Bool {
+  after.submissions.all_changes(before.submissions, (_, earlier, later) => {
+    all_new_jobs(earlier, later, (language, job) => {
+      count = after.deliveries.get((job.translator, today))?.count else 0
+      capacity = before.translators.read(job.translator, it => it.daily_capacity) else 0
+      count > (before.deliveries.get((job.translator, today))?.count else 0)
+        and count <= capacity
+        and all_new_jobs(earlier, later, (other, _) => other == language)
+    })
+  })
+}
+
+// Tests each task that has been given out between these two states of a document.
+fn all_new_jobs(earlier: Submission?, later: Submission?, rule: fn(Language, Job) -> Bool) -> Bool {
+  submission = later else return true
+  submission.document.versions.all((language, version) => {
+    job = version.job() else return true
+    earlier?.document.versions.get(language)?.job() == some(job) or rule(language, job)
+  })
+}

@@ -1,5 +1,5 @@
 // What a requester does with their own documents.
-import ./document { Document }
+import ./document { Confirmation, Document }
 import ./languages { Language }
 import ./planner
 import ./protocol { NewDocument }
@@ -31,12 +31,18 @@ pub fn submit(edit state: State, owner: Str, new: NewDocument) -> DocumentId {
 
   // Only its original is finished, and nobody holds any of it.
   claim if succeeds {
-    saved_version(state, result, new.language)?.revision() == some(1) and every other: Language {
-      if other != new.language {
-        started_version(state, result, other) is none
-          and saved_text(state, result, other) == saved_text(old state, result, other)
+    saved_version(state, result, new.language)?.stage
+        == some(:confirmed(Confirmation { revision: 1, job: none }))
+      and every other: Language {
+        if other != new.language {
+          started_version(state, result, other) is none
+            and saved_text(state, result, other) == saved_text(old state, result, other)
+        }
       }
-    }
+  }
+
+  claim if succeeds and state.submissions.row(result) is some(row) {
+    every _, version in row.document.versions { version.job() is none }
   }
 
   claim if succeeds { leaves_other_documents(old state, state, result) }

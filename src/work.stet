@@ -95,6 +95,7 @@ pub fn take_task(edit state: State, name: Str, today: time.Date) -> Taken {
   // No other version changes, and no other count.
   claim if succeeds and result is :delivery(Delivery { task, .. }) {
     leaves_other_versions(old state, state, task.document, task.to)
+      and state.submissions.differs_only_at(old state.submissions, task.document)
       and state.deliveries.differs_only_at(old state.deliveries, (name, today))
   }
 
