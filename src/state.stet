@@ -123,6 +123,14 @@ pub State is saved_state.Stored {
     kept_counts =
       tx.keeps_rule("only a task changes a day's count", counts_follow_tasks(before, after, today))
     proved require kept_counts
+
+    kept_requests =
+      tx.keeps_rule("a document's owner and limit never change", requests_are_fixed(before, after))
+    proved require kept_requests
+
+    kept_others =
+      tx.keeps_rule("other documents are left alone", leaves_others_alone(before, after))
+    proved require kept_others
   }
 }
 

@@ -192,3 +192,43 @@ test "a day's count can't be reset, lowered, or raised without a task" {
     }
   }) == count_rule
 }
+
+test "a document can't be given another owner or another limit" {
+  expect verdict(state => {
+    _ = state.submissions.update(ready, submission => {
+      if each(false, true) {
+        submission.owner = "ray"
+      } else {
+        submission.document = Document("en", ["mt"], 2)
+      }
+    })
+  }) == "a document's owner and limit never change"
+}
+
+const others_rule = "other documents are left alone"
+
+fn State.delete(edit self, id: DocumentId) {
+  @submissions.remove(id)
+  @texts.remove((id, "en"))
+}
+
+test "only replanning and giving up tasks may reach two documents" {
+  expect verdict(state => {
+    state.edit_document(ready, document => document.set_plan([]))
+    state.edit_document(held, document => document.release("fr"))
+    state.translators.remove("ann")
+  }) == "allowed"
+
+  expect verdict(state => {
+    state.confirm(held, "fr")
+    state.put_text(held, "fr")
+    state.edit_document(ready, document => document.set_plan([]))
+  }) == others_rule
+
+  expect verdict(state => {
+    state.give_task_to("bo")
+    state.delete(held)
+  }) == others_rule
+
+  expect verdict(state => for id in [ready, held] { state.delete(id) }) == others_rule
+}

@@ -131,3 +131,33 @@ fn all_new_jobs(earlier: Submission?, later: Submission?, rule: fn(Language, Job
     earlier?.document.versions.get(language)?.job() == some(job) or rule(language, job)
   })
 }
+
+// ## Documents
+
+// A document's owner and what they asked for never change, so nor does its limit.
+fn requests_are_fixed(before: State, after: State) -> Bool {
+  after.submissions.all_changes(before.submissions, (_, old_row, new_row) => {
+    (some(earlier), some(later)) = (old_row, new_row) else return true
+    later.owner == earlier.owner
+      and later.reference == earlier.reference
+      and later.document.original == earlier.document.original
+      and later.document.targets == earlier.document.targets
+      and later.document.max_intermediates == earlier.document.max_intermediates
+  })
+}
+
+// Only replanning and giving up tasks reach several documents. A change that adds or deletes one,
+// or gives out, confirms or corrects one of its versions, leaves the rest alone.
+fn leaves_others_alone(before: State, after: State) -> Bool {
+  after.submissions.all_changes(before.submissions, (id, earlier, later) => {
+    adds_no_work(earlier, later)
+      or after.submissions.all_changes(before.submissions, (other, _, _) => other == id)
+  })
+}
+
+fn adds_no_work(old_row: Submission?, new_row: Submission?) -> Bool {
+  (some(earlier), some(later)) = (old_row, new_row) else return false
+  later.document.versions.all((language, version) => {
+    version.stage is :waiting or earlier.document.versions.get(language) == some(version)
+  })
+}

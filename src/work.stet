@@ -6,7 +6,9 @@ import ./languages { Language, Pair }
 import ./protocol { Translation }
 import ./rejection { Rejection }
 import ./state { Content, Deliveries, DocumentId, SavedText, State }
-import ./terms { leaves_other_versions, leaves_translators, saved_text, saved_version }
+import ./terms {
+  keeps_documents, leaves_other_versions, leaves_translators, saved_text, saved_version,
+}
 import ./translator { Translator }
 
 // This keeps the change small in which someone leaves and gives up all that they hold.
@@ -99,7 +101,7 @@ pub fn take_task(edit state: State, name: Str, today: time.Date) -> Taken {
       and state.deliveries.differs_only_at(old state.deliveries, (name, today))
   }
 
-  claim identical(state.texts, old state.texts)
+  claim keeps_documents(old state, state)
   claim identical(state.translators, old state.translators)
   claim if fails or result is :nothing(_) { identical(state, old state) }
 
