@@ -7,6 +7,7 @@ import server/store
 import ./document { Document, Job, Revision, Version }
 import ./languages { Language, Pair }
 import ./planner { Network }
+import ./terms { offers, saved_text, saved_version }
 import ./translator { Translator }
 
 pub const max_text_size = 1 << 20
@@ -131,6 +132,12 @@ pub State is saved_state.Stored {
     kept_others =
       tx.keeps_rule("other documents are left alone", leaves_others_alone(before, after))
     proved require kept_others
+
+    // Those are about one change. These say what's then true of everything that's saved.
+    if not tx.skips_proof {
+      proved require if holders_handle_their_pairs(before) { holders_handle_their_pairs(after) }
+      proved require if has_right_texts(before) { has_right_texts(after) }
+    }
   }
 }
 

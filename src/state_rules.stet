@@ -161,3 +161,31 @@ fn adds_no_work(old_row: Submission?, new_row: Submission?) -> Bool {
     version.stage is :waiting or earlier.document.versions.get(language) == some(version)
   })
 }
+
+// ## What's always true
+
+spec fn holders_handle_their_pairs(state: State) -> Bool {
+  every id: DocumentId {
+    every language: Language {
+      if saved_version(state, id, language) is some(version)
+          and version.stage is :held(job)
+          and version.source() is some(from) {
+        offers(state, job.translator, from, language)
+      }
+    }
+  }
+}
+
+// So a deleted document has no texts, and nor has a version that's been requeued.
+spec fn has_right_texts(state: State) -> Bool {
+  every id: DocumentId {
+    every language: Language {
+      (saved_text(state, id, language) is not none)
+        == (saved_version(state, id, language)?.revision() is not none)
+    }
+  }
+}
+
+pub proof fn a_new_state_is_valid() {
+  claim holders_handle_their_pairs(State {}) and has_right_texts(State {})
+}
