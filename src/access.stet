@@ -4,15 +4,40 @@ import ./document { Document }
 import ./languages { Language, Pair }
 import ./rejection { Rejection }
 import ./state { DocumentId, State }
+import ./terms { offers }
 
 // The owner can read any version. A translator can read the source of a task that they hold, and
 // what they translated themselves.
+pub spec fn may_read(state: State, caller: Caller, id: DocumentId, language: Language) -> Bool {
+  may_correct(state, caller, id, language)
+    or (caller.role is :translator
+      and state.submissions.row(id) is some(row)
+      and any _, version in row.document.versions {
+        version.stage is :held(job)
+          and job.translator == caller.name
+          and version.source() == some(language)
+      })
+}
+
+// The owner can correct any version, and a translator their own, while they handle its pair.
+pub spec fn may_correct(state: State, caller: Caller, id: DocumentId, language: Language) -> Bool {
+  state.submissions.row(id) is some(row) and match caller.role {
+    :requester => row.owner == caller.name
+    :translator => row.document.versions.get(language) is some(version)
+      and version.stage is :confirmed(confirmation)
+      and confirmation.job?.translator == some(caller.name)
+      and version.source() is some(from)
+      and offers(state, caller.name, from, language)
+  }
+}
+
 pub fn document_to_read(
   state: State,
   caller: Caller,
   id: DocumentId,
   language: Language,
 ) -> Document {
+  claim if may_read(state, caller, id, language) { succeeds } else { fails :not_found }
   claim if succeeds {
     state.submissions.row(id) is some(row) and identical(result, row.document)
   }
@@ -35,13 +60,14 @@ pub fn document_to_read(
   document
 }
 
-// The owner can correct any version, and a translator their own.
 pub fn document_to_correct(
   state: State,
   caller: Caller,
   id: DocumentId,
   language: Language,
 ) -> Document {
+  claim succeeds == may_correct(state, caller, id, language)
+  claim if not may_read(state, caller, id, language) { fails :not_found }
   claim if succeeds {
     state.submissions.row(id) is some(row) and identical(result, row.document)
   }

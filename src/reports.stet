@@ -30,6 +30,8 @@ pub data Status {
 
 // Lists the original first, and each source before what's made from it.
 pub fn status(id: DocumentId, submission: Submission) -> Status {
+  claim every report in result.versions { is_true_report(report, submission.document) }
+
   document = submission.document
   var versions = document.versions.map((language, _) => describe(document, language))
   versions.sort_by(version => (version.route.size, version.language[..]))
@@ -43,6 +45,8 @@ pub fn status(id: DocumentId, submission: Submission) -> Status {
 }
 
 fn describe(document: Document, language: Language) -> VersionReport {
+  claim is_true_report(result, document)
+
   version = document.versions[language]
   state: Progress = match version.stage {
     :waiting => if document.ready_pair(language) is none { :blocked } else { :ready }
@@ -53,11 +57,15 @@ fn describe(document: Document, language: Language) -> VersionReport {
   VersionReport { language, state, revision: version.revision(), route: route(document, language) }
 }
 
+// Only a confirmed version is called finished, and its route is the one on record.
+spec fn is_true_report(report: VersionReport, document: Document) -> Bool {
+  report.revision == document.revision_of(report.language)
+    and (report.state is :finished) == (report.revision is not none)
+    and is_route_to(report.route, document, report.language)
+}
+
 pub fn route(document: Document, language: Language) -> List<Leg> {
-  // The legs lead from the original to this language, through no more than the limit.
-  claim leads(result, document.original, language)
-  claim result.size <= document.max_intermediates + 1
-  claim every leg in result { is_real(document, leg) }
+  claim is_route_to(result, document, language)
 
   var legs = List<Leg>(), to = copy language
   loop {
@@ -73,6 +81,13 @@ pub fn route(document: Document, language: Language) -> List<Leg> {
     legs.insert(0, Leg { from, to, translator, corrected_by: version.corrected_by() })
     to = from
   }
+}
+
+// The legs lead from the original to this language, through no more than the limit.
+pub spec fn is_route_to(legs: [Leg], document: Document, language: Language) -> Bool {
+  leads(legs, document.original, language)
+    and legs.size <= document.max_intermediates + 1
+    and every leg in legs { is_real(document, leg) }
 }
 
 spec fn leads(legs: [Leg], start: Language, end: Language) -> Bool {

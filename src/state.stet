@@ -34,6 +34,15 @@ pub data SubmissionIndexes {
 pub SubmissionIndexes is store.Indexes<DocumentId, Submission> {
   fn add_keys(edit self, _id: DocumentId, submission: Submission) {
     claim every name: Text {
+      @owner.has(name) == ((old @owner).has(name) or name == submission.owner)
+    }
+
+    claim every key: (Text, Text) {
+      @reference.has(key)
+        == ((old @reference).has(key) or key == (submission.owner, submission.reference))
+    }
+
+    claim every name: Text {
       @holder.has(name) == ((old @holder).has(name) or submission.document.is_held_by(name))
     }
 

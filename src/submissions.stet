@@ -47,6 +47,12 @@ pub fn submit(edit state: State, owner: Str, new: NewDocument) -> DocumentId {
 
   claim if succeeds { leaves_other_documents(old state, state, result) }
   claim if fails { identical(state, old state) }
+  claim if fails AlreadySubmitted(earlier) {
+    state.submissions.row(earlier.id) is some(row)
+      and row.owner == owner
+      and row.reference == new.reference
+  }
+
   claim leaves_translators(old state, state)
 
   if state.submissions.find(it => it.reference, (owner, new.reference)) is some((id, _)) {
@@ -80,6 +86,12 @@ pub data Summary { document: DocumentId, reference: Reference, finished: Bool }
 
 // Returns a page of the owner's documents, oldest first.
 pub fn list(state: State, owner: Str, after: DocumentId?) -> List<Summary> {
+  claim every summary in result {
+    state.submissions.row(summary.document) is some(row)
+      and row.owner == owner
+      and row.reference == summary.reference
+  }
+
   page = state.submissions.all_with_key(it => it.owner, owner).after(after).limit(page_size)
   page.to_list().map(((id, submission)) => Summary {
     document: id,

@@ -1,5 +1,5 @@
 // Reading and correcting a finished version.
-import ./access
+import ./access { may_correct, may_read }
 import ./callers { Caller }
 import ./document { Corrector, Document, Revision }
 import ./languages { Language }
@@ -21,6 +21,21 @@ pub fn read_version(
   id: DocumentId,
   language: Language,
 ) -> FinishedVersion {
+  // A finished version goes to just those who may read it. To the rest, it doesn't exist.
+  claim if may_read(state, caller, id, language) {
+    succeeds == (saved_version(state, id, language)?.revision() is not none)
+  } else {
+    fails :not_found
+  }
+
+  // It's the text, the revision and the route of the version that was asked for.
+  claim if succeeds {
+    saved_text(state, id, language) == some(result.text)
+      and state.submissions.row(id) is some(row)
+      and row.document.revision_of(language) == some(result.revision)
+      and reports.is_route_to(result.route, row.document, language)
+  }
+
   document = access.document_to_read(state, caller, id, language)
   revision = document.revision_of(language) else fail Rejection.not_finished
   FinishedVersion {
@@ -38,6 +53,17 @@ pub fn correct(edit state: State, caller: Caller, correction: Correction) -> Cor
   spec before = saved_version(old state, correction.document, correction.language)
   spec is_new_text =
     saved_text(old state, correction.document, correction.language) != some(correction.text)
+
+  // Those who may correct it can, by naming its present revision, and nobody else can.
+  claim if may_correct(old state, caller, correction.document, correction.language) {
+    if before?.revision() == some(correction.revision) { succeeds }
+  } else {
+    fails
+  }
+
+  claim if not may_read(old state, caller, correction.document, correction.language) {
+    fails :not_found
+  }
 
   // The text is saved under the revision in the reply. The version keeps its route and translator.
   claim if succeeds {
