@@ -26,6 +26,7 @@
 - A capacity of 0 is a pause: the translator keeps what they hold, and no route is planned through them. Dropping a pair gives up its tasks.
 - A task counts toward capacity when it's delivered, even if it's later withdrawn. Leaving and registering again doesn't reset the count.
 - A translator isn't told when a task is withdrawn by a correction or a deletion. It's gone from `held`, and returning it gets `not_held`.
+- Returning the same text again gets `confirmed`, until that version is corrected or requeued. Then it gets `not_held`.
 - A withdrawn token takes effect when the server restarts.
 - A requester can read and correct every finished version of their document, including the original. A translator can read the source of a task that they hold, and can read and correct their own version while they still handle its pair.
 - A correction with the same text changes nothing.

@@ -808,6 +808,23 @@ test "deleting a document withdraws its tasks, and frees its reference but not i
   })
 }
 
+// ## Privacy
+
+test "someone who has left can't test a guess at a corrected text by returning it" {
+  with_server(() => {
+    register("ann", "en>fr")
+    submit("memo", "fr")
+    _ = take_task("ann")
+    task = held("ann")[0]
+    finish("ann", "Bonjour")
+    leave("ann")
+    expect correct("rita", "fr", 2, "Oui") == "" and text_of("ann", "fr") == "not_found"
+    for guess in ["Oui", "Non"] {
+      expect kind(send("ann", return_request(task, guess))) == "not_held"
+    }
+  })
+}
+
 // ## Failures
 
 // Each of these runs many times, with a different crash, power loss or disk fault in `simulate`.

@@ -176,6 +176,7 @@ pub fn return_task(edit state: State, name: Str, returned: Translation) -> Revis
     saved_version(state, returned.document, returned.language) is some(version)
       and version.revision() == some(result)
       and version.job() == some(this_job)
+      and version.corrected_by() is none
       and some(version.ancestors) == before?.ancestors
       and saved_text(state, returned.document, returned.language) == some(returned.text)
   }
@@ -186,8 +187,11 @@ pub fn return_task(edit state: State, name: Str, returned: Translation) -> Revis
   Translation { document: id, language, source_revision, text } = returned
   job = Job { translator: name, source_revision }
   var document = state.submissions.get(id)?.document else fail Rejection.not_held
+
+  // A corrected text isn't compared, or someone who may no longer read it could test a guess.
   if document.versions.get(language)?.stage is some(:confirmed(earlier))
       and earlier.job == some(job)
+      and earlier.corrected_by is none
       and state.text(id, language) == text {
     return earlier.revision
   }
