@@ -67,7 +67,10 @@ pub fn document_to_correct(
   language: Language,
 ) -> Document {
   claim succeeds == may_correct(state, caller, id, language)
-  claim if not may_read(state, caller, id, language) { fails :not_found }
+  claim if fails {
+    if may_read(state, caller, id, language) { fails :not_yours } else { fails :not_found }
+  }
+
   claim if succeeds {
     state.submissions.row(id) is some(row) and identical(result, row.document)
   }

@@ -12,6 +12,7 @@ import server/saved_state
 import server/saved_state_disk
 import ./background
 import ./callers { Accounts }
+import ./privacy
 import ./state { database }
 import ./talk
 

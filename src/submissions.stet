@@ -75,7 +75,7 @@ pub fn submit(edit state: State, owner: Str, new: NewDocument) -> DocumentId {
 // Someone else's document looks the same as one that doesn't exist.
 pub fn owned_by(state: State, owner: Str, id: DocumentId) -> Submission {
   claim succeeds == (state.submissions.row(id) is some(submission) and submission.owner == owner)
-  claim if succeeds { state.submissions.row(id) == some(result) }
+  claim if succeeds { identical(state.submissions.row(id), some(result)) } else { fails :not_found }
 
   submission = state.submissions.get(id) else fail Rejection.not_found
   if submission.owner != owner { fail Rejection.not_found }
@@ -103,7 +103,12 @@ pub fn list(state: State, owner: Str, after: DocumentId?) -> List<Summary> {
 // Its tasks go with it, even those that are held.
 pub fn delete(edit state: State, owner: Str, id: DocumentId) {
   // Its owner can always delete it, and nobody else can.
-  claim succeeds == ((old state).submissions.row(id)?.owner == some(owner))
+  claim if (old state).submissions.row(id)?.owner == some(owner) {
+    succeeds
+  } else {
+    fails :not_found
+  }
+
   claim if succeeds { state.submissions.row(id) is none } else { identical(state, old state) }
   claim leaves_other_documents(old state, state, id)
   claim leaves_translators(old state, state)

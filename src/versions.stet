@@ -23,7 +23,11 @@ pub fn read_version(
 ) -> FinishedVersion {
   // A finished version goes to just those who may read it. To the rest, it doesn't exist.
   claim if may_read(state, caller, id, language) {
-    succeeds == (saved_version(state, id, language)?.revision() is not none)
+    if saved_version(state, id, language)?.revision() is none {
+      fails :not_finished
+    } else {
+      succeeds
+    }
   } else {
     fails :not_found
   }
@@ -33,6 +37,7 @@ pub fn read_version(
     saved_text(state, id, language) == some(result.text)
       and state.submissions.row(id) is some(row)
       and row.document.revision_of(language) == some(result.revision)
+      and result.route == reports.route(row.document, language)
       and reports.is_route_to(result.route, row.document, language)
   }
 
@@ -55,14 +60,24 @@ pub fn correct(edit state: State, caller: Caller, correction: Correction) -> Cor
     saved_text(old state, correction.document, correction.language) != some(correction.text)
 
   // Those who may correct it can, by naming its present revision, and nobody else can.
-  claim if may_correct(old state, caller, correction.document, correction.language) {
-    if before?.revision() == some(correction.revision) { succeeds }
-  } else {
-    fails
-  }
-
   claim if not may_read(old state, caller, correction.document, correction.language) {
     fails :not_found
+  } else if not may_correct(old state, caller, correction.document, correction.language) {
+    fails :not_yours
+  } else if before?.revision() is none {
+    fails :not_finished
+  } else if is_new_text and before?.revision() != some(correction.revision) {
+    fails :outdated
+  } else {
+    succeeds
+  }
+
+  // The reply depends on no other document.
+  claim if succeeds
+      and is_new_text
+      and (old state).submissions.row(correction.document) is some(row) {
+    result.revision == row.document.last_revision + 1
+      and result.requeued == started_from(row.document, correction.language)
   }
 
   // The text is saved under the revision in the reply. The version keeps its route and translator.

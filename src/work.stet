@@ -167,9 +167,17 @@ pub fn return_task(edit state: State, name: Str, returned: Translation) -> Revis
   spec before = saved_version(old state, returned.document, returned.language)
   spec this_job = Job { translator: name, source_revision: returned.source_revision }
   spec is_held = before?.stage == some(:held(this_job))
+  spec is_repeat = before?.stage is some(:confirmed(earlier))
+    and earlier.job == some(this_job)
+    and earlier.corrected_by is none
+    and saved_text(old state, returned.document, returned.language) == some(returned.text)
 
   // Its holder can always return it. Nothing else changes anything, so no text is overwritten.
-  claim if is_held { succeeds } else { identical(state, old state) }
+  claim if is_held or is_repeat { succeeds } else { fails :not_held }
+  claim if not is_held { identical(state, old state) }
+  claim if succeeds and is_held and (old state).submissions.row(returned.document) is some(row) {
+    result == row.document.last_revision + 1
+  }
 
   // Whoever is told that it's confirmed has their own text saved, under that revision.
   claim if succeeds {
