@@ -140,8 +140,8 @@ fn translate(name: Str, text: Str) {
   finish(name, text)
 }
 
-fn read_request(language: Str) -> Text {
-  request("read_version").put("document", 1).put("language", language).finish()
+fn read_request(language: Str, id: Int = 1) -> Text {
+  request("read_version").put("document", id).put("language", language).finish()
 }
 
 // Returns a version of the first document, or else an error's code.
@@ -150,9 +150,9 @@ fn text_of(name: Str, language: Str) -> Text {
   if json.try_decode<Reply>(reply) is some(:version(version)) { version.text } else { kind(reply) }
 }
 
-fn correct_request(language: Str, revision: Int, text: Str) -> Text {
+fn correct_request(language: Str, revision: Int, text: Str, id: Int = 1) -> Text {
   request("correct")
-    .put("document", 1)
+    .put("document", id)
     .put("language", language)
     .put("revision", revision)
     .put("text", text)
@@ -773,6 +773,8 @@ test "a client that disconnects while it waits is given nothing, and a shutdown 
 
 // ## Listing and deleting
 
+fn delete_request(id: Int) -> Text { request("delete").put("document", id).finish() }
+
 fn listed(name: Str, list_request: Str) -> List<Int> {
   :list(listing) = json.decode<Reply>(send(name, list_request)) else panic("it isn't a list")
   listing.documents.map(entry => entry.document)
@@ -809,6 +811,88 @@ test "deleting a document withdraws its tasks, and frees its reference but not i
 }
 
 // ## Privacy
+
+// Ray uses up two document numbers in each of these, since that much can be learned.
+type RaysWork = deleted | waiting | under_way | finished
+
+fn let_ray_work(work: RaysWork) {
+  register("di", "en>de")
+  for reference in ["memo", "merger"] {
+    expect kind(send("ray", submit_request(reference, "de ga"))) == "status"
+  }
+
+  match work {
+    :deleted => for id in [1, 2] { expect send("ray", delete_request(id)) == ok }
+    :waiting => {}
+    :under_way => { expect take_task("di") == "1 en>de: Hello" }
+    :finished => {
+      for text in ["Hallo", "Servus"] { translate("di", text) }
+      expect correct("ray", "de", 2, "Fusion") == ""
+    }
+  }
+}
+
+// Returns the replies to each kind of request from Rita and Ann, about Ray's documents, about
+// Rita's own and about one that doesn't exist.
+fn outsiders_replies(work: RaysWork) -> List<Text> {
+  var replies = List<Text>()
+  with_server(() => {
+    let_ray_work(work)
+    register("ann", "en>fr")
+    replies.push(send("rita", submit_request("memo", "fr de")))
+    for _ in 0..2 { replies.push(send("ann", take_request)) }
+    for id in 1..=4 {
+      lines = [submit_request("memo", "fr"), `{"op":"list"}`, `{"op":"held"}`, status_request(id)]
+      for line in lines + guesses_about(id) {
+        for name in ["rita", "ann"] { replies.push(send(name, line)) }
+      }
+
+      replies.push(send("rita", delete_request(id)))
+    }
+  })
+
+  replies
+}
+
+fn guesses_about(id: Int) -> List<Text> {
+  [("en", "Hello"), ("de", "Servus"), ("de", "Fusion"), ("fr", "Bonjour")].flat_map(
+    ((to, text)) => [
+      read_request(to, id),
+      correct_request(to, 2, text, id),
+      return_request(Task { document: id, from: "en", to, source_revision: 1 }, text),
+    ]
+  )
+}
+
+test "outsiders get the same replies, whatever another requester's documents hold" {
+  replies = outsiders_replies(:deleted)
+  expect replies == outsiders_replies(each(RaysWork.waiting, :under_way, :finished))
+
+  // They were answered, and not just refused.
+  for expected in [
+    "status", "exists", "list", "task", "held", "version", "corrected", "confirmed",
+  ] {
+    expect replies.any(reply => kind(reply) == expected)
+  }
+}
+
+test "document numbers show how many documents others have submitted" {
+  with_server(() => {
+    submit("first", "fr")
+    for reference in ["a", "b"] { _ = send("ray", submit_request(reference, "fr")) }
+    submit("second", "fr")
+    expect listed("rita", `{"op":"list"}`) == [1, 4]
+  })
+}
+
+test "a translator learns their version's route, and the languages that their correction requeues" {
+  with_server(() => {
+    finish_relay()
+    expect send("bo", read_request("it")).contains(`{"from":"en","to":"fr","translator":"ann"}`)
+    expect correct("ann", "fr", 2, "Salut") == "it mt"
+    for language in ["en", "de", "it", "mt"] { expect text_of("ann", language) == "not_found" }
+  })
+}
 
 test "someone who has left can't test a guess at a corrected text by returning it" {
   with_server(() => {
