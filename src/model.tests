@@ -1,9 +1,10 @@
-// Runs random histories of one document against a plain record of who did what. The record doesn't
-// plan. It accepts any task that the spec allows, and works out the rest from what was delivered.
+// Runs random histories of several documents against a plain record of who did what. The record
+// doesn't plan. It accepts any task that the spec allows, and works out the rest from what was
+// delivered.
 import random
 import time
 import ./callers { Caller }
-import ./languages { Pair }
+import ./languages { Language, Pair }
 import ./protocol { Correction, NewDocument, Translation }
 import ./reports
 import ./roster
@@ -15,45 +16,107 @@ import ./work { Task }
 
 const codes: List<Text> = ["en", "de", "fr", "it", "es", "mt"]
 const names: List<Text> = ["ann", "bo", "cy", "di"]
-const rita = Caller { name: "rita", role: :requester }
+
+// One requester has the same name as a translator.
+const owners: List<Text> = ["rita", "ann"]
+
+const everyone: List<Caller> = owners.map(name => Caller { name, role: :requester })
+  + names.map(name => Caller { name, role: :translator })
+
+const max_documents = 3
 
 type Limit = Int where 0 <= it <= 3
 
 // A task that was delivered, and hasn't been taken back. It has a text once it's returned.
-data Given { task: Task, translator: Text, text: Text? = none }
+data Given { task: Task, translator: Text, text: Text? = none, corrected_by: Text = "nobody" }
 
-type World {
-  state: State = State(),
+data Record {
+  owner: Text,
   limit: Limit,
-  today: time.Date = time.Date { year: 2027, month: 1, day: 1 },
-  roster: Map<Text, Translator> = Map(),
-  taken_today: Map<Text, Int> = Map(),
-  original: Text = "Hello",
+  targets: List<Text>,
+  original: Text,
   given: Map<Text, Given> = Map(),  // by language
-  withdrawn: List<Given> = [],
 }
 
-fn World.text_of(self, language: Str) -> Text? {
+fn Record.text_of(self, language: Str) -> Text? {
   if language == "en" { @original } else { (try @given.get(language)).text }
 }
 
 // Returns the translations that led to a language, first to last.
-fn World.history(self, language: Str) -> List<Given> {
+fn Record.history(self, language: Str) -> List<Given> {
   given = @given.get(language) else return []
   @history(given.task.from) + [given]
 }
 
-fn World.handles(self, name: Str, task: Task) -> Bool {
-  @roster.get(name) is some(offer) and offer.pairs.has(Pair { from: task.from, to: task.to })
+type World {
+  state: State = State(),
+  today: time.Date = time.Date { year: 2027, month: 1, day: 1 },
+  roster: Map<Text, Translator> = Map(),
+  taken_today: Map<Text, Int> = Map(),
+  last_id: Int = 0,
+  records: Map<Int, Record> = Map(),  // oldest first
+  withdrawn: List<Given> = [],
 }
 
-fn World.withdraw(edit self, languages: [Text]) {
+fn World.handles(self, name: Str, from: Str, to: Str) -> Bool {
+  @roster.get(name) is some(offer) and offer.pairs.has(Pair { from, to })
+}
+
+fn World.may_correct(self, caller: Caller, id: Int, language: Str) -> Bool {
+  record = @records.get(id) else return false
+  if caller.role is :requester { return caller.name == record.owner }
+  record.given.get(language) is some(given)
+    and given.text is not none
+    and given.translator == caller.name
+    and @handles(caller.name, given.task.from, language)
+}
+
+fn World.may_read(self, caller: Caller, id: Int, language: Str) -> Bool {
+  @may_correct(caller, id, language)
+    or (caller.role is :translator
+      and @holds(caller.name).any(task => task.document == id and task.from == language))
+}
+
+fn World.holds(self, name: Str) -> List<Task> {
+  @records.values()
+    .flat_map(record => record.given.values())
+    .filter(given => given.translator == name and given.text is none)
+    .map(given => copy given.task)
+}
+
+fn World.withdraw(edit self, id: Int, languages: [Text]) {
   for language in languages {
-    @withdrawn.push(@given.swap_remove(language) else panic("it was given"))
+    @withdrawn.push(@records[id].given.swap_remove(language) else panic("it was given"))
   }
 }
 
 // ## Steps
+
+fn World.submit(edit self, owner: Str, targets: [Text], limit: Limit) {
+  @last_id += 1
+  original = "Hello {@last_id}"
+  id = submissions.submit(edit @state, owner, NewDocument {
+    reference: "memo {@last_id}",
+    language: "en",
+    targets: targets.map(code => Language(code)),
+    max_intermediates: limit,
+    text: original,
+  })
+
+  expect id == @last_id
+  @records[id] = Record { owner, limit, targets, original }
+}
+
+fn World.delete(edit self, owner: Str, id: Int) {
+  if @records.get(id)?.owner != some(owner) {
+    expect submissions.delete(edit @state, owner, id) fails :not_found
+    return
+  }
+
+  submissions.delete(edit @state, owner, id)
+  @withdraw(id, @records[id].given.keys())
+  @records.retain((other, _) => other != id)
+}
 
 fn World.change_roster(edit self, name: Str, offer: Translator?) {
   if offer is some(translator) {
@@ -64,23 +127,49 @@ fn World.change_roster(edit self, name: Str, offer: Translator?) {
     @roster.swap_remove(name)
   }
 
-  lost =
-    @given.filter((_, given) => given.text is none and not @handles(given.translator, given.task))
-  @withdraw(lost.keys())
+  for task in @holds(name) {
+    if not @handles(name, task.from, task.to) { @withdraw(task.document, [task.to]) }
+  }
 }
 
 fn World.take_task(edit self, name: Str) {
   offer = copy @roster.get(name) else return
-  :delivery(delivery) = work.take_task(edit @state, name, @today) else return
-  task = delivery.task
-  expect @handles(name, task)
-  expect @text_of(task.from) == some(delivery.text)
-  expect task.to != "en" and not @given.has(task.to)
-  expect @history(task.from).size <= @limit
+  has_room = (@taken_today.get(name) else 0) < offer.daily_capacity
+  oldest = @records.keys().first_where(id => @has_task_for(name, id)).map(id => id)
+  delivery = match work.take_task(edit @state, name, @today) {
+    :delivery(delivery) => delivery
+    :nothing(reason) => {
+      expect if has_room {
+        reason == :nothing_ready and oldest is none
+      } else {
+        reason == :at_capacity
+      }
 
+      return
+    }
+  }
+
+  task = delivery.task
+  expect has_room and oldest == some(task.document)
+  expect @handles(name, task.from, task.to)
+
+  edit record = @records[task.document]
+  expect record.text_of(task.from) == some(delivery.text)
+  expect task.to != "en" and not record.given.has(task.to)
+  expect record.history(task.from).size <= record.limit
+  record.given[task.to] = Given { task, translator: name }
   @taken_today.increment(name)
-  expect @taken_today[name] <= offer.daily_capacity
-  @given[task.to] = Given { task, translator: name }
+}
+
+// Whether the document's plan has a step that this translator could start now.
+fn World.has_task_for(self, name: Str, id: Int) -> Bool {
+  record = @records[id]
+  @status(id).versions.any(version => {
+    version.route.last() is some(leg)
+      and @handles(name, leg.from, leg.to)
+      and record.text_of(leg.from) is not none
+      and not record.given.has(leg.to)
+  })
 }
 
 fn World.send_back(edit self, given: Given, text: Str) {
@@ -89,31 +178,47 @@ fn World.send_back(edit self, given: Given, text: Str) {
   _ = work.return_task(edit @state, given.translator, translation)
 }
 
-fn World.return_task(edit self, language: Str) {
-  given = copy @given.get(language) else return
-  if given.text is not none { return }
-  text = "{language} from ({@text_of(given.task.from) else panic("its source is confirmed")})"
-  @send_back(given, text)
-  @given[language].text = text
+fn World.return_task(edit self, name: Str, task: Task) {
+  source = @records[task.document].text_of(task.from) else panic("its source is confirmed")
+  text = "{task.to} from ({source})"
+  @send_back(Given { task, translator: name }, text)
+  @records[task.document].given[task.to].text = text
 }
 
 // A task that was taken back can't be returned, unless the very same one was given again.
 fn World.return_late(edit self, given: Given) {
-  if @given.get(given.task.to) != some(given) {
-    expect @send_back(Given { ..given, text: none }, "late") fails :not_held
+  if not @holds(given.translator).has(given.task) {
+    expect @send_back(given, "late") fails :not_held
   }
 }
 
-fn World.correct(edit self, language: Str) {
-  text = "{@text_of(language) else return}!"
-  revision = versions.read_version(@state, rita, 1, language).revision
-  corrected =
-    versions.correct(edit @state, rita, Correction { document: 1, language, revision, text })
+fn World.correct(edit self, caller: Caller, id: Int, language: Str) {
+  record = copy @records.get(id) else return
+  text = "{record.text_of(language) else return}!"
+  owner = Caller { name: record.owner, role: :requester }
+  revision = versions.read_version(@state, owner, id, language).revision
+  correction = Correction { document: id, language, revision, text }
+  if not @may_correct(caller, id, language) {
+    if @may_read(caller, id, language) {
+      expect versions.correct(edit @state, caller, correction) fails :not_yours
+    } else {
+      expect versions.correct(edit @state, caller, correction) fails :not_found
+    }
 
-  derived = @given.keys().filter(other => @history(other).any(step => step.task.from == language))
-  expect corrected.requeued == derived.sorted()
-  @withdraw(derived)
-  if language == "en" { @original = text } else { @given[language].text = text }
+    return
+  }
+
+  derived = record.given.keys()
+    .filter(other => record.history(other).any(step => step.task.from == language))
+  expect versions.correct(edit @state, caller, correction).requeued == derived.sorted()
+  @withdraw(id, derived)
+  if language == "en" {
+    @records[id].original = text
+  } else {
+    edit given = @records[id].given[language]
+    given.text = text
+    given.corrected_by = caller.role.name
+  }
 }
 
 fn World.next_day(edit self) {
@@ -123,92 +228,134 @@ fn World.next_day(edit self) {
 
 // ## Checks
 
-fn World.status(self) -> reports.Status {
-  reports.status(1, submissions.owned_by(@state, "rita", 1))
+fn World.status(self, id: Int) -> reports.Status {
+  reports.status(id, submissions.owned_by(@state, @records[id].owner, id))
 }
 
-fn World.check_versions(self) {
-  for language in codes {
-    found = versions.read_version(@state, rita, 1, language) catch _ {
-      expect @text_of(language) is none and not @state.texts.has((1, language))
-      continue
+// The caller reads a version exactly if they may and it's finished, and gets its text and history.
+fn World.check_reading(self, caller: Caller, id: Int, language: Str) {
+  if not @may_read(caller, id, language) {
+    expect versions.read_version(@state, caller, id, language) fails :not_found
+  } else if @records[id].text_of(language) is some(text) {
+    found = versions.read_version(@state, caller, id, language)
+    expect found.text == text
+    expect found.route.map(leg => {
+      "{leg.from}>{leg.to} {leg.translator else "nobody"} {leg.corrected_by?.name else "nobody"}"
+    })
+      == @records[id].history(language).map(step => {
+        "{step.task.from}>{step.task.to} {step.translator} {step.corrected_by}"
+      })
+  } else {
+    expect versions.read_version(@state, caller, id, language) fails :not_finished
+  }
+}
+
+// Checks each owner's view of their documents, and one other caller's view of any that there's
+// been.
+fn World.check_all(self, onlooker: Caller, watched_id: Int) {
+  for language in codes { @check_reading(onlooker, watched_id, language) }
+  for id, record in @records {
+    for language in codes {
+      @check_reading(Caller { name: record.owner, role: :requester }, id, language)
     }
 
-    expect @text_of(language) == some(found.text)
-    expect found.route.map(leg => "{leg.from}>{leg.to} {leg.translator else "nobody"}")
-      == @history(language).map(step => "{step.task.from}>{step.task.to} {step.translator}")
+    expect @status(id).unrouted
+      == record.targets.filter(target => not @can_reach(record, target, record.limit + 1))
+  }
+
+  expect @state.texts.size()
+    == @records.values().sum(record => codes.count(code => record.text_of(code) is not none))
+  for owner in owners {
+    expect submissions.list(@state, owner, none).map(summary => Int(summary.document))
+      == @records.keys().filter(id => @records[id].owner == owner)
   }
 
   for name in names {
-    holds = @given.filter((_, given) => given.translator == name and given.text is none)
-    expect work.held_tasks(@state, name).map(task => Text(task.to)).sorted()
-      == holds.keys().sorted()
+    expect work.held_tasks(@state, name).sorted_by(task => (task.document, task.to[..]))
+      == @holds(name).sorted_by(task => (task.document, task.to[..]))
   }
 }
 
 // Whether a language is settled or could be reached, in at most this many translations.
-fn World.can_reach(self, to: Str, translations: Int) -> Bool {
+fn World.can_reach(self, record: Record, to: Str, translations: Int) -> Bool {
   if translations < 0 { return false }
-  if to == "en" or @given.has(to) { return @history(to).size <= translations }
+  if to == "en" or record.given.has(to) { return record.history(to).size <= translations }
   @roster.any((_, offer) => {
     offer.daily_capacity > 0
-      and offer.pairs.any(pair => pair.to == to and @can_reach(pair.from, translations - 1))
+      and offer.pairs.any(pair => pair.to == to and @can_reach(record, pair.from, translations - 1))
   })
 }
 
 // If everyone keeps working, every target that can be reached is finished.
-fn World.check_that_it_finishes(edit self, targets: [Text]) {
-  for _ in 0..codes.size {
+fn World.check_that_it_finishes(edit self) {
+  for _ in 0..codes.size * @records.size {
     @next_day()
-    for name in names { @take_task(name) }
-    for language in codes { @return_task(language) }
+    for name in names {
+      @take_task(name)
+      for task in @holds(name) { @return_task(name, task) }
+    }
   }
 
-  for target in targets {
-    expect (@text_of(target) is not none) == @can_reach(target, @limit + 1)
-  }
+  for id, record in @records {
+    for target in record.targets {
+      expect (record.text_of(target) is not none) == @can_reach(record, target, record.limit + 1)
+    }
 
-  expect @status().finished == targets.all(target => @text_of(target) is not none)
+    expect @status(id).finished == record.targets.all(target => record.text_of(target) is not none)
+  }
 }
+
+// ## Random histories
+
+fn pick<T: Copy>(edit rng: random.Rng, choices: [T]) -> T { choices[rng.below(choices.size)] }
 
 fn random_offer(edit rng: random.Rng) -> Translator {
   var pairs = Set<Pair>()
   while pairs.size < 3 {
-    (from, to) = (codes[rng.below(codes.size)], codes[rng.below(codes.size)])
+    (from, to) = (pick(edit rng, codes), pick(edit rng, codes))
     if from != to { pairs.add(Pair { from, to }) }
   }
 
-  Translator { pairs, daily_capacity: [0, 1, 2, 9, 9][rng.below(5)] }
+  Translator { pairs, daily_capacity: pick(edit rng, [0, 1, 2, 9, 9]) }
+}
+
+fn random_targets(edit rng: random.Rng) -> List<Text> {
+  codes[1..].filter(code => code == "mt" or rng.below(2) == 0)
+}
+
+// Each kind of step is sometimes taken by someone who has no right to.
+fn World.random_step(edit self, edit rng: random.Rng) {
+  (name, owner, language) = (pick(edit rng, names), pick(edit rng, owners), pick(edit rng, codes))
+  id = copy rng.choice(@records.keys()) else 1
+  match rng.below(48) {
+    0..=3 => @change_roster(name, random_offer(edit rng))
+    4 => @change_roster(name, none)
+    5..=6 => if @records.size < max_documents {
+      @submit(owner, random_targets(edit rng), rng.below(4))
+    }
+    7 => @delete(owner, id)
+    8..=11 => @correct(Caller { name: owner, role: :requester }, id, language)
+    12 => @correct(pick(edit rng, everyone), id, language)
+    13..=15 => if @records.get(id) is some(record)
+        and rng.choice(record.given.values()) is some(given) {
+      corrected = pick(edit rng, [given.task.to, given.task.to, given.task.from])
+      @correct(Caller { name: given.translator, role: :translator }, id, corrected)
+    }
+    16..=18 => @next_day()
+    19..=20 => if rng.choice(@withdrawn) is some(given) { @return_late(copy given) }
+    21..=34 => @take_task(name)
+    else => if rng.choice(@holds(name)) is some(task) { @return_task(name, task) }
+  }
 }
 
 test "any history keeps the rules" (seed: u64, limit: Limit) {
-  var rng = random.new(seed), world = World { limit }
-  targets = codes[1..].filter(code => code == "mt" or rng.below(2) == 0)
-  _ = submissions.submit(edit world.state, "rita", NewDocument {
-    reference: "memo",
-    language: "en",
-    targets: targets.map(code => languages.Language(code)),
-    max_intermediates: limit,
-    text: world.original,
-  })
-
+  var rng = random.new(seed), world = World {}
+  for owner in owners { world.submit(owner, random_targets(edit rng), limit) }
   for name in names { world.change_roster(name, random_offer(edit rng)) }
-  for _ in 0..rng.below(120) {
-    (name, language) = (names[rng.below(names.size)], codes[rng.below(codes.size)])
-    match rng.below(24) {
-      0..=1 => world.change_roster(name, random_offer(edit rng))
-      2 => world.change_roster(name, none)
-      3..=4 => world.correct(language)
-      5 => world.next_day()
-      6 => if rng.choice(world.withdrawn) is some(given) { world.return_late(copy given) }
-      7..=14 => world.take_task(name)
-      else => world.return_task(language)
-    }
-
-    world.check_versions()
-    expect world.status().unrouted
-      == targets.filter(target => not world.can_reach(target, limit + 1))
+  for _ in 0..rng.below(240) {
+    world.random_step(edit rng)
+    world.check_all(pick(edit rng, everyone), 1 + rng.below(world.last_id))
   }
 
-  world.check_that_it_finishes(targets)
+  world.check_that_it_finishes()
 }
