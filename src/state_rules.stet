@@ -52,14 +52,21 @@ fn no_work_is_lost(before: State, after: State) -> Bool {
   after.submissions.all_changes(before.submissions, (_, old_row, new_row) => {
     (some(earlier), some(later)) = (old_row, new_row) else return true
     earlier.document.versions.all((language, version) => {
-      version.stage is :waiting
-        or is_kept(version, later.document.versions.get(language))
-        or version.ancestors.any(
-          ancestor => is_corrected(earlier.document, later.document, ancestor)
-        )
+      is_kept_or_outdated(earlier.document, later.document, language, version)
         or after.is_given_up(language, version)
     })
   })
+}
+
+pub fn is_kept_or_outdated(
+  earlier: Document,
+  later: Document,
+  language: Language,
+  version: Version,
+) -> Bool {
+  version.stage is :waiting
+    or is_kept(version, later.versions.get(language))
+    or version.ancestors.any(ancestor => is_corrected(earlier, later, ancestor))
 }
 
 fn is_kept(earlier: Version, found: read Version?) -> Bool {

@@ -57,9 +57,9 @@ pub spec fn leaves_translators(before: State, after: State) -> Bool {
     and identical(after.deliveries, before.deliveries)
 }
 
-// The same documents are there, with the same owners and limits, and no text has changed.
-pub spec fn keeps_documents(before: State, after: State) -> Bool {
-  identical(after.texts, before.texts) and every id: DocumentId {
+// The same documents are there, with the same owners and limits.
+pub spec fn keeps_requests(before: State, after: State) -> Bool {
+  every id: DocumentId {
     match (before.submissions.row(id), after.submissions.row(id)) {
       (some(earlier), some(later)) => is_same_request(earlier, later)
       (earlier, later) => earlier is none and later is none
@@ -67,7 +67,12 @@ pub spec fn keeps_documents(before: State, after: State) -> Bool {
   }
 }
 
-pub spec fn is_same_request(earlier: Submission, later: Submission) -> Bool {
+// And no text has changed.
+pub spec fn keeps_documents(before: State, after: State) -> Bool {
+  keeps_requests(before, after) and identical(after.texts, before.texts)
+}
+
+spec fn is_same_request(earlier: Submission, later: Submission) -> Bool {
   later.owner == earlier.owner
     and later.reference == earlier.reference
     and later.document.original == earlier.document.original

@@ -1,15 +1,16 @@
 // Reading and correcting a finished version.
 import ./access { may_correct, may_read }
 import ./callers { Caller }
-import ./document { Corrector, Document, Revision }
+import ./document { Confirmation, Corrector, Document, Revision }
 import ./languages { Language }
+import ./planner { Network }
 import ./protocol { Correction }
 import ./rejection { Rejection }
 import ./replanning
 import ./reports { Leg }
-import ./state { Content, DocumentId, SavedText, State }
+import ./state { Content, DocumentId, SavedText, State, is_kept_or_outdated }
 import ./terms {
-  is_same_request, leaves_other_documents, leaves_translators, saved_text, saved_version,
+  keeps_requests, leaves_other_documents, leaves_translators, saved_text, saved_version,
   started_version,
 }
 
@@ -121,16 +122,12 @@ pub fn correct(edit state: State, caller: Caller, correction: Correction) -> Cor
     }
   }
 
-  // Whatever the reply says, no work is lost that didn't depend on this version.
-  claim if (old state).submissions.row(correction.document) is some(earlier) {
-    state.submissions.row(correction.document) is some(later)
-      and is_same_request(earlier, later)
-      and every other, version in earlier.document.versions {
-        version.stage is :waiting
-          or other == correction.language
-          or version.ancestors.has(correction.language)
-          or later.document.versions.get(other) == some(version)
-      }
+  // Whatever the reply says, the only work that's lost was made from an outdated text.
+  claim if (old state).submissions.row(correction.document) is some(earlier)
+      and state.submissions.row(correction.document) is some(later) {
+    every other, version in earlier.document.versions {
+      is_kept_or_outdated(earlier.document, later.document, other, version)
+    }
   }
 
   // Unless there's a reason to replan, each of them is back in the queue on the same route.
@@ -146,7 +143,7 @@ pub fn correct(edit state: State, caller: Caller, correction: Correction) -> Cor
   claim if fails or not is_new_text { identical(state, old state) }
   claim if succeeds and not is_new_text { result.requeued.is_empty() }
   claim leaves_other_documents(old state, state, correction.document)
-  claim leaves_translators(old state, state)
+  claim keeps_requests(old state, state) and leaves_translators(old state, state)
 
   Correction { document: id, language, revision: replaced, text } = correction
   var document = access.document_to_correct(state, caller, id, language)
@@ -159,23 +156,84 @@ pub fn correct(edit state: State, caller: Caller, correction: Correction) -> Cor
     :translator => :translator
   }
 
-  revision = document.correct(language, replaced, corrector) else fail Rejection.outdated
-  network = state.network()
-  prove identical(network, (old state).network())
-  prove every other: Language {
-    document.versions.get(other)?.ancestors == saved_version(old state, id, other)?.ancestors
-  }
-
-  prove every other, version in document.versions {
-    saved_version(old state, id, other) is some(earlier) and earlier.source() == version.source()
-  }
-
-  replanning.mend(edit document, network)
+  revision = revise(edit document, language, replaced, corrector, state.network())
   state.set_document(id, document)
   state.texts.put((id, language), SavedText { text })
   state.remove_texts(id, requeued)
 
   Corrected { revision, requeued }
+}
+
+// The part of a correction that's about the document, and not its texts.
+fn revise(
+  edit document: Document,
+  language: Language,
+  replaced: Revision,
+  corrector: Corrector,
+  network: Network,
+) -> Revision {
+  claim if (old document).revision_of(language) == some(replaced) {
+    succeeds
+  } else {
+    fails :outdated
+  }
+
+  claim if succeeds {
+    result == old document.last_revision + 1
+      and result > replaced
+      and (old document).versions.get(language) is some(earlier)
+      and document.versions.get(language) is some(later)
+      and later.ancestors == earlier.ancestors
+      and later.stage == :confirmed(Confirmation {
+        revision: result,
+        job: earlier.job(),
+        corrected_by: corrector,
+      })
+      and not earlier.ancestors.has(language)
+  }
+
+  claim if succeeds {
+    every other: Language {
+      if (old document).started(other) is some(version) and version.ancestors.has(language) {
+        document.started(other) is none
+      } else if other != language {
+        document.started(other) == (old document).started(other)
+      }
+    }
+  }
+
+  claim every other, version in (old document).versions {
+    is_kept_or_outdated(old document, document, other, version)
+  }
+
+  claim if replanning.is_workable(old document, network) {
+    every other: Language {
+      document.versions.get(other)?.ancestors == (old document).versions.get(other)?.ancestors
+    }
+  }
+
+  claim document.original == old document.original and document.targets == old document.targets
+  claim document.max_intermediates == old document.max_intermediates
+
+  revision = document.correct(language, replaced, corrector) else fail Rejection.outdated
+  prove every other: Language {
+    document.versions.get(other)?.ancestors == (old document).versions.get(other)?.ancestors
+  }
+
+  prove every other, version in document.versions {
+    (old document).versions.get(other) is some(earlier) and earlier.source() == version.source()
+  }
+
+  replanning.mend(edit document, network)
+  prove document.started(language)?.revision() == some(revision)
+  prove every other, version in (old document).versions {
+    version.stage is :waiting
+      or other == language
+      or version.ancestors.has(language)
+      or document.started(other) == some(version)
+  }
+
+  revision
 }
 
 // Returns the held and finished versions whose routes pass through this one, in order.

@@ -7,7 +7,8 @@ import ./protocol { Translation }
 import ./rejection { Rejection }
 import ./state { Content, Deliveries, DocumentId, SavedText, State }
 import ./terms {
-  keeps_documents, leaves_other_versions, leaves_translators, saved_text, saved_version,
+  keeps_documents, keeps_requests, leaves_other_versions, leaves_translators, saved_text,
+  saved_version,
 }
 import ./translator { Translator }
 
@@ -190,7 +191,7 @@ pub fn return_task(edit state: State, name: Str, returned: Translation) -> Revis
   }
 
   claim leaves_other_versions(old state, state, returned.document, returned.language)
-  claim leaves_translators(old state, state)
+  claim keeps_requests(old state, state) and leaves_translators(old state, state)
 
   Translation { document: id, language, source_revision, text } = returned
   job = Job { translator: name, source_revision }
