@@ -6,6 +6,7 @@
 - **What does daily capacity count?** Here it's tasks delivered in one UTC day, whatever their length.
 - **Is a translator who is full for today "available"?** Here they are, so the task waits for tomorrow, and doesn't go through one more language.
 - **Does a correction requeue an intermediate version that no target needs any more?** Here it does, since the spec says "exactly the translations derived from it", and the requester may have been using that version. It costs a translator a task, unless the next replan drops it first. The document is finished without it.
+- **May others learn this much?** Document numbers show how many documents others have submitted, and a translator sees their version's route and the languages that their correction requeues. Here those count as outside rule 7, since hiding them would change the protocol. README.md has the full list.
 
 ## Rules that must always hold
 1. No version passes through more intermediate languages than I allowed.

@@ -75,24 +75,47 @@ After a lost reply or `outcome_unknown`, it's safe to send a request again. A re
 | A translator | 1,000 pairs, 500 tasks held at once, and a wait of an hour |
 | The service | 200 languages |
 
+## What others can learn
+
+A document's texts are private, but some facts about it do get out.
+
+- **Document numbers** come from one counter for everybody. So requesters and translators can tell from the gaps how many documents others have submitted, though not whose they are.
+- **Translators are shared.** A requester can tell from their own routes which pairs are on offer, and from their wait that others are ahead of them.
+- **A translator** is told the route of a version that they may read: the earlier languages, who translated them, and which were corrected. Its revision shows how many texts the document had had by then.
+- **A translator's `corrected` reply** names the held and finished versions that were derived from theirs, although they weren't given those languages.
+- **A translator** can read the requester's correction of their version, while they still handle its pair. After that, returning their text again tells them only whether it still stands.
+
 ## What's proved, and what isn't
 
-**Proved**
-- No document has a version with more intermediate languages than its limit, and that limit never changes. This doesn't rest on the planner: each of its steps is checked as it's added.
-- Taking a task only ever gives one in a pair that the translator has registered, whose source is confirmed and which nobody else holds. It's refused at their daily capacity, and counts toward it.
-- A translation that's held or finished is always of its source's present revision. Only its holder, naming that revision, can confirm it.
-- A correction requeues every version whose route passes through the corrected one, and no other.
-- Replanning leaves every held or finished version as it was.
-- A reported route leads from the original to its version, through the sources and translators that the document has on record.
-- A requester can't read or correct another's versions, and a translator can't correct one that they didn't translate.
+The numbers are those of the rules in NOTES.md.
 
-These are about the functions that make the decisions, and take the store's word for what it saves. That each request calls them with the right caller and day, and saves the right text under each revision, is only tested.
+**Proved for every change that the server saves,** including those of requests that are added later
+- (1) No version has more intermediate languages than its document's limit, and a document's owner, targets and limit never change. This doesn't rest on the planner: each of its steps is checked as it's added.
+- (2, 3) Whoever holds a task handles its pair. A translation that's held or finished is of its source's present, confirmed revision.
+- (4, 5) A held or finished version keeps its route and its translator. It's undone only if a version that it's derived from is corrected, its holder no longer handles the pair, or its document is deleted.
+- (5) A version has a saved text exactly when it's confirmed, and a text is only replaced under a new revision.
+- (6) Each task that's given out is counted for that UTC day, within its translator's capacity. Nothing else changes a count.
+- (7) A change that adds or deletes a document, or gives out, confirms or corrects a version, touches no other document. These rules don't know who is asking, so whose document it is comes under the next heading.
 
-**Checked on every change:** whoever holds a task still handles its pair. Nothing is saved otherwise.
+The rules in src/state_rules.stet, and that a holder handles their pair, are also checked on every change, and nothing is saved if one is broken.
+
+**Proved of the function that carries out each request**
+- `submit` saves a new document with the owner, text, targets and limit that it was given. `delete` works for the owner and nobody else.
+- `take_task` gives only a task that was waiting, with its source's saved text, and saves it as held by that translator. `held` lists all that they hold, and nothing else.
+- `return_task` always works for the holder who names the task's source revision, and saves their text. For anyone else it changes nothing.
+- `correct` works for the owner, or for the version's translator while they handle its pair, if they name its present revision. It saves the text, keeps the version's translator and records the corrector's role. Exactly the derived versions that were held or finished stop being so, lose their texts and are named in the reply. If every target has a route and every pair in the plan is on offer, all versions keep their routes.
+- `register` and `leave` release exactly that translator's tasks in pairs that they no longer handle. Replanning leaves every held or finished version as it was.
+- `read_version` gives a finished version's saved text to its owner, to whoever holds a task that's made from it, and to its translator while they handle its pair. Everyone else gets `not_found`.
+- A route from `read_version` or `status` leads from the original to its version, through the sources, translators and correctors on record.
+- The replies to `status`, `delete`, `read_version`, `correct` and `return_task`, including refusals, don't depend on a document in which the caller has no part. Nor do they depend on a text that the caller may not read, unless it's their own uncorrected translation. `list` and `exists` name only the caller's documents.
+
+**Where the proofs stop.** They take the store's word for what it saves and indexes, and say nothing of a request that panics, which saves nothing. The privacy proof compares one reply at a time, and doesn't cover timing. Data that an earlier build saved isn't checked again.
 
 **Only tested**
+- Sign-in, that each request reaches its function with the right caller, and that the reply is sent as that function returned it.
 - That the planner finds a shortest route whenever there's one, and shares intermediates. Its sharing is greedy, so it may not use the fewest possible.
-- That leaving releases tasks and starts a replan, and that every target with a route is finished if people keep working. Random histories are compared with a plain record for these.
-- What a translator may read, sign-in, waiting, races between clients, and that confirmed changes survive crashes and disk faults.
+- That the pairs on offer follow the registrations, that a change to them starts a replan, that a ready task is given out, oldest document first, and that every target with a route is finished if people keep working. Random histories of several documents and requesters are compared with a plain record for these.
+- That the replies to `submit`, `list` and `take_task` give away no more of another requester's documents than "What others can learn" says. The same requests are sent to servers that differ only in those documents.
+- Waiting, races between clients, and that confirmed changes survive crashes and disk faults.
 
 test/run.py tries the built server at its largest sizes, and slow/load.py times it under load. NOTES.md has the open questions and the finer rules.
