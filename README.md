@@ -97,7 +97,7 @@ The numbers are those of the rules in NOTES.md.
 - (6) Each task that's given out is counted for that UTC day, within its translator's capacity. Nothing else changes a count.
 - (7) A change that adds or deletes a document, or gives out, confirms or corrects a version, touches no other document. These rules don't know who is asking, so whose document it is comes under the next heading.
 
-The rules in src/state_rules.stet, and that a holder handles their pair, are also checked on every change, and nothing is saved if one is broken.
+`State.rules` also checks each change as it runs, for the holder's pair and for all that's marked 5, 6 or 7 above, and nothing is saved if one is broken.
 
 **Proved of the function that carries out each request**
 - `submit` saves a new document with the owner, text, targets and limit that it was given. `delete` works for the owner and nobody else.

@@ -73,7 +73,7 @@ pub fn correct(edit state: State, caller: Caller, correction: Correction) -> Cor
     succeeds
   }
 
-  // The reply depends on no other document.
+  // The reply is worked out from this document alone, which privacy.stet relies on.
   claim if succeeds
       and is_new_text
       and (old state).submissions.row(correction.document) is some(row) {
