@@ -42,6 +42,11 @@ test "a target serves as an intermediate before a new language is added" {
   expect planned("fr mt", 2, "en>de en>fr de>es fr>it es>mt it>mt") == "en>fr fr>it it>mt"
 }
 
+test "an intermediate is left out if those that are needed anyway can do its work" {
+  expect planned("et ga lv mt", 1, "en>de en>fr en>it de>et de>lv fr>et fr>ga it>lv it>mt")
+    == "en>fr en>it fr>et fr>ga it>lv it>mt"
+}
+
 test "a tie goes to the greater capacity, and then to the first code" {
   expect planned("mt", 1, "en>de en>it de>mt it>mt=2") == "en>it it>mt"
   expect planned("mt", 1, "en>it en>de it>mt de>mt") == "de>mt en>de"
