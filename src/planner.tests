@@ -98,3 +98,43 @@ test "every target that can be reached gets a shortest route, and no step is was
     expect document.targets.has(step.to) or steps.any(next => next.from == step.to)
   }
 }
+
+// ## Sharing
+
+// Links each language to about a third of those in the next tier, at capacities from 1 to 3.
+fn random_relays(edit rng: random.Rng, tiers: [List<Text>]) -> Network {
+  var capacities = List<(Pair, Int)>()
+  for depth in 1..tiers.size {
+    for from in tiers[depth - 1] {
+      for to in tiers[depth] {
+        if depth == 1 or rng.below(3) == 0 {
+          capacities.push((Pair { from, to }, 1 + rng.below(3)))
+        }
+      }
+    }
+  }
+
+  Network(capacities)
+}
+
+test "no intermediate is translated if the rest of the plan could do without it" (seed: u64) {
+  var rng = random.new(seed), tiers: List<List<Text>> = [["en"]]
+  for depth in 0..2 + rng.below(2) { tiers.push(List.filled_by(8, i => "xx-{depth}-{i}")) }
+  network = random_relays(edit rng, tiers)
+  targets = tiers[1..].flat_map(tier => {
+    tier.filter(_ => tier == tiers[tiers.size - 1] or rng.below(8) == 0)
+  })
+
+  var document = english_to(targets.join(" "), 2)
+  steps = plan(document, network)
+  document.set_plan(steps)
+
+  for step in steps.filter(step => not targets.has(step.to)) {
+    depth = document.versions[step.to].ancestors.size
+    others = document.versions.keys()
+      .filter(other => other != step.to and document.versions[other].ancestors.size == depth)
+    expect steps.any(next => {
+      next.from == step.to and not others.any(other => network.links(other, next.to))
+    })
+  }
+}
