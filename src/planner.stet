@@ -99,9 +99,11 @@ fn next_languages(layer: [Stop], seen: Set<Language>, network: Network) -> Map<L
 
 // Returns enough of a layer's languages to translate all that's needed in the next. Those that the
 // document will have anyway cost nothing. Finding the fewest others is the set cover problem, so
-// this is greedy: it keeps adding the one that serves the most.
+// this is greedy: it keeps adding the one that serves the most, and then drops any that the later
+// ones have made unnecessary.
 fn choose_sources(layer: [Stop], needed: [Language], network: Network) -> List<Language> {
   var sources = layer.filter(stop => stop.extra_work == 0).map(stop => copy stop.language)
+  free_count = sources.size
   var unserved = needed.filter(to => not sources.any(from => network.links(from, to)))
   while not unserved.is_empty() {
     best = layer.min_by(stop => {
@@ -113,7 +115,24 @@ fn choose_sources(layer: [Stop], needed: [Language], network: Network) -> List<L
     sources.push(best.language)
   }
 
+  for at in reverse free_count..sources.size {
+    if not is_only_source(sources[at], sources, needed, network) { _ = sources.remove(at) }
+  }
+
   sources
+}
+
+// Whether something that's needed can be made from this source, and from none of the others.
+fn is_only_source(
+  source: Language,
+  sources: [Language],
+  needed: [Language],
+  network: Network,
+) -> Bool {
+  needed.any(to => {
+    network.links(source, to)
+      and sources.all(other => other == source or not network.links(other, to))
+  })
 }
 
 // Prefers a source that's confirmed, since work from it can start at once, and then the pair with
