@@ -2,6 +2,7 @@
 // connection that's named after them.
 import json
 import tasks
+import time
 import server/scenarios {
   checkpoint, close, day, kill, move_clock, set_disk_fault, start, wait, send_sigterm, write_bytes,
 }
@@ -753,6 +754,25 @@ test "a wait for capacity ends at midnight" {
     expect arrived("ann") == "no reply"
     wait(2m)
     expect arrived("ann") == "2 en>fr: Hello"
+  })
+}
+
+fn move_clock_past_midnight(by: Duration) {
+  now = Moment.from_ms(checkpoint().at)
+  move_clock(time.date(now).start_of_day() + day + by - now)
+}
+
+test "a wait for capacity goes on quietly when the clock is set back over midnight" {
+  with_server(() => {
+    register("ann", "en>fr", capacity: 1)
+    for reference in ["a", "b"] { submit(reference, "fr") }
+    move_clock_past_midnight(5s)
+    _ = take_task("ann")
+    move_clock(-50s)
+    begin_waiting("ann", seconds: 30)
+    expect progress(2) == "en>fr ready"
+    wait(20s)
+    expect arrived("ann") == "at_capacity"
   })
 }
 
