@@ -776,6 +776,26 @@ test "a wait for capacity goes on quietly when the clock is set back over midnig
   })
 }
 
+test "however the clock moves around midnight, a wait is answered in time and within capacity" {
+  with_server(() => {
+    register("ann", "en>fr", capacity: 1)
+    for reference in ["a", "b", "c"] { submit(reference, "fr") }
+    if each(false, true) { _ = take_task("ann") }
+    move_clock_past_midnight(5s)
+    if each(false, true) { _ = take_task("ann") } else { submit("d", "fr") }
+    taken = held("ann").size
+
+    move_clock(each(-2s, -20s, -55s, -2m, -day, 1h))
+    waiting = request("take_task").put("wait_seconds", 30).finish()
+    reply = summary(write_bytes("ann", "{waiting}\n", 31s).bytes().utf8_lossy())
+    if reply == "at_capacity" {
+      expect held("ann").size == taken and taken > 0
+    } else {
+      expect reply == "{taken + 1} en>fr: Hello" and taken < 2
+    }
+  })
+}
+
 test "a client that disconnects while it waits is given nothing, and a shutdown ends a wait" {
   with_server(() => {
     register("ann", "en>fr")
