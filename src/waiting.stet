@@ -9,15 +9,14 @@ import ./work { Taken }
 pub fn take_within(edit connection: listener.Connection, name: Str, patience: Duration) -> Taken {
   deadline = Clock.monotonic() + patience
   loop {
-    now = Clock.now()
-    today = time.date(now)
-    taken = try_to_take(name, today)
+    (taken, now) = try_to_take(name)
     :nothing(reason) = taken else return taken
 
     time_left = deadline - Clock.monotonic()
     if time_left <= 0s { return :nothing(reason) }
 
     // Capacity comes back at midnight, with no change to the store.
+    today = time.date(now)
     timeout = min(time_left, today.start_of_day() + 24h - now)
     news = database.watch(state => {
       (work.offer_for(state, name, today) catch _ { return true }) is :ready(_, _)
@@ -31,10 +30,16 @@ pub fn take_within(edit connection: listener.Connection, name: Str, patience: Du
 }
 
 // Looks before it makes a change, so that clients who have nothing to take don't hold up writes.
-fn try_to_take(name: Str, today: time.Date) -> Taken {
-  if work.offer_for(database.state(), name, today) is :nothing(reason) { return :nothing(reason) }
-  database.change(
-    rules.no_caller(),
-    (state, tx) => work.take_task(edit state, name, time.date(tx.now)),
-  )
+//
+// It also returns the time that the answer goes by. A change's can differ from the clock's, and a
+// wait that went by another day would keep seeing a task that it can't take.
+fn try_to_take(name: Str) -> (Taken, Moment) {
+  now = Clock.now()
+  if work.offer_for(database.state(), name, time.date(now)) is :nothing(reason) {
+    return (:nothing(reason), now)
+  }
+
+  database.change(rules.no_caller(), (state, tx) => {
+    (work.take_task(edit state, name, time.date(tx.now)), tx.now)
+  })
 }
