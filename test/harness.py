@@ -24,10 +24,10 @@ def command_and_environment(translators, requesters):
 
 
 @contextlib.contextmanager
-def server(translators, requesters=("rita",)):
-    """Runs the server, and kills it at the end of the block."""
+def server(translators, requesters=("rita",), **settings):
+    """Runs the server with these extra variables, and kills it at the end of the block."""
     command, environment = command_and_environment(translators, requesters)
-    process = subprocess.Popen(command, env=environment, stdout=subprocess.PIPE)
+    process = subprocess.Popen(command, env={**environment, **settings}, stdout=subprocess.PIPE)
     try:
         assert process.stdout.readline().startswith(b"listening"), "the server didn't start"
         yield process
