@@ -15,6 +15,7 @@ const max_languages = 200
 pub fn register(edit state: State, name: Str, translator: Translator) {
   claim if succeeds { state.translators.row(name) == some(translator) }
   claim if succeeds { changes_one_registration(old state, state, name) }
+  claim touches_only_held_documents(old state, state, name)
 
   // Registering the same again changes nothing.
   claim if (old state).translators.row(name) == some(translator) {
@@ -39,6 +40,7 @@ pub fn register(edit state: State, name: Str, translator: Translator) {
 pub fn leave(edit state: State, name: Str) {
   claim state.translators.row(name) is none
   claim changes_one_registration(old state, state, name)
+  claim touches_only_held_documents(old state, state, name)
   claim if (old state).translators.row(name) is none {
     identical(state, old state)
   } else {
@@ -59,6 +61,15 @@ spec fn changes_one_registration(before: State, after: State, name: Str) -> Bool
     and every other: Text {
       other == name or identical(after.translators.row(other), before.translators.row(other))
     }
+}
+
+// No document is written unless this translator held a task in it. So however large the others'
+// plans are, they can't make the store refuse the change.
+spec fn touches_only_held_documents(before: State, after: State, name: Str) -> Bool {
+  every id: DocumentId {
+    identical(after.submissions.row(id), before.submissions.row(id))
+      or (before.submissions.row(id) is some(row) and row.document.is_held_by(name))
+  }
 }
 
 // This translator has given up exactly the tasks whose pairs they no longer handle. All other work
@@ -92,11 +103,13 @@ spec fn is_unhandled(
 
 fn release_unhandled_tasks(edit state: State, name: Str) {
   claim releases_unhandled(old state, state, name)
+  claim touches_only_held_documents(old state, state, name)
   claim keeps_documents(old state, state) and leaves_translators(old state, state)
 
   tasks = work.held_tasks(state, name)
   for done, task in tasks {
     invariant keeps_documents(old state, state) and leaves_translators(old state, state)
+    invariant touches_only_held_documents(old state, state, name)
     invariant every id: DocumentId {
       every language: Language {
         started_version(state, id, language)
