@@ -1,4 +1,4 @@
-// The work that no request waits for.
+// Keeps the roster and the plans up to date, whether or not a request is waiting for that.
 import tasks
 import server/rules
 import server/store
@@ -25,13 +25,32 @@ pub fn run(accounts: Accounts) {
 fn dismiss_withdrawn(accounts: Accounts) {
   for name in database.state().translators.all().keys() {
     if accounts.has_translator(name) { continue }
-    database.change(rules.no_caller(), (state, _) => roster.leave(edit state, name))
+    remove_translator(name)
     Log.line("{name} no longer has a token, and so has left")
   }
 }
 
+// This has to work when the store is full too, or their tasks could never go to anyone else.
+pub fn remove_translator(name: Str) {
+  database.change(rules.no_caller(), (state, tx) => {
+    tx.allow_when_full()
+    roster.leave(edit state, name)
+  })
+}
+
+// Replans a small queue before a roster change is answered. That change is already saved, so the
+// request mustn't fail or be ended if this is. `run` then tries again, and logs why.
+pub fn replan_now() {
+  if database.state().replanning() is none { return }
+  tasks.isolated(() => replan_batch()) catch _ {}
+}
+
+fn replan_batch() {
+  database.change(rules.no_caller(), (state, _) => replanning.next_batch(edit state))
+}
+
 fn keep_replanning() {
   while store.on_sync.wait_until(forever, () => database.state().replanning() is not none) {
-    database.change(rules.no_caller(), (state, _) => replanning.next_batch(edit state))
+    replan_batch()
   }
 }

@@ -4,6 +4,7 @@ import error
 import server/listener
 import server/rules
 import server/store
+import ./background
 import ./callers { Caller }
 import ./protocol {
   Correction, HeldTasks, Idle, Listing, NewDocument, Patience, Receipt, Registration, Reply,
@@ -56,11 +57,13 @@ fn register(name: Str, registration: Registration) -> Reply {
   Registration { pairs, daily_capacity } = registration
   translator = Translator { pairs: Set.of(pairs), daily_capacity }
   database.change(rules.no_caller(), (state, _) => roster.register(edit state, name, translator))
+  background.replan_now()
   :ok
 }
 
 fn leave(name: Str) -> Reply {
-  database.change(rules.no_caller(), (state, _) => roster.leave(edit state, name))
+  background.remove_translator(name)
+  background.replan_now()
   :ok
 }
 

@@ -6,6 +6,7 @@ import time
 import ./callers { Caller }
 import ./languages { Language, Pair }
 import ./protocol { Correction, NewDocument, Translation }
+import ./replanning
 import ./reports
 import ./roster
 import ./state { State }
@@ -127,6 +128,7 @@ fn World.change_roster(edit self, name: Str, offer: Translator?) {
     @roster.swap_remove(name)
   }
 
+  replanning.next_batch(edit @state)
   for task in @holds(name) {
     if not @handles(name, task.from, task.to) { @withdraw(task.document, [task.to]) }
   }

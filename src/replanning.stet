@@ -8,17 +8,15 @@ import ./terms { only_replans }
 
 const batch_size = 100
 
-// Does the first batch at once, so a small queue is replanned in the same change as the roster.
+// Only asks for a pass. Its batches are changes of their own.
 pub fn begin(edit state: State) {
-  claim only_replans(old state, state)
+  claim only_replans(old state, state) and identical(state.submissions, old state.submissions)
 
   // A pass that's under way goes on to its end, or frequent changes would starve later documents.
   state.set_replanning(match state.replanning() {
     some(pass) => Replanning { ..pass, is_outdated: true }
     none => Replanning {}
   })
-
-  next_batch(edit state)
 }
 
 pub fn next_batch(edit state: State) {

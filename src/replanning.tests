@@ -7,6 +7,7 @@ import ./translator { Translator }
 fn offer(edit state: State, name: Str, to: Str) {
   pairs = Set.of([Pair { from: "en", to }])
   roster.register(edit state, name, Translator { pairs, daily_capacity: 1 })
+  next_batch(edit state)
 }
 
 fn routed_count(state: State, language: Str) -> Size {

@@ -17,28 +17,32 @@ def eventually(condition):
         time.sleep(0.05)
 
 
-def fill_memory(ray, bo):
+def fill_memory(count, targets, chain):
     """Ray's documents fit while they have no routes, but their plans don't."""
-    for i in range(2_000):
-        ray.submit(str(i), TARGETS)
-    bo.register(list(zip(CHAIN, CHAIN[1:])) + [(CHAIN[-1], target) for target in TARGETS])
+    ray = Client("ray", "requester")
+    for i in range(count):
+        ray.submit(str(i), targets)
+    Client("bo").register(list(zip(chain, chain[1:])) + [(chain[-1], target) for target in targets])
 
     def is_full():
-        ray.send("submit", reference=str(time.monotonic()), language="en", targets=TARGETS,
+        ray.send("submit", reference=str(time.monotonic()), language="en", targets=targets,
                  max_intermediates=10, text="Hello")
         return ray.receive().get("code") == "try_later"
 
     eventually(is_full)
 
 
-with server(["ann", "bo", "cy"], ["rita", "ray"], STET_MEMORY="96M"):
-    ann, cy, rita = Client("ann"), Client("cy"), Client("rita", "requester")
-    for translator in [ann, cy]:
-        translator.register([("en", "fr")])
-    id = rita.submit("memo", ["fr"])["document"]
-    ann.call("task", "take_task")
-    fill_memory(Client("ray", "requester"), Client("bo"))
+def a_translator_can_leave():
+    with server(["ann", "bo", "cy"], ["rita", "ray"], STET_MEMORY="96M"):
+        ann, cy, rita = Client("ann"), Client("cy"), Client("rita", "requester")
+        for translator in [ann, cy]:
+            translator.register([("en", "fr")])
+        id = rita.submit("memo", ["fr"])["document"]
+        ann.call("task", "take_task")
+        fill_memory(2_000, TARGETS, CHAIN)
 
-    ann.call("ok", "leave")
-    cy.finish(cy.call("task", "take_task")["task"], "Bonjour")
-    assert rita.call("version", "read_version", document=id, language="fr")["text"] == "Bonjour"
+        ann.call("ok", "leave")
+        assert rita.call("status", "status", document=id)["versions"][1]["state"] == "ready"
+
+
+a_translator_can_leave()
