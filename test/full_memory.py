@@ -1,7 +1,9 @@
 #!/usr/bin/env python3
 """Checks what still works once one requester's documents have filled the server's memory."""
+import os
 import sys
 import time
+from concurrent.futures import ThreadPoolExecutor
 
 sys.dont_write_bytecode = True
 from harness import Client, server
@@ -19,9 +21,14 @@ def eventually(condition):
 
 def fill_memory(count, targets, chain):
     """Ray's documents fit while they have no routes, but their plans don't."""
+    def submit_share(share):
+        client = Client("ray", "requester")
+        for i in range(share, count, 10):
+            client.submit(str(i), targets)
+
+    with ThreadPoolExecutor(10) as pool:
+        list(pool.map(submit_share, range(10)))
     ray = Client("ray", "requester")
-    for i in range(count):
-        ray.submit(str(i), targets)
     Client("bo").register(list(zip(chain, chain[1:])) + [(chain[-1], target) for target in targets])
 
     def is_full():
@@ -45,4 +52,22 @@ def a_translator_can_leave():
         assert rita.call("status", "status", document=id)["versions"][1]["state"] == "ready"
 
 
-a_translator_can_leave()
+def accepted_documents_are_finished():
+    """A batch of these plans is well within the room that the store keeps for small changes."""
+    with server(["ann", "bo"], ["rita", "ray"], STET_MEMORY="256M"):
+        ann, rita = Client("ann"), Client("rita", "requester")
+        ann.register([("en", "fr"), ("fr", "mt")])
+        id = rita.submit("memo", ["mt"])["document"]
+        fill_memory(18_000, TARGETS[:50], CHAIN[:2])
+
+        for text in ["Bonjour", "Bonġu"]:
+            ann.finish(ann.call("task", "take_task")["task"], text)
+        assert rita.call("version", "read_version", document=id, language="mt")["text"] == "Bonġu"
+        rita.call("ok", "delete", document=id)
+
+
+for check in [a_translator_can_leave, accepted_documents_are_finished]:
+    os.mkdir(check.__name__)
+    os.chdir(check.__name__)
+    check()
+    os.chdir("..")
