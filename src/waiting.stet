@@ -40,6 +40,7 @@ fn try_to_take(name: Str) -> (Taken, Moment) {
   }
 
   database.change(rules.no_caller(), (state, tx) => {
+    tx.allow_when_full()  // It adds a few bytes, and without it no document could be finished.
     (work.take_task(edit state, name, time.date(tx.now)), tx.now)
   })
 }
