@@ -1,12 +1,11 @@
 #!/usr/bin/env python3
 """Checks what still works once one requester's documents have filled the server's memory."""
-import os
 import sys
 import time
 from concurrent.futures import ThreadPoolExecutor
 
 sys.dont_write_bytecode = True
-from harness import Client, server
+from harness import Client, run_apart, server
 
 TARGETS = [f"xx-{i}" for i in range(100)]
 CHAIN = ["en"] + [f"yy-{i}" for i in range(10)]
@@ -66,8 +65,4 @@ def accepted_documents_are_finished():
         rita.call("ok", "delete", document=id)
 
 
-for check in [a_translator_can_leave, accepted_documents_are_finished]:
-    os.mkdir(check.__name__)
-    os.chdir(check.__name__)
-    check()
-    os.chdir("..")
+run_apart(a_translator_can_leave, accepted_documents_are_finished)

@@ -36,6 +36,15 @@ def server(translators, requesters=("rita",), **settings):
         process.wait()
 
 
+def run_apart(*checks):
+    """Runs each check in a new folder, so that its server starts with no data."""
+    for check in checks:
+        os.mkdir(check.__name__)
+        os.chdir(check.__name__)
+        check()
+        os.chdir("..")
+
+
 class Client:
     def __init__(self, name, role="translator"):
         self.socket = socket.create_connection(("127.0.0.1", PORT), timeout=120)
