@@ -11,6 +11,7 @@ import ./protocol {
   Request, Translation, VersionName,
 }
 import ./rejection { Rejection }
+import ./reply_memory
 import ./reports
 import ./roster
 import ./state { DocumentId, database }
@@ -46,7 +47,7 @@ fn run(edit connection: listener.Connection, caller: Caller, request: Request) -
     :status(named) => status(caller.name_as(:requester), named.document)
     :list(page) => list(caller.name_as(:requester), page.after)
     :delete(named) => delete(caller.name_as(:requester), named.document)
-    :read_version(named) => read_version(caller, named)
+    :read_version(named) => read_version(edit connection, caller, named)
     :correct(correction) => correct(caller, correction)
   }
 }
@@ -108,7 +109,8 @@ fn delete(owner: Str, id: DocumentId) -> Reply {
 
 // ## Either role
 
-fn read_version(caller: Caller, named: VersionName) -> Reply {
+fn read_version(edit connection: listener.Connection, caller: Caller, named: VersionName) -> Reply {
+  reply_memory.reserve(edit connection)
   :version(store.read_state(database.state(), state => {
     versions.read_version(state, caller, named.document, named.language)
   }))

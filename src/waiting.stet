@@ -2,6 +2,7 @@
 import time
 import server/listener
 import server/rules
+import ./reply_memory
 import ./state { database }
 import ./work { Taken }
 
@@ -9,7 +10,7 @@ import ./work { Taken }
 pub fn take_within(edit connection: listener.Connection, name: Str, patience: Duration) -> Taken {
   deadline = Clock.monotonic() + patience
   loop {
-    (taken, now) = try_to_take(name)
+    (taken, now) = try_to_take(edit connection, name)
     :nothing(reason) = taken else return taken
 
     time_left = deadline - Clock.monotonic()
@@ -33,12 +34,13 @@ pub fn take_within(edit connection: listener.Connection, name: Str, patience: Du
 //
 // It also returns the time that the answer goes by. A change's can differ from the clock's, and a
 // wait that went by another day would keep seeing a task that it can't take.
-fn try_to_take(name: Str) -> (Taken, Moment) {
+fn try_to_take(edit connection: listener.Connection, name: Str) -> (Taken, Moment) {
   now = Clock.now()
   if work.offer_for(database.state(), name, time.date(now)) is :nothing(reason) {
     return (:nothing(reason), now)
   }
 
+  reply_memory.reserve(edit connection)
   database.change(rules.no_caller(), (state, tx) => {
     tx.allow_when_full()  // It adds a few bytes, and without it no document could be finished.
     (work.take_task(edit state, name, time.date(tx.now)), tx.now)
