@@ -1,5 +1,6 @@
 #!/usr/bin/env python3
 """Checks that clients who are slow, or who are many, don't spoil the service for others."""
+import contextlib
 import json
 import sys
 import time
@@ -35,4 +36,40 @@ def large_replies_take_turns():
         ask_all("read_version", document=1, language="en")
 
 
-run_apart(large_replies_take_turns)
+def most_connections(name, role):
+    """Signs in as often as the server allows, up to 900 times."""
+    clients = []
+    with contextlib.suppress(AssertionError):
+        while len(clients) < 900:
+            clients.append(Client(name, role))
+    return clients
+
+
+def cpu_ticks(process):
+    with open(f"/proc/{process.pid}/stat") as stat:
+        return sum(map(int, stat.read().split()[13:15]))
+
+
+def one_translators_waits_cost_little():
+    """A submission wakes every connection that waits for its pair, and each looks for a task."""
+    with server(["ann"]) as process:
+        ann, rita = Client("ann"), Client("rita", "requester")
+        ann.register([("en", "fr")] + [(f"xx-{i // 30}", f"yy-{i % 30}") for i in range(999)])
+        start = cpu_ticks(process)
+        for _ in range(1_000):
+            ann.call("no_task", "take_task")
+        thousand_looks = cpu_ticks(process) - start
+
+        waiting = most_connections("ann", "translator")
+        for client in waiting:
+            client.send("take_task", wait_seconds=600)
+        rita.submit("after they're all waiting", ["de"])
+        start = cpu_ticks(process)
+        for i in range(5):
+            rita.submit(str(i), ["fr"])
+            rita.submit(f"after {i}", ["de"])
+        one_submission = (cpu_ticks(process) - start) / 5
+        assert one_submission < thousand_looks, (one_submission, thousand_looks)
+
+
+run_apart(large_replies_take_turns, one_translators_waits_cost_little)
