@@ -72,4 +72,29 @@ def one_translators_waits_cost_little():
         assert one_submission < thousand_looks, (one_submission, thousand_looks)
 
 
-run_apart(large_replies_take_turns, one_translators_waits_cost_little)
+def nobody_can_shut_others_out():
+    """One caller opens all the connections that they can, and leaves them in each kind of state."""
+    ways_to_linger = [
+        ("ray", "requester", b""),
+        ("ray", "requester", b'{"op":"submit","text":"unfinished'),
+        ("ray", "requester", b'{"op":"read_version","document":1,"language":"en"}\n' * 8),
+        ("bo", "translator", b""),
+        ("bo", "translator", b'{"op":"take_task","wait_seconds":600}\n'),
+    ]
+    for way, (name, role, sent) in enumerate(ways_to_linger):
+        with server(["ann", "bo"], ["rita", "ray"], max_files=512):
+            if way == 0:
+                Client("ray", "requester").submit("large", ["de"], "x" * MIB)
+                Client("bo").register([("fr", "mt")])
+            lingering = most_connections(name, role)
+            for client in lingering:
+                client.socket.sendall(sent)
+
+            ann, rita = Client("ann"), Client("rita", "requester")
+            ann.register([("en", "fr")])
+            id = rita.submit(str(way), ["fr"], "x" * MIB)["document"]
+            ann.finish(ann.call("task", "take_task")["task"], "y" * MIB)
+            assert rita.call("version", "read_version", document=id, language="fr")["text"] == "y" * MIB
+
+
+run_apart(large_replies_take_turns, nobody_can_shut_others_out, one_translators_waits_cost_little)

@@ -24,9 +24,11 @@ def command_and_environment(translators, requesters):
 
 
 @contextlib.contextmanager
-def server(translators, requesters=("rita",), **settings):
+def server(translators, requesters=("rita",), max_files=None, **settings):
     """Runs the server with these extra variables, and kills it at the end of the block."""
     command, environment = command_and_environment(translators, requesters)
+    if max_files:
+        command = ["sh", "-c", f'ulimit -n {max_files} && exec "$@"', "sh"] + command
     process = subprocess.Popen(command, env={**environment, **settings}, stdout=subprocess.PIPE)
     try:
         assert process.stdout.readline().startswith(b"listening"), "the server didn't start"
