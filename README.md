@@ -70,6 +70,7 @@ After a lost reply or `outcome_unknown`, it's safe to send a request again. A re
 | Limit | |
 |-|-|
 | A text | 1 MiB |
+| A caller | 100 connections at once |
 | A document | 100 targets, and a `max_intermediates` of 0 to 10 |
 | A requester | 100,000 documents. With 23 targets each, those take about 800 MB of memory |
 | A translator | 1,000 pairs, 500 tasks held at once, and a wait of an hour |

@@ -195,6 +195,25 @@ test "any other first line closes the connection, and the lines after it aren't 
   })
 }
 
+test "a caller can use 100 connections at once, and another when one of them closes" {
+  with_server(() => {
+    register("ann", "en>fr")
+    greeting = sign_in_request("translator", token_of("ann"))
+    for i in 1..100 {
+      expect kind(send("laptop {i}", greeting)) == "welcome"
+      expect take_task("laptop {i}") == "nothing_ready"
+    }
+
+    refusal = write_bytes("one more", "{greeting}\n", 1s)
+    expect kind(refusal.bytes().utf8_lossy()) == "too_many_connections" and refusal.is_closed()
+    expect kind(send("bo's laptop", sign_in_request("translator", token_of("bo")))) == "welcome"
+
+    begin_waiting("ann")
+    close("ann")
+    expect kind(send("phone", greeting)) == "welcome"
+  })
+}
+
 test "a shutdown doesn't wait for idle clients" {
   with_server(() => {
     since = checkpoint()

@@ -2,6 +2,7 @@
 import json
 import net
 import server/listener
+import server/slots
 import ./callers { Accounts, Caller }
 import ./commands
 import ./protocol { Reply }
@@ -12,6 +13,9 @@ const max_sign_in_size = 1_024
 
 // JSON may write one byte of a text as six.
 const max_line_size = 6 * max_text_size + (64 << 10)
+
+// All callers share the server's connections, and each one that waits for a task slows submissions.
+const connections_per_caller = slots.Limit { name: "connections", max_per_key: 100 }
 
 pub const options: listener.Options = listener.Options {
   idle_timeout: 10m,
@@ -30,6 +34,13 @@ pub fn handle_connection(edit connection: listener.Connection, accounts: Account
     return connection.send(Reply.rejected(reason).line())
   }
 
+  key = "{caller.role.name} {caller.name}"
+  if slots.try_run(connections_per_caller, key, () => answer(edit connection, caller)) is none {
+    connection.send(Reply.rejected(:too_many_connections).line())
+  }
+}
+
+fn answer(edit connection: listener.Connection, caller: Caller) {
   connection.send(Reply.welcome(caller).line())
   loop {
     connection.mark_idle()
