@@ -574,6 +574,44 @@ test "a translator with a requester's name doesn't own their documents" {
   })
 }
 
+test "a namesake in the other role can make none of a caller's requests" {
+  with_server(() => {
+    register("ann", "en>fr")
+    for reference in ["a", "b"] { submit(reference, "fr") }
+    _ = take_task("ann")
+    returning = return_request(held("ann")[0], "Bonjour")
+
+    kill()
+    start([
+      "TRANSLATORS={token_list(translators)},rita:{token_of("other-rita")}",
+      "REQUESTERS={token_list(requesters)},ann:{token_of("other-ann")}",
+    ])
+    sign_everyone_in_again()
+    connect("other-rita", "translator")
+    connect("other-ann", "requester")
+
+    for line in [submit_request("c", "fr"), status_request(1), `{"op":"list"}`, delete_request(1)] {
+      expect kind(send("other-rita", line)) == "wrong_role"
+    }
+
+    for line in [
+      register_request("en>de", 1),
+      leave_request,
+      take_request,
+      `{"op":"held"}`,
+      returning,
+    ] {
+      expect kind(send("other-ann", line)) == "wrong_role"
+    }
+
+    for name in ["other-rita", "other-ann"] {
+      expect text_of(name, "en") == "not_found" and correct(name, "en", 1, "Hi") == "not_found"
+    }
+
+    expect progress(1) == "en>fr held" and progress(2) == "en>fr ready"
+  })
+}
+
 // ## Correcting
 
 // Finishes en>fr>it>mt and en>de. Their revisions are fr 2, it 3, mt 4 and de 5.
