@@ -32,6 +32,13 @@ pub data Status {
 pub fn status(id: DocumentId, submission: Submission) -> Status {
   claim every report in result.versions { is_true_report(report, submission.document) }
 
+  // No version is left out, and the document is called finished exactly when its targets are.
+  claim every language, _ in submission.document.versions {
+    result.versions.any(report => report.language == language)
+  }
+
+  claim result.finished == has_every_target(submission.document)
+
   document = submission.document
   var versions = document.versions.map((language, _) => describe(document, language))
   versions.sort_by(version => (version.route.size, version.language[..]))
@@ -44,8 +51,12 @@ pub fn status(id: DocumentId, submission: Submission) -> Status {
   }
 }
 
+pub spec fn has_every_target(document: Document) -> Bool {
+  every target in document.targets { document.versions.get(target)?.stage is some(:confirmed(_)) }
+}
+
 fn describe(document: Document, language: Language) -> VersionReport {
-  claim is_true_report(result, document)
+  claim result.language == language and is_true_report(result, document)
 
   version = document.versions[language]
   state: Progress = match version.stage {

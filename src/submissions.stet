@@ -4,6 +4,7 @@ import ./languages { Language }
 import ./planner
 import ./protocol { NewDocument }
 import ./rejection { Rejection }
+import ./reports { has_every_target }
 import ./state { DocumentId, Reference, SavedText, State, Submission }
 import ./terms {
   leaves_other_documents, leaves_translators, saved_text, saved_version, started_version,
@@ -90,6 +91,7 @@ pub fn list(state: State, owner: Str, after: DocumentId?) -> List<Summary> {
     state.submissions.row(summary.document) is some(row)
       and row.owner == owner
       and row.reference == summary.reference
+      and summary.finished == has_every_target(row.document)
   }
 
   page = state.submissions.all_with_key(it => it.owner, owner).after(after).limit(page_size)
