@@ -1061,3 +1061,21 @@ test "whatever fails, a task is either held or still in the queue" {
     }
   })
 }
+
+test "whatever fails, someone who has left loses their task and the document is replanned" {
+  with_server(() => {
+    register("ann", "en>fr")
+    register("bo", "en>de de>fr")
+    submit("memo", "fr")
+    _ = take_task("ann")
+    reply = simulate(() => send("ann", leave_request))
+
+    sign_everyone_in_again()
+    wait(10s)
+    if take_task("ann") == "not_registered" {
+      expect progress() == "en>de ready, en>de>fr blocked"
+    } else {
+      expect reply != ok and progress() == "en>fr held"
+    }
+  })
+}
