@@ -63,7 +63,7 @@ Each request is a JSON object on one line, whose `op` names it. It gets one line
 
 A language is a lower-case code, such as `mt` or `pt-br`. A revision is a number that stands for one exact text within a document. A step of a route has `corrected_by` if its version was corrected.
 
-A refusal is `{"reply":"error","code":…,"message":…}`. Its code is `malformed`, `exists`, or one of those in src/rejection.stet. A failed sign-in or a line that's too long also closes the connection, as do ten idle minutes.
+A refusal is `{"reply":"error","code":…,"message":…}`. Its code is `malformed`, `exists`, or one of those in src/rejection.stet. A failed sign-in, `too_many_connections` or a line that's too long also closes the connection, as do ten idle minutes.
 
 After a lost reply or `outcome_unknown`, it's safe to send a request again. A repeated `submit` gets `exists` with the document's number, since a requester's references are unique. The exception is `take_task`, which may have given out a task: ask for `held`, and get that task's text with `read_version`.
 
@@ -72,9 +72,11 @@ After a lost reply or `outcome_unknown`, it's safe to send a request again. A re
 | A text | 1 MiB |
 | A caller | 100 connections at once |
 | A document | 100 targets, and a `max_intermediates` of 0 to 10 |
-| A requester | 100,000 documents. With 23 targets each, those take about 800 MB of memory |
+| A requester | 100,000 documents. With 23 targets each, those take about 800 MB of memory, and with 100 targets 3 GB or more |
 | A translator | 1,000 pairs, 500 tasks held at once, and a wait of an hour |
 | The service | 200 languages |
+
+`STET_MEMORY` sets the memory limit, which is otherwise the machine's. Once the queue takes three quarters of it, submissions and registrations get `try_later`, and replanning that adds to a plan waits. A small reserve lets translators go on taking and returning tasks, or leave. Deleting or correcting a document needs room for the texts that it removes. Replies that carry a text take turns when memory is short, and one that waits too long gets `try_later` and a closed connection.
 
 ## What others can learn
 
@@ -84,7 +86,7 @@ A document's texts are private, but some facts about it do get out.
 - **Translators are shared.** A requester can tell from their own routes which pairs are on offer, and from their wait that others are ahead of them.
 - **A translator** is told the route of a version that they may read: the earlier languages, who translated them, and which were corrected. Its revision shows how many texts the document had had by then.
 - **A translator's `corrected` reply** names the held and finished versions that were derived from theirs, although they weren't given those languages.
-- **A translator** can read the requester's correction of their version, while they still handle its pair. After that, returning their text again tells them only whether it still stands.
+- **A translator** can read the requester's correction of their version, while they handle its pair, which they can register again at any time. Otherwise, returning their text again tells them only whether it still stands.
 
 ## What's proved, and what isn't
 
@@ -105,18 +107,21 @@ The numbers are those of the rules in NOTES.md.
 - `take_task` gives only a task that was waiting, with its source's saved text, and saves it as held by that translator. `held` lists all that they hold, and nothing else.
 - `return_task` always works for the holder who names the task's source revision, and saves their text. For anyone else it changes nothing.
 - `correct` works for the owner, or for the version's translator while they handle its pair, if they name its present revision. It saves the text, keeps the version's translator and records the corrector's role. Exactly the derived versions that were held or finished stop being so, lose their texts and are named in the reply. If every target has a route and every pair in the plan is on offer, all versions keep their routes.
-- `register` and `leave` release exactly that translator's tasks in pairs that they no longer handle. Replanning leaves every held or finished version as it was.
+- `register` and `leave` release exactly that translator's tasks in pairs that they no longer handle, and write no document in which they held no task. Replanning leaves every held or finished version as it was.
 - `read_version` gives a finished version's saved text to its owner, to whoever holds a task that's made from it, and to its translator while they handle its pair. Everyone else gets `not_found`.
+- `status` lists every version. It and `list` call a document finished exactly when all its targets are confirmed.
 - A route from `read_version` or `status` leads from the original to its version, through the sources, translators and correctors on record.
 - The replies to `status`, `delete`, `read_version`, `correct` and `return_task`, including refusals, don't depend on a document in which the caller has no part. Nor do they depend on a text that the caller may not read, unless it's their own uncorrected translation. `list` and `exists` name only the caller's documents.
 
-**Where the proofs stop.** They take the store's word for what it saves and indexes, and say nothing of a request that panics, which saves nothing. The privacy proof compares one reply at a time, and doesn't cover timing. Data that an earlier build saved isn't checked again.
+**Where the proofs stop.** They take the store's word for what it saves and indexes, and say nothing of a request that panics or that a full store refuses, which saves nothing. The privacy proof compares one reply at a time, and doesn't cover timing. Data that an earlier build saved isn't checked again.
 
 **Only tested**
 - Sign-in, that each request reaches its function with the right caller, and that the reply is sent as that function returned it.
-- That the planner finds a shortest route whenever there's one, and shares intermediates. Its sharing is greedy, so it may not use the fewest possible.
+- That a valid `submit` or `register` is accepted, and which targets `status` calls unrouted.
+- That the planner finds a shortest route whenever there's one, and adds no intermediate that the rest of the plan could do without. Its sharing is greedy, so it may not use the fewest possible.
 - That the pairs on offer follow the registrations, that a change to them starts a replan, that a ready task is given out, oldest document first, and that every target with a route is finished if people keep working. Random histories of several documents and requesters are compared with a plain record for these.
 - That the replies to `submit`, `list` and `take_task` give away no more of another requester's documents than "What others can learn" says. The same requests are sent to servers that differ only in those documents.
 - Waiting, races between clients, and that confirmed changes survive crashes and disk faults.
+- What works when memory is full, and that one caller's connections don't shut others out.
 
-test/run.py tries the built server at its largest sizes, and slow/load.py times it under load. NOTES.md has the open questions and the finer rules.
+The scripts in test/ try the built server at its largest sizes, with full memory and with crowds of connections, and slow/load.py times it under load. NOTES.md has the open questions and the finer rules.

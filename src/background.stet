@@ -38,8 +38,8 @@ pub fn remove_translator(name: Str) {
   })
 }
 
-// Replans a small queue before a roster change is answered. That change is already saved, so the
-// request mustn't fail or be ended if this is. `run` then tries again, and logs why.
+// Replans a small queue before a roster change is answered. That change is already saved, so it
+// gets its reply even if this fails or runs out of memory. `run` then tries again, and logs why.
 pub fn replan_now() {
   if database.state().replanning() is none { return }
   tasks.isolated(() => replan_batch()) catch _ {}
