@@ -1,21 +1,7 @@
 # Notes
 
 ## Open questions
-- **Who confirms a version?** The spec doesn't say. Here a version is confirmed once its translator has returned it and the server has saved it, and an original once it's submitted. There's no review step, since a requester often can't read the intermediate language. A mistake is put right by a correction.
-- **Is a lost connection leaving?** Here it isn't, because a translation takes hours and a task is held until its text is returned. A translator leaves by saying so, or when the operator withdraws their token. So the tasks of someone who vanishes stay held until the operator does that.
-- **What does daily capacity count?** Here it's tasks delivered in one UTC day, whatever their length.
-- **Is a translator who is full for today "available"?** Here they are, so the task waits for tomorrow, and doesn't go through one more language.
-- **Does a correction requeue an intermediate version that no target needs any more?** Here it does, since the spec says "exactly the translations derived from it", and the requester may have been using that version. It costs a translator a task, unless the next replan drops it first. The document is finished without it.
-- **May others learn this much?** Document numbers show how many documents others have submitted, and a translator sees their version's route and the languages that their correction requeues. Here those count as outside rule 7, since hiding them would change the protocol. README.md has the full list.
-- **Should a version be translated again to open a route?** Here it isn't, since a document has one version of each language. So if a held or finished version is too far from the original, a target stays unrouted, even though a shorter way to that language has since appeared. Submitting the text again plans it afresh.
-- **How hard should the planner try to share?** Here it chooses one stage at a time, from the furthest targets back. So it can plan `en>de>ga` and `en>fr>es>mt`, where `en>de>it>mt` would save a translation. Finding the fewest is the set cover problem.
-- **When does a translator's say in their version end?** Here it lasts while they handle its pair, even at a capacity of 0 or after leaving and coming back. So they can read and overwrite the requester's correction, and each of their corrections costs colleagues new tasks. It could end once the requester has corrected that version.
-- **What becomes of a requester's documents when their token is withdrawn?** Here they stay and are still translated, and nobody can read or delete them until that name has a token again. They could be paused or deleted.
-- **How much of the service may one caller use?** The spec gives no sizes, so the limits are in README.md, and they rely on callers being reasonable:
-  - One requester can fill the memory within their quota, which stops everybody's submissions and replanning. A quota on targets would prevent that.
-  - One translator can take up all 200 languages, so that nobody can add one, even by ending a pause.
-  - A translator who keeps registering new detours can add any number of intermediates to a document. Deleting one that had 400 of 1 MiB held up all writes for 19 s.
-  - An account that's shared by a pool of workers may want more than 100 connections.
+None. The owner's answers are under "Settled questions".
 
 ## Rules that must always hold
 1. No version passes through more intermediate languages than I allowed.
@@ -25,6 +11,21 @@
 5. No work is lost. A task stays with one translator until they return it, leave or its source is corrected, and replanning or a crash never undoes a confirmed version.
 6. I'm never given more tasks in a day than my capacity.
 7. Nobody sees or changes my document, except translators, for the part that they were given.
+8. Other people's plans never stop me from returning a task that I hold.
+9. No submission takes a requester over the quota of targets, even when several arrive at once.
+10. No translator overwrites my correction. It stands until I change it, or a version that it's derived from is corrected.
+
+## Settled questions
+- A version is confirmed once its translator has returned it and it's saved, and an original once it's submitted. There's no review step.
+- A lost connection isn't leaving. Tasks stay held until their translator leaves, or the operator withdraws their token.
+- Daily capacity counts the tasks delivered in one UTC day, whatever their length.
+- A translator who is full for today is still available, so the task waits for tomorrow and takes no detour.
+- A correction requeues even an intermediate version that no target needs any more.
+- What README.md lists under "What others can learn" is outside rule 7.
+- A version isn't translated again to open a route. If a held or finished one is too deep, a target stays unrouted.
+- The planner shares one stage at a time, from the furthest targets back, and may not find the fewest translations.
+- A withdrawn requester's documents stay and are still translated, since a token is often withdrawn only to be replaced.
+- The limits of 200 languages and 100 connections stay. One translator may take up all the languages, or add any number of intermediates to a document by registering detours.
 
 ## Other rules
 - A target takes the fewest intermediates that it can, even if a longer route would share more. At each stage, targets and versions that are already started come first as sources, then the languages that serve the most of the next stage, and then greater capacity. No intermediate is planned if the others at its stage could do its work.
@@ -37,8 +38,10 @@
 - A translator isn't told when a task is withdrawn by a correction or a deletion. It's gone from `held`, and returning it gets `not_held`.
 - Returning the same text again gets `confirmed`, until that version is corrected or requeued. Then it gets `not_held`.
 - A withdrawn token takes effect when the server restarts.
-- A requester can read and correct every finished version of their document, including the original. A translator can read the source of a task that they hold, and can read and correct their own version while they still handle its pair.
-- A correction with the same text changes nothing.
+- A requester can read and correct every finished version of their document, including the original. A translator can read the source of a task that they hold, and can read and correct their own version while they handle its pair, until the requester corrects it.
+- After the requester's correction, the version's translator gets `not_found`, or `not_yours` for a correction while they hold a task that's made from it. The route still names them. If it's translated afresh, whoever returns it has the usual say.
+- A correction with the same text changes nothing, so it ends nobody's say.
+- The quota counts the targets of all of a requester's documents, finished or not, whichever build saved them. Someone who is over it keeps their documents. Of a submission's refusals, `exists` comes first, then `too_many_documents`, then `too_many_targets`.
 - Requeued versions keep their routes, and can go to any translator of the pair. But if a route has lost its translator, or a target that had no route can now have one, the document's unstarted work is replanned.
 - A wait for a task ends early, with `no_task`, if the client sends another request. If the client closes its sending side, the wait ends with no reply.
 - A deleted or replaced text can stay in the data folder's files for up to a day.
