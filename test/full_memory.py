@@ -27,13 +27,13 @@ def fill_memory(count, targets, chain):
 
     with ThreadPoolExecutor(10) as pool:
         list(pool.map(submit_share, range(10)))
-    ray = Client("ray", "requester")
+    rita = Client("rita", "requester")
     Client("bo").register(list(zip(chain, chain[1:])) + [(chain[-1], target) for target in targets])
 
     def is_full():
-        ray.send("submit", reference=str(time.monotonic()), language="en", targets=targets,
-                 max_intermediates=10, text="Hello")
-        return ray.receive().get("code") == "try_later"
+        rita.send("submit", reference=str(time.monotonic()), language="en", targets=targets,
+                  max_intermediates=10, text="Hello")
+        return rita.receive().get("code") == "try_later"
 
     eventually(is_full)
 
@@ -65,4 +65,23 @@ def accepted_documents_are_finished():
         rita.call("ok", "delete", document=id)
 
 
-run_apart(a_translator_can_leave, accepted_documents_are_finished)
+def a_held_task_is_returned(count=2_000, memory="96M", **settings):
+    with server(["ann", "bo"], ["rita", "ray"], STET_MEMORY=memory, **settings):
+        ann, rita = Client("ann"), Client("rita", "requester")
+        ann.register([("en", "fr"), ("fr", "mt")])
+        id = rita.submit("memo", ["mt"])["document"]
+        french = ann.call("task", "take_task")["task"]
+        fill_memory(count, TARGETS, CHAIN)
+
+        assert ann.finish(french, "Bonjour")["revision"] == 2
+        ann.finish(ann.call("task", "take_task")["task"], "Bonġu")
+        maltese = rita.call("version", "read_version", document=id, language="mt")
+        assert (maltese["text"], maltese["revision"]) == ("Bonġu", 3)
+
+
+def a_held_task_is_returned_on_a_larger_server():
+    a_held_task_is_returned(5_000, "256M")
+
+
+run_apart(a_translator_can_leave, accepted_documents_are_finished, a_held_task_is_returned,
+          a_held_task_is_returned_on_a_larger_server)

@@ -75,5 +75,5 @@ class Client:
                          max_intermediates=limit, text=text)
 
     def finish(self, task, text):
-        self.call("confirmed", "return_task", document=task["document"], language=task["to"],
-                  source_revision=task["source_revision"], text=text)
+        return self.call("confirmed", "return_task", document=task["document"], language=task["to"],
+                         source_revision=task["source_revision"], text=text)
