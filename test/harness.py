@@ -53,6 +53,14 @@ class Client:
         self.lines = self.socket.makefile("rb")
         self.call("welcome", "sign_in", role=role, token=token(name))
 
+    def __enter__(self):
+        return self
+
+    def __exit__(self, *_):
+        """Waits for the server to close its side, so that the connection no longer counts."""
+        self.socket.shutdown(socket.SHUT_WR)
+        self.lines.read()
+
     def send(self, op, **fields):
         self.socket.sendall(json.dumps({"op": op, **fields}).encode() + b"\n")
 

@@ -1,0 +1,110 @@
+#!/usr/bin/env python3
+"""Checks that other people's plans always leave translators able to take and return tasks.
+
+It fills the memory in each way that a plan can grow, with plans of each shape, from all the
+connections that a caller may have. A translator then works on texts up to the largest.
+"""
+import os
+import sys
+import time
+from concurrent.futures import ThreadPoolExecutor
+
+sys.dont_write_bytecode = True
+from harness import Client, server
+
+MIB = 1 << 20
+TARGETS = [f"xx-{i}" for i in range(100)]
+DOCUMENTS = 3_000  # Their plans don't fit, whatever their shape.
+SETTINGS = {"STET_MEMORY": "96M"}
+
+# Enough long texts to fill the store's caches, and then one that JSON writes in 6 MiB.
+TEXTS = ["Bonjour"] + [os.urandom(MIB // 2).hex() for _ in range(12)] + ["\x01" * MIB]
+
+
+def all_at_once(name, role, op, requests):
+    """Spreads the requests over 100 connections, and returns the replies that came."""
+    clients = [Client(name, role) for _ in range(100)]
+
+    def send_share(share):
+        replies = []
+        with clients[share] as client:
+            for fields in requests[share::100]:
+                client.send(op, **fields)
+                replies.append(client.receive())
+                if replies[-1].get("code") == "try_later":
+                    break
+        return replies
+
+    with ThreadPoolExecutor(100) as pool:
+        return [reply for replies in pool.map(send_share, range(100)) for reply in replies]
+
+
+def submit():
+    fields = {"language": "en", "targets": TARGETS, "max_intermediates": 10, "text": "Hello"}
+    requests = [{"reference": str(i), **fields} for i in range(DOCUMENTS)]
+    return [reply["document"] for reply in all_at_once("ray", "requester", "submit", requests)
+            if reply["reply"] == "status"]
+
+
+def register(intermediates):
+    """Each of these registrations differs, so each replans."""
+    chain = ["en"] + [f"yy-{i}" for i in range(intermediates)]
+    pairs = list(zip(chain, chain[1:])) + [(chain[-1], target) for target in TARGETS]
+    listed = [{"from": source, "to": target} for source, target in pairs]
+    all_at_once("bo", "translator", "register",
+                [{"pairs": listed, "daily_capacity": i + 1} for i in range(100)])
+
+
+def by_submitting(intermediates):
+    register(intermediates)
+    assert 100 < len(submit()) < DOCUMENTS
+
+
+def by_replanning(intermediates):
+    ids = submit()
+    register(intermediates)
+    time.sleep(1)
+    with Client("ray", "requester") as ray:
+        assert not ray.call("status", "status", document=min(ids))["unrouted"]
+        assert ray.call("status", "status", document=max(ids))["unrouted"]
+    return ids
+
+
+def by_correcting(intermediates):
+    """A correction gives a plan to a document that replanning hasn't reached."""
+    ids = sorted(by_replanning(intermediates), reverse=True)
+    all_at_once("ray", "requester", "correct",
+                [{"document": id, "language": "en", "revision": 1, "text": "Hi"} for id in ids])
+
+
+def translate(ann, french, text):
+    ann.finish(french, text)
+    maltese = ann.call("task", "take_task")
+    assert maltese["text"] == text
+    ann.finish(maltese["task"], text)
+
+
+def check(fill_memory, intermediates):
+    with server(["ann", "bo"], ["rita", "ray"], **SETTINGS):
+        ann, rita = Client("ann"), Client("rita", "requester")
+        ann.register([("en", "fr"), ("fr", "mt")])
+        for i in range(len(TEXTS) + 1):
+            rita.submit(str(i), ["mt"])
+        held = [ann.call("task", "take_task")["task"] for _ in range(len(TEXTS) + 1)]
+
+        fill_memory(intermediates)
+        for text in TEXTS:
+            translate(ann, held.pop(), text)
+
+    with server(["ann", "bo"], ["rita", "ray"], **SETTINGS):
+        translate(Client("ann"), held.pop(), TEXTS[-1])
+
+
+for way in [by_submitting, by_replanning, by_correcting]:
+    for intermediates in [0, 10]:
+        name = f"{way.__name__} with {intermediates} intermediates"
+        print(name, flush=True)
+        os.mkdir(name)
+        os.chdir(name)
+        check(way, intermediates)
+        os.chdir("..")
