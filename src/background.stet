@@ -3,6 +3,7 @@ import tasks
 import server/rules
 import server/store
 import ./callers { Accounts }
+import ./plan_memory
 import ./replanning
 import ./roster
 import ./state { database }
@@ -46,7 +47,10 @@ pub fn replan_now() {
 }
 
 fn replan_batch() {
-  database.change(rules.no_caller(), (state, _) => replanning.next_batch(edit state))
+  allowance = plan_memory.allowance()
+  database.change(rules.no_caller(), (state, _) => {
+    replanning.next_batch(edit state, allowance.room(state))
+  })
 }
 
 fn keep_replanning() {

@@ -6,6 +6,7 @@ import server/rules
 import server/store
 import ./background
 import ./callers { Caller }
+import ./plan_memory
 import ./protocol {
   Correction, HeldTasks, Idle, Listing, NewDocument, Patience, Receipt, Registration, Reply,
   Request, Translation, VersionName,
@@ -88,8 +89,11 @@ fn return_task(name: Str, translation: Translation) -> Reply {
 // ## Requesters
 
 fn submit(owner: Str, new: NewDocument) -> Reply {
+  allowance = plan_memory.allowance()
   database.change(rules.no_caller(), (state, _) => {
+    size_before = state.plans_size()
     id = submissions.submit(edit state, owner, new)
+    allowance.check(state, size_before)
     Reply.status(reports.status(id, submissions.owned_by(state, owner, id)))
   })
 }
@@ -117,7 +121,11 @@ fn read_version(edit connection: listener.Connection, caller: Caller, named: Ver
 }
 
 fn correct(caller: Caller, correction: Correction) -> Reply {
+  allowance = plan_memory.allowance()  // A correction can replan its document.
   database.change(rules.no_caller(), (state, _) => {
-    Reply.corrected(versions.correct(edit state, caller, correction))
+    size_before = state.plans_size()
+    corrected = versions.correct(edit state, caller, correction)
+    allowance.check(state, size_before)
+    Reply.corrected(corrected)
   })
 }

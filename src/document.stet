@@ -135,6 +135,11 @@ pub fn Document.has_unstarted_work(self) -> Bool {
     or @targets.any(target => not @versions.has(target))
 }
 
+// About how many bytes of memory its versions take, erring on the high side.
+pub fn Document.plan_size(self) -> Size {
+  @versions.map((_, version) => 300 + 64 * version.ancestors.size).sum()
+}
+
 // Returns the languages whose routes pass through this one.
 pub fn Document.derived_from(self, ancestor: Language) -> List<Language> {
   claim every language: Language {

@@ -1,6 +1,7 @@
 // These tests run the real main on a simulated network, disk and clock. Each client has a
 // connection that's named after them.
 import json
+import runtime
 import tasks
 import time
 import server/scenarios {
@@ -1003,6 +1004,32 @@ test "someone who has left can't test a guess at a corrected text by returning i
     for guess in ["Oui", "Non"] {
       expect kind(send("ann", return_request(task, guess))) == "not_held"
     }
+  })
+}
+
+// ## Full memory
+
+test "when memory is full, whatever would add to the plans waits until there's room" {
+  with_server(() => {
+    register("ann", "en>de")
+    register("bo", "en>it it>de")
+    submit("memo", "de")
+    translate("ann", "Hallo")
+    for reference in ["a", "b"] { submit(reference, "de") }
+
+    runtime.simulate_memory_shortage(true)
+    leave("ann")
+    expect progress(2) == "en>de ready"
+    expect correct("rita", "en", 1, "Hi") == "try_later" and text_of("rita", "de") == "Hallo"
+    expect kind(send("rita", submit_request("late", "fr"))) == "try_later"
+    expect kind(send("rita", submit_request("memo", "fr"))) == "exists"
+    expect correct("rita", "de", 2, "Servus") == ""
+
+    runtime.simulate_memory_shortage(false)
+    wait(6s)
+    for id in [2, 3] { expect progress(id) == "en>it ready, en>it>de blocked" }
+    expect correct("rita", "en", 1, "Hi") == "de"
+    submit("late", "fr")
   })
 }
 

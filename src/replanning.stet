@@ -19,24 +19,46 @@ pub fn begin(edit state: State) {
   })
 }
 
-pub fn next_batch(edit state: State) {
+// The next document's new plan is larger than its old one, and doesn't fit.
+pub data NoRoom {}
+
+pub NoRoom is Shown {
+  fn text(self) -> LogLine { "there's no memory for larger plans" }
+}
+
+// The new plans have to fit in `room` bytes, since the old ones stay until the change is saved. A
+// first one that's no larger than before is always saved, so that plans can shrink when it's full.
+pub fn next_batch(edit state: State, room: Int) {
   claim only_replans(old state, state)
 
   pass = state.replanning() else return
   unfinished = state.submissions.all_with_key(it => it.has_unstarted_work, true)
-  batch = unfinished.after(pass.last_done).limit(batch_size).to_list()
+  batch = unfinished.after(pass.last_done).limit(batch_size).keys()
 
   network = state.network()
-  for (id, submission) in batch {
+  var written = 0
+  for at, id in batch {
     invariant only_replans(old state, state)
 
-    var document = copy submission.document
+    earlier = state.document(id)
+    var document = copy earlier
     document.set_plan(planner.plan(document, network))
-    if document != submission.document { state.set_document(id, document) }
+    if document == earlier { continue }
+
+    written += document.plan_size()
+    if written > room {
+      if at > 0 {
+        return state.set_replanning(Replanning { ..pass, last_done: batch[at - 1] })
+      }
+
+      if document.plan_size() > earlier.plan_size() { fail NoRoom {} }
+    }
+
+    state.set_document(id, document)
   }
 
   remaining: Replanning? = if batch.size == batch_size {
-    Replanning { ..pass, last_done: batch[batch_size - 1].0 }
+    Replanning { ..pass, last_done: batch[batch_size - 1] }
   } else if pass.is_outdated {
     Replanning {}
   } else {

@@ -4,10 +4,22 @@ import ./roster
 import ./submissions
 import ./translator { Translator }
 
+const plenty = 1 << 30
+
 fn offer(edit state: State, name: Str, to: Str) {
   pairs = Set.of([Pair { from: "en", to }])
   roster.register(edit state, name, Translator { pairs, daily_capacity: 1 })
-  next_batch(edit state)
+  next_batch(edit state, plenty)
+}
+
+fn submit(edit state: State, reference: Str) {
+  _ = submissions.submit(edit state, "rita", NewDocument {
+    reference,
+    language: "en",
+    targets: ["fr", "de"],
+    max_intermediates: 1,
+    text: "Hello",
+  })
 }
 
 fn routed_count(state: State, language: Str) -> Size {
@@ -17,22 +29,45 @@ fn routed_count(state: State, language: Str) -> Size {
 test "a change during a pass doesn't restart it, and still reaches every document" {
   var state = State()
   count = each(2 * batch_size, 2 * batch_size + 50)
-  for i in 0..count {
-    _ = submissions.submit(edit state, "rita", NewDocument {
-      reference: "{i}",
-      language: "en",
-      targets: ["fr", "de"],
-      max_intermediates: 0,
-      text: "Hello",
-    })
-  }
-
+  for i in 0..count { submit(edit state, "{i}") }
   offer(edit state, "ann", "fr")
   expect routed_count(state, "fr") == batch_size
   offer(edit state, "bo", "de")
   expect routed_count(state, "fr") == 2 * batch_size
 
-  for _ in 0..4 { next_batch(edit state) }
+  for _ in 0..4 { next_batch(edit state, plenty) }
   expect state.replanning() is none
   expect routed_count(state, "fr") == count and routed_count(state, "de") == count
+}
+
+// Each document gets a direct plan, and is then due a longer one through French.
+fn outgrowing(count: Size) -> State {
+  var state = State()
+  offer(edit state, "ann", "de")
+  for i in 0..count { submit(edit state, "{i}") }
+  pairs = Set.of([Pair { from: "en", to: "fr" }, Pair { from: "fr", to: "de" }])
+  roster.register(edit state, "ann", Translator { pairs, daily_capacity: 1 })
+  state
+}
+
+type Room = Int where -1_000 <= it <= 10_000
+
+test "plans grow by no more than the room, and the pass goes on when there's more" (room: Room) {
+  var state = outgrowing(5)
+  size_before = state.plans_size()
+  next_batch(edit state, room) catch NoRoom(_) { expect routed_count(state, "fr") == 0 }
+  expect state.plans_size() - size_before <= max(room, 0)
+
+  routed = routed_count(state, "fr")
+  next_batch(edit state, plenty)
+  expect state.replanning() is none and routed_count(state, "fr") == 5
+  expect routed == min(max(room, 0) / state.document(1).plan_size(), 5)
+}
+
+test "plans shrink even when there's no room" {
+  var state = outgrowing(5)
+  next_batch(edit state, plenty)
+  roster.leave(edit state, "ann")
+  for _ in 0..5 { next_batch(edit state, -1) }
+  expect state.replanning() is none and routed_count(state, "fr") == 0
 }

@@ -28,7 +28,8 @@ pub data SubmissionIndexes {
   reference: store.Index<(Text, Text)>,
   ready: store.Index<(Language, Language)>,  // This is each pair's queue.
   has_unstarted_work: store.Index<Bool>,
-  holder: store.Index<Text>,  // Its amounts count each translator's tasks.
+  holder: store.Index<Text>,    // Its amounts count each translator's tasks.
+  plan_size: store.Index<Int>,  // It has one key, whose amounts add up all the plans.
 }
 
 pub SubmissionIndexes is store.Indexes<DocumentId, Submission> {
@@ -49,6 +50,7 @@ pub SubmissionIndexes is store.Indexes<DocumentId, Submission> {
     @owner.add(submission.owner)
     @reference.add_unique((submission.owner, submission.reference))
     @has_unstarted_work.add(submission.document.has_unstarted_work())
+    @plan_size.add_amount(0, submission.document.plan_size())
     for pair in submission.document.ready_pairs() { @ready.add((pair.from, pair.to)) }
     spec holds = submission.document.holds()
     spec var done = 0
@@ -189,6 +191,8 @@ pub fn State.remove_texts(edit self, id: DocumentId, languages: [Language]) {
 
   for language in languages { @texts.remove((id, language)) }
 }
+
+pub fn State.plans_size(self) -> Size { @submissions.sum_by(it => it.plan_size, 0) }
 
 pub fn State.network(self) -> Network {
   Network(
