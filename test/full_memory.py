@@ -83,5 +83,31 @@ def a_held_task_is_returned_on_a_larger_server():
     a_held_task_is_returned(5_000, "256M")
 
 
+def the_reserve_covers_taking_and_returning():
+    """These plans were saved under a higher limit, so they take all that the store allows."""
+    limits = range(84 << 10, 64 << 10, -512)
+    names = ["ann", "bo"] + [f"newcomer-{kib}" for kib in limits]
+    with server(names, ["rita", "ray"]):
+        ann, rita, ray = Client("ann"), Client("rita", "requester"), Client("ray", "requester")
+        ann.register([("en", "fr"), ("fr", "mt")])
+        rita.submit("memo", ["mt"])
+        french = ann.call("task", "take_task")["task"]
+        Client("bo").register([("en", target) for target in TARGETS])
+        for i in range(2_200):
+            ray.submit(str(i), TARGETS)
+
+    def is_full(kib):
+        with server(names, STET_MEMORY=f"{kib}K"):
+            newcomer = Client(f"newcomer-{kib}")
+            newcomer.send("register", pairs=[{"from": "en", "to": "de"}], daily_capacity=1)
+            return newcomer.receive().get("code") == "try_later"
+
+    # A registration needs some room to run, so the data itself is only too much a little lower.
+    with server(names, STET_MEMORY=f"{next(filter(is_full, limits)) - 1_536}K"):
+        ann = Client("ann")
+        ann.finish(french, "Bonjour")
+        ann.finish(ann.call("task", "take_task")["task"], "Bonġu")
+
+
 run_apart(a_translator_can_leave, accepted_documents_are_finished, a_held_task_is_returned,
-          a_held_task_is_returned_on_a_larger_server)
+          a_held_task_is_returned_on_a_larger_server, the_reserve_covers_taking_and_returning)
