@@ -81,7 +81,8 @@ fn held_tasks(name: Str) -> Reply {
 }
 
 fn return_task(name: Str, translation: Translation) -> Reply {
-  database.change(rules.no_caller(), (state, _) => {
+  database.change(rules.no_caller(), (state, tx) => {
+    tx.allow_when_full()  // The text goes to the disk, and the translator's work is already done.
     Reply.confirmed(Receipt { revision: work.return_task(edit state, name, translation) })
   })
 }
