@@ -87,7 +87,7 @@ def densest_roster():
 for load in [densest_roster, many_waiting, full_quota]:
     os.mkdir(load.__name__)
     os.chdir(load.__name__)
-    with server(TRANSLATORS) as process:
+    with server(TRANSLATORS, TARGET_QUOTA=str(100_000 * len(EUROPE))) as process:
         load()
         print(*[line for line in open(f"/proc/{process.pid}/status") if "VmHWM" in line], end="")
     with timed("restart"), server(TRANSLATORS):

@@ -16,14 +16,19 @@ import ./reply_memory
 import ./reports
 import ./roster
 import ./state { DocumentId, database }
-import ./submissions { AlreadySubmitted }
+import ./submissions { AlreadySubmitted, TargetQuota }
 import ./translator { Translator }
 import ./versions
 import ./waiting
 import ./work
 
-pub fn respond(edit connection: listener.Connection, caller: Caller, request: Request) -> Reply {
-  run(edit connection, caller, request) catch e {
+pub fn respond(
+  edit connection: listener.Connection,
+  caller: Caller,
+  request: Request,
+  quota: TargetQuota,
+) -> Reply {
+  run(edit connection, caller, request, quota) catch e {
     match e {
       Rejection(reason) => Reply.rejected(reason)
       AlreadySubmitted(earlier) => Reply.already_submitted(earlier.id)
@@ -36,7 +41,12 @@ pub fn respond(edit connection: listener.Connection, caller: Caller, request: Re
   }
 }
 
-fn run(edit connection: listener.Connection, caller: Caller, request: Request) -> Reply {
+fn run(
+  edit connection: listener.Connection,
+  caller: Caller,
+  request: Request,
+  quota: TargetQuota,
+) -> Reply {
   match request {
     :sign_in(_) => fail Rejection.already_signed_in
     :register(registration) => register(caller.name_as(:translator), registration)
@@ -44,7 +54,7 @@ fn run(edit connection: listener.Connection, caller: Caller, request: Request) -
     :take_task(patience) => take_task(edit connection, caller.name_as(:translator), patience)
     :held => held_tasks(caller.name_as(:translator))
     :return_task(translation) => return_task(caller.name_as(:translator), translation)
-    :submit(new) => submit(caller.name_as(:requester), new)
+    :submit(new) => submit(caller.name_as(:requester), new, quota)
     :status(named) => status(caller.name_as(:requester), named.document)
     :list(page) => list(caller.name_as(:requester), page.after)
     :delete(named) => delete(caller.name_as(:requester), named.document)
@@ -89,11 +99,11 @@ fn return_task(name: Str, translation: Translation) -> Reply {
 
 // ## Requesters
 
-fn submit(owner: Str, new: NewDocument) -> Reply {
+fn submit(owner: Str, new: NewDocument, quota: TargetQuota) -> Reply {
   allowance = plan_memory.allowance()
   database.change(rules.no_caller(), (state, _) => {
     size_before = state.plans_size()
-    id = submissions.submit(edit state, owner, new)
+    id = submissions.submit(edit state, owner, new, quota)
     allowance.check(state, size_before)
     Reply.status(reports.status(id, submissions.owned_by(state, owner, id)))
   })

@@ -1,10 +1,12 @@
 // relay --listen HOST:PORT [--data DIR]
 //
 // A work queue that routes documents through intermediate languages. The variables TRANSLATORS and
-// REQUESTERS list who may sign in, as name:token pairs. README.md describes the protocol.
+// REQUESTERS list who may sign in, as name:token pairs, and TARGET_QUOTA limits the targets of each
+// requester's documents. README.md describes the protocol.
 
 import cli
 import net
+import settings
 import system
 import tasks
 import server/listener
@@ -14,6 +16,7 @@ import ./background
 import ./callers { Accounts }
 import ./privacy
 import ./state { database }
+import ./submissions { TargetQuota, default_target_quota }
 import ./talk
 
 data Options is cli.Cli {
@@ -21,13 +24,19 @@ data Options is cli.Cli {
   data: cli.File?,      // the folder that holds the queue (data by default)
 }
 
-fn serve(address: net.Address, accounts: Accounts) {
+fn target_quota() -> TargetQuota {
+  // `settings` would take an empty value as unset.
+  if Env.get("TARGET_QUOTA") == some("") { fail settings.invalid("TARGET_QUOTA", "it's empty") }
+  settings.int("TARGET_QUOTA", min: 1) else default_target_quota
+}
+
+fn serve(address: net.Address, accounts: Accounts, quota: TargetQuota) {
   has_listened = listener.serve(
     address.host,
     address.port,
     talk.options,
     port => Console.line("listening on {address.line_with_port(port)}"),
-    connection => talk.handle_connection(edit connection, accounts),
+    connection => talk.handle_connection(edit connection, accounts, quota),
     talk.send_goodbye,
     background: () => background.run(accounts),
   )
@@ -40,8 +49,9 @@ fn main() {
   system.private_file_modes()  // so that this machine's other users can't read what it saves
   options = cli.read<Options>("relay")
   accounts = Accounts.from_env()
+  quota = target_quota()
   data: Path = options.data?.path() else "data"
   with saved_state.Store = saved_state_disk.open_in(database, data) {
-    database.upkeep().run(() => serve(options.listen, accounts))
+    database.upkeep().run(() => serve(options.listen, accounts, quota))
   }
 }

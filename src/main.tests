@@ -908,6 +908,65 @@ test "deleting a document withdraws its tasks, and frees its reference but not i
   })
 }
 
+// ## The quota on targets
+
+fn restart_with_quota(quota: Int) {
+  kill()
+  start(["TARGET_QUOTA={quota}"])
+  sign_everyone_in_again()
+}
+
+// Returns the document's number, or else an error's code.
+fn try_submit(name: Str, reference: Str, targets: Str) -> Text {
+  reply = send(name, submit_request(reference, targets, limit: 10))
+  some(:status(status)) = json.try_decode<Reply>(reply) else return kind(reply)
+  "{status.document}"
+}
+
+// Leaves Rita with documents 2 and 4, which have five targets between them.
+fn use_up_quota_of_five() {
+  restart_with_quota(5)
+  register("ann", "en>es es>fr")
+  expect try_submit("rita", "a", "fr de it") == "1"
+  expect progress(1) == "en>es ready, en>es>fr blocked, de unrouted, it unrouted"
+  expect try_submit("rita", "b", "fr de mt") == "too_many_targets"
+  expect try_submit("rita", "b", "fr de") == "2"
+  expect try_submit("rita", "c", "fr") == "too_many_targets"
+  expect send("rita", submit_request("a", "fr de it")).ends_with(`reference","document":1}`)
+  expect try_submit("ray", "a", "fr de it mt ga") == "3"
+  expect send("rita", delete_request(1)) == ok
+  expect try_submit("rita", "c", "fr de it") == "4"
+}
+
+test "each requester can reach the quota exactly, and deleting frees targets at once" {
+  with_server(use_up_quota_of_five)
+}
+
+test "a requester who is over a lowered quota keeps their documents, but can't add one" {
+  with_server(() => {
+    use_up_quota_of_five()
+    restart_with_quota(2)
+    expect listed("rita", `{"op":"list"}`) == [2, 4]
+    expect take_task("ann") == "2 en>es: Hello"
+    expect send("rita", delete_request(4)) == ok
+    expect try_submit("rita", "d", "fr") == "too_many_targets"
+  })
+}
+
+test "submissions that arrive at once share one quota" {
+  with_server(() => {
+    restart_with_quota(5)
+    devices = ["laptop", "phone", "tablet"]
+    for device in devices {
+      _ = send(device, sign_in_request("requester", token_of("rita")))
+    }
+
+    replies =
+      simulate(only: [], () => tasks.map(devices, device => try_submit(device, device, "fr de")))
+    expect replies.sorted() == ["1", "2", "too_many_targets"]
+  })
+}
+
 // ## Privacy
 
 // Ray uses up two document numbers in each of these, since that much can be learned.

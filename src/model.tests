@@ -25,6 +25,7 @@ const everyone: List<Caller> = owners.map(name => Caller { name, role: :requeste
   + names.map(name => Caller { name, role: :translator })
 
 const max_documents = 3
+const target_quota = 6
 
 type Limit = Int where 0 <= it <= 3
 
@@ -94,17 +95,24 @@ fn World.withdraw(edit self, id: Int, languages: [Text]) {
 // ## Steps
 
 fn World.submit(edit self, owner: Str, targets: [Text], limit: Limit) {
-  @last_id += 1
-  original = "Hello {@last_id}"
-  id = submissions.submit(edit @state, owner, NewDocument {
-    reference: "memo {@last_id}",
+  id = @last_id + 1
+  original = "Hello {id}"
+  new = NewDocument {
+    reference: "memo {id}",
     language: "en",
     targets: targets.map(code => Language(code)),
     max_intermediates: limit,
     text: original,
-  })
+  }
 
-  expect id == @last_id
+  owned = @records.values().filter(record => record.owner == owner)
+  if owned.sum(record => record.targets.size) + targets.size > target_quota {
+    expect submissions.submit(edit @state, owner, new, target_quota) fails :too_many_targets
+    return
+  }
+
+  expect submissions.submit(edit @state, owner, new, target_quota) == id
+  @last_id = id
   @records[id] = Record { owner, limit, targets, original }
 }
 

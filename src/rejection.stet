@@ -16,4 +16,5 @@ pub table Rejection    | message: Str {
   too_many_languages   | "the service can't have more languages"
   too_many_connections | "you have to close one of your other connections first"
   too_many_documents   | "you can't have more documents"
+  too_many_targets     | "your documents would have more targets than your quota"
 }

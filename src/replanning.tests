@@ -13,13 +13,15 @@ fn offer(edit state: State, name: Str, to: Str) {
 }
 
 fn submit(edit state: State, reference: Str) {
-  _ = submissions.submit(edit state, "rita", NewDocument {
+  new = NewDocument {
     reference,
     language: "en",
     targets: ["fr", "de"],
     max_intermediates: 1,
     text: "Hello",
-  })
+  }
+
+  _ = submissions.submit(edit state, "rita", new, submissions.default_target_quota)
 }
 
 fn routed_count(state: State, language: Str) -> Size {

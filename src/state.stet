@@ -24,7 +24,7 @@ pub type Reference = Text where 1 <= it.size <= 200, "must be 1 to 200 bytes"
 pub data Submission { owner: Text, reference: Reference, document: Document }
 
 pub data SubmissionIndexes {
-  owner: store.Index<Text>,
+  owner: store.Index<Text>,  // Its amounts count each requester's targets.
   reference: store.Index<(Text, Text)>,
   ready: store.Index<(Language, Language)>,  // This is each pair's queue.
   has_unstarted_work: store.Index<Bool>,
@@ -47,7 +47,7 @@ pub SubmissionIndexes is store.Indexes<DocumentId, Submission> {
       @holder.has(name) == ((old @holder).has(name) or submission.document.is_held_by(name))
     }
 
-    @owner.add(submission.owner)
+    @owner.add_amount(submission.owner, submission.document.targets.size)
     @reference.add_unique((submission.owner, submission.reference))
     @has_unstarted_work.add(submission.document.has_unstarted_work())
     @plan_size.add_amount(0, submission.document.plan_size())

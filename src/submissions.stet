@@ -13,11 +13,16 @@ import ./terms {
 const max_documents_per_requester = 100_000
 const page_size = 100
 
+// The most targets that one requester's documents may have between them.
+pub type TargetQuota = Int where it >= 1
+
+pub const default_target_quota = 250_000
+
 // The owner already has a document with this reference.
 pub data AlreadySubmitted { id: DocumentId }
 
 // A target that has no route is accepted too, since a translator for it may yet register.
-pub fn submit(edit state: State, owner: Str, new: NewDocument) -> DocumentId {
+pub fn submit(edit state: State, owner: Str, new: NewDocument, quota: TargetQuota) -> DocumentId {
   // It's saved as a new document of this owner's, with the text and the limit that they gave.
   claim if succeeds {
     (old state).submissions.row(result) is none
@@ -46,6 +51,11 @@ pub fn submit(edit state: State, owner: Str, new: NewDocument) -> DocumentId {
     every _, version in row.document.versions { version.job() is none }
   }
 
+  // It's accepted only within the quota, and isn't refused for that unless it would go over.
+  spec fits = target_count(old state, owner) + new.targets.size <= quota
+  claim if succeeds { fits }
+  claim if fails :too_many_targets { not fits }
+
   claim if succeeds { leaves_other_documents(old state, state, result) }
   claim if fails { identical(state, old state) }
   claim if fails AlreadySubmitted(earlier) {
@@ -64,6 +74,8 @@ pub fn submit(edit state: State, owner: Str, new: NewDocument) -> DocumentId {
     fail Rejection.too_many_documents
   }
 
+  if target_count(state, owner) > quota - new.targets.size { fail Rejection.too_many_targets }
+
   var document = Document(new.language, new.targets, new.max_intermediates)
   document.set_plan(planner.plan(document, state.network()))
 
@@ -71,6 +83,10 @@ pub fn submit(edit state: State, owner: Str, new: NewDocument) -> DocumentId {
   state.submissions.insert(id, Submission { owner, reference: new.reference, document })
   state.texts.put((id, new.language), SavedText { text: new.text })
   id
+}
+
+fn target_count(state: State, owner: Str) -> Size {
+  state.submissions.sum_by(it => it.owner, owner)
 }
 
 // Someone else's document looks the same as one that doesn't exist.

@@ -8,6 +8,7 @@ import ./commands
 import ./protocol { Reply }
 import ./rejection { Rejection }
 import ./state { max_text_size }
+import ./submissions { TargetQuota }
 
 const max_sign_in_size = 1_024
 
@@ -25,7 +26,11 @@ pub const options: listener.Options = listener.Options {
   files_per_connection: 0,
 }
 
-pub fn handle_connection(edit connection: listener.Connection, accounts: Accounts) {
+pub fn handle_connection(
+  edit connection: listener.Connection,
+  accounts: Accounts,
+  quota: TargetQuota,
+) {
   connection.mark_idle()  // A shutdown doesn't wait for a connection that is between requests.
   first_line = connection.read_line(max_sign_in_size)
 
@@ -35,12 +40,14 @@ pub fn handle_connection(edit connection: listener.Connection, accounts: Account
   }
 
   key = "{caller.role.name} {caller.name}"
-  if slots.try_run(connections_per_caller, key, () => answer(edit connection, caller)) is none {
+  answered =
+    slots.try_run(connections_per_caller, key, () => answer(edit connection, caller, quota))
+  if answered is none {
     connection.send(Reply.rejected(:too_many_connections).line())
   }
 }
 
-fn answer(edit connection: listener.Connection, caller: Caller) {
+fn answer(edit connection: listener.Connection, caller: Caller, quota: TargetQuota) {
   connection.send(Reply.welcome(caller).line())
   loop {
     connection.mark_idle()
@@ -49,7 +56,7 @@ fn answer(edit connection: listener.Connection, caller: Caller) {
       continue
     }
 
-    reply = commands.respond(edit connection, caller, request)
+    reply = commands.respond(edit connection, caller, request, quota)
     connection.send(reply.line())
   }
 }

@@ -53,7 +53,7 @@ def a_translator_can_leave():
 
 def accepted_documents_are_finished():
     """A batch of these plans is well within the room that the store keeps for small changes."""
-    with server(["ann", "bo"], ["rita", "ray"], STET_MEMORY="256M"):
+    with server(["ann", "bo"], ["rita", "ray"], STET_MEMORY="256M", TARGET_QUOTA="900000"):
         ann, rita = Client("ann"), Client("rita", "requester")
         ann.register([("en", "fr"), ("fr", "mt")])
         id = rita.submit("memo", ["mt"])["document"]
@@ -80,7 +80,7 @@ def a_held_task_is_returned(count=2_000, memory="96M", **settings):
 
 
 def a_held_task_is_returned_on_a_larger_server():
-    a_held_task_is_returned(5_000, "256M")
+    a_held_task_is_returned(5_000, "256M", TARGET_QUOTA="500000")
 
 
 def the_reserve_covers_taking_and_returning():

@@ -15,7 +15,7 @@ from harness import Client, server
 MIB = 1 << 20
 TARGETS = [f"xx-{i}" for i in range(100)]
 DOCUMENTS = 3_000  # Their plans don't fit, whatever their shape.
-SETTINGS = {"STET_MEMORY": "96M"}
+SETTINGS = {"STET_MEMORY": "96M", "TARGET_QUOTA": str(DOCUMENTS * len(TARGETS))}
 
 # Enough long texts to fill the store's caches, and then one that JSON writes in 6 MiB.
 TEXTS = ["Bonjour"] + [os.urandom(MIB // 2).hex() for _ in range(12)] + ["\x01" * MIB]
