@@ -7,7 +7,7 @@ import ./state { DocumentId, State }
 import ./terms { offers }
 
 // The owner can read any version. A translator can read the source of a task that they hold, and
-// what they translated themselves.
+// a version that they may correct.
 pub spec fn may_read(state: State, caller: Caller, id: DocumentId, language: Language) -> Bool {
   may_correct(state, caller, id, language)
     or (caller.role is :translator
@@ -19,13 +19,15 @@ pub spec fn may_read(state: State, caller: Caller, id: DocumentId, language: Lan
       })
 }
 
-// The owner can correct any version, and a translator their own, while they handle its pair.
+// The owner can correct any version, and a translator their own, while they handle its pair and
+// until the owner has corrected it.
 pub spec fn may_correct(state: State, caller: Caller, id: DocumentId, language: Language) -> Bool {
   state.submissions.row(id) is some(row) and match caller.role {
     :requester => row.owner == caller.name
     :translator => row.document.versions.get(language) is some(version)
       and version.stage is :confirmed(confirmation)
       and confirmation.job?.translator == some(caller.name)
+      and confirmation.corrected_by != some(:requester)
       and version.source() is some(from)
       and offers(state, caller.name, from, language)
   }
@@ -51,7 +53,7 @@ pub fn document_to_read(
   document = submission.document
   is_allowed = match caller.role {
     :requester => submission.owner == caller.name
-    :translator => is_author(state, caller.name, document, language)
+    :translator => has_say(state, caller.name, document, language)
       or document.holds()
         .any(((pair, job)) => pair.from == language and job.translator == caller.name)
   }
@@ -84,17 +86,20 @@ pub fn document_to_correct(
   }
 
   document = document_to_read(state, caller, id, language)
-  if caller.role is :translator and not is_author(state, caller.name, document, language) {
+  if caller.role is :translator and not has_say(state, caller.name, document, language) {
     fail Rejection.not_yours
   }
 
   document
 }
 
-// Someone who has left, or has dropped the pair, has no more say.
-fn is_author(state: State, name: Str, document: Document, language: Language) -> Bool {
+// A version's translator has no say while they don't handle its pair, or once the requester has
+// corrected it.
+fn has_say(state: State, name: Str, document: Document, language: Language) -> Bool {
   version = document.versions.get(language) else return false
   :confirmed(confirmation) = version.stage else return false
   from = version.source() else return false
-  confirmation.job?.translator == some(name) and state.handles(name, Pair { from, to: language })
+  confirmation.job?.translator == some(name)
+    and confirmation.corrected_by != some(:requester)
+    and state.handles(name, Pair { from, to: language })
 }

@@ -667,7 +667,7 @@ test "a repeated correction requeues nothing, and one of an older revision is re
     expect correct("rita", "it", 3, "Salve") == "mt"
     translate("cy", "Sliem")
     expect correct("rita", "it", 3, "Salve") == ""
-    expect correct("bo", "it", 3, "Buongiorno") == "outdated"
+    expect correct("rita", "it", 3, "Buongiorno") == "outdated"
     expect text_of("rita", "it") == "Salve" and text_of("rita", "mt") == "Sliem"
   })
 }
@@ -680,6 +680,78 @@ test "only the requester or its translator can correct a version, and only a fin
     _ = take_task("bo")
     expect correct("bo", "fr", 6, "Coucou") == "not_yours"
     expect correct("rita", "it", 3, "Salve") == "not_finished"
+  })
+}
+
+// Rita corrects Ann's French, and Bo makes the Maltese from that. The next revision is 5.
+fn overrule_ann() {
+  register("ann", "en>fr")
+  register("bo", "fr>mt")
+  submit("memo", "mt")
+  translate("ann", "Bonjour")
+  expect correct("rita", "fr", 2, "Salut") == ""
+  expect take_task("bo") == "1 fr>mt: Salut"
+  finish("bo", "Bonġu")
+}
+
+fn expect_no_say(name: Str) {
+  expect text_of(name, "fr") == "not_found"
+  for text in ["Bonjour", "Salut"] { expect correct(name, "fr", 3, text) == "not_found" }
+}
+
+test "the requester's correction ends the translator's say, even if they register anew" {
+  with_server(() => {
+    overrule_ann()
+    expect_no_say("ann")
+    leave("ann")
+    register("ann", "en>fr")
+    expect_no_say("ann")
+
+    expect send("rita", read_request("fr"))
+      == `{"reply":"version","revision":3,"route":[{"from":"en","to":"fr","translator":"ann","corrected_by":"requester"}],"text":"Salut"}`
+    expect progress() == "en>fr finished, en>fr>mt finished"
+    expect correct("rita", "fr", 3, "Coucou") == "mt"
+  })
+}
+
+test "a fresh translation has the usual say, and a correction with the same text doesn't end it" {
+  with_server(() => {
+    overrule_ann()
+    expect send("rita", correct_request("en", 1, "Hi"))
+      == `{"reply":"corrected","revision":5,"requeued":["fr","mt"]}`
+    translate("ann", "Coucou")
+    expect send("rita", correct_request("fr", 6, "Coucou"))
+      == `{"reply":"corrected","revision":6,"requeued":[]}`
+    expect send("ann", correct_request("fr", 6, "Allô"))
+      == `{"reply":"corrected","revision":7,"requeued":[]}`
+    expect correct("ann", "fr", 6, "Salut") == "outdated"
+  })
+}
+
+test "an overruled translator can read the correction only while they hold a task made from it" {
+  with_server(() => {
+    register("ann", "en>fr fr>mt")
+    submit("memo", "mt")
+    translate("ann", "Bonjour")
+    expect correct("rita", "fr", 2, "Salut") == ""
+    expect take_task("ann") == "1 fr>mt: Salut"
+    expect text_of("ann", "fr") == "Salut" and correct("ann", "fr", 3, "Bonjour") == "not_yours"
+    finish("ann", "Bonġu")
+    expect_no_say("ann")
+  })
+}
+
+test "when both correct a version at once, the first stands and the other is refused" {
+  with_server(() => {
+    register("ann", "en>fr")
+    submit("memo", "fr")
+    translate("ann", "Bonjour")
+    (ritas, anns) = simulate(only: [], () => {
+      tasks.all(() => correct("rita", "fr", 2, "Salut"), () => correct("ann", "fr", 2, "Coucou"))
+    })
+
+    expect (ritas, anns, text_of("rita", "fr")) is ("", "not_found", "Salut")
+      | ("outdated", "", "Coucou")
   })
 }
 

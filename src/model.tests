@@ -70,6 +70,7 @@ fn World.may_correct(self, caller: Caller, id: Int, language: Str) -> Bool {
   record.given.get(language) is some(given)
     and given.text is not none
     and given.translator == caller.name
+    and given.corrected_by != "requester"
     and @handles(caller.name, given.task.from, language)
 }
 

@@ -11,7 +11,7 @@ pub table Rejection    | message: Str {
   not_held             | "you don't hold that task, or its source has changed"
   not_found            | "you have no such document"
   not_finished         | "that version isn't finished"
-  not_yours            | "only its translator or the requester can correct a version"
+  not_yours            | "you can read that version, but not correct it"
   outdated             | "that isn't the version's present revision"
   too_many_languages   | "the service can't have more languages"
   too_many_connections | "you have to close one of your other connections first"

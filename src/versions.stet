@@ -73,6 +73,9 @@ pub fn correct(edit state: State, caller: Caller, correction: Correction) -> Cor
     succeeds
   }
 
+  // No translator changes anything by correcting a text that the requester wrote.
+  claim if caller.role is :translator and before?.corrected_by() == some(:requester) { fails }
+
   // The reply is worked out from this document alone, which privacy.stet relies on.
   claim if succeeds
       and is_new_text
