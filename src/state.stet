@@ -125,6 +125,10 @@ pub State is saved_state.Stored {
     kept_work = tx.keeps_rule("no work is lost", no_work_is_lost(before, after))
     proved require kept_work
 
+    kept_corrections =
+      tx.keeps_rule("the requester's correction stands", corrections_stand(before, after))
+    proved require kept_corrections
+
     today = time.date(tx.now)
     kept_capacity = tx.keeps_rule(
       "a task is counted, within the day's capacity",

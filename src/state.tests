@@ -1,5 +1,5 @@
 // These tests break each rule in `State.rules` on purpose, which the commands never do.
-import ./document { Document }
+import ./document { Corrector, Document }
 
 const en_fr = Pair { from: "en", to: "fr" }
 const fr_en = Pair { from: "fr", to: "en" }
@@ -80,8 +80,9 @@ fn sample_state() -> State {
 }
 
 // Returns the name of the first rule that this edit breaks, or else "allowed".
-fn verdict(make_edit: fn(edit State)) -> Text {
-  before = sample_state()
+fn verdict(make_edit: fn(edit State)) -> Text { verdict_from(sample_state(), make_edit) }
+
+fn verdict_from(before: State, make_edit: fn(edit State)) -> Text {
   var after = copy before, tx = saved_state.fake_tx("", today.start_of_day())
   make_edit(edit after)
   saved_state.run_rules(before, after, edit tx)
@@ -157,6 +158,28 @@ test "a finished version isn't undone, even when its translator leaves" {
     state.confirm(finished, "fr")
     state.texts.remove((finished, "mt"))
   }) == work_rule
+}
+
+// Ann's French is revision 2, and Bo's Maltese is 3. Rita then corrects the Maltese.
+fn overruled_state() -> State {
+  var state = sample_state()
+  state.edit_document(finished, document => { _ = document.correct("mt", 3, :requester) })
+  state
+}
+
+test "only the requester replaces their correction, unless its source is corrected" {
+  (corrector, expected) =
+    each((Corrector.requester, "allowed"), (:translator, "the requester's correction stands"))
+  expect verdict_from(overruled_state(), state => {
+    state.edit_document(finished, document => { _ = document.correct("mt", 4, corrector) })
+    state.put_text(finished, "mt")
+  }) == expected
+
+  expect verdict_from(overruled_state(), state => {
+    state.edit_document(finished, document => { _ = document.correct("fr", 2, corrector) })
+    state.put_text(finished, "fr")
+    state.texts.remove((finished, "mt"))
+  }) == "allowed"
 }
 
 const capacity_rule = "a task is counted, within the day's capacity"

@@ -89,6 +89,28 @@ fn State.is_given_up(self, language: Language, version: Version) -> Bool {
     and not @handles(job.translator, Pair { from, to: language })
 }
 
+// What the requester wrote is replaced only by them, unless a version that it's derived from is
+// corrected. This allows deleting a document.
+fn corrections_stand(before: State, after: State) -> Bool {
+  after.submissions.all_changes(before.submissions, (_, old_row, new_row) => {
+    (some(earlier), some(later)) = (old_row, new_row) else return true
+    earlier.document.versions.all((language, version) => {
+      stands_or_is_outdated(earlier.document, later.document, language, version)
+    })
+  })
+}
+
+pub fn stands_or_is_outdated(
+  earlier: Document,
+  later: Document,
+  language: Language,
+  version: Version,
+) -> Bool {
+  version.corrected_by() != some(:requester)
+    or later.versions.get(language)?.corrected_by() == some(:requester)
+    or version.ancestors.any(ancestor => is_corrected(earlier, later, ancestor))
+}
+
 // ## Capacity
 
 // A count only ever goes up by one, for today, when that translator is given a task.

@@ -8,7 +8,7 @@ import ./protocol { Correction }
 import ./rejection { Rejection }
 import ./replanning
 import ./reports { Leg }
-import ./state { Content, DocumentId, SavedText, State, is_kept_or_outdated }
+import ./state { Content, DocumentId, SavedText, State, is_kept_or_outdated, stands_or_is_outdated }
 import ./terms {
   keeps_requests, leaves_other_documents, leaves_translators, saved_text, saved_version,
   started_version,
@@ -73,7 +73,7 @@ pub fn correct(edit state: State, caller: Caller, correction: Correction) -> Cor
     succeeds
   }
 
-  // No translator changes anything by correcting a text that the requester wrote.
+  // No translator can correct a text that the requester wrote.
   claim if caller.role is :translator and before?.corrected_by() == some(:requester) { fails }
 
   // The reply is worked out from this document alone, which privacy.stet relies on.
@@ -130,6 +130,14 @@ pub fn correct(edit state: State, caller: Caller, correction: Correction) -> Cor
       and state.submissions.row(correction.document) is some(later) {
     every other, version in earlier.document.versions {
       is_kept_or_outdated(earlier.document, later.document, other, version)
+    }
+  }
+
+  // And only the requester replaces a text of theirs that isn't outdated.
+  claim if (old state).submissions.row(correction.document) is some(earlier)
+      and state.submissions.row(correction.document) is some(later) {
+    every other, version in earlier.document.versions {
+      stands_or_is_outdated(earlier.document, later.document, other, version)
     }
   }
 
