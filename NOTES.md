@@ -30,7 +30,7 @@ None. The owner's answers are under "Settled questions".
 ## Other rules
 - A target takes the fewest intermediates that it can, even if a longer route would share more. At each stage, targets and versions that are already started come first as sources, then the languages that serve the most of the next stage, and then greater capacity. No intermediate is planned if the others at its stage could do its work.
 - A target that has no route is accepted, and gets one when a suitable translator registers.
-- Joining, or changing a registration, replans the work that nobody has started, as leaving does. In a queue of over 100 unfinished documents, that goes on in the background, so a status may briefly show the old plan.
+- Joining, or changing a registration, replans the work that nobody has started, as leaving does. In a queue of over 100 unfinished documents, that goes on in the background, so a status may briefly show the old plan. A smaller queue's can too, when memory is nearly full.
 - An intermediate version that a new plan does without is dropped if it's waiting, even after a correction has requeued it, and is kept if it's held or finished. A document is finished when its targets are.
 - A task isn't reserved for anyone. The oldest document goes first, and within it the version that the most others wait for.
 - A capacity of 0 is a pause: the translator keeps what they hold, and no route is planned through them. Dropping a pair gives up its tasks.

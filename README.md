@@ -14,6 +14,8 @@ tmp/main --listen 127.0.0.1:9000 --data data
 
 The queue is saved in the `--data` folder. Connections aren't encrypted, so put a TLS tunnel in front of it on any network that you don't trust.
 
+To withdraw a token, remove it and restart the server. A withdrawn requester's documents stay, and are still translated. To be rid of them, give that name a new token, sign in with it, and `list` and `delete` them.
+
 In another bash shell, this takes a text from English to Maltese by way of French:
 
 ```bash
@@ -61,7 +63,7 @@ Each request is a JSON object on one line, whose `op` names it. It gets one line
 | either | `read_version` | `document`, `language` | `version`, with its `revision`, `route` and `text` |
 | either | `correct` | `document`, `language`, the `revision` that it replaces, `text` | `corrected`, with the new `revision` and what was `requeued` |
 
-A language is a lower-case code, such as `mt` or `pt-br`. A revision is a number that stands for one exact text within a document. A step of a route has `corrected_by` if its version was corrected.
+A language is a lower-case code, such as `mt` or `pt-br`. A revision is a number that stands for one exact text within a document. A step of a route has `corrected_by` if its version was corrected. The requester's correction is the last word: that version's translator can no longer correct it, and can read it only while they hold a task that's made from it.
 
 A refusal is `{"reply":"error","code":…,"message":…}`. Its code is `malformed`, `exists`, or one of those in src/rejection.stet. A failed sign-in, `too_many_connections` or a line that's too long also closes the connection, as do ten idle minutes.
 
@@ -72,11 +74,25 @@ After a lost reply or `outcome_unknown`, it's safe to send a request again. A re
 | A text | 1 MiB |
 | A caller | 100 connections at once |
 | A document | 100 targets, and a `max_intermediates` of 0 to 10 |
-| A requester | 100,000 documents. With 23 targets each, those take about 800 MB of memory, and with 100 targets 3 GB or more |
+| A requester | 100,000 documents, with `TARGET_QUOTA` targets between them, which is 250,000 if it's unset |
 | A translator | 1,000 pairs, 500 tasks held at once, and a wait of an hour |
 | The service | 200 languages |
 
-`STET_MEMORY` sets the memory limit, which is otherwise the machine's. Once the queue takes three quarters of it, submissions and registrations get `try_later`, and replanning that adds to a plan waits. A small reserve lets translators go on taking and returning tasks, or leave. Deleting or correcting a document needs room for the texts that it removes. Replies that carry a text take turns when memory is short, and one that waits too long gets `try_later` and a closed connection.
+`TARGET_QUOTA` is a whole number of at least 1, and any other value stops the server at its start. It counts the targets of all of a requester's documents, finished or not, until they're deleted. A `submit` that would go over it gets `too_many_targets`.
+
+At the default, one requester can take **up to about 1.2 GB of memory**, if each target needs ten intermediates of its own. More usual documents take 80 to 200 MB: 80 with 23 targets each and one intermediate, and 200 with 100 targets behind a shared chain of ten. Allow up to a fifth more as they're translated.
+
+## When memory is full
+
+`STET_MEMORY` sets the memory limit, which is otherwise the machine's. So that translators can always take and return tasks, plans stop growing well short of it: when the memory in use reaches three fifths of the limit less 48 MB, or a third of the limit if that's more. That's about 570 MB of 1 GB, and 32 MB of 96 MB. Then:
+
+- Submissions get `try_later`, as does a correction that would make its document's plan larger.
+- **Replanning waits, even for a small document.** It goes through the documents in order, and stops at the first whose plan would grow. Until there's room, the rest keep their old plans, so a target can stay unrouted or wait for a translator who has left. It resumes by itself, once documents are deleted or the limit is raised.
+- Translators go on taking and returning tasks, or leave. With a limit under 96 MB, there may be no room for the longest texts.
+
+Data that was saved under a higher limit, or by an earlier build, can be past that point already. At three quarters of the limit, registrations get `try_later` too, and only a small reserve is left for translators. It doesn't cover a long text, or a return that releases dozens of tasks, so raise the limit or delete documents.
+
+Deleting or correcting a document needs room for the texts that it removes. Replies that carry a text take turns when memory is short, and one that waits too long gets `try_later` and a closed connection.
 
 ## What others can learn
 
@@ -86,7 +102,7 @@ A document's texts are private, but some facts about it do get out.
 - **Translators are shared.** A requester can tell from their own routes which pairs are on offer, and from their wait that others are ahead of them.
 - **A translator** is told the route of a version that they may read: the earlier languages, who translated them, and which were corrected. Its revision shows how many texts the document had had by then.
 - **A translator's `corrected` reply** names the held and finished versions that were derived from theirs, although they weren't given those languages.
-- **A translator** can read the requester's correction of their version, while they handle its pair, which they can register again at any time. Otherwise, returning their text again tells them only whether it still stands.
+- **A translator** who may no longer read their version can return their text again, which tells them only whether it still stands.
 
 ## What's proved, and what isn't
 
@@ -98,30 +114,34 @@ The numbers are those of the rules in NOTES.md.
 - (4, 5) A held or finished version keeps its route and its translator. It's undone only if a version that it's derived from is corrected, its holder no longer handles the pair, or its document is deleted.
 - (5) A version has a saved text exactly when it's confirmed, and a text is only replaced under a new revision.
 - (6) Each task that's given out is counted for that UTC day, within its translator's capacity. Nothing else changes a count.
-- (7) A change that adds or deletes a document, or gives out, confirms or corrects a version, touches no other document. These rules don't know who is asking, so whose document it is comes under the next heading.
+- (7) A change that adds or deletes a document, or gives out, confirms or corrects a version, touches no other document.
+- (10) A version that's recorded as corrected by the requester stays so, until a version that it's derived from is corrected or its document is deleted.
 
-`State.rules` also checks each change as it runs, for the holder's pair and for all that's marked 5, 6 or 7 above, and nothing is saved if one is broken.
+These rules don't know who is asking, so whose document it is, and that a corrector's role is recorded truly, come under the next heading.
+
+`State.rules` also checks each change as it runs, for the holder's pair and for all that's marked 5, 6, 7 or 10 above, and nothing is saved if one is broken.
 
 **Proved of the function that carries out each request**
-- `submit` saves a new document with the owner, text, targets and limit that it was given. `delete` works for the owner and nobody else.
+- `submit` saves a new document with the owner, text, targets and limit that it was given. It succeeds only if the owner's count of targets and the new ones are within the quota, and says `too_many_targets` only if they aren't. `delete` works for the owner and nobody else.
 - `take_task` gives only a task that was waiting, with its source's saved text, and saves it as held by that translator. `held` lists all that they hold, and nothing else.
 - `return_task` always works for the holder who names the task's source revision, and saves their text. For anyone else it changes nothing.
-- `correct` works for the owner, or for the version's translator while they handle its pair, if they name its present revision. It saves the text, keeps the version's translator and records the corrector's role. Exactly the derived versions that were held or finished stop being so, lose their texts and are named in the reply. If every target has a route and every pair in the plan is on offer, all versions keep their routes.
+- `correct` works for the owner, or for the version's translator while they handle its pair and the owner hasn't corrected it, if they name its present revision. It saves the text, keeps the version's translator and records the corrector's role. Exactly the derived versions that were held or finished stop being so, lose their texts and are named in the reply. If every target has a route and every pair in the plan is on offer, all versions keep their routes.
 - `register` and `leave` release exactly that translator's tasks in pairs that they no longer handle, and write no document in which they held no task. Replanning leaves every held or finished version as it was.
-- `read_version` gives a finished version's saved text to its owner, to whoever holds a task that's made from it, and to its translator while they handle its pair. Everyone else gets `not_found`.
+- `read_version` gives a finished version's saved text to its owner, to whoever holds a task that's made from it, and to its translator while they may correct it. Everyone else gets `not_found`.
 - `status` lists every version. It and `list` call a document finished exactly when all its targets are confirmed.
 - A route from `read_version` or `status` leads from the original to its version, through the sources, translators and correctors on record.
 - The replies to `status`, `delete`, `read_version`, `correct` and `return_task`, including refusals, don't depend on a document in which the caller has no part. Nor do they depend on a text that the caller may not read, unless it's their own uncorrected translation. `list` and `exists` name only the caller's documents.
 
-**Where the proofs stop.** They take the store's word for what it saves and indexes, and say nothing of a request that panics or that a full store refuses, which saves nothing. The privacy proof compares one reply at a time, and doesn't cover timing. Data that an earlier build saved isn't checked again.
+**Where the proofs stop.** They take the store's word for what it saves and indexes, and say nothing of a request that panics or that a full store refuses, which saves nothing. The privacy proof compares one reply at a time, and doesn't cover timing. Data that an earlier build saved isn't checked again, and where a translator had already overwritten the requester's correction, they keep their say.
 
 **Only tested**
 - Sign-in, that each request reaches its function with the right caller, and that the reply is sent as that function returned it.
 - That a valid `submit` or `register` is accepted, and which targets `status` calls unrouted.
+- (9) That a requester's count of targets is that of their saved documents, also after a restart and when submissions race. The order of `submit`'s refusals, and reading `TARGET_QUOTA`.
 - That the planner finds a shortest route whenever there's one, and adds no intermediate that the rest of the plan could do without. Its sharing is greedy, so it may not use the fewest possible.
 - That the pairs on offer follow the registrations, that a change to them starts a replan, that a ready task is given out, oldest document first, and that every target with a route is finished if people keep working. Random histories of several documents and requesters are compared with a plain record for these.
 - That the replies to `submit`, `list` and `take_task` give away no more of another requester's documents than "What others can learn" says. The same requests are sent to servers that differ only in those documents.
 - Waiting, races between clients, and that confirmed changes survive crashes and disk faults.
-- What works when memory is full, and that one caller's connections don't shut others out.
+- (8) That plans leave room to take and return tasks, what else works when memory is full, and that one caller's connections don't shut others out.
 
 The scripts in test/ try the built server at its largest sizes, with full memory and with crowds of connections, and slow/load.py times it under load. NOTES.md has the open questions and the finer rules.
