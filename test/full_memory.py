@@ -83,6 +83,18 @@ def a_held_task_is_returned_on_a_larger_server():
     a_held_task_is_returned(5_000, "256M", TARGET_QUOTA="500000")
 
 
+def replanning_resumes_when_documents_are_deleted():
+    with server(["bo"], ["rita", "ray"], STET_MEMORY="96M"):
+        rita, ray = Client("rita", "requester"), Client("ray", "requester")
+        fill_memory(1_000, TARGETS, CHAIN)
+        assert ray.call("status", "status", document=1_000)["unrouted"]
+
+        for id in range(1, 901):
+            ray.call("ok", "delete", document=id)
+        eventually(lambda: not ray.call("status", "status", document=1_000)["unrouted"])
+        rita.submit("memo", TARGETS)
+
+
 def the_reserve_covers_taking_and_returning():
     """These plans were saved under a higher limit, so they take all that the store allows."""
     limits = range(84 << 10, 64 << 10, -512)
@@ -110,4 +122,5 @@ def the_reserve_covers_taking_and_returning():
 
 
 run_apart(a_translator_can_leave, accepted_documents_are_finished, a_held_task_is_returned,
-          a_held_task_is_returned_on_a_larger_server, the_reserve_covers_taking_and_returning)
+          a_held_task_is_returned_on_a_larger_server, replanning_resumes_when_documents_are_deleted,
+          the_reserve_covers_taking_and_returning)
