@@ -69,7 +69,10 @@ def one_translators_waits_cost_little():
             rita.submit(str(i), ["fr"])
             rita.submit(f"after {i}", ["de"])
         one_submission = (cpu_ticks(process) - start) / 5
-        assert one_submission < thousand_looks, (one_submission, thousand_looks)
+
+        # Waking a connection and waiting again costs as much as 6 to 12 looks, the more on a busy
+        # machine. So this allows for a caller's 100 connections, and not for several times that.
+        assert one_submission < 2 * thousand_looks, (one_submission, thousand_looks)
 
 
 def nobody_can_shut_others_out():
