@@ -8,16 +8,19 @@ None. The owner's answers are under "Settled questions".
 2. I'm only given a task in a pair that I handle, and only after its source is confirmed.
 3. Correcting a version requeues exactly the translations derived from it, so nothing made from an outdated text counts as finished.
 4. The route reported for a finished version is the one that its text really took.
-5. No work is lost. A task stays with one translator until they return it, leave or its source is corrected, and replanning or a crash never undoes a confirmed version.
+5. No work is lost. A task stays with one translator until they return it, decline it or leave, it's recalled or taken over, or its source is corrected, and replanning or a crash never undoes a confirmed version.
 6. I'm never given more tasks in a day than my capacity.
 7. Nobody sees or changes my document, except translators, for the part that they were given.
 8. Other people's plans never stop me from returning a task that I hold.
 9. No submission takes a requester over the quota of targets, even when several arrive at once.
 10. No translator overwrites my correction. It stands until I change it, or a version that it's derived from is corrected.
+11. A translator who is excluded from a version of my document is never given it, until I readmit them.
+12. A task has one holder at a time, and only the holder's text is confirmed, even when a return races with a recall or a takeover.
+13. Nobody takes over my task before it's due.
 
 ## Settled questions
 - A version is confirmed once its translator has returned it and it's saved, and an original once it's submitted. There's no review step.
-- A lost connection isn't leaving. Tasks stay held until their translator leaves, or the operator withdraws their token.
+- A lost connection isn't leaving. Its translator keeps their tasks, whereas they lose them if the operator withdraws their token.
 - Daily capacity counts the tasks delivered in one UTC day, whatever their length.
 - A translator who is full for today is still available, so the task waits for tomorrow and takes no detour.
 - A correction requeues even an intermediate version that no target needs any more.
@@ -34,8 +37,8 @@ None. The owner's answers are under "Settled questions".
 - An intermediate version that a new plan does without is dropped if it's waiting, even after a correction has requeued it, and is kept if it's held or finished. A document is finished when its targets are.
 - A task isn't reserved for anyone. The oldest document goes first, and within it the version that the most others wait for.
 - A capacity of 0 is a pause: the translator keeps what they hold, and no route is planned through them. Dropping a pair gives up its tasks.
-- A task counts toward capacity when it's delivered, even if it's later withdrawn. Leaving and registering again doesn't reset the count.
-- A translator isn't told when a task is withdrawn by a correction or a deletion. It's gone from `held`, and returning it gets `not_held`.
+- A task counts toward capacity when it's delivered, even if it's later withdrawn, declined, recalled or taken over. Leaving and registering again doesn't reset the count.
+- A translator isn't told when a task is withdrawn by a correction or a deletion, or is recalled or taken over. It's gone from `held`, and returning it gets `not_held`.
 - Returning the same text again gets `confirmed`, until that version is corrected or requeued. Then it gets `not_held`.
 - A withdrawn token takes effect when the server restarts.
 - A requester can read and correct every finished version of their document, including the original. A translator can read the source of a task that they hold, and can read and correct their own version while they handle its pair, until the requester corrects it.
@@ -43,5 +46,10 @@ None. The owner's answers are under "Settled questions".
 - A correction with the same text changes nothing, so it ends nobody's say.
 - The quota counts the targets of all of a requester's documents, finished or not, whichever build saved them. Someone who is over it keeps their documents. Of a submission's refusals, `exists` comes first, then `too_many_documents`, then `too_many_targets`.
 - Requeued versions keep their routes, and can go to any translator of the pair. But if a route has lost its translator, or a target that had no route can now have one, the document's unstarted work is replanned.
+- A task is overdue from its `due_at` on, by the server's clock. So if that's set back, a task that nobody has taken over is in time again.
+- An overdue task is on offer only in its own pair, so it takes no detour. A takeover replans nothing.
+- A translator whose task is declined, recalled or taken over is excluded from that language of that document, from any source, until they're readmitted. Plans for the document count them as handling no pair into it.
+- An exclusion stays in `status` even if its language is no longer in the plan, or is finished.
+- Declining, recalling or readmitting replans the document before the reply. If memory is too full for a larger plan, it keeps its old one, and the whole queue is replanned when there's room, as after a registration.
 - A wait for a task ends early, with `no_task`, if the client sends another request. If the client closes its sending side, the wait ends with no reply.
 - A deleted or replaced text can stay in the data folder's files for up to a day.
