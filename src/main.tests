@@ -873,6 +873,63 @@ test "a wait ends at its time, at the next request, or when the translator leave
   })
 }
 
+// Ann's first connection is the one that watches for a task, until its wait ends.
+fn wait_on_three_connections(first_seconds: Int = 3_600, last_seconds: Int = 3_600) {
+  for device in ["laptop", "phone"] {
+    _ = send(device, sign_in_request("translator", token_of("ann")))
+  }
+
+  begin_waiting("ann", first_seconds)
+  begin_waiting("laptop")
+  begin_waiting("phone", last_seconds)
+}
+
+test "each of a translator's waiting connections gets a task, if there are enough" {
+  with_server(() => {
+    register("ann", "en>de en>fr")
+    wait_on_three_connections()
+    devices = ["ann", "laptop", "phone"]
+    simulate(only: [], () => submit("first", "de fr"))
+    expect devices.map(device => arrived(device)).sorted()
+      == ["1 en>de: Hello", "1 en>fr: Hello", "no reply"]
+    submit("second", "fr")
+    expect devices.map(device => arrived(device)).sorted()
+      == ["2 en>fr: Hello", "no reply", "no reply"]
+  })
+}
+
+test "a translator's other connections wait on, however the first one's wait ends" {
+  with_server(() => {
+    register("ann", "en>de en>fr")
+    wait_on_three_connections(first_seconds: 60)
+    match each(0..3) {
+      0 => close("ann")
+      1 => { _ = send("ann", `{"op":"held"}`) }
+      else => wait(1m)
+    }
+
+    submit("memo", "de fr")
+    expect [arrived("laptop"), arrived("phone")].sorted() == ["1 en>de: Hello", "1 en>fr: Hello"]
+  })
+}
+
+test "a wait behind another connection's ends in the usual ways, with the present reason" {
+  with_server(() => {
+    register("ann", "en>fr")
+    wait_on_three_connections(last_seconds: 60)
+    _ = send("tablet", sign_in_request("translator", token_of("ann")))
+    register("tablet", "en>fr", capacity: 0)
+    expect summary(send("laptop", `{"op":"held"}`).lines()[0]) == "at_capacity"
+    expect arrived("phone") == "no reply"
+    wait(1m)
+    expect arrived("phone") == "at_capacity"
+
+    begin_waiting("phone")
+    leave("tablet")
+    expect arrived("ann") == "not_registered" and arrived("phone") == "not_registered"
+  })
+}
+
 test "a wait for capacity ends at midnight" {
   with_server(() => {
     register("ann", "en>fr", capacity: 1)

@@ -15,7 +15,7 @@ const max_sign_in_size = 1_024
 // JSON may write one byte of a text as six.
 const max_line_size = 6 * max_text_size + (64 << 10)
 
-// All callers share the server's connections, and each one that waits for a task slows submissions.
+// All callers share the server's connections.
 const connections_per_caller = slots.Limit { name: "connections", max_per_key: 100 }
 
 pub const options: listener.Options = listener.Options {

@@ -4,11 +4,36 @@ import server/listener
 import server/rules
 import ./reply_memory
 import ./state { database }
-import ./work { Taken }
+import ./turns { Turn }
+import ./work { NoTask, Taken }
 
 // The wait also ends when the client sends another request, so a connection is never stuck in it.
 pub fn take_within(edit connection: listener.Connection, name: Str, patience: Duration) -> Taken {
   deadline = Clock.monotonic() + patience
+  (taken, _) = try_to_take(edit connection, name)
+  if taken is :delivery(_) or patience == 0s { return taken }
+
+  match turns.wait_for_turn(edit connection, name, deadline) {
+    :turn(turn) => take_in_turn(edit connection, turn, deadline)
+    :input => :nothing(present_reason(name))
+    :timed_out => try_to_take(edit connection, name).0
+  }
+}
+
+// Another of the translator's connections may have used up their capacity during the wait.
+fn present_reason(name: Str) -> NoTask {
+  match work.offer_for(database.state(), name, time.date(Clock.now())) {
+    :nothing(reason) => reason
+    :ready(_, _) => :nothing_ready
+  }
+}
+
+fn take_in_turn(
+  edit connection: listener.Connection,
+  turn: Turn,
+  deadline: MonotonicTime,
+) -> Taken {
+  name = turn.name
   loop {
     (taken, now) = try_to_take(edit connection, name)
     :nothing(reason) = taken else return taken

@@ -51,7 +51,7 @@ def cpu_ticks(process):
 
 
 def one_translators_waits_cost_little():
-    """A submission wakes every connection that waits for its pair, and each looks for a task."""
+    """Waking a connection and waiting again costs up to 12 looks, so they mustn't all be woken."""
     with server(["ann"]) as process:
         ann, rita = Client("ann"), Client("rita", "requester")
         ann.register([("en", "fr")] + [(f"xx-{i // 30}", f"yy-{i % 30}") for i in range(999)])
@@ -69,10 +69,7 @@ def one_translators_waits_cost_little():
             rita.submit(str(i), ["fr"])
             rita.submit(f"after {i}", ["de"])
         one_submission = (cpu_ticks(process) - start) / 5
-
-        # Waking a connection and waiting again costs as much as 6 to 12 looks, the more on a busy
-        # machine. So this allows for a caller's 100 connections, and not for several times that.
-        assert one_submission < 2 * thousand_looks, (one_submission, thousand_looks)
+        assert one_submission < thousand_looks, (one_submission, thousand_looks)
 
 
 def nobody_can_shut_others_out():
