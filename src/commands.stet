@@ -6,10 +6,11 @@ import server/rules
 import server/store
 import ./background
 import ./callers { Caller }
+import ./exclusions
 import ./plan_memory
 import ./protocol {
   Correction, HeldTasks, Idle, Listing, NewDocument, Patience, Receipt, Registration, Reply,
-  Request, Translation, VersionName,
+  Request, TaskName, Translation, VersionName,
 }
 import ./rejection { Rejection }
 import ./reply_memory
@@ -54,6 +55,7 @@ fn run(
     :take_task(patience) => take_task(edit connection, caller.name_as(:translator), patience)
     :held => held_tasks(caller.name_as(:translator))
     :return_task(translation) => return_task(caller.name_as(:translator), translation)
+    :decline(task) => decline(caller.name_as(:translator), task)
     :submit(new) => submit(caller.name_as(:requester), new, quota)
     :status(named) => status(caller.name_as(:requester), named.document)
     :list(page) => list(caller.name_as(:requester), page.after)
@@ -95,6 +97,16 @@ fn return_task(name: Str, translation: Translation) -> Reply {
     tx.allow_when_full()  // The text goes to the disk, and the translator's work is already done.
     Reply.confirmed(Receipt { revision: work.return_task(edit state, name, translation) })
   })
+}
+
+fn decline(name: Str, task: TaskName) -> Reply {
+  allowance = plan_memory.allowance()
+  database.change(rules.no_caller(), (state, tx) => {
+    tx.allow_when_full()  // Only the exclusion is added then, since a larger plan has no room.
+    exclusions.decline(edit state, name, task, allowance.room(state))
+  })
+
+  :ok
 }
 
 // ## Requesters

@@ -43,6 +43,9 @@ pub fn Version.job(self) -> Job? {
   }
 }
 
+// How an excluded translator lost their task.
+pub type Cause = declined | recalled | overdue
+
 // A target that has no version has no route yet.
 pub type Document {
   pub readonly original: Language,
@@ -50,6 +53,9 @@ pub type Document {
   pub readonly max_intermediates: MaxIntermediates,
   pub readonly versions: Map<Language, Version>,
   pub readonly last_revision: Revision,
+
+  // The translators who may not be given a language, whether or not it's in the plan.
+  pub readonly exclusions: Map<(Language, Text), Cause> = Map(),
 }
   // **The limit.** The first ancestor is the original, and the rest are intermediate languages.
   claim every _, version in @versions { version.ancestors.size <= @max_intermediates + 1 }
@@ -135,9 +141,13 @@ pub fn Document.has_unstarted_work(self) -> Bool {
     or @targets.any(target => not @versions.has(target))
 }
 
-// About how many bytes of memory its versions take, erring on the high side.
+pub fn Document.excludes(self, language: Language, name: Str) -> Bool {
+  @exclusions.has((language, name))
+}
+
+// About how many bytes of memory its versions and exclusions take, erring on the high side.
 pub fn Document.plan_size(self) -> Size {
-  @versions.map((_, version) => 300 + 64 * version.ancestors.size).sum()
+  @versions.map((_, version) => 300 + 64 * version.ancestors.size).sum() + 300 * @exclusions.size
 }
 
 // Returns the languages whose routes pass through this one.
@@ -201,6 +211,11 @@ pub fn Document.ready_pairs(self) -> List<Pair> {
   @versions.filter_map((language, _) => @ready_pair(language))
 }
 
+// Returns the translations that this translator could be given, if they handled the pairs.
+pub fn Document.offered_to(self, name: Str) -> List<Pair> {
+  @ready_pairs().filter(pair => not @excludes(pair.to, name))
+}
+
 // Returns the translations that are under way.
 pub fn Document.holds(self) -> List<(Pair, Job)> {
   claim every (pair, job) in result {
@@ -223,13 +238,14 @@ pub spec fn Document.is_held_by(self, name: Str) -> Bool {
   any _, version in @versions { version.stage is :held(job) and job.translator == name }
 }
 
-// Gives a translation to a translator. Returns none unless it's ready.
+// Gives a translation to a translator. Returns none unless it's ready and they aren't excluded.
 pub fn Document.assign(edit self, pair: Pair, translator: Str) -> Job? {
   claim (result is not none)
     == (old @versions.get(pair.to) is some(version)
       and version.stage is :waiting
       and version.source() == some(pair.from)
-      and old @revision_of(pair.from) is not none)
+      and old @revision_of(pair.from) is not none
+      and not old @excludes(pair.to, translator))
   claim if result is some(job) {
     job.translator == translator
       and @revision_of(pair.from) == some(job.source_revision)
@@ -242,6 +258,7 @@ pub fn Document.assign(edit self, pair: Pair, translator: Str) -> Job? {
 
   version = try @versions.get(pair.to)
   if version.stage is not :waiting or version.source() != some(pair.from) { return none }
+  if @excludes(pair.to, translator) { return none }
   job = Job { translator, source_revision: try @revision_of(pair.from) }
   @versions[pair.to].stage = :held(job)
   job
@@ -279,6 +296,13 @@ pub fn Document.release(edit self, language: Language) {
   }
 
   if @versions.get(language)?.stage is some(:held(_)) { @versions[language].stage = :waiting }
+}
+
+// Puts a task back in the queue, and excludes the translator who held it.
+pub fn Document.revoke(edit self, language: Language, cause: Cause) {
+  some(:held(job)) = @versions.get(language)?.stage else panic("only a held task is revoked")
+  @release(language)
+  @exclusions[(language, job.translator)] = cause
 }
 
 // ## Correcting

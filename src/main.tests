@@ -601,6 +601,7 @@ test "a namesake in the other role can make none of a caller's requests" {
       take_request,
       `{"op":"held"}`,
       returning,
+      decline_request("fr"),
     ] {
       expect kind(send("other-ann", line)) == "wrong_role"
     }
@@ -995,6 +996,108 @@ test "a client that disconnects while it waits is given nothing, and a shutdown 
     since = checkpoint()
     send_sigterm()
     expect since.exit_codes() == [0] and checkpoint().at - since.at < 1000
+  })
+}
+
+// ## Declining
+
+fn decline_request(language: Str, id: Int = 1, source_revision: Int = 1) -> Text {
+  request("decline")
+    .put("document", id)
+    .put("language", language)
+    .put("source_revision", source_revision)
+    .finish()
+}
+
+// Takes the next task, and declines it.
+fn turn_down(name: Str) {
+  :task(given) = json.decode<Reply>(send(name, take_request)) else panic("it isn't a task")
+  Task { document, to, source_revision, .. } = given.task
+  expect send(name, decline_request(to, document, source_revision)) == ok
+}
+
+// Sums up the exclusions of one of Rita's documents, as in "fr ann declined, mt bo recalled".
+fn excluded(id: Int = 1) -> Text {
+  :status(status) = json.decode<Reply>(send("rita", status_request(id))) else return "no status"
+  status.excluded.map(entry => "{entry.language} {entry.translator} {entry.why.name}").join(", ")
+}
+
+test "only its holder can decline a task, and they still get the document's other languages" {
+  with_server(() => {
+    register("ann", "en>fr fr>mt")
+    register("bo", "en>fr")
+    submit("memo", "mt", limit: 1)
+    expect kind(send("ann", decline_request("fr"))) == "not_held"
+    expect take_task("ann") == "1 en>fr: Hello"
+    for name in ["bo", "cy"] { expect kind(send(name, decline_request("fr"))) == "not_held" }
+    for wrong in [decline_request("mt"), decline_request("fr", 2), decline_request("fr", 1, 2)] {
+      expect kind(send("ann", wrong)) == "not_held"
+    }
+
+    expect not send("rita", status_request(1)).contains("excluded")
+    expect send("ann", decline_request("fr")) == ok
+    expect kind(send("ann", decline_request("fr"))) == "not_held"
+    expect take_task("ann") == "nothing_ready" and text_of("ann", "en") == "not_found"
+    translate("bo", "Salut")
+    expect kind(send("bo", decline_request("fr"))) == "not_held"
+    expect take_task("ann") == "1 fr>mt: Salut"
+  })
+}
+
+test "a declined target takes a detour within its limit, and other documents are unaffected" {
+  with_server(() => {
+    register("ann", "en>mt")
+    register("bo", "en>fr")
+    register("cy", "fr>mt")
+    for (reference, limit) in [("a", 0), ("b", 1), ("c", 1)] { submit(reference, "mt", limit) }
+    for _ in 0..2 { turn_down("ann") }
+    expect progress(1) == "mt unrouted" and progress(2) == "en>fr ready, en>fr>mt blocked"
+    expect take_task("bo") == "2 en>fr: Hello"
+    expect progress(3) == "en>mt ready" and take_task("ann") == "3 en>mt: Hello"
+  })
+}
+
+test "a declined task counts toward capacity, and the exclusion shapes a correction's plan" {
+  with_server(() => {
+    for name in ["ann", "bo"] { register(name, "en>fr", capacity: 1) }
+    for reference in ["a", "b"] { submit(reference, "fr", limit: 1) }
+    turn_down("ann")
+    expect take_task("ann") == "at_capacity"
+    expect take_task("bo") == "1 en>fr: Hello"
+    finish("bo", "Salut")
+    expect take_task("bo") == "at_capacity"
+    leave("bo")
+    expect send("rita", correct_request("en", 1, "Hi"))
+      == `{"reply":"corrected","revision":3,"requeued":["fr"]}`
+    expect progress(1) == "fr unrouted" and progress(2) == "en>fr ready"
+  })
+}
+
+test "exclusions are listed by language, and then by translator" {
+  with_server(() => {
+    for name in ["ann", "bo"] { register(name, "en>fr") }
+    register("cy", "en>de")
+    submit("memo", "fr de")
+    for name in ["bo", "ann", "cy"] { turn_down(name) }
+    expect excluded() == "de cy declined, fr ann declined, fr bo declined"
+    expect progress() == "fr unrouted, de unrouted"
+  })
+}
+
+test "a translator who waits is given a colleague's declined task, and not their own" {
+  with_server(() => {
+    for name in ["ann", "bo"] { register(name, "en>fr") }
+    for reference in ["a", "b"] { submit(reference, "fr") }
+    turn_down("ann")
+    expect take_task("ann") == "2 en>fr: Hello"
+    begin_waiting("ann")
+    expect take_task("bo") == "1 en>fr: Hello"
+    begin_waiting("bo")
+    _ = send("laptop", sign_in_request("translator", token_of("ann")))
+    expect send("laptop", decline_request("fr", 2)) == ok
+    expect arrived("bo") == "2 en>fr: Hello" and arrived("ann") == "no reply"
+    submit("c", "fr")
+    expect arrived("ann") == "3 en>fr: Hello"
   })
 }
 

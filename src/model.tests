@@ -4,8 +4,9 @@
 import random
 import time
 import ./callers { Caller }
+import ./exclusions
 import ./languages { Language, Pair }
-import ./protocol { Correction, NewDocument, Translation }
+import ./protocol { Correction, NewDocument, TaskName, Translation }
 import ./replanning
 import ./reports
 import ./roster
@@ -37,7 +38,8 @@ data Record {
   limit: Limit,
   targets: List<Text>,
   original: Text,
-  given: Map<Text, Given> = Map(),  // by language
+  given: Map<Text, Given> = Map(),            // by language
+  excluded: Map<(Text, Text), Text> = Map(),  // why, by language and translator
 }
 
 fn Record.text_of(self, language: Str) -> Text? {
@@ -91,6 +93,15 @@ fn World.withdraw(edit self, id: Int, languages: [Text]) {
   for language in languages {
     @withdrawn.push(@records[id].given.swap_remove(language) else panic("it was given"))
   }
+}
+
+fn World.is_excluded(self, name: Str, id: Int, language: Str) -> Bool {
+  @records[id].excluded.has((language, name))
+}
+
+fn World.exclude(edit self, name: Str, id: Int, language: Str, why: Str) {
+  @withdraw(id, [Text(language)])
+  @records[id].excluded[(language, name)] = why
 }
 
 // ## Steps
@@ -162,7 +173,7 @@ fn World.take_task(edit self, name: Str) {
 
   task = delivery.task
   expect has_room and oldest == some(task.document)
-  expect @handles(name, task.from, task.to)
+  expect @handles(name, task.from, task.to) and not @is_excluded(name, task.document, task.to)
 
   edit record = @records[task.document]
   expect record.text_of(task.from) == some(delivery.text)
@@ -178,6 +189,7 @@ fn World.has_task_for(self, name: Str, id: Int) -> Bool {
   @status(id).versions.any(version => {
     version.route.last() is some(leg)
       and @handles(name, leg.from, leg.to)
+      and not @is_excluded(name, id, leg.to)
       and record.text_of(leg.from) is not none
       and not record.given.has(leg.to)
   })
@@ -200,6 +212,17 @@ fn World.return_task(edit self, name: Str, task: Task) {
 fn World.return_late(edit self, given: Given) {
   if not @holds(given.translator).has(given.task) {
     expect @send_back(given, "late") fails :not_held
+  }
+}
+
+fn World.decline(edit self, name: Str, task: Task) {
+  Task { document, to: language, source_revision, .. } = task
+  named = TaskName { document, language, source_revision }
+  if @holds(name).has(task) {
+    exclusions.decline(edit @state, name, named, room: Int.max_value())
+    @exclude(name, document, language, "declined")
+  } else {
+    expect exclusions.decline(edit @state, name, named, room: Int.max_value()) fails :not_held
   }
 }
 
@@ -272,6 +295,8 @@ fn World.check_all(self, onlooker: Caller, watched_id: Int) {
 
     expect @status(id).unrouted
       == record.targets.filter(target => not @can_reach(record, target, record.limit + 1))
+    expect @status(id).excluded.map(entry => "{entry.language} {entry.translator} {entry.why.name}")
+      == record.excluded.map(((language, name), why) => "{language} {name} {why}").sorted()
   }
 
   expect @state.texts.size()
@@ -291,8 +316,9 @@ fn World.check_all(self, onlooker: Caller, watched_id: Int) {
 fn World.can_reach(self, record: Record, to: Str, translations: Int) -> Bool {
   if translations < 0 { return false }
   if to == "en" or record.given.has(to) { return record.history(to).size <= translations }
-  @roster.any((_, offer) => {
+  @roster.any((name, offer) => {
     offer.daily_capacity > 0
+      and not record.excluded.has((to, name))
       and offer.pairs.any(pair => pair.to == to and @can_reach(record, pair.from, translations - 1))
   })
 }
@@ -338,7 +364,7 @@ fn random_targets(edit rng: random.Rng) -> List<Text> {
 fn World.random_step(edit self, edit rng: random.Rng) {
   (name, owner, language) = (pick(edit rng, names), pick(edit rng, owners), pick(edit rng, codes))
   id = copy rng.choice(@records.keys()) else 1
-  match rng.below(48) {
+  match rng.below(52) {
     0..=3 => @change_roster(name, random_offer(edit rng))
     4 => @change_roster(name, none)
     5..=6 => if @records.size < max_documents {
@@ -355,6 +381,8 @@ fn World.random_step(edit self, edit rng: random.Rng) {
     16..=18 => @next_day()
     19..=20 => if rng.choice(@withdrawn) is some(given) { @return_late(copy given) }
     21..=34 => @take_task(name)
+    35..=37 => if rng.choice(@holds(name)) is some(task) { @decline(name, task) }
+    38 => if rng.choice(@withdrawn) is some(given) { @decline(name, copy given.task) }
     else => if rng.choice(@holds(name)) is some(task) { @return_task(name, task) }
   }
 }

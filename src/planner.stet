@@ -17,6 +17,14 @@ pub fn Network.new(capacities: [(Pair, Int)]) -> Network {
   network
 }
 
+// Takes one translator's share out of a pair's capacity.
+pub fn Network.subtract(edit self, pair: Pair, share: Int) {
+  if share == 0 { return }  // Someone who is pausing has none, and the pair may be missing.
+  edit outgoing = @capacities[pair.from]
+  outgoing[pair.to] -= share
+  if outgoing[pair.to] == 0 { outgoing.swap_remove(pair.to) }
+}
+
 // This is 0 if nobody handles the pair.
 fn Network.capacity(self, from: Language, to: Language) -> Int {
   (@capacities.get(from) else return 0).get(to) else 0

@@ -20,6 +20,7 @@ pub type Request =
   | take_task(Patience)
   | held
   | return_task(Translation)
+  | decline(TaskName)
   | submit(NewDocument)
   | status(DocumentName)
   | list(Page)
@@ -36,6 +37,8 @@ pub data Registration { pairs: Pairs, daily_capacity: Capacity }
 
 pub type WaitSeconds = Int where 0 <= it <= 3_600
 pub data Patience { wait_seconds: WaitSeconds = 0 }
+
+pub data TaskName { document: DocumentId, language: Language, source_revision: Revision }
 
 pub data Translation {
   document: DocumentId,

@@ -1,9 +1,10 @@
 // Brings the unfinished documents' plans up to date after the roster changes. That's done in
 // batches, so that other requests go on meanwhile. An outdated plan can only delay a task, since
-// the pair is checked when a task is taken.
+// the pair and the exclusions are checked when a task is taken.
 import ./document { Document, keeps_started_work }
+import ./languages { Pair }
 import ./planner { Network }
-import ./state { Replanning, State }
+import ./state { DocumentId, Replanning, State }
 import ./terms { only_replans }
 
 const batch_size = 100
@@ -42,7 +43,7 @@ pub fn next_batch(edit state: State, room: Int) {
 
     earlier = state.document(id)
     var document = copy earlier
-    document.set_plan(planner.plan(document, network))
+    document.set_plan(plan_within(state, document, network))
     if document == earlier { continue }
 
     written += document.plan_size()
@@ -66,6 +67,25 @@ pub fn next_batch(edit state: State, room: Int) {
   }
 
   state.set_replanning(remaining)
+}
+
+// Most documents exclude nobody, and need no copy of the network.
+fn plan_within(state: State, document: Document, network: Network) -> List<Pair> {
+  if document.exclusions.is_empty() { return planner.plan(document, network) }
+  planner.plan(document, state.without_excluded(network, document))
+}
+
+// Saves a document whose exclusions have changed, with a new plan. If that's larger and doesn't fit
+// in `room` bytes, it keeps the old one until a pass reaches it.
+pub fn save_replanned(edit state: State, id: DocumentId, document: Document, room: Int) {
+  var replanned = copy document
+  replanned.set_plan(planner.plan(document, state.network_for(document)))
+  if replanned.plan_size() <= max(document.plan_size(), room) {
+    state.set_document(id, replanned)
+  } else {
+    state.set_document(id, document)
+    begin(edit state)
+  }
 }
 
 // Versions that a correction requeues keep their routes, so that the corrected text is used. But

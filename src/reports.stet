@@ -1,5 +1,6 @@
 // What clients are told about a document and its routes.
-import ./document { Corrector, Document, Revision }
+import json { Json }
+import ./document { Cause, Corrector, Document, Revision }
 import ./languages { Language }
 import ./state { DocumentId, Reference, Submission }
 
@@ -20,13 +21,18 @@ pub data VersionReport {
   route: List<Leg>,
 }
 
+pub data Exclusion { language: Language, translator: Text, why: Cause }
+
 pub data Status {
   document: DocumentId,
   reference: Reference,
   finished: Bool,
   unrouted: List<Language>,
   versions: List<VersionReport>,
+  excluded: List<Exclusion> = [],
 }
+
+pub Status is Json { omits_defaults = true }
 
 // Lists the original first, and each source before what's made from it.
 pub fn status(id: DocumentId, submission: Submission) -> Status {
@@ -48,7 +54,17 @@ pub fn status(id: DocumentId, submission: Submission) -> Status {
     finished: document.is_finished(),
     unrouted: document.targets.filter(target => not document.versions.has(target)),
     versions,
+    excluded: excluded(document),
   }
+}
+
+fn excluded(document: Document) -> List<Exclusion> {
+  var entries = document.exclusions.map(((language, translator), why) => {
+    Exclusion { language, translator, why }
+  })
+
+  entries.sort_by(entry => (entry.language[..], entry.translator[..]))
+  entries
 }
 
 pub spec fn has_every_target(document: Document) -> Bool {

@@ -26,7 +26,8 @@ pub data Submission { owner: Text, reference: Reference, document: Document }
 pub data SubmissionIndexes {
   owner: store.Index<Text>,  // Its amounts count each requester's targets.
   reference: store.Index<(Text, Text)>,
-  ready: store.Index<(Language, Language)>,  // This is each pair's queue.
+  ready: store.Index<(Language, Language)>,         // This is each pair's queue.
+  barred: store.Index<(Language, Language, Text)>,  // What a translator has to pass over in it.
   has_unstarted_work: store.Index<Bool>,
   holder: store.Index<Text>,    // Its amounts count each translator's tasks.
   plan_size: store.Index<Int>,  // It has one key, whose amounts add up all the plans.
@@ -52,6 +53,11 @@ pub SubmissionIndexes is store.Indexes<DocumentId, Submission> {
     @has_unstarted_work.add(submission.document.has_unstarted_work())
     @plan_size.add_amount(0, submission.document.plan_size())
     for pair in submission.document.ready_pairs() { @ready.add((pair.from, pair.to)) }
+    for (language, name), _ in submission.document.exclusions {
+      pair = submission.document.ready_pair(language) else continue
+      @barred.add((pair.from, pair.to, name))
+    }
+
     spec holds = submission.document.holds()
     spec var done = 0
     for (_, job) in submission.document.holds() {
@@ -202,6 +208,22 @@ pub fn State.network(self) -> Network {
   Network(
     @supplies.all().to_list().map((((from, to), supply)) => (Pair { from, to }, supply.capacity))
   )
+}
+
+// Narrows the whole service's network to what one document's plan may use.
+pub fn State.without_excluded(self, take network: Network, document: Document) -> Network {
+  for name in Set.of(document.exclusions.map((key, _) => copy key.1)) {
+    translator = @translators.get(name) else continue
+    for pair in translator.pairs {
+      if document.excludes(pair.to, name) { network.subtract(pair, translator.daily_capacity) }
+    }
+  }
+
+  network
+}
+
+pub fn State.network_for(self, document: Document) -> Network {
+  @without_excluded(@network(), document)
 }
 
 fn State.current_counters(self) -> Counters { @counters.get(0) else Counters {} }

@@ -47,13 +47,15 @@ fn newly_confirmed(first: Submission?, second: Submission?) -> List<Language> {
 // ## Work
 
 // What's held or finished stays so, with the same route and translator, unless a version that it's
-// derived from is corrected, or its holder gives up the pair. This allows deleting a document.
+// derived from is corrected, or its holder gives up the pair or is excluded. This allows deleting a
+// document.
 fn no_work_is_lost(before: State, after: State) -> Bool {
   after.submissions.all_changes(before.submissions, (_, old_row, new_row) => {
     (some(earlier), some(later)) = (old_row, new_row) else return true
     earlier.document.versions.all((language, version) => {
       is_kept_or_outdated(earlier.document, later.document, language, version)
         or after.is_given_up(language, version)
+        or is_revoked(later.document, language, version)
     })
   })
 }
@@ -87,6 +89,10 @@ fn State.is_given_up(self, language: Language, version: Version) -> Bool {
   version.stage is :held(job)
     and version.source() is some(from)
     and not @handles(job.translator, Pair { from, to: language })
+}
+
+fn is_revoked(later: Document, language: Language, version: Version) -> Bool {
+  version.stage is :held(job) and later.excludes(language, job.translator)
 }
 
 // What the requester wrote is replaced only by them, unless a version that it's derived from is

@@ -144,7 +144,7 @@ pub fn correct(edit state: State, caller: Caller, correction: Correction) -> Cor
   // Unless there's a reason to replan, each of them is back in the queue on the same route.
   claim if succeeds
       and (old state).submissions.row(correction.document) is some(row)
-      and replanning.is_workable(row.document, (old state).network()) {
+      and replanning.is_workable(row.document, (old state).network_for(row.document)) {
     every other: Language {
       saved_version(state, correction.document, other)?.ancestors
         == row.document.versions.get(other)?.ancestors
@@ -167,7 +167,7 @@ pub fn correct(edit state: State, caller: Caller, correction: Correction) -> Cor
     :translator => :translator
   }
 
-  revision = revise(edit document, language, replaced, corrector, state.network())
+  revision = revise(edit document, language, replaced, corrector, state.network_for(document))
   state.set_document(id, document)
   state.texts.put((id, language), SavedText { text })
   state.remove_texts(id, requeued)

@@ -4,6 +4,7 @@ import time
 import ./document { Confirmation, Document, Job, Revision, Version }
 import ./languages { Language, Pair }
 import ./protocol { Translation }
+import ./queues
 import ./rejection { Rejection }
 import ./state { Content, Deliveries, DocumentId, SavedText, State }
 import ./terms {
@@ -32,23 +33,19 @@ pub fn offer_for(state: State, name: Str, today: time.Date) -> Offer {
     return :nothing(:holding_too_many)
   }
 
-  id = oldest_ready_document(state, translator) else return :nothing(:nothing_ready)
-  :ready(id, most_awaited_pair(state.document(id), translator))
+  id = oldest_ready_document(state, name, translator) else return :nothing(:nothing_ready)
+  :ready(id, most_awaited_pair(state.document(id), name, translator))
 }
 
-fn oldest_ready_document(state: State, translator: Translator) -> DocumentId? {
-  oldest = translator.pairs.keys().flat_map(pair => {
-    state.submissions.all_with_key(it => it.ready, (pair.from, pair.to)).limit(1).keys()
-  })
-
-  oldest.min()
+fn oldest_ready_document(state: State, name: Str, translator: Translator) -> DocumentId? {
+  translator.pairs.filter_map(pair => queues.oldest_ready(state, name, pair)).min()
 }
 
 // An intermediate version goes first, since other translators are waiting for it.
-fn most_awaited_pair(document: Document, translator: Translator) -> Pair {
+fn most_awaited_pair(document: Document, name: Str, translator: Translator) -> Pair {
   claim translator.pairs.has(result)
 
-  pairs = document.ready_pairs().filter(pair => translator.pairs.has(pair))
+  pairs = document.offered_to(name).filter(pair => translator.pairs.has(pair))
   pairs.min_by(pair => (-document.derived_from(pair.to).size, pair.to[..]))
     else panic("the index lists only the pairs that are ready")
 }

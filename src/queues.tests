@@ -1,0 +1,24 @@
+import ./document { Document }
+import ./state { Submission }
+
+const en_fr = Pair { from: "en", to: "fr" }
+
+type Place = ready | declined | elsewhere
+
+test "the oldest task is found among any that were declined" (places: List<Place>) {
+  var state = State()
+  for at, place in places {
+    var document = Document("en", ["fr"], 0)
+    if place is not :elsewhere { document.set_plan([en_fr]) }
+    if place is :declined {
+      _ = document.assign(en_fr, "ann")
+      document.revoke("fr", :declined)
+    }
+
+    state.submissions.put(at + 1, Submission { owner: "rita", reference: "{at}", document })
+  }
+
+  expect oldest_ready(state, "ann", en_fr).map(id => id - 1) == places.find(:ready)
+  expect oldest_ready(state, "bo", en_fr).map(id => id - 1)
+    == places.find_where(place => place is not :elsewhere)
+}
