@@ -9,14 +9,14 @@ import ./callers { Caller }
 import ./exclusions
 import ./plan_memory
 import ./protocol {
-  Correction, HeldTasks, Idle, Listing, NewDocument, Patience, Receipt, Registration, Reply,
-  Request, TaskName, Translation, VersionName,
+  Assignment, Correction, HeldTasks, Idle, Listing, NewDocument, Patience, Receipt, Registration,
+  Reply, Request, TaskName, Translation, VersionName,
 }
 import ./rejection { Rejection }
 import ./reply_memory
 import ./reports
 import ./roster
-import ./state { DocumentId, database }
+import ./state { DocumentId, State, database }
 import ./submissions { AlreadySubmitted, TargetQuota }
 import ./translator { Translator }
 import ./versions
@@ -57,9 +57,11 @@ fn run(
     :return_task(translation) => return_task(caller.name_as(:translator), translation)
     :decline(task) => decline(caller.name_as(:translator), task)
     :submit(new) => submit(caller.name_as(:requester), new, quota)
-    :status(named) => status(caller.name_as(:requester), named.document)
+    :status(named) => status(database.state(), caller.name_as(:requester), named.document)
     :list(page) => list(caller.name_as(:requester), page.after)
     :delete(named) => delete(caller.name_as(:requester), named.document)
+    :recall(named) => recall(caller.name_as(:requester), named)
+    :readmit(named) => readmit(caller.name_as(:requester), named)
     :read_version(named) => read_version(edit connection, caller, named)
     :correct(correction) => correct(caller, correction)
   }
@@ -103,7 +105,7 @@ fn decline(name: Str, task: TaskName) -> Reply {
   allowance = plan_memory.allowance()
   database.change(rules.no_caller(), (state, tx) => {
     tx.allow_when_full()  // Only the exclusion is added then, since a larger plan has no room.
-    exclusions.decline(edit state, name, task, allowance.room(state))
+    exclusions.decline(edit state, name, task, allowance.room_to_replan(state))
   })
 
   :ok
@@ -117,12 +119,12 @@ fn submit(owner: Str, new: NewDocument, quota: TargetQuota) -> Reply {
     size_before = state.plans_size()
     id = submissions.submit(edit state, owner, new, quota)
     allowance.check(state, size_before)
-    Reply.status(reports.status(id, submissions.owned_by(state, owner, id)))
+    status(state, owner, id)
   })
 }
 
-fn status(owner: Str, id: DocumentId) -> Reply {
-  :status(reports.status(id, submissions.owned_by(database.state(), owner, id)))
+fn status(state: State, owner: Str, id: DocumentId) -> Reply {
+  :status(reports.status(id, submissions.owned_by(state, owner, id)))
 }
 
 fn list(owner: Str, after: DocumentId?) -> Reply {
@@ -132,6 +134,26 @@ fn list(owner: Str, after: DocumentId?) -> Reply {
 fn delete(owner: Str, id: DocumentId) -> Reply {
   database.change(rules.no_caller(), (state, _) => submissions.delete(edit state, owner, id))
   :ok
+}
+
+fn recall(owner: Str, named: Assignment) -> Reply {
+  allowance = plan_memory.allowance()
+  database.change(rules.no_caller(), (state, tx) => {
+    tx.allow_when_full()  // as for declining
+    exclusions.recall(edit state, owner, named, allowance.room_to_replan(state))
+    status(state, owner, named.document)
+  }) catch Rejection.not_held {
+    Reply.nothing_to_recall()
+  }
+}
+
+fn readmit(owner: Str, named: Assignment) -> Reply {
+  allowance = plan_memory.allowance()
+  database.change(rules.no_caller(), (state, tx) => {
+    tx.allow_when_full()  // as for declining
+    exclusions.readmit(edit state, owner, named, allowance.room_to_replan(state))
+    status(state, owner, named.document)
+  })
 }
 
 // ## Either role

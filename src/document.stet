@@ -305,6 +305,10 @@ pub fn Document.revoke(edit self, language: Language, cause: Cause) {
   @exclusions[(language, job.translator)] = cause
 }
 
+pub fn Document.readmit(edit self, language: Language, name: Str) {
+  @exclusions.swap_remove((language, name))
+}
+
 // ## Correcting
 
 // Gives a confirmed version a new revision. Returns none unless `replaced` is its present one.

@@ -1,16 +1,34 @@
-// Taking a task away from its translator, who is then excluded from that version.
+// Taking a task away from its translator, who is then excluded from that version until its
+// requester readmits them. Each of these passes `room` on to `replanning.save_replanned`.
 import ./document { Document, Job }
-import ./protocol { TaskName }
+import ./protocol { Assignment, TaskName }
 import ./rejection { Rejection }
 import ./replanning
 import ./state { State }
+import ./submissions
 
-// `room` is the memory that there is for a larger plan.
-pub fn decline(edit state: State, name: Str, task: TaskName, room: Int) {
+pub fn decline(edit state: State, name: Str, task: TaskName, room: Int?) {
   var document = state.submissions.get(task.document)?.document else fail Rejection.not_held
   job = Job { translator: name, source_revision: task.source_revision }
   if document.versions.get(task.language)?.stage != some(:held(job)) { fail Rejection.not_held }
 
   document.revoke(task.language, :declined)
   replanning.save_replanned(edit state, task.document, document, room)
+}
+
+pub fn recall(edit state: State, owner: Str, named: Assignment, room: Int?) {
+  var document = submissions.owned_by(state, owner, named.document).document
+  some(:held(job)) = document.versions.get(named.language)?.stage else fail Rejection.not_held
+  if job.translator != named.translator { fail Rejection.not_held }
+
+  document.revoke(named.language, :recalled)
+  replanning.save_replanned(edit state, named.document, document, room)
+}
+
+pub fn readmit(edit state: State, owner: Str, named: Assignment, room: Int?) {
+  var document = submissions.owned_by(state, owner, named.document).document
+  if not document.excludes(named.language, named.translator) { return }
+
+  document.readmit(named.language, named.translator)
+  replanning.save_replanned(edit state, named.document, document, room)
 }

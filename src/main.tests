@@ -591,7 +591,14 @@ test "a namesake in the other role can make none of a caller's requests" {
     connect("other-rita", "translator")
     connect("other-ann", "requester")
 
-    for line in [submit_request("c", "fr"), status_request(1), `{"op":"list"}`, delete_request(1)] {
+    for line in [
+      submit_request("c", "fr"),
+      status_request(1),
+      `{"op":"list"}`,
+      delete_request(1),
+      assignment_request("recall", "fr", "ann"),
+      assignment_request("readmit", "fr", "ann"),
+    ] {
       expect kind(send("other-rita", line)) == "wrong_role"
     }
 
@@ -1101,6 +1108,122 @@ test "a translator who waits is given a colleague's declined task, and not their
   })
 }
 
+// ## Recalling and readmitting
+
+fn assignment_request(op: Str, language: Str, name: Str, id: Int = 1) -> Text {
+  request(op).put("document", id).put("language", language).put("translator", name).finish()
+}
+
+// Rita sends one of those about the first document. Returns "ok" if she gets its new status, or
+// else an error's code.
+fn reassign(op: Str, language: Str, name: Str) -> Text {
+  reply = send("rita", assignment_request(op, language, name))
+  if kind(reply) != "status" { return kind(reply) }
+  expect reply == send("rita", status_request(1))
+  "ok"
+}
+
+fn recall(language: Str, name: Str) -> Text { reassign("recall", language, name) }
+fn readmit(language: Str, name: Str) -> Text { reassign("readmit", language, name) }
+
+test "only its owner can recall a task, from its holder, and the document is replanned" {
+  with_server(() => {
+    register("ann", "en>fr")
+    register("bo", "fr>mt")
+    submit("memo", "mt", limit: 1)
+    expect send("ann", take_request)
+      == `{"reply":"task","task":{"document":1,"from":"en","to":"fr","source_revision":1},"text":"Hello"}`
+    register("cy", "en>de de>mt")
+    expect progress() == "en>fr held, en>fr>mt blocked"
+
+    expect recall("fr", "bo") == "not_held" and recall("mt", "bo") == "not_held"
+    expect kind(send("ray", assignment_request("recall", "fr", "ann"))) == "not_found"
+    expect recall("fr", "ann") == "ok"
+    expect progress() == "en>de ready, en>de>mt blocked" and excluded() == "fr ann recalled"
+    expect recall("fr", "ann") == "not_held" and held("ann").is_empty()
+
+    expect kind(send("ray", assignment_request("readmit", "fr", "ann"))) == "not_found"
+    translate("cy", "Hallo")
+    expect recall("de", "cy") == "not_held" and excluded() == "fr ann recalled"
+  })
+}
+
+test "an exclusion covers every source, and only readmitting ends it" {
+  with_server(() => {
+    register("ann", "en>mt fr>mt")
+    register("bo", "en>fr")
+    submit("memo", "mt", limit: 1)
+    turn_down("ann")
+    for step in 0..5 {
+      match step {
+        0 => {}
+        1 => {
+          leave("ann")
+          register("ann", "en>mt fr>mt")
+        }
+        2 => {
+          expect send("rita", correct_request("en", 1, "Hi")).contains(`"revision":2`)
+        }
+        3 => restart()
+        else => {
+          expect readmit("mt", "bo") == "ok" and readmit("fr", "ann") == "ok"
+        }
+      }
+
+      expect progress() == "mt unrouted" and excluded() == "mt ann declined"
+      expect take_task("ann") == "nothing_ready" and take_task("bo") == "nothing_ready"
+    }
+
+    expect readmit("mt", "ann") == "ok"
+    expect progress() == "en>mt ready" and not send("rita", status_request(1)).contains("excluded")
+    expect take_task("ann") == "1 en>mt: Hi"
+  })
+}
+
+fn restart() {
+  kill()
+  start([])
+  sign_everyone_in_again()
+}
+
+test "a translator who is waiting gets a task as soon as they're readmitted to it" {
+  with_server(() => {
+    for name in ["ann", "bo"] { register(name, "en>fr") }
+    for reference in ["a", "b", "c"] { submit(reference, "fr") }
+    for _ in 0..3 { turn_down("ann") }
+    begin_waiting("ann")
+    id = each(1, 2, 3)
+    expect kind(send("rita", assignment_request("readmit", "fr", "ann", id))) == "status"
+    expect arrived("ann") == "{id} en>fr: Hello"
+  })
+}
+
+test "readmitting someone who isn't excluded doesn't even replan" {
+  with_server(() => {
+    finish_relay()
+    register("di", "en>de de>mt")
+    _ = correct("rita", "it", 3, "Salve")
+    expect readmit("mt", "di") == "ok" and progress().ends_with("en>fr>it>mt ready")
+  })
+}
+
+test "a return that races with a recall is either confirmed or refused" {
+  with_server(() => {
+    for name in ["ann", "bo"] { register(name, "en>fr") }
+    submit("memo", "fr")
+    _ = take_task("ann")
+    returning = return_request(held("ann")[0], "Bonjour")
+    (returned, recalled) =
+      simulate(only: [], () => tasks.all(() => send("ann", returning), () => recall("fr", "ann")))
+    expect (kind(returned), recalled, text_of("rita", "fr"), excluded()) is (
+      "confirmed",
+      "not_held",
+      "Bonjour",
+      "",
+    ) | ("not_held", "ok", "not_finished", "fr ann recalled")
+  })
+}
+
 // ## Listing and deleting
 
 fn delete_request(id: Int) -> Text { request("delete").put("document", id).finish() }
@@ -1202,7 +1325,7 @@ test "submissions that arrive at once share one quota" {
 // ## Privacy
 
 // Ray uses up two document numbers in each of these, since that much can be learned.
-type RaysWork = deleted | waiting | under_way | finished
+type RaysWork = deleted | waiting | under_way | declined | finished
 
 fn let_ray_work(work: RaysWork) {
   register("di", "en>de")
@@ -1214,6 +1337,7 @@ fn let_ray_work(work: RaysWork) {
     :deleted => for id in [1, 2] { expect send("ray", delete_request(id)) == ok }
     :waiting => {}
     :under_way => { expect take_task("di") == "1 en>de: Hello" }
+    :declined => turn_down("di")
     :finished => {
       for text in ["Hallo", "Servus"] { translate("di", text) }
       expect correct("ray", "de", 2, "Fusion") == ""
@@ -1249,13 +1373,16 @@ fn guesses_about(id: Int) -> List<Text> {
       read_request(to, id),
       correct_request(to, 2, text, id),
       return_request(Task { document: id, from: "en", to, source_revision: 1 }, text),
+      decline_request(to, id),
+      assignment_request("recall", to, "di", id),
+      assignment_request("readmit", to, "di", id),
     ]
   )
 }
 
 test "outsiders get the same replies, whatever another requester's documents hold" {
   replies = outsiders_replies(:deleted)
-  expect replies == outsiders_replies(each(RaysWork.waiting, :under_way, :finished))
+  expect replies == outsiders_replies(each(RaysWork.waiting, :under_way, :declined, :finished))
 
   // They were answered, and not just refused.
   for expected in [
@@ -1394,6 +1521,23 @@ test "whatever fails, someone who has left loses their task and the document is 
       expect progress() == "en>de ready, en>de>fr blocked"
     } else {
       expect reply != ok and progress() == "en>fr held"
+    }
+  })
+}
+
+test "whatever fails, a recall excludes and replans, or does nothing" {
+  with_server(() => {
+    register("ann", "en>fr")
+    register("bo", "en>de de>fr")
+    submit("memo", "fr")
+    _ = take_task("ann")
+    reply = simulate(() => send("rita", assignment_request("recall", "fr", "ann")))
+
+    sign_everyone_in_again()
+    if held("ann").is_empty() {
+      expect progress() == "en>de ready, en>de>fr blocked" and excluded() == "fr ann recalled"
+    } else {
+      expect kind(reply) != "status" and progress() == "en>fr held" and excluded() == ""
     }
   })
 }

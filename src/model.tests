@@ -6,7 +6,7 @@ import time
 import ./callers { Caller }
 import ./exclusions
 import ./languages { Language, Pair }
-import ./protocol { Correction, NewDocument, TaskName, Translation }
+import ./protocol { Assignment, Correction, NewDocument, TaskName, Translation }
 import ./replanning
 import ./reports
 import ./roster
@@ -226,6 +226,27 @@ fn World.decline(edit self, name: Str, task: Task) {
   }
 }
 
+fn World.recall(edit self, owner: Str, named: Assignment) {
+  Assignment { document: id, language, translator: name } = named
+  if @records.get(id)?.owner != some(owner) {
+    expect exclusions.recall(edit @state, owner, named, room: Int.max_value()) fails :not_found
+  } else if @holds(name).any(task => task.document == id and task.to == language) {
+    exclusions.recall(edit @state, owner, named, room: Int.max_value())
+    @exclude(name, id, language, "recalled")
+  } else {
+    expect exclusions.recall(edit @state, owner, named, room: Int.max_value()) fails :not_held
+  }
+}
+
+fn World.readmit(edit self, owner: Str, named: Assignment) {
+  if @records.get(named.document)?.owner != some(owner) {
+    expect exclusions.readmit(edit @state, owner, named, room: Int.max_value()) fails :not_found
+  } else {
+    exclusions.readmit(edit @state, owner, named, room: Int.max_value())
+    @records[named.document].excluded.swap_remove((named.language, named.translator))
+  }
+}
+
 fn World.correct(edit self, caller: Caller, id: Int, language: Str) {
   record = copy @records.get(id) else return
   text = "{record.text_of(language) else return}!"
@@ -364,7 +385,7 @@ fn random_targets(edit rng: random.Rng) -> List<Text> {
 fn World.random_step(edit self, edit rng: random.Rng) {
   (name, owner, language) = (pick(edit rng, names), pick(edit rng, owners), pick(edit rng, codes))
   id = copy rng.choice(@records.keys()) else 1
-  match rng.below(52) {
+  match rng.below(59) {
     0..=3 => @change_roster(name, random_offer(edit rng))
     4 => @change_roster(name, none)
     5..=6 => if @records.size < max_documents {
@@ -383,6 +404,13 @@ fn World.random_step(edit self, edit rng: random.Rng) {
     21..=34 => @take_task(name)
     35..=37 => if rng.choice(@holds(name)) is some(task) { @decline(name, task) }
     38 => if rng.choice(@withdrawn) is some(given) { @decline(name, copy given.task) }
+    39..=41 => if rng.choice(@holds(name)) is some(task) {
+      translator = pick(edit rng, [name, name, pick(edit rng, names)])
+      @recall(owner, Assignment { document: task.document, language: task.to, translator })
+    }
+    42..=45 => if rng.choice(@withdrawn) is some(Given { task, translator, .. }) {
+      @readmit(owner, Assignment { document: task.document, language: task.to, translator })
+    }
     else => if rng.choice(@holds(name)) is some(task) { @return_task(name, task) }
   }
 }

@@ -1,17 +1,24 @@
 // Stops plans from growing while there's still room to take and return tasks. The store would let
 // them reach three quarters of the memory limit, and there a long text can't even be received.
 import runtime
+import server/config
 import ./rejection { Rejection }
 import ./state { State, database }
 
 // How large the saved plans may become in all, by `State.plans_size`. A change can't read the
 // memory, and others may run before it, so it gets a total and not the room that was left.
-pub data Allowance { total: Int }
+pub data Allowance { total: Int, can_plan: Bool = true }
+
+const planning_bytes_per_pair = 400
 
 pub fn allowance() -> Allowance {
   limit = runtime.read(:memory_limit) else return Allowance { total: Int.max_value() }
   used = runtime.read(:memory_long_lived) else panic("a runtime that has a limit measures memory")
-  Allowance { total: database.state().plans_size() + most_in_use(limit) - used }
+  state = database.state()
+  Allowance {
+    total: state.plans_size() + most_in_use(limit) - used,
+    can_plan: config.has_memory_for_growth(planning_bytes_per_pair * state.supplies.size()),
+  }
 }
 
 // The rest of the three quarters is for work on the plans that are already there:
@@ -26,6 +33,12 @@ expect most_in_use(1_000 << 20) == 552 << 20
 
 // This is negative once the plans are over the allowance.
 pub fn Allowance.room(self, state: State) -> Int { @total - state.plans_size() }
+
+// This is none if plans that were saved under a higher limit leave too little even to work out a
+// new one. A request that tried would be stopped, and lose its connection.
+pub fn Allowance.room_to_replan(self, state: State) -> Int? {
+  if @can_plan { @room(state) } else { none }
+}
 
 // Call this last in a change that may add to the plans, with the size that they had at its start.
 pub fn Allowance.check(self, state: State, size_before: Size) {

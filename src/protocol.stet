@@ -25,6 +25,8 @@ pub type Request =
   | status(DocumentName)
   | list(Page)
   | delete(DocumentName)
+  | recall(Assignment)
+  | readmit(Assignment)
   | read_version(VersionName)
   | correct(Correction)
 
@@ -60,6 +62,7 @@ pub data NewDocument {
 pub data Page { after: DocumentId? }
 pub data DocumentName { document: DocumentId }
 pub data VersionName { document: DocumentId, language: Language }
+pub data Assignment { document: DocumentId, language: Language, translator: Text }
 
 // `revision` is the one that was corrected, so that a newer text isn't overwritten unseen.
 pub data Correction { document: DocumentId, language: Language, revision: Revision, text: Content }
@@ -100,6 +103,11 @@ pub fn Reply.malformed(problem: json.Error) -> Reply {
 
 pub fn Reply.already_submitted(id: DocumentId) -> Reply {
   :error(Problem { code: "exists", message: "you already have this reference", document: id })
+}
+
+// The usual message is worded for a translator.
+pub fn Reply.nothing_to_recall() -> Reply {
+  :error(Problem { code: Rejection.not_held.name, message: "they don't hold that version" })
 }
 
 pub fn Reply.line(self) -> Text { "{json.encode(self)}\n" }

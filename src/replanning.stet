@@ -75,17 +75,20 @@ fn plan_within(state: State, document: Document, network: Network) -> List<Pair>
   planner.plan(document, state.without_excluded(network, document))
 }
 
-// Saves a document whose exclusions have changed, with a new plan. If that's larger and doesn't fit
-// in `room` bytes, it keeps the old one until a pass reaches it.
-pub fn save_replanned(edit state: State, id: DocumentId, document: Document, room: Int) {
-  var replanned = copy document
-  replanned.set_plan(planner.plan(document, state.network_for(document)))
-  if replanned.plan_size() <= max(document.plan_size(), room) {
-    state.set_document(id, replanned)
-  } else {
-    state.set_document(id, document)
-    begin(edit state)
+// Saves a document whose exclusions have changed, with a new plan. It keeps the old one until a
+// pass reaches it if `room` is none, or if the new one is larger and doesn't fit in that many
+// bytes.
+pub fn save_replanned(edit state: State, id: DocumentId, document: Document, room: Int?) {
+  if room is some(bytes) {
+    var replanned = copy document
+    replanned.set_plan(planner.plan(document, state.network_for(document)))
+    if replanned.plan_size() <= max(document.plan_size(), bytes) {
+      return state.set_document(id, replanned)
+    }
   }
+
+  state.set_document(id, document)
+  begin(edit state)
 }
 
 // Versions that a correction requeues keep their routes, so that the corrected text is used. But

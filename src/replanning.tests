@@ -73,3 +73,17 @@ test "plans shrink even when there's no room" {
   for _ in 0..5 { next_batch(edit state, -1) }
   expect state.replanning() is none and routed_count(state, "fr") == 0
 }
+
+test "one document's larger plan waits for room and a pass, but a smaller one is saved at once" {
+  var state = outgrowing(1)
+  state.set_replanning(none)
+  save_replanned(edit state, 1, state.document(1), room: each(some(-1), none))
+  expect routed_count(state, "fr") == 0 and state.replanning() is not none
+  next_batch(edit state, plenty)
+  expect routed_count(state, "fr") == 1
+
+  roster.leave(edit state, "ann")
+  state.set_replanning(none)
+  save_replanned(edit state, 1, state.document(1), room: -1)
+  expect routed_count(state, "fr") == 0 and state.replanning() is none
+}

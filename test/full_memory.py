@@ -95,32 +95,85 @@ def replanning_resumes_when_documents_are_deleted():
         rita.submit("memo", TARGETS)
 
 
+def exclusions_work_and_their_larger_plans_wait():
+    with server(["ann", "bo", "cy"], ["rita", "ray"], STET_MEMORY="96M"):
+        ann, rita, ray = Client("ann"), Client("rita", "requester"), Client("ray", "requester")
+        ann.register([("en", "fr")])
+        Client("cy").register([("en", "de"), ("de", "fr")])
+        ids = [rita.submit(reference, ["fr"])["document"] for reference in "abc"]
+        tasks = [ann.call("task", "take_task")["task"] for _ in ids]
+        fill_memory(1_000, TARGETS, CHAIN)
+
+        ann.decline(tasks[0])
+        for id in ids[1:]:
+            status = rita.call("status", "recall", document=id, language="fr", translator="ann")
+            assert status["excluded"] == [{"language": "fr", "translator": "ann", "why": "recalled"}]
+        ann.call("no_task", "take_task")
+        rita.call("status", "readmit", document=ids[2], language="fr", translator="ann")
+        assert ann.call("task", "take_task")["task"] == tasks[2]
+
+        for id in range(4, 904):
+            ray.call("ok", "delete", document=id)
+        for id in ids[:2]:
+            eventually(lambda: len(rita.call("status", "status", document=id)["versions"]) == 3)
+
+
+LIMITS = range(84 << 10, 64 << 10, -512)
+CROWD = [f"crowd-{i}" for i in range(9)]
+NAMES = ["ann", "bo"] + CROWD + [f"newcomer-{kib}" for kib in LIMITS]
+
+
+def save_many_plans():
+    ray = Client("ray", "requester")
+    Client("bo").register([("en", target) for target in TARGETS])
+    for i in range(2_200):
+        ray.submit(str(i), TARGETS)
+
+
+def is_full(kib):
+    with server(NAMES, STET_MEMORY=f"{kib}K"):
+        newcomer = Client(f"newcomer-{kib}")
+        newcomer.send("register", pairs=[{"from": "en", "to": "de"}], daily_capacity=1)
+        return newcomer.receive().get("code") == "try_later"
+
+
 def the_reserve_covers_taking_and_returning():
     """These plans were saved under a higher limit, so they take all that the store allows."""
-    limits = range(84 << 10, 64 << 10, -512)
-    names = ["ann", "bo"] + [f"newcomer-{kib}" for kib in limits]
-    with server(names, ["rita", "ray"]):
-        ann, rita, ray = Client("ann"), Client("rita", "requester"), Client("ray", "requester")
+    with server(NAMES, ["rita", "ray"]):
+        ann, rita = Client("ann"), Client("rita", "requester")
         ann.register([("en", "fr"), ("fr", "mt")])
         rita.submit("memo", ["mt"])
         french = ann.call("task", "take_task")["task"]
-        Client("bo").register([("en", target) for target in TARGETS])
-        for i in range(2_200):
-            ray.submit(str(i), TARGETS)
-
-    def is_full(kib):
-        with server(names, STET_MEMORY=f"{kib}K"):
-            newcomer = Client(f"newcomer-{kib}")
-            newcomer.send("register", pairs=[{"from": "en", "to": "de"}], daily_capacity=1)
-            return newcomer.receive().get("code") == "try_later"
+        save_many_plans()
 
     # A registration needs some room to run, so the data itself is only too much a little lower.
-    with server(names, STET_MEMORY=f"{next(filter(is_full, limits)) - 1_536}K"):
+    with server(NAMES, STET_MEMORY=f"{next(filter(is_full, LIMITS)) - 1_536}K"):
         ann = Client("ann")
         ann.finish(french, "Bonjour")
         ann.finish(ann.call("task", "take_task")["task"], "Bonġu")
 
 
+def the_reserve_covers_exclusions():
+    """The same, with so many pairs on offer that there's no room even to work out a plan."""
+    with server(NAMES, ["rita", "ray"]):
+        ann, rita = Client("ann"), Client("rita", "requester")
+        ann.register([("en", "fr")])
+        for i, name in enumerate(CROWD):
+            pairs = [(f"zz-{i * 10 + j}", to) for j in range(10) for to in TARGETS[1:]]
+            Client(name).register(pairs + [("en", "fr")])
+        rita.submit("memo", ["fr"])
+        french = ann.call("task", "take_task")["task"]
+        save_many_plans()
+
+    with server(NAMES, STET_MEMORY=f"{next(filter(is_full, LIMITS)) - 512}K"):
+        ann, rita = Client("ann"), Client("rita", "requester")
+        ann.decline(french)
+        rita.call("status", "readmit", document=1, language="fr", translator="ann")
+        assert ann.call("task", "take_task")["task"] == french
+        rita.call("status", "recall", document=1, language="fr", translator="ann")
+
+
 run_apart(a_translator_can_leave, accepted_documents_are_finished, a_held_task_is_returned,
           a_held_task_is_returned_on_a_larger_server, replanning_resumes_when_documents_are_deleted,
-          the_reserve_covers_taking_and_returning)
+          exclusions_work_and_their_larger_plans_wait, the_reserve_covers_taking_and_returning,
+          the_reserve_covers_exclusions)

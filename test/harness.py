@@ -85,3 +85,7 @@ class Client:
     def finish(self, task, text):
         return self.call("confirmed", "return_task", document=task["document"], language=task["to"],
                          source_revision=task["source_revision"], text=text)
+
+    def decline(self, task):
+        self.call("ok", "decline", document=task["document"], language=task["to"],
+                  source_revision=task["source_revision"])
