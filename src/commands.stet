@@ -57,7 +57,8 @@ fn run(
     :return_task(translation) => return_task(caller.name_as(:translator), translation)
     :decline(task) => decline(caller.name_as(:translator), task)
     :submit(new) => submit(caller.name_as(:requester), new, quota)
-    :status(named) => status(database.state(), caller.name_as(:requester), named.document)
+    :status(named) =>
+      status(database.state(), caller.name_as(:requester), named.document, Clock.now())
     :list(page) => list(caller.name_as(:requester), page.after)
     :delete(named) => delete(caller.name_as(:requester), named.document)
     :recall(named) => recall(caller.name_as(:requester), named)
@@ -115,20 +116,20 @@ fn decline(name: Str, task: TaskName) -> Reply {
 
 fn submit(owner: Str, new: NewDocument, quota: TargetQuota) -> Reply {
   allowance = plan_memory.allowance()
-  database.change(rules.no_caller(), (state, _) => {
+  database.change(rules.no_caller(), (state, tx) => {
     size_before = state.plans_size()
     id = submissions.submit(edit state, owner, new, quota)
     allowance.check(state, size_before)
-    status(state, owner, id)
+    status(state, owner, id, tx.now)
   })
 }
 
-fn status(state: State, owner: Str, id: DocumentId) -> Reply {
-  :status(reports.status(id, submissions.owned_by(state, owner, id)))
+fn status(state: State, owner: Str, id: DocumentId, now: Moment) -> Reply {
+  :status(reports.status(id, submissions.owned_by(state, owner, id), now))
 }
 
 fn list(owner: Str, after: DocumentId?) -> Reply {
-  :list(Listing { documents: submissions.list(database.state(), owner, after) })
+  :list(Listing { documents: submissions.list(database.state(), owner, after, Clock.now()) })
 }
 
 fn delete(owner: Str, id: DocumentId) -> Reply {
@@ -141,7 +142,7 @@ fn recall(owner: Str, named: Assignment) -> Reply {
   database.change(rules.no_caller(), (state, tx) => {
     tx.allow_when_full()  // as for declining
     exclusions.recall(edit state, owner, named, allowance.room_to_replan(state))
-    status(state, owner, named.document)
+    status(state, owner, named.document, tx.now)
   }) catch Rejection.not_held {
     Reply.nothing_to_recall()
   }
@@ -152,7 +153,7 @@ fn readmit(owner: Str, named: Assignment) -> Reply {
   database.change(rules.no_caller(), (state, tx) => {
     tx.allow_when_full()  // as for declining
     exclusions.readmit(edit state, owner, named, allowance.room_to_replan(state))
-    status(state, owner, named.document)
+    status(state, owner, named.document, tx.now)
   })
 }
 

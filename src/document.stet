@@ -7,13 +7,18 @@ import ./languages { Language, Pair }
 
 pub type Targets = List<Language> where 1 <= it.size <= 100
 pub type MaxIntermediates = Int where 0 <= it <= 10
+pub type TaskSeconds = Int where 1 <= it <= 2_592_000
 
 // Each text that's confirmed takes its document's next number. So a revision stands for one exact
 // text, and work on an outdated text can be told from work on the present one.
 pub type Revision = Int where it >= 1
 
-// Who translates a version, and from which text.
-pub data Job { translator: Text, source_revision: Revision }
+// Who translates a version, from which text, and since when. Earlier builds didn't record the time.
+pub data Job { translator: Text, source_revision: Revision, taken_at: Moment? = none }
+
+pub fn Job.is_for(self, name: Str, source_revision: Revision) -> Bool {
+  @translator == name and @source_revision == source_revision
+}
 
 pub type Corrector = requester | translator
 
@@ -51,6 +56,7 @@ pub type Document {
   pub readonly original: Language,
   pub readonly targets: Targets,
   pub readonly max_intermediates: MaxIntermediates,
+  pub readonly task_seconds: TaskSeconds? = none,  // Without it, no task is ever due.
   pub readonly versions: Map<Language, Version>,
   pub readonly last_revision: Revision,
 
@@ -83,6 +89,11 @@ pub type Document {
     }
   }
 
+  // **Exclusion.** Nobody holds, or has finished, a version that they're excluded from.
+  claim every language, version in @versions {
+    if version.job() is some(job) { not @exclusions.has((language, job.translator)) }
+  }
+
   // No revision is used again for a later text.
   claim every _, version in @versions {
     if version.revision() is some(revision) { revision <= @last_revision }
@@ -97,6 +108,7 @@ pub type Document {
     @original == old @original
       and @targets == old @targets
       and @max_intermediates == old @max_intermediates
+      and @task_seconds == old @task_seconds
   }
 
 pub Document is store.Row
@@ -115,14 +127,15 @@ pub fn Document.new(
   original: Language,
   targets: Targets,
   max_intermediates: MaxIntermediates,
+  task_seconds: TaskSeconds? = none,
 ) -> Document {
   claim result.original == original and result.targets == targets
-  claim result.max_intermediates == max_intermediates
+  claim result.max_intermediates == max_intermediates and result.task_seconds == task_seconds
 
   var versions = Map<Language, Version>()
   stage = Stage.confirmed(Confirmation { revision: 1, job: none })
   versions[original] = Version { ancestors: [], stage }
-  Document { original, targets, max_intermediates, versions, last_revision: 1 }
+  Document { original, targets, max_intermediates, task_seconds, versions, last_revision: 1 }
 }
 
 // Returns none unless this language's version is confirmed.
@@ -234,12 +247,31 @@ pub fn Document.holds(self) -> List<(Pair, Job)> {
   })
 }
 
+// Returns none unless this version is held.
+pub fn Document.held_job(self, language: Language) -> Job? {
+  :held(job) = (try @versions.get(language)).stage else return none
+  job
+}
+
+// Returns none unless this version is held, and has a deadline.
+pub fn Document.due_at(self, language: Language) -> Moment? {
+  (try @held_job(language)?.taken_at) + Duration.from_seconds(try @task_seconds)
+}
+
+pub fn Document.is_overdue(self, language: Language, now: Moment) -> Bool {
+  @due_at(language) is some(due) and due <= now
+}
+
+pub fn Document.has_overdue_task(self, now: Moment) -> Bool {
+  @task_seconds is not none and @versions.any((language, _) => @is_overdue(language, now))
+}
+
 pub spec fn Document.is_held_by(self, name: Str) -> Bool {
   any _, version in @versions { version.stage is :held(job) and job.translator == name }
 }
 
 // Gives a translation to a translator. Returns none unless it's ready and they aren't excluded.
-pub fn Document.assign(edit self, pair: Pair, translator: Str) -> Job? {
+pub fn Document.assign(edit self, pair: Pair, translator: Str, now: Moment) -> Job? {
   claim (result is not none)
     == (old @versions.get(pair.to) is some(version)
       and version.stage is :waiting
@@ -248,6 +280,7 @@ pub fn Document.assign(edit self, pair: Pair, translator: Str) -> Job? {
       and not old @excludes(pair.to, translator))
   claim if result is some(job) {
     job.translator == translator
+      and job.taken_at == some(now)
       and @revision_of(pair.from) == some(job.source_revision)
       and @versions.get(pair.to)?.stage == some(:held(job))
   }
@@ -259,7 +292,7 @@ pub fn Document.assign(edit self, pair: Pair, translator: Str) -> Job? {
   version = try @versions.get(pair.to)
   if version.stage is not :waiting or version.source() != some(pair.from) { return none }
   if @excludes(pair.to, translator) { return none }
-  job = Job { translator, source_revision: try @revision_of(pair.from) }
+  job = Job { translator, source_revision: try @revision_of(pair.from), taken_at: now }
   @versions[pair.to].stage = :held(job)
   job
 }
@@ -300,7 +333,7 @@ pub fn Document.release(edit self, language: Language) {
 
 // Puts a task back in the queue, and excludes the translator who held it.
 pub fn Document.revoke(edit self, language: Language, cause: Cause) {
-  some(:held(job)) = @versions.get(language)?.stage else panic("only a held task is revoked")
+  job = @held_job(language) else panic("only a held task is revoked")
   @release(language)
   @exclusions[(language, job.translator)] = cause
 }

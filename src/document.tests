@@ -2,6 +2,7 @@ const en_fr = Pair { from: "en", to: "fr" }
 const en_de = Pair { from: "en", to: "de" }
 const fr_mt = Pair { from: "fr", to: "mt" }
 const de_mt = Pair { from: "de", to: "mt" }
+const noon = Moment.epoch() + 12h
 
 fn relayed() -> Document {
   var document = Document("en", ["mt"], 1)
@@ -10,16 +11,16 @@ fn relayed() -> Document {
 }
 
 fn Document.translate(edit self, pair: Pair) {
-  job = @assign(pair, "ann") else panic("it isn't ready")
+  job = @assign(pair, "ann", noon) else panic("it isn't ready")
   expect @confirm(pair.to, job) is not none
 }
 
 test "each stage is released when its source is confirmed" {
   var document = relayed()
   expect document.ready_pairs() == [en_fr]
-  expect document.assign(fr_mt, "bo") is none
+  expect document.assign(fr_mt, "bo", noon) is none
 
-  job = document.assign(en_fr, "ann") else panic("it isn't ready")
+  job = document.assign(en_fr, "ann", noon) else panic("it isn't ready")
   expect document.ready_pairs().is_empty()
   expect document.confirm("fr", job) == 2
   expect document.ready_pairs() == [fr_mt] and not document.is_finished()
@@ -30,10 +31,10 @@ test "each stage is released when its source is confirmed" {
 
 test "a task has one holder, and only they can return it" {
   var document = relayed()
-  _ = document.assign(en_fr, "ann")
-  expect document.assign(en_fr, "bo") is none
-  expect document.confirm("fr", Job { translator: "bo", source_revision: 1 }) is none
-  expect document.confirm("fr", Job { translator: "ann", source_revision: 2 }) is none
+  job = document.assign(en_fr, "ann", noon) else panic("it isn't ready")
+  expect document.assign(en_fr, "bo", noon) is none
+  expect document.confirm("fr", Job { ..job, translator: "bo" }) is none
+  expect document.confirm("fr", Job { ..job, source_revision: 2 }) is none
 }
 
 test "a new plan replaces only what nobody has started" {
@@ -46,4 +47,17 @@ test "a new plan replaces only what nobody has started" {
 
 test "a document isn't finished while a target has no route" {
   expect not Document("en", ["mt"], 1).is_finished()
+}
+
+test "a task is overdue from the moment that it's due, and only while it's held" {
+  var document = Document("en", ["fr"], 0, task_seconds: 60)
+  document.set_plan([en_fr])
+  expect not document.has_overdue_task(noon + 1h)
+
+  job = document.assign(en_fr, "ann", noon) else panic("it isn't ready")
+  expect not document.has_overdue_task(noon + 1m - 1us)
+  expect document.has_overdue_task(noon + 1m)
+
+  _ = document.confirm("fr", job)
+  expect not document.has_overdue_task(noon + 1h)
 }

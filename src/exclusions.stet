@@ -1,6 +1,5 @@
 // Taking a task away from its translator, who is then excluded from that version until its
 // requester readmits them. Each of these passes `room` on to `replanning.save_replanned`.
-import ./document { Document, Job }
 import ./protocol { Assignment, TaskName }
 import ./rejection { Rejection }
 import ./replanning
@@ -9,8 +8,8 @@ import ./submissions
 
 pub fn decline(edit state: State, name: Str, task: TaskName, room: Int?) {
   var document = state.submissions.get(task.document)?.document else fail Rejection.not_held
-  job = Job { translator: name, source_revision: task.source_revision }
-  if document.versions.get(task.language)?.stage != some(:held(job)) { fail Rejection.not_held }
+  job = document.held_job(task.language) else fail Rejection.not_held
+  if not job.is_for(name, task.source_revision) { fail Rejection.not_held }
 
   document.revoke(task.language, :declined)
   replanning.save_replanned(edit state, task.document, document, room)
@@ -18,7 +17,7 @@ pub fn decline(edit state: State, name: Str, task: TaskName, room: Int?) {
 
 pub fn recall(edit state: State, owner: Str, named: Assignment, room: Int?) {
   var document = submissions.owned_by(state, owner, named.document).document
-  some(:held(job)) = document.versions.get(named.language)?.stage else fail Rejection.not_held
+  job = document.held_job(named.language) else fail Rejection.not_held
   if job.translator != named.translator { fail Rejection.not_held }
 
   document.revoke(named.language, :recalled)

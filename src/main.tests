@@ -1224,6 +1224,75 @@ test "a return that races with a recall is either confirmed or refused" {
   })
 }
 
+// ## Deadlines
+
+fn timed_request(reference: Str, targets: Str, seconds: Str) -> Text {
+  submit_request(reference, targets, limit: 1)
+    .replace(`"text"`, "\"task_seconds\":{seconds},\"text\"")
+}
+
+fn submit_timed(reference: Str, targets: Str, seconds: Int) {
+  expect kind(send("rita", timed_request(reference, targets, "{seconds}"))) == "status"
+}
+
+// Returns `taken_at` and `due_at` for the first translation of the first document.
+fn times() -> (Moment?, Moment?) {
+  :status(status) = json.decode<Reply>(send("rita", status_request(1))) else panic("no status")
+  (status.versions[1].taken_at, status.versions[1].due_at)
+}
+
+fn is_marked_overdue() -> Bool {
+  listing = send("rita", `{"op":"list"}`)
+  expect listing.contains("overdue") == listing.contains(`"overdue":true`)
+  listing.contains("overdue")
+}
+
+test "task_seconds is a whole number, up to thirty days" {
+  with_server(() => {
+    for seconds in ["0", "-1", "1.5", "2592001", "1e99", `"5"`] {
+      expect kind(send("rita", timed_request("memo", "fr", seconds))) == "malformed"
+    }
+
+    for seconds in [1, 2_592_000] { submit_timed("{seconds}", "fr", seconds) }
+  })
+}
+
+test "a task falls due while the server is down, and its holder can still return it" {
+  with_server(() => {
+    register("ann", "en>fr")
+    submit_timed("memo", "fr", 5)
+    expect times() == (none, none)
+    delivery = json.parse(send("ann", take_request))
+    (some(taken_at), some(due_at)) = times() else panic("it has no times")
+    expect due_at == taken_at + 5s
+      and delivery.at("task").at("due_at").text() == time.format(due_at)
+    expect progress() == "en>fr held" and not is_marked_overdue()
+
+    kill()
+    wait(6s)
+    start([])
+    sign_everyone_in_again()
+    expect progress() == "en>fr overdue" and is_marked_overdue()
+    expect times() == (some(taken_at), some(due_at))
+    expect take_task("ann") == "nothing_ready"
+    [task] = held("ann") else panic("she doesn't hold it")
+    expect task.due_at == due_at
+
+    expect send("ann", return_request(task, "Bonjour")) == `{"reply":"confirmed","revision":2}`
+    expect times() == (none, none) and excluded() == "" and not is_marked_overdue()
+  })
+}
+
+test "a task with no deadline shows when it was taken, and is never overdue" {
+  with_server(() => {
+    register("ann", "en>fr")
+    submit("memo", "fr")
+    _ = take_task("ann")
+    move_clock(day * 365)
+    expect times() is (some(_), none) and progress() == "en>fr held" and not is_marked_overdue()
+  })
+}
+
 // ## Listing and deleting
 
 fn delete_request(id: Int) -> Text { request("delete").put("document", id).finish() }
@@ -1364,7 +1433,13 @@ fn outsiders_replies(work: RaysWork) -> List<Text> {
     }
   })
 
-  replies
+  replies.map(reply => without_time_taken(reply))
+}
+
+// Ray's work takes time, so what follows it happens at another moment in each scene.
+fn without_time_taken(reply: Str) -> Text {
+  (before, some(rest)) = reply.cut_text(`"taken_at":"`) else return reply
+  "{before}a time{rest.cut('"').1 else panic("the time has a closing quote")}"
 }
 
 fn guesses_about(id: Int) -> List<Text> {

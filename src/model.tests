@@ -54,7 +54,7 @@ fn Record.history(self, language: Str) -> List<Given> {
 
 type World {
   state: State = State(),
-  today: time.Date = time.Date { year: 2027, month: 1, day: 1 },
+  now: Moment = time.Date { year: 2027, month: 1, day: 1 }.start_of_day(),
   roster: Map<Text, Translator> = Map(),
   taken_today: Map<Text, Int> = Map(),
   last_id: Int = 0,
@@ -158,7 +158,7 @@ fn World.take_task(edit self, name: Str) {
   offer = copy @roster.get(name) else return
   has_room = (@taken_today.get(name) else 0) < offer.daily_capacity
   oldest = @records.keys().first_where(id => @has_task_for(name, id)).map(id => id)
-  delivery = match work.take_task(edit @state, name, @today) {
+  delivery = match work.take_task(edit @state, name, @now) {
     :delivery(delivery) => delivery
     :nothing(reason) => {
       expect if has_room {
@@ -277,14 +277,14 @@ fn World.correct(edit self, caller: Caller, id: Int, language: Str) {
 }
 
 fn World.next_day(edit self) {
-  @today = @today.plus_days(1) else panic("it isn't that late")
+  @now += 24h
   @taken_today.clear()
 }
 
 // ## Checks
 
 fn World.status(self, id: Int) -> reports.Status {
-  reports.status(id, submissions.owned_by(@state, @records[id].owner, id))
+  reports.status(id, submissions.owned_by(@state, @records[id].owner, id), @now)
 }
 
 // The caller reads a version exactly if they may and it's finished, and gets its text and history.
@@ -323,7 +323,7 @@ fn World.check_all(self, onlooker: Caller, watched_id: Int) {
   expect @state.texts.size()
     == @records.values().sum(record => codes.count(code => record.text_of(code) is not none))
   for owner in owners {
-    expect submissions.list(@state, owner, none).map(summary => Int(summary.document))
+    expect submissions.list(@state, owner, none, @now).map(summary => Int(summary.document))
       == @records.keys().filter(id => @records[id].owner == owner)
   }
 

@@ -55,7 +55,7 @@ test "a tie goes to the greater capacity, and then to the first code" {
 test "a new plan builds on work that has started, even if its pair has gone" {
   var document = english_to("mt", 1)
   document.set_plan(plan(document, network_of("en>it it>mt")))
-  _ = document.assign(Pair { from: "en", to: "it" }, "ann")
+  _ = document.assign(Pair { from: "en", to: "it" }, "ann", Moment.epoch())
   expect steps_for(document, "en>de de>mt=9 it>mt") == "it>mt"
 }
 

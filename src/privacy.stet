@@ -60,13 +60,18 @@ fn outcome<T>(answer: fn() -> T fails Rejection) -> Outcome<T> {
   :replied(answer() catch reason { return :refused(reason) })
 }
 
-pub fn status_hides(state: State, secret: Secret, name: Str, id: DocumentId) -> ProofOnly<Bool>
-    fails nothing {
+pub fn status_hides(
+  state: State,
+  secret: Secret,
+  name: Str,
+  id: DocumentId,
+  now: Moment,
+) -> ProofOnly<Bool> fails nothing {
   claim if is_hidden(state, Caller { name, role: :requester }, secret) { result }
 
   other = with_secret(state, secret)
-  first = outcome(() => reports.status(id, submissions.owned_by(state, name, id)))
-  second = outcome(() => reports.status(id, submissions.owned_by(other, name, id)))
+  first = outcome(() => reports.status(id, submissions.owned_by(state, name, id), now))
+  second = outcome(() => reports.status(id, submissions.owned_by(other, name, id), now))
   proof_only(identical(first, second))
 }
 

@@ -1,7 +1,7 @@
 // The messages. Each is a JSON object on one line, and each request gets exactly one reply.
 import json { Json }
 import ./callers { Caller, Role }
-import ./document { MaxIntermediates, Revision, Targets }
+import ./document { MaxIntermediates, Revision, Targets, TaskSeconds }
 import ./languages { Language, Pair }
 import ./rejection { Rejection }
 import ./reports { Status }
@@ -54,6 +54,7 @@ pub data NewDocument {
   language: Language,
   targets: Targets,
   max_intermediates: MaxIntermediates,
+  task_seconds: TaskSeconds? = none,
   text: Content,
 }
   where not targets.has(language) and Set.of(targets).size == targets.size,

@@ -11,7 +11,7 @@ test "the oldest task is found among any that were declined" (places: List<Place
     var document = Document("en", ["fr"], 0)
     if place is not :elsewhere { document.set_plan([en_fr]) }
     if place is :declined {
-      _ = document.assign(en_fr, "ann")
+      _ = document.assign(en_fr, "ann", Moment.epoch())
       document.revoke("fr", :declined)
     }
 

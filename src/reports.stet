@@ -8,6 +8,7 @@ pub type Progress =
   | blocked  // Its source isn't confirmed yet.
   | ready    // A translator can take it.
   | held     // A translator has it.
+  | overdue  // They still have it, but another translator can take it over.
   | finished
 
 // One translation along a route. It has a translator once somebody has taken it.
@@ -18,6 +19,8 @@ pub data VersionReport {
   language: Language,
   state: Progress,
   revision: Revision?,
+  taken_at: Moment?,
+  due_at: Moment?,
   route: List<Leg>,
 }
 
@@ -35,7 +38,7 @@ pub data Status {
 pub Status is Json { omits_defaults = true }
 
 // Lists the original first, and each source before what's made from it.
-pub fn status(id: DocumentId, submission: Submission) -> Status {
+pub fn status(id: DocumentId, submission: Submission, now: Moment) -> Status {
   claim every report in result.versions { is_true_report(report, submission.document) }
 
   // No version is left out, and the document is called finished exactly when its targets are.
@@ -46,7 +49,7 @@ pub fn status(id: DocumentId, submission: Submission) -> Status {
   claim result.finished == has_every_target(submission.document)
 
   document = submission.document
-  var versions = document.versions.map((language, _) => describe(document, language))
+  var versions = document.versions.map((language, _) => describe(document, language, now))
   versions.sort_by(version => (version.route.size, version.language[..]))
   Status {
     document: id,
@@ -71,17 +74,24 @@ pub spec fn has_every_target(document: Document) -> Bool {
   every target in document.targets { document.versions.get(target)?.stage is some(:confirmed(_)) }
 }
 
-fn describe(document: Document, language: Language) -> VersionReport {
+fn describe(document: Document, language: Language, now: Moment) -> VersionReport {
   claim result.language == language and is_true_report(result, document)
 
   version = document.versions[language]
   state: Progress = match version.stage {
     :waiting => if document.ready_pair(language) is none { :blocked } else { :ready }
-    :held(_) => :held
+    :held(_) => if document.is_overdue(language, now) { :overdue } else { :held }
     :confirmed(_) => :finished
   }
 
-  VersionReport { language, state, revision: version.revision(), route: route(document, language) }
+  VersionReport {
+    language,
+    state,
+    revision: version.revision(),
+    taken_at: document.held_job(language)?.taken_at,
+    due_at: document.due_at(language),
+    route: route(document, language),
+  }
 }
 
 // Only a confirmed version is called finished, and its route is the one on record.

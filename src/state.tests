@@ -40,7 +40,7 @@ fn State.add_to_count(edit self, name: Str, amount: Int = 1, day: time.Date = to
 }
 
 fn State.assign(edit self, name: Str, id: DocumentId = ready, pair: Pair = en_fr) {
-  @edit_document(id, document => { _ = document.assign(pair, name) })
+  @edit_document(id, document => { _ = document.assign(pair, name, today.start_of_day()) })
 }
 
 fn State.give_task_to(edit self, name: Str, id: DocumentId = ready, pair: Pair = en_fr) {

@@ -178,6 +178,7 @@ fn requests_are_fixed(before: State, after: State) -> Bool {
       and later.document.original == earlier.document.original
       and later.document.targets == earlier.document.targets
       and later.document.max_intermediates == earlier.document.max_intermediates
+      and later.document.task_seconds == earlier.document.task_seconds
   })
 }
 

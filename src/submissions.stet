@@ -1,4 +1,5 @@
 // What a requester does with their own documents.
+import json { Json }
 import ./document { Confirmation, Document }
 import ./languages { Language }
 import ./planner
@@ -32,6 +33,7 @@ pub fn submit(edit state: State, owner: Str, new: NewDocument, quota: TargetQuot
       and row.document.original == new.language
       and row.document.targets == new.targets
       and row.document.max_intermediates == new.max_intermediates
+      and row.document.task_seconds == new.task_seconds
       and saved_text(state, result, new.language) == some(new.text)
   }
 
@@ -76,7 +78,7 @@ pub fn submit(edit state: State, owner: Str, new: NewDocument, quota: TargetQuot
 
   if target_count(state, owner) > quota - new.targets.size { fail Rejection.too_many_targets }
 
-  var document = Document(new.language, new.targets, new.max_intermediates)
+  var document = Document(new.language, new.targets, new.max_intermediates, new.task_seconds)
   document.set_plan(planner.plan(document, state.network()))
 
   id = state.new_document_id()
@@ -99,10 +101,17 @@ pub fn owned_by(state: State, owner: Str, id: DocumentId) -> Submission {
   submission
 }
 
-pub data Summary { document: DocumentId, reference: Reference, finished: Bool }
+pub data Summary {
+  document: DocumentId,
+  reference: Reference,
+  finished: Bool,
+  overdue: Bool = false,
+}
+
+pub Summary is Json { omits_defaults = true }
 
 // Returns a page of the owner's documents, oldest first.
-pub fn list(state: State, owner: Str, after: DocumentId?) -> List<Summary> {
+pub fn list(state: State, owner: Str, after: DocumentId?, now: Moment) -> List<Summary> {
   claim every summary in result {
     state.submissions.row(summary.document) is some(row)
       and row.owner == owner
@@ -115,6 +124,7 @@ pub fn list(state: State, owner: Str, after: DocumentId?) -> List<Summary> {
     document: id,
     reference: submission.reference,
     finished: submission.document.is_finished(),
+    overdue: submission.document.has_overdue_task(now),
   })
 }
 

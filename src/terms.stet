@@ -78,6 +78,7 @@ spec fn is_same_request(earlier: Submission, later: Submission) -> Bool {
     and later.document.original == earlier.document.original
     and later.document.targets == earlier.document.targets
     and later.document.max_intermediates == earlier.document.max_intermediates
+    and later.document.task_seconds == earlier.document.task_seconds
 }
 
 // Nothing has changed but the plans for work that nobody has started.

@@ -225,6 +225,7 @@ fn revise(
 
   claim document.original == old document.original and document.targets == old document.targets
   claim document.max_intermediates == old document.max_intermediates
+  claim document.task_seconds == old document.task_seconds
 
   revision = document.correct(language, replaced, corrector) else fail Rejection.outdated
   prove every other: Language {

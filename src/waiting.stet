@@ -68,6 +68,6 @@ fn try_to_take(edit connection: listener.Connection, name: Str) -> (Taken, Momen
   reply_memory.reserve(edit connection)
   database.change(rules.no_caller(), (state, tx) => {
     tx.allow_when_full()  // It adds a few bytes, and without it no document could be finished.
-    (work.take_task(edit state, name, time.date(tx.now)), tx.now)
+    (work.take_task(edit state, name, tx.now), tx.now)
   })
 }

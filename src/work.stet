@@ -16,7 +16,14 @@ import ./translator { Translator }
 // This keeps the change small in which someone leaves and gives up all that they hold.
 const max_held_tasks = 500
 
-pub data Task { document: DocumentId, from: Language, to: Language, source_revision: Revision }
+pub data Task {
+  document: DocumentId,
+  from: Language,
+  to: Language,
+  source_revision: Revision,
+  due_at: Moment? = none,
+}
+
 pub data Delivery { task: Task, text: Content }
 
 pub type NoTask = nothing_ready | at_capacity | holding_too_many
@@ -70,11 +77,13 @@ spec fn is_held_by(state: State, name: Str, task: Task) -> Bool {
 
 pub type Taken = delivery(Delivery) | nothing(NoTask)
 
-pub fn take_task(edit state: State, name: Str, today: time.Date) -> Taken {
+pub fn take_task(edit state: State, name: Str, now: Moment) -> Taken {
+  spec day = time.date(now)
+
   // A task goes only to someone who handles its pair and has capacity left, and it's counted.
   claim if succeeds and result is :delivery(Delivery { task, .. }) {
-    may_take(old state, name, Pair { from: task.from, to: task.to }, today)
-      and delivered_on(state, name, today) == delivered_on(old state, name, today) + 1
+    may_take(old state, name, Pair { from: task.from, to: task.to }, day)
+      and delivered_on(state, name, day) == delivered_on(old state, name, day) + 1
   }
 
   // Its source was confirmed, and nobody else had it.
@@ -96,27 +105,37 @@ pub fn take_task(edit state: State, name: Str, today: time.Date) -> Taken {
   claim if succeeds and result is :delivery(Delivery { task, .. }) {
     leaves_other_versions(old state, state, task.document, task.to)
       and state.submissions.differs_only_at(old state.submissions, task.document)
-      and state.deliveries.differs_only_at(old state.deliveries, (name, today))
+      and state.deliveries.differs_only_at(old state.deliveries, (name, day))
   }
 
   claim keeps_documents(old state, state)
   claim identical(state.translators, old state.translators)
   claim if fails or result is :nothing(_) { identical(state, old state) }
 
+  today = time.date(now)
   (id, pair) = match offer_for(state, name, today) {
     :ready(id, pair) => (id, pair)
     :nothing(reason) => return :nothing(reason)
   }
 
   var document = state.document(id)
-  job = document.assign(pair, name) else panic("a task that's offered is ready")
+  job = document.assign(pair, name, now) else panic("a task that's offered is ready")
   state.set_document(id, document)
 
   count = (state.deliveries.get((name, today))?.count else 0) + 1
   state.deliveries.put((name, today), Deliveries { count })
 
-  task = Task { document: id, from: pair.from, to: pair.to, source_revision: job.source_revision }
-  :delivery(Delivery { task, text: state.text(id, pair.from) })
+  :delivery(Delivery { task: task_of(id, document, pair, job), text: state.text(id, pair.from) })
+}
+
+fn task_of(id: DocumentId, document: Document, pair: Pair, job: Job) -> Task {
+  Task {
+    document: id,
+    from: pair.from,
+    to: pair.to,
+    source_revision: job.source_revision,
+    due_at: document.due_at(pair.to),
+  }
 }
 
 // A client that has lost a reply or restarted finds its work here.
@@ -156,17 +175,19 @@ fn held_in(id: DocumentId, document: Document, name: Str) -> List<Task> {
 
   document.holds().filter_map(((pair, job)) => {
     if job.translator != name { return none }
-    Task { document: id, from: pair.from, to: pair.to, source_revision: job.source_revision }
+    task_of(id, document, pair, job)
   })
 }
 
 // Confirms a translation, which releases the next stage. Sending the same one again is harmless.
 pub fn return_task(edit state: State, name: Str, returned: Translation) -> Revision {
   spec before = saved_version(old state, returned.document, returned.language)
-  spec this_job = Job { translator: name, source_revision: returned.source_revision }
-  spec is_held = before?.stage == some(:held(this_job))
-  spec is_repeat = before?.stage is some(:confirmed(earlier))
-    and earlier.job == some(this_job)
+  spec is_theirs = before?.job() is some(job)
+    and job.translator == name
+    and job.source_revision == returned.source_revision
+  spec is_held = is_theirs and before?.stage is some(:held(_))
+  spec is_repeat = is_theirs
+    and before?.stage is some(:confirmed(earlier))
     and earlier.corrected_by is none
     and saved_text(old state, returned.document, returned.language) == some(returned.text)
 
@@ -181,7 +202,7 @@ pub fn return_task(edit state: State, name: Str, returned: Translation) -> Revis
   claim if succeeds {
     saved_version(state, returned.document, returned.language) is some(version)
       and version.revision() == some(result)
-      and version.job() == some(this_job)
+      and version.job() == before?.job()
       and version.corrected_by() is none
       and some(version.ancestors) == before?.ancestors
       and saved_text(state, returned.document, returned.language) == some(returned.text)
@@ -191,12 +212,12 @@ pub fn return_task(edit state: State, name: Str, returned: Translation) -> Revis
   claim keeps_requests(old state, state) and leaves_translators(old state, state)
 
   Translation { document: id, language, source_revision, text } = returned
-  job = Job { translator: name, source_revision }
   var document = state.submissions.get(id)?.document else fail Rejection.not_held
+  job = document.versions.get(language)?.job() else fail Rejection.not_held
+  if not job.is_for(name, source_revision) { fail Rejection.not_held }
 
   // A corrected text isn't compared, or someone who may no longer read it could test a guess.
   if document.versions.get(language)?.stage is some(:confirmed(earlier))
-      and earlier.job == some(job)
       and earlier.corrected_by is none
       and state.text(id, language) == text {
     return earlier.revision
