@@ -4,7 +4,7 @@ import server/rules
 import server/store
 import ./callers { Accounts }
 import ./plan_memory
-import ./replanning
+import ./replanning { NoRoom }
 import ./roster
 import ./state { database }
 
@@ -49,7 +49,7 @@ pub fn replan_now() {
 fn replan_batch() {
   allowance = plan_memory.allowance()
   database.change(rules.no_caller(), (state, _) => {
-    replanning.next_batch(edit state, allowance.room(state))
+    replanning.next_batch(edit state, allowance.room_to_replan(state) else fail NoRoom {})
   })
 }
 

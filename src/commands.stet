@@ -87,7 +87,7 @@ fn leave(name: Str) -> Reply {
 fn take_task(edit connection: listener.Connection, name: Str, patience: Patience) -> Reply {
   match waiting.take_within(edit connection, name, Duration.from_seconds(patience.wait_seconds)) {
     :delivery(delivery) => :task(delivery)
-    :nothing(reason) => :no_task(Idle { reason })
+    :nothing(wait) => :no_task(Idle { reason: wait.reason })
   }
 }
 

@@ -224,9 +224,20 @@ pub fn Document.ready_pairs(self) -> List<Pair> {
   @versions.filter_map((language, _) => @ready_pair(language))
 }
 
-// Returns the translations that this translator could be given, if they handled the pairs.
-pub fn Document.offered_to(self, name: Str) -> List<Pair> {
-  @ready_pairs().filter(pair => not @excludes(pair.to, name))
+// Whether this translator could be given a version now, if they handled its pair.
+pub fn Document.offers(self, language: Language, name: Str, now: Moment) -> Bool {
+  if @excludes(language, name) { return false }
+  match @held_job(language) {
+    some(job) => job.translator != name and @is_overdue(language, now)
+    none => @ready_pair(language) is not none
+  }
+}
+
+pub fn Document.offered_pairs(self, name: Str, now: Moment) -> List<Pair> {
+  @versions.filter_map((language, version) => {
+    if not @offers(language, name, now) { return none }
+    Pair { from: try version.source(), to: language }
+  })
 }
 
 // Returns the translations that are under way.

@@ -1293,6 +1293,120 @@ test "a task with no deadline shows when it was taken, and is never overdue" {
   })
 }
 
+test "a waiting translator takes a task over when it's due, and its holder is excluded" {
+  with_server(() => {
+    for name in ["ann", "bo"] { register(name, "en>fr") }
+    seconds = each(3, 1_500)
+    allowed = Duration.from_seconds(seconds)
+    submit_timed("memo", "fr", seconds)
+    _ = take_task("ann")
+    task = held("ann")[0]
+    due_at = task.due_at else panic("it has no deadline")
+    expect times() == (some(due_at - allowed), some(due_at)) and take_task("bo") == "nothing_ready"
+
+    waiting = request("take_task").put("wait_seconds", 3_600).finish()
+    expect summary(write_bytes("bo", "{waiting}\n", 1h).bytes().utf8_lossy()) == "1 en>fr: Hello"
+    sign_everyone_in_again()  // The longer wait outlasts the idle connections.
+    (some(taken_at), some(next_due)) = times() else panic("it has no times")
+    expect due_at <= taken_at <= due_at + 2s and next_due == taken_at + allowed
+
+    expect held("ann").is_empty() and text_of("ann", "en") == "not_found"
+    expect kind(send("ann", return_request(task, "Bonjour"))) == "not_held"
+    finish("bo", "Salut")
+    expect send("rita", read_request("fr"))
+      == `{"reply":"version","revision":2,"route":[{"from":"en","to":"fr","translator":"bo"}],"text":"Salut"}`
+    expect send("rita", status_request(1))
+      .ends_with(`"excluded":[{"language":"fr","translator":"ann","why":"overdue"}]}`)
+  })
+}
+
+test "an overdue task is offered in the usual order, and counts toward both capacities" {
+  with_server(() => {
+    register("ann", "en>fr", capacity: 2)
+    register("bo", "en>fr en>de", capacity: 3)
+    submit("first", "de")
+    for (reference, seconds) in [("second", 60), ("third", 30)] {
+      submit_timed(reference, "fr", seconds)
+    }
+
+    submit("fourth", "fr")
+    for _ in 0..2 { _ = take_task("ann") }
+    wait(1m)
+    expect List.filled_by(4, _ => take_task("bo"))
+      == ["1 en>de: Hello", "2 en>fr: Hello", "3 en>fr: Hello", "at_capacity"]
+    expect take_task("ann") == "at_capacity"
+  })
+}
+
+test "a readmitted translator who is waiting takes their task back once it's overdue again" {
+  with_server(() => {
+    for name in ["ann", "bo"] { register(name, "en>fr") }
+    submit_timed("memo", "fr", 60)
+    _ = take_task("ann")
+    begin_waiting("ann")
+    wait(1m)
+    expect take_task("bo") == "1 en>fr: Hello"
+
+    is_late = each(false, true)
+    if is_late { wait(2m) }
+    expect arrived("ann") == "no reply"
+    expect kind(send("rita", assignment_request("readmit", "fr", "ann"))) == "status"
+    if not is_late {
+      expect arrived("ann") == "no reply"
+      wait(1m)
+    }
+
+    expect arrived("ann") == "1 en>fr: Hello" and excluded() == "fr bo overdue"
+  })
+}
+
+test "of two who wait, one gets the task, and the other takes it over when it's due" {
+  with_server(() => {
+    for name in ["ann", "bo"] {
+      register(name, "en>fr")
+      begin_waiting(name)
+    }
+
+    simulate(only: [], () => submit_timed("memo", "fr", 60))
+    expect [arrived("ann"), arrived("bo")].sorted() == ["1 en>fr: Hello", "no reply"]
+    wait(1m)
+    expect [arrived("ann"), arrived("bo")].sorted() == ["1 en>fr: Hello", "no reply"]
+  })
+}
+
+test "a task is in time again when a fast clock is put right" {
+  with_server(() => {
+    for name in ["ann", "bo"] { register(name, "en>fr") }
+    submit_timed("memo", "fr", 600)
+    _ = take_task("ann")
+    move_clock(1h)
+    expect progress() == "en>fr overdue"
+    move_clock(-1h)
+    expect progress() == "en>fr held" and take_task("bo") == "nothing_ready"
+  })
+}
+
+test "when a late return races with two takeovers, only one of the three succeeds" {
+  with_server(() => {
+    for name in ["ann", "bo", "cy"] { register(name, "en>fr") }
+    submit_timed("memo", "fr", 600)
+    _ = take_task("ann")
+    returning = return_request(held("ann")[0], "Bonjour")
+    move_clock(10m)
+    (returned, bos, cys) = simulate(only: [], () => {
+      tasks.all(() => send("ann", returning), () => take_task("bo"), () => take_task("cy"))
+    })
+
+    expect (kind(returned), [bos, cys].sorted().join(", "), text_of("rita", "fr"), excluded()) is (
+      "confirmed",
+      "nothing_ready, nothing_ready",
+      "Bonjour",
+      "",
+    ) | ("not_held", "1 en>fr: Hello, nothing_ready", "not_finished", "fr ann overdue")
+    expect held("bo").size + held("cy").size == if kind(returned) == "confirmed" { 0 } else { 1 }
+  })
+}
+
 // ## Listing and deleting
 
 fn delete_request(id: Int) -> Text { request("delete").put("document", id).finish() }
@@ -1613,6 +1727,23 @@ test "whatever fails, a recall excludes and replans, or does nothing" {
       expect progress() == "en>de ready, en>de>fr blocked" and excluded() == "fr ann recalled"
     } else {
       expect kind(reply) != "status" and progress() == "en>fr held" and excluded() == ""
+    }
+  })
+}
+
+test "whatever fails, a takeover leaves the task with exactly one holder" {
+  with_server(() => {
+    for name in ["ann", "bo"] { register(name, "en>fr") }
+    submit_timed("memo", "fr", 600)
+    _ = take_task("ann")
+    move_clock(10m)
+    reply = simulate(() => take_task("bo"))
+
+    sign_everyone_in_again()
+    if held("bo").is_empty() {
+      expect reply != "1 en>fr: Hello" and held("ann").size == 1 and excluded() == ""
+    } else {
+      expect held("ann").is_empty() and excluded() == "fr ann overdue"
     }
   })
 }

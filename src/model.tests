@@ -4,6 +4,7 @@
 import random
 import time
 import ./callers { Caller }
+import ./document { TaskSeconds }
 import ./exclusions
 import ./languages { Language, Pair }
 import ./protocol { Assignment, Correction, NewDocument, TaskName, Translation }
@@ -14,7 +15,7 @@ import ./state { State }
 import ./submissions
 import ./translator { Translator }
 import ./versions
-import ./work { Task }
+import ./work { Task, Wait }
 
 const codes: List<Text> = ["en", "de", "fr", "it", "es", "mt"]
 const names: List<Text> = ["ann", "bo", "cy", "di"]
@@ -38,6 +39,7 @@ data Record {
   limit: Limit,
   targets: List<Text>,
   original: Text,
+  task_seconds: Int?,
   given: Map<Text, Given> = Map(),            // by language
   excluded: Map<(Text, Text), Text> = Map(),  // why, by language and translator
 }
@@ -89,6 +91,15 @@ fn World.holds(self, name: Str) -> List<Task> {
     .map(given => copy given.task)
 }
 
+// A request names a task without its deadline.
+fn World.is_holder(self, name: Str, task: Task) -> Bool {
+  @holds(name).any(held => {
+    held.document == task.document
+      and held.to == task.to
+      and held.source_revision == task.source_revision
+  })
+}
+
 fn World.withdraw(edit self, id: Int, languages: [Text]) {
   for language in languages {
     @withdrawn.push(@records[id].given.swap_remove(language) else panic("it was given"))
@@ -99,6 +110,16 @@ fn World.is_excluded(self, name: Str, id: Int, language: Str) -> Bool {
   @records[id].excluded.has((language, name))
 }
 
+fn World.is_overdue(self, given: Given) -> Bool {
+  given.text is none and given.task.due_at is some(due) and @now >= due
+}
+
+// Whether nobody has this version, or its holder is someone else who is out of time.
+fn World.is_open_to(self, name: Str, id: Int, language: Str) -> Bool {
+  given = @records[id].given.get(language) else return true
+  given.translator != name and @is_overdue(given)
+}
+
 fn World.exclude(edit self, name: Str, id: Int, language: Str, why: Str) {
   @withdraw(id, [Text(language)])
   @records[id].excluded[(language, name)] = why
@@ -106,7 +127,7 @@ fn World.exclude(edit self, name: Str, id: Int, language: Str, why: Str) {
 
 // ## Steps
 
-fn World.submit(edit self, owner: Str, targets: [Text], limit: Limit) {
+fn World.submit(edit self, owner: Str, targets: [Text], limit: Limit, task_seconds: TaskSeconds?) {
   id = @last_id + 1
   original = "Hello {id}"
   new = NewDocument {
@@ -114,6 +135,7 @@ fn World.submit(edit self, owner: Str, targets: [Text], limit: Limit) {
     language: "en",
     targets: targets.map(code => Language(code)),
     max_intermediates: limit,
+    task_seconds,
     text: original,
   }
 
@@ -125,7 +147,7 @@ fn World.submit(edit self, owner: Str, targets: [Text], limit: Limit) {
 
   expect submissions.submit(edit @state, owner, new, target_quota) == id
   @last_id = id
-  @records[id] = Record { owner, limit, targets, original }
+  @records[id] = Record { owner, limit, targets, original, task_seconds }
 }
 
 fn World.delete(edit self, owner: Str, id: Int) {
@@ -160,7 +182,7 @@ fn World.take_task(edit self, name: Str) {
   oldest = @records.keys().first_where(id => @has_task_for(name, id)).map(id => id)
   delivery = match work.take_task(edit @state, name, @now) {
     :delivery(delivery) => delivery
-    :nothing(reason) => {
+    :nothing(Wait { reason, .. }) => {
       expect if has_room {
         reason == :nothing_ready and oldest is none
       } else {
@@ -174,8 +196,13 @@ fn World.take_task(edit self, name: Str) {
   task = delivery.task
   expect has_room and oldest == some(task.document)
   expect @handles(name, task.from, task.to) and not @is_excluded(name, task.document, task.to)
+  expect @is_open_to(name, task.document, task.to)
+  if @records[task.document].given.get(task.to) is some(late) {
+    @exclude(copy late.translator, task.document, task.to, "overdue")
+  }
 
   edit record = @records[task.document]
+  expect task.due_at == record.task_seconds.map(seconds => @now + Duration.from_seconds(seconds))
   expect record.text_of(task.from) == some(delivery.text)
   expect task.to != "en" and not record.given.has(task.to)
   expect record.history(task.from).size <= record.limit
@@ -191,7 +218,7 @@ fn World.has_task_for(self, name: Str, id: Int) -> Bool {
       and @handles(name, leg.from, leg.to)
       and not @is_excluded(name, id, leg.to)
       and record.text_of(leg.from) is not none
-      and not record.given.has(leg.to)
+      and @is_open_to(name, id, leg.to)
   })
 }
 
@@ -210,7 +237,7 @@ fn World.return_task(edit self, name: Str, task: Task) {
 
 // A task that was taken back can't be returned, unless the very same one was given again.
 fn World.return_late(edit self, given: Given) {
-  if not @holds(given.translator).has(given.task) {
+  if not @is_holder(given.translator, given.task) {
     expect @send_back(given, "late") fails :not_held
   }
 }
@@ -218,7 +245,7 @@ fn World.return_late(edit self, given: Given) {
 fn World.decline(edit self, name: Str, task: Task) {
   Task { document, to: language, source_revision, .. } = task
   named = TaskName { document, language, source_revision }
-  if @holds(name).has(task) {
+  if @is_holder(name, task) {
     exclusions.decline(edit @state, name, named, room: Int.max_value())
     @exclude(name, document, language, "declined")
   } else {
@@ -276,9 +303,9 @@ fn World.correct(edit self, caller: Caller, id: Int, language: Str) {
   }
 }
 
-fn World.next_day(edit self) {
-  @now += 24h
-  @taken_today.clear()
+fn World.pass_time(edit self, time_passed: Duration) {
+  if time.date(@now + time_passed) != time.date(@now) { @taken_today.clear() }
+  @now += time_passed
 }
 
 // ## Checks
@@ -316,6 +343,15 @@ fn World.check_all(self, onlooker: Caller, watched_id: Int) {
 
     expect @status(id).unrouted
       == record.targets.filter(target => not @can_reach(record, target, record.limit + 1))
+    overdue = record.given.keys().filter(language => @is_overdue(record.given[language]))
+    expect @status(id).versions
+        .filter(it => it.state is :overdue)
+        .map(it => Text(it.language))
+        .sorted()
+      == overdue.sorted()
+    expect submissions.list(@state, record.owner, none, @now)
+        .any(it => it.document == id and it.overdue)
+      == not overdue.is_empty()
     expect @status(id).excluded.map(entry => "{entry.language} {entry.translator} {entry.why.name}")
       == record.excluded.map(((language, name), why) => "{language} {name} {why}").sorted()
   }
@@ -347,7 +383,7 @@ fn World.can_reach(self, record: Record, to: Str, translations: Int) -> Bool {
 // If everyone keeps working, every target that can be reached is finished.
 fn World.check_that_it_finishes(edit self) {
   for _ in 0..codes.size * @records.size {
-    @next_day()
+    @pass_time(24h)
     for name in names {
       @take_task(name)
       for task in @holds(name) { @return_task(name, task) }
@@ -381,15 +417,20 @@ fn random_targets(edit rng: random.Rng) -> List<Text> {
   codes[1..].filter(code => code == "mt" or rng.below(2) == 0)
 }
 
+fn random_task_seconds(edit rng: random.Rng) -> TaskSeconds? {
+  choices: List<TaskSeconds?> = [none, 1, 1, 86_400]
+  pick(edit rng, choices)
+}
+
 // Each kind of step is sometimes taken by someone who has no right to.
 fn World.random_step(edit self, edit rng: random.Rng) {
   (name, owner, language) = (pick(edit rng, names), pick(edit rng, owners), pick(edit rng, codes))
   id = copy rng.choice(@records.keys()) else 1
-  match rng.below(59) {
+  match rng.below(62) {
     0..=3 => @change_roster(name, random_offer(edit rng))
     4 => @change_roster(name, none)
     5..=6 => if @records.size < max_documents {
-      @submit(owner, random_targets(edit rng), rng.below(4))
+      @submit(owner, random_targets(edit rng), rng.below(4), random_task_seconds(edit rng))
     }
     7 => @delete(owner, id)
     8..=11 => @correct(Caller { name: owner, role: :requester }, id, language)
@@ -399,7 +440,7 @@ fn World.random_step(edit self, edit rng: random.Rng) {
       corrected = pick(edit rng, [given.task.to, given.task.to, given.task.from])
       @correct(Caller { name: given.translator, role: :translator }, id, corrected)
     }
-    16..=18 => @next_day()
+    16..=18 => @pass_time(24h)
     19..=20 => if rng.choice(@withdrawn) is some(given) { @return_late(copy given) }
     21..=34 => @take_task(name)
     35..=37 => if rng.choice(@holds(name)) is some(task) { @decline(name, task) }
@@ -411,13 +452,17 @@ fn World.random_step(edit self, edit rng: random.Rng) {
     42..=45 => if rng.choice(@withdrawn) is some(Given { task, translator, .. }) {
       @readmit(owner, Assignment { document: task.document, language: task.to, translator })
     }
+    46..=48 => @pass_time(pick(edit rng, [1ms, 999ms, 1s, 12h]))
     else => if rng.choice(@holds(name)) is some(task) { @return_task(name, task) }
   }
 }
 
 test "any history keeps the rules" (seed: u64, limit: Limit) {
   var rng = random.new(seed), world = World {}
-  for owner in owners { world.submit(owner, random_targets(edit rng), limit) }
+  for owner in owners {
+    world.submit(owner, random_targets(edit rng), limit, random_task_seconds(edit rng))
+  }
+
   for name in names { world.change_roster(name, random_offer(edit rng)) }
   for _ in 0..rng.below(240) {
     world.random_step(edit rng)

@@ -9,16 +9,21 @@ import ./state { State, database }
 // memory, and others may run before it, so it gets a total and not the room that was left.
 pub data Allowance { total: Int, can_plan: Bool = true }
 
-const planning_bytes_per_pair = 400
-
 pub fn allowance() -> Allowance {
   limit = runtime.read(:memory_limit) else return Allowance { total: Int.max_value() }
   used = runtime.read(:memory_long_lived) else panic("a runtime that has a limit measures memory")
   state = database.state()
   Allowance {
     total: state.plans_size() + most_in_use(limit) - used,
-    can_plan: config.has_memory_for_growth(planning_bytes_per_pair * state.supplies.size()),
+    can_plan: has_memory_to_plan(state),
   }
+}
+
+// Planning copies all the pairs on offer. If plans were saved under a higher limit, a large copy
+// can use up the store's reserve, or have its request stopped.
+fn has_memory_to_plan(state: State) -> Bool {
+  bytes = 400 * state.supplies.size()
+  bytes <= 256 << 10 or config.has_memory_for_growth(bytes)
 }
 
 // The rest of the three quarters is for work on the plans that are already there:
@@ -34,8 +39,7 @@ expect most_in_use(1_000 << 20) == 552 << 20
 // This is negative once the plans are over the allowance.
 pub fn Allowance.room(self, state: State) -> Int { @total - state.plans_size() }
 
-// This is none if plans that were saved under a higher limit leave too little even to work out a
-// new one. A request that tried would be stopped, and lose its connection.
+// This is none if there's too little memory even to work out a plan.
 pub fn Allowance.room_to_replan(self, state: State) -> Int? {
   if @can_plan { @room(state) } else { none }
 }

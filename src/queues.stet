@@ -1,9 +1,42 @@
-// Searches a pair's queue for one translator, by way of the store's indexes.
+// Searches the pairs' queues for one translator, by way of the store's indexes.
 import ./languages { Pair }
-import ./state { DocumentId, State }
+import ./state { DocumentId, State, at_once }
+
+// `next_due` is when the answer could next change by itself, as a task in these pairs falls due.
+pub data Found { oldest: DocumentId?, next_due: Moment? }
+
+// Finds the oldest document that offers this translator a task in one of these pairs.
+pub fn search(state: State, name: Str, pairs: Set<Pair>, now: Moment) -> Found {
+  var ids = List<DocumentId>(), deadlines = List<Moment>()
+  for pair in pairs {
+    // Most of a translator's queues may be empty, so that takes just one lookup.
+    queue = state.submissions.all_by(it => it.queue).under((pair.from, pair.to))
+    if queue.limit(1).keys().is_empty() { continue }
+
+    if oldest_ready(state, name, pair) is some(id) { ids.push(id) }
+    if oldest_overdue(state, name, pair, now) is some(id) { ids.push(id) }
+    if next_due(state, pair, now) is some(due) { deadlines.push(due) }
+  }
+
+  Found { oldest: ids.min(), next_due: deadlines.min() }
+}
+
+fn oldest_overdue(state: State, name: Str, pair: Pair, now: Moment) -> DocumentId? {
+  queue = state.submissions.all_by(it => it.queue)
+  var overdue = queue.after((pair.from, pair.to, at_once)).through((pair.from, pair.to, now)).keys()
+  overdue.sort_by_int(id => id)
+  copy (try overdue.first_where(id => {
+    state.submissions.read(id, it => it.document.offers(pair.to, name, now)) == some(true)
+  }))
+}
+
+fn next_due(state: State, pair: Pair, now: Moment) -> Moment? {
+  queue = state.submissions.all_by(it => it.queue).under((pair.from, pair.to))
+  queue.after((pair.from, pair.to, now)).limit(1).map(row => row.walk_key().2).pop()
+}
 
 // Returns the oldest document in which this pair is ready, and that doesn't exclude them from it.
-pub fn oldest_ready(state: State, name: Str, pair: Pair) -> DocumentId? {
+fn oldest_ready(state: State, name: Str, pair: Pair) -> DocumentId? {
   first = try next_ready(state, pair, after: none)
   barred = state.submissions.all_with_key(it => it.barred, (pair.from, pair.to, name))
   [last_barred] = barred.reversed().limit(1).keys() else return first
@@ -19,13 +52,13 @@ pub fn oldest_ready(state: State, name: Str, pair: Pair) -> DocumentId? {
 }
 
 fn next_ready(state: State, pair: Pair, after: DocumentId?) -> DocumentId? {
-  ready = state.submissions.all_with_key(it => it.ready, (pair.from, pair.to))
+  ready = state.submissions.all_with_key(it => it.queue, (pair.from, pair.to, at_once))
   ready.after(after).limit(1).keys().pop()
 }
 
 // Whether they're excluded from all of the queue up to this document. Counting visits no rows.
 fn is_barred_through(state: State, name: Str, pair: Pair, last: DocumentId) -> Bool {
-  ready = state.submissions.all_with_key(it => it.ready, (pair.from, pair.to))
+  ready = state.submissions.all_with_key(it => it.queue, (pair.from, pair.to, at_once))
   barred = state.submissions.all_with_key(it => it.barred, (pair.from, pair.to, name))
   barred.through(last).count() == ready.through(last).count()
 }

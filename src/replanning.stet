@@ -20,7 +20,7 @@ pub fn begin(edit state: State) {
   })
 }
 
-// The next document's new plan is larger than its old one, and doesn't fit.
+// There's no memory to plan in, or the next document's new plan is larger and doesn't fit.
 pub data NoRoom {}
 
 pub NoRoom is Shown {

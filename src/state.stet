@@ -23,11 +23,15 @@ pub type Reference = Text where 1 <= it.size <= 200, "must be 1 to 200 bytes"
 
 pub data Submission { owner: Text, reference: Reference, document: Document }
 
+// A task that's ready is in its pair's queue under this time, and one that's held under its
+// deadline.
+pub const at_once = Moment.epoch()
+
 pub data SubmissionIndexes {
   owner: store.Index<Text>,  // Its amounts count each requester's targets.
   reference: store.Index<(Text, Text)>,
-  ready: store.Index<(Language, Language)>,         // This is each pair's queue.
-  barred: store.Index<(Language, Language, Text)>,  // What a translator has to pass over in it.
+  queue: store.Index<(Language, Language, Moment)>,  // each pair's tasks, by when they're on offer
+  barred: store.Index<(Language, Language, Text)>,   // ready ones that a translator can't have
   has_unstarted_work: store.Index<Bool>,
   holder: store.Index<Text>,    // Its amounts count each translator's tasks.
   plan_size: store.Index<Int>,  // It has one key, whose amounts add up all the plans.
@@ -52,7 +56,7 @@ pub SubmissionIndexes is store.Indexes<DocumentId, Submission> {
     @reference.add_unique((submission.owner, submission.reference))
     @has_unstarted_work.add(submission.document.has_unstarted_work())
     @plan_size.add_amount(0, submission.document.plan_size())
-    for pair in submission.document.ready_pairs() { @ready.add((pair.from, pair.to)) }
+    for pair in submission.document.ready_pairs() { @queue.add((pair.from, pair.to, at_once)) }
     for (language, name), _ in submission.document.exclusions {
       pair = submission.document.ready_pair(language) else continue
       @barred.add((pair.from, pair.to, name))
@@ -60,7 +64,7 @@ pub SubmissionIndexes is store.Indexes<DocumentId, Submission> {
 
     spec holds = submission.document.holds()
     spec var done = 0
-    for (_, job) in submission.document.holds() {
+    for (pair, job) in submission.document.holds() {
       invariant 0 <= done <= holds.size
       invariant every name: Text {
         @holder.has(name)
@@ -69,6 +73,7 @@ pub SubmissionIndexes is store.Indexes<DocumentId, Submission> {
 
       spec done += 1
       @holder.add_amount(job.translator, 1)
+      if submission.document.due_at(pair.to) is some(due) { @queue.add((pair.from, pair.to, due)) }
     }
   }
 }
@@ -145,6 +150,12 @@ pub State is saved_state.Stored {
     kept_counts =
       tx.keeps_rule("only a task changes a day's count", counts_follow_tasks(before, after, today))
     proved require kept_counts
+
+    kept_deadlines = tx.keeps_rule(
+      "a task is taken over only when it's due",
+      deadlines_stand(before, after, tx.now),
+    )
+    proved require kept_deadlines
 
     kept_requests =
       tx.keeps_rule("a document's owner and limit never change", requests_are_fixed(before, after))

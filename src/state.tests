@@ -26,7 +26,7 @@ fn State.put_text(edit self, id: DocumentId, language: Language, text: Content =
 }
 
 fn State.add_document(edit self, id: DocumentId) {
-  var document = Document("en", ["mt"], 1)
+  var document = Document("en", ["mt"], 1, task_seconds: 60)
   document.set_plan([en_fr, fr_mt])
   @submissions.put(id, Submission { owner: "rita", reference: "memo {id}", document })
 }
@@ -83,7 +83,11 @@ fn sample_state() -> State {
 fn verdict(make_edit: fn(edit State)) -> Text { verdict_from(sample_state(), make_edit) }
 
 fn verdict_from(before: State, make_edit: fn(edit State)) -> Text {
-  var after = copy before, tx = saved_state.fake_tx("", today.start_of_day())
+  verdict_at(today.start_of_day(), before, make_edit)
+}
+
+fn verdict_at(now: Moment, before: State, make_edit: fn(edit State)) -> Text {
+  var after = copy before, tx = saved_state.fake_tx("", now)
   make_edit(edit after)
   saved_state.run_rules(before, after, edit tx)
   tx.broken_rule?.text() else "allowed"
@@ -137,7 +141,7 @@ test "a correction or a deletion can't leave a text behind" {
 
 const work_rule = "no work is lost"
 
-test "a task is taken from its holder only when they give up its pair" {
+test "a task is taken from its holder only when they give up its pair, or are excluded" {
   has_left = each(false, true)
   expect verdict(state => {
     state.edit_document(held, document => document.release("fr"))
@@ -148,6 +152,9 @@ test "a task is taken from its holder only when they give up its pair" {
     state.edit_document(held, document => document.release("fr"))
     state.give_task_to("bo", held)
   }) == work_rule
+
+  expect verdict(state => state.edit_document(held, document => document.revoke("fr", :declined)))
+    == "allowed"
 }
 
 test "a finished version isn't undone, even when its translator leaves" {
@@ -214,6 +221,22 @@ test "a day's count can't be reset, lowered, or raised without a task" {
       state.add_to_count("bo", day: yesterday)
     }
   }) == count_rule
+}
+
+const deadline_rule = "a task is taken over only when it's due"
+
+test "a task can't be taken over early, or be given a false starting time" {
+  (elapsed, backdated, expected) =
+    each((1m, 0s, "allowed"), (1m - 1ms, 0s, deadline_rule), (1m, 1s, deadline_rule))
+  now = today.start_of_day() + elapsed
+  expect verdict_at(now, sample_state(), state => {
+    state.edit_document(held, document => {
+      document.revoke("fr", :overdue)
+      _ = document.assign(en_fr, "bo", now - backdated)
+    })
+
+    state.add_to_count("bo")
+  }) == expected
 }
 
 test "a document can't be given another owner or another limit" {

@@ -167,6 +167,19 @@ fn all_new_jobs(earlier: Submission?, later: Submission?, rule: fn(Language, Job
   })
 }
 
+// ## Deadlines
+
+// A task's time starts when it's given out, and it passes to another holder only once that's up.
+fn deadlines_stand(before: State, after: State, now: Moment) -> Bool {
+  after.submissions.all_changes(before.submissions, (_, earlier, later) => {
+    all_new_jobs(earlier, later, (language, job) => {
+      job.taken_at == some(now)
+        and (earlier?.document.held_job(language) is none
+          or earlier?.document.is_overdue(language, now) == some(true))
+    })
+  })
+}
+
 // ## Documents
 
 // A document's owner and what they asked for never change, so nor does its limit.

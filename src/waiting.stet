@@ -5,7 +5,7 @@ import server/rules
 import ./reply_memory
 import ./state { database }
 import ./turns { Turn }
-import ./work { NoTask, Taken }
+import ./work { Taken, Wait }
 
 // The wait also ends when the client sends another request, so a connection is never stuck in it.
 pub fn take_within(edit connection: listener.Connection, name: Str, patience: Duration) -> Taken {
@@ -15,16 +15,16 @@ pub fn take_within(edit connection: listener.Connection, name: Str, patience: Du
 
   match turns.wait_for_turn(edit connection, name, deadline) {
     :turn(turn) => take_in_turn(edit connection, turn, deadline)
-    :input => :nothing(present_reason(name))
+    :input => :nothing(present_wait(name))
     :timed_out => try_to_take(edit connection, name).0
   }
 }
 
 // Another of the translator's connections may have used up their capacity during the wait.
-fn present_reason(name: Str) -> NoTask {
-  match work.offer_for(database.state(), name, time.date(Clock.now())) {
-    :nothing(reason) => reason
-    :ready(_, _) => :nothing_ready
+fn present_wait(name: Str) -> Wait {
+  match work.offer_for(database.state(), name, Clock.now()) {
+    :nothing(wait) => wait
+    :ready(_, _) => Wait { reason: :nothing_ready }
   }
 }
 
@@ -36,21 +36,21 @@ fn take_in_turn(
   name = turn.name
   loop {
     (taken, now) = try_to_take(edit connection, name)
-    :nothing(reason) = taken else return taken
+    :nothing(wait) = taken else return taken
 
     time_left = deadline - Clock.monotonic()
-    if time_left <= 0s { return :nothing(reason) }
+    if time_left <= 0s { return :nothing(wait) }
 
-    // Capacity comes back at midnight, with no change to the store.
-    today = time.date(now)
-    timeout = min(time_left, today.start_of_day() + 24h - now)
+    // Capacity comes back at midnight, and tasks fall due, with no change to the store.
+    midnight = time.date(now).start_of_day() + 24h
+    timeout = min(time_left, min(midnight, wait.next_due else midnight) - now)
     news = database.watch(state => {
-      (work.offer_for(state, name, today) catch _ { return true }) is :ready(_, _)
+      (work.offer_for(state, name, now) catch _ { return true }) != :nothing(wait)
     })
 
     connection.mark_idle()
     if connection.wait_for_input_or(news.key, timeout, () => news.is_due()) is :input {
-      return :nothing(reason)
+      return :nothing(wait)
     }
   }
 }
@@ -61,9 +61,7 @@ fn take_in_turn(
 // wait that went by another day would keep seeing a task that it can't take.
 fn try_to_take(edit connection: listener.Connection, name: Str) -> (Taken, Moment) {
   now = Clock.now()
-  if work.offer_for(database.state(), name, time.date(now)) is :nothing(reason) {
-    return (:nothing(reason), now)
-  }
+  if work.offer_for(database.state(), name, now) is :nothing(wait) { return (:nothing(wait), now) }
 
   reply_memory.reserve(edit connection)
   database.change(rules.no_caller(), (state, tx) => {

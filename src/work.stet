@@ -1,10 +1,11 @@
 // Handing out tasks and taking back their texts. A task isn't reserved for anyone in advance: it
-// goes to the first translator of its pair who asks.
+// goes to the first translator of its pair who asks, and is on offer to the others again once it's
+// overdue.
 import time
 import ./document { Confirmation, Document, Job, Revision, Version }
 import ./languages { Language, Pair }
 import ./protocol { Translation }
-import ./queues
+import ./queues { Found }
 import ./rejection { Rejection }
 import ./state { Content, Deliveries, DocumentId, SavedText, State }
 import ./terms {
@@ -27,34 +28,35 @@ pub data Task {
 pub data Delivery { task: Task, text: Content }
 
 pub type NoTask = nothing_ready | at_capacity | holding_too_many
-pub type Offer = ready(DocumentId, Pair) | nothing(NoTask)
+
+// `next_due` is when a colleague's task may next be on offer.
+pub data Wait { reason: NoTask, next_due: Moment? = none }
+
+pub type Offer = ready(DocumentId, Pair) | nothing(Wait)
 
 // Finds the task that this translator would be given now.
-pub fn offer_for(state: State, name: Str, today: time.Date) -> Offer {
-  claim if succeeds and result is :ready(_, pair) { may_take(state, name, pair, today) }
+pub fn offer_for(state: State, name: Str, now: Moment) -> Offer {
+  claim if succeeds and result is :ready(_, pair) { may_take(state, name, pair, time.date(now)) }
 
   translator = state.translators.get(name) else fail Rejection.not_registered
-  delivered = state.deliveries.get((name, today))?.count else 0
-  if delivered >= translator.daily_capacity { return :nothing(:at_capacity) }
+  delivered = state.deliveries.get((name, time.date(now)))?.count else 0
+  if delivered >= translator.daily_capacity { return :nothing(Wait { reason: :at_capacity }) }
   if state.submissions.sum_by(it => it.holder, name) >= max_held_tasks {
-    return :nothing(:holding_too_many)
+    return :nothing(Wait { reason: :holding_too_many })
   }
 
-  id = oldest_ready_document(state, name, translator) else return :nothing(:nothing_ready)
-  :ready(id, most_awaited_pair(state.document(id), name, translator))
-}
-
-fn oldest_ready_document(state: State, name: Str, translator: Translator) -> DocumentId? {
-  translator.pairs.filter_map(pair => queues.oldest_ready(state, name, pair)).min()
+  Found { oldest, next_due } = queues.search(state, name, translator.pairs, now)
+  id = oldest else return :nothing(Wait { reason: :nothing_ready, next_due })
+  :ready(id, most_awaited_pair(state.document(id), name, translator, now))
 }
 
 // An intermediate version goes first, since other translators are waiting for it.
-fn most_awaited_pair(document: Document, name: Str, translator: Translator) -> Pair {
+fn most_awaited_pair(document: Document, name: Str, translator: Translator, now: Moment) -> Pair {
   claim translator.pairs.has(result)
 
-  pairs = document.offered_to(name).filter(pair => translator.pairs.has(pair))
+  pairs = document.offered_pairs(name, now).filter(pair => translator.pairs.has(pair))
   pairs.min_by(pair => (-document.derived_from(pair.to).size, pair.to[..]))
-    else panic("the index lists only the pairs that are ready")
+    else panic("the search finds only documents that offer a task")
 }
 
 spec fn may_take(state: State, name: Str, pair: Pair, today: time.Date) -> Bool {
@@ -75,7 +77,7 @@ spec fn is_held_by(state: State, name: Str, task: Task) -> Bool {
     and job.source_revision == task.source_revision
 }
 
-pub type Taken = delivery(Delivery) | nothing(NoTask)
+pub type Taken = delivery(Delivery) | nothing(Wait)
 
 pub fn take_task(edit state: State, name: Str, now: Moment) -> Taken {
   spec day = time.date(now)
@@ -112,16 +114,17 @@ pub fn take_task(edit state: State, name: Str, now: Moment) -> Taken {
   claim identical(state.translators, old state.translators)
   claim if fails or result is :nothing(_) { identical(state, old state) }
 
-  today = time.date(now)
-  (id, pair) = match offer_for(state, name, today) {
+  (id, pair) = match offer_for(state, name, now) {
     :ready(id, pair) => (id, pair)
-    :nothing(reason) => return :nothing(reason)
+    :nothing(wait) => return :nothing(wait)
   }
 
   var document = state.document(id)
+  if document.is_overdue(pair.to, now) { document.revoke(pair.to, :overdue) }
   job = document.assign(pair, name, now) else panic("a task that's offered is ready")
   state.set_document(id, document)
 
+  today = time.date(now)
   count = (state.deliveries.get((name, today))?.count else 0) + 1
   state.deliveries.put((name, today), Deliveries { count })
 

@@ -1,5 +1,6 @@
 #!/usr/bin/env python3
 """Checks what still works once one requester's documents have filled the server's memory."""
+import contextlib
 import sys
 import time
 from concurrent.futures import ThreadPoolExecutor
@@ -161,16 +162,22 @@ def the_reserve_covers_exclusions():
         for i, name in enumerate(CROWD):
             pairs = [(f"zz-{i * 10 + j}", to) for j in range(10) for to in TARGETS[1:]]
             Client(name).register(pairs + [("en", "fr")])
-        rita.submit("memo", ["fr"])
+        rita.submit("memo", ["fr"], task_seconds=1)
         french = ann.call("task", "take_task")["task"]
         save_many_plans()
 
-    with server(NAMES, STET_MEMORY=f"{next(filter(is_full, LIMITS)) - 512}K"):
+    def refuses_to_register(kib):
+        """Registering goes through all the pairs too, so near the limit it may be cut off instead."""
+        with contextlib.suppress(ConnectionResetError):
+            return is_full(kib)
+
+    with server(NAMES, STET_MEMORY=f"{next(filter(refuses_to_register, LIMITS)) - 512}K"):
         ann, rita = Client("ann"), Client("rita", "requester")
         ann.decline(french)
         rita.call("status", "readmit", document=1, language="fr", translator="ann")
-        assert ann.call("task", "take_task")["task"] == french
-        rita.call("status", "recall", document=1, language="fr", translator="ann")
+        assert ann.call("task", "take_task")["task"]["document"] == 1
+        assert Client(CROWD[0]).call("task", "take_task", wait_seconds=10)["task"]["document"] == 1
+        rita.call("status", "recall", document=1, language="fr", translator=CROWD[0])
 
 
 run_apart(a_translator_can_leave, accepted_documents_are_finished, a_held_task_is_returned,

@@ -78,9 +78,9 @@ class Client:
         listed = [{"from": source, "to": target} for source, target in pairs]
         self.call("ok", "register", pairs=listed, daily_capacity=capacity)
 
-    def submit(self, reference, targets, text="Hello", limit=10, expected="status"):
+    def submit(self, reference, targets, text="Hello", limit=10, expected="status", **fields):
         return self.call(expected, "submit", reference=reference, language="en", targets=targets,
-                         max_intermediates=limit, text=text)
+                         max_intermediates=limit, text=text, **fields)
 
     def finish(self, task, text):
         return self.call("confirmed", "return_task", document=task["document"], language=task["to"],
