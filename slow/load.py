@@ -84,7 +84,30 @@ def densest_roster():
         wait_until_routed(rita, last)
 
 
-for load in [densest_roster, many_waiting, full_quota]:
+def stuck_tasks():
+    """Forty translators vanish with all that they may hold, and one declines it all in turn."""
+    def take_most(name):
+        client = Client(name)
+        client.register([("en", "fr")])
+        for _ in range(500):
+            client.call("task", "take_task")
+
+    ann, rita = Client(TRANSLATORS[0]), Client("rita", "requester")
+    ann.register([("en", "fr")])
+    for i in range(20_000):
+        rita.submit(str(i), ["fr"], task_seconds=20)
+    with timed("take 20,000 tasks"), ThreadPoolExecutor(20) as pool:
+        list(pool.map(take_most, TRANSLATORS[1:41]))
+    time.sleep(20)
+    with timed("take them over and decline them"):
+        for _ in range(20_000):
+            ann.decline(ann.call("task", "take_task")["task"])
+    with timed("look past them 1,000 times"):
+        for _ in range(1_000):
+            ann.call("no_task", "take_task")
+
+
+for load in [densest_roster, many_waiting, stuck_tasks, full_quota]:
     os.mkdir(load.__name__)
     os.chdir(load.__name__)
     with server(TRANSLATORS, TARGET_QUOTA=str(100_000 * len(EUROPE))) as process:
