@@ -344,6 +344,18 @@ pub fn Document.release(edit self, language: Language) {
 
 // Puts a task back in the queue, and excludes the translator who held it.
 pub fn Document.revoke(edit self, language: Language, cause: Cause) {
+  claim (old @versions).get(language) is some(version)
+    and version.stage is :held(job)
+    and @versions.get(language) == some(Version { ..version, stage: :waiting })
+    and every key: (Language, Text) {
+      @exclusions.get(key)
+        == if key == (language, job.translator) { some(cause) } else { (old @exclusions).get(key) }
+    }
+
+  claim every other: Language {
+    other == language or @versions.get(other) == (old @versions).get(other)
+  }
+
   job = @held_job(language) else panic("only a held task is revoked")
   @release(language)
   @exclusions[(language, job.translator)] = cause

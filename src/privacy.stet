@@ -2,8 +2,9 @@
 // proof answers one request twice, in states that differ in a secret. Nothing calls this code.
 import ./access { may_read }
 import ./callers { Caller }
+import ./exclusions
 import ./languages { Language }
-import ./protocol { Correction, Translation, VersionName }
+import ./protocol { Assignment, Correction, TaskName, Translation, VersionName }
 import ./rejection { Rejection }
 import ./reports
 import ./state { Content, DocumentId, SavedText, State, Submission }
@@ -130,5 +131,57 @@ pub fn return_task_hides(
 
   // allow(lost-edit): only the reply matters
   second = outcome(() => work.return_task(edit other, name, returned))
+  proof_only(identical(first, second))
+}
+
+pub fn decline_hides(
+  edit state: State,
+  secret: Secret,
+  name: Str,
+  task: TaskName,
+  room: Int?,
+) -> ProofOnly<Bool> fails nothing {
+  claim if is_hidden(old state, Caller { name, role: :translator }, secret) { result }
+
+  var other = with_secret(state, secret)
+  first = outcome(() => exclusions.decline(edit state, name, task, room))
+
+  // allow(lost-edit): only the reply matters
+  second = outcome(() => exclusions.decline(edit other, name, task, room))
+  proof_only(identical(first, second))
+}
+
+// These two cover whether the request is refused, and not the new plan that its reply shows.
+pub fn recall_hides(
+  edit state: State,
+  secret: Secret,
+  name: Str,
+  named: Assignment,
+  room: Int?,
+) -> ProofOnly<Bool> fails nothing {
+  claim if is_hidden(old state, Caller { name, role: :requester }, secret) { result }
+
+  var other = with_secret(state, secret)
+  first = outcome(() => exclusions.recall(edit state, name, named, room))
+
+  // allow(lost-edit): only the reply matters
+  second = outcome(() => exclusions.recall(edit other, name, named, room))
+  proof_only(identical(first, second))
+}
+
+pub fn readmit_hides(
+  edit state: State,
+  secret: Secret,
+  name: Str,
+  named: Assignment,
+  room: Int?,
+) -> ProofOnly<Bool> fails nothing {
+  claim if is_hidden(old state, Caller { name, role: :requester }, secret) { result }
+
+  var other = with_secret(state, secret)
+  first = outcome(() => exclusions.readmit(edit state, name, named, room))
+
+  // allow(lost-edit): only the reply matters
+  second = outcome(() => exclusions.readmit(edit other, name, named, room))
   proof_only(identical(first, second))
 }

@@ -4,8 +4,8 @@
 import ./document { Document, keeps_started_work }
 import ./languages { Pair }
 import ./planner { Network }
-import ./state { DocumentId, Replanning, State }
-import ./terms { only_replans }
+import ./state { DocumentId, Replanning, State, Submission }
+import ./terms { leaves_translators, only_replans }
 
 const batch_size = 100
 
@@ -79,6 +79,13 @@ fn plan_within(state: State, document: Document, network: Network) -> List<Pair>
 // pass reaches it if `room` is none, or if the new one is larger and doesn't fit in that many
 // bytes.
 pub fn save_replanned(edit state: State, id: DocumentId, document: Document, room: Int?) {
+  claim (old state).submissions.row(id) is some(earlier)
+    and state.submissions.row(id) is some(later)
+    and identical(later, Submission { ..earlier, document: later.document })
+    and is_replan_of(later.document, document)
+  claim state.submissions.differs_only_at(old state.submissions, id)
+  claim identical(state.texts, old state.texts) and leaves_translators(old state, state)
+
   if room is some(bytes) {
     var replanned = copy document
     replanned.set_plan(planner.plan(document, state.network_for(document)))
@@ -91,11 +98,21 @@ pub fn save_replanned(edit state: State, id: DocumentId, document: Document, roo
   begin(edit state)
 }
 
+spec fn is_replan_of(later: Document, earlier: Document) -> Bool {
+  keeps_started_work(earlier, later)
+    and identical(later.exclusions, earlier.exclusions)
+    and later.original == earlier.original
+    and later.targets == earlier.targets
+    and later.max_intermediates == earlier.max_intermediates
+    and later.task_seconds == earlier.task_seconds
+}
+
 // Versions that a correction requeues keep their routes, so that the corrected text is used. But
 // the roster may have changed since they were planned, so this replans if a route has lost its
 // translator, or if a target that had no route can now have one.
 pub fn mend(edit document: Document, network: Network) {
   claim keeps_started_work(old document, document)
+  claim identical(document.exclusions, old document.exclusions)
   claim if is_workable(old document, network) { identical(document, old document) }
 
   var replanned = copy document

@@ -3,6 +3,7 @@ import json { Json }
 import ./document { Cause, Corrector, Document, Revision }
 import ./languages { Language }
 import ./state { DocumentId, Reference, Submission }
+import ./terms { is_due }
 
 pub type Progress =
   | blocked  // Its source isn't confirmed yet.
@@ -39,7 +40,7 @@ pub Status is Json { omits_defaults = true }
 
 // Lists the original first, and each source before what's made from it.
 pub fn status(id: DocumentId, submission: Submission, now: Moment) -> Status {
-  claim every report in result.versions { is_true_report(report, submission.document) }
+  claim every report in result.versions { is_true_report(report, submission.document, now) }
 
   // No version is left out, and the document is called finished exactly when its targets are.
   claim every language, _ in submission.document.versions {
@@ -75,7 +76,7 @@ pub spec fn has_every_target(document: Document) -> Bool {
 }
 
 fn describe(document: Document, language: Language, now: Moment) -> VersionReport {
-  claim result.language == language and is_true_report(result, document)
+  claim result.language == language and is_true_report(result, document, now)
 
   version = document.versions[language]
   state: Progress = match version.stage {
@@ -94,10 +95,12 @@ fn describe(document: Document, language: Language, now: Moment) -> VersionRepor
   }
 }
 
-// Only a confirmed version is called finished, and its route is the one on record.
-spec fn is_true_report(report: VersionReport, document: Document) -> Bool {
+// Only a confirmed version is called finished, and only one that's due is called overdue. Its route
+// is the one on record.
+spec fn is_true_report(report: VersionReport, document: Document, now: Moment) -> Bool {
   report.revision == document.revision_of(report.language)
     and (report.state is :finished) == (report.revision is not none)
+    and (report.state is :overdue) == is_due(document, report.language, now)
     and is_route_to(report.route, document, report.language)
 }
 

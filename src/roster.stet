@@ -3,7 +3,7 @@ import ./languages { Language, Pair }
 import ./rejection { Rejection }
 import ./replanning
 import ./state { DocumentId, State, Supply }
-import ./terms { keeps_documents, leaves_translators, offers, started_version }
+import ./terms { keeps_documents, keeps_exclusions, leaves_translators, offers, started_version }
 import ./translator { Translator }
 import ./work
 
@@ -54,9 +54,11 @@ pub fn leave(edit state: State, name: Str) {
   replanning.begin(edit state)
 }
 
-// Nobody else's registration changes, nor any day's count, and no document or text comes or goes.
+// Nobody else's registration changes, nor any day's count, and no document, text or exclusion comes
+// or goes.
 spec fn changes_one_registration(before: State, after: State, name: Str) -> Bool {
   keeps_documents(before, after)
+    and keeps_exclusions(before, after)
     and identical(after.deliveries, before.deliveries)
     and every other: Text {
       other == name or identical(after.translators.row(other), before.translators.row(other))
@@ -105,10 +107,12 @@ fn release_unhandled_tasks(edit state: State, name: Str) {
   claim releases_unhandled(old state, state, name)
   claim touches_only_held_documents(old state, state, name)
   claim keeps_documents(old state, state) and leaves_translators(old state, state)
+  claim keeps_exclusions(old state, state)
 
   tasks = work.held_tasks(state, name)
   for done, task in tasks {
     invariant keeps_documents(old state, state) and leaves_translators(old state, state)
+    invariant keeps_exclusions(old state, state)
     invariant touches_only_held_documents(old state, state, name)
     invariant every id: DocumentId {
       every language: Language {

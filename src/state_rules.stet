@@ -134,7 +134,8 @@ fn is_given_a_task(before: State, after: State, name: Str) -> Bool {
       if after.submissions.has_same_origin(before.submissions)
           and after.submissions.row(id)?.document.versions.get(language)?.job()?.translator
             == some(name)
-          and before.submissions.row(id)?.document.versions.get(language)?.stage == some(:waiting) {
+          and before.submissions.row(id) is some(row)
+          and row.document.versions.get(language)?.job()?.translator != some(name) {
         result
       }
     }

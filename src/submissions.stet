@@ -8,7 +8,7 @@ import ./rejection { Rejection }
 import ./reports { has_every_target }
 import ./state { DocumentId, Reference, SavedText, State, Submission }
 import ./terms {
-  leaves_other_documents, leaves_translators, saved_text, saved_version, started_version,
+  is_due, leaves_other_documents, leaves_translators, saved_text, saved_version, started_version,
 }
 
 const max_documents_per_requester = 100_000
@@ -50,7 +50,8 @@ pub fn submit(edit state: State, owner: Str, new: NewDocument, quota: TargetQuot
   }
 
   claim if succeeds and state.submissions.row(result) is some(row) {
-    every _, version in row.document.versions { version.job() is none }
+    row.document.exclusions.is_empty()
+      and every _, version in row.document.versions { version.job() is none }
   }
 
   // It's accepted only within the quota, and isn't refused for that unless it would go over.
@@ -117,6 +118,8 @@ pub fn list(state: State, owner: Str, after: DocumentId?, now: Moment) -> List<S
       and row.owner == owner
       and row.reference == summary.reference
       and summary.finished == has_every_target(row.document)
+      and summary.overdue
+        == any language, _ in row.document.versions { is_due(row.document, language, now) }
   }
 
   page = state.submissions.all_with_key(it => it.owner, owner).after(after).limit(page_size)

@@ -1,5 +1,5 @@
 // The terms in which claims describe the saved state, and what a request does to it.
-import ./document { Version }
+import ./document { Cause, Document, Version }
 import ./languages { Language, Pair }
 import ./state { Content, DocumentId, State, Submission }
 
@@ -14,6 +14,24 @@ pub spec fn started_version(state: State, id: DocumentId, language: Language) ->
 
 pub spec fn saved_text(state: State, id: DocumentId, language: Language) -> Content? {
   state.texts.row((id, language))?.text
+}
+
+// This is none unless the translator is excluded from that version.
+pub spec fn exclusion(state: State, id: DocumentId, language: Language, name: Text) -> Cause? {
+  (try state.submissions.row(id)).document.exclusions.get((language, name))
+}
+
+// Whether this version is held, and its document's time for a task has passed since it was taken.
+pub spec fn is_due(document: Document, language: Language, now: Moment) -> Bool {
+  document.versions.get(language)?.stage is some(:held(job))
+    and job.taken_at is some(taken_at)
+    and document.task_seconds is some(seconds)
+    and now >= taken_at + Duration.from_seconds(seconds)
+}
+
+// This is none unless the version is held.
+pub spec fn holder(state: State, id: DocumentId, language: Language) -> Text? {
+  if saved_version(state, id, language)?.stage is some(:held(job)) { job.translator } else { none }
 }
 
 // Whether this translator is registered for the pair.
@@ -81,11 +99,42 @@ spec fn is_same_request(earlier: Submission, later: Submission) -> Bool {
     and later.document.task_seconds == earlier.document.task_seconds
 }
 
+// No exclusion has begun or ended.
+pub spec fn keeps_exclusions(before: State, after: State) -> Bool {
+  every id: DocumentId {
+    identical(
+      after.submissions.row(id)?.document.exclusions,
+      before.submissions.row(id)?.document.exclusions,
+    )
+  }
+}
+
+// This translator's exclusion from this version is now `cause`, and the document's others are as
+// they were.
+pub spec fn sets_exclusion(
+  before: State,
+  after: State,
+  id: DocumentId,
+  language: Language,
+  name: Text,
+  cause: Cause?,
+) -> Bool {
+  before.submissions.row(id) is some(earlier)
+    and after.submissions.row(id) is some(later)
+    and every key: (Language, Text) {
+      later.document.exclusions.get(key)
+        == if key == (language, name) { cause } else { earlier.document.exclusions.get(key) }
+    }
+}
+
 // Nothing has changed but the plans for work that nobody has started.
 pub spec fn only_replans(before: State, after: State) -> Bool {
-  keeps_documents(before, after) and leaves_translators(before, after) and every id: DocumentId {
-    every language: Language {
-      started_version(after, id, language) == started_version(before, id, language)
+  keeps_documents(before, after)
+    and leaves_translators(before, after)
+    and keeps_exclusions(before, after)
+    and every id: DocumentId {
+      every language: Language {
+        started_version(after, id, language) == started_version(before, id, language)
+      }
     }
-  }
 }

@@ -10,8 +10,8 @@ import ./replanning
 import ./reports { Leg }
 import ./state { Content, DocumentId, SavedText, State, is_kept_or_outdated, stands_or_is_outdated }
 import ./terms {
-  keeps_requests, leaves_other_documents, leaves_translators, saved_text, saved_version,
-  started_version,
+  keeps_exclusions, keeps_requests, leaves_other_documents, leaves_translators, saved_text,
+  saved_version, started_version,
 }
 
 pub data FinishedVersion { revision: Revision, route: List<Leg>, text: Content }
@@ -125,6 +125,18 @@ pub fn correct(edit state: State, caller: Caller, correction: Correction) -> Cor
     }
   }
 
+  claim if succeeds
+      and (old state).submissions.row(correction.document) is some(earlier)
+      and state.submissions.row(correction.document) is some(later) {
+    every other: Language {
+      if result.requeued.has(other) {
+        later.document.revision_of(other) is none
+      } else if other != correction.language {
+        later.document.revision_of(other) == earlier.document.revision_of(other)
+      }
+    }
+  }
+
   // Whatever the reply says, the only work that's lost was made from an outdated text.
   claim if (old state).submissions.row(correction.document) is some(earlier)
       and state.submissions.row(correction.document) is some(later) {
@@ -155,6 +167,7 @@ pub fn correct(edit state: State, caller: Caller, correction: Correction) -> Cor
   claim if succeeds and not is_new_text { result.requeued.is_empty() }
   claim leaves_other_documents(old state, state, correction.document)
   claim keeps_requests(old state, state) and leaves_translators(old state, state)
+  claim keeps_exclusions(old state, state)
 
   Correction { document: id, language, revision: replaced, text } = correction
   var document = access.document_to_correct(state, caller, id, language)
@@ -226,6 +239,7 @@ fn revise(
   claim document.original == old document.original and document.targets == old document.targets
   claim document.max_intermediates == old document.max_intermediates
   claim document.task_seconds == old document.task_seconds
+  claim identical(document.exclusions, old document.exclusions)
 
   revision = document.correct(language, replaced, corrector) else fail Rejection.outdated
   prove every other: Language {

@@ -9,8 +9,8 @@ import ./queues { Found }
 import ./rejection { Rejection }
 import ./state { Content, Deliveries, DocumentId, SavedText, State }
 import ./terms {
-  keeps_documents, keeps_requests, leaves_other_versions, leaves_translators, saved_text,
-  saved_version,
+  exclusion, holder, is_due, keeps_documents, keeps_exclusions, sets_exclusion, keeps_requests,
+  leaves_other_versions, leaves_translators, saved_text, saved_version,
 }
 import ./translator { Translator }
 
@@ -88,11 +88,35 @@ pub fn take_task(edit state: State, name: Str, now: Moment) -> Taken {
       and delivered_on(state, name, day) == delivered_on(old state, name, day) + 1
   }
 
-  // Its source was confirmed, and nobody else had it.
+  // Its source was confirmed, and either nobody had it or their time was up.
   claim if succeeds and result is :delivery(Delivery { task, .. }) {
     (old state).submissions.row(task.document) is some(before)
       and before.document.revision_of(task.from) == some(task.source_revision)
-      and before.document.versions.get(task.to)?.stage == some(:waiting)
+      and (before.document.versions.get(task.to)?.stage == some(:waiting)
+        or is_due(before.document, task.to, now))
+  }
+
+  // It wasn't theirs already, and they weren't excluded from it.
+  claim if succeeds and result is :delivery(Delivery { task, .. }) {
+    holder(old state, task.document, task.to) != some(name)
+      and exclusion(old state, task.document, task.to, name) is none
+  }
+
+  // Whoever held it is excluded. Nobody else is, and nobody is readmitted.
+  claim if succeeds and result is :delivery(Delivery { task, .. }) {
+    if holder(old state, task.document, task.to) is some(late) {
+      sets_exclusion(old state, state, task.document, task.to, late, :overdue)
+    } else {
+      keeps_exclusions(old state, state)
+    }
+  }
+
+  // It has the document's full time from now, and they're told when that ends.
+  claim if succeeds and result is :delivery(Delivery { task, .. }) {
+    state.submissions.row(task.document) is some(after)
+      and after.document.versions.get(task.to)?.job()?.taken_at == some(now)
+      and task.due_at
+        == after.document.task_seconds.map(seconds => now + Duration.from_seconds(seconds))
   }
 
   // It comes with the text that's saved for its source.
@@ -120,8 +144,7 @@ pub fn take_task(edit state: State, name: Str, now: Moment) -> Taken {
   }
 
   var document = state.document(id)
-  if document.is_overdue(pair.to, now) { document.revoke(pair.to, :overdue) }
-  job = document.assign(pair, name, now) else panic("a task that's offered is ready")
+  job = give(edit document, pair, name, now)
   state.set_document(id, document)
 
   today = time.date(now)
@@ -129,6 +152,41 @@ pub fn take_task(edit state: State, name: Str, now: Moment) -> Taken {
   state.deliveries.put((name, today), Deliveries { count })
 
   :delivery(Delivery { task: task_of(id, document, pair, job), text: state.text(id, pair.from) })
+}
+
+// The part of taking a task that's about its document. An overdue one is taken from its holder.
+fn give(edit document: Document, pair: Pair, name: Str, now: Moment) -> Job {
+  claim (old document).versions.get(pair.to) is some(earlier)
+    and earlier.source() == some(pair.from)
+    and (earlier.stage is :waiting or is_due(old document, pair.to, now))
+    and earlier.job()?.translator != some(name)
+    and not (old document).exclusions.has((pair.to, name))
+    and document.versions.get(pair.to) == some(Version { ..earlier, stage: :held(result) })
+  claim result.translator == name and result.taken_at == some(now)
+  claim (old document).revision_of(pair.from) == some(result.source_revision)
+  claim every other: Language {
+    other == pair.to or document.versions.get(other) == (old document).versions.get(other)
+  }
+
+  claim if (old document).held_job(pair.to) is some(late) {
+    every key: (Language, Text) {
+      document.exclusions.get(key)
+        == if key == (pair.to, late.translator) {
+          some(:overdue)
+        } else {
+          (old document).exclusions.get(key)
+        }
+    }
+  } else {
+    identical(document.exclusions, old document.exclusions)
+  }
+
+  claim document.original == old document.original and document.targets == old document.targets
+  claim document.max_intermediates == old document.max_intermediates
+  claim document.task_seconds == old document.task_seconds
+
+  if document.is_overdue(pair.to, now) { document.revoke(pair.to, :overdue) }
+  document.assign(pair, name, now) else panic("a task that's offered is ready or overdue")
 }
 
 fn task_of(id: DocumentId, document: Document, pair: Pair, job: Job) -> Task {
@@ -213,6 +271,7 @@ pub fn return_task(edit state: State, name: Str, returned: Translation) -> Revis
 
   claim leaves_other_versions(old state, state, returned.document, returned.language)
   claim keeps_requests(old state, state) and leaves_translators(old state, state)
+  claim keeps_exclusions(old state, state)
 
   Translation { document: id, language, source_revision, text } = returned
   var document = state.submissions.get(id)?.document else fail Rejection.not_held
