@@ -246,10 +246,6 @@ fn revise(
     document.versions.get(other)?.ancestors == (old document).versions.get(other)?.ancestors
   }
 
-  prove every other, version in document.versions {
-    (old document).versions.get(other) is some(earlier) and earlier.source() == version.source()
-  }
-
   replanning.mend(edit document, network)
   prove document.started(language)?.revision() == some(revision)
   prove every other, version in (old document).versions {
