@@ -1,7 +1,8 @@
 # Notes
 
 ## Open questions
-None. The owner's answers are under "Settled questions".
+- Should exclusions be limited? Each takes about 200 bytes until it's ended or its document is deleted, and they're accepted even when plans have filled the memory. So mass declining, of the order of a million tasks on a full 1 GB server, could use up the room that rule 8 keeps for returning tasks. For now there's no limit, since the ticket gives none.
+- Should `task_seconds` be accepted as `3.0` or `1e3`? For now those are `malformed`, as for every other whole number.
 
 ## Rules that must always hold
 1. No version passes through more intermediate languages than I allowed.
@@ -50,6 +51,7 @@ None. The owner's answers are under "Settled questions".
 - An overdue task is on offer only in its own pair, so it takes no detour. A takeover replans nothing.
 - A translator whose task is declined, recalled or taken over is excluded from that language of that document, from any source, until they're readmitted. Plans for the document count them as handling no pair into it.
 - An exclusion stays in `status` even if its language is no longer in the plan, or is finished.
-- Declining, recalling or readmitting replans the document before the reply. If memory is too full for a larger plan, it keeps its old one, and the whole queue is replanned when there's room, as after a registration.
+- Declining, recalling or readmitting replans the document before the reply. If memory is too full for the new plan, it keeps its old one, and the whole queue is replanned when there's room, as after a registration.
+- If several of a translator's connections wait, they're given tasks one after another, in no fixed order.
 - A wait for a task ends early, with `no_task`, if the client sends another request. If the client closes its sending side, the wait ends with no reply.
 - A deleted or replaced text can stay in the data folder's files for up to a day.

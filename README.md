@@ -1,6 +1,6 @@
 # Relay Translation Queue
 
-A TCP work queue for a language service. Translators register their language pairs and daily capacity, and requesters submit a text with its target languages. Where a pair has no translator, the server routes the text through intermediate languages, shares those versions among the targets, and releases each stage when its source is confirmed. It replans when someone leaves, requeues what a correction makes outdated, and reports the route behind every version.
+A TCP work queue for a language service. Translators register their language pairs and daily capacity, and requesters submit a text with its target languages. Where a pair has no translator, the server routes the text through intermediate languages, shares those versions among the targets, and releases each stage when its source is confirmed. It replans when someone leaves, lets a stuck task be declined, recalled or taken over, requeues what a correction makes outdated, and reports the route behind every version.
 
 ## Running it
 
@@ -56,10 +56,13 @@ Each request is a JSON object on one line, whose `op` names it. It gets one line
 | translator | `take_task` | optional `wait_seconds` | `task`, or `no_task` with the `reason` `nothing_ready`, `at_capacity` or `holding_too_many` |
 | translator | `held` | | `held`, with the `tasks` that they have yet to return |
 | translator | `return_task` | `document`, `language`, `source_revision`, `text` | `confirmed`, with the new `revision` |
-| requester | `submit` | `reference`, `language`, `targets`, `max_intermediates`, `text` | `status`, with the `document`'s number |
-| requester | `status` | `document` | `status`, with `finished`, the `unrouted` targets, and each version's `route` and `state`, which is `blocked`, `ready`, `held` or `finished` |
+| translator | `decline` | `document`, `language`, `source_revision` | `ok`, or `not_held` unless they hold that task |
+| requester | `submit` | `reference`, `language`, `targets`, `max_intermediates`, `text`, optional `task_seconds` | `status`, with the `document`'s number |
+| requester | `status` | `document` | `status`, with `finished`, the `unrouted` targets, and each version's `route` and `state`, which is `blocked`, `ready`, `held`, `overdue` or `finished` |
 | requester | `list` | optional `after`, a document's number | `list`, with the next 100 `documents` |
 | requester | `delete` | `document` | `ok`. Its texts and tasks go too |
+| requester | `recall` | `document`, `language`, `translator` | `status`, or `not_held` unless that translator holds that version |
+| requester | `readmit` | `document`, `language`, `translator` | `status`. It ends that exclusion, if there's one |
 | either | `read_version` | `document`, `language` | `version`, with its `revision`, `route` and `text` |
 | either | `correct` | `document`, `language`, the `revision` that it replaces, `text` | `corrected`, with the new `revision` and what was `requeued` |
 
@@ -67,13 +70,13 @@ A language is a lower-case code, such as `mt` or `pt-br`. A revision is a number
 
 A refusal is `{"reply":"error","code":…,"message":…}`. Its code is `malformed`, `exists`, or one of those in src/rejection.stet. A failed sign-in, `too_many_connections` or a line that's too long also closes the connection, as do ten idle minutes.
 
-After a lost reply or `outcome_unknown`, it's safe to send a request again. A repeated `submit` gets `exists` with the document's number, since a requester's references are unique. The exception is `take_task`, which may have given out a task: ask for `held`, and get that task's text with `read_version`.
+After a lost reply or `outcome_unknown`, it's safe to send a request again. A repeated `submit` gets `exists` with the document's number, since a requester's references are unique, and a repeated `decline` or `recall` gets `not_held`. The exception is `take_task`, which may have given out a task: ask for `held`, and get that task's text with `read_version`.
 
 | Limit | |
 |-|-|
 | A text | 1 MiB |
 | A caller | 100 connections at once |
-| A document | 100 targets, and a `max_intermediates` of 0 to 10 |
+| A document | 100 targets, a `max_intermediates` of 0 to 10, and a `task_seconds` of 1 to 2,592,000 |
 | A requester | 100,000 documents, with `TARGET_QUOTA` targets between them, which is 250,000 if it's unset |
 | A translator | 1,000 pairs, 500 tasks held at once, and a wait of an hour |
 | The service | 200 languages |
@@ -82,15 +85,26 @@ After a lost reply or `outcome_unknown`, it's safe to send a request again. A re
 
 At the default, one requester can take **up to about 1.2 GB of memory**, if each target needs ten intermediates of its own. More usual documents take 80 to 200 MB: 80 with 23 targets each and one intermediate, and 200 with 100 targets behind a shared chain of ten. Allow up to a fifth more as they're translated.
 
+## Deadlines and exclusions
+
+If a document has `task_seconds`, each of its tasks is due that long after it's taken, even if the server is down meanwhile. Such a task has `due_at` in `take_task` and `held`. In `status`, a version that someone holds has any `due_at`, and has `taken_at` unless an earlier build gave it out. Both are RFC 3339 times in UTC.
+
+From `due_at` on, the version is `overdue`, and `list` marks its document `"overdue":true`. Its holder can still return it, but it's also on offer to the pair's other translators, in the usual order. Whoever takes it takes it over, with a fresh deadline.
+
+A translator whose task is declined, recalled or taken over is **excluded** from translating that document into that language, from any source, until its requester sends `readmit`. The document is planned as if they handled no pair into that language, so a target may take a detour or become unrouted. `status` lists any exclusions in `excluded`, each with `language`, `translator` and `why`, which is `declined`, `recalled` or `overdue`.
+
+Data from before deadlines opens as it is, and takes up to a tenth more memory. Once this build has given out a task, or saved a deadline or an exclusion, the older build can't open the data, so take a backup first.
+
 ## When memory is full
 
 `STET_MEMORY` sets the memory limit, which is otherwise the machine's. So that translators can always take and return tasks, plans stop growing well short of it: when the memory in use reaches three fifths of the limit less 48 MB, or a third of the limit if that's more. That's about 570 MB of 1 GB, and 32 MB of 96 MB. Then:
 
 - Submissions get `try_later`, as does a correction that would make its document's plan larger.
 - **Replanning waits, even for a small document.** It goes through the documents in order, and stops at the first whose plan would grow. Until there's room, the rest keep their old plans, so a target can stay unrouted or wait for a translator who has left. It resumes by itself, once documents are deleted or the limit is raised.
+- Declining, recalling, readmitting and taking over still work. If the document's new plan is larger, it waits like the rest. Each exclusion takes about 200 bytes, and nothing limits their number.
 - Translators go on taking and returning tasks, or leave. With a limit under 96 MB, there may be no room for the longest texts.
 
-Data that was saved under a higher limit, or by an earlier build, can be past that point already. At three quarters of the limit, registrations get `try_later` too, and only a small reserve is left for translators. It doesn't cover a long text, or a return that releases dozens of tasks, so raise the limit or delete documents.
+Data that was saved under a higher limit, or by an earlier build, can be past that point already. At three quarters of the limit, registrations get `try_later` too, and only a small reserve is left for translators. It doesn't cover a long text, or a return that releases dozens of tasks, so raise the limit or delete documents. Near that point, all replanning waits if more than about 650 pairs are on offer.
 
 Deleting or correcting a document needs room for the texts that it removes. Replies that carry a text take turns when memory is short, and one that waits too long gets `try_later` and a closed connection.
 
@@ -109,39 +123,44 @@ A document's texts are private, but some facts about it do get out.
 The numbers are those of the rules in NOTES.md.
 
 **Proved for every change that the server saves,** including those of requests that are added later
-- (1) No version has more intermediate languages than its document's limit, and a document's owner, targets and limit never change. This doesn't rest on the planner: each of its steps is checked as it's added.
+- (1) No version has more intermediate languages than its document's limit, and a document's owner, targets, limit and `task_seconds` never change. This doesn't rest on the planner: each of its steps is checked as it's added.
 - (2, 3) Whoever holds a task handles its pair. A translation that's held or finished is of its source's present, confirmed revision.
-- (4, 5) A held or finished version keeps its route and its translator. It's undone only if a version that it's derived from is corrected, its holder no longer handles the pair, or its document is deleted.
+- (4, 5) A held or finished version keeps its route and its translator, unless a version that it's derived from is corrected, its holder no longer handles the pair or is excluded from it, or its document is deleted.
 - (5) A version has a saved text exactly when it's confirmed, and a text is only replaced under a new revision.
 - (6) Each task that's given out is counted for that UTC day, within its translator's capacity. Nothing else changes a count.
 - (7) A change that adds or deletes a document, or gives out, confirms or corrects a version, touches no other document.
 - (10) A version that's recorded as corrected by the requester stays so, until a version that it's derived from is corrected or its document is deleted.
+- (11) Nobody holds, or has finished, a version that they're excluded from.
+- (12, 13) A version has at most one holder. Its time is counted from when it's given out, and it passes straight from one holder to another only once it's due, by the server's clock.
 
-These rules don't know who is asking, so whose document it is, and that a corrector's role is recorded truly, come under the next heading.
+These rules don't know who is asking, so whose document it is, who ends an exclusion, and that a corrector's role is recorded truly, come under the next heading.
 
-`State.rules` also checks each change as it runs, for the holder's pair and for all that's marked 5, 6, 7 or 10 above, and nothing is saved if one is broken.
+`State.rules` also checks each change as it runs, for the holder's pair and for all that's marked 5, 6, 7, 10 or 13 above, and nothing is saved if one is broken.
 
 **Proved of the function that carries out each request**
-- `submit` saves a new document with the owner, text, targets and limit that it was given. It succeeds only if the owner's count of targets and the new ones are within the quota, and says `too_many_targets` only if they aren't. `delete` works for the owner and nobody else.
-- `take_task` gives only a task that was waiting, with its source's saved text, and saves it as held by that translator. `held` lists all that they hold, and nothing else.
+- `submit` saves a new document with the owner, text, targets, limit and `task_seconds` that it was given. It succeeds only if the owner's count of targets and the new ones are within the quota, and says `too_many_targets` only if they aren't. `delete` works for the owner and nobody else.
+- `take_task` gives only a task that was waiting, or that was someone else's and is due. It comes with its source's saved text and its deadline, and is saved as held by that translator. `held` lists all that they hold, and nothing else.
 - `return_task` always works for the holder who names the task's source revision, and saves their text. For anyone else it changes nothing.
-- `correct` works for the owner, or for the version's translator while they handle its pair and the owner hasn't corrected it, if they name its present revision. It saves the text, keeps the version's translator and records the corrector's role. Exactly the derived versions that were held or finished stop being so, lose their texts and are named in the reply. If every target has a route and every pair in the plan is on offer, all versions keep their routes.
+- `correct` works for the owner, or for the version's translator while they handle its pair and the owner hasn't corrected it, if they name its present revision. It saves the text, keeps the version's translator and records the corrector's role. Exactly the derived versions that were held or finished stop being so, lose their texts and are named in the reply. If every target has a route and every pair in the plan is among those that the document may use, all versions keep their routes.
+- `decline` works for the holder who names the task's source revision, and `recall` for the owner who names its holder. Each releases just that task. For anyone else they change nothing.
+- (11) Declining, recalling and taking over exclude the translator who held the task, for that reason, and nothing else excludes anyone. `readmit` works only for the owner, and ends just the exclusion that it names. No other request ends one, short of deleting the document, and nor does replanning.
 - `register` and `leave` release exactly that translator's tasks in pairs that they no longer handle, and write no document in which they held no task. Replanning leaves every held or finished version as it was.
 - `read_version` gives a finished version's saved text to its owner, to whoever holds a task that's made from it, and to its translator while they may correct it. Everyone else gets `not_found`.
-- `status` lists every version. It and `list` call a document finished exactly when all its targets are confirmed.
+- `status` lists every version. It and `list` call a document finished exactly when all its targets are confirmed. They call a version or a document overdue exactly when it has a held task that's due.
 - A route from `read_version` or `status` leads from the original to its version, through the sources, translators and correctors on record.
-- The replies to `status`, `delete`, `read_version`, `correct` and `return_task`, including refusals, don't depend on a document in which the caller has no part. Nor do they depend on a text that the caller may not read, unless it's their own uncorrected translation. `list` and `exists` name only the caller's documents.
+- The replies to `status`, `delete`, `read_version`, `correct`, `return_task` and `decline`, including refusals, and whether `recall` or `readmit` is refused, don't depend on a document in which the caller has no part. Nor do they depend on a text that the caller may not read, unless it's their own uncorrected translation. `list` and `exists` name only the caller's documents.
 
 **Where the proofs stop.** They take the store's word for what it saves and indexes, and say nothing of a request that panics or that a full store refuses, which saves nothing. The privacy proof compares one reply at a time, and doesn't cover timing. Data that an earlier build saved isn't checked again, and where a translator had already overwritten the requester's correction, they keep their say.
 
 **Only tested**
 - Sign-in, that each request reaches its function with the right caller, and that the reply is sent as that function returned it.
-- That a valid `submit` or `register` is accepted, and which targets `status` calls unrouted.
+- That a valid `submit` or `register` is accepted, which targets `status` calls unrouted, the exclusions that it lists, and the times in it and in `held`.
+- That plans leave out excluded translators, and that declining, recalling and readmitting replan their document.
 - (9) That a requester's count of targets is that of their saved documents, also after a restart and when submissions race. The order of `submit`'s refusals, and reading `TARGET_QUOTA`.
 - That the planner finds a shortest route whenever there's one, and adds no intermediate that the rest of the plan could do without. Its sharing is greedy, so it may not use the fewest possible.
-- That the pairs on offer follow the registrations, that a change to them starts a replan, that a ready task is given out, oldest document first, and that every target with a route is finished if people keep working. Random histories of several documents and requesters are compared with a plain record for these.
-- That the replies to `submit`, `list` and `take_task` give away no more of another requester's documents than "What others can learn" says. The same requests are sent to servers that differ only in those documents.
+- That the pairs on offer follow the registrations, that a change to them starts a replan, that a ready or overdue task is given out, oldest document first, and that every target with a route is finished if people keep working. Random histories of several documents and requesters are compared with a plain record for these.
+- That the replies to `submit`, `list`, `take_task`, `recall` and `readmit` give away no more of another requester's documents than "What others can learn" says. The same requests are sent to servers that differ only in those documents.
 - Waiting, races between clients, and that confirmed changes survive crashes and disk faults.
 - (8) That plans leave room to take and return tasks, what else works when memory is full, and that one caller's connections don't shut others out.
 
-The scripts in test/ try the built server at its largest sizes, with full memory and with crowds of connections, and slow/load.py times it under load. NOTES.md has the open questions and the finer rules.
+The scripts in test/ try the built server at its largest sizes, with full memory, with crowds of connections and on an earlier build's data, and slow/load.py times it under load. NOTES.md has the open questions and the finer rules.
