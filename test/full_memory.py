@@ -1,6 +1,5 @@
 #!/usr/bin/env python3
 """Checks what still works once one requester's documents have filled the server's memory."""
-import contextlib
 import sys
 import time
 from concurrent.futures import ThreadPoolExecutor
@@ -119,7 +118,8 @@ def exclusions_work_and_their_larger_plans_wait():
             eventually(lambda: len(rita.call("status", "status", document=id)["versions"]) == 3)
 
 
-LIMITS = range(84 << 10, 64 << 10, -512)
+# The first has to leave room even in an unoptimized build, whose code takes about 5 MB more.
+LIMITS = range(92 << 10, 64 << 10, -512)
 CROWD = [f"crowd-{i}" for i in range(9)]
 NAMES = ["ann", "bo"] + CROWD + [f"newcomer-{kib}" for kib in LIMITS]
 
@@ -166,12 +166,7 @@ def the_reserve_covers_exclusions():
         french = ann.call("task", "take_task")["task"]
         save_many_plans()
 
-    def refuses_to_register(kib):
-        """Registering goes through all the pairs too, so near the limit it may be cut off instead."""
-        with contextlib.suppress(ConnectionResetError):
-            return is_full(kib)
-
-    with server(NAMES, STET_MEMORY=f"{next(filter(refuses_to_register, LIMITS)) - 512}K"):
+    with server(NAMES, STET_MEMORY=f"{next(filter(is_full, LIMITS)) - 512}K"):
         ann, rita = Client("ann"), Client("rita", "requester")
         ann.decline(french)
         rita.call("status", "readmit", document=1, language="fr", translator="ann")
