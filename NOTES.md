@@ -1,11 +1,10 @@
 # Notes
 
 ## Open questions
-- Should exclusions be limited? Each takes about 200 bytes until it's ended or its document is deleted, and they're accepted even when plans have filled the memory. So mass declining, of the order of a million tasks on a full 1 GB server, could use up the room that rule 8 keeps for returning tasks. For now there's no limit, since the ticket gives none.
-- Should `task_seconds` be accepted as `3.0` or `1e3`? For now those are `malformed`, as for every other whole number.
+- What should `set_limit` do if a held or finished version already has more intermediates than the new limit? The ticket has the number apply and the version stay, which would break rule 1, and dropping the version would break rule 5. For now it gets `limit_too_low` and changes nothing, even if no target needs that version. The requester can recall a held one first, but a finished one goes only if a version that it's derived from is corrected.
 
 ## Rules that must always hold
-1. No version passes through more intermediate languages than I allowed.
+1. No version passes through more intermediate languages than I allowed, which is my document's present limit.
 2. I'm only given a task in a pair that I handle, and only after its source is confirmed.
 3. Correcting a version requeues exactly the translations derived from it, so nothing made from an outdated text counts as finished.
 4. The route reported for a finished version is the one that its text really took.
@@ -18,6 +17,8 @@
 11. A translator who is excluded from a version of my document is never given it, until I readmit them.
 12. A task has one holder at a time, and only the holder's text is confirmed, even when a return races with a recall or a takeover.
 13. Nobody takes over my task before it's due.
+14. Only I can change my document's limit, and doing so changes no other document.
+15. Once I've raised my limit, every target that can be reached within it has a route.
 
 ## Settled questions
 - A version is confirmed once its translator has returned it and it's saved, and an original once it's submitted. There's no review step.
@@ -26,10 +27,12 @@
 - A translator who is full for today is still available, so the task waits for tomorrow and takes no detour.
 - A correction requeues even an intermediate version that no target needs any more.
 - What README.md lists under "What others can learn" is outside rule 7.
-- A version isn't translated again to open a route. If a held or finished one is too deep, a target stays unrouted.
+- A version isn't translated again to open a route. If a held or finished one is too deep, a target stays unrouted. So in rule 15, a target is reached by way of the routes that those versions already have.
 - The planner shares one stage at a time, from the furthest targets back, and may not find the fewest translations.
 - A withdrawn requester's documents stay and are still translated, since a token is often withdrawn only to be replaced.
 - The limits of 200 languages and 100 connections stay. One translator may take up all the languages, or add any number of intermediates to a document by registering detours.
+- Exclusions aren't limited in number, though mass declining on a full server could use up the room that rule 8 keeps.
+- A `task_seconds` of `3.0` or `1e3` is `malformed`, as for every other whole number.
 
 ## Other rules
 - A target takes the fewest intermediates that it can, even if a longer route would share more. At each stage, targets and versions that are already started come first as sources, then the languages that serve the most of the next stage, and then greater capacity. No intermediate is planned if the others at its stage could do its work.
@@ -52,6 +55,7 @@
 - A translator whose task is declined, recalled or taken over is excluded from that language of that document, from any source, until they're readmitted. Plans for the document count them as handling no pair into it.
 - An exclusion stays in `status` even if its language is no longer in the plan, or is finished.
 - Declining, recalling or readmitting replans the document before the reply. If memory is too full for the new plan, it keeps its old one, and the whole queue is replanned when there's room, as after a registration.
+- A new limit, higher or lower, replans the document's unstarted work before the reply. If memory is too full for a larger plan, the request gets `try_later` and the old limit stays. Sending the present limit replans nothing.
 - If several of a translator's connections wait, they're given tasks one after another, in no fixed order.
 - A wait for a task ends early, with `no_task`, if the client sends another request. If the client closes its sending side, the wait ends with no reply.
 - A deleted or replaced text can stay in the data folder's files for up to a day.
