@@ -103,6 +103,10 @@ fn progress(id: Int = 1) -> Text {
   (routed + status.unrouted.map(language => "{language} unrouted")).join(", ")
 }
 
+fn limit_of(id: Int = 1) -> Int {
+  json.parse(send("rita", status_request(id))).at("max_intermediates").int()
+}
+
 const take_request = `{"op":"take_task"}`
 
 // Sums up a reply to take_task, as in "1 en>fr: Hello" or "at_capacity".
@@ -286,6 +290,14 @@ test "a repeated submission names the first, and each requester has their own re
     expect send("rita", submit_request("memo", "fr"))
       == `{"reply":"error","code":"exists","message":"you already have this reference","document":1}`
     expect kind(send("ray", submit_request("memo", "fr"))) == "status"
+  })
+}
+
+test "a status has the document's limit, even if that's 0" {
+  with_server(() => {
+    limit = each(0, 1, 10)
+    expect send("rita", submit_request("memo", "fr", limit)) == send("rita", status_request(1))
+    expect limit_of() == limit
   })
 }
 

@@ -341,6 +341,7 @@ fn World.check_all(self, onlooker: Caller, watched_id: Int) {
       @check_reading(Caller { name: record.owner, role: :requester }, id, language)
     }
 
+    expect @status(id).max_intermediates == record.limit
     expect @status(id).unrouted
       == record.targets.filter(target => not @can_reach(record, target, record.limit + 1))
     overdue = record.given.keys().filter(language => @is_overdue(record.given[language]))

@@ -1,6 +1,6 @@
 // What clients are told about a document and its routes.
 import json { Json }
-import ./document { Cause, Corrector, Document, Revision }
+import ./document { Cause, Corrector, Document, MaxIntermediates, Revision }
 import ./languages { Language }
 import ./state { DocumentId, Reference, Submission }
 import ./terms { is_due }
@@ -30,6 +30,7 @@ pub data Exclusion { language: Language, translator: Text, why: Cause }
 pub data Status {
   document: DocumentId,
   reference: Reference,
+  max_intermediates: MaxIntermediates,
   finished: Bool,
   unrouted: List<Language>,
   versions: List<VersionReport>,
@@ -48,6 +49,7 @@ pub fn status(id: DocumentId, submission: Submission, now: Moment) -> Status {
   }
 
   claim result.finished == has_every_target(submission.document)
+  claim result.max_intermediates == submission.document.max_intermediates
 
   document = submission.document
   var versions = document.versions.map((language, _) => describe(document, language, now))
@@ -55,6 +57,7 @@ pub fn status(id: DocumentId, submission: Submission, now: Moment) -> Status {
   Status {
     document: id,
     reference: submission.reference,
+    max_intermediates: document.max_intermediates,
     finished: document.is_finished(),
     unrouted: document.targets.filter(target => not document.versions.has(target)),
     versions,

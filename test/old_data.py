@@ -2,7 +2,7 @@
 """Checks that data from before deadlines and exclusions still opens.
 
 The fixture is the data folder of that build, less its reserved disk space. Ann and Bo registered
-en>fr, Rita submitted "Hello" for fr, and Ann took it.
+en>fr, Rita submitted "Hello" for fr with a limit of 1, and Ann took it.
 """
 import os
 import subprocess
@@ -22,6 +22,7 @@ with server(["ann", "bo"]):
 
     route = [{"from": "en", "to": "fr", "translator": "ann"}]
     assert french() == {"language": "fr", "state": "held", "route": route}, french()
+    assert rita.call("status", "status", document=1)["max_intermediates"] == 1
 
     rita.call("status", "recall", document=1, language="fr", translator="ann")
     assert Client("bo").call("task", "take_task")["text"] == "Hello"
