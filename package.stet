@@ -7,3 +7,4 @@ limits src/main.stet
   may edit $--data, data
   nobody may use saved_state.Tx.skip_proof
   only src/exclusions may use src/document.Document.readmit
+  only src/submissions may use src/document.Document.set_limit

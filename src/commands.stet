@@ -9,8 +9,8 @@ import ./callers { Caller }
 import ./exclusions
 import ./plan_memory
 import ./protocol {
-  Assignment, Correction, HeldTasks, Idle, Listing, NewDocument, Patience, Receipt, Registration,
-  Reply, Request, TaskName, Translation, VersionName,
+  Assignment, Correction, HeldTasks, Idle, Listing, NewDocument, NewLimit, Patience, Receipt,
+  Registration, Reply, Request, TaskName, Translation, VersionName,
 }
 import ./rejection { Rejection }
 import ./reply_memory
@@ -61,6 +61,7 @@ fn run(
       status(database.state(), caller.name_as(:requester), named.document, Clock.now())
     :list(page) => list(caller.name_as(:requester), page.after)
     :delete(named) => delete(caller.name_as(:requester), named.document)
+    :set_limit(new) => set_limit(caller.name_as(:requester), new)
     :recall(named) => recall(caller.name_as(:requester), named)
     :readmit(named) => readmit(caller.name_as(:requester), named)
     :read_version(named) => read_version(edit connection, caller, named)
@@ -135,6 +136,16 @@ fn list(owner: Str, after: DocumentId?) -> Reply {
 fn delete(owner: Str, id: DocumentId) -> Reply {
   database.change(rules.no_caller(), (state, _) => submissions.delete(edit state, owner, id))
   :ok
+}
+
+fn set_limit(owner: Str, new: NewLimit) -> Reply {
+  allowance = plan_memory.allowance()
+  database.change(rules.no_caller(), (state, tx) => {
+    size_before = state.plans_size()
+    submissions.set_limit(edit state, owner, new)
+    allowance.check(state, size_before)
+    status(state, owner, new.document, tx.now)
+  })
 }
 
 fn recall(owner: Str, named: Assignment) -> Reply {

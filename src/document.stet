@@ -103,13 +103,12 @@ pub type Document {
   // where it came from or who translated it.
   claim every method { keeps_history(old self, self) }
 
-  // What the requester asked for never changes.
+  // What the requester asked for never changes, apart from the limit, which one method sets.
   claim every method {
-    @original == old @original
-      and @targets == old @targets
-      and @max_intermediates == old @max_intermediates
-      and @task_seconds == old @task_seconds
+    @original == old @original and @targets == old @targets and @task_seconds == old @task_seconds
   }
+
+  claim every method except [set_limit] { @max_intermediates == old @max_intermediates }
 
 pub Document is store.Row
 
@@ -182,6 +181,18 @@ pub fn Document.set_plan(edit self, steps: [Pair]) {
 
   @drop_waiting()
   for step in steps { @add_step(step) }
+}
+
+// Drops the versions that nobody has started, so it then needs a new plan. Returns false if one
+// that's held or finished has too many intermediates for this limit.
+pub fn Document.set_limit(edit self, limit: MaxIntermediates) -> Bool {
+  if @versions.any((_, it) => it.stage is not :waiting and it.ancestors.size > limit + 1) {
+    return false
+  }
+
+  @drop_waiting()
+  @max_intermediates = limit
+  true
 }
 
 // Work that's under way or finished is left exactly as it was, and no more is started.

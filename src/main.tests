@@ -608,6 +608,7 @@ test "a namesake in the other role can make none of a caller's requests" {
       status_request(1),
       `{"op":"list"}`,
       delete_request(1),
+      limit_request(0),
       assignment_request("recall", "fr", "ann"),
       assignment_request("readmit", "fr", "ann"),
     ] {
@@ -1238,13 +1239,12 @@ test "a return that races with a recall is either confirmed or refused" {
 
 // ## Deadlines
 
-fn timed_request(reference: Str, targets: Str, seconds: Str) -> Text {
-  submit_request(reference, targets, limit: 1)
-    .replace(`"text"`, "\"task_seconds\":{seconds},\"text\"")
+fn timed_request(reference: Str, targets: Str, seconds: Str, limit: Int = 1) -> Text {
+  submit_request(reference, targets, limit).replace(`"text"`, "\"task_seconds\":{seconds},\"text\"")
 }
 
-fn submit_timed(reference: Str, targets: Str, seconds: Int) {
-  expect kind(send("rita", timed_request(reference, targets, "{seconds}"))) == "status"
+fn submit_timed(reference: Str, targets: Str, seconds: Int, limit: Int = 1) {
+  expect kind(send("rita", timed_request(reference, targets, "{seconds}", limit))) == "status"
 }
 
 // Returns `taken_at` and `due_at` for the first translation of the first document.
@@ -1416,6 +1416,142 @@ test "when a late return races with two takeovers, only one of the three succeed
       "",
     ) | ("not_held", "1 en>fr: Hello, nothing_ready", "not_finished", "fr ann overdue")
     expect held("bo").size + held("cy").size == if kind(returned) == "confirmed" { 0 } else { 1 }
+  })
+}
+
+// ## Changing the limit
+
+fn limit_request(limit: Int, id: Int = 1) -> Text {
+  request("set_limit").put("document", id).put("max_intermediates", limit).finish()
+}
+
+// Rita sets a limit. Returns "ok" if she gets the new status, or else an error's code, in which
+// case her status is as it was.
+fn set_limit(limit: Int, id: Int = 1) -> Text {
+  before = send("rita", status_request(id))
+  reply = send("rita", limit_request(limit, id))
+  if kind(reply) != "status" {
+    expect send("rita", status_request(id)) == before
+    return kind(reply)
+  }
+
+  expect reply == send("rita", status_request(id)) and limit_of(id) == limit
+  "ok"
+}
+
+fn register_french_relay() {
+  register("ann", "en>fr")
+  register("bo", "fr>mt")
+}
+
+test "a higher limit routes that document alone, and a waiting translator is given its task" {
+  with_server(() => {
+    register_french_relay()
+    for reference in ["a", "b"] { submit(reference, "mt", limit: 0) }
+    expect progress(1) == "mt unrouted" and progress(2) == "mt unrouted"
+    expect set_limit(1, id: 2) == "ok" and progress(2) == "en>fr ready, en>fr>mt blocked"
+    expect limit_of(1) == 0 and progress(1) == "mt unrouted"
+
+    expect take_task("ann") == "2 en>fr: Hello"
+    begin_waiting("ann", seconds: 60)
+    expect kind(send("rita", limit_request(10))) == "status"
+    expect arrived("ann") == "1 en>fr: Hello"
+  })
+}
+
+test "a lower limit drops a route that nobody has started, and outlasts a restart" {
+  with_server(() => {
+    register_french_relay()
+    submit("memo", "mt", limit: 1)
+    expect set_limit(0) == "ok" and progress() == "mt unrouted"
+    expect take_task("ann") == "nothing_ready"
+
+    restart()
+    register("cy", "en>de de>mt")
+    expect limit_of() == 0 and progress() == "mt unrouted"
+  })
+}
+
+test "a new limit leaves held and finished versions as they are, with their deadlines" {
+  with_server(() => {
+    register("ann", "en>de en>fr")
+    register("bo", "fr>mt")
+    submit_timed("memo", "de fr mt", 600, limit: 0)
+    translate("ann", "Hallo")
+    expect take_task("ann") == "1 en>fr: Hello"
+    :status(before) = json.decode<Reply>(send("rita", status_request(1))) else panic("no status")
+    expect before.versions[1].revision == 2 and before.versions[2].due_at is not none
+
+    :status(after) = json.decode<Reply>(send("rita", limit_request(1))) else panic("no status")
+    expect after.versions[..3] == before.versions
+    expect progress() == "en>de finished, en>fr held, en>fr>mt blocked"
+    expect send("ann", return_request(held("ann")[0], "Bonjour"))
+      == `{"reply":"confirmed","revision":3}`
+    expect take_task("bo") == "1 fr>mt: Bonjour"
+  })
+}
+
+test "a higher limit plans no route through an excluded translator" {
+  with_server(() => {
+    register("ann", "en>mt fr>mt")
+    register("bo", "en>fr")
+    submit("memo", "mt", limit: 0)
+    turn_down("ann")
+    expect set_limit(1) == "ok" and excluded() == "mt ann declined" and progress() == "mt unrouted"
+    register("cy", "fr>mt")
+    expect progress() == "en>fr ready, en>fr>mt blocked"
+  })
+}
+
+test "the same limit again replans nothing, and another one does" {
+  with_server(() => {
+    register_french_relay()
+    submit("memo", "mt", limit: 1)
+    for (name, text) in [("ann", "Bonjour"), ("bo", "Bonġu")] { translate(name, text) }
+    register("cy", "en>mt")
+    expect correct("rita", "fr", 2, "Salut") == "mt"
+    expect progress() == "en>fr finished, en>fr>mt ready"
+    expect set_limit(1) == "ok" and progress() == "en>fr finished, en>fr>mt ready"
+    expect set_limit(each(2, 0)) == "ok" and progress() == "en>fr finished, en>mt ready"
+  })
+}
+
+test "only its owner sets a document's limit, to a whole number from 0 to 10" {
+  with_server(() => {
+    submit("memo", "mt", limit: 1)
+    before = send("rita", status_request(1))
+    expect kind(send("rita", `{"op":"set_limit","document":1}`)) == "malformed"
+    for number in ["-1", "11", "1.5", "2.0", "1e0", "null", `"2"`] {
+      expect kind(send("rita", limit_request(7).replace("7", number))) == "malformed"
+    }
+
+    expect set_limit(2, id: 99) == "not_found"
+    for limit in [1, 2] {
+      expect kind(send("ray", limit_request(limit))) == "not_found"
+    }
+
+    expect kind(send("ann", limit_request(2))) == "wrong_role"
+    expect send("rita", status_request(1)) == before and limit_of() == 1
+  })
+}
+
+test "a limit can't go below the intermediates of a version that's held or finished" {
+  with_server(() => {
+    register_french_relay()
+    submit("memo", "mt", limit: 5)
+    translate("ann", "Bonjour")
+    expect take_task("bo") == "1 fr>mt: Bonjour"
+    is_finished = each(false, true)
+    if is_finished { finish("bo", "Bonġu") }
+    expect set_limit(0) == "limit_too_low" and set_limit(1) == "ok"
+
+    if is_finished {
+      expect correct("rita", "fr", 2, "Salut") == "mt"
+    } else {
+      expect recall("mt", "bo") == "ok"
+    }
+
+    expect set_limit(0) == "ok" and progress() == "en>fr finished, mt unrouted"
   })
 }
 

@@ -25,6 +25,7 @@ pub type Request =
   | status(DocumentName)
   | list(Page)
   | delete(DocumentName)
+  | set_limit(NewLimit)
   | recall(Assignment)
   | readmit(Assignment)
   | read_version(VersionName)
@@ -62,6 +63,7 @@ pub data NewDocument {
 
 pub data Page { after: DocumentId? }
 pub data DocumentName { document: DocumentId }
+pub data NewLimit { document: DocumentId, max_intermediates: MaxIntermediates }
 pub data VersionName { document: DocumentId, language: Language }
 pub data Assignment { document: DocumentId, language: Language, translator: Text }
 

@@ -13,6 +13,7 @@ pub table Rejection    | message: Str {
   not_finished         | "that version isn't finished"
   not_yours            | "you can read that version, but not correct it"
   outdated             | "that isn't the version's present revision"
+  limit_too_low        | "a held or finished version already has more intermediates than that"
   too_many_languages   | "the service can't have more languages"
   too_many_connections | "you have to close one of your other connections first"
   too_many_documents   | "you can't have more documents"

@@ -157,8 +157,10 @@ pub State is saved_state.Stored {
     )
     proved require kept_deadlines
 
-    kept_requests =
-      tx.keeps_rule("a document's owner and limit never change", requests_are_fixed(before, after))
+    kept_requests = tx.keeps_rule(
+      "a document's owner and request never change",
+      requests_are_fixed(before, after),
+    )
     proved require kept_requests
 
     kept_others =

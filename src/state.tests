@@ -239,16 +239,16 @@ test "a task can't be taken over early, or be given a false starting time" {
   }) == expected
 }
 
-test "a document can't be given another owner or another limit" {
+test "a document can't be given another owner or other targets" {
   expect verdict(state => {
     _ = state.submissions.update(ready, submission => {
       if each(false, true) {
         submission.owner = "ray"
       } else {
-        submission.document = Document("en", ["mt"], 2)
+        submission.document = Document("en", ["de"], 1, task_seconds: 60)
       }
     })
-  }) == "a document's owner and limit never change"
+  }) == "a document's owner and request never change"
 }
 
 const others_rule = "other documents are left alone"
@@ -277,4 +277,12 @@ test "only replanning and giving up tasks may reach two documents" {
   }) == others_rule
 
   expect verdict(state => for id in [ready, held] { state.delete(id) }) == others_rule
+}
+
+test "a change to one document's limit can't reach another document" {
+  (reaches_another, expected) = each((false, "allowed"), (true, others_rule))
+  expect verdict(state => {
+    state.edit_document(ready, document => { expect document.set_limit(2) })
+    if reaches_another { state.edit_document(held, document => document.set_plan([])) }
+  }) == expected
 }

@@ -183,7 +183,7 @@ fn deadlines_stand(before: State, after: State, now: Moment) -> Bool {
 
 // ## Documents
 
-// A document's owner and what they asked for never change, so nor does its limit.
+// A document's owner and what they asked for never change, apart from its limit.
 fn requests_are_fixed(before: State, after: State) -> Bool {
   after.submissions.all_changes(before.submissions, (_, old_row, new_row) => {
     (some(earlier), some(later)) = (old_row, new_row) else return true
@@ -191,16 +191,16 @@ fn requests_are_fixed(before: State, after: State) -> Bool {
       and later.reference == earlier.reference
       and later.document.original == earlier.document.original
       and later.document.targets == earlier.document.targets
-      and later.document.max_intermediates == earlier.document.max_intermediates
       and later.document.task_seconds == earlier.document.task_seconds
   })
 }
 
 // Only replanning and giving up tasks reach several documents. A change that adds or deletes one,
-// or gives out, confirms or corrects one of its versions, leaves the rest alone.
+// sets its limit, or gives out, confirms or corrects one of its versions, leaves the rest alone.
 fn leaves_others_alone(before: State, after: State) -> Bool {
   after.submissions.all_changes(before.submissions, (id, earlier, later) => {
-    adds_no_work(earlier, later)
+    (adds_no_work(earlier, later)
+        and later?.document.max_intermediates == earlier?.document.max_intermediates)
       or after.submissions.all_changes(before.submissions, (other, _, _) => other == id)
   })
 }

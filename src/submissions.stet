@@ -3,7 +3,7 @@ import json { Json }
 import ./document { Confirmation, Document }
 import ./languages { Language }
 import ./planner
-import ./protocol { NewDocument }
+import ./protocol { NewDocument, NewLimit }
 import ./rejection { Rejection }
 import ./reports { has_every_target }
 import ./state { DocumentId, Reference, SavedText, State, Submission }
@@ -129,6 +129,16 @@ pub fn list(state: State, owner: Str, after: DocumentId?, now: Moment) -> List<S
     finished: submission.document.is_finished(),
     overdue: submission.document.has_overdue_task(now),
   })
+}
+
+// A new limit is saved together with a plan that keeps to it.
+pub fn set_limit(edit state: State, owner: Str, new: NewLimit) {
+  var document = owned_by(state, owner, new.document).document
+  if document.max_intermediates == new.max_intermediates { return }
+
+  if not document.set_limit(new.max_intermediates) { fail Rejection.limit_too_low }
+  document.set_plan(planner.plan(document, state.network_for(document)))
+  state.set_document(new.document, document)
 }
 
 // Its tasks go with it, even those that are held.
