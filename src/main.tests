@@ -1555,6 +1555,47 @@ test "a limit can't go below the intermediates of a version that's held or finis
   })
 }
 
+test "a higher limit reaches a target by way of a finished version's own route" {
+  with_server(() => {
+    register("ann", "en>fr fr>it")
+    submit("memo", "it ga", limit: 1)
+    for text in ["Bonjour", "Ciao"] { translate("ann", text) }
+    register("bo", "en>it it>mt mt>ga")
+    expect set_limit(2) == "ok" and progress().ends_with("en>fr>it finished, ga unrouted")
+    expect set_limit(3) == "ok" and progress().ends_with("en>fr>it>mt>ga blocked")
+  })
+}
+
+test "when a lower limit races with taking a task that's too deep for it, only one succeeds" {
+  with_server(() => {
+    register_french_relay()
+    submit("memo", "mt", limit: 1)
+    translate("ann", "Bonjour")
+    (lowered, taken) = simulate(only: [], () => {
+      tasks.all(() => send("rita", limit_request(0)), () => take_task("bo"))
+    })
+
+    expect (kind(lowered), taken, limit_of(), progress()) is (
+      "status",
+      "nothing_ready",
+      0,
+      "en>fr finished, mt unrouted",
+    ) | ("limit_too_low", "1 fr>mt: Bonjour", 1, "en>fr finished, en>fr>mt held")
+  })
+}
+
+test "a higher limit that races with a registration still gets its route" {
+  with_server(() => {
+    register("ann", "en>fr")
+    submit("memo", "mt", limit: 0)
+    (raised, _) = simulate(only: [], () => {
+      tasks.all(() => send("rita", limit_request(1)), () => register("bo", "fr>mt"))
+    })
+
+    expect kind(raised) == "status" and progress() == "en>fr ready, en>fr>mt blocked"
+  })
+}
+
 // ## Listing and deleting
 
 fn delete_request(id: Int) -> Text { request("delete").put("document", id).finish() }
@@ -1687,7 +1728,7 @@ fn outsiders_replies(work: RaysWork) -> List<Text> {
     for _ in 0..2 { replies.push(send("ann", take_request)) }
     for id in 1..=4 {
       lines = [submit_request("memo", "fr"), `{"op":"list"}`, `{"op":"held"}`, status_request(id)]
-      for line in lines + guesses_about(id) {
+      for line in lines + guesses_about(id) + [limit_request(2, id), limit_request(0, id)] {
         for name in ["rita", "ann"] { replies.push(send(name, line)) }
       }
 
@@ -1785,6 +1826,21 @@ test "when memory is full, whatever would add to the plans waits until there's r
     for id in [2, 3] { expect progress(id) == "en>it ready, en>it>de blocked" }
     expect correct("rita", "en", 1, "Hi") == "de"
     submit("late", "fr")
+  })
+}
+
+test "when memory is full, a new limit is refused only if it makes the plan larger" {
+  with_server(() => {
+    register_french_relay()
+    for (reference, limit) in [("a", 0), ("b", 1)] { submit(reference, "mt", limit) }
+
+    runtime.simulate_memory_shortage(true)
+    expect set_limit(1) == "try_later" and set_limit(0) == "ok"
+    expect set_limit(10, id: 2) == "ok" and progress(2) == "en>fr ready, en>fr>mt blocked"
+    expect set_limit(0, id: 2) == "ok" and progress(2) == "mt unrouted"
+
+    runtime.simulate_memory_shortage(false)
+    expect set_limit(1) == "ok" and progress() == "en>fr ready, en>fr>mt blocked"
   })
 }
 
@@ -1892,6 +1948,21 @@ test "whatever fails, a takeover leaves the task with exactly one holder" {
       expect reply != "1 en>fr: Hello" and held("ann").size == 1 and excluded() == ""
     } else {
       expect held("ann").is_empty() and excluded() == "fr ann overdue"
+    }
+  })
+}
+
+test "whatever fails, a new limit and its plan are saved together or not at all" {
+  with_server(() => {
+    register_french_relay()
+    submit("memo", "mt", limit: 0)
+    reply = simulate(() => send("rita", limit_request(1)))
+
+    sign_everyone_in_again()
+    if limit_of() == 1 {
+      expect kind(reply) != "try_later" and progress() == "en>fr ready, en>fr>mt blocked"
+    } else {
+      expect kind(reply) != "status" and limit_of() == 0 and progress() == "mt unrouted"
     }
   })
 }

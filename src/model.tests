@@ -7,7 +7,7 @@ import ./callers { Caller }
 import ./document { TaskSeconds }
 import ./exclusions
 import ./languages { Language, Pair }
-import ./protocol { Assignment, Correction, NewDocument, TaskName, Translation }
+import ./protocol { Assignment, Correction, NewDocument, NewLimit, TaskName, Translation }
 import ./replanning
 import ./reports
 import ./roster
@@ -52,6 +52,11 @@ fn Record.text_of(self, language: Str) -> Text? {
 fn Record.history(self, language: Str) -> List<Given> {
   given = @given.get(language) else return []
   @history(given.task.from) + [given]
+}
+
+// The most that any held or finished version has passed through.
+fn Record.most_intermediates(self) -> Int {
+  @given.values().map(given => @history(given.task.from).size).max() else 0
 }
 
 type World {
@@ -159,6 +164,18 @@ fn World.delete(edit self, owner: Str, id: Int) {
   submissions.delete(edit @state, owner, id)
   @withdraw(id, @records[id].given.keys())
   @records.retain((other, _) => other != id)
+}
+
+fn World.set_limit(edit self, owner: Str, id: Int, limit: Limit) {
+  new = NewLimit { document: id, max_intermediates: limit }
+  if @records.get(id)?.owner != some(owner) {
+    expect submissions.set_limit(edit @state, owner, new) fails :not_found
+  } else if @records[id].most_intermediates() > limit {
+    expect submissions.set_limit(edit @state, owner, new) fails :limit_too_low
+  } else {
+    submissions.set_limit(edit @state, owner, new)
+    @records[id].limit = limit
+  }
 }
 
 fn World.change_roster(edit self, name: Str, offer: Translator?) {
@@ -342,6 +359,7 @@ fn World.check_all(self, onlooker: Caller, watched_id: Int) {
     }
 
     expect @status(id).max_intermediates == record.limit
+    expect @status(id).versions.all(version => version.route.size <= record.limit + 1)
     expect @status(id).unrouted
       == record.targets.filter(target => not @can_reach(record, target, record.limit + 1))
     overdue = record.given.keys().filter(language => @is_overdue(record.given[language]))
@@ -427,7 +445,7 @@ fn random_task_seconds(edit rng: random.Rng) -> TaskSeconds? {
 fn World.random_step(edit self, edit rng: random.Rng) {
   (name, owner, language) = (pick(edit rng, names), pick(edit rng, owners), pick(edit rng, codes))
   id = copy rng.choice(@records.keys()) else 1
-  match rng.below(62) {
+  match rng.below(66) {
     0..=3 => @change_roster(name, random_offer(edit rng))
     4 => @change_roster(name, none)
     5..=6 => if @records.size < max_documents {
@@ -454,6 +472,7 @@ fn World.random_step(edit self, edit rng: random.Rng) {
       @readmit(owner, Assignment { document: task.document, language: task.to, translator })
     }
     46..=48 => @pass_time(pick(edit rng, [1ms, 999ms, 1s, 12h]))
+    49..=52 => @set_limit(owner, id, rng.below(4))
     else => if rng.choice(@holds(name)) is some(task) { @return_task(name, task) }
   }
 }

@@ -118,6 +118,26 @@ def exclusions_work_and_their_larger_plans_wait():
             eventually(lambda: len(rita.call("status", "status", document=id)["versions"]) == 3)
 
 
+def only_a_limit_that_enlarges_its_plan_is_refused():
+    with server(["ann", "bo"], ["rita", "ray"], STET_MEMORY="96M"):
+        rita, ray = Client("rita", "requester"), Client("ray", "requester")
+        Client("ann").register([("en", "fr"), ("fr", "mt")])
+        small = rita.submit("small", ["mt"], limit=1)["document"]
+        large = rita.submit("large", TARGETS, limit=0)
+        fill_memory(1_000, TARGETS, CHAIN)
+
+        rita.call("try_later", "set_limit", document=large["document"], max_intermediates=10)
+        assert rita.call("status", "status", document=large["document"]) == large
+        for limit, unrouted in [(10, []), (0, ["mt"])]:
+            status = rita.call("status", "set_limit", document=small, max_intermediates=limit)
+            assert status["unrouted"] == unrouted
+
+        for id in range(3, 903):
+            ray.call("ok", "delete", document=id)
+        assert not rita.call("status", "set_limit", document=large["document"],
+                             max_intermediates=10)["unrouted"]
+
+
 # The first has to leave room even in an unoptimized build, whose code takes about 5 MB more.
 LIMITS = range(92 << 10, 64 << 10, -512)
 CROWD = [f"crowd-{i}" for i in range(9)]
@@ -177,5 +197,5 @@ def the_reserve_covers_exclusions():
 
 run_apart(a_translator_can_leave, accepted_documents_are_finished, a_held_task_is_returned,
           a_held_task_is_returned_on_a_larger_server, replanning_resumes_when_documents_are_deleted,
-          exclusions_work_and_their_larger_plans_wait, the_reserve_covers_taking_and_returning,
-          the_reserve_covers_exclusions)
+          exclusions_work_and_their_larger_plans_wait, only_a_limit_that_enlarges_its_plan_is_refused,
+          the_reserve_covers_taking_and_returning, the_reserve_covers_exclusions)
