@@ -55,7 +55,7 @@
 - A translator whose task is declined, recalled or taken over is excluded from that language of that document, from any source, until they're readmitted. Plans for the document count them as handling no pair into it.
 - An exclusion stays in `status` even if its language is no longer in the plan, or is finished.
 - Declining, recalling or readmitting replans the document before the reply. If memory is too full for the new plan, it keeps its old one, and the whole queue is replanned when there's room, as after a registration.
-- A new limit, higher or lower, replans the document's unstarted work before the reply. If memory is too full for a larger plan, the request gets `try_later` and the old limit stays. Sending the present limit replans nothing.
+- A new limit, higher or lower, replans the document's unstarted work before the reply. If memory is too full for a larger plan, or even to work one out, the request gets `try_later` and the old limit stays. Sending the present limit replans nothing.
 - If several of a translator's connections wait, they're given tasks one after another, in no fixed order.
 - A wait for a task ends early, with `no_task`, if the client sends another request. If the client closes its sending side, the wait ends with no reply.
 - A deleted or replaced text can stay in the data folder's files for up to a day.

@@ -142,7 +142,7 @@ fn set_limit(owner: Str, new: NewLimit) -> Reply {
   allowance = plan_memory.allowance()
   database.change(rules.no_caller(), (state, tx) => {
     size_before = state.plans_size()
-    submissions.set_limit(edit state, owner, new)
+    submissions.set_limit(edit state, owner, new, allowance.can_plan)
     allowance.check(state, size_before)
     status(state, owner, new.document, tx.now)
   })

@@ -169,11 +169,11 @@ fn World.delete(edit self, owner: Str, id: Int) {
 fn World.set_limit(edit self, owner: Str, id: Int, limit: Limit) {
   new = NewLimit { document: id, max_intermediates: limit }
   if @records.get(id)?.owner != some(owner) {
-    expect submissions.set_limit(edit @state, owner, new) fails :not_found
+    expect submissions.set_limit(edit @state, owner, new, can_plan: true) fails :not_found
   } else if @records[id].most_intermediates() > limit {
-    expect submissions.set_limit(edit @state, owner, new) fails :limit_too_low
+    expect submissions.set_limit(edit @state, owner, new, can_plan: true) fails :limit_too_low
   } else {
-    submissions.set_limit(edit @state, owner, new)
+    submissions.set_limit(edit @state, owner, new, can_plan: true)
     @records[id].limit = limit
   }
 }

@@ -131,12 +131,14 @@ pub fn list(state: State, owner: Str, after: DocumentId?, now: Moment) -> List<S
   })
 }
 
-// A new limit is saved together with a plan that keeps to it.
-pub fn set_limit(edit state: State, owner: Str, new: NewLimit) {
+// A new limit is saved only together with its plan, so it's refused if there's no memory to plan
+// in.
+pub fn set_limit(edit state: State, owner: Str, new: NewLimit, can_plan: Bool) {
   var document = owned_by(state, owner, new.document).document
   if document.max_intermediates == new.max_intermediates { return }
 
   if not document.set_limit(new.max_intermediates) { fail Rejection.limit_too_low }
+  if not can_plan { fail Rejection.try_later }
   document.set_plan(planner.plan(document, state.network_for(document)))
   state.set_document(new.document, document)
 }

@@ -194,6 +194,10 @@ def the_reserve_covers_exclusions():
         assert Client(CROWD[0]).call("task", "take_task", wait_seconds=10)["task"]["document"] == 1
         rita.call("status", "recall", document=1, language="fr", translator=CROWD[0])
 
+        # A new limit can't do without its plan.
+        rita.call("try_later", "set_limit", document=1, max_intermediates=0)
+        rita.call("status", "set_limit", document=1, max_intermediates=10)
+
 
 run_apart(a_translator_can_leave, accepted_documents_are_finished, a_held_task_is_returned,
           a_held_task_is_returned_on_a_larger_server, replanning_resumes_when_documents_are_deleted,
