@@ -44,6 +44,21 @@ def longest_route(rita, ann):
     assert [leg["to"] for leg in version["route"]] == chain[1:-1]
 
 
+def largest_change_of_limit(rita, ann):
+    chain, targets = ["en"] + [f"yy-{i}" for i in range(10)], [f"zz-{i}" for i in range(100)]
+    ann.register(list(zip(chain, chain[1:])) + [(chain[-1], target) for target in targets])
+    id = rita.submit("widest", targets, "x" * MIB, limit=0)["document"]
+    for limit, unrouted in [(10, []), (9, targets), (10, [])]:
+        status = rita.call("status", "set_limit", document=id, max_intermediates=limit)
+        assert status["unrouted"] == unrouted
+    for _ in chain:
+        task = ann.call("task", "take_task")["task"]
+        assert task["document"] == id
+        ann.finish(task, "text")
+    rita.call("limit_too_low", "set_limit", document=id, max_intermediates=9)
+    rita.call("ok", "delete", document=id)
+
+
 def most_held_tasks(rita, ann):
     targets = [f"yy-{i}" for i in range(100)]
     ann.register([("en", target) for target in targets])
@@ -84,6 +99,7 @@ with server(TRANSLATORS):
     rita, ann = Client("rita", "requester"), Client("ann")
     largest_document(rita, ann)
     longest_route(rita, ann)
+    largest_change_of_limit(rita, ann)
     most_held_tasks(rita, ann)
     ids = a_crowd_does_each_task_once(rita)
 
