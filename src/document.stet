@@ -186,6 +186,10 @@ pub fn Document.set_plan(edit self, steps: [Pair]) {
 // Drops the versions that nobody has started, so it then needs a new plan. Returns false if one
 // that's held or finished has too many intermediates for this limit.
 pub fn Document.set_limit(edit self, limit: MaxIntermediates) -> Bool {
+  claim result == is_within(old self, limit)
+  claim if result { @max_intermediates == limit } else { identical(self, old self) }
+  claim keeps_started_work(old self, self)
+
   if @versions.any((_, it) => it.stage is not :waiting and it.ancestors.size > limit + 1) {
     return false
   }
@@ -193,6 +197,13 @@ pub fn Document.set_limit(edit self, limit: MaxIntermediates) -> Bool {
   @drop_waiting()
   @max_intermediates = limit
   true
+}
+
+// No version that's held or finished has more than this many intermediates.
+pub spec fn is_within(document: Document, limit: Int) -> Bool {
+  every _, version in document.versions {
+    version.stage is :waiting or version.ancestors.size - 1 <= limit
+  }
 }
 
 // Work that's under way or finished is left exactly as it was, and no more is started.

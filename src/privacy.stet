@@ -4,7 +4,7 @@ import ./access { may_read }
 import ./callers { Caller }
 import ./exclusions
 import ./languages { Language }
-import ./protocol { Assignment, Correction, TaskName, Translation, VersionName }
+import ./protocol { Assignment, Correction, NewLimit, TaskName, Translation, VersionName }
 import ./rejection { Rejection }
 import ./reports
 import ./state { Content, DocumentId, SavedText, State, Submission }
@@ -151,7 +151,7 @@ pub fn decline_hides(
   proof_only(identical(first, second))
 }
 
-// These two cover whether the request is refused, and not the new plan that its reply shows.
+// These three cover whether the request is refused, and not the new plan that its reply shows.
 pub fn recall_hides(
   edit state: State,
   secret: Secret,
@@ -183,5 +183,22 @@ pub fn readmit_hides(
 
   // allow(lost-edit): only the reply matters
   second = outcome(() => exclusions.readmit(edit other, name, named, room))
+  proof_only(identical(first, second))
+}
+
+pub fn set_limit_hides(
+  edit state: State,
+  secret: Secret,
+  name: Str,
+  new: NewLimit,
+  can_plan: Bool,
+) -> ProofOnly<Bool> fails nothing {
+  claim if is_hidden(old state, Caller { name, role: :requester }, secret) { result }
+
+  var other = with_secret(state, secret)
+  first = outcome(() => submissions.set_limit(edit state, name, new, can_plan))
+
+  // allow(lost-edit): only the reply matters
+  second = outcome(() => submissions.set_limit(edit other, name, new, can_plan))
   proof_only(identical(first, second))
 }

@@ -1,6 +1,6 @@
 // What a requester does with their own documents.
 import json { Json }
-import ./document { Confirmation, Document }
+import ./document { Confirmation, Document, is_within, keeps_started_work }
 import ./languages { Language }
 import ./planner
 import ./protocol { NewDocument, NewLimit }
@@ -8,7 +8,8 @@ import ./rejection { Rejection }
 import ./reports { has_every_target }
 import ./state { DocumentId, Reference, SavedText, State, Submission }
 import ./terms {
-  is_due, leaves_other_documents, leaves_translators, saved_text, saved_version, started_version,
+  is_due, is_same_but_for_limit, keeps_exclusions, leaves_other_documents, leaves_translators,
+  saved_text, saved_version, started_version,
 }
 
 const max_documents_per_requester = 100_000
@@ -134,6 +135,38 @@ pub fn list(state: State, owner: Str, after: DocumentId?, now: Moment) -> List<S
 // A new limit is saved only together with its plan, so it's refused if there's no memory to plan
 // in.
 pub fn set_limit(edit state: State, owner: Str, new: NewLimit, can_plan: Bool) {
+  spec before = (old state).submissions.row(new.document)
+  spec is_same = before?.document.max_intermediates == some(new.max_intermediates)
+
+  // Only its owner can set it, and they can unless some work has already gone beyond it.
+  claim if before is some(row) and row.owner == owner {
+    if not is_within(row.document, new.max_intermediates) {
+      fails :limit_too_low
+    } else if is_same or can_plan {
+      succeeds
+    } else {
+      fails :try_later
+    }
+  } else {
+    fails :not_found
+  }
+
+  claim if fails or is_same { identical(state, old state) }
+
+  // It has the new limit, and the rest of the request is as it was. No work is lost.
+  claim if succeeds {
+    before is some(earlier)
+      and state.submissions.row(new.document) is some(later)
+      and later.document.max_intermediates == new.max_intermediates
+      and is_same_but_for_limit(earlier, later)
+      and keeps_started_work(earlier.document, later.document)
+  }
+
+  // No other document changes, and no text, exclusion or registration does.
+  claim state.submissions.differs_only_at(old state.submissions, new.document)
+  claim identical(state.texts, old state.texts)
+  claim keeps_exclusions(old state, state) and leaves_translators(old state, state)
+
   var document = owned_by(state, owner, new.document).document
   if document.max_intermediates == new.max_intermediates { return }
 

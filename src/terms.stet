@@ -91,11 +91,15 @@ pub spec fn keeps_documents(before: State, after: State) -> Bool {
 }
 
 spec fn is_same_request(earlier: Submission, later: Submission) -> Bool {
+  is_same_but_for_limit(earlier, later)
+    and later.document.max_intermediates == earlier.document.max_intermediates
+}
+
+pub spec fn is_same_but_for_limit(earlier: Submission, later: Submission) -> Bool {
   later.owner == earlier.owner
     and later.reference == earlier.reference
     and later.document.original == earlier.document.original
     and later.document.targets == earlier.document.targets
-    and later.document.max_intermediates == earlier.document.max_intermediates
     and later.document.task_seconds == earlier.document.task_seconds
 }
 
