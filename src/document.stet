@@ -178,6 +178,7 @@ pub fn Document.derived_from(self, ancestor: Language) -> List<Language> {
 // This panics if the planner's steps aren't a tree within the limit.
 pub fn Document.set_plan(edit self, steps: [Pair]) {
   claim keeps_started_work(old self, self)
+  claim every step in steps { @versions.has(step.to) }
 
   @drop_waiting()
   for step in steps { @add_step(step) }

@@ -162,6 +162,20 @@ pub fn set_limit(edit state: State, owner: Str, new: NewLimit, can_plan: Bool) {
       and keeps_started_work(earlier.document, later.document)
   }
 
+  // With a new limit, every target that can be reached within it has a route.
+  claim if succeeds and not is_same and before is some(row) {
+    every target in row.document.targets {
+      if planner.can_reach(
+        row.document,
+        (old state).network_for(row.document),
+        target,
+        new.max_intermediates + 1,
+      ) {
+        saved_version(state, new.document, target) is not none
+      }
+    }
+  }
+
   // No other document changes, and no text, exclusion or registration does.
   claim state.submissions.differs_only_at(old state.submissions, new.document)
   claim identical(state.texts, old state.texts)
@@ -170,9 +184,13 @@ pub fn set_limit(edit state: State, owner: Str, new: NewLimit, can_plan: Bool) {
   var document = owned_by(state, owner, new.document).document
   if document.max_intermediates == new.max_intermediates { return }
 
+  spec earlier = document
   if not document.set_limit(new.max_intermediates) { fail Rejection.limit_too_low }
   if not can_plan { fail Rejection.try_later }
-  document.set_plan(planner.plan(document, state.network_for(document)))
+
+  network = state.network_for(document)
+  proof planner.reach_follows_started_work(earlier, document, network, new.max_intermediates + 1)
+  document.set_plan(planner.plan(document, network))
   state.set_document(new.document, document)
 }
 
