@@ -58,9 +58,10 @@ Each request is a JSON object on one line, whose `op` names it. It gets one line
 | translator | `return_task` | `document`, `language`, `source_revision`, `text` | `confirmed`, with the new `revision` |
 | translator | `decline` | `document`, `language`, `source_revision` | `ok`, or `not_held` unless they hold that task |
 | requester | `submit` | `reference`, `language`, `targets`, `max_intermediates`, `text`, optional `task_seconds` | `status`, with the `document`'s number |
-| requester | `status` | `document` | `status`, with `finished`, the `unrouted` targets, and each version's `route` and `state`, which is `blocked`, `ready`, `held`, `overdue` or `finished` |
+| requester | `status` | `document` | `status`, with the present `max_intermediates`, `finished`, the `unrouted` targets, and each version's `route` and `state`, which is `blocked`, `ready`, `held`, `overdue` or `finished` |
 | requester | `list` | optional `after`, a document's number | `list`, with the next 100 `documents` |
 | requester | `delete` | `document` | `ok`. Its texts and tasks go too |
+| requester | `set_limit` | `document`, `max_intermediates` | `status`, or `limit_too_low` if a held or finished version already has more intermediates |
 | requester | `recall` | `document`, `language`, `translator` | `status`, or `not_held` unless that translator holds that version |
 | requester | `readmit` | `document`, `language`, `translator` | `status`. It ends that exclusion, if there's one |
 | either | `read_version` | `document`, `language` | `version`, with its `revision`, `route` and `text` |
@@ -85,6 +86,12 @@ After a lost reply or `outcome_unknown`, it's safe to send a request again. A re
 
 At the default, one requester can take **up to about 1.2 GB of memory**, if each target needs ten intermediates of its own. More usual documents take 80 to 200 MB: 80 with 23 targets each and one intermediate, and 200 with 100 targets behind a shared chain of ten. Allow up to a fifth more as they're translated.
 
+## Changing a document's limit
+
+`set_limit` replaces a document's `max_intermediates`, and replans the work that nobody has started before it replies. So a target may gain a route or become unrouted. Held and finished versions keep their routes and deadlines, and exclusions still apply. Sending the present limit changes nothing.
+
+No version may have more intermediates than the limit, so **it can't be lowered past one that's already held or finished**. That gets `limit_too_low`, and changes nothing. To go lower, first recall that version if it's held, or correct one that it's derived from, or else delete the document and submit it again.
+
 ## Deadlines and exclusions
 
 If a document has `task_seconds`, each of its tasks is due that long after it's taken, even if the server is down meanwhile. Such a task has `due_at` in `take_task` and `held`. In `status`, a version that someone holds has any `due_at`, and has `taken_at` unless an earlier build gave it out. Both are RFC 3339 times in UTC.
@@ -99,12 +106,12 @@ Data from before deadlines opens as it is, and takes up to a tenth more memory. 
 
 `STET_MEMORY` sets the memory limit, which is otherwise the machine's. So that translators can always take and return tasks, plans stop growing well short of it: when the memory in use reaches three fifths of the limit less 48 MB, or a third of the limit if that's more. That's about 570 MB of 1 GB, and 32 MB of 96 MB. Then:
 
-- Submissions get `try_later`, as does a correction that would make its document's plan larger.
+- Submissions get `try_later`, as does a correction or a `set_limit` that would make its document's plan larger.
 - **Replanning waits, even for a small document.** It goes through the documents in order, and stops at the first whose plan would grow. Until there's room, the rest keep their old plans, so a target can stay unrouted or wait for a translator who has left. It resumes by itself, once documents are deleted or the limit is raised.
 - Declining, recalling, readmitting and taking over still work. If the document's new plan is larger, it waits like the rest. Each exclusion takes about 200 bytes, and nothing limits their number.
 - Translators go on taking and returning tasks, or leave. With a limit under 96 MB, there may be no room for the longest texts.
 
-Data that was saved under a higher limit, or by an earlier build, can be past that point already. At three quarters of the limit, registrations get `try_later` too, and only a small reserve is left for translators. It doesn't cover a long text, or a return that releases dozens of tasks, so raise the limit or delete documents. Near that point, all replanning waits if more than about 650 pairs are on offer.
+Data that was saved under a higher limit, or by an earlier build, can be past that point already. At three quarters of the limit, registrations get `try_later` too, and only a small reserve is left for translators. It doesn't cover a long text, or a return that releases dozens of tasks, so raise the limit or delete documents. Near that point, all replanning waits if more than about 650 pairs are on offer, and then any new limit gets `try_later`.
 
 Deleting or correcting a document needs room for the texts that it removes. Replies that carry a text take turns when memory is short, and one that waits too long gets `try_later` and a closed connection.
 
@@ -123,22 +130,24 @@ A document's texts are private, but some facts about it do get out.
 The numbers are those of the rules in NOTES.md.
 
 **Proved for every change that the server saves,** including those of requests that are added later
-- (1) No version has more intermediate languages than its document's limit, and a document's owner, targets, limit and `task_seconds` never change. This doesn't rest on the planner: each of its steps is checked as it's added.
+- (1) No version has more intermediate languages than its document's present limit, and a document's owner, targets and `task_seconds` never change. This doesn't rest on the planner: each of its steps is checked as it's added.
 - (2, 3) Whoever holds a task handles its pair. A translation that's held or finished is of its source's present, confirmed revision.
 - (4, 5) A held or finished version keeps its route and its translator, unless a version that it's derived from is corrected, its holder no longer handles the pair or is excluded from it, or its document is deleted.
 - (5) A version has a saved text exactly when it's confirmed, and a text is only replaced under a new revision.
 - (6) Each task that's given out is counted for that UTC day, within its translator's capacity. Nothing else changes a count.
-- (7) A change that adds or deletes a document, or gives out, confirms or corrects a version, touches no other document.
+- (7, 14) A change that adds or deletes a document, changes its limit, or gives out, confirms or corrects a version, touches no other document.
 - (10) A version that's recorded as corrected by the requester stays so, until a version that it's derived from is corrected or its document is deleted.
 - (11) Nobody holds, or has finished, a version that they're excluded from.
 - (12, 13) A version has at most one holder. Its time is counted from when it's given out, and it passes straight from one holder to another only once it's due, by the server's clock.
 
-These rules don't know who is asking, so whose document it is, who ends an exclusion, and that a corrector's role is recorded truly, come under the next heading.
+These rules don't know who is asking, so whose document it is, who ends an exclusion or changes a limit, and that a corrector's role is recorded truly, come under the next heading.
 
 `State.rules` also checks each change as it runs, for the holder's pair and for all that's marked 5, 6, 7, 10 or 13 above, and nothing is saved if one is broken.
 
 **Proved of the function that carries out each request**
 - `submit` saves a new document with the owner, text, targets, limit and `task_seconds` that it was given. It succeeds only if the owner's count of targets and the new ones are within the quota, and says `too_many_targets` only if they aren't. `delete` works for the owner and nobody else.
+- (14) `set_limit` works only for the owner, and for them unless a held or finished version has too many intermediates or memory is short. It saves that limit, and leaves held and finished versions, texts, exclusions and other documents as they were. A refusal, or the same limit again, changes nothing. No other request changes a limit.
+- (15) After `set_limit` changes a limit, every target that can be reached within it has a route. That's by the pairs that the document may use, and with held and finished versions keeping their routes. Working out those pairs from the registrations and exclusions is only tested.
 - `take_task` gives only a task that was waiting, or that was someone else's and is due. It comes with its source's saved text and its deadline, and is saved as held by that translator. `held` lists all that they hold, and nothing else.
 - `return_task` always works for the holder who names the task's source revision, and saves their text. For anyone else it changes nothing.
 - `correct` works for the owner, or for the version's translator while they handle its pair and the owner hasn't corrected it, if they name its present revision. It saves the text, keeps the version's translator and records the corrector's role. Exactly the derived versions that were held or finished stop being so, lose their texts and are named in the reply. If every target has a route and every pair in the plan is among those that the document may use, all versions keep their routes.
@@ -146,9 +155,9 @@ These rules don't know who is asking, so whose document it is, who ends an exclu
 - (11) Declining, recalling and taking over exclude the translator who held the task, for that reason, and nothing else excludes anyone. `readmit` works only for the owner, and ends just the exclusion that it names. No other request ends one, short of deleting the document, and nor does replanning.
 - `register` and `leave` release exactly that translator's tasks in pairs that they no longer handle, and write no document in which they held no task. Replanning leaves every held or finished version as it was.
 - `read_version` gives a finished version's saved text to its owner, to whoever holds a task that's made from it, and to its translator while they may correct it. Everyone else gets `not_found`.
-- `status` lists every version. It and `list` call a document finished exactly when all its targets are confirmed. They call a version or a document overdue exactly when it has a held task that's due.
+- `status` gives the present limit, and lists every version. It and `list` call a document finished exactly when all its targets are confirmed. They call a version or a document overdue exactly when it has a held task that's due.
 - A route from `read_version` or `status` leads from the original to its version, through the sources, translators and correctors on record.
-- The replies to `status`, `delete`, `read_version`, `correct`, `return_task` and `decline`, including refusals, and whether `recall` or `readmit` is refused, don't depend on a document in which the caller has no part. Nor do they depend on a text that the caller may not read, unless it's their own uncorrected translation. `list` and `exists` name only the caller's documents.
+- The replies to `status`, `delete`, `read_version`, `correct`, `return_task` and `decline`, including refusals, and whether `recall`, `readmit` or `set_limit` is refused, other than for lack of memory, don't depend on a document in which the caller has no part. Nor do they depend on a text that the caller may not read, unless it's their own uncorrected translation. `list` and `exists` name only the caller's documents.
 
 **Where the proofs stop.** They take the store's word for what it saves and indexes, and say nothing of a request that panics or that a full store refuses, which saves nothing. The privacy proof compares one reply at a time, and doesn't cover timing. Data that an earlier build saved isn't checked again, and where a translator had already overwritten the requester's correction, they keep their say.
 
@@ -157,9 +166,9 @@ These rules don't know who is asking, so whose document it is, who ends an exclu
 - That a valid `submit` or `register` is accepted, which targets `status` calls unrouted, the exclusions that it lists, and the times in it and in `held`.
 - That plans leave out excluded translators, and that declining, recalling and readmitting replan their document.
 - (9) That a requester's count of targets is that of their saved documents, also after a restart and when submissions race. The order of `submit`'s refusals, and reading `TARGET_QUOTA`.
-- That the planner finds a shortest route whenever there's one, and adds no intermediate that the rest of the plan could do without. Its sharing is greedy, so it may not use the fewest possible.
+- That the planner's routes are the shortest and use only pairs that are on offer, that targets keep a route where there's one through later changes, and that it adds no intermediate that the rest of the plan could do without. Its sharing is greedy, so it may not use the fewest possible.
 - That the pairs on offer follow the registrations, that a change to them starts a replan, that a ready or overdue task is given out, oldest document first, and that every target with a route is finished if people keep working. Random histories of several documents and requesters are compared with a plain record for these.
-- That the replies to `submit`, `list`, `take_task`, `recall` and `readmit` give away no more of another requester's documents than "What others can learn" says. The same requests are sent to servers that differ only in those documents.
+- That the replies to `submit`, `list`, `take_task`, `recall`, `readmit` and `set_limit` give away no more of another requester's documents than "What others can learn" says. The same requests are sent to servers that differ only in those documents.
 - Waiting, races between clients, and that confirmed changes survive crashes and disk faults.
 - (8) That plans leave room to take and return tasks, what else works when memory is full, and that one caller's connections don't shut others out.
 
