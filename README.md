@@ -136,34 +136,39 @@ The numbers are those of the rules in NOTES.md.
 - (5) A version has a saved text exactly when it's confirmed, and a text is only replaced under a new revision.
 - (6) Each task that's given out is counted for that UTC day, within its translator's capacity. Nothing else changes a count.
 - (7, 14) A change that adds or deletes a document, changes its limit, or gives out, confirms or corrects a version, touches no other document.
-- (10) A version that's recorded as corrected by the requester stays so, until a version that it's derived from is corrected or its document is deleted.
+- (10) A version that the requester has corrected stays marked as theirs, until its document is deleted or anyone, even a translator, corrects a version that it's derived from.
 - (11) Nobody holds, or has finished, a version that they're excluded from.
 - (12, 13) A version has at most one holder. Its time is counted from when it's given out, and it passes straight from one holder to another only once it's due, by the server's clock.
 
-These rules don't know who is asking, so whose document it is, who ends an exclusion or changes a limit, and that a corrector's role is recorded truly, come under the next heading.
+These rules don't know who is asking. Who may make each change, and that a correction is marked with the right role, come under the next heading.
 
 `State.rules` also checks each change as it runs, for the holder's pair and for all that's marked 5, 6, 7, 10 or 13 above, and nothing is saved if one is broken.
 
 **Proved of the function that carries out each request**
+
+Where these say that a request works, they assume that there's enough memory for it.
+
 - `submit` saves a new document with the owner, text, targets, limit and `task_seconds` that it was given. It succeeds only if the owner's count of targets and the new ones are within the quota, and says `too_many_targets` only if they aren't. `delete` works for the owner and nobody else.
-- (14) `set_limit` works only for the owner, and for them unless a held or finished version has too many intermediates or memory is short. It saves that limit, and leaves held and finished versions, texts, exclusions and other documents as they were. A refusal, or the same limit again, changes nothing. No other request changes a limit.
-- (15) After `set_limit` changes a limit, every target that can be reached within it has a route. That's by the pairs that the document may use, and with held and finished versions keeping their routes. Working out those pairs from the registrations and exclusions is only tested.
+- (14) Only the owner can use `set_limit`, and it works for them unless a held or finished version has too many intermediates. It saves that limit, and leaves held and finished versions, texts, exclusions and other documents as they were. A refusal, or the same limit again, changes nothing. No other request changes a limit.
+- (15) After `set_limit` changes a limit, every target that can be reached within it has a route, given that held and finished versions keep theirs. Working out which pairs the document may use, and that the route uses only those, is only tested.
 - `take_task` gives only a task that was waiting, or that was someone else's and is due. It comes with its source's saved text and its deadline, and is saved as held by that translator. `held` lists all that they hold, and nothing else.
 - `return_task` always works for the holder who names the task's source revision, and saves their text. For anyone else it changes nothing.
-- `correct` works for the owner, or for the version's translator while they handle its pair and the owner hasn't corrected it, if they name its present revision. It saves the text, keeps the version's translator and records the corrector's role. Exactly the derived versions that were held or finished stop being so, lose their texts and are named in the reply. If every target has a route and every pair in the plan is among those that the document may use, all versions keep their routes.
+- `correct` works for the owner, and for the version's translator while they handle its pair and the owner hasn't corrected it. A new text has to name the present revision. It's saved with the corrector's role, and the version keeps its translator. The same text again changes nothing, so it doesn't mark a version as the requester's.
+- (3) A correction undoes exactly the held and finished versions that are derived from the corrected one. They lose their texts, and are named in the reply. They're queued again on the same routes, provided that every target had a route and the document may still use every pair in its plan. Otherwise the document may be replanned, and it's only tested that its targets keep a route.
 - `decline` works for the holder who names the task's source revision, and `recall` for the owner who names its holder. Each releases just that task. For anyone else they change nothing.
 - (11) Declining, recalling and taking over exclude the translator who held the task, for that reason, and nothing else excludes anyone. `readmit` works only for the owner, and ends just the exclusion that it names. No other request ends one, short of deleting the document, and nor does replanning.
 - `register` and `leave` release exactly that translator's tasks in pairs that they no longer handle, and write no document in which they held no task. Replanning leaves every held or finished version as it was.
 - `read_version` gives a finished version's saved text to its owner, to whoever holds a task that's made from it, and to its translator while they may correct it. Everyone else gets `not_found`.
 - `status` gives the present limit, and lists every version. It and `list` call a document finished exactly when all its targets are confirmed. They call a version or a document overdue exactly when it has a held task that's due.
 - A route from `read_version` or `status` leads from the original to its version, through the sources, translators and correctors on record.
-- The replies to `status`, `delete`, `read_version`, `correct`, `return_task` and `decline`, including refusals, and whether `recall`, `readmit` or `set_limit` is refused, other than for lack of memory, don't depend on a document in which the caller has no part. Nor do they depend on a text that the caller may not read, unless it's their own uncorrected translation. `list` and `exists` name only the caller's documents.
+- (7) The replies to `status`, `delete`, `read_version`, `correct`, `return_task` and `decline` reveal nothing about a document in which the caller has no part. Nor do they reveal a text that the caller may not read, except their own uncorrected translation. For `recall`, `readmit` and `set_limit`, that's proved only of whether they're refused. `list` and `exists` name only the caller's documents.
 
-**Where the proofs stop.** They take the store's word for what it saves and indexes, and say nothing of a request that panics or that a full store refuses, which saves nothing. The privacy proof compares one reply at a time, and doesn't cover timing. Data that an earlier build saved isn't checked again, and where a translator had already overwritten the requester's correction, they keep their say.
+**Where the proofs stop.** They take the store's word for what it saves and indexes, and say nothing of a request that panics, runs out of memory or is refused by a full store, which saves nothing. The privacy proof compares one reply at a time. It doesn't cover timing, or `try_later`, which can show that others' documents have filled the memory. Data that an earlier build saved isn't checked again, and where a translator had already overwritten the requester's correction, they keep their say.
 
 **Only tested**
 - Sign-in, that each request reaches its function with the right caller, and that the reply is sent as that function returned it.
-- That a valid `submit` or `register` is accepted, which targets `status` calls unrouted, the exclusions that it lists, and the times in it and in `held`.
+- That a valid `submit` or `register` is accepted, and that `list` leaves out none of the caller's documents.
+- Which targets `status` calls unrouted, which versions it calls `blocked`, `ready` or `held`, the exclusions that it lists, and the times in it and in `held`.
 - That plans leave out excluded translators, and that declining, recalling and readmitting replan their document.
 - (9) That a requester's count of targets is that of their saved documents, also after a restart and when submissions race. The order of `submit`'s refusals, and reading `TARGET_QUOTA`.
 - That the planner's routes are the shortest and use only pairs that are on offer, that targets keep a route where there's one through later changes, and that it adds no intermediate that the rest of the plan could do without. Its sharing is greedy, so it may not use the fewest possible.
