@@ -35,3 +35,30 @@ These look deliberate, but each can hurt a user. I saw them all.
 - **A large document can be impossible to delete or correct.** At 96M or 128M, a server with just two documents accepts 100 translations of 1 MiB for each. Then `delete`, or correcting the original, closes the connection with no reply, also after a restart. Both work at 256M.
 - **A pause can lock a translator out.** Ann pauses `en>ga` with a capacity of 0, and others bring the service to 200 languages without those two. Resuming then gets `too_many_languages`.
 - **A log that's cut short after a crash opens without its end.** I killed the server and cut its log to a third. It started with 18 of 50 confirmed documents, and logged only that it had removed some incomplete lines. After a clean shutdown, the same cut gives exit code 4. This is the store library's behavior.
+
+## 2027-01-07, second review, of 6c33d98
+
+Two more bugs, one after damage on the disk and one under load. I found no wrong text, route or permission. The code is the same as in the review above, so its findings are still open.
+
+**Tried on the built server, with nothing wrong:** a wait over midnight, and the clock set back or ten years ahead; that deleted and replaced texts leave the files within a day, with and without kills; a restart and deletions on a full disk; data files that are missing or cut short; a data folder that's linked, copied, or removed or replaced while in use; mistyped token lists; the largest document numbers and quota; 99 stalled uploads; `held`, pausing and withdrawing a token while holding hundreds of tasks with full memory; how much plans grow as they're translated; and replanning 10,000 documents. The clock and the full disk were simulated, by changing what the server's own system calls returned.
+
+### Bugs
+
+**1. One damaged text stops its pair for everyone, and its document can't be deleted.**
+- *Input:* Ann registers `en>fr`. 300 documents of 100 KB each are submitted for `fr`, of which the third is Ray's and the rest are Rita's. Stop the server with SIGTERM, flip one bit of Ray's text in its `data/store/*.table` file, and start it again. Bo registers `en>fr` too, and both keep sending `take_task`. Ray then tries to `correct` and `delete` his document.
+- *Right answer:* each request gets one line in return, as README.md says. Ray's text is lost, but Rita's 299 can all still be read, so they should go on being translated, at the latest once Ray has asked to delete his.
+- *What it did:* it started as usual and gave out documents 1 and 2. From then on, every `take_task` in that pair closed the connection with no reply, and logged `task stopped: Panic … damaged_row`. Ray's `correct` and `delete` did the same, and a restart changed nothing. His `status` still called the French `ready`, and his `read_version` got `try_later`. New documents for `fr` were accepted, and queued behind it. The log's advice is to copy the file from a backup, which README.md never tells the operator to keep, except before an upgrade.
+
+**2. Taking over a large overdue backlog takes minutes.**
+- *Input:* no memory limit. Rita submits 50,000 one-word documents for `fr`, with a `task_seconds` of 30. 100 translators of `en>fr` take 500 each, and fall silent until they're all overdue, as after an outage. Ten others then loop on `take_task`, with no wait, and return each task at once.
+- *Right answer:* done in seconds. The same ten finish the same 50,000 in 4.8 s if the hundred `leave` instead.
+- *What it did:* it took 176 s, and 153 s of the server's processor time against 5 s. A single translator took 126 s, and each task was slower the more were still overdue. A smaller backlog is hardly affected: 10,000 take about 8 s.
+
+### For the owner to decide
+
+These may be deliberate, but each can hurt a user. I saw them all.
+
+- **One requester can fill the disk, and a translator who is on time is then excluded.** The quota counts targets and not bytes, so it allows 100,000 texts of 1 MiB. Once Ray had filled a 300 MB disk, returns of 2 KB were confirmed, but those of 20 KB and more got `try_later`. Tasks were still given out, and deadlines ran. So Bo took over the task that Ann had tried to return, she was excluded as `overdue`, and his return was refused too. README.md doesn't say what happens when the disk is full.
+- **One requester's slow connections can hold up `take_task` for half a minute,** even for a five-byte text in a nearly empty queue. At `STET_MEMORY=96M`, Ray uploaded 99 texts of 1 MiB at once, in escaped JSON at 50 KB/s each, and Ann got `try_later` after 30 s. At 256M, 99 slow downloads of a 6 MiB reply kept her waiting for over 20 s each time. README.md says that such replies take turns, but also lists as tested that one caller's connections don't shut others out. At 1G there was no delay.
+- **A translator can renew their own deadline.** With her task overdue, Ann sent `leave`, `register` and `take_task`. She had it back with a fresh deadline and no exclusion, `list` no longer marked it, and Bo got `nothing_ready`. It only costs her a task of her daily capacity, though Rita can still recall it.
+- **A task that's taken while the clock is wrong keeps that deadline.** One of 600 s, taken with the clock ten years ahead, was due in 2037, and wasn't on offer to a colleague once the clock was put right. And if the clock jumps past a deadline, a colleague who is already waiting isn't woken for it: with a wait of 20 s, they got the task only at its end.
