@@ -5,6 +5,7 @@ PROGRAM is the built server, and PORT is a free port. The data goes in the curre
 import contextlib
 import json
 import os
+import re
 import socket
 import subprocess
 
@@ -38,6 +39,17 @@ def server(translators, requesters=("rita",), max_files=None, **settings):
         process.wait()
 
 
+def megabytes_at_start(translators, requesters):
+    """Returns the memory that the server says it needs for its code and the saved data."""
+    command, environment = command_and_environment(translators, requesters)
+    with subprocess.Popen(command, env={**environment, "STET_MEMORY": "128M"},
+                          stdout=subprocess.DEVNULL, stderr=subprocess.PIPE) as process:
+        found = (re.search(rb"Data and code now use (\d+) MB", line) for line in process.stderr)
+        used = int(next(filter(None, found))[1])
+        process.kill()
+    return used
+
+
 def run_apart(*checks):
     """Runs each check in a new folder, so that its server starts with no data."""
     for check in checks:
@@ -66,6 +78,12 @@ class Client:
 
     def receive(self):
         return json.loads(self.lines.readline())
+
+    def ask(self, op, **fields):
+        """Sends a request. Returns its reply, with its error code or else its kind in "kind"."""
+        self.send(op, **fields)
+        reply = self.receive()
+        return {**reply, "kind": reply.get("code", reply["reply"])}
 
     def call(self, expected, op, **fields):
         """Sends a request, and checks the reply's kind or its error code."""
