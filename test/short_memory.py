@@ -1,5 +1,6 @@
 #!/usr/bin/env python3
 """Checks that requests are answered when the saved data takes about three quarters of the memory."""
+import shutil
 import sys
 
 sys.dont_write_bytecode = True
@@ -7,7 +8,10 @@ from harness import Client, megabytes_at_start, run_apart, server
 
 TARGETS = [f"xx-{i}" for i in range(100)]
 CROWD = [f"crowd-{i}" for i in range(9)]
-TRANSLATORS, REQUESTERS = ["ann", "bo"] + CROWD, ["rita", "ray"]
+TRANSLATORS, REQUESTERS = ["ann", "bo", "cy", "di"] + CROWD, ["rita", "ray"]
+
+# JSON writes the last of these in 6 MiB.
+TEXTS = ["Hello", "x" * 100_000, "x" * 300_000, "x" * (1 << 20), "\x01" * 100_000, "\x01" * (1 << 20)]
 
 
 def save_many_plans_and_pairs():
@@ -54,4 +58,68 @@ def the_usual_requests_work_or_are_refused():
             ray.call("ok", "delete", document=ids[0])
 
 
-run_apart(the_usual_requests_work_or_are_refused)
+def save_large_work():
+    """Rita has a document for each text, which Ann holds, and then one with many long versions."""
+    with server(TRANSLATORS, REQUESTERS):
+        ann, cy, rita = Client("ann"), Client("cy"), Client("rita", "requester")
+        for translator in [ann, cy]:
+            translator.register([("en", "de")] + [("en", target) for target in TARGETS])
+        for i, text in enumerate(TEXTS):
+            rita.submit(str(i), ["de"], text, task_seconds=1)
+            ann.call("task", "take_task")
+        rita.submit("long versions", TARGETS)
+        for _ in range(20):
+            ann.finish(ann.call("task", "take_task")["task"], "y" * (1 << 20))
+
+
+def every_request():
+    """Yields who asks, the request, and its reply if it works, in sizes up to the largest."""
+    large = len(TEXTS) + 1
+    pairs = [{"from": f"zz-{i}", "to": to} for i in range(10) for to in TARGETS]
+    yield "di", "register", {"pairs": pairs, "daily_capacity": 1}, ["ok"]
+    yield "rita", "status", {"document": large, "extra": [[]] * 500_000}, ["malformed"]
+    yield "ray", "list", {}, ["list"]
+    for id, text in enumerate(TEXTS, 1):
+        task = {"document": id, "language": "de", "source_revision": 1}
+        new = {"reference": f"new {id}", "language": "en", "targets": TARGETS, "max_intermediates": 10}
+        yield "rita", "submit", {**new, "text": text}, ["status"]
+        yield "rita", "read_version", {"document": id, "language": "en"}, ["version"]
+        yield "ann", "return_task", {**task, "text": text}, ["confirmed", "not_held"]
+        yield "cy", "take_task", {"wait_seconds": 1}, ["task"]
+        yield "cy", "decline", task, ["ok", "not_held"]
+        yield "rita", "correct", {"document": id, "language": "en", "revision": 1,
+                                  "text": "z" + text[1:]}, ["corrected"]
+    for op in ["recall", "readmit"]:
+        yield "rita", op, {"document": large, "language": "xx-99", "translator": "cy"}, ["status", "not_held"]
+    yield "rita", "set_limit", {"document": large, "max_intermediates": 0}, ["status"]
+    yield "rita", "correct", {"document": large, "language": "en", "revision": 1, "text": "Hi"}, ["corrected"]
+    yield "rita", "delete", {"document": large}, ["ok"]
+    yield "ann", "held", {}, ["held"]
+    yield "ann", "leave", {}, ["ok"]
+
+
+def any_request_gets_one_line_and_a_refusal_changes_nothing():
+    def all_that_shows():
+        ids = [entry["document"] for entry in clients["rita"].call("list", "list")["documents"]]
+        return ([clients["rita"].call("status", "status", document=id) for id in ids],
+                clients["di"].ask("take_task"))
+
+    save_large_work()
+    save_many_plans_and_pairs()
+    all_limits = limits(128, 96, 88, 84, 80, 77, 74)
+    shutil.move("data", "saved")
+    for limit in all_limits:
+        shutil.copytree("saved", "data", ignore=shutil.ignore_patterns("room"))
+        with server(TRANSLATORS, REQUESTERS, STET_MEMORY=limit):
+            clients = {name: Client(name) for name in ["ann", "cy", "di"]}
+            clients |= {name: Client(name, "requester") for name in REQUESTERS}
+            for name, op, fields, answers in every_request():
+                before = all_that_shows()
+                kind = clients[name].ask(op, **fields)["kind"]
+                assert kind in answers or (kind == "try_later" and all_that_shows() == before), \
+                    (limit, op, fields.get("document"), kind)
+        shutil.rmtree("data")
+
+
+run_apart(the_usual_requests_work_or_are_refused,
+          any_request_gets_one_line_and_a_refusal_changes_nothing)
