@@ -19,6 +19,7 @@
 13. Nobody takes over my task before it's due.
 14. Only I can change my document's limit, and doing so changes no other document.
 15. Once I've raised my limit, every target that can be reached within it has a route.
+16. Every request gets one line in return, even when memory is short. A refused request changes nothing.
 
 ## Settled questions
 - A version is confirmed once its translator has returned it and it's saved, and an original once it's submitted. There's no review step.

@@ -113,7 +113,9 @@ Data from before deadlines opens as it is, and takes up to a tenth more memory. 
 
 Data that was saved under a higher limit, or by an earlier build, can be past that point already. At three quarters of the limit, registrations get `try_later` too, and only a small reserve is left for translators. It doesn't cover a long text, or a return that releases dozens of tasks, so raise the limit or delete documents. Near that point, all replanning waits if more than about 650 pairs are on offer, and then any new limit gets `try_later`.
 
-Deleting or correcting a document needs room for the texts that it removes. Replies that carry a text take turns when memory is short, and one that waits too long gets `try_later` and a closed connection.
+**A request that there's no memory for gets `try_later`,** and changes nothing. That can be a long line, or deleting or correcting a document, which needs room for the texts that it removes. `list` needs very little, so a requester can still find what to delete. If memory runs out while a change is being saved, the reply is `outcome_unknown`. Past about four fifths of the limit, that reply can also come for any request, and close its connection.
+
+Replies that carry a text take turns when memory is short, and one that waits too long gets `try_later` and a closed connection.
 
 ## What others can learn
 
@@ -175,6 +177,7 @@ Where these say that a request works, they assume that there's enough memory for
 - That the pairs on offer follow the registrations, that a change to them starts a replan, that a ready or overdue task is given out, oldest document first, and that every target with a route is finished if people keep working. Random histories of several documents and requesters are compared with a plain record for these.
 - That the replies to `submit`, `list`, `take_task`, `recall`, `readmit` and `set_limit` give away no more of another requester's documents than "What others can learn" says. The same requests are sent to servers that differ only in those documents.
 - Waiting, races between clients, and that confirmed changes survive crashes and disk faults.
+- (16) That every request is answered when memory is short, and that `try_later` changes nothing.
 - (8) That plans leave room to take and return tasks, what else works when memory is full, and that one caller's connections don't shut others out.
 
 The scripts in test/ try the built server at its largest sizes, with full memory, with crowds of connections and on an earlier build's data, and slow/load.py times it under load. NOTES.md has the open questions and the finer rules.

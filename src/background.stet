@@ -43,14 +43,14 @@ pub fn remove_translator(name: Str) {
 // gets its reply even if this fails or runs out of memory. `run` then tries again, and logs why.
 pub fn replan_now() {
   if database.state().replanning() is none { return }
-  tasks.isolated(() => replan_batch()) catch _ {}
+  replan_batch() catch _ {}
 }
 
 fn replan_batch() {
   allowance = plan_memory.allowance()
-  database.change(rules.no_caller(), (state, _) => {
+  tasks.isolated(() => database.change(rules.no_caller(), (state, _) => {
     replanning.next_batch(edit state, allowance.room_to_replan(state) else fail NoRoom {})
-  })
+  }))
 }
 
 fn keep_replanning() {

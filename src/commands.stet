@@ -1,11 +1,13 @@
 // Carries out a signed-in caller's requests. A change gets its reply only once it's safely on disk,
 // and one that's rejected partway changes nothing.
 import error
+import json
 import server/listener
 import server/rules
 import server/store
 import ./background
 import ./callers { Caller }
+import ./containment { contained }
 import ./exclusions
 import ./plan_memory
 import ./protocol {
@@ -23,14 +25,16 @@ import ./versions
 import ./waiting
 import ./work
 
+// Returns the line to send.
 pub fn respond(
   edit connection: listener.Connection,
   caller: Caller,
-  request: Request,
+  line: [u8],
   quota: TargetQuota,
-) -> Reply {
-  run(edit connection, caller, request, quota) catch e {
-    match e {
+) -> Text {
+  run(edit connection, caller, line, quota) catch e {
+    refusal = match e {
+      json.Error(problem) => Reply.malformed(problem)
       Rejection(reason) => Reply.rejected(reason)
       AlreadySubmitted(earlier) => Reply.already_submitted(earlier.id)
       listener.EndReason(reason) => fail reason
@@ -39,20 +43,33 @@ pub fn respond(
         Reply.rejected(if failure.had_no_effect() { :try_later } else { :outcome_unknown })
       }
     }
+
+    refusal.line()
   }
 }
+
+// Two requests may have to wait on their connection, which a contained task can't do.
+type Begun = answered(line: Text) | take_task(Patience) | read_version(VersionName)
 
 fn run(
   edit connection: listener.Connection,
   caller: Caller,
-  request: Request,
+  line: [u8],
   quota: TargetQuota,
-) -> Reply {
-  match request {
+) -> Text {
+  match contained(() => begin(caller, protocol.parse(line), quota)) {
+    :answered(reply) => reply
+    :take_task(patience) => take_task(edit connection, caller.name_as(:translator), patience)
+    :read_version(named) => read_version(edit connection, caller, named)
+  }
+}
+
+fn begin(caller: Caller, request: Request, quota: TargetQuota) -> Begun {
+  reply = match request {
     :sign_in(_) => fail Rejection.already_signed_in
     :register(registration) => register(caller.name_as(:translator), registration)
     :leave => leave(caller.name_as(:translator))
-    :take_task(patience) => take_task(edit connection, caller.name_as(:translator), patience)
+    :take_task(patience) => return :take_task(patience)
     :held => held_tasks(caller.name_as(:translator))
     :return_task(translation) => return_task(caller.name_as(:translator), translation)
     :decline(task) => decline(caller.name_as(:translator), task)
@@ -64,9 +81,11 @@ fn run(
     :set_limit(new) => set_limit(caller.name_as(:requester), new)
     :recall(named) => recall(caller.name_as(:requester), named)
     :readmit(named) => readmit(caller.name_as(:requester), named)
-    :read_version(named) => read_version(edit connection, caller, named)
+    :read_version(named) => return :read_version(named)
     :correct(correction) => correct(caller, correction)
   }
+
+  :answered(reply.line())
 }
 
 // ## Translators
@@ -85,10 +104,13 @@ fn leave(name: Str) -> Reply {
   :ok
 }
 
-fn take_task(edit connection: listener.Connection, name: Str, patience: Patience) -> Reply {
-  match waiting.take_within(edit connection, name, Duration.from_seconds(patience.wait_seconds)) {
-    :delivery(delivery) => :task(delivery)
-    :nothing(wait) => :no_task(Idle { reason: wait.reason })
+fn take_task(edit connection: listener.Connection, name: Str, patience: Patience) -> Text {
+  taken = waiting.take_within(edit connection, name, Duration.from_seconds(patience.wait_seconds))
+  match taken {
+    :delivery(delivery) => contained(() => Reply.task(delivery).line()) catch _ {
+      fail Rejection.outcome_unknown  // They hold it, so they mustn't be told that nothing changed.
+    }
+    :nothing(wait) => Reply.no_task(Idle { reason: wait.reason }).line()
   }
 }
 
@@ -170,11 +192,13 @@ fn readmit(owner: Str, named: Assignment) -> Reply {
 
 // ## Either role
 
-fn read_version(edit connection: listener.Connection, caller: Caller, named: VersionName) -> Reply {
-  reply_memory.reserve(edit connection)
-  :version(store.read_state(database.state(), state => {
-    versions.read_version(state, caller, named.document, named.language)
-  }))
+fn read_version(edit connection: listener.Connection, caller: Caller, named: VersionName) -> Text {
+  _ = reply_memory.reserve(edit connection)
+  contained(
+    () => Reply.version(store.read_state(database.state(), state => {
+      versions.read_version(state, caller, named.document, named.language)
+    })).line()
+  )
 }
 
 fn correct(caller: Caller, correction: Correction) -> Reply {

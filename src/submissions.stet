@@ -124,11 +124,15 @@ pub fn list(state: State, owner: Str, after: DocumentId?, now: Moment) -> List<S
   }
 
   page = state.submissions.all_with_key(it => it.owner, owner).after(after).limit(page_size)
-  page.to_list().map(((id, submission)) => Summary {
-    document: id,
-    reference: submission.reference,
-    finished: submission.document.is_finished(),
-    overdue: submission.document.has_overdue_task(now),
+
+  // This reads each document in place, since there may be no memory for copies of them.
+  page.keys().map(id => {
+    state.submissions.read(id, submission => Summary {
+      document: id,
+      reference: submission.reference,
+      finished: submission.document.is_finished(),
+      overdue: submission.document.has_overdue_task(now),
+    }) else panic("an index finds only rows that exist")
   })
 }
 

@@ -1,19 +1,15 @@
 // Handles one connection: it signs the client in, and then answers each line.
-import json
 import net
 import server/listener
 import server/slots
 import ./callers { Accounts, Caller }
 import ./commands
+import ./lines
 import ./protocol { Reply }
 import ./rejection { Rejection }
-import ./state { max_text_size }
 import ./submissions { TargetQuota }
 
 const max_sign_in_size = 1_024
-
-// JSON may write one byte of a text as six.
-const max_line_size = 6 * max_text_size + (64 << 10)
 
 // All callers share the server's connections.
 const connections_per_caller = slots.Limit { name: "connections", max_per_key: 100 }
@@ -51,13 +47,12 @@ fn answer(edit connection: listener.Connection, caller: Caller, quota: TargetQuo
   connection.send(Reply.welcome(caller).line())
   loop {
     connection.mark_idle()
-    request = protocol.parse(connection.read_line(max_line_size)) catch json.Error(problem) {
-      connection.send(Reply.malformed(problem).line())
+    line = lines.read(edit connection) else {
+      connection.send(Reply.rejected(:try_later).line())
       continue
     }
 
-    reply = commands.respond(edit connection, caller, request, quota)
-    connection.send(reply.line())
+    connection.send(commands.respond(edit connection, caller, line, quota))
   }
 }
 
@@ -72,6 +67,10 @@ pub fn send_goodbye(socket: net.Conn, reason: listener.EndReason) {
   match reason {
     :full => _ = Net.write(socket, Reply.rejected(:try_later).line())
     :too_long => _ = Net.write(socket, Reply.rejected(:too_long).line())
-    :draining | :idle | :stopped(_) | :closed | :aborted => {}
+
+    // The connection's own task was stopped, at any point. Half a reply and this aren't valid JSON.
+    :stopped(:memory | :panic | :cpu) =>
+      _ = Net.write(socket, Reply.rejected(:outcome_unknown).line())
+    :draining | :idle | :stopped(:canceled | :shutdown) | :closed | :aborted => {}
   }
 }

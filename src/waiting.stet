@@ -2,6 +2,8 @@
 import time
 import server/listener
 import server/rules
+import ./containment { contained }
+import ./rejection { Rejection }
 import ./reply_memory
 import ./state { database }
 import ./turns { Turn }
@@ -22,7 +24,7 @@ pub fn take_within(edit connection: listener.Connection, name: Str, patience: Du
 
 // Another of the translator's connections may have used up their capacity during the wait.
 fn present_wait(name: Str) -> Wait {
-  match work.offer_for(database.state(), name, Clock.now()) {
+  match contained(() => work.offer_for(database.state(), name, Clock.now())) {
     :nothing(wait) => wait
     :ready(_, _) => Wait { reason: :nothing_ready }
   }
@@ -61,11 +63,18 @@ fn take_in_turn(
 // wait that went by another day would keep seeing a task that it can't take.
 fn try_to_take(edit connection: listener.Connection, name: Str) -> (Taken, Moment) {
   now = Clock.now()
-  if work.offer_for(database.state(), name, now) is :nothing(wait) { return (:nothing(wait), now) }
+  if contained(() => work.offer_for(database.state(), name, now)) is :nothing(wait) {
+    return (:nothing(wait), now)
+  }
 
-  reply_memory.reserve(edit connection)
-  database.change(rules.no_caller(), (state, tx) => {
+  room = reply_memory.reserve(edit connection)
+  contained(() => database.change(rules.no_caller(), (state, tx) => {
     tx.allow_when_full()  // It adds a few bytes, and without it no document could be finished.
-    (work.take_task(edit state, name, tx.now), tx.now)
-  })
+    taken = work.take_task(edit state, name, tx.now)
+    if taken is :delivery(delivery) and not reply_memory.fits(delivery.text, room) {
+      fail Rejection.try_later
+    }
+
+    (taken, tx.now)
+  }))
 }

@@ -2,6 +2,7 @@
 """Checks that requests are answered when the saved data takes about three quarters of the memory."""
 import shutil
 import sys
+from concurrent.futures import ThreadPoolExecutor
 
 sys.dont_write_bytecode = True
 from harness import Client, megabytes_at_start, run_apart, server
@@ -56,6 +57,13 @@ def the_usual_requests_work_or_are_refused():
             ids = [entry["document"] for entry in ray.call("list", "list")["documents"]]
             assert ids == list(range(2 + deleted, 102 + deleted))
             ray.call("ok", "delete", document=ids[0])
+
+    # Here even a connection's own task can be stopped, and then it can't tell what it had done.
+    with server(TRANSLATORS, REQUESTERS, STET_MEMORY=limits(72)[0]), ThreadPoolExecutor(30) as pool:
+        kinds = pool.map(
+            lambda ray: ray.ask("correct", document=9, language="en", revision=1, text="x" * 60_000)["kind"],
+            [Client("ray", "requester") for _ in range(30)])
+        assert set(kinds) <= {"try_later", "outcome_unknown"}
 
 
 def save_large_work():

@@ -1,0 +1,32 @@
+// Reads a request's line. Only the connection's own task can do that, so it mustn't be stopped.
+import net
+import server/listener
+import ./containment { room_for_a_task }
+import ./state { max_text_size }
+
+// JSON may write one byte of a text as six.
+const max_line_size = 6 * max_text_size + (64 << 10)
+
+// A line is read this much at a time when memory is short.
+const step = 32 << 10
+
+// Returns none if it has skipped a line that there's no memory for.
+pub fn read(edit connection: listener.Connection) -> List<u8>? {
+  var size = step
+  while size < max_line_size {
+    return connection.read_line(size) catch :too_long {
+      // If the stored data leaves room for any line, the listener has long ones take turns at it.
+      if fits(max_line_size, :memory_long_lived) { break }
+
+      size += step
+      if fits(size, :memory) { continue }
+      connection.skip_line()
+      return none
+    }
+  }
+
+  connection.read_line(max_line_size)
+}
+
+// Reading a line takes a buffer with some room to spare, and a copy.
+fn fits(size: Int, in_use: net.Metric) -> Bool { size / 2 * 5 <= room_for_a_task(in_use) }
