@@ -1,7 +1,9 @@
 #!/usr/bin/env python3
 """Checks what works once some saved texts have been damaged on the disk."""
 import os
+import random
 import sys
+import time
 from pathlib import Path
 
 sys.dont_write_bytecode = True
@@ -63,4 +65,78 @@ def the_queue_moves_past_a_damaged_text():
         expect_task(Client("ann"), 6)
 
 
-run_apart(the_queue_moves_past_a_damaged_text)
+def save_documents_at_every_stage(rng):
+    """Each goes en>fr>mt and en>de. Returns their texts, and the tasks that Ann holds."""
+    texts, held = {}, []
+    with server(TRANSLATORS, REQUESTERS) as process:
+        ann, rita = Client("ann"), Client("rita", "requester")
+        for translator in [ann, Client("bo")]:
+            translator.register([("en", "fr"), ("fr", "mt"), ("en", "de")])
+        for id in range(1, 41):
+            texts[id, "en"] = random_text()
+            rita.submit(str(id), ["de", "mt"], texts[id, "en"], task_seconds=1)
+        while "task" in (reply := ann.ask("take_task")):
+            task, stage = reply["task"], rng.choice(["finished", "finished", "held", "declined"])
+            if stage == "finished":
+                texts[task["document"], task["to"]] = random_text()
+                ann.finish(task, texts[task["document"], task["to"]])
+            elif stage == "held":
+                held.append(task)
+            else:
+                ann.decline(task)
+
+        # These push the earlier texts out of the journal, and into a table file.
+        for i in range(20):
+            Client("ray", "requester").submit(str(i), ["ga"], "x" * (1 << 20))
+        time.sleep(1)  # so that all that Ann holds is overdue
+        stop(process)
+    return texts, held
+
+
+def damage_prevents_only_what_needs_a_damaged_text():
+    rng = random.Random(os.environ.get("SEED", "1"))
+    texts, held = save_documents_at_every_stage(rng)
+    damaged = set(rng.sample(sorted(texts), len(texts) // 3))
+    for version in damaged:
+        flip_a_bit(texts[version])
+
+    def expect_answer(client, needed, answer, op, id, **fields):
+        before = rita.call("status", "status", document=id)
+        is_prevented = any((id, language) in damaged for language in needed)
+        reply = client.call("damaged" if is_prevented else answer, op, document=id, **fields)
+        assert not is_prevented or rita.call("status", "status", document=id) == before
+        return reply
+
+    with server(TRANSLATORS, REQUESTERS):
+        ann, cy, rita = Client("ann"), Client("cy"), Client("rita", "requester")
+        for (id, language), text in texts.items():
+            reply = expect_answer(rita, [language], "version", "read_version", id, language=language)
+            assert reply.get("text", text) == text
+        for task in held:
+            expect_answer(ann, [task["from"]], "version", "read_version", task["document"],
+                          language=task["from"])
+
+        # Cy has just enough capacity for the tasks that can be read, and gets them in order.
+        due = [(id, to) for id in range(1, 41) for source, to in [("en", "fr"), ("en", "de"), ("fr", "mt")]
+               if (id, source) in texts.keys() - damaged and (id, to) not in texts]
+        cy.register([("en", "fr"), ("fr", "mt"), ("en", "de")], capacity=len(due) + 1)
+        for id, to in due:
+            delivery = cy.call("task", "take_task", wait_seconds=rng.choice([0, 10]))
+            assert (delivery["task"]["document"], delivery["task"]["to"]) == (id, to)
+            assert delivery["text"] == texts[id, delivery["task"]["from"]]
+        assert cy.call("no_task", "take_task", wait_seconds=1)["reason"] == "nothing_ready"
+        rita.submit("later", ["de"])
+        assert cy.call("task", "take_task")["text"] == "Hello"
+
+        for id in range(1, 41):
+            if rng.random() < 0.5:
+                expect_answer(rita, ["en", "fr", "de", "mt"], "ok", "delete", id)
+            elif (id, "fr") in texts:
+                revision = next(version["revision"] for version in
+                                rita.call("status", "status", document=id)["versions"]
+                                if version["language"] == "fr")
+                expect_answer(rita, ["fr", "mt"], "corrected", "correct", id, language="fr",
+                              revision=revision, text="Salut")
+
+
+run_apart(the_queue_moves_past_a_damaged_text, damage_prevents_only_what_needs_a_damaged_text)
