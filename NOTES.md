@@ -19,7 +19,7 @@
 13. Nobody takes over my task before it's due.
 14. Only I can change my document's limit, and doing so changes no other document.
 15. Once I've raised my limit, every target that can be reached within it has a route.
-16. Every request gets one line in return, even when memory is short. A refused request changes nothing.
+16. Every request gets one line in return, even when memory is short or a saved text is damaged. A refused request changes nothing.
 
 ## Settled questions
 - A version is confirmed once its translator has returned it and it's saved, and an original once it's submitted. There's no review step.
@@ -59,4 +59,5 @@
 - A new limit, higher or lower, replans the document's unstarted work before the reply. If memory is too full for a larger plan, or even to work one out, the request gets `try_later` and the old limit stays. Sending the present limit replans nothing.
 - If several of a translator's connections wait, they're given tasks one after another, in no fixed order.
 - A wait for a task ends early, with `no_task`, if the client sends another request. If the client closes its sending side, the wait ends with no reply.
-- A deleted or replaced text can stay in the data folder's files for up to a day.
+- A deleted or replaced text can stay in the data folder's files for up to a day, or for as long as one of those files is damaged.
+- A task whose source is damaged stays `ready` or `overdue` in `status`, and takes no detour. Whoever already holds it can still return it.

@@ -117,6 +117,18 @@ Data that was saved under a higher limit, or by an earlier build, can be past th
 
 Replies that carry a text take turns when memory is short, and one that waits too long gets `try_later` and a closed connection.
 
+## Damaged texts and backups
+
+If a text is damaged on the disk, a request that needs it gets `damaged`, and changes nothing. `take_task` passes over the tasks that are made from it, at no cost in capacity, and the log names the document. Short texts that were saved next to it can be lost with it.
+
+**The store can't remove or overwrite a damaged text.** So until it's restored, `delete` gets `damaged` for its document, as does a `correct` that would replace or requeue it. Its owner can submit the text again under another reference, but the old document stays in `list`, and counts toward their quota. Rarely, a new text that belongs next to the damaged one is refused too.
+
+Restore it soon. The store can't tidy a damaged file, so the data folder grows, deleted texts stay in it, and in the end no text can be saved. Damage to a file's index stops the server from starting, with exit code 4.
+
+- **To back up,** stop the server with SIGTERM, and copy the whole `--data` folder. Its files only make sense together, so don't copy it while the server runs. Keep `TRANSLATORS` and `REQUESTERS` too, since they aren't in it.
+- **To restore one file,** stop the server, copy the damaged `store/*.table` file from a backup that has one of the same name, and start it again. Nothing is lost, and the tasks that were passed over are given out. The log names the file once the store has tried to merge it. Until then, compare the files that have the same name in both folders, since a table file never changes.
+- **If no backup has that file,** stop the server, and replace the whole folder with a backup. All that was saved since is lost, and its document numbers will be used again, so tell the requesters and translators.
+
 ## What others can learn
 
 A document's texts are private, but some facts about it do get out.
@@ -148,7 +160,7 @@ These rules don't know who is asking. Who may make each change, and that a corre
 
 **Proved of the function that carries out each request**
 
-Where these say that a request works, they assume that there's enough memory for it.
+Where these say that a request works, they assume that there's enough memory for it, and that no text that it needs is damaged.
 
 - `submit` saves a new document with the owner, text, targets, limit and `task_seconds` that it was given. It succeeds only if the owner's count of targets and the new ones are within the quota, and says `too_many_targets` only if they aren't. `delete` works for the owner and nobody else.
 - (14) Only the owner can use `set_limit`, and it works for them unless a held or finished version has too many intermediates. It saves that limit, and leaves held and finished versions, texts, exclusions and other documents as they were. A refusal, or the same limit again, changes nothing. No other request changes a limit.
@@ -165,7 +177,7 @@ Where these say that a request works, they assume that there's enough memory for
 - A route from `read_version` or `status` leads from the original to its version, through the sources, translators and correctors on record.
 - (7) The replies to `status`, `delete`, `read_version`, `correct`, `return_task` and `decline` reveal nothing about a document in which the caller has no part. Nor do they reveal a text that the caller may not read, except their own uncorrected translation. For `recall`, `readmit` and `set_limit`, that's proved only of whether they're refused. `list` and `exists` name only the caller's documents.
 
-**Where the proofs stop.** They take the store's word for what it saves and indexes, and say nothing of a request that panics, runs out of memory or is refused by a full store, which saves nothing. The privacy proof compares one reply at a time. It doesn't cover timing, or `try_later`, which can show that others' documents have filled the memory. Data that an earlier build saved isn't checked again, and where a translator had already overwritten the requester's correction, they keep their say.
+**Where the proofs stop.** They take the store's word for what it saves and indexes, and say nothing of a request that panics, runs out of memory, meets damaged data or is refused by a full store, which saves nothing. The privacy proof compares one reply at a time. It doesn't cover timing, or `try_later`, which can show that others' documents have filled the memory. Data that an earlier build saved isn't checked again, and where a translator had already overwritten the requester's correction, they keep their say.
 
 **Only tested**
 - Sign-in, that each request reaches its function with the right caller, and that the reply is sent as that function returned it.
@@ -177,7 +189,7 @@ Where these say that a request works, they assume that there's enough memory for
 - That the pairs on offer follow the registrations, that a change to them starts a replan, that a ready or overdue task is given out, oldest document first, and that every target with a route is finished if people keep working. Random histories of several documents and requesters are compared with a plain record for these.
 - That the replies to `submit`, `list`, `take_task`, `recall`, `readmit` and `set_limit` give away no more of another requester's documents than "What others can learn" says. The same requests are sent to servers that differ only in those documents.
 - Waiting, races between clients, and that confirmed changes survive crashes and disk faults.
-- (16) That every request is answered when memory is short, and that `try_later` changes nothing.
+- (16) That every request is answered when memory is short or texts are damaged, that `try_later` and `damaged` change nothing, and that tasks with a damaged source are passed over.
 - (8) That plans leave room to take and return tasks, what else works when memory is full, and that one caller's connections don't shut others out.
 
-The scripts in test/ try the built server at its largest sizes, with full memory, with crowds of connections and on an earlier build's data, and slow/load.py times it under load. NOTES.md has the open questions and the finer rules.
+The scripts in test/ try the built server at its largest sizes, with full memory, with damaged texts, with crowds of connections and on an earlier build's data, and slow/load.py times it under load. NOTES.md has the open questions and the finer rules.

@@ -40,12 +40,17 @@ pub fn respond(
       listener.EndReason(reason) => fail reason
       error.Error(failure) => {
         Log.line("the store failed: {failure}")
-        Reply.rejected(if failure.had_no_effect() { :try_later } else { :outcome_unknown })
+        Reply.rejected(rejection_for(failure))
       }
     }
 
     refusal.line()
   }
+}
+
+fn rejection_for(failure: error.Error) -> Rejection {
+  if not failure.had_no_effect() { return :outcome_unknown }
+  if failure.cause is :damaged { :damaged } else { :try_later }
 }
 
 // Two requests may have to wait on their connection, which a contained task can't do.

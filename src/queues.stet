@@ -27,6 +27,7 @@ fn oldest_overdue(state: State, name: Str, pair: Pair, now: Moment) -> DocumentI
   overdue.sort_by_int(id => id)
   copy (try overdue.first_where(id => {
     state.submissions.read(id, it => it.document.offers(pair.to, name, now)) == some(true)
+      and not state.damaged.has((id, pair.from))
   }))
 }
 
@@ -35,9 +36,16 @@ fn next_due(state: State, pair: Pair, now: Moment) -> Moment? {
   queue.after((pair.from, pair.to, now)).limit(1).map(row => row.walk_key().2).pop()
 }
 
-// Returns the oldest document in which this pair is ready, and that doesn't exclude them from it.
+// Returns the oldest document in which this pair is ready for them, from a text that can be read.
 fn oldest_ready(state: State, name: Str, pair: Pair) -> DocumentId? {
-  first = try next_ready(state, pair, after: none)
+  var id = try next_unbarred(state, name, pair, after: none)
+  while state.damaged.has((id, pair.from)) { id = try next_unbarred(state, name, pair, after: id) }
+  id
+}
+
+// Returns the next document in which this pair is ready, and that doesn't exclude them from it.
+fn next_unbarred(state: State, name: Str, pair: Pair, after: DocumentId?) -> DocumentId? {
+  first = try next_ready(state, pair, after)
   barred = state.submissions.all_with_key(it => it.barred, (pair.from, pair.to, name))
   [last_barred] = barred.reversed().limit(1).keys() else return first
 
@@ -45,7 +53,7 @@ fn oldest_ready(state: State, name: Str, pair: Pair) -> DocumentId? {
   var low = first, high = last_barred + 1
   while low < high {
     middle = low + (high - low) / 2
-    if is_barred_through(state, name, pair, middle) { low = middle + 1 } else { high = middle }
+    if are_all_barred(state, name, pair, first, middle) { low = middle + 1 } else { high = middle }
   }
 
   if low == first { first } else { next_ready(state, pair, after: low - 1) }
@@ -56,9 +64,15 @@ fn next_ready(state: State, pair: Pair, after: DocumentId?) -> DocumentId? {
   ready.after(after).limit(1).keys().pop()
 }
 
-// Whether they're excluded from all of the queue up to this document. Counting visits no rows.
-fn is_barred_through(state: State, name: Str, pair: Pair, last: DocumentId) -> Bool {
+// Whether they're excluded from all of this part of the queue. Counting visits no rows.
+fn are_all_barred(
+  state: State,
+  name: Str,
+  pair: Pair,
+  first: DocumentId,
+  last: DocumentId,
+) -> Bool {
   ready = state.submissions.all_with_key(it => it.queue, (pair.from, pair.to, at_once))
   barred = state.submissions.all_with_key(it => it.barred, (pair.from, pair.to, name))
-  barred.through(last).count() == ready.through(last).count()
+  barred.from(first).through(last).count() == ready.from(first).through(last).count()
 }

@@ -6,6 +6,7 @@ pub table Rejection    | message: Str {
   already_signed_in    | "this connection is already signed in"
   too_long             | "the line is too long"
   outcome_unknown      | "the change may or may not have been saved"
+  damaged              | "saved data that this needs is damaged, and nothing was changed"
   wrong_role           | "this request isn't for your role"
   not_registered       | "you have to register first"
   not_held             | "you don't hold that task, or its source has changed"

@@ -79,6 +79,7 @@ pub SubmissionIndexes is store.Indexes<DocumentId, Submission> {
 }
 
 pub data SavedText { text: Content }
+pub data Damage {}
 
 // The daily capacities of all who handle a pair, added up. A pair with none has no row.
 pub data Supply { capacity: Int }
@@ -104,6 +105,10 @@ pub type State {
 
   // The text of each confirmed version.
   pub texts: store.Table<(DocumentId, Language), SavedText, store.OnDisk> = store.Table(),
+
+  // The texts that were found to be damaged. This isn't saved, so one that's restored is used
+  // again.
+  pub damaged: store.Table<(DocumentId, Language), Damage, store.Unsaved> = store.Table(),
 }
 
 pub State is store.Tables

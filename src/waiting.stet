@@ -3,6 +3,7 @@ import time
 import server/listener
 import server/rules
 import ./containment { contained }
+import ./damage { Finding }
 import ./rejection { Rejection }
 import ./reply_memory
 import ./state { database }
@@ -57,11 +58,26 @@ fn take_in_turn(
   }
 }
 
+// Passes over the tasks whose sources turn out to be damaged.
+fn try_to_take(edit connection: listener.Connection, name: Str) -> (Taken, Moment) {
+  var earlier: Finding? = none
+  loop {
+    return take_next(edit connection, name) catch Rejection.damaged {
+      // A colleague may have marked the text already. But if the same intact one is next twice in a
+      // row, the damage is elsewhere.
+      finding = contained(() => damage.check_next_source(name))
+      if finding is :intact(_, _) and earlier == some(finding) { fail Rejection.damaged }
+      earlier = finding
+      continue
+    }
+  }
+}
+
 // Looks before it makes a change, so that clients who have nothing to take don't hold up writes.
 //
 // It also returns the time that the answer goes by. A change's can differ from the clock's, and a
 // wait that went by another day would keep seeing a task that it can't take.
-fn try_to_take(edit connection: listener.Connection, name: Str) -> (Taken, Moment) {
+fn take_next(edit connection: listener.Connection, name: Str) -> (Taken, Moment) {
   now = Clock.now()
   if contained(() => work.offer_for(database.state(), name, now)) is :nothing(wait) {
     return (:nothing(wait), now)

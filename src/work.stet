@@ -47,14 +47,22 @@ pub fn offer_for(state: State, name: Str, now: Moment) -> Offer {
 
   Found { oldest, next_due } = queues.search(state, name, translator.pairs, now)
   id = oldest else return :nothing(Wait { reason: :nothing_ready, next_due })
-  :ready(id, most_awaited_pair(state.document(id), name, translator, now))
+  :ready(id, most_awaited_pair(state, id, name, translator, now))
 }
 
 // An intermediate version goes first, since other translators are waiting for it.
-fn most_awaited_pair(document: Document, name: Str, translator: Translator, now: Moment) -> Pair {
+fn most_awaited_pair(
+  state: State,
+  id: DocumentId,
+  name: Str,
+  translator: Translator,
+  now: Moment,
+) -> Pair {
   claim translator.pairs.has(result)
 
-  pairs = document.offered_pairs(name, now).filter(pair => translator.pairs.has(pair))
+  document = state.document(id)
+  pairs = document.offered_pairs(name, now)
+    .filter(pair => translator.pairs.has(pair) and not state.damaged.has((id, pair.from)))
   pairs.min_by(pair => (-document.derived_from(pair.to).size, pair.to[..]))
     else panic("the search finds only documents that offer a task")
 }

@@ -2,8 +2,10 @@
 """Checks what works once some saved texts have been damaged on the disk."""
 import os
 import random
+import shutil
 import sys
 import time
+from concurrent.futures import ThreadPoolExecutor
 from pathlib import Path
 
 sys.dont_write_bytecode = True
@@ -63,6 +65,45 @@ def the_queue_moves_past_a_damaged_text():
 
     with server(TRANSLATORS, REQUESTERS):
         expect_task(Client("ann"), 6)
+
+
+def a_crowd_passes_over_damage_and_a_backup_mends_it():
+    texts = {id: random_text() for id in range(1, 201)}
+    damaged = set(range(1, 100, 3))
+
+    def take_all(client):
+        ids = []
+        while (reply := client.ask("take_task"))["kind"] == "task":
+            ids.append(reply["task"]["document"])
+        assert reply["kind"] == "no_task", reply
+        return ids
+
+    with server(TRANSLATORS, REQUESTERS) as process:
+        Client("ann").register([("en", "fr")])
+        rita = Client("rita", "requester")
+        for id, text in texts.items():
+            rita.submit(str(id), ["fr"], text)
+        stop(process)
+    shutil.copytree("data", "backup")
+    for id in damaged:
+        flip_a_bit(texts[id])
+
+    with server(TRANSLATORS, REQUESTERS) as process, ThreadPoolExecutor(20) as pool:
+        taken = pool.map(take_all, [Client("ann") for _ in range(20)])
+        assert sorted(id for ids in taken for id in ids) == sorted(texts.keys() - damaged)
+        stop(process)
+
+    # These are README.md's two ways to restore.
+    for path in Path("backup/store").glob("*.table"):
+        shutil.copy(path, "data/store")
+    with server(TRANSLATORS, REQUESTERS):
+        assert take_all(Client("ann")) == sorted(damaged)
+        Client("rita", "requester").call("ok", "delete", document=1)
+
+    shutil.rmtree("data")
+    shutil.copytree("backup", "data")
+    with server(TRANSLATORS, REQUESTERS):
+        assert take_all(Client("ann")) == sorted(texts)
 
 
 def save_documents_at_every_stage(rng):
@@ -139,4 +180,5 @@ def damage_prevents_only_what_needs_a_damaged_text():
                               revision=revision, text="Salut")
 
 
-run_apart(the_queue_moves_past_a_damaged_text, damage_prevents_only_what_needs_a_damaged_text)
+run_apart(the_queue_moves_past_a_damaged_text, a_crowd_passes_over_damage_and_a_backup_mends_it,
+          damage_prevents_only_what_needs_a_damaged_text)
