@@ -1,9 +1,11 @@
 #!/usr/bin/env python3
 """Checks that other people's plans never stop a translator from leaving, or from dropping a pair."""
+import shutil
 import sys
+import time
 
 sys.dont_write_bytecode = True
-from harness import Client, run_apart, server
+from harness import Client, megabytes_at_start, run_apart, server
 
 TARGETS = [f"xx-{i}" for i in range(100)]
 CHAIN = [f"yy-{i}" for i in range(10)]
@@ -44,4 +46,65 @@ def she_drops_her_pair_when_memory_is_full():
     give_up_tasks_in_the_largest_plans("256M", lambda ann: ann.register([("en", "de")]))
 
 
-run_apart(she_leaves_when_memory_is_full, she_drops_her_pair_when_memory_is_full)
+CROWD = [f"crowd-{i}" for i in range(8)]
+NAMES = ["ann", "bo", "cy"] + CROWD
+
+
+def spare_pairs(i):
+    return [(f"zz-{i * 9 + j}", to) for j in range(9) for to in TARGETS]
+
+
+# Ann has nearly all the pairs that she may, and holds tasks in the first two.
+ANNS_PAIRS = [("en", CHAIN[0]), ("en", TARGETS[0])] + spare_pairs(len(CROWD))
+
+
+def save_many_plans_and_tasks():
+    with server(NAMES):
+        ann, rita = Client("ann"), Client("rita", "requester")
+        ann.register(ANNS_PAIRS)
+        Client("cy").register(ANNS_PAIRS[:2])
+        Client("bo").register(DEEP_PAIRS)
+        for i in range(900):
+            rita.submit(str(i), TARGETS[1:] if i % 5 else TARGETS[:1])
+        tasks = [ann.call("task", "take_task")["task"] for _ in range(500)]
+        for i, name in enumerate(CROWD):
+            Client(name).register(spare_pairs(i))
+    return tasks
+
+
+def each_way_works_however_full_it_is():
+    """These plans were saved under a higher limit, and take 60% to 81% of the present one."""
+    tasks = save_many_plans_and_tasks()
+    used = megabytes_at_start(NAMES, ["rita"])
+    shutil.move("data", "saved")
+    ways = ["leave", "lose her token", ANNS_PAIRS[1:], ANNS_PAIRS[:1], ANNS_PAIRS[:-1], [("en", "de")]]
+    for percent, way in [(60, "leave")] + [(76, way) for way in ways[2:]] + [(81, way) for way in ways]:
+        print(percent, str(way)[:60], flush=True)
+        shutil.copytree("saved", "data", ignore=shutil.ignore_patterns("room"))
+        names = NAMES[1:] if way == "lose her token" else NAMES
+        with server(names, STET_MEMORY=f"{(used << 10) * 100 // percent}K"):
+            kept = [task for task in tasks if isinstance(way, list) and ("en", task["to"]) in way]
+            if way == "lose her token":
+                wait_until_ready(tasks[-1])
+            else:
+                ann = Client("ann")
+                ann.call("ok", "leave") if way == "leave" else ann.register(way)
+                assert ann.call("held", "held")["tasks"] == kept
+
+            given_up = [task["document"] for task in tasks if task not in kept]
+            cy = Client("cy")
+            for id in given_up[:20]:
+                assert cy.call("task", "take_task")["task"]["document"] == id
+        shutil.rmtree("data")
+
+
+def wait_until_ready(task):
+    rita, deadline = Client("rita", "requester"), time.monotonic() + 60
+    while "held" in [version["state"] for version in
+                     rita.call("status", "status", document=task["document"])["versions"]]:
+        assert time.monotonic() < deadline, "it wasn't released within a minute"
+        time.sleep(0.1)
+
+
+run_apart(she_leaves_when_memory_is_full, she_drops_her_pair_when_memory_is_full,
+          each_way_works_however_full_it_is)
