@@ -20,6 +20,7 @@
 14. Only I can change my document's limit, and doing so changes no other document.
 15. Once I've raised my limit, every target that can be reached within it has a route.
 16. Every request gets one line in return, even when memory is short or a saved text is damaged. A refused request changes nothing.
+17. Other people's plans never stop me from leaving, or from dropping a pair.
 
 ## Settled questions
 - A version is confirmed once its translator has returned it and it's saved, and an original once it's submitted. There's no review step.
@@ -42,6 +43,8 @@
 - An intermediate version that a new plan does without is dropped if it's waiting, even after a correction has requeued it, and is kept if it's held or finished. A document is finished when its targets are.
 - A task isn't reserved for anyone. The oldest document goes first, and within it the version that the most others wait for.
 - A capacity of 0 is a pause: the translator keeps what they hold, and no route is planned through them. Dropping a pair gives up its tasks.
+- The tasks that someone gives up are released a few at a time, before their `ok`, so others may briefly see some of them still held. If that takes over 30 s, the reply is `outcome_unknown`, and it goes on by itself. Their next registration waits for it.
+- When the store is full, a registration counts as dropping a pair only if it has no more pairs than the one that it replaces.
 - A task counts toward capacity when it's delivered, even if it's later withdrawn, declined, recalled or taken over. Leaving and registering again doesn't reset the count.
 - A translator isn't told when a task is withdrawn by a correction or a deletion, or is recalled or taken over. It's gone from `held`, and returning it gets `not_held`.
 - Returning the same text again gets `confirmed`, until that version is corrected or requeued. Then it gets `not_held`.

@@ -109,9 +109,9 @@ Data from before deadlines opens as it is, and takes up to a tenth more memory. 
 - Submissions get `try_later`, as does a correction or a `set_limit` that would make its document's plan larger.
 - **Replanning waits, even for a small document.** It goes through the documents in order, and stops at the first whose plan would grow. Until there's room, the rest keep their old plans, so a target can stay unrouted or wait for a translator who has left. It resumes by itself, once documents are deleted or the limit is raised.
 - Declining, recalling, readmitting and taking over still work. If the document's new plan is larger, it waits like the rest. Each exclusion takes about 200 bytes, and nothing limits their number.
-- Translators go on taking and returning tasks, or leave. With a limit under 96 MB, there may be no room for the longest texts.
+- Translators go on taking and returning tasks, and can leave or drop a pair, however many they hold. With a limit under 96 MB, there may be no room for the longest texts.
 
-Data that was saved under a higher limit, or by an earlier build, can be past that point already. At three quarters of the limit, registrations get `try_later` too, and only a small reserve is left for translators. It doesn't cover a long text, or a return that releases dozens of tasks, so raise the limit or delete documents. Near that point, all replanning waits if more than about 650 pairs are on offer, and then any new limit gets `try_later`.
+Data that was saved under a higher limit, or by an earlier build, can be past that point already. At three quarters of the limit, registrations get `try_later` too, unless they drop at least one pair and as many as they add, and only a small reserve is left for translators. It doesn't cover a long text, or a return that releases dozens of tasks, so raise the limit or delete documents. At about four fifths it runs out: leaving and deleting still work, but taking a task or dropping only a few pairs can get `try_later`. Near that point, all replanning waits if more than about 650 pairs are on offer, and then any new limit gets `try_later`.
 
 **A request that there's no memory for gets `try_later`,** and changes nothing. That can be a long line, or deleting or correcting a document, which needs room for the texts that it removes. `list` needs very little, so a requester can still find what to delete. If memory runs out while a change is being saved, the reply is `outcome_unknown`. Past about four fifths of the limit, that reply can also come for any request, and close its connection.
 
@@ -145,7 +145,7 @@ The numbers are those of the rules in NOTES.md.
 
 **Proved for every change that the server saves,** including those of requests that are added later
 - (1) No version has more intermediate languages than its document's present limit, and a document's owner, targets and `task_seconds` never change. This doesn't rest on the planner: each of its steps is checked as it's added.
-- (2, 3) Whoever holds a task handles its pair. A translation that's held or finished is of its source's present, confirmed revision.
+- (2, 3) A task is given only to someone who handles its pair. Its holder still does, unless they've just given the pair up and their tasks are being released. A translation that's held or finished is of its source's present, confirmed revision.
 - (4, 5) A held or finished version keeps its route and its translator, unless a version that it's derived from is corrected, its holder no longer handles the pair or is excluded from it, or its document is deleted.
 - (5) A version has a saved text exactly when it's confirmed, and a text is only replaced under a new revision.
 - (6) Each task that's given out is counted for that UTC day, within its translator's capacity. Nothing else changes a count.
@@ -171,7 +171,7 @@ Where these say that a request works, they assume that there's enough memory for
 - (3) A correction undoes exactly the held and finished versions that are derived from the corrected one. They lose their texts, and are named in the reply. They're queued again on the same routes, provided that every target had a route and the document may still use every pair in its plan. Otherwise the document may be replanned, and it's only tested that its targets keep a route.
 - `decline` works for the holder who names the task's source revision, and `recall` for the owner who names its holder. Each releases just that task. For anyone else they change nothing.
 - (11) Declining, recalling and taking over exclude the translator who held the task, for that reason, and nothing else excludes anyone. `readmit` works only for the owner, and ends just the exclusion that it names. No other request ends one, short of deleting the document, and nor does replanning.
-- `register` and `leave` release exactly that translator's tasks in pairs that they no longer handle, and write no document in which they held no task. Replanning leaves every held or finished version as it was.
+- (17) `register` and `leave` write no document. If that translator holds tasks in pairs that they no longer handle, they're marked for release. Each batch releases only such tasks, and the mark stays until none is left. That the batches run, and that `ok` waits for them, is only tested. Replanning leaves every held or finished version as it was.
 - `read_version` gives a finished version's saved text to its owner, to whoever holds a task that's made from it, and to its translator while they may correct it. Everyone else gets `not_found`.
 - `status` gives the present limit, and lists every version. It and `list` call a document finished exactly when all its targets are confirmed. They call a version or a document overdue exactly when it has a held task that's due.
 - A route from `read_version` or `status` leads from the original to its version, through the sources, translators and correctors on record.
@@ -190,6 +190,6 @@ Where these say that a request works, they assume that there's enough memory for
 - That the replies to `submit`, `list`, `take_task`, `recall`, `readmit` and `set_limit` give away no more of another requester's documents than "What others can learn" says. The same requests are sent to servers that differ only in those documents.
 - Waiting, races between clients, and that confirmed changes survive crashes and disk faults.
 - (16) That every request is answered when memory is short or texts are damaged, that `try_later` and `damaged` change nothing, and that tasks with a damaged source are passed over.
-- (8) That plans leave room to take and return tasks, what else works when memory is full, and that one caller's connections don't shut others out.
+- (8, 17) That plans leave room to take, return and give up tasks, what else works when memory is full, and that one caller's connections don't shut others out.
 
 The scripts in test/ try the built server at its largest sizes, with full memory, with damaged texts, with crowds of connections and on an earlier build's data, and slow/load.py times it under load. NOTES.md has the open questions and the finer rules.

@@ -10,14 +10,22 @@ import ./state { database }
 
 // Runs until the server shuts down. Its progress is saved, so it resumes after a restart.
 pub fn run(accounts: Accounts) {
-  loop {
-    {
+  _ = tasks.all(
+    () => keep_trying("release tasks", () => keep_releasing()),
+    () => keep_trying("update the plans", () => {
       dismiss_withdrawn(accounts)
-      return keep_replanning()
-    } catch failure {
+      keep_replanning()
+    }),
+  )
+}
+
+fn keep_trying<E: Shown>(job: Literal, work: fn() fails E) {
+  loop {
+    return work() catch failure {
       if tasks.is_canceled() { return }
-      Log.line("can't update the plans, and will try again: {failure}")
+      Log.line("can't {job}, and will try again: {failure}")
       if tasks.sleep(5s) is not :woke { return }
+      continue
     }
   }
 }
@@ -26,7 +34,7 @@ pub fn run(accounts: Accounts) {
 fn dismiss_withdrawn(accounts: Accounts) {
   for name in database.state().translators.all().keys() {
     if accounts.has_translator(name) { continue }
-    remove_translator(name)
+    tasks.isolated(() => remove_translator(name))
     Log.line("{name} no longer has a token, and so has left")
   }
 }
@@ -37,6 +45,29 @@ pub fn remove_translator(name: Str) {
     tx.allow_when_full()
     roster.leave(edit state, name)
   })
+}
+
+fn keep_releasing() {
+  while store.on_sync.wait_until(forever, () => database.state().releasing.size() > 0) {
+    release_all()
+  }
+}
+
+// Translators take turns, with one batch at a time between them, since memory may be short.
+pub fn release_all() {
+  while database.state().releasing.size() > 0 {
+    for name in database.state().releasing.all().keys() {
+      tasks.isolated(() => database.change(rules.no_caller(), (state, tx) => {
+        tx.allow_when_full()  // as for leaving
+        roster.release_batch(edit state, name)
+      }))
+    }
+  }
+}
+
+// Returns false if the tasks that this translator has given up aren't all released in good time.
+pub fn wait_until_released(name: Str) -> Bool {
+  store.on_sync.wait_until(30s, () => not database.state().releasing.has(name))
 }
 
 // Replans a small queue before a roster change is answered. That change is already saved, so it

@@ -17,7 +17,7 @@ import ./protocol {
 import ./rejection { Rejection }
 import ./reply_memory
 import ./reports
-import ./roster
+import ./roster { StillReleasing }
 import ./state { DocumentId, State, database }
 import ./submissions { AlreadySubmitted, TargetQuota }
 import ./translator { Translator }
@@ -98,13 +98,27 @@ fn begin(caller: Caller, request: Request, quota: TargetQuota) -> Begun {
 fn register(name: Str, registration: Registration) -> Reply {
   Registration { pairs, daily_capacity } = registration
   translator = Translator { pairs: Set.of(pairs), daily_capacity }
-  database.change(rules.no_caller(), (state, _) => roster.register(edit state, name, translator))
-  background.replan_now()
-  :ok
+  loop {
+    database.change(rules.no_caller(), (state, tx) => {
+      if roster.is_cutting_back(state, name, translator) { tx.allow_when_full() }  // as for leaving
+      roster.register(edit state, name, translator)
+    }) catch StillReleasing(_) {
+      if not background.wait_until_released(name) { fail Rejection.try_later }
+      continue
+    }
+
+    return settle(name)
+  }
 }
 
 fn leave(name: Str) -> Reply {
   background.remove_translator(name)
+  settle(name)
+}
+
+// Waits for what follows from a change to this translator's registration.
+fn settle(name: Str) -> Reply {
+  if not background.wait_until_released(name) { fail Rejection.outcome_unknown }
   background.replan_now()
   :ok
 }

@@ -31,6 +31,9 @@ fn target_quota() -> TargetQuota {
 }
 
 fn serve(address: net.Address, accounts: Accounts, quota: TargetQuota) {
+  // So nobody sees a departure that a crash left half done. If this fails, it's tried again later.
+  background.release_all() catch _ {}
+
   has_listened = listener.serve(
     address.host,
     address.port,

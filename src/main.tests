@@ -5,7 +5,8 @@ import runtime
 import tasks
 import time
 import server/scenarios {
-  checkpoint, close, day, kill, move_clock, set_disk_fault, start, wait, send_sigterm, write_bytes,
+  checkpoint, close, day, kill, move_clock, power_loss, set_disk_fault, start, wait, send_sigterm,
+  write_bytes,
 }
 import ./languages { Pair }
 import ./protocol { Reply }
@@ -520,6 +521,60 @@ test "a return that races with leaving is either confirmed or requeued" {
       simulate(only: [], () => tasks.all(() => send("ann", returning), () => leave("laptop")))
     expect (kind(reply), progress()) is ("confirmed", "en>fr finished")
       | ("not_held", "en>fr ready")
+  })
+}
+
+// Ann holds three tasks, whose plans are so large that each is released by a change of its own.
+fn hold_tasks_in_large_plans() {
+  targets = List.filled_by(100, i => "xx-{i}")
+  for name in ["ann", "cy"] { register(name, "en>fr") }
+  register("bo", targets.map(target => "fr>{target}").join(" "))
+  for reference in ["a", "b", "c"] {
+    submit(reference, targets.join(" "))
+    _ = take_task("ann")
+  }
+}
+
+test "a crash while someone's tasks are being released leaves them with none" {
+  with_server(() => {
+    hold_tasks_in_large_plans()
+    _ = send("laptop", sign_in_request("translator", token_of("ann")))
+    set_disk_fault(:slow(1s))
+    expect write_bytes("ann", "{leave_request}\n", 2_500ms).bytes().is_empty()
+    expect held("laptop").size == 2
+    power_loss()
+    set_disk_fault(:ok)
+    start([])
+    sign_everyone_in_again()
+    expect held("ann").is_empty() and take_task("ann") == "not_registered"
+    expect take_task("cy") == "1 en>fr: Hello"
+  })
+}
+
+test "someone who registers again while they're leaving gets none of their tasks back" {
+  with_server(() => {
+    hold_tasks_in_large_plans()
+    _ = send("laptop", sign_in_request("translator", token_of("ann")))
+    set_disk_fault(:slow(1s))
+    expect write_bytes("ann", "{leave_request}\n", each(1ms, 1_500ms, 2_500ms)).bytes().is_empty()
+    register("laptop", "en>fr en>de")
+    expect arrived("ann") == "ok" and held("laptop").is_empty()
+    expect take_task("laptop") == "1 en>fr: Hello"
+  })
+}
+
+test "whatever fails, someone who is leaving ends up with all of their tasks or none" {
+  with_server(() => {
+    hold_tasks_in_large_plans()
+    reply = simulate(() => send("ann", leave_request))
+
+    sign_everyone_in_again()
+    wait(10s)
+    if take_task("ann") == "not_registered" {
+      expect kind(reply) != "try_later" and held("ann").is_empty()
+    } else {
+      expect reply != ok and held("ann").size == 3
+    }
   })
 }
 

@@ -187,6 +187,7 @@ fn World.change_roster(edit self, name: Str, offer: Translator?) {
     @roster.swap_remove(name)
   }
 
+  while @state.releasing.has(name) { roster.release_batch(edit @state, name) }
   replanning.next_batch(edit @state, room: Int.max_value())
   for task in @holds(name) {
     if not @handles(name, task.from, task.to) { @withdraw(task.document, [task.to]) }

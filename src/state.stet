@@ -88,6 +88,9 @@ pub data Supply { capacity: Int }
 // has its own row, so neither registering again nor a clock that's set back gives them more.
 pub data Deliveries { count: Size }
 
+// A translator who has left or dropped a pair, and whose tasks in it are still being released.
+pub data Releasing {}
+
 // A pass over the unfinished documents. It's outdated if the roster has changed since it began.
 pub data Replanning { last_done: DocumentId? = none, is_outdated: Bool = false }
 
@@ -96,6 +99,7 @@ data Counters { submitted: Size = 0, replanning: Replanning? = none }
 pub type State {
   pub translators: store.Table<Text, Translator> = store.Table(),
   pub supplies: store.Table<(Language, Language), Supply> = store.Table(),
+  pub releasing: store.Table<Text, Releasing> = store.Table(),
   pub deliveries: store.Table<(Text, time.Date), Deliveries> = store.Table(),
   pub submissions: store.Table<DocumentId, Submission, store.InMemory, SubmissionIndexes> =
     store.Table(),
@@ -125,12 +129,16 @@ pub State is saved_state.Stored {
       if changed is some(submission) { after.holders_fit(submission.document) } else { true }
     })
 
-    translators_fit = after.translators.all_changes(before.translators, (name, _, _) => {
-      held = after.submissions.all_with_key(it => it.holder, name).values()
-      held.all(submission => after.holders_fit(submission.document))
-    })
+    translators_fit = after.translators.all_changes(
+      before.translators,
+      (name, _, _) => after.holdings_fit(name),
+    ) and after.releasing.all_changes(before.releasing, (name, _, _) => after.holdings_fit(name))
 
     tx.guard_rule("a task's holder handles its pair", documents_fit and translators_fit)
+
+    kept_pairs =
+      tx.keeps_rule("a task is given only in a handled pair", new_jobs_are_handled(before, after))
+    proved require kept_pairs
 
     kept_texts = tx.keeps_rule(
       "a version has a text exactly when it's confirmed",
@@ -181,7 +189,15 @@ pub State is saved_state.Stored {
 }
 
 fn State.holders_fit(self, document: Document) -> Bool {
-  document.holds().all(((pair, job)) => @handles(job.translator, pair))
+  document.holds().all(((pair, job)) => {
+    @handles(job.translator, pair) or @releasing.has(job.translator)
+  })
+}
+
+// This reads each document in place, since there may be no memory for copies of them.
+fn State.holdings_fit(self, name: Str) -> Bool {
+  ids = @submissions.all_with_key(it => it.holder, name).keys()
+  ids.all(id => @submissions.read(id, it => @holders_fit(it.document)) == some(true))
 }
 
 pub fn State.handles(self, name: Str, pair: Pair) -> Bool {

@@ -107,6 +107,33 @@ test "a translator can't drop a pair or leave while they still hold a task in it
   expect verdict(state => state.enroll("ann", [fr_en])) == holder_rule
 }
 
+fn State.give_up_french(edit self) {
+  @translators.remove("ann")
+  @enroll("bo", [fr_mt])
+  for name in ["ann", "bo"] { @releasing.put(name, Releasing {}) }
+}
+
+fn releasing_state() -> State {
+  var state = sample_state()
+  state.give_up_french()
+  state
+}
+
+test "someone who has left holds a task only until their release ends, and is given no more" {
+  expect verdict(state => state.give_up_french()) == "allowed"
+  (is_released, expected) = each((true, "allowed"), (false, holder_rule))
+  expect verdict_from(releasing_state(), state => {
+    if is_released {
+      state.edit_document(held, document => document.release("fr"))
+    }
+
+    state.releasing.remove("ann")
+  }) == expected
+
+  expect verdict_from(releasing_state(), state => state.give_task_to("bo"))
+    == "a task is given only in a handled pair"
+}
+
 const text_rule = "a version has a text exactly when it's confirmed"
 
 test "a version is confirmed together with its text" {

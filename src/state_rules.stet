@@ -46,6 +46,16 @@ fn newly_confirmed(first: Submission?, second: Submission?) -> List<Language> {
 
 // ## Work
 
+// This goes even for someone whose tasks are still being released.
+fn new_jobs_are_handled(before: State, after: State) -> Bool {
+  after.submissions.all_changes(before.submissions, (_, earlier, later) => {
+    all_new_jobs(earlier, later, (language, job) => {
+      later?.document.versions.get(language)?.source() is some(from)
+        and after.handles(job.translator, Pair { from, to: language })
+    })
+  })
+}
+
 // What's held or finished stays so, with the same route and translator, unless a version that it's
 // derived from is corrected, or its holder gives up the pair or is excluded. This allows deleting a
 // document.
@@ -214,6 +224,7 @@ fn adds_no_work(old_row: Submission?, new_row: Submission?) -> Bool {
 
 // ## What's always true
 
+// The exception is for the time that it takes to release the tasks that someone has given up.
 spec fn holders_handle_their_pairs(state: State) -> Bool {
   every id: DocumentId {
     every language: Language {
@@ -221,6 +232,7 @@ spec fn holders_handle_their_pairs(state: State) -> Bool {
           and version.stage is :held(job)
           and version.source() is some(from) {
         offers(state, job.translator, from, language)
+          or state.releasing.row(job.translator) is not none
       }
     }
   }

@@ -69,10 +69,15 @@ pub spec fn leaves_other_versions(
 }
 
 // Nobody's registration has changed, and nor has any day's count of their tasks.
-pub spec fn leaves_translators(before: State, after: State) -> Bool {
+pub spec fn leaves_registrations(before: State, after: State) -> Bool {
   identical(after.translators, before.translators)
     and identical(after.supplies, before.supplies)
     and identical(after.deliveries, before.deliveries)
+}
+
+// And nobody's tasks have begun or finished being released.
+pub spec fn leaves_translators(before: State, after: State) -> Bool {
+  leaves_registrations(before, after) and identical(after.releasing, before.releasing)
 }
 
 // The same documents are there, with the same owners and limits.

@@ -14,7 +14,7 @@ import ./terms {
 }
 import ./translator { Translator }
 
-// This keeps the change small in which someone leaves and gives up all that they hold.
+// This bounds the work of releasing all that someone holds when they leave.
 const max_held_tasks = 500
 
 pub data Task {
@@ -144,6 +144,7 @@ pub fn take_task(edit state: State, name: Str, now: Moment) -> Taken {
 
   claim keeps_documents(old state, state)
   claim identical(state.translators, old state.translators)
+  claim identical(state.releasing, old state.releasing)
   claim if fails or result is :nothing(_) { identical(state, old state) }
 
   (id, pair) = match offer_for(state, name, now) {
@@ -219,20 +220,18 @@ pub fn held_tasks(state: State, name: Str) -> List<Task> {
     }
   }
 
-  rows = state.submissions.all_with_key(it => it.holder, name).to_list()
+  ids = state.submissions.all_with_key(it => it.holder, name).keys()
   prove every id: DocumentId {
     if state.submissions.row(id) is some(submission) and submission.document.is_held_by(name) {
       state.submissions.rows_with(it => it.holder, name).has(id)
     }
   }
 
-  prove every id: DocumentId {
-    if state.submissions.row(id) is some(submission) and submission.document.is_held_by(name) {
-      rows.any(row => row.0 == id and identical(row.1, submission))
-    }
-  }
-
-  rows.flat_map(((id, submission)) => held_in(id, submission.document, name))
+  // This reads each document in place, since there may be no memory for copies of them.
+  ids.flat_map(id => {
+    state.submissions.read(id, submission => held_in(id, submission.document, name))
+      else panic("an index finds only rows that exist")
+  })
 }
 
 fn held_in(id: DocumentId, document: Document, name: Str) -> List<Task> {

@@ -42,11 +42,13 @@ def server(translators, requesters=("rita",), max_files=None, **settings):
 def megabytes_at_start(translators, requesters):
     """Returns the memory that the server says it needs for its code and the saved data."""
     command, environment = command_and_environment(translators, requesters)
-    with subprocess.Popen(command, env={**environment, "STET_MEMORY": "128M"},
-                          stdout=subprocess.DEVNULL, stderr=subprocess.PIPE) as process:
-        found = (re.search(rb"Data and code now use (\d+) MB", line) for line in process.stderr)
-        used = int(next(filter(None, found))[1])
-        process.kill()
+    used = 96
+    for _ in range(2):  # More of its code counts under a lower limit, so this ends near three quarters.
+        with subprocess.Popen(command, env={**environment, "STET_MEMORY": f"{used * 4 // 3}M"},
+                              stdout=subprocess.DEVNULL, stderr=subprocess.PIPE) as process:
+            found = (re.search(rb"Data and code now use (\d+) MB", line) for line in process.stderr)
+            used = int(next(filter(None, found))[1]) + 1  # It rounds down.
+            process.kill()
     return used
 
 

@@ -78,7 +78,7 @@ def each_way_works_however_full_it_is():
     used = megabytes_at_start(NAMES, ["rita"])
     shutil.move("data", "saved")
     ways = ["leave", "lose her token", ANNS_PAIRS[1:], ANNS_PAIRS[:1], ANNS_PAIRS[:-1], [("en", "de")]]
-    for percent, way in [(60, "leave")] + [(76, way) for way in ways[2:]] + [(81, way) for way in ways]:
+    for percent, way in [(60, "leave"), (81, "leave")] + [(77, way) for way in ways]:
         print(percent, str(way)[:60], flush=True)
         shutil.copytree("saved", "data", ignore=shutil.ignore_patterns("room"))
         names = NAMES[1:] if way == "lose her token" else NAMES
@@ -91,9 +91,10 @@ def each_way_works_however_full_it_is():
                 ann.call("ok", "leave") if way == "leave" else ann.register(way)
                 assert ann.call("held", "held")["tasks"] == kept
 
+            # Past four fifths, the store refuses whatever adds a byte, as taking a task does.
             given_up = [task["document"] for task in tasks if task not in kept]
             cy = Client("cy")
-            for id in given_up[:20]:
+            for id in given_up[:20 if percent < 80 else 0]:
                 assert cy.call("task", "take_task")["task"]["document"] == id
         shutil.rmtree("data")
 

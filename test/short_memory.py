@@ -28,9 +28,9 @@ def save_many_plans_and_pairs():
 
 
 def limits(*megabytes):
-    """These are for an optimized build, which starts with 60 MB. Others' code takes more."""
+    """These are for an optimized build, which starts with 61 MB. Others' code takes more."""
     used = megabytes_at_start(TRANSLATORS, REQUESTERS)
-    return [f"{(limit << 10) * used // 60}K" for limit in megabytes]
+    return [f"{(limit << 10) * used // 61}K" for limit in megabytes]
 
 
 def the_usual_requests_work_or_are_refused():
