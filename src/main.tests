@@ -1405,6 +1405,20 @@ test "an overdue task is offered in the usual order, and counts toward both capa
   })
 }
 
+test "overdue tasks go out oldest document first, whenever each fell due" {
+  with_server(() => {
+    for name in ["ann", "bo"] { register(name, "en>fr") }
+    for seconds in [4, 600, 1, 2] { submit_timed("{seconds}", "fr", seconds) }
+    for _ in 0..4 { _ = take_task("ann") }
+    submit("fifth", "fr")
+    wait(5s)
+    expect take_task("ann") == "5 en>fr: Hello"
+    submit("sixth", "fr")
+    for id in [1, 3, 4, 6] { expect take_task("bo") == "{id} en>fr: Hello" }
+    expect take_task("bo") == "nothing_ready" and held("ann").map(task => task.document) == [2, 5]
+  })
+}
+
 test "a readmitted translator who is waiting takes their task back once it's overdue again" {
   with_server(() => {
     for name in ["ann", "bo"] { register(name, "en>fr") }

@@ -7,7 +7,7 @@ import time
 from concurrent.futures import ThreadPoolExecutor
 
 sys.dont_write_bytecode = True
-from harness import Client, run_apart, server
+from harness import Client, cpu_ticks, run_apart, server
 
 MIB = 1 << 20
 
@@ -43,11 +43,6 @@ def most_connections(name, role):
         while len(clients) < 900:
             clients.append(Client(name, role))
     return clients
-
-
-def cpu_ticks(process):
-    with open(f"/proc/{process.pid}/stat") as stat:
-        return sum(map(int, stat.read().split()[13:15]))
 
 
 def one_translators_waits_cost_little():

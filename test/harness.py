@@ -52,6 +52,11 @@ def megabytes_at_start(translators, requesters):
     return used
 
 
+def cpu_ticks(process):
+    with open(f"/proc/{process.pid}/stat") as stat:
+        return sum(map(int, stat.read().split()[13:15]))
+
+
 def run_apart(*checks):
     """Runs each check in a new folder, so that its server starts with no data."""
     for check in checks:
