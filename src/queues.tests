@@ -1,25 +1,77 @@
+import runtime
 import ./document { Document }
 import ./state { Damage, Submission }
 
 const en_fr = Pair { from: "en", to: "fr" }
+const now = Moment.from_seconds(1_800_000_000)
 
-type Place = ready | declined | damaged | elsewhere
+// Where a document's one task stands, for Ann.
+type Place =
+  | ready
+  | declined   // She's excluded from it.
+  | elsewhere  // It isn't in this pair.
+  | overdue
+  | overdue_declined  // Bo took it after she declined it.
+  | overdue_hers
+  | in_time
 
-test "the oldest task is found among any that were declined or are damaged" (places: List<Place>) {
-  var state = State()
-  for at, place in places {
-    var document = Document("en", ["fr"], 0)
-    if place is not :elsewhere { document.set_plan([en_fr]) }
-    if place is :declined {
-      _ = document.assign(en_fr, "ann", Moment.epoch())
-      document.revoke("fr", :declined)
-    }
-
-    if place is :damaged { state.damaged.put((at + 1, "en"), Damage {}) }
-    state.submissions.put(at + 1, Submission { owner: "rita", reference: "{at}", document })
+// The tasks fall due in no particular order.
+fn State.add(edit self, id: DocumentId, place: Place) {
+  var document = Document("en", ["fr"], 0, task_seconds: 1_000)
+  if place is not :elsewhere { document.set_plan([en_fr]) }
+  if place is :declined | :overdue_declined {
+    _ = document.assign(en_fr, "ann", now - 1h)
+    document.revoke("fr", :declined)
   }
 
-  expect oldest_ready(state, "ann", en_fr).map(id => id - 1) == places.find(:ready)
-  expect oldest_ready(state, "bo", en_fr).map(id => id - 1)
-    == places.find_where(place => place is :ready | :declined)
+  overdue_since = now - 1_000s - Duration.from_seconds(id * 7 % 10)
+  match place {
+    :overdue | :overdue_declined => _ = document.assign(en_fr, "bo", overdue_since)
+    :overdue_hers => _ = document.assign(en_fr, "ann", overdue_since)
+    :in_time => _ = document.assign(en_fr, "bo", now - 999_999ms)
+    :ready | :declined | :elsewhere => {}
+  }
+
+  @submissions.put(id, Submission { owner: "rita", reference: "{id}", document })
+}
+
+fn State.oldest_for(self, name: Str) -> DocumentId? {
+  search(self, name, Set.of([en_fr]), now).oldest
+}
+
+type Gap = Int where it is 1 | 2 | 63 | 64 | 4_095 | 4_096
+
+test "the oldest task on offer is found among any others" (queue: List<(Gap, Place, Bool)>) {
+  var state = State(), id = 0, for_ann = List<DocumentId>(), for_cy = List<DocumentId>()
+  for (gap, place, is_damaged) in queue {
+    id += gap
+    state.add(id, place)
+    if is_damaged {
+      state.damaged.put((id, "en"), Damage {})
+      continue
+    }
+
+    if place is :ready | :overdue { for_ann.push(id) }
+    if place is not (:elsewhere | :in_time) { for_cy.push(id) }
+  }
+
+  expect state.oldest_for("ann") == for_ann.min() and state.oldest_for("cy") == for_cy.min()
+}
+
+// Returns the steps that it takes to find Ann's task, if `count` documents come before a backlog.
+fn steps_to_search(count: Int, ahead: Place) -> Int {
+  var state = State()
+  for id in 1..=count { state.add(id, ahead) }
+  for id in count + 1..=count * 5 / 4 { state.add(id, :overdue) }
+
+  start = runtime.read(:test_steps) else panic("a test counts its steps")
+  expect state.oldest_for("ann") == if ahead is :ready | :overdue { 1 } else { count + 1 }
+  (runtime.read(:test_steps) else panic("a test counts its steps")) - start
+}
+
+// Her own tasks are left out, since she can't hold more than 500.
+test "a queue that's three times as long takes about as long to search" {
+  set_time_limit(120s)
+  ahead = each(Place.ready, :declined, :overdue, :overdue_declined, :in_time)
+  expect steps_to_search(12_000, ahead) < steps_to_search(4_000, ahead) * 3 / 2
 }
