@@ -192,4 +192,4 @@ Where these say that a request works, they assume that there's enough memory for
 - (16) That every request is answered when memory is short or texts are damaged, that `try_later` and `damaged` change nothing, and that tasks with a damaged source are passed over.
 - (8, 17) That plans leave room to take, return and give up tasks, what else works when memory is full, and that one caller's connections don't shut others out.
 
-The scripts in test/ try the built server at its largest sizes, with full memory, with damaged texts, with crowds of connections and on an earlier build's data, and slow/load.py times it under load. NOTES.md has the open questions and the finer rules.
+The scripts in test/ try the built server at its largest sizes, with full memory, with damaged texts, with crowds of connections and on an earlier build's data, and those in slow/ time it under load and with a large overdue backlog. NOTES.md has the open questions and the finer rules.

@@ -1,6 +1,6 @@
 // Searches the pairs' queues for one translator, by way of the store's indexes.
 import ./languages { Pair }
-import ./state { DocumentId, State, at_once }
+import ./state { Block, DocumentId, State, at_once, block_sizes }
 
 // `next_due` is when the answer could next change by itself, as a task in these pairs falls due.
 pub data Found { oldest: DocumentId?, next_due: Moment? }
@@ -23,12 +23,64 @@ pub fn search(state: State, name: Str, pairs: Set<Pair>, now: Moment) -> Found {
 
 fn oldest_overdue(state: State, name: Str, pair: Pair, now: Moment) -> DocumentId? {
   queue = state.submissions.all_by(it => it.queue)
-  var overdue = queue.after((pair.from, pair.to, at_once)).through((pair.from, pair.to, now)).keys()
+  overdue = queue.after((pair.from, pair.to, at_once)).through((pair.from, pair.to, now))
+  if overdue.limit(1).keys().is_empty() { return none }
+
+  oldest_in_blocks(state, name, pair, now, block_sizes, 0, Int.max_value() - 1)
+}
+
+// Goes through these blocks of the first size, and looks inside those that may have a task for
+// them.
+fn oldest_in_blocks(
+  state: State,
+  name: Str,
+  pair: Pair,
+  now: Moment,
+  sizes: [Int],
+  first: Int,
+  last: Int,
+) -> DocumentId? {
+  var next = first
+  loop {
+    (_, _, block, earliest) = try state.submissions
+      .all_by(it => it.deadlines)
+      .from((pair.from, pair.to, Block { size: sizes[0], number: next }))
+      .through((pair.from, pair.to, Block { size: sizes[0], number: last }))
+      .limit(1)
+      .map(row => row.walk_key())
+      .pop()
+
+    next = block.number + 1
+    if earliest > now or are_all_overdue_barred(state, name, pair, now, block) { continue }
+
+    found = if sizes.get(1) is some(smaller) {
+      parts = block.size / smaller
+      oldest_in_blocks(state, name, pair, now, sizes[1..], block.number * parts, next * parts - 1)
+    } else {
+      oldest_in_block(state, name, pair, now, block)
+    }
+
+    if found is not none { return found }
+  }
+}
+
+// A task that isn't barred may still be their own, or have a damaged source.
+fn oldest_in_block(state: State, name: Str, pair: Pair, now: Moment, block: Block) -> DocumentId? {
+  in_block = state.submissions.all_by(it => it.deadlines).under((pair.from, pair.to, block))
+  var overdue = in_block.through((pair.from, pair.to, block, now)).keys()
   overdue.sort_by_int(id => id)
   copy (try overdue.first_where(id => {
     state.submissions.read(id, it => it.document.offers(pair.to, name, now)) == some(true)
       and not state.damaged.has((id, pair.from))
   }))
+}
+
+fn are_all_overdue_barred(state: State, name: Str, pair: Pair, now: Moment, block: Block) -> Bool {
+  Pair { from, to } = pair
+  barred = state.submissions.all_by(it => it.barred_deadlines).under((from, to, name, block))
+  held = state.submissions.all_by(it => it.deadlines).under((from, to, block))
+  count = barred.through((from, to, name, block, now)).count()
+  count > 0 and count == held.through((from, to, block, now)).count()
 }
 
 fn next_due(state: State, pair: Pair, now: Moment) -> Moment? {

@@ -1,6 +1,10 @@
 import runtime
+import system
+import server/rules
+import server/saved_state
+import server/store
 import ./document { Document }
-import ./state { Damage, Submission }
+import ./state { Damage, Submission, SubmissionIndexes }
 
 const en_fr = Pair { from: "en", to: "fr" }
 const now = Moment.from_seconds(1_800_000_000)
@@ -16,7 +20,7 @@ type Place =
   | in_time
 
 // The tasks fall due in no particular order.
-fn State.add(edit self, id: DocumentId, place: Place) {
+fn submission(id: DocumentId, place: Place) -> Submission {
   var document = Document("en", ["fr"], 0, task_seconds: 1_000)
   if place is not :elsewhere { document.set_plan([en_fr]) }
   if place is :declined | :overdue_declined {
@@ -32,7 +36,7 @@ fn State.add(edit self, id: DocumentId, place: Place) {
     :ready | :declined | :elsewhere => {}
   }
 
-  @submissions.put(id, Submission { owner: "rita", reference: "{id}", document })
+  Submission { owner: "rita", reference: "{id}", document }
 }
 
 fn State.oldest_for(self, name: Str) -> DocumentId? {
@@ -45,7 +49,7 @@ test "the oldest task on offer is found among any others" (queue: List<(Gap, Pla
   var state = State(), id = 0, for_ann = List<DocumentId>(), for_cy = List<DocumentId>()
   for (gap, place, is_damaged) in queue {
     id += gap
-    state.add(id, place)
+    state.submissions.put(id, submission(id, place))
     if is_damaged {
       state.damaged.put((id, "en"), Damage {})
       continue
@@ -58,11 +62,36 @@ test "the oldest task on offer is found among any others" (queue: List<(Gap, Pla
   expect state.oldest_for("ann") == for_ann.min() and state.oldest_for("cy") == for_cy.min()
 }
 
+// The store is quick only with rows that it has synced. This saves some without State's rules.
+type Backlog {
+  submissions: store.Table<DocumentId, Submission, store.InMemory, SubmissionIndexes> =
+    store.Table(),
+}
+
+Backlog is store.Tables
+
+Backlog is saved_state.Stored {
+  fn rules(_before: Backlog, _after: Backlog, edit _tx: saved_state.Tx) {}
+}
+
+fn Backlog.new() -> Backlog { Backlog {} }
+
+const backlog = saved_state.Database<Backlog>.new()
+
 // Returns the steps that it takes to find Ann's task, if `count` documents come before a backlog.
 fn steps_to_search(count: Int, ahead: Place) -> Int {
   var state = State()
-  for id in 1..=count { state.add(id, ahead) }
-  for id in count + 1..=count * 5 / 4 { state.add(id, :overdue) }
+  with Fs, Disk, FileInfo, FileControl = system.FakeDisk.new() {
+    with saved_state.Store = backlog.open_in("data") {
+      backlog.change(rules.no_caller(), (saved, _) => {
+        for id in 1..=count * 5 / 4 {
+          saved.submissions.put(id, submission(id, if id <= count { ahead } else { :overdue }))
+        }
+      })
+
+      state.submissions = copy backlog.state().submissions
+    }
+  }
 
   start = runtime.read(:test_steps) else panic("a test counts its steps")
   expect state.oldest_for("ann") == if ahead is :ready | :overdue { 1 } else { count + 1 }

@@ -27,18 +27,27 @@ pub data Submission { owner: Text, reference: Reference, document: Document }
 // deadline.
 pub const at_once = Moment.epoch()
 
+// The oldest overdue task is the first by document among the first by deadline, and no one order
+// gives that. So deadlines are also sorted within blocks of documents, of each of these sizes.
+pub const block_sizes = [4_096, 64]
+
+pub data Block { size: Int, number: Int }
+pub Block is Ordered
+
 pub data SubmissionIndexes {
   owner: store.Index<Text>,  // Its amounts count each requester's targets.
   reference: store.Index<(Text, Text)>,
   queue: store.Index<(Language, Language, Moment)>,  // each pair's tasks, by when they're on offer
   barred: store.Index<(Language, Language, Text)>,   // ready ones that a translator can't have
+  deadlines: store.Index<(Language, Language, Block, Moment)>,
+  barred_deadlines: store.Index<(Language, Language, Text, Block, Moment)>,
   has_unstarted_work: store.Index<Bool>,
   holder: store.Index<Text>,    // Its amounts count each translator's tasks.
   plan_size: store.Index<Int>,  // It has one key, whose amounts add up all the plans.
 }
 
 pub SubmissionIndexes is store.Indexes<DocumentId, Submission> {
-  fn add_keys(edit self, _id: DocumentId, submission: Submission) {
+  fn add_keys(edit self, id: DocumentId, submission: Submission) {
     claim every name: Text {
       @owner.has(name) == ((old @owner).has(name) or name == submission.owner)
     }
@@ -58,8 +67,15 @@ pub SubmissionIndexes is store.Indexes<DocumentId, Submission> {
     @plan_size.add_amount(0, submission.document.plan_size())
     for pair in submission.document.ready_pairs() { @queue.add((pair.from, pair.to, at_once)) }
     for (language, name), _ in submission.document.exclusions {
-      pair = submission.document.ready_pair(language) else continue
-      @barred.add((pair.from, pair.to, name))
+      from = submission.document.versions.get(language)?.source() else continue
+      if submission.document.ready_pair(language) is not none {
+        @barred.add((from, language, name))
+      }
+
+      due = submission.document.due_at(language) else continue
+      for size in block_sizes {
+        @barred_deadlines.add((from, language, name, Block { size, number: id / size }, due))
+      }
     }
 
     spec holds = submission.document.holds()
@@ -73,7 +89,11 @@ pub SubmissionIndexes is store.Indexes<DocumentId, Submission> {
 
       spec done += 1
       @holder.add_amount(job.translator, 1)
-      if submission.document.due_at(pair.to) is some(due) { @queue.add((pair.from, pair.to, due)) }
+      due = submission.document.due_at(pair.to) else continue
+      @queue.add((pair.from, pair.to, due))
+      for size in block_sizes {
+        @deadlines.add((pair.from, pair.to, Block { size, number: id / size }, due))
+      }
     }
   }
 }
