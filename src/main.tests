@@ -1176,6 +1176,20 @@ test "a translator who waits is given a colleague's declined task, and not their
   })
 }
 
+test "a declined task goes past the waiting translators who can't take it" {
+  with_server(() => {
+    for name in ["ann", "cy", "di"] { register(name, "en>fr") }
+    register("bo", "en>fr", capacity: 1)
+    for reference in ["a", "b"] { submit(reference, "fr") }
+    expect take_task("ann") == "1 en>fr: Hello" and take_task("bo") == "2 en>fr: Hello"
+    expect send("ann", decline_request("fr")) == ok and take_task("cy") == "1 en>fr: Hello"
+    for name in ["bo", "ann", "di"] { begin_waiting(name) }
+    expect send("cy", decline_request("fr")) == ok and arrived("di") == "1 en>fr: Hello"
+    wait(1h)
+    expect arrived("ann") == "nothing_ready" and arrived("bo") == "at_capacity"
+  })
+}
+
 // ## Recalling and readmitting
 
 fn assignment_request(op: Str, language: Str, name: Str, id: Int = 1) -> Text {
