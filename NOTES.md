@@ -21,6 +21,7 @@
 15. Once I've raised my limit, every target that can be reached within it has a route.
 16. Every request gets one line in return, even when memory is short or a saved text is damaged. A refused request changes nothing.
 17. Other people's plans never stop me from leaving, or from dropping a pair.
+18. I'm never left waiting while there's a task that I may take.
 
 ## Settled questions
 - A version is confirmed once its translator has returned it and it's saved, and an original once it's submitted. There's no review step.

@@ -1,5 +1,5 @@
 #!/usr/bin/env python3
-"""Runs test/waiting.py's check with 10,000 documents.
+"""Runs test/waiting.py's checks with 10,000 tasks.
 
 Run it in an empty folder, with PROGRAM and PORT set.
 """

@@ -1469,6 +1469,24 @@ test "of two who wait, one gets the task, and the other takes it over when it's 
   })
 }
 
+test "a waiting translator is given the tasks that a slow clock hid, once it's put right" {
+  with_server(() => {
+    for name in ["ann", "bo"] { register(name, "en>fr", capacity: 1) }
+    submit_timed("first", "fr", 600)
+    _ = take_task("ann")
+    begin_waiting("bo")
+    move_clock(10m)
+    wait(1s)
+    expect arrived("bo") == "1 en>fr: Hello"
+
+    submit("second", "fr")
+    begin_waiting("bo")
+    move_clock(day)
+    wait(1s)
+    expect arrived("bo") == "2 en>fr: Hello"
+  })
+}
+
 test "a task is in time again when a fast clock is put right" {
   with_server(() => {
     for name in ["ann", "bo"] { register(name, "en>fr") }
@@ -1676,6 +1694,93 @@ test "a higher limit that races with a registration still gets its route" {
     })
 
     expect kind(raised) == "status" and progress() == "en>fr ready, en>fr>mt blocked"
+  })
+}
+
+// ## Nobody is left waiting
+
+type Who = ann | bo | cy | di
+type Few = Int where 1 <= it <= 3
+
+type Event =
+  | submit(to_fr: Bool, to_mt: Bool, is_timed: Bool)
+  | register(Who, from_en: Bool, from_fr: Bool, capacity: Few)
+  | leave(Who)
+  | finish(Who)
+  | decline(Who)
+  | recall(Who)
+  | readmit(Who, Few)
+  | correct(Few)
+  | raise_limit(Few)
+  | time_passes
+  | clock_jumps(to_next_day: Bool)
+
+// Translators do all but their waiting at a second connection.
+fn desk(who: Who) -> Text { "{who.name}'s desk" }
+
+// Any of these requests may be refused.
+fn bring_about(event: Event, reference: Str) {
+  match event {
+    :submit(to_fr, to_mt, is_timed) => {
+      targets = "{if to_fr { "fr de" } else { "de" }} {if to_mt { "mt" } else { "" }}"
+      if is_timed { submit_timed(reference, targets, 20) } else { submit(reference, targets, 0) }
+    }
+    :register(who, from_en, from_fr, capacity) => {
+      pairs = "{if from_en { "en>fr" } else { "en>de" }} {if from_fr { "fr>mt" } else { "" }}"
+      register(desk(who), pairs, capacity)
+    }
+    :leave(who) => leave(desk(who))
+    :finish(who) | :decline(who) | :recall(who) => {
+      [task, ..] = held(desk(who)) else return
+      _ = match event {
+        :finish(_) => send(desk(who), return_request(task, "Bonjour"))
+        :decline(_) =>
+          send(desk(who), decline_request(task.to, task.document, task.source_revision))
+        else => send("rita", assignment_request("recall", task.to, who.name, task.document))
+      }
+    }
+    :readmit(who, id) => for language in ["de", "fr", "mt"] {
+      _ = send("rita", assignment_request("readmit", language, who.name, id))
+    }
+    :correct(id) => _ = send("rita", correct_request("en", 1, "Hi", id))
+    :raise_limit(id) => _ = send("rita", limit_request(2, id))
+    :time_passes => wait(11s)
+    :clock_jumps(to_next_day) => move_clock(if to_next_day { day } else { 1m })
+  }
+}
+
+fn is_answered(who: Who, line: Str = "") -> Bool {
+  not write_bytes(who.name, line, 100ms).bytes().is_empty()
+}
+
+test "whoever is still waiting wouldn't be given a task if they asked" (
+  events: List<(Event, Who?)>,
+) {
+  with_server(() => {
+    for (who, pairs) in [(Who.ann, "en>fr en>de"), (:bo, "en>fr"), (:cy, "en>de fr>mt")] {
+      register(who.name, pairs, capacity: 4)
+    }
+
+    for who in Who.all {
+      _ = send(desk(who), sign_in_request("translator", token_of(who.name)))
+    }
+
+    var waiting = Set<Who>()
+    for i, (event, resting) in events.first_items(30) {
+      for who in Who.all {
+        if waiting.has(who) or resting == some(who) { continue }
+        if not is_answered(who, "\{\"op\":\"take_task\",\"wait_seconds\":3600}\n") {
+          waiting.add(who)
+        }
+      }
+
+      bring_about(event, "{i}")
+      if event is :clock_jumps(_) { wait(1s) }  // Nothing tells a server that its clock was set.
+      waiting = Set.of(waiting.keys().filter(who => not is_answered(who)))
+      for who in waiting {
+        expect take_task(desk(who)) is "nothing_ready" | "at_capacity"
+      }
+    }
   })
 }
 
