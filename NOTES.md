@@ -61,6 +61,7 @@
 - An exclusion stays in `status` even if its language is no longer in the plan, or is finished.
 - Declining, recalling or readmitting replans the document before the reply. If memory is too full for the new plan, it keeps its old one, and the whole queue is replanned when there's room, as after a registration.
 - A new limit, higher or lower, replans the document's unstarted work before the reply. If memory is too full for a larger plan, or even to work one out, the request gets `try_later` and the old limit stays. Sending the present limit replans nothing.
+- A task goes first to whoever has waited longest of those who may take it, though anyone who asks meanwhile can get there before them. If the clock is set forward, a wait notices within a second.
 - If several of a translator's connections wait, they're given tasks one after another, in no fixed order.
 - A wait for a task ends early, with `no_task`, if the client sends another request. If the client closes its sending side, the wait ends with no reply.
 - A deleted or replaced text can stay in the data folder's files for up to a day, or for as long as one of those files is damaged.

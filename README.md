@@ -188,8 +188,9 @@ Where these say that a request works, they assume that there's enough memory for
 - That the planner's routes are the shortest and use only pairs that are on offer, that targets keep a route where there's one through later changes, and that it adds no intermediate that the rest of the plan could do without. Its sharing is greedy, so it may not use the fewest possible.
 - That the pairs on offer follow the registrations, that a change to them starts a replan, that a ready or overdue task is given out, oldest document first, and that every target with a route is finished if people keep working. Random histories of several documents and requesters are compared with a plain record for these.
 - That the replies to `submit`, `list`, `take_task`, `recall`, `readmit` and `set_limit` give away no more of another requester's documents than "What others can learn" says. The same requests are sent to servers that differ only in those documents.
-- Waiting, races between clients, and that confirmed changes survive crashes and disk faults.
+- (18) That nobody is left waiting while there's a task that they may take, and that waiting costs about as much as asking afterwards.
+- Races between clients, and that confirmed changes survive crashes and disk faults.
 - (16) That every request is answered when memory is short or texts are damaged, that `try_later` and `damaged` change nothing, and that tasks with a damaged source are passed over.
 - (8, 17) That plans leave room to take, return and give up tasks, what else works when memory is full, and that one caller's connections don't shut others out.
 
-The scripts in test/ try the built server at its largest sizes, with full memory, with damaged texts, with crowds of connections and on an earlier build's data, and those in slow/ time it under load and with a large overdue backlog. NOTES.md has the open questions and the finer rules.
+The scripts in test/ try the built server at its largest sizes, with full memory, with damaged texts, with crowds of connections and on an earlier build's data, and those in slow/ time it under load, with 500 translators waiting and with a large overdue backlog. NOTES.md has the open questions and the finer rules.

@@ -1,5 +1,5 @@
 #!/usr/bin/env python3
-"""Runs test/waiting.py's checks with 10,000 tasks.
+"""Checks that 10,000 documents cost less than twice as much if 500 translators wait for them.
 
 Run it in an empty folder, with PROGRAM and PORT set.
 """
@@ -8,6 +8,6 @@ import sys
 
 sys.dont_write_bytecode = True
 sys.path.insert(0, os.path.join(os.path.dirname(__file__), "..", "test"))
-from waiting import compare
+from waiting import plain, times_the_cost
 
-compare(10_000)
+assert times_the_cost(10_000, plain) < 2

@@ -1,7 +1,8 @@
-// Keeps the roster and the plans up to date, whether or not a request is waiting for that.
+// Keeps the roster, the plans and the waiting room up to date, whether or not a request asks.
 import tasks
 import server/rules
 import server/store
+import ./announcing
 import ./callers { Accounts }
 import ./plan_memory
 import ./replanning { NoRoom }
@@ -11,6 +12,8 @@ import ./state { database }
 // Runs until the server shuts down. Its progress is saved, so it resumes after a restart.
 pub fn run(accounts: Accounts) {
   _ = tasks.all(
+    () => announcing.follow_changes(),
+    () => announcing.follow_clock(),
     () => keep_trying("release tasks", () => keep_releasing()),
     () => keep_trying("update the plans", () => {
       dismiss_withdrawn(accounts)

@@ -129,7 +129,7 @@ fn take_task(edit connection: listener.Connection, name: Str, patience: Patience
     :delivery(delivery) => contained(() => Reply.task(delivery).line()) catch _ {
       fail Rejection.outcome_unknown  // They hold it, so they mustn't be told that nothing changed.
     }
-    :nothing(wait) => Reply.no_task(Idle { reason: wait.reason }).line()
+    :nothing(reason) => Reply.no_task(Idle { reason }).line()
   }
 }
 

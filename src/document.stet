@@ -247,6 +247,14 @@ pub fn Document.ready_pairs(self) -> List<Pair> {
   @versions.filter_map((language, _) => @ready_pair(language))
 }
 
+// Returns the pairs that are ready or overdue.
+pub fn Document.open_pairs(self, now: Moment) -> List<Pair> {
+  @versions.filter_map((language, version) => {
+    if not @is_overdue(language, now) { return @ready_pair(language) }
+    Pair { from: try version.source(), to: language }
+  })
+}
+
 // Whether this translator could be given a version now, if they handled its pair.
 pub fn Document.offers(self, language: Language, name: Str, now: Moment) -> Bool {
   if @excludes(language, name) { return false }

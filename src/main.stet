@@ -18,6 +18,7 @@ import ./privacy
 import ./state { database }
 import ./submissions { TargetQuota, default_target_quota }
 import ./talk
+import ./waiting_room { Room, WaitingRoom }
 
 data Options is cli.Cli {
   listen: net.Address,  // where clients connect
@@ -55,6 +56,8 @@ fn main() {
   quota = target_quota()
   data: Path = options.data?.path() else "data"
   with saved_state.Store = saved_state_disk.open_in(database, data) {
-    database.upkeep().run(() => serve(options.listen, accounts, quota))
+    with Room = WaitingRoom() {
+      database.upkeep().run(() => serve(options.listen, accounts, quota))
+    }
   }
 }

@@ -1074,6 +1074,32 @@ test "a client that disconnects while it waits is given nothing, and a shutdown 
   })
 }
 
+test "a waiting translator is given a task that replanning makes in the background" {
+  with_server(() => {
+    register("ann", "en>fr")
+    register("bo", "en>mt")
+    for i in 0..150 {
+      submit("{i}", if i == 149 { "mt" } else { "de" })
+    }
+
+    _ = take_task("bo")
+    begin_waiting("ann")
+    register("bo", "en>de fr>mt")  // This replans them all, in two batches.
+    expect arrived("ann") == "150 en>fr: Hello"
+  })
+}
+
+test "a task goes on down the line if whoever is called for it takes another" {
+  with_server(() => {
+    register("ann", "en>de en>fr")
+    register("bo", "en>fr")
+    for name in ["ann", "bo"] { begin_waiting(name) }
+    first = each(submit_request("memo", "fr de"), submit_request("memo", "de fr"))
+    simulate(only: [], () => expect kind(send("rita", first)) == "status")
+    expect arrived("ann") == "1 en>de: Hello" and arrived("bo") == "1 en>fr: Hello"
+  })
+}
+
 // ## Declining
 
 fn decline_request(language: Str, id: Int = 1, source_revision: Int = 1) -> Text {

@@ -15,7 +15,7 @@ import ./state { State }
 import ./submissions
 import ./translator { Translator }
 import ./versions
-import ./work { Task, Wait }
+import ./work { Task }
 
 const codes: List<Text> = ["en", "de", "fr", "it", "es", "mt"]
 const names: List<Text> = ["ann", "bo", "cy", "di"]
@@ -200,7 +200,7 @@ fn World.take_task(edit self, name: Str) {
   oldest = @records.keys().first_where(id => @has_task_for(name, id)).map(id => id)
   delivery = match work.take_task(edit @state, name, @now) {
     :delivery(delivery) => delivery
-    :nothing(Wait { reason, .. }) => {
+    :nothing(reason) => {
       expect if has_room {
         reason == :nothing_ready and oldest is none
       } else {

@@ -2,12 +2,9 @@
 import ./languages { Pair }
 import ./state { Block, DocumentId, State, at_once, block_sizes }
 
-// `next_due` is when the answer could next change by itself, as a task in these pairs falls due.
-pub data Found { oldest: DocumentId?, next_due: Moment? }
-
 // Finds the oldest document that offers this translator a task in one of these pairs.
-pub fn search(state: State, name: Str, pairs: Set<Pair>, now: Moment) -> Found {
-  var ids = List<DocumentId>(), deadlines = List<Moment>()
+pub fn search(state: State, name: Str, pairs: Set<Pair>, now: Moment) -> DocumentId? {
+  var ids = List<DocumentId>()
   for pair in pairs {
     // Most of a translator's queues may be empty, so that takes just one lookup.
     queue = state.submissions.all_by(it => it.queue).under((pair.from, pair.to))
@@ -15,10 +12,9 @@ pub fn search(state: State, name: Str, pairs: Set<Pair>, now: Moment) -> Found {
 
     if oldest_ready(state, name, pair) is some(id) { ids.push(id) }
     if oldest_overdue(state, name, pair, now) is some(id) { ids.push(id) }
-    if next_due(state, pair, now) is some(due) { deadlines.push(due) }
   }
 
-  Found { oldest: ids.min(), next_due: deadlines.min() }
+  ids.min()
 }
 
 fn oldest_overdue(state: State, name: Str, pair: Pair, now: Moment) -> DocumentId? {
@@ -81,11 +77,6 @@ fn are_all_overdue_barred(state: State, name: Str, pair: Pair, now: Moment, bloc
   held = state.submissions.all_by(it => it.deadlines).under((from, to, block))
   count = barred.through((from, to, name, block, now)).count()
   count > 0 and count == held.through((from, to, block, now)).count()
-}
-
-fn next_due(state: State, pair: Pair, now: Moment) -> Moment? {
-  queue = state.submissions.all_by(it => it.queue).under((pair.from, pair.to))
-  queue.after((pair.from, pair.to, now)).limit(1).map(row => row.walk_key().2).pop()
 }
 
 // Returns the oldest document in which this pair is ready for them, from a text that can be read.

@@ -39,9 +39,7 @@ fn submission(id: DocumentId, place: Place) -> Submission {
   Submission { owner: "rita", reference: "{id}", document }
 }
 
-fn State.oldest_for(self, name: Str) -> DocumentId? {
-  search(self, name, Set.of([en_fr]), now).oldest
-}
+fn State.oldest_for(self, name: Str) -> DocumentId? { search(self, name, Set.of([en_fr]), now) }
 
 type Gap = Int where it is 1 | 2 | 63 | 64 | 4_095 | 4_096
 

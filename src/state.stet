@@ -39,6 +39,7 @@ pub data SubmissionIndexes {
   reference: store.Index<(Text, Text)>,
   queue: store.Index<(Language, Language, Moment)>,  // each pair's tasks, by when they're on offer
   barred: store.Index<(Language, Language, Text)>,   // ready ones that a translator can't have
+  due: store.Index<Moment>,
   deadlines: store.Index<(Language, Language, Block, Moment)>,
   barred_deadlines: store.Index<(Language, Language, Text, Block, Moment)>,
   has_unstarted_work: store.Index<Bool>,
@@ -91,6 +92,7 @@ pub SubmissionIndexes is store.Indexes<DocumentId, Submission> {
       @holder.add_amount(job.translator, 1)
       due = submission.document.due_at(pair.to) else continue
       @queue.add((pair.from, pair.to, due))
+      @due.add(due)
       for size in block_sizes {
         @deadlines.add((pair.from, pair.to, Block { size, number: id / size }, due))
       }
@@ -133,6 +135,10 @@ pub type State {
   // The texts that were found to be damaged. This isn't saved, so one that's restored is used
   // again.
   pub damaged: store.Table<(DocumentId, Language), Damage, store.Unsaved> = store.Table(),
+
+  // The documents that the latest change wrote, in one row, whose history tells the waiting room
+  // where to look. A history of the documents themselves would keep their old plans in memory.
+  pub written: store.Table<Int, List<DocumentId>, store.Unsaved> = store.Table(max_history: 1_000),
 }
 
 pub State is store.Tables
@@ -142,6 +148,19 @@ pub fn State.new() -> State { State {} }
 pub const database = saved_state.Database<State>.new()
 
 pub State is saved_state.Stored {
+  fn add_to_change(before: State, edit after: State, edit _tx: saved_state.Tx) {
+    // The first wait adds the row, since a full store would refuse whichever change did.
+    if not after.written.has(0) { return }
+
+    var ids = List<DocumentId>()
+    _ = after.submissions.all_changes(before.submissions, (id, _, changed) => {
+      if changed is not none { ids.push(id) }
+      true
+    })
+
+    if not ids.is_empty() { after.written.put(0, ids) }
+  }
+
   // This runs after every change, and nothing is saved if a rule is broken.
   fn rules(before: State, after: State, edit tx: saved_state.Tx) {
     // Either a document or a translator can change so as to break this one.

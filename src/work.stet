@@ -5,7 +5,7 @@ import time
 import ./document { Confirmation, Document, Job, Revision, Version }
 import ./languages { Language, Pair }
 import ./protocol { Translation }
-import ./queues { Found }
+import ./queues
 import ./rejection { Rejection }
 import ./state { Content, Deliveries, DocumentId, SavedText, State }
 import ./terms {
@@ -29,25 +29,30 @@ pub data Delivery { task: Task, text: Content }
 
 pub type NoTask = nothing_ready | at_capacity | holding_too_many
 
-// `next_due` is when a colleague's task may next be on offer.
-pub data Wait { reason: NoTask, next_due: Moment? = none }
-
-pub type Offer = ready(DocumentId, Pair) | nothing(Wait)
+pub type Offer = ready(DocumentId, Pair) | nothing(NoTask)
 
 // Finds the task that this translator would be given now.
 pub fn offer_for(state: State, name: Str, now: Moment) -> Offer {
   claim if succeeds and result is :ready(_, pair) { may_take(state, name, pair, time.date(now)) }
 
   translator = state.translators.get(name) else fail Rejection.not_registered
-  delivered = state.deliveries.get((name, time.date(now)))?.count else 0
-  if delivered >= translator.daily_capacity { return :nothing(Wait { reason: :at_capacity }) }
-  if state.submissions.sum_by(it => it.holder, name) >= max_held_tasks {
-    return :nothing(Wait { reason: :holding_too_many })
+  if limit_reached(state, name, time.date(now)) is some(reason) { return :nothing(reason) }
+
+  id = queues.search(state, name, translator.pairs, now) else return :nothing(:nothing_ready)
+  :ready(id, most_awaited_pair(state, id, name, translator, now))
+}
+
+// Returns why this translator can't be given any task, whatever is on offer.
+pub fn limit_reached(state: State, name: Str, today: time.Date) -> NoTask? {
+  claim if result is none {
+    state.translators.row(name) is some(translator)
+      and delivered_on(state, name, today) < translator.daily_capacity
   }
 
-  Found { oldest, next_due } = queues.search(state, name, translator.pairs, now)
-  id = oldest else return :nothing(Wait { reason: :nothing_ready, next_due })
-  :ready(id, most_awaited_pair(state, id, name, translator, now))
+  capacity = state.translators.read(name, it => it.daily_capacity) else 0
+  if (state.deliveries.get((name, today))?.count else 0) >= capacity { return :at_capacity }
+  if state.submissions.sum_by(it => it.holder, name) >= max_held_tasks { return :holding_too_many }
+  none
 }
 
 // An intermediate version goes first, since other translators are waiting for it.
@@ -85,7 +90,7 @@ spec fn is_held_by(state: State, name: Str, task: Task) -> Bool {
     and job.source_revision == task.source_revision
 }
 
-pub type Taken = delivery(Delivery) | nothing(Wait)
+pub type Taken = delivery(Delivery) | nothing(NoTask)
 
 pub fn take_task(edit state: State, name: Str, now: Moment) -> Taken {
   spec day = time.date(now)
@@ -149,7 +154,7 @@ pub fn take_task(edit state: State, name: Str, now: Moment) -> Taken {
 
   (id, pair) = match offer_for(state, name, now) {
     :ready(id, pair) => (id, pair)
-    :nothing(wait) => return :nothing(wait)
+    :nothing(reason) => return :nothing(reason)
   }
 
   var document = state.document(id)
