@@ -1,7 +1,7 @@
 # Notes
 
 ## Open questions
-- What should `set_limit` do if a held or finished version already has more intermediates than the new limit? The ticket has the number apply and the version stay, which would break rule 1, and dropping the version would break rule 5. For now it gets `limit_too_low` and changes nothing, even if no target needs that version. The requester can recall a held one first, but a finished one goes only if a version that it's derived from is corrected.
+None.
 
 ## Rules that must always hold
 1. No version passes through more intermediate languages than I allowed, which is my document's present limit.
@@ -31,6 +31,7 @@
 - A correction requeues even an intermediate version that no target needs any more.
 - What README.md lists under "What others can learn" is outside rule 7.
 - A version isn't translated again to open a route. If a held or finished one is too deep, a target stays unrouted. So in rule 15, a target is reached by way of the routes that those versions already have.
+- A limit can't be lowered past a held or finished version, even one that no target needs. That gets `limit_too_low`.
 - The planner shares one stage at a time, from the furthest targets back, and may not find the fewest translations.
 - A withdrawn requester's documents stay and are still translated, since a token is often withdrawn only to be replaced.
 - The limits of 200 languages and 100 connections stay. One translator may take up all the languages, or add any number of intermediates to a document by registering detours.

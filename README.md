@@ -90,7 +90,7 @@ At the default, one requester can take **up to about 1.2 GB of memory**, if each
 
 `set_limit` replaces a document's `max_intermediates`, and replans the work that nobody has started before it replies. So a target may gain a route or become unrouted. Held and finished versions keep their routes and deadlines, and exclusions still apply. Sending the present limit changes nothing.
 
-No version may have more intermediates than the limit, so **it can't be lowered past one that's already held or finished**. That gets `limit_too_low`, and changes nothing. To go lower, first recall that version if it's held, or correct one that it's derived from, or else delete the document and submit it again.
+No version may have more intermediates than the limit, so **it can't be lowered past one that's already held or finished**. That gets `limit_too_low`, and changes nothing. To go lower, first recall that version if it's held, or correct one that it's derived from, or else delete the document and submit it again. A recalled version is on offer at once, so a colleague who is waiting may take it before the limit is lowered.
 
 ## Deadlines and exclusions
 
