@@ -51,6 +51,8 @@ fn oldest_in_blocks(
 
     found = if sizes.get(1) is some(smaller) {
       parts = block.size / smaller
+
+      // allow(may-not-terminate): each call has one size fewer
       oldest_in_blocks(state, name, pair, now, sizes[1..], block.number * parts, next * parts - 1)
     } else {
       oldest_in_block(state, name, pair, now, block)

@@ -200,7 +200,17 @@ fn release_in(edit state: State, name: Str, id: DocumentId) {
   claim keeps_exclusions(old state, state)
 
   var document = state.document(id)
-  for language in given_up(state, name, document) { document.release(language) }
+  languages = given_up(state, name, document)
+  spec before = copy document
+  for done, language in languages {
+    invariant every other: Language {
+      document.started(other)
+        == if languages[..done].has(other) { none } else { before.started(other) }
+    }
+
+    document.release(language)
+  }
+
   state.set_document(id, document)
 }
 

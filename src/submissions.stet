@@ -115,25 +115,32 @@ pub Summary is Json { omits_defaults = true }
 // Returns a page of the owner's documents, oldest first.
 pub fn list(state: State, owner: Str, after: DocumentId?, now: Moment) -> List<Summary> {
   claim every summary in result {
-    state.submissions.row(summary.document) is some(row)
-      and row.owner == owner
-      and row.reference == summary.reference
-      and summary.finished == has_every_target(row.document)
-      and summary.overdue
-        == any language, _ in row.document.versions { is_due(row.document, language, now) }
+    state.submissions.row(summary.document)?.owner == some(owner)
+      and is_true_of(state, summary, now)
   }
 
   page = state.submissions.all_with_key(it => it.owner, owner).after(after).limit(page_size)
+  page.keys().map(id => summary_of(state, id, now))
+}
 
-  // This reads each document in place, since there may be no memory for copies of them.
-  page.keys().map(id => {
-    state.submissions.read(id, submission => Summary {
-      document: id,
-      reference: submission.reference,
-      finished: submission.document.is_finished(),
-      overdue: submission.document.has_overdue_task(now),
-    }) else panic("an index finds only rows that exist")
-  })
+spec fn is_true_of(state: State, summary: Summary, now: Moment) -> Bool {
+  state.submissions.row(summary.document) is some(row)
+    and row.reference == summary.reference
+    and summary.finished == has_every_target(row.document)
+    and summary.overdue
+      == any language, _ in row.document.versions { is_due(row.document, language, now) }
+}
+
+// This reads the document in place, since there may be no memory for a copy of it.
+fn summary_of(state: State, id: DocumentId, now: Moment) -> Summary {
+  claim result.document == id and is_true_of(state, result, now)
+
+  state.submissions.read(id, submission => Summary {
+    document: id,
+    reference: submission.reference,
+    finished: submission.document.is_finished(),
+    overdue: submission.document.has_overdue_task(now),
+  }) else panic("an index finds only rows that exist")
 }
 
 // A new limit is saved only together with its plan, so it's refused if there's no memory to plan

@@ -232,11 +232,26 @@ pub fn held_tasks(state: State, name: Str) -> List<Task> {
     }
   }
 
-  // This reads each document in place, since there may be no memory for copies of them.
-  ids.flat_map(id => {
-    state.submissions.read(id, submission => held_in(id, submission.document, name))
-      else panic("an index finds only rows that exist")
-  })
+  prove every id: DocumentId {
+    if state.submissions.row(id) is some(submission) and submission.document.is_held_by(name) {
+      ids.has(id)
+    }
+  }
+
+  ids.flat_map(id => held_in_row(state, id, name))
+}
+
+// This reads the document in place, since there may be no memory for a copy of it.
+fn held_in_row(state: State, id: DocumentId, name: Str) -> List<Task> {
+  claim every task in result { is_held_by(state, name, task) }
+  claim every language: Language {
+    if saved_version(state, id, language)?.stage is some(:held(job)) and job.translator == name {
+      result.any(task => task.document == id and task.to == language)
+    }
+  }
+
+  state.submissions.read(id, submission => held_in(id, submission.document, name))
+    else panic("an index finds only rows that exist")
 }
 
 fn held_in(id: DocumentId, document: Document, name: Str) -> List<Task> {
