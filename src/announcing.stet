@@ -11,15 +11,6 @@ import ./waiting_room { Room }
 // Nothing says when the clock is set, so it's read at least this often while anyone waits.
 const longest_sleep = 1s
 
-// Call this before a translator waits. Until then, changes don't record what they write.
-pub fn begin() {
-  if database.state().written.has(0) { return }
-  contained(() => database.change(rules.no_caller(), (state, tx) => {
-    tx.allow_when_full()  // as for taking a task
-    state.written.put(0, [])
-  }))
-}
-
 pub fn follow_changes() {
   var seen = position()
   while store.on_sync.wait_until(forever, () => position() != seen) {
@@ -38,6 +29,8 @@ fn position() -> Int { database.state().written.watch_position() }
 pub fn follow_clock() {
   var since = Clock.now()
   while waiting_room.wait_until_occupied() {
+    if not database.state().written.has(0) { begin_recording() }
+
     now = Clock.now()
     for row in database.state().submissions.all_by(it => it.due).after(since).through(now) {
       Room.announce(row.key())
@@ -48,6 +41,17 @@ pub fn follow_clock() {
     since = now
     if tasks.sleep(time_to_sleep(now)) is not :woke { return }
   }
+}
+
+// Changes record what they write only from here on, so everyone has to look. If the store is too
+// full even for this, it's tried again after the next sleep.
+fn begin_recording() {
+  contained(() => database.change(rules.no_caller(), (state, tx) => {
+    tx.allow_when_full()  // as for taking a task
+    state.written.put(0, [])
+  })) catch _ {}
+
+  Room.call_everyone()
 }
 
 fn time_to_sleep(now: Moment) -> Duration {

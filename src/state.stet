@@ -149,7 +149,7 @@ pub const database = saved_state.Database<State>.new()
 
 pub State is saved_state.Stored {
   fn add_to_change(before: State, edit after: State, edit _tx: saved_state.Tx) {
-    // The first wait adds the row, since a full store would refuse whichever change did.
+    // The row is added when someone first waits. A full store would refuse a change that added it.
     if not after.written.has(0) { return }
 
     var ids = List<DocumentId>()

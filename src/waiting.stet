@@ -3,7 +3,6 @@ import tasks
 import time
 import server/listener
 import server/rules
-import ./announcing
 import ./containment { contained }
 import ./damage { Finding }
 import ./rejection { Rejection }
@@ -18,7 +17,6 @@ pub fn take_within(edit connection: listener.Connection, name: Str, patience: Du
   (taken, now) = try_to_take(edit connection, name)
   if taken is :delivery(_) or patience == 0s { return taken }
 
-  announcing.begin()
   match waiting_room.wait_for_turn(edit connection, name, deadline) {
     :turn(turn) => take_in_turn(edit connection, turn, deadline, now)
     :input => :nothing(present_reason(name))

@@ -91,6 +91,8 @@ def each_way_works_however_full_it_is():
                 ann.call("ok", "leave") if way == "leave" else ann.register(way)
                 assert ann.call("held", "held")["tasks"] == kept
 
+            Client("bo").call("no_task", "take_task", wait_seconds=1)
+
             # Past four fifths, the store refuses whatever adds a byte, as taking a task does.
             given_up = [task["document"] for task in tasks if task not in kept]
             cy = Client("cy")
