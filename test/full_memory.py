@@ -119,12 +119,22 @@ def exclusions_work_and_their_larger_plans_wait():
 
 
 def only_a_limit_that_enlarges_its_plan_is_refused():
-    with server(["ann", "bo"], ["rita", "ray"], STET_MEMORY="96M"):
+    spares = [f"spare-{i}" for i in range(8)]
+    with server(["ann", "bo"] + spares, ["rita", "ray"], STET_MEMORY="96M"):
         rita, ray = Client("rita", "requester"), Client("ray", "requester")
         Client("ann").register([("en", "fr"), ("fr", "mt")])
         small = rita.submit("small", ["mt"], limit=1)["document"]
         large = rita.submit("large", TARGETS, limit=0)
         fill_memory(1_000, TARGETS, CHAIN)
+
+        # The runtime gives back spare memory once a second, which can make room for a few more plans.
+        # So this takes that room too, and then goes well past it with registrations.
+        time.sleep(1.5)
+        while rita.ask("submit", reference=str(time.monotonic()), language="en", targets=TARGETS,
+                       max_intermediates=10, text="Hello")["kind"] == "status":
+            pass
+        for i, name in enumerate(spares):
+            Client(name).register([(f"zz-{10 * i + j}", target) for j in range(10) for target in TARGETS])
 
         rita.call("try_later", "set_limit", document=large["document"], max_intermediates=10)
         assert rita.call("status", "status", document=large["document"]) == large
