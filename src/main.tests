@@ -261,6 +261,19 @@ test "a registration that would be a 201st language is refused, and changes noth
   })
 }
 
+test "a translator who has paused can't resume while others have taken up all the languages" {
+  with_server(() => {
+    for capacity in [100, 0] { register("ann", "en>ga", capacity) }
+    pairs = List.filled_by(100, i => "zz-{i}>xx-{i}")
+    register("bo", pairs.join(" "))
+    expect kind(send("ann", register_request("en>ga", 100))) == "too_many_languages"
+    expect take_task("ann") == "at_capacity"
+
+    register("bo", pairs[..99].join(" "))
+    register("ann", "en>ga")
+  })
+}
+
 // ## Submitting
 
 test "a submitted document gets a tree that shares its intermediate version" {
@@ -804,6 +817,24 @@ test "a fresh translation has the usual say, and a correction with the same text
   })
 }
 
+test "a translator's correction further up the route erases the requester's" {
+  with_server(() => {
+    register_french_relay()
+    submit("memo", "mt", limit: 1)
+    for (name, text) in [("ann", "Bonjour"), ("bo", "Bonġu")] { translate(name, text) }
+    expect send("rita", correct_request("mt", 3, "Ħello"))
+      == `{"reply":"corrected","revision":4,"requeued":[]}`
+    expect send("ann", correct_request("fr", 2, "Bonjour."))
+      == `{"reply":"corrected","revision":5,"requeued":["mt"]}`
+    expect text_of("rita", "mt") == "not_finished"
+
+    expect take_task("bo") == "1 fr>mt: Bonjour." and held("bo")[0].source_revision == 5
+    finish("bo", "Bonġu.")
+    expect send("rita", read_request("mt"))
+      == `{"reply":"version","revision":6,"route":[{"from":"en","to":"fr","translator":"ann","corrected_by":"translator"},{"from":"fr","to":"mt","translator":"bo"}],"text":"Bonġu."}`
+  })
+}
+
 test "an overruled translator can read the correction only while they hold a task made from it" {
   with_server(() => {
     register("ann", "en>fr fr>mt")
@@ -927,6 +958,20 @@ test "of several who wait, one gets the task and the rest wait for the next" {
     expect names.map(name => arrived(name)).sorted() == ["1 en>fr: Hello", "no reply", "no reply"]
     submit("second", "fr")
     expect names.map(name => arrived(name)).sorted() == ["2 en>fr: Hello", "no reply", "no reply"]
+  })
+}
+
+test "tasks go to those who wait in the order that they began" {
+  with_server(() => {
+    for name in ["ann", "bo", "cy"] { register(name, "en>fr") }
+    for name in ["cy", "ann", "bo"] { begin_waiting(name, seconds: 60) }
+    submit("1", "fr", limit: 1)
+    expect arrived("cy") == "1 en>fr: Hello"
+    begin_waiting("cy", seconds: 60)
+    for (id, name) in [(2, "ann"), (3, "bo"), (4, "cy")] {
+      submit("{id}", "fr", limit: 1)
+      expect arrived(name) == "{id} en>fr: Hello"
+    }
   })
 }
 
@@ -1510,6 +1555,25 @@ test "a waiting translator is given the tasks that a slow clock hid, once it's p
     move_clock(day)
     wait(1s)
     expect arrived("bo") == "2 en>fr: Hello"
+  })
+}
+
+test "a translator can renew their deadline by leaving and registering again" {
+  with_server(() => {
+    register("ann", "en>fr", capacity: 2)
+    register("bo", "en>fr")
+    submit_timed("memo", "fr", 2)
+    _ = take_task("ann")
+    first_due = held("ann")[0].due_at else panic("it has no deadline")
+    wait(3s)
+    expect is_marked_overdue()
+
+    leave("ann")
+    register("ann", "en>fr", capacity: 2)
+    expect take_task("ann") == "1 en>fr: Hello"
+    expect held("ann")[0].due_at is some(next_due) and next_due > first_due
+    expect progress() == "en>fr held" and not send("rita", status_request(1)).contains("excluded")
+    expect take_task("bo") == "nothing_ready" and take_task("ann") == "at_capacity"
   })
 }
 

@@ -1,11 +1,12 @@
 #!/usr/bin/env python3
 """Checks the built server, for what a simulation can't show: real sockets and the largest sizes."""
+import select
 import subprocess
 import sys
 from concurrent.futures import ThreadPoolExecutor
 
 sys.dont_write_bytecode = True
-from harness import Client, command_and_environment, server
+from harness import Client, command_and_environment, run_apart, server
 
 MIB = 1 << 20
 CROWD = [f"crowd-{i}" for i in range(40)]
@@ -15,6 +16,32 @@ TRANSLATORS = ["ann"] + CROWD
 def a_token_has_only_one_role():
     command, environment = command_and_environment(["ann"], ["ann"])
     assert subprocess.run(command, env=environment, timeout=20).returncode == 2
+
+
+def only_a_line_over_the_limit_closes_its_connection():
+    with server(["ann"]):
+        rita = Client("rita", "requester")
+        rita.socket.sendall(b'{"op":"list"}'.ljust(6_300_000) + b"\n")
+        assert rita.receive()["reply"] == "list"
+        rita.socket.sendall(b'{"op":"list"}'.ljust(6_400_000) + b"\n")
+        assert rita.receive()["code"] == "too_long"
+        assert rita.lines.read() == b""
+
+
+def a_wait_at_the_most_held_tasks_ends_when_one_is_returned():
+    with server(["ann"]):
+        ann, rita = Client("ann"), Client("rita", "requester")
+        ann.register([("en", "fr")], capacity=1_000)
+        for i in range(501):
+            rita.submit(str(i), ["fr"], limit=1)
+        tasks = [ann.call("task", "take_task")["task"] for _ in range(500)]
+        assert ann.call("no_task", "take_task", wait_seconds=1)["reason"] == "holding_too_many"
+
+        ann.send("take_task", wait_seconds=60)
+        assert not select.select([ann.socket], [], [], 0.5)[0]
+        Client("ann").finish(tasks[0], "Bonjour")
+        assert select.select([ann.socket], [], [], 5)[0]
+        assert ann.receive()["task"]["document"] == 501
 
 
 def largest_document(rita, ann):
@@ -93,7 +120,8 @@ def a_crowd_does_each_task_once(rita):
     return ids
 
 
-a_token_has_only_one_role()
+run_apart(a_token_has_only_one_role, only_a_line_over_the_limit_closes_its_connection,
+          a_wait_at_the_most_held_tasks_ends_when_one_is_returned)
 
 with server(TRANSLATORS):
     rita, ann = Client("rita", "requester"), Client("ann")
