@@ -83,7 +83,7 @@ pub fn replan_now() {
 fn replan_batch() {
   allowance = plan_memory.allowance()
   tasks.isolated(() => database.change(rules.no_caller(), (state, _) => {
-    replanning.next_batch(edit state, allowance.room_to_replan(state) else fail NoRoom {})
+    replanning.next_batch(edit state, allowance)
   }))
 }
 

@@ -9,7 +9,7 @@ import ./background
 import ./callers { Caller }
 import ./containment { contained }
 import ./exclusions
-import ./plan_memory
+import ./plan_memory { change_even_if_full, change_if_it_fits }
 import ./protocol {
   Assignment, Correction, HeldTasks, Idle, Listing, NewDocument, NewLimit, Patience, Receipt,
   Registration, Reply, Request, TaskName, Translation, VersionName,
@@ -145,24 +145,18 @@ fn return_task(name: Str, translation: Translation) -> Reply {
 }
 
 fn decline(name: Str, task: TaskName) -> Reply {
-  allowance = plan_memory.allowance()
-  database.change(rules.no_caller(), (state, tx) => {
-    tx.allow_when_full()  // Only the exclusion is added then, since a larger plan has no room.
-    exclusions.decline(edit state, name, task, allowance.room_to_replan(state))
-  })
-
+  change_even_if_full(
+    (state, allowance, _) => exclusions.decline(edit state, name, task, allowance)
+  )
   :ok
 }
 
 // ## Requesters
 
 fn submit(owner: Str, new: NewDocument, quota: TargetQuota) -> Reply {
-  allowance = plan_memory.allowance()
-  database.change(rules.no_caller(), (state, tx) => {
-    size_before = state.plans_size()
+  change_if_it_fits((state, _, now) => {
     id = submissions.submit(edit state, owner, new, quota)
-    allowance.check(state, size_before)
-    status(state, owner, id, tx.now)
+    status(state, owner, id, now)
   })
 }
 
@@ -180,32 +174,25 @@ fn delete(owner: Str, id: DocumentId) -> Reply {
 }
 
 fn set_limit(owner: Str, new: NewLimit) -> Reply {
-  allowance = plan_memory.allowance()
-  database.change(rules.no_caller(), (state, tx) => {
-    size_before = state.plans_size()
-    submissions.set_limit(edit state, owner, new, allowance.can_plan)
-    allowance.check(state, size_before)
-    status(state, owner, new.document, tx.now)
+  change_if_it_fits((state, allowance, now) => {
+    submissions.set_limit(edit state, owner, new, allowance)
+    status(state, owner, new.document, now)
   })
 }
 
 fn recall(owner: Str, named: Assignment) -> Reply {
-  allowance = plan_memory.allowance()
-  database.change(rules.no_caller(), (state, tx) => {
-    tx.allow_when_full()  // as for declining
-    exclusions.recall(edit state, owner, named, allowance.room_to_replan(state))
-    status(state, owner, named.document, tx.now)
+  change_even_if_full((state, allowance, now) => {
+    exclusions.recall(edit state, owner, named, allowance)
+    status(state, owner, named.document, now)
   }) catch Rejection.not_held {
     Reply.nothing_to_recall()
   }
 }
 
 fn readmit(owner: Str, named: Assignment) -> Reply {
-  allowance = plan_memory.allowance()
-  database.change(rules.no_caller(), (state, tx) => {
-    tx.allow_when_full()  // as for declining
-    exclusions.readmit(edit state, owner, named, allowance.room_to_replan(state))
-    status(state, owner, named.document, tx.now)
+  change_even_if_full((state, allowance, now) => {
+    exclusions.readmit(edit state, owner, named, allowance)
+    status(state, owner, named.document, now)
   })
 }
 
@@ -220,12 +207,9 @@ fn read_version(edit connection: listener.Connection, caller: Caller, named: Ver
   )
 }
 
+// A correction can replan its document.
 fn correct(caller: Caller, correction: Correction) -> Reply {
-  allowance = plan_memory.allowance()  // A correction can replan its document.
-  database.change(rules.no_caller(), (state, _) => {
-    size_before = state.plans_size()
-    corrected = versions.correct(edit state, caller, correction)
-    allowance.check(state, size_before)
-    Reply.corrected(corrected)
-  })
+  change_if_it_fits(
+    (state, _, _) => Reply.corrected(versions.correct(edit state, caller, correction))
+  )
 }

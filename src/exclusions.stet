@@ -1,7 +1,8 @@
 // Taking a task away from its translator, who is then excluded from that version until its
-// requester readmits them. Each of these passes `room` on to `replanning.save_replanned`.
+// requester readmits them. Each of these replans the document, now or when there's memory for it.
 import ./document { Cause }
 import ./languages { Language }
+import ./plan_memory { Allowance }
 import ./protocol { Assignment, TaskName }
 import ./rejection { Rejection }
 import ./replanning
@@ -12,7 +13,7 @@ import ./terms {
   started_version,
 }
 
-pub fn decline(edit state: State, name: Str, task: TaskName, room: Int?) {
+pub fn decline(edit state: State, name: Str, task: TaskName, allowance: Allowance) {
   // Its holder can always decline it, and nobody else can.
   claim if saved_version(old state, task.document, task.language)?.stage is some(:held(job))
       and job.translator == name
@@ -33,10 +34,10 @@ pub fn decline(edit state: State, name: Str, task: TaskName, room: Int?) {
   if not job.is_for(name, task.source_revision) { fail Rejection.not_held }
 
   document.revoke(task.language, :declined)
-  replanning.save_replanned(edit state, task.document, document, room)
+  replanning.save_replanned(edit state, task.document, document, allowance)
 }
 
-pub fn recall(edit state: State, owner: Str, named: Assignment, room: Int?) {
+pub fn recall(edit state: State, owner: Str, named: Assignment, allowance: Allowance) {
   // The owner can always recall it from its holder, and nobody else can.
   claim if (old state).submissions.row(named.document)?.owner != some(owner) {
     fails :not_found
@@ -57,7 +58,7 @@ pub fn recall(edit state: State, owner: Str, named: Assignment, room: Int?) {
   if job.translator != named.translator { fail Rejection.not_held }
 
   document.revoke(named.language, :recalled)
-  replanning.save_replanned(edit state, named.document, document, room)
+  replanning.save_replanned(edit state, named.document, document, allowance)
 }
 
 // The translator held this version, and is now excluded from it. Nobody holds it, and no other work
@@ -92,7 +93,7 @@ spec fn changes_one_document(before: State, after: State, id: DocumentId) -> Boo
     }
 }
 
-pub fn readmit(edit state: State, owner: Str, named: Assignment, room: Int?) {
+pub fn readmit(edit state: State, owner: Str, named: Assignment, allowance: Allowance) {
   // Only the owner can end an exclusion. It ends just that one, and no work is lost.
   claim if (old state).submissions.row(named.document)?.owner == some(owner) {
     succeeds
@@ -117,5 +118,5 @@ pub fn readmit(edit state: State, owner: Str, named: Assignment, room: Int?) {
   if not document.excludes(named.language, named.translator) { return }
 
   document.readmit(named.language, named.translator)
-  replanning.save_replanned(edit state, named.document, document, room)
+  replanning.save_replanned(edit state, named.document, document, allowance)
 }

@@ -7,6 +7,7 @@ import ./callers { Caller }
 import ./document { TaskSeconds }
 import ./exclusions
 import ./languages { Language, Pair }
+import ./plan_memory { unlimited }
 import ./protocol { Assignment, Correction, NewDocument, NewLimit, TaskName, Translation }
 import ./replanning
 import ./reports
@@ -169,11 +170,11 @@ fn World.delete(edit self, owner: Str, id: Int) {
 fn World.set_limit(edit self, owner: Str, id: Int, limit: Limit) {
   new = NewLimit { document: id, max_intermediates: limit }
   if @records.get(id)?.owner != some(owner) {
-    expect submissions.set_limit(edit @state, owner, new, can_plan: true) fails :not_found
+    expect submissions.set_limit(edit @state, owner, new, unlimited) fails :not_found
   } else if @records[id].most_intermediates() > limit {
-    expect submissions.set_limit(edit @state, owner, new, can_plan: true) fails :limit_too_low
+    expect submissions.set_limit(edit @state, owner, new, unlimited) fails :limit_too_low
   } else {
-    submissions.set_limit(edit @state, owner, new, can_plan: true)
+    submissions.set_limit(edit @state, owner, new, unlimited)
     @records[id].limit = limit
   }
 }
@@ -188,7 +189,7 @@ fn World.change_roster(edit self, name: Str, offer: Translator?) {
   }
 
   while @state.releasing.has(name) { roster.release_batch(edit @state, name) }
-  replanning.next_batch(edit @state, room: Int.max_value())
+  replanning.next_batch(edit @state, unlimited)
   for task in @holds(name) {
     if not @handles(name, task.from, task.to) { @withdraw(task.document, [task.to]) }
   }
@@ -264,30 +265,30 @@ fn World.decline(edit self, name: Str, task: Task) {
   Task { document, to: language, source_revision, .. } = task
   named = TaskName { document, language, source_revision }
   if @is_holder(name, task) {
-    exclusions.decline(edit @state, name, named, room: Int.max_value())
+    exclusions.decline(edit @state, name, named, unlimited)
     @exclude(name, document, language, "declined")
   } else {
-    expect exclusions.decline(edit @state, name, named, room: Int.max_value()) fails :not_held
+    expect exclusions.decline(edit @state, name, named, unlimited) fails :not_held
   }
 }
 
 fn World.recall(edit self, owner: Str, named: Assignment) {
   Assignment { document: id, language, translator: name } = named
   if @records.get(id)?.owner != some(owner) {
-    expect exclusions.recall(edit @state, owner, named, room: Int.max_value()) fails :not_found
+    expect exclusions.recall(edit @state, owner, named, unlimited) fails :not_found
   } else if @holds(name).any(task => task.document == id and task.to == language) {
-    exclusions.recall(edit @state, owner, named, room: Int.max_value())
+    exclusions.recall(edit @state, owner, named, unlimited)
     @exclude(name, id, language, "recalled")
   } else {
-    expect exclusions.recall(edit @state, owner, named, room: Int.max_value()) fails :not_held
+    expect exclusions.recall(edit @state, owner, named, unlimited) fails :not_held
   }
 }
 
 fn World.readmit(edit self, owner: Str, named: Assignment) {
   if @records.get(named.document)?.owner != some(owner) {
-    expect exclusions.readmit(edit @state, owner, named, room: Int.max_value()) fails :not_found
+    expect exclusions.readmit(edit @state, owner, named, unlimited) fails :not_found
   } else {
-    exclusions.readmit(edit @state, owner, named, room: Int.max_value())
+    exclusions.readmit(edit @state, owner, named, unlimited)
     @records[named.document].excluded.swap_remove((named.language, named.translator))
   }
 }

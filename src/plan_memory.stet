@@ -2,15 +2,56 @@
 // them reach three quarters of the memory limit, and there a long text can't even be received.
 import runtime
 import server/config
+import server/rules
 import ./rejection { Rejection }
 import ./state { State, database }
 
-// How large the saved plans may become in all, by `State.plans_size`. A change can't read the
-// memory, and others may run before it, so it gets a total and not the room that was left.
-pub data Allowance { total: Int, can_plan: Bool = true }
+// What the memory allows a change to do.
+pub data Allowance {
+  // How large the saved plans may become in all, by `State.plans_size`. A change can't read the
+  // memory, and others may run before it, so it gets a total and not the room that was left.
+  total: Int,
+
+  // This is false if there's too little memory even to work out a plan.
+  can_plan: Bool,
+}
+
+pub const unlimited = Allowance { total: Int.max_value(), can_plan: true }
+
+// This is negative once the plans are over the allowance.
+pub fn Allowance.room(self, state: State) -> Int { @total - state.plans_size() }
+
+// ## Changes that may add to the plans
+
+// Makes a change that can't do without its new plan, and refuses it if that doesn't fit.
+pub fn change_if_it_fits<T: Copy + Owned, E: Copy + Owned>(
+  make_edit: fn(edit State, Allowance, Moment) -> T fails E | Rejection,
+) -> T {
+  allowed = allowance()
+  database.change(rules.no_caller(), (state, tx) => {
+    size_before = state.plans_size()
+    answer = make_edit(edit state, allowed, tx.now)
+    if state.plans_size() > max(size_before, allowed.total) { fail Rejection.try_later }
+    answer
+  })
+}
+
+// Makes a change that has to work even when the store is full. It may add only a few bytes then, so
+// it has to save its plan by `replanning.save_replanned`, which puts off one that doesn't fit.
+pub fn change_even_if_full<T: Copy + Owned, E: Copy + Owned>(
+  make_edit: fn(edit State, Allowance, Moment) -> T fails E,
+) -> T {
+  allowed = allowance()
+  database.change(rules.no_caller(), (state, tx) => {
+    tx.allow_when_full()
+    make_edit(edit state, allowed, tx.now)
+  })
+}
+
+// ## Measuring
 
 pub fn allowance() -> Allowance {
-  limit = runtime.read(:memory_limit) else return Allowance { total: Int.max_value() }
+  limit = runtime.read(:memory_limit) else return unlimited
   used = runtime.read(:memory_long_lived) else panic("a runtime that has a limit measures memory")
   state = database.state()
   Allowance {
@@ -35,16 +76,3 @@ fn most_in_use(limit: Int) -> Int { max(limit / 5 * 3 - (48 << 20), limit / 3) }
 
 expect most_in_use(96 << 20) == 32 << 20
 expect most_in_use(1_000 << 20) == 552 << 20
-
-// This is negative once the plans are over the allowance.
-pub fn Allowance.room(self, state: State) -> Int { @total - state.plans_size() }
-
-// This is none if there's too little memory even to work out a plan.
-pub fn Allowance.room_to_replan(self, state: State) -> Int? {
-  if @can_plan { @room(state) } else { none }
-}
-
-// Call this last in a change that may add to the plans, with the size that they had at its start.
-pub fn Allowance.check(self, state: State, size_before: Size) {
-  if state.plans_size() > max(size_before, @total) { fail Rejection.try_later }
-}

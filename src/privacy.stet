@@ -4,6 +4,7 @@ import ./access { may_read }
 import ./callers { Caller }
 import ./exclusions
 import ./languages { Language }
+import ./plan_memory { Allowance }
 import ./protocol { Assignment, Correction, NewLimit, TaskName, Translation, VersionName }
 import ./rejection { Rejection }
 import ./reports
@@ -139,15 +140,15 @@ pub fn decline_hides(
   secret: Secret,
   name: Str,
   task: TaskName,
-  room: Int?,
+  allowance: Allowance,
 ) -> ProofOnly<Bool> fails nothing {
   claim if is_hidden(old state, Caller { name, role: :translator }, secret) { result }
 
   var other = with_secret(state, secret)
-  first = outcome(() => exclusions.decline(edit state, name, task, room))
+  first = outcome(() => exclusions.decline(edit state, name, task, allowance))
 
   // allow(lost-edit): only the reply matters
-  second = outcome(() => exclusions.decline(edit other, name, task, room))
+  second = outcome(() => exclusions.decline(edit other, name, task, allowance))
   proof_only(identical(first, second))
 }
 
@@ -157,15 +158,15 @@ pub fn recall_hides(
   secret: Secret,
   name: Str,
   named: Assignment,
-  room: Int?,
+  allowance: Allowance,
 ) -> ProofOnly<Bool> fails nothing {
   claim if is_hidden(old state, Caller { name, role: :requester }, secret) { result }
 
   var other = with_secret(state, secret)
-  first = outcome(() => exclusions.recall(edit state, name, named, room))
+  first = outcome(() => exclusions.recall(edit state, name, named, allowance))
 
   // allow(lost-edit): only the reply matters
-  second = outcome(() => exclusions.recall(edit other, name, named, room))
+  second = outcome(() => exclusions.recall(edit other, name, named, allowance))
   proof_only(identical(first, second))
 }
 
@@ -174,15 +175,15 @@ pub fn readmit_hides(
   secret: Secret,
   name: Str,
   named: Assignment,
-  room: Int?,
+  allowance: Allowance,
 ) -> ProofOnly<Bool> fails nothing {
   claim if is_hidden(old state, Caller { name, role: :requester }, secret) { result }
 
   var other = with_secret(state, secret)
-  first = outcome(() => exclusions.readmit(edit state, name, named, room))
+  first = outcome(() => exclusions.readmit(edit state, name, named, allowance))
 
   // allow(lost-edit): only the reply matters
-  second = outcome(() => exclusions.readmit(edit other, name, named, room))
+  second = outcome(() => exclusions.readmit(edit other, name, named, allowance))
   proof_only(identical(first, second))
 }
 
@@ -191,14 +192,14 @@ pub fn set_limit_hides(
   secret: Secret,
   name: Str,
   new: NewLimit,
-  can_plan: Bool,
+  allowance: Allowance,
 ) -> ProofOnly<Bool> fails nothing {
   claim if is_hidden(old state, Caller { name, role: :requester }, secret) { result }
 
   var other = with_secret(state, secret)
-  first = outcome(() => submissions.set_limit(edit state, name, new, can_plan))
+  first = outcome(() => submissions.set_limit(edit state, name, new, allowance))
 
   // allow(lost-edit): only the reply matters
-  second = outcome(() => submissions.set_limit(edit other, name, new, can_plan))
+  second = outcome(() => submissions.set_limit(edit other, name, new, allowance))
   proof_only(identical(first, second))
 }

@@ -3,6 +3,7 @@
 // the pair and the exclusions are checked when a task is taken.
 import ./document { Document, keeps_started_work }
 import ./languages { Pair }
+import ./plan_memory { Allowance }
 import ./planner { Network }
 import ./state { DocumentId, Replanning, State, Submission }
 import ./terms { leaves_translators, only_replans }
@@ -27,10 +28,13 @@ pub NoRoom is Shown {
   fn text(self) -> LogLine { "there's no memory for larger plans" }
 }
 
-// The new plans have to fit in `room` bytes, since the old ones stay until the change is saved. A
+// The new plans have to fit beside the old ones, since those stay until the change is saved. A
 // first one that's no larger than before is always saved, so that plans can shrink when it's full.
-pub fn next_batch(edit state: State, room: Int) {
+pub fn next_batch(edit state: State, allowance: Allowance) {
   claim only_replans(old state, state)
+
+  if not allowance.can_plan { fail NoRoom {} }
+  room = allowance.room(state)
 
   pass = state.replanning() else return
   unfinished = state.submissions.all_with_key(it => it.has_unstarted_work, true)
@@ -76,9 +80,8 @@ fn plan_within(state: State, document: Document, network: Network) -> List<Pair>
 }
 
 // Saves a document whose exclusions have changed, with a new plan. It keeps the old one until a
-// pass reaches it if `room` is none, or if the new one is larger and doesn't fit in that many
-// bytes.
-pub fn save_replanned(edit state: State, id: DocumentId, document: Document, room: Int?) {
+// pass reaches it if there's no memory to plan in, or if the new one is larger and doesn't fit.
+pub fn save_replanned(edit state: State, id: DocumentId, document: Document, allowance: Allowance) {
   claim (old state).submissions.row(id) is some(earlier)
     and state.submissions.row(id) is some(later)
     and identical(later, Submission { ..earlier, document: later.document })
@@ -86,10 +89,10 @@ pub fn save_replanned(edit state: State, id: DocumentId, document: Document, roo
   claim state.submissions.differs_only_at(old state.submissions, id)
   claim identical(state.texts, old state.texts) and leaves_translators(old state, state)
 
-  if room is some(bytes) {
+  if allowance.can_plan {
     var replanned = copy document
     replanned.set_plan(planner.plan(document, state.network_for(document)))
-    if replanned.plan_size() <= max(document.plan_size(), bytes) {
+    if replanned.plan_size() <= max(document.plan_size(), allowance.room(state)) {
       return state.set_document(id, replanned)
     }
   }

@@ -1,15 +1,18 @@
 import ./languages { Pair }
+import ./plan_memory { unlimited }
 import ./protocol { NewDocument }
 import ./roster
 import ./submissions
 import ./translator { Translator }
 
-const plenty = 1 << 30
+fn with_room(state: State, room: Int) -> Allowance {
+  Allowance { total: state.plans_size() + room, can_plan: true }
+}
 
 fn offer(edit state: State, name: Str, to: Str) {
   pairs = Set.of([Pair { from: "en", to }])
   roster.register(edit state, name, Translator { pairs, daily_capacity: 1 })
-  next_batch(edit state, plenty)
+  next_batch(edit state, unlimited)
 }
 
 fn submit(edit state: State, reference: Str) {
@@ -37,7 +40,7 @@ test "a change during a pass doesn't restart it, and still reaches every documen
   offer(edit state, "bo", "de")
   expect routed_count(state, "fr") == 2 * batch_size
 
-  for _ in 0..4 { next_batch(edit state, plenty) }
+  for _ in 0..4 { next_batch(edit state, unlimited) }
   expect state.replanning() is none
   expect routed_count(state, "fr") == count and routed_count(state, "de") == count
 }
@@ -57,33 +60,37 @@ type Room = Int where -1_000 <= it <= 10_000
 test "plans grow by no more than the room, and the pass goes on when there's more" (room: Room) {
   var state = outgrowing(5)
   size_before = state.plans_size()
-  next_batch(edit state, room) catch NoRoom(_) { expect routed_count(state, "fr") == 0 }
+  next_batch(edit state, with_room(state, room)) catch NoRoom(_) {
+    expect routed_count(state, "fr") == 0
+  }
+
   expect state.plans_size() - size_before <= max(room, 0)
 
   routed = routed_count(state, "fr")
-  next_batch(edit state, plenty)
+  next_batch(edit state, unlimited)
   expect state.replanning() is none and routed_count(state, "fr") == 5
   expect routed == min(max(room, 0) / state.document(1).plan_size(), 5)
 }
 
 test "plans shrink even when there's no room" {
   var state = outgrowing(5)
-  next_batch(edit state, plenty)
+  next_batch(edit state, unlimited)
   roster.leave(edit state, "ann")
-  for _ in 0..5 { next_batch(edit state, -1) }
+  for _ in 0..5 { next_batch(edit state, with_room(state, -1)) }
   expect state.replanning() is none and routed_count(state, "fr") == 0
 }
 
 test "one document's larger plan waits for room and a pass, but a smaller one is saved at once" {
   var state = outgrowing(1)
   state.set_replanning(none)
-  save_replanned(edit state, 1, state.document(1), room: each(some(-1), none))
+  too_little = each(with_room(state, -1), Allowance { ..unlimited, can_plan: false })
+  save_replanned(edit state, 1, state.document(1), too_little)
   expect routed_count(state, "fr") == 0 and state.replanning() is not none
-  next_batch(edit state, plenty)
+  next_batch(edit state, unlimited)
   expect routed_count(state, "fr") == 1
 
   roster.leave(edit state, "ann")
   state.set_replanning(none)
-  save_replanned(edit state, 1, state.document(1), room: -1)
+  save_replanned(edit state, 1, state.document(1), with_room(state, -1))
   expect routed_count(state, "fr") == 0 and state.replanning() is none
 }

@@ -2,6 +2,7 @@
 import json { Json }
 import ./document { Confirmation, Document, is_within, keeps_started_work }
 import ./languages { Language }
+import ./plan_memory { Allowance }
 import ./planner
 import ./protocol { NewDocument, NewLimit }
 import ./rejection { Rejection }
@@ -145,7 +146,7 @@ fn summary_of(state: State, id: DocumentId, now: Moment) -> Summary {
 
 // A new limit is saved only together with its plan, so it's refused if there's no memory to plan
 // in.
-pub fn set_limit(edit state: State, owner: Str, new: NewLimit, can_plan: Bool) {
+pub fn set_limit(edit state: State, owner: Str, new: NewLimit, allowance: Allowance) {
   spec before = (old state).submissions.row(new.document)
   spec is_same = before?.document.max_intermediates == some(new.max_intermediates)
 
@@ -153,7 +154,7 @@ pub fn set_limit(edit state: State, owner: Str, new: NewLimit, can_plan: Bool) {
   claim if before is some(row) and row.owner == owner {
     if not is_within(row.document, new.max_intermediates) {
       fails :limit_too_low
-    } else if is_same or can_plan {
+    } else if is_same or allowance.can_plan {
       succeeds
     } else {
       fails :try_later
@@ -197,7 +198,7 @@ pub fn set_limit(edit state: State, owner: Str, new: NewLimit, can_plan: Bool) {
 
   spec earlier = document
   if not document.set_limit(new.max_intermediates) { fail Rejection.limit_too_low }
-  if not can_plan { fail Rejection.try_later }
+  if not allowance.can_plan { fail Rejection.try_later }
 
   network = state.network_for(document)
   proof planner.reach_follows_started_work(earlier, document, network, new.max_intermediates + 1)
