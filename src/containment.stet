@@ -1,9 +1,6 @@
 // A task that panics, runs out of memory or meets a damaged text in a change is stopped, and its
 // `catch` doesn't run. So a connection does its requests' work in other tasks, and is still there
 // to answer if one of those is stopped.
-import net
-import runtime
-import serving
 import tasks
 import ./rejection { Rejection }
 
@@ -13,11 +10,4 @@ pub fn contained<T: Copy + Owned, E: Copy>(work: concurrent fn() -> T fails E | 
     if report.code == some("damaged_row") { fail Rejection.damaged }
     fail Rejection.try_later
   }
-}
-
-// The bytes that one task may hold before it's stopped, going by this measure of what's in use.
-pub fn room_for_a_task(in_use: net.Metric) -> Int {
-  limit = runtime.read(:memory_limit) else return Int.max_value()
-  used = runtime.read(in_use) else return Int.max_value()  // A simulation stops no task.
-  serving.may_hold(used + (runtime.read(:code_memory) else 0), limit)
 }

@@ -1,11 +1,13 @@
 // Reads a request's line. Only the connection's own task can do that, so it mustn't be stopped.
 import net
 import server/listener
-import ./containment { room_for_a_task }
 import ./state { max_text_size }
+import ./task_memory { longest_escape }
 
-// JSON may write one byte of a text as six.
-const max_line_size = 6 * max_text_size + (64 << 10)
+// All of a request apart from its text.
+const max_fields_size = 64 << 10
+
+const max_line_size = longest_escape * max_text_size + max_fields_size
 
 // A line is read this much at a time when memory is short.
 const step = 32 << 10
@@ -28,5 +30,6 @@ pub fn read(edit connection: listener.Connection) -> List<u8>? {
   connection.read_line(max_line_size)
 }
 
-// Reading a line takes a buffer with some room to spare, and a copy.
-fn fits(size: Int, in_use: net.Metric) -> Bool { size / 2 * 5 <= room_for_a_task(in_use) }
+fn fits(size: Int, in_use: net.Metric) -> Bool {
+  task_memory.to_buffer_and_copy(size, spare: :half) <= task_memory.room(in_use)
+}

@@ -60,19 +60,28 @@ pub fn allowance() -> Allowance {
   }
 }
 
-// Planning copies all the pairs on offer. If plans were saved under a higher limit, a large copy
-// can use up the store's reserve, or have its request stopped.
+// Planning copies all the pairs that anyone handles, at about this many bytes each.
+const bytes_per_pair = 400
+
+// A copy up to this size is safe even on a full store.
+const small_copy = 256 << 10
+
+// If plans were saved under a higher limit, a large copy can use up the store's reserve, or have
+// its request stopped.
 fn has_memory_to_plan(state: State) -> Bool {
-  bytes = 400 * state.supplies.size()
-  bytes <= 256 << 10 or config.has_memory_for_growth(bytes)
+  bytes = bytes_per_pair * state.supplies.size()
+  bytes <= small_copy or config.has_memory_for_growth(bytes)
 }
 
-// The rest of the three quarters is for work on the plans that are already there:
+// Plans stop growing at three fifths of the limit, less this much. The rest of the three quarters
+// is for work on the plans that are already there:
 // - Plans grow by up to a fifth as they're carried out.
 // - The texts' caches take up to a fifth of the limit, and at most about 64 MB.
 // - Receiving the longest line takes about 18 MB.
+const kept_for_texts = 48 << 20
+
 // A limit under 96 MB can't spare all that, and keeps a third for its queue.
-fn most_in_use(limit: Int) -> Int { max(limit / 5 * 3 - (48 << 20), limit / 3) }
+fn most_in_use(limit: Int) -> Int { max(limit / 5 * 3 - kept_for_texts, limit / 3) }
 
 expect most_in_use(96 << 20) == 32 << 20
 expect most_in_use(1_000 << 20) == 552 << 20
