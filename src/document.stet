@@ -235,22 +235,18 @@ fn Document.add_step(edit self, step: Pair) {
 
 // ## Translating
 
-// Returns the pair that makes this version, if nobody holds it and its source is confirmed.
-pub fn Document.ready_pair(self, language: Language) -> Pair? {
-  version = try @versions.get(language)
-  source = try version.source()
-  if version.stage is not :waiting or @revision_of(source) is none { return none }
-  Pair { from: source, to: language }
+// Whether nobody holds this version, and its source is confirmed.
+pub fn Document.is_ready(self, language: Language) -> Bool {
+  @versions.get(language) is some(version)
+    and version.stage is :waiting
+    and version.source() is some(source)
+    and @revision_of(source) is not none
 }
 
-pub fn Document.ready_pairs(self) -> List<Pair> {
-  @versions.filter_map((language, _) => @ready_pair(language))
-}
-
-// Returns the pairs that are ready or overdue.
-pub fn Document.open_pairs(self, now: Moment) -> List<Pair> {
+// Returns the pair of each task that's ready or overdue.
+pub fn Document.tasks_on_offer(self, now: Moment) -> List<Pair> {
   @versions.filter_map((language, version) => {
-    if not @is_overdue(language, now) { return @ready_pair(language) }
+    if not (@is_ready(language) or @is_overdue(language, now)) { return none }
     Pair { from: try version.source(), to: language }
   })
 }
@@ -260,15 +256,8 @@ pub fn Document.offers(self, language: Language, name: Str, now: Moment) -> Bool
   if @excludes(language, name) { return false }
   match @held_job(language) {
     some(job) => job.translator != name and @is_overdue(language, now)
-    none => @ready_pair(language) is not none
+    none => @is_ready(language)
   }
-}
-
-pub fn Document.offered_pairs(self, name: Str, now: Moment) -> List<Pair> {
-  @versions.filter_map((language, version) => {
-    if not @offers(language, name, now) { return none }
-    Pair { from: try version.source(), to: language }
-  })
 }
 
 // Returns the translations that are under way.

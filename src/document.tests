@@ -17,13 +17,13 @@ fn Document.translate(edit self, pair: Pair) {
 
 test "each stage is released when its source is confirmed" {
   var document = relayed()
-  expect document.ready_pairs() == [en_fr]
+  expect document.tasks_on_offer(noon) == [en_fr]
   expect document.assign(fr_mt, "bo", noon) is none
 
   job = document.assign(en_fr, "ann", noon) else panic("it isn't ready")
-  expect document.ready_pairs().is_empty()
+  expect document.tasks_on_offer(noon).is_empty()
   expect document.confirm("fr", job) == 2
-  expect document.ready_pairs() == [fr_mt] and not document.is_finished()
+  expect document.tasks_on_offer(noon) == [fr_mt] and not document.is_finished()
 
   document.translate(fr_mt)
   expect document.is_finished()

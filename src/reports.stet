@@ -83,7 +83,7 @@ fn describe(document: Document, language: Language, now: Moment) -> VersionRepor
 
   version = document.versions[language]
   state: Progress = match version.stage {
-    :waiting => if document.ready_pair(language) is none { :blocked } else { :ready }
+    :waiting => if document.is_ready(language) { :ready } else { :blocked }
     :held(_) => if document.is_overdue(language, now) { :overdue } else { :held }
     :confirmed(_) => :finished
   }

@@ -66,12 +66,15 @@ pub SubmissionIndexes is store.Indexes<DocumentId, Submission> {
     @reference.add_unique((submission.owner, submission.reference))
     @has_unstarted_work.add(submission.document.has_unstarted_work())
     @plan_size.add_amount(0, submission.document.plan_size())
-    for pair in submission.document.ready_pairs() { @queue.add((pair.from, pair.to, at_once)) }
+    for to, version in submission.document.versions {
+      if submission.document.is_ready(to) and version.source() is some(from) {
+        @queue.add((from, to, at_once))
+      }
+    }
+
     for (language, name), _ in submission.document.exclusions {
       from = submission.document.versions.get(language)?.source() else continue
-      if submission.document.ready_pair(language) is not none {
-        @barred.add((from, language, name))
-      }
+      if submission.document.is_ready(language) { @barred.add((from, language, name)) }
 
       due = submission.document.due_at(language) else continue
       for size in block_sizes {

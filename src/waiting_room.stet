@@ -133,7 +133,7 @@ fn WaitingRoom.announce(edit self, id: DocumentId) {
   state = database.state()
   now = Clock.now()
   _ = state.submissions.read(id, submission => {
-    for pair in submission.document.open_pairs(now) {
+    for pair in submission.document.tasks_on_offer(now) {
       task = Task { document: id, to: pair.to }
       if @called_for.has(task) or state.damaged.has((id, pair.from)) { continue }
 

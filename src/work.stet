@@ -66,8 +66,12 @@ fn most_awaited_pair(
   claim translator.pairs.has(result)
 
   document = state.document(id)
-  pairs = document.offered_pairs(name, now)
-    .filter(pair => translator.pairs.has(pair) and not state.damaged.has((id, pair.from)))
+  pairs = document.tasks_on_offer(now).filter(pair => {
+    translator.pairs.has(pair)
+      and document.offers(pair.to, name, now)
+      and not state.damaged.has((id, pair.from))
+  })
+
   pairs.min_by(pair => (-document.derived_from(pair.to).size, pair.to[..]))
     else panic("the search finds only documents that offer a task")
 }
