@@ -4,7 +4,7 @@ import ./document { Document }
 import ./languages { Language, Pair }
 import ./rejection { Rejection }
 import ./state { DocumentId, State }
-import ./terms { offers }
+import ./terms { is_registered_for }
 
 // The owner can read any version. A translator can read the source of a task that they hold, and
 // a version that they may correct.
@@ -29,7 +29,7 @@ pub spec fn may_correct(state: State, caller: Caller, id: DocumentId, language: 
       and confirmation.job?.translator == some(caller.name)
       and confirmation.corrected_by != some(:requester)
       and version.source() is some(from)
-      and offers(state, caller.name, from, language)
+      and is_registered_for(state, caller.name, from, language)
   }
 }
 

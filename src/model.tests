@@ -71,7 +71,7 @@ type World {
 }
 
 fn World.handles(self, name: Str, from: Str, to: Str) -> Bool {
-  @roster.get(name) is some(offer) and offer.pairs.has(Pair { from, to })
+  @roster.get(name) is some(registration) and registration.pairs.has(Pair { from, to })
 }
 
 fn World.may_correct(self, caller: Caller, id: Int, language: Str) -> Bool {
@@ -179,8 +179,8 @@ fn World.set_limit(edit self, owner: Str, id: Int, limit: Limit) {
   }
 }
 
-fn World.change_roster(edit self, name: Str, offer: Translator?) {
-  if offer is some(translator) {
+fn World.change_roster(edit self, name: Str, registration: Translator?) {
+  if registration is some(translator) {
     roster.register(edit @state, name, translator)
     @roster[name] = translator
   } else {
@@ -196,8 +196,8 @@ fn World.change_roster(edit self, name: Str, offer: Translator?) {
 }
 
 fn World.take_task(edit self, name: Str) {
-  offer = copy @roster.get(name) else return
-  has_room = (@taken_today.get(name) else 0) < offer.daily_capacity
+  registration = copy @roster.get(name) else return
+  has_room = (@taken_today.get(name) else 0) < registration.daily_capacity
   oldest = @records.keys().first_where(id => @has_task_for(name, id)).map(id => id)
   delivery = match work.take_task(edit @state, name, @now) {
     :delivery(delivery) => delivery
@@ -394,10 +394,12 @@ fn World.check_all(self, onlooker: Caller, watched_id: Int) {
 fn World.can_reach(self, record: Record, to: Str, translations: Int) -> Bool {
   if translations < 0 { return false }
   if to == "en" or record.given.has(to) { return record.history(to).size <= translations }
-  @roster.any((name, offer) => {
-    offer.daily_capacity > 0
+  @roster.any((name, registration) => {
+    registration.daily_capacity > 0
       and not record.excluded.has((to, name))
-      and offer.pairs.any(pair => pair.to == to and @can_reach(record, pair.from, translations - 1))
+      and registration.pairs.any(
+        pair => pair.to == to and @can_reach(record, pair.from, translations - 1)
+      )
   })
 }
 
@@ -424,7 +426,7 @@ fn World.check_that_it_finishes(edit self) {
 
 fn pick<T: Copy>(edit rng: random.Rng, choices: [T]) -> T { choices[rng.below(choices.size)] }
 
-fn random_offer(edit rng: random.Rng) -> Translator {
+fn random_registration(edit rng: random.Rng) -> Translator {
   var pairs = Set<Pair>()
   while pairs.size < 3 {
     (from, to) = (pick(edit rng, codes), pick(edit rng, codes))
@@ -448,7 +450,7 @@ fn World.random_step(edit self, edit rng: random.Rng) {
   (name, owner, language) = (pick(edit rng, names), pick(edit rng, owners), pick(edit rng, codes))
   id = copy rng.choice(@records.keys()) else 1
   match rng.below(66) {
-    0..=3 => @change_roster(name, random_offer(edit rng))
+    0..=3 => @change_roster(name, random_registration(edit rng))
     4 => @change_roster(name, none)
     5..=6 => if @records.size < max_documents {
       @submit(owner, random_targets(edit rng), rng.below(4), random_task_seconds(edit rng))
@@ -485,7 +487,7 @@ test "any history keeps the rules" (seed: u64, limit: Limit) {
     world.submit(owner, random_targets(edit rng), limit, random_task_seconds(edit rng))
   }
 
-  for name in names { world.change_roster(name, random_offer(edit rng)) }
+  for name in names { world.change_roster(name, random_registration(edit rng)) }
   for _ in 0..rng.below(240) {
     world.random_step(edit rng)
     world.check_all(pick(edit rng, everyone), 1 + rng.below(world.last_id))

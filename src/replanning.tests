@@ -9,7 +9,7 @@ fn with_room(state: State, room: Int) -> Allowance {
   Allowance { total: state.plans_size() + room, can_plan: true }
 }
 
-fn offer(edit state: State, name: Str, to: Str) {
+fn register(edit state: State, name: Str, to: Str) {
   pairs = Set.of([Pair { from: "en", to }])
   roster.register(edit state, name, Translator { pairs, daily_capacity: 1 })
   next_batch(edit state, unlimited)
@@ -35,9 +35,9 @@ test "a change during a pass doesn't restart it, and still reaches every documen
   var state = State()
   count = each(2 * batch_size, 2 * batch_size + 50)
   for i in 0..count { submit(edit state, "{i}") }
-  offer(edit state, "ann", "fr")
+  register(edit state, "ann", "fr")
   expect routed_count(state, "fr") == batch_size
-  offer(edit state, "bo", "de")
+  register(edit state, "bo", "de")
   expect routed_count(state, "fr") == 2 * batch_size
 
   for _ in 0..4 { next_batch(edit state, unlimited) }
@@ -48,7 +48,7 @@ test "a change during a pass doesn't restart it, and still reaches every documen
 // Each document gets a direct plan, and is then due a longer one through French.
 fn outgrowing(count: Size) -> State {
   var state = State()
-  offer(edit state, "ann", "de")
+  register(edit state, "ann", "de")
   for i in 0..count { submit(edit state, "{i}") }
   pairs = Set.of([Pair { from: "en", to: "fr" }, Pair { from: "fr", to: "de" }])
   roster.register(edit state, "ann", Translator { pairs, daily_capacity: 1 })

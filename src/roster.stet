@@ -8,7 +8,7 @@ import ./rejection { Rejection }
 import ./replanning
 import ./state { DocumentId, Releasing, State, Supply }
 import ./terms {
-  keeps_documents, keeps_exclusions, leaves_registrations, leaves_translators, offers,
+  keeps_documents, keeps_exclusions, leaves_registrations, leaves_translators, is_registered_for,
   started_version,
 }
 import ./translator { Translator }
@@ -92,7 +92,7 @@ spec fn is_unhandled(state: State, name: Str, id: DocumentId, language: Language
     and version.stage is :held(job)
     and job.translator == name
     and version.source() is some(from)
-    and not offers(state, name, from, language)
+    and not is_registered_for(state, name, from, language)
 }
 
 // The queue is replanned once there's nothing to release, so that the plans cover those tasks too.
@@ -185,7 +185,7 @@ fn given_up(state: State, name: Str, document: Document) -> List<Language> {
         and version.stage is :held(job)
         and job.translator == name
         and version.source() is some(from)
-        and not offers(state, name, from, language))
+        and not is_registered_for(state, name, from, language))
   }
 
   document.holds().filter_map(((pair, job)) => {

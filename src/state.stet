@@ -7,7 +7,7 @@ import server/store
 import ./document { Document, Job, Revision, Version }
 import ./languages { Language, Pair }
 import ./planner { Network }
-import ./terms { offers, saved_text, saved_version }
+import ./terms { is_registered_for, saved_text, saved_version }
 import ./translator { Translator }
 
 pub const max_text_size = 1 << 20

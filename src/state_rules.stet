@@ -231,7 +231,7 @@ spec fn holders_handle_their_pairs(state: State) -> Bool {
       if saved_version(state, id, language) is some(version)
           and version.stage is :held(job)
           and version.source() is some(from) {
-        offers(state, job.translator, from, language)
+        is_registered_for(state, job.translator, from, language)
           or state.releasing.row(job.translator) is not none
       }
     }

@@ -34,8 +34,7 @@ pub spec fn holder(state: State, id: DocumentId, language: Language) -> Text? {
   if saved_version(state, id, language)?.stage is some(:held(job)) { job.translator } else { none }
 }
 
-// Whether this translator is registered for the pair.
-pub spec fn offers(state: State, name: Str, from: Language, to: Language) -> Bool {
+pub spec fn is_registered_for(state: State, name: Str, from: Language, to: Language) -> Bool {
   from != to
     and state.translators.row(name) is some(translator)
     and translator.pairs.has(Pair { from, to })

@@ -1,4 +1,4 @@
-// What a translator has offered to do.
+// What a translator has registered to do.
 import ./languages { Pair }
 
 // In tasks per day. A translator with a capacity of 0 is pausing.

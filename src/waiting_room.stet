@@ -4,7 +4,8 @@
 // One connection at a time waits for a translator, as they'd all be offered the same task.
 import tasks
 import server/listener
-import ./languages { Language, Pair }
+import ./languages { Pair }
+import ./protocol { VersionName }
 import ./state { DocumentId, database }
 
 const turn_ended = tasks.Notify.new()
@@ -12,9 +13,7 @@ const occupied = tasks.Notify.new()
 
 type Ticket = Int
 
-data Task { document: DocumentId, to: Language }
-
-type Call = for_task(Task) | to_look
+type Call = for_task(VersionName) | to_look
 
 data Waiter { name: Text, pairs: List<Pair>, bell: tasks.Notify, call: Call? = none }
 
@@ -23,7 +22,7 @@ pub type WaitingRoom {
   last_ticket: Ticket = 0,
   waiters: Map<Ticket, Waiter> = Map(),
   lines: Map<Pair, List<Ticket>> = Map(),  // Each is in order of arrival.
-  called_for: Set<Task> = Set(),           // Someone is on their way to take each of these.
+  called_for: Set<VersionName> = Set(),    // Someone is on their way to take each of these.
 }
 
 pub shared port Room = WaitingRoom {
@@ -114,9 +113,9 @@ fn WaitingRoom.step_out(edit self, name: Str) {
     if line.is_empty() { @lines.swap_remove(pair) }
   }
 
-  if waiter.call is some(:for_task(task)) {
-    @called_for.swap_remove(task)
-    @announce(task.document)
+  if waiter.call is some(:for_task(named)) {
+    @called_for.swap_remove(named)
+    @announce(named.document)
   }
 }
 
@@ -134,8 +133,8 @@ fn WaitingRoom.announce(edit self, id: DocumentId) {
   now = Clock.now()
   _ = state.submissions.read(id, submission => {
     for pair in submission.document.tasks_on_offer(now) {
-      task = Task { document: id, to: pair.to }
-      if @called_for.has(task) or state.damaged.has((id, pair.from)) { continue }
+      named = VersionName { document: id, language: pair.to }
+      if @called_for.has(named) or state.damaged.has((id, pair.from)) { continue }
 
       line = @lines.get(pair) else continue
       place = line.find_where(ticket => {
@@ -143,8 +142,8 @@ fn WaitingRoom.announce(edit self, id: DocumentId) {
           and submission.document.offers(pair.to, @waiters[ticket].name, now)
       }) else continue
 
-      @waiters[line[place]].ring(:for_task(task))
-      @called_for.add(task)
+      @waiters[line[place]].ring(:for_task(named))
+      @called_for.add(named)
     }
   })
 }
