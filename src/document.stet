@@ -104,10 +104,7 @@ pub type Document {
   claim every method { keeps_history(old self, self) }
 
   // What the requester asked for never changes, apart from the limit, which one method sets.
-  claim every method {
-    @original == old @original and @targets == old @targets and @task_seconds == old @task_seconds
-  }
-
+  claim every method { keeps_request_but_for_limit(old self, self) }
   claim every method except [set_limit] { @max_intermediates == old @max_intermediates }
 
 pub Document is store.Row
@@ -120,6 +117,17 @@ spec fn keeps_history(before: Document, after: Document) -> Bool {
       later.ancestors == earlier.ancestors and later.job() == earlier.job()
     }
   }
+}
+
+// What the requester asked for is as it was.
+pub spec fn keeps_request(before: Document, after: Document) -> Bool {
+  keeps_request_but_for_limit(before, after) and after.max_intermediates == before.max_intermediates
+}
+
+pub spec fn keeps_request_but_for_limit(before: Document, after: Document) -> Bool {
+  after.original == before.original
+    and after.targets == before.targets
+    and after.task_seconds == before.task_seconds
 }
 
 pub fn Document.new(

@@ -1,7 +1,7 @@
 // Brings the unfinished documents' plans up to date after the roster changes. That's done in
 // batches, so that other requests go on meanwhile. An outdated plan can only delay a task, since
 // the pair and the exclusions are checked when a task is taken.
-import ./document { Document, keeps_started_work }
+import ./document { Document, keeps_request, keeps_started_work }
 import ./languages { Pair }
 import ./plan_memory { Allowance }
 import ./planner { Network }
@@ -104,10 +104,7 @@ pub fn save_replanned(edit state: State, id: DocumentId, document: Document, all
 spec fn is_replan_of(later: Document, earlier: Document) -> Bool {
   keeps_started_work(earlier, later)
     and identical(later.exclusions, earlier.exclusions)
-    and later.original == earlier.original
-    and later.targets == earlier.targets
-    and later.max_intermediates == earlier.max_intermediates
-    and later.task_seconds == earlier.task_seconds
+    and keeps_request(earlier, later)
 }
 
 // Versions that a correction requeues keep their routes, so that the corrected text is used. But

@@ -1,6 +1,8 @@
 // What a requester does with their own documents.
 import json { Json }
-import ./document { Confirmation, Document, is_within, keeps_started_work }
+import ./document {
+  Confirmation, Document, is_within, keeps_request_but_for_limit, keeps_started_work,
+}
 import ./languages { Language }
 import ./plan_memory { Allowance }
 import ./planner
@@ -9,7 +11,7 @@ import ./rejection { Rejection }
 import ./reports { has_every_target }
 import ./state { DocumentId, Reference, SavedText, State, Submission }
 import ./terms {
-  is_due, is_same_but_for_limit, keeps_exclusions, leaves_other_documents, leaves_translators,
+  is_due, keeps_exclusions, keeps_owner_and_reference, leaves_other_documents, leaves_translators,
   saved_text, saved_version, started_version,
 }
 
@@ -170,7 +172,8 @@ pub fn set_limit(edit state: State, owner: Str, new: NewLimit, allowance: Allowa
     before is some(earlier)
       and state.submissions.row(new.document) is some(later)
       and later.document.max_intermediates == new.max_intermediates
-      and is_same_but_for_limit(earlier, later)
+      and keeps_owner_and_reference(earlier, later)
+      and keeps_request_but_for_limit(earlier.document, later.document)
       and keeps_started_work(earlier.document, later.document)
   }
 

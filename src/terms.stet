@@ -1,5 +1,5 @@
 // The terms in which claims describe the saved state, and what a request does to it.
-import ./document { Cause, Document, Version }
+import ./document { Cause, Document, Version, keeps_request }
 import ./languages { Language, Pair }
 import ./state { Content, DocumentId, State, Submission }
 
@@ -83,7 +83,8 @@ pub spec fn leaves_translators(before: State, after: State) -> Bool {
 pub spec fn keeps_requests(before: State, after: State) -> Bool {
   every id: DocumentId {
     match (before.submissions.row(id), after.submissions.row(id)) {
-      (some(earlier), some(later)) => is_same_request(earlier, later)
+      (some(earlier), some(later)) => keeps_owner_and_reference(earlier, later)
+        and keeps_request(earlier.document, later.document)
       (earlier, later) => earlier is none and later is none
     }
   }
@@ -94,17 +95,8 @@ pub spec fn keeps_documents(before: State, after: State) -> Bool {
   keeps_requests(before, after) and identical(after.texts, before.texts)
 }
 
-spec fn is_same_request(earlier: Submission, later: Submission) -> Bool {
-  is_same_but_for_limit(earlier, later)
-    and later.document.max_intermediates == earlier.document.max_intermediates
-}
-
-pub spec fn is_same_but_for_limit(earlier: Submission, later: Submission) -> Bool {
-  later.owner == earlier.owner
-    and later.reference == earlier.reference
-    and later.document.original == earlier.document.original
-    and later.document.targets == earlier.document.targets
-    and later.document.task_seconds == earlier.document.task_seconds
+pub spec fn keeps_owner_and_reference(earlier: Submission, later: Submission) -> Bool {
+  later.owner == earlier.owner and later.reference == earlier.reference
 }
 
 // No exclusion has begun or ended.

@@ -1,7 +1,7 @@
 // Reading and correcting a finished version.
 import ./access { may_correct, may_read }
 import ./callers { Caller }
-import ./document { Confirmation, Corrector, Document, Revision }
+import ./document { Confirmation, Corrector, Document, Revision, keeps_request }
 import ./languages { Language }
 import ./planner { Network }
 import ./protocol { Correction }
@@ -236,9 +236,7 @@ fn revise(
     }
   }
 
-  claim document.original == old document.original and document.targets == old document.targets
-  claim document.max_intermediates == old document.max_intermediates
-  claim document.task_seconds == old document.task_seconds
+  claim keeps_request(old document, document)
   claim identical(document.exclusions, old document.exclusions)
 
   revision = document.correct(language, replaced, corrector) else fail Rejection.outdated

@@ -2,7 +2,7 @@
 // goes to the first translator of its pair who asks, and is on offer to the others again once it's
 // overdue.
 import time
-import ./document { Confirmation, Document, Job, Revision, Version }
+import ./document { Confirmation, Document, Job, Revision, Version, keeps_request }
 import ./languages { Language, Pair }
 import ./protocol { Translation }
 import ./queues
@@ -199,9 +199,7 @@ fn give(edit document: Document, pair: Pair, name: Str, now: Moment) -> Job {
     identical(document.exclusions, old document.exclusions)
   }
 
-  claim document.original == old document.original and document.targets == old document.targets
-  claim document.max_intermediates == old document.max_intermediates
-  claim document.task_seconds == old document.task_seconds
+  claim keeps_request(old document, document)
 
   if document.is_overdue(pair.to, now) { document.revoke(pair.to, :overdue) }
   document.assign(pair, name, now) else panic("a task that's offered is ready or overdue")
