@@ -32,7 +32,7 @@ pub fn follow_clock() {
     if not database.state().written.has(0) { begin_recording() }
 
     now = Clock.now()
-    for row in database.state().submissions.all_by(it => it.due).after(since).through(now) {
+    for row in database.state().submissions.all_by(it => it.announce_at).after(since).through(now) {
       Room.announce(row.key())
     }
 
@@ -56,7 +56,7 @@ fn begin_recording() {
 
 fn time_to_sleep(now: Moment) -> Duration {
   midnight = time.date(now).start_of_day() + 24h
-  due = database.state().submissions.all_by(it => it.due).after(now)
+  due = database.state().submissions.all_by(it => it.announce_at).after(now)
   next_due = due.limit(1).map(row => row.walk_key()).pop() else midnight
   min(longest_sleep, min(midnight, next_due) - now)
 }

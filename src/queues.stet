@@ -1,6 +1,53 @@
-// Searches the pairs' queues for one translator, by way of the store's indexes.
+// Each pair's queue of tasks, which is kept in the store's indexes, and the search for one
+// translator's next task.
+import ./document { Document }
+import ./indexes { SubmissionIndexes }
 import ./languages { Pair }
-import ./state { Block, DocumentId, State, at_once, block_sizes }
+import ./state { DocumentId, State }
+
+// ## Keys
+
+// A task that's ready is in its pair's queue under this time, and one that's held under its
+// deadline.
+const at_once = Moment.epoch()
+
+// The oldest overdue task is the first by document among the first by deadline, and no one order
+// gives that. So deadlines are also sorted within blocks of documents, of each of these sizes.
+const block_sizes = [4_096, 64]
+
+pub data Block { size: Int, number: Int }
+pub Block is Ordered
+
+fn block_of(id: DocumentId, size: Int) -> Block { Block { size, number: id / size } }
+
+pub fn add_tasks(edit keys: SubmissionIndexes, id: DocumentId, document: Document) {
+  for to, version in document.versions {
+    from = version.ancestors.last() else continue
+    match version.stage {
+      :waiting => if document.is_ready(to) { keys.queue.add((from, to, at_once)) }
+      :held(_) => if document.due_at(to) is some(due) {
+        keys.queue.add((from, to, due))
+        for size in block_sizes { keys.takeovers.add((from, to, block_of(id, size), due)) }
+      }
+      :confirmed(_) => {}
+    }
+  }
+}
+
+pub fn add_exclusions(edit keys: SubmissionIndexes, id: DocumentId, document: Document) {
+  for (to, name), _ in document.exclusions {
+    from = document.versions.get(to)?.source() else continue
+    if document.is_ready(to) {
+      keys.excluded_from_ready.add((from, to, name))
+    } else if document.due_at(to) is some(due) {
+      for size in block_sizes {
+        keys.excluded_from_takeovers.add((from, to, name, block_of(id, size), due))
+      }
+    }
+  }
+}
+
+// ## Searching
 
 // Finds the oldest document that offers this translator a task in one of these pairs.
 pub fn search(state: State, name: Str, pairs: Set<Pair>, now: Moment) -> DocumentId? {
@@ -39,7 +86,7 @@ fn oldest_in_blocks(
   var next = first
   loop {
     (_, _, block, earliest) = try state.submissions
-      .all_by(it => it.deadlines)
+      .all_by(it => it.takeovers)
       .from((pair.from, pair.to, Block { size: sizes[0], number: next }))
       .through((pair.from, pair.to, Block { size: sizes[0], number: last }))
       .limit(1)
@@ -47,7 +94,7 @@ fn oldest_in_blocks(
       .pop()
 
     next = block.number + 1
-    if earliest > now or are_all_overdue_barred(state, name, pair, now, block) { continue }
+    if earliest > now or is_excluded_from_block(state, name, pair, now, block) { continue }
 
     found = if sizes.get(1) is some(smaller) {
       parts = block.size / smaller
@@ -62,9 +109,9 @@ fn oldest_in_blocks(
   }
 }
 
-// A task that isn't barred may still be their own, or have a damaged source.
+// A task that they aren't excluded from may still be their own, or have a damaged source.
 fn oldest_in_block(state: State, name: Str, pair: Pair, now: Moment, block: Block) -> DocumentId? {
-  in_block = state.submissions.all_by(it => it.deadlines).under((pair.from, pair.to, block))
+  in_block = state.submissions.all_by(it => it.takeovers).under((pair.from, pair.to, block))
   var overdue = in_block.through((pair.from, pair.to, block, now)).keys()
   overdue.sort_by_int(id => id)
   copy (try overdue.first_where(id => {
@@ -73,32 +120,39 @@ fn oldest_in_block(state: State, name: Str, pair: Pair, now: Moment, block: Bloc
   }))
 }
 
-fn are_all_overdue_barred(state: State, name: Str, pair: Pair, now: Moment, block: Block) -> Bool {
+// Whether this block has overdue tasks, and they're excluded from all of those.
+fn is_excluded_from_block(state: State, name: Str, pair: Pair, now: Moment, block: Block) -> Bool {
   Pair { from, to } = pair
-  barred = state.submissions.all_by(it => it.barred_deadlines).under((from, to, name, block))
-  held = state.submissions.all_by(it => it.deadlines).under((from, to, block))
-  count = barred.through((from, to, name, block, now)).count()
+  excluded =
+    state.submissions.all_by(it => it.excluded_from_takeovers).under((from, to, name, block))
+  held = state.submissions.all_by(it => it.takeovers).under((from, to, block))
+  count = excluded.through((from, to, name, block, now)).count()
   count > 0 and count == held.through((from, to, block, now)).count()
 }
 
 // Returns the oldest document in which this pair is ready for them, from a text that can be read.
 fn oldest_ready(state: State, name: Str, pair: Pair) -> DocumentId? {
-  var id = try next_unbarred(state, name, pair, after: none)
-  while state.damaged.has((id, pair.from)) { id = try next_unbarred(state, name, pair, after: id) }
+  var id = try next_ready_for(state, name, pair, after: none)
+  while state.damaged.has((id, pair.from)) { id = try next_ready_for(state, name, pair, after: id) }
   id
 }
 
 // Returns the next document in which this pair is ready, and that doesn't exclude them from it.
-fn next_unbarred(state: State, name: Str, pair: Pair, after: DocumentId?) -> DocumentId? {
+fn next_ready_for(state: State, name: Str, pair: Pair, after: DocumentId?) -> DocumentId? {
   first = try next_ready(state, pair, after)
-  barred = state.submissions.all_with_key(it => it.barred, (pair.from, pair.to, name))
-  [last_barred] = barred.reversed().limit(1).keys() else return first
+  excluded =
+    state.submissions.all_with_key(it => it.excluded_from_ready, (pair.from, pair.to, name))
+  [last_excluded] = excluded.reversed().limit(1).keys() else return first
 
   // They may have declined thousands of these, so this bisects to find where their run ends.
-  var low = first, high = last_barred + 1
+  var low = first, high = last_excluded + 1
   while low < high {
     middle = low + (high - low) / 2
-    if are_all_barred(state, name, pair, first, middle) { low = middle + 1 } else { high = middle }
+    if is_excluded_from_range(state, name, pair, first, middle) {
+      low = middle + 1
+    } else {
+      high = middle
+    }
   }
 
   if low == first { first } else { next_ready(state, pair, after: low - 1) }
@@ -110,7 +164,7 @@ fn next_ready(state: State, pair: Pair, after: DocumentId?) -> DocumentId? {
 }
 
 // Whether they're excluded from all of this part of the queue. Counting visits no rows.
-fn are_all_barred(
+fn is_excluded_from_range(
   state: State,
   name: Str,
   pair: Pair,
@@ -118,6 +172,7 @@ fn are_all_barred(
   last: DocumentId,
 ) -> Bool {
   ready = state.submissions.all_with_key(it => it.queue, (pair.from, pair.to, at_once))
-  barred = state.submissions.all_with_key(it => it.barred, (pair.from, pair.to, name))
-  barred.from(first).through(last).count() == ready.from(first).through(last).count()
+  excluded =
+    state.submissions.all_with_key(it => it.excluded_from_ready, (pair.from, pair.to, name))
+  excluded.from(first).through(last).count() == ready.from(first).through(last).count()
 }

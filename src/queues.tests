@@ -3,8 +3,7 @@ import system
 import server/rules
 import server/saved_state
 import server/store
-import ./document { Document }
-import ./state { Damage, Submission, SubmissionIndexes }
+import ./state { Damage, Submission }
 
 const en_fr = Pair { from: "en", to: "fr" }
 const now = Moment.from_seconds(1_800_000_000)

@@ -5,6 +5,7 @@ import time
 import server/saved_state
 import server/store
 import ./document { Document, Job, Revision, Version }
+import ./indexes { SubmissionIndexes }
 import ./languages { Language, Pair }
 import ./planner { Network }
 import ./terms { is_registered_for, saved_text, saved_version }
@@ -22,86 +23,6 @@ pub type DocumentId = Int where it >= 1
 pub type Reference = Text where 1 <= it.size <= 200, "must be 1 to 200 bytes"
 
 pub data Submission { owner: Text, reference: Reference, document: Document }
-
-// A task that's ready is in its pair's queue under this time, and one that's held under its
-// deadline.
-pub const at_once = Moment.epoch()
-
-// The oldest overdue task is the first by document among the first by deadline, and no one order
-// gives that. So deadlines are also sorted within blocks of documents, of each of these sizes.
-pub const block_sizes = [4_096, 64]
-
-pub data Block { size: Int, number: Int }
-pub Block is Ordered
-
-pub data SubmissionIndexes {
-  owner: store.Index<Text>,  // Its amounts count each requester's targets.
-  reference: store.Index<(Text, Text)>,
-  queue: store.Index<(Language, Language, Moment)>,  // each pair's tasks, by when they're on offer
-  barred: store.Index<(Language, Language, Text)>,   // ready ones that a translator can't have
-  due: store.Index<Moment>,
-  deadlines: store.Index<(Language, Language, Block, Moment)>,
-  barred_deadlines: store.Index<(Language, Language, Text, Block, Moment)>,
-  has_unstarted_work: store.Index<Bool>,
-  holder: store.Index<Text>,    // Its amounts count each translator's tasks.
-  plan_size: store.Index<Int>,  // It has one key, whose amounts add up all the plans.
-}
-
-pub SubmissionIndexes is store.Indexes<DocumentId, Submission> {
-  fn add_keys(edit self, id: DocumentId, submission: Submission) {
-    claim every name: Text {
-      @owner.has(name) == ((old @owner).has(name) or name == submission.owner)
-    }
-
-    claim every key: (Text, Text) {
-      @reference.has(key)
-        == ((old @reference).has(key) or key == (submission.owner, submission.reference))
-    }
-
-    claim every name: Text {
-      @holder.has(name) == ((old @holder).has(name) or submission.document.is_held_by(name))
-    }
-
-    @owner.add_amount(submission.owner, submission.document.targets.size)
-    @reference.add_unique((submission.owner, submission.reference))
-    @has_unstarted_work.add(submission.document.has_unstarted_work())
-    @plan_size.add_amount(0, submission.document.plan_size())
-    for to, version in submission.document.versions {
-      if submission.document.is_ready(to) and version.source() is some(from) {
-        @queue.add((from, to, at_once))
-      }
-    }
-
-    for (language, name), _ in submission.document.exclusions {
-      from = submission.document.versions.get(language)?.source() else continue
-      if submission.document.is_ready(language) { @barred.add((from, language, name)) }
-
-      due = submission.document.due_at(language) else continue
-      for size in block_sizes {
-        @barred_deadlines.add((from, language, name, Block { size, number: id / size }, due))
-      }
-    }
-
-    spec holds = submission.document.holds()
-    spec var done = 0
-    for (pair, job) in submission.document.holds() {
-      invariant 0 <= done <= holds.size
-      invariant every name: Text {
-        @holder.has(name)
-          == ((old @holder).has(name) or holds[..done].any(hold => hold.1.translator == name))
-      }
-
-      spec done += 1
-      @holder.add_amount(job.translator, 1)
-      due = submission.document.due_at(pair.to) else continue
-      @queue.add((pair.from, pair.to, due))
-      @due.add(due)
-      for size in block_sizes {
-        @deadlines.add((pair.from, pair.to, Block { size, number: id / size }, due))
-      }
-    }
-  }
-}
 
 pub data SavedText { text: Content }
 pub data Damage {}
