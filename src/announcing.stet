@@ -14,22 +14,18 @@ const longest_sleep = 1s
 pub fn follow_changes() {
   var seen = position()
   while store.on_sync.wait_until(forever, () => position() != seen) {
-    is_complete = database.state().written.edits_since(seen, (_, row) => {
-      ids = row else return
-      for id in ids.value { Room.announce(id) }
-    })
-
+    is_complete = database.state().visit_writes_since(seen, id => Room.announce(id))
     if not is_complete { Room.call_everyone() }
     seen = position()
   }
 }
 
-fn position() -> Int { database.state().written.watch_position() }
+fn position() -> Int { database.state().writes_position() }
 
 pub fn follow_clock() {
   var since = Clock.now()
   while waiting_room.wait_until_occupied() {
-    if not database.state().written.has(0) { begin_recording() }
+    if not database.state().is_recording_writes() { begin_recording() }
 
     now = Clock.now()
     for row in database.state().submissions.all_by(it => it.announce_at).after(since).through(now) {
@@ -48,7 +44,7 @@ pub fn follow_clock() {
 fn begin_recording() {
   contained(() => database.change(rules.no_caller(), (state, tx) => {
     tx.allow_when_full()  // as for taking a task
-    state.written.put(0, [])
+    state.begin_recording_writes()
   })) catch _ {}
 
   Room.call_everyone()

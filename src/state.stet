@@ -1,5 +1,5 @@
 // The stored data, and the rules that every change to it has to follow.
-part state_rules
+part state_rules, state_writes
 
 import time
 import server/saved_state
@@ -60,9 +60,8 @@ pub type State {
   // again.
   pub damaged: store.Table<(DocumentId, Language), Damage, store.Unsaved> = store.Table(),
 
-  // The documents that the latest change wrote, in one row, whose history tells the waiting room
-  // where to look. A history of the documents themselves would keep their old plans in memory.
-  pub written: store.Table<Int, List<DocumentId>, store.Unsaved> = store.Table(max_history: 1_000),
+  // The documents that the latest change wrote. Only state_writes.stet uses this.
+  written: store.Table<Int, List<DocumentId>, store.Unsaved> = store.Table(max_history: 1_000),
 }
 
 pub State is store.Tables
@@ -73,16 +72,7 @@ pub const database = saved_state.Database<State>.new()
 
 pub State is saved_state.Stored {
   fn add_to_change(before: State, edit after: State, edit _tx: saved_state.Tx) {
-    // The row is added when someone first waits. A full store would refuse a change that added it.
-    if not after.written.has(0) { return }
-
-    var ids = List<DocumentId>()
-    _ = after.submissions.all_changes(before.submissions, (id, _, changed) => {
-      if changed is not none { ids.push(id) }
-      true
-    })
-
-    if not ids.is_empty() { after.written.put(0, ids) }
+    after.record_writes(before)
   }
 
   // This runs after every change, and nothing is saved if a rule is broken.
