@@ -124,7 +124,7 @@ fn settle(name: Str) -> Reply {
 }
 
 fn take_task(edit connection: listener.Connection, name: Str, patience: Patience) -> Text {
-  taken = waiting.take_within(edit connection, name, Duration.from_seconds(patience.wait_seconds))
+  taken = waiting.wait_for_task(edit connection, name, Duration.from_seconds(patience.wait_seconds))
   match taken {
     :delivery(delivery) => contained(() => Reply.task(delivery).line()) catch _ {
       fail Rejection.outcome_unknown  // They hold it, so they mustn't be told that nothing changed.

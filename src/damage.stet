@@ -1,17 +1,34 @@
-// Finds the damaged text that has stopped a change from giving out a task, so that the queue can
-// pass over it. The store doesn't say which row it couldn't read.
+// Keeps a damaged text from holding up the tasks that are queued behind it.
 import error
 import server/rules
 import server/store
+import ./containment { contained }
 import ./languages { Language }
+import ./rejection { Rejection }
 import ./state { Damage, DocumentId, database }
 import ./work
 
-pub type Finding = marked | intact(DocumentId, Language) | no_task
+type Finding = marked | intact(DocumentId, Language) | no_task
 
-// Tries the source of the task that this translator would be given next, and marks it if it's
-// damaged.
-pub fn check_next_source(name: Str) -> Finding {
+// Repeats this translator's attempt to take a task, for as long as a damaged source stops it. Each
+// such text is marked, so that the queue passes over it from then on.
+pub fn passing_over_damaged_sources<T, E>(name: Str, attempt: fn() -> T fails E | Rejection) -> T {
+  var earlier: Finding? = none
+  loop {
+    return attempt() catch Rejection.damaged {
+      // A colleague may have marked the text already. But if the same intact one is next twice in a
+      // row, the damage is elsewhere.
+      finding = contained(() => check_next_source(name))
+      if finding is :intact(_, _) and earlier == some(finding) { fail Rejection.damaged }
+      earlier = finding
+      continue
+    }
+  }
+}
+
+// The store doesn't say which row it couldn't read. So this tries the source of the task that this
+// translator would be given next, and marks it if it's damaged.
+fn check_next_source(name: Str) -> Finding {
   // Only a change sees the queue as the stopped one did, with the changes that aren't synced yet.
   offer = database.change(rules.no_caller(), (state, tx) => work.offer_for(state, name, tx.now))
   :ready(id, pair) = offer else return :no_task
