@@ -107,42 +107,13 @@ fn begin_releasing(edit state: State, name: Str) {
   }
 }
 
-// Releases the next few of the tasks that this translator has given up.
+// Releases the next few of the tasks that this translator has given up. Their mark goes with the
+// last.
 pub fn release_batch(edit state: State, name: Str) {
   claim releases_only_unhandled(old state, state, name) and releases_if_needed(state, name)
   claim keeps_documents(old state, state) and keeps_exclusions(old state, state)
   claim leaves_registrations(old state, state)
   claim state.releasing.differs_only_at(old state.releasing, name)
-
-  if release_some(edit state, name) {
-    state.releasing.remove(name)
-    replanning.begin(edit state)
-  } else {
-    state.releasing.put(name, Releasing {})
-  }
-}
-
-// All other work that's held or finished is as it was.
-spec fn releases_only_unhandled(before: State, after: State, name: Str) -> Bool {
-  every id: DocumentId {
-    every language: Language {
-      started_version(after, id, language) == started_version(before, id, language)
-        or (is_unhandled(before, name, id, language)
-          and started_version(after, id, language) is none)
-    }
-  }
-}
-
-// Returns true if none is left.
-fn release_some(edit state: State, name: Str) -> Bool {
-  claim releases_only_unhandled(old state, state, name)
-  claim keeps_documents(old state, state) and leaves_translators(old state, state)
-  claim keeps_exclusions(old state, state)
-  claim if result {
-    every id: DocumentId {
-      every language: Language { not is_unhandled(state, name, id, language) }
-    }
-  }
 
   ids = documents_to_release(state, name)
   var written = 0
@@ -155,12 +126,25 @@ fn release_some(edit state: State, name: Str) -> Bool {
     }
 
     size = state.submissions.read(id, it => it.document.plan_size()) else panic("it has a task")
-    if written > 0 and written + size > batch_bytes { return false }
+    is_batch_full = written > 0 and written + size > batch_bytes
+    if is_batch_full { return state.releasing.put(name, Releasing {}) }
     written += size
-    release_in(edit state, name, id)
+    requeue_given_up(edit state, name, id)
   }
 
-  true
+  state.releasing.remove(name)
+  replanning.begin(edit state)
+}
+
+// All other work that's held or finished is as it was.
+spec fn releases_only_unhandled(before: State, after: State, name: Str) -> Bool {
+  every id: DocumentId {
+    every language: Language {
+      started_version(after, id, language) == started_version(before, id, language)
+        or (is_unhandled(before, name, id, language)
+          and started_version(after, id, language) is none)
+    }
+  }
 }
 
 // This reads each document in place, since there may be no memory for copies of them.
@@ -193,7 +177,8 @@ fn given_up(state: State, name: Str, document: Document) -> List<Language> {
   })
 }
 
-fn release_in(edit state: State, name: Str, id: DocumentId) {
+// Puts the tasks that they've given up in one document back in the queue.
+fn requeue_given_up(edit state: State, name: Str, id: DocumentId) {
   claim releases_only_unhandled(old state, state, name)
   claim every language: Language { not is_unhandled(state, name, id, language) }
   claim keeps_documents(old state, state) and leaves_translators(old state, state)
