@@ -34,17 +34,21 @@ fn with_server(scenario: fn()) {
 }
 
 fn sign_everyone_in() {
-  for name in translators { connect(name, "translator") }
-  for name in requesters { connect(name, "requester") }
+  for name in translators + requesters { connect(name, name) }
 }
 
-fn connect(name: Str, role: Str) {
-  expect kind(send(name, sign_in_request(role, token_of(name)))) == "welcome"
+// Opens a connection, and signs one of the usual callers in on it.
+fn connect(connection: Str, name: Str) {
+  connect_as(connection, if translators.has(name) { "translator" } else { "requester" }, name)
+}
+
+fn connect_as(connection: Str, role: Str, name: Str) {
+  expect kind(send(connection, sign_in_request(role, token_of(name)))) == "welcome"
 }
 
 // Returns the reply, which is empty if there wasn't one.
-fn send(connection: Str, request: Str) -> Text {
-  write_bytes(connection, "{request}\n", 10s).bytes().utf8_lossy().trim_end()
+fn send(connection: Str, line: Str, patience: Duration = 10s) -> Text {
+  write_bytes(connection, "{line}\n", patience).bytes().utf8_lossy().trim_end()
 }
 
 // Returns an error's code, or else the kind of reply.
@@ -77,14 +81,17 @@ const leave_request = `{"op":"leave"}`
 
 fn leave(name: Str) { expect send(name, leave_request) == ok }
 
-fn submit_request(reference: Str, targets: Str, limit: Int = 2) -> Text {
+fn submission(reference: Str, targets: Str, limit: Int, text: Str) -> json.Writer {
   request("submit")
     .put("reference", reference)
     .put("language", "en")
     .put("targets", targets.words().map(word => Text(word)))
     .put("max_intermediates", limit)
-    .put("text", "Hello")
-    .finish()
+    .put("text", text)
+}
+
+fn submit_request(reference: Str, targets: Str, limit: Int = 2, text: Str = "Hello") -> Text {
+  submission(reference, targets, limit, text).finish()
 }
 
 // Rita submits an English text.
@@ -110,6 +117,8 @@ fn limit_of(id: Int = 1) -> Int {
 
 const take_request = `{"op":"take_task"}`
 
+fn wait_request(seconds: Int) -> Text { request("take_task").put("wait_seconds", seconds).finish() }
+
 // Sums up a reply to take_task, as in "1 en>fr: Hello" or "at_capacity".
 fn summary(reply: Str) -> Text {
   match json.try_decode<Reply>(reply) {
@@ -121,8 +130,10 @@ fn summary(reply: Str) -> Text {
 
 fn take_task(name: Str) -> Text { summary(send(name, take_request)) }
 
+const held_request = `{"op":"held"}`
+
 fn held(name: Str) -> List<Task> {
-  :held(list) = json.decode<Reply>(send(name, `{"op":"held"}`)) else panic("it isn't a list")
+  :held(list) = json.decode<Reply>(send(name, held_request)) else panic("it isn't a list")
   list.tasks
 }
 
@@ -204,19 +215,19 @@ test "any other first line closes the connection, and the lines after it aren't 
 test "a caller can use 100 connections at once, and another when one of them closes" {
   with_server(() => {
     register("ann", "en>fr")
-    greeting = sign_in_request("translator", token_of("ann"))
     for i in 1..100 {
-      expect kind(send("laptop {i}", greeting)) == "welcome"
+      connect("laptop {i}", "ann")
       expect take_task("laptop {i}") == "nothing_ready"
     }
 
+    greeting = sign_in_request("translator", token_of("ann"))
     refusal = write_bytes("one more", "{greeting}\n", 1s)
     expect kind(refusal.bytes().utf8_lossy()) == "too_many_connections" and refusal.is_closed()
-    expect kind(send("bo's laptop", sign_in_request("translator", token_of("bo")))) == "welcome"
+    connect("bo's laptop", "bo")
 
     begin_waiting("ann")
     close("ann")
-    expect kind(send("phone", greeting)) == "welcome"
+    connect("phone", "ann")
   })
 }
 
@@ -334,7 +345,7 @@ test "a submission needs distinct targets, a limit in range and a text" {
       expect kind(send("rita", submit_request("memo", "fr", limit))) == "malformed"
     }
 
-    expect kind(send("rita", submit_request("memo", "fr").replace("Hello", ""))) == "malformed"
+    expect kind(send("rita", submit_request("memo", "fr", text: ""))) == "malformed"
   })
 }
 
@@ -383,7 +394,7 @@ test "a task stays held through a lost connection, and only its holder can retur
     move_clock(day * 30)
     expect take_task("bo") == "nothing_ready"
 
-    connect("ann", "translator")
+    connect("ann", "ann")
     task = Task { document: 1, from: "en", to: "fr", source_revision: 1 }
     expect held("ann") == [task] and held("bo").is_empty()
     expect kind(send("bo", return_request(task, "Salut"))) == "not_held"
@@ -435,7 +446,7 @@ test "a translator's connections share one capacity" {
   with_server(() => {
     register("ann", "en>fr", capacity: 1)
     for reference in ["a", "b"] { submit(reference, "fr") }
-    _ = send("laptop", sign_in_request("translator", token_of("ann")))
+    connect("laptop", "ann")
     replies = simulate(only: [], () => tasks.map(["ann", "laptop"], name => take_task(name)))
     expect replies.sorted() == ["1 en>fr: Hello", "at_capacity"]
   })
@@ -518,7 +529,7 @@ test "a translator whose token is withdrawn has left after the restart" {
     kill()
     start(["TRANSLATORS={token_list(["bo"])}"])
     close("rita")
-    connect("rita", "requester")
+    connect("rita", "rita")
     expect progress() == "en>de ready, en>de>fr blocked"
   })
 }
@@ -528,7 +539,7 @@ test "a return that races with leaving is either confirmed or requeued" {
     for name in ["ann", "bo"] { register(name, "en>fr") }
     submit("memo", "fr")
     _ = take_task("ann")
-    _ = send("laptop", sign_in_request("translator", token_of("ann")))
+    connect("laptop", "ann")
     returning = return_request(held("ann")[0], "Bonjour")
     (reply, _) =
       simulate(only: [], () => tasks.all(() => send("ann", returning), () => leave("laptop")))
@@ -551,7 +562,7 @@ fn hold_tasks_in_large_plans() {
 test "a crash while someone's tasks are being released leaves them with none" {
   with_server(() => {
     hold_tasks_in_large_plans()
-    _ = send("laptop", sign_in_request("translator", token_of("ann")))
+    connect("laptop", "ann")
     set_disk_fault(:slow(1s))
     expect write_bytes("ann", "{leave_request}\n", 2_500ms).bytes().is_empty()
     expect held("laptop").size == 2
@@ -567,7 +578,7 @@ test "a crash while someone's tasks are being released leaves them with none" {
 test "someone who registers again while they're leaving gets none of their tasks back" {
   with_server(() => {
     hold_tasks_in_large_plans()
-    _ = send("laptop", sign_in_request("translator", token_of("ann")))
+    connect("laptop", "ann")
     set_disk_fault(:slow(1s))
     expect write_bytes("ann", "{leave_request}\n", each(1ms, 1_500ms, 2_500ms)).bytes().is_empty()
     register("laptop", "en>fr en>de")
@@ -602,7 +613,7 @@ test "replanning that has many batches goes on by itself, even after a kill" {
       set_disk_fault(:ok)
       start([])
       close("rita")
-      connect("rita", "requester")
+      connect("rita", "rita")
     } else {
       register("ann", "en>fr")
     }
@@ -650,7 +661,7 @@ test "a translator with a requester's name doesn't own their documents" {
     submit("memo", "fr")
     kill()
     start(["TRANSLATORS=rita:{token_of("namesake")}"])
-    expect kind(send("other", sign_in_request("translator", token_of("namesake")))) == "welcome"
+    connect_as("other", "translator", "namesake")
     expect text_of("other", "en") == "not_found"
   })
 }
@@ -662,19 +673,17 @@ test "a namesake in the other role can make none of a caller's requests" {
     _ = take_task("ann")
     returning = return_request(held("ann")[0], "Bonjour")
 
-    kill()
-    start([
+    restart([
       "TRANSLATORS={token_list(translators)},rita:{token_of("other-rita")}",
       "REQUESTERS={token_list(requesters)},ann:{token_of("other-ann")}",
     ])
-    sign_everyone_in_again()
-    connect("other-rita", "translator")
-    connect("other-ann", "requester")
+    connect_as("other-rita", "translator", "other-rita")
+    connect_as("other-ann", "requester", "other-ann")
 
     for line in [
       submit_request("c", "fr"),
       status_request(1),
-      `{"op":"list"}`,
+      list_request,
       delete_request(1),
       limit_request(0),
       assignment_request("recall", "fr", "ann"),
@@ -687,7 +696,7 @@ test "a namesake in the other role can make none of a caller's requests" {
       register_request("en>de", 1),
       leave_request,
       take_request,
-      `{"op":"held"}`,
+      held_request,
       returning,
       decline_request("fr"),
     ] {
@@ -774,8 +783,7 @@ test "only the requester or its translator can correct a version, and only a fin
 
 // Rita corrects Ann's French, and Bo makes the Maltese from that. The next revision is 5.
 fn overrule_ann() {
-  register("ann", "en>fr")
-  register("bo", "fr>mt")
+  register_french_relay()
   submit("memo", "mt")
   translate("ann", "Bonjour")
   expect correct("rita", "fr", 2, "Salut") == ""
@@ -928,16 +936,13 @@ test "a return that races with a correction of its source never stays finished" 
 
 // ## Waiting
 
-fn begin_waiting(name: Str, seconds: Int = 3_600) {
-  expect send(name, request("take_task").put("wait_seconds", seconds).finish()) == ""
-}
+fn begin_waiting(name: Str, seconds: Int = 3_600) { expect send(name, wait_request(seconds)) == "" }
 
 fn arrived(name: Str) -> Text { summary(write_bytes(name, "", 1s).bytes().utf8_lossy()) }
 
 test "a waiting translator gets the next stage as soon as its source is confirmed" {
   with_server(() => {
-    register("ann", "en>fr")
-    register("bo", "fr>mt")
+    register_french_relay()
     for name in ["ann", "bo"] { begin_waiting(name) }
     submit("memo", "mt")
     expect arrived("ann") == "1 en>fr: Hello" and arrived("bo") == "no reply"
@@ -985,10 +990,10 @@ test "a wait ends at its time, at the next request, or when the translator leave
     expect arrived("ann") == "nothing_ready"
 
     begin_waiting("ann")
-    expect send("ann", `{"op":"held"}`).lines().map(line => kind(line)) == ["no_task", "held"]
+    expect send("ann", held_request).lines().map(line => kind(line)) == ["no_task", "held"]
 
     begin_waiting("ann")
-    _ = send("laptop", sign_in_request("translator", token_of("ann")))
+    connect("laptop", "ann")
     leave("laptop")
     expect arrived("ann") == "not_registered"
   })
@@ -996,9 +1001,7 @@ test "a wait ends at its time, at the next request, or when the translator leave
 
 // Ann's first connection is the one that watches for a task, until its wait ends.
 fn wait_on_three_connections(first_seconds: Int = 3_600, last_seconds: Int = 3_600) {
-  for device in ["laptop", "phone"] {
-    _ = send(device, sign_in_request("translator", token_of("ann")))
-  }
+  for device in ["laptop", "phone"] { connect(device, "ann") }
 
   begin_waiting("ann", first_seconds)
   begin_waiting("laptop")
@@ -1025,7 +1028,7 @@ test "a translator's other connections wait on, however the first one's wait end
     wait_on_three_connections(first_seconds: 60)
     match each(0..3) {
       0 => close("ann")
-      1 => { _ = send("ann", `{"op":"held"}`) }
+      1 => { _ = send("ann", held_request) }
       else => wait(1m)
     }
 
@@ -1038,9 +1041,9 @@ test "a wait behind another connection's ends in the usual ways, with the presen
   with_server(() => {
     register("ann", "en>fr")
     wait_on_three_connections(last_seconds: 60)
-    _ = send("tablet", sign_in_request("translator", token_of("ann")))
+    connect("tablet", "ann")
     register("tablet", "en>fr", capacity: 0)
-    expect summary(send("laptop", `{"op":"held"}`).lines()[0]) == "at_capacity"
+    expect summary(send("laptop", held_request).lines()[0]) == "at_capacity"
     expect arrived("phone") == "no reply"
     wait(1m)
     expect arrived("phone") == "at_capacity"
@@ -1094,8 +1097,7 @@ test "however the clock moves around midnight, a wait is answered in time and wi
     taken = held("ann").size
 
     move_clock(each(-2s, -20s, -55s, -2m, -day, 1h))
-    waiting = request("take_task").put("wait_seconds", 30).finish()
-    reply = summary(write_bytes("ann", "{waiting}\n", 31s).bytes().utf8_lossy())
+    reply = summary(send("ann", wait_request(30), patience: 31s))
     if reply == "at_capacity" {
       expect held("ann").size == taken and taken > 0
     } else {
@@ -1239,7 +1241,7 @@ test "a translator who waits is given a colleague's declined task, and not their
     begin_waiting("ann")
     expect take_task("bo") == "1 en>fr: Hello"
     begin_waiting("bo")
-    _ = send("laptop", sign_in_request("translator", token_of("ann")))
+    connect("laptop", "ann")
     expect send("laptop", decline_request("fr", 2)) == ok
     expect arrived("bo") == "2 en>fr: Hello" and arrived("ann") == "no reply"
     submit("c", "fr")
@@ -1281,8 +1283,7 @@ fn readmit(language: Str, name: Str) -> Text { reassign("readmit", language, nam
 
 test "only its owner can recall a task, from its holder, and the document is replanned" {
   with_server(() => {
-    register("ann", "en>fr")
-    register("bo", "fr>mt")
+    register_french_relay()
     submit("memo", "mt", limit: 1)
     expect send("ann", take_request)
       == `{"reply":"task","task":{"document":1,"from":"en","to":"fr","source_revision":1},"text":"Hello"}`
@@ -1333,9 +1334,10 @@ test "an exclusion covers every source, and only readmitting ends it" {
   })
 }
 
-fn restart() {
+// Kills the server, starts it with these changes to its settings, and signs everyone in.
+fn restart(settings: [Text] = []) {
   kill()
-  start([])
+  start(settings)
   sign_everyone_in_again()
 }
 
@@ -1379,8 +1381,9 @@ test "a return that races with a recall is either confirmed or refused" {
 
 // ## Deadlines
 
+// `seconds` is JSON, so that a test can send what isn't a whole number.
 fn timed_request(reference: Str, targets: Str, seconds: Str, limit: Int = 1) -> Text {
-  submit_request(reference, targets, limit).replace(`"text"`, "\"task_seconds\":{seconds},\"text\"")
+  submission(reference, targets, limit, "Hello").raw("task_seconds", seconds).finish()
 }
 
 fn submit_timed(reference: Str, targets: Str, seconds: Int, limit: Int = 1) {
@@ -1394,7 +1397,7 @@ fn times() -> (Moment?, Moment?) {
 }
 
 fn is_marked_overdue() -> Bool {
-  listing = send("rita", `{"op":"list"}`)
+  listing = send("rita", list_request)
   expect listing.contains("overdue") == listing.contains(`"overdue":true`)
   listing.contains("overdue")
 }
@@ -1456,8 +1459,7 @@ test "a waiting translator takes a task over when it's due, and its holder is ex
     due_at = task.due_at else panic("it has no deadline")
     expect times() == (some(due_at - allowed), some(due_at)) and take_task("bo") == "nothing_ready"
 
-    waiting = request("take_task").put("wait_seconds", 3_600).finish()
-    expect summary(write_bytes("bo", "{waiting}\n", 1h).bytes().utf8_lossy()) == "1 en>fr: Hello"
+    expect summary(send("bo", wait_request(3_600), patience: 1h)) == "1 en>fr: Hello"
     sign_everyone_in_again()  // The longer wait outlasts the idle connections.
     (some(taken_at), some(next_due)) = times() else panic("it has no times")
     expect due_at <= taken_at <= due_at + 2s and next_due == taken_at + allowed
@@ -1713,7 +1715,8 @@ test "only its owner sets a document's limit, to a whole number from 0 to 10" {
     before = send("rita", status_request(1))
     expect kind(send("rita", `{"op":"set_limit","document":1}`)) == "malformed"
     for number in ["-1", "11", "1.5", "2.0", "1e0", "null", `"2"`] {
-      expect kind(send("rita", limit_request(7).replace("7", number))) == "malformed"
+      line = request("set_limit").put("document", 1).raw("max_intermediates", number).finish()
+      expect kind(send("rita", line)) == "malformed"
     }
 
     expect set_limit(2, id: 99) == "not_found"
@@ -1851,17 +1854,13 @@ test "whoever is still waiting wouldn't be given a task if they asked" (
       register(who.name, pairs, capacity: 4)
     }
 
-    for who in Who.all {
-      _ = send(desk(who), sign_in_request("translator", token_of(who.name)))
-    }
+    for who in Who.all { connect(desk(who), who.name) }
 
     var waiting = Set<Who>()
     for i, (event, resting) in events.first_items(30) {
       for who in Who.all {
         if waiting.has(who) or resting == some(who) { continue }
-        if not is_answered(who, "\{\"op\":\"take_task\",\"wait_seconds\":3600}\n") {
-          waiting.add(who)
-        }
+        if not is_answered(who, "{wait_request(3_600)}\n") { waiting.add(who) }
       }
 
       bring_about(event, "{i}")
@@ -1878,8 +1877,10 @@ test "whoever is still waiting wouldn't be given a task if they asked" (
 
 fn delete_request(id: Int) -> Text { request("delete").put("document", id).finish() }
 
-fn listed(name: Str, list_request: Str) -> List<Int> {
-  :list(listing) = json.decode<Reply>(send(name, list_request)) else panic("it isn't a list")
+const list_request = `{"op":"list"}`
+
+fn listed(name: Str, line: Str = list_request) -> List<Int> {
+  :list(listing) = json.decode<Reply>(send(name, line)) else panic("it isn't a list")
   listing.documents.map(entry => entry.document)
 }
 
@@ -1887,9 +1888,9 @@ test "a requester lists their own documents, a page at a time" {
   with_server(() => {
     _ = send("ray", submit_request("memo", "fr"))
     for i in 0..101 { submit("memo {i}", "fr") }
-    expect send("ray", `{"op":"list"}`)
+    expect send("ray", list_request)
       == `{"reply":"list","documents":[{"document":1,"reference":"memo","finished":false}]}`
-    expect listed("rita", `{"op":"list"}`) == List.filled_by(100, i => i + 2)
+    expect listed("rita") == List.filled_by(100, i => i + 2)
     expect listed("rita", `{"op":"list","after":101}`) == [102]
     expect listed("rita", `{"op":"list","after":102}`).is_empty()
   })
@@ -1901,9 +1902,8 @@ test "deleting a document withdraws its tasks, and frees its reference but not i
     submit("memo", "de fr")
     _ = take_task("ann")
     task = held("ann")[0]
-    deletion = `{"op":"delete","document":1}`
-    expect kind(send("ray", deletion)) == "not_found"
-    expect send("rita", deletion) == ok
+    expect kind(send("ray", delete_request(1))) == "not_found"
+    expect send("rita", delete_request(1)) == ok
 
     expect held("ann").is_empty() and take_task("ann") == "nothing_ready"
     expect text_of("rita", "en") == "not_found"
@@ -1915,12 +1915,6 @@ test "deleting a document withdraws its tasks, and frees its reference but not i
 
 // ## The quota on targets
 
-fn restart_with_quota(quota: Int) {
-  kill()
-  start(["TARGET_QUOTA={quota}"])
-  sign_everyone_in_again()
-}
-
 // Returns the document's number, or else an error's code.
 fn try_submit(name: Str, reference: Str, targets: Str) -> Text {
   reply = send(name, submit_request(reference, targets, limit: 10))
@@ -1930,7 +1924,7 @@ fn try_submit(name: Str, reference: Str, targets: Str) -> Text {
 
 // Leaves Rita with documents 2 and 4, which have five targets between them.
 fn use_up_quota_of_five() {
-  restart_with_quota(5)
+  restart(["TARGET_QUOTA=5"])
   register("ann", "en>es es>fr")
   expect try_submit("rita", "a", "fr de it") == "1"
   expect progress(1) == "en>es ready, en>es>fr blocked, de unrouted, it unrouted"
@@ -1950,8 +1944,8 @@ test "each requester can reach the quota exactly, and deleting frees targets at 
 test "a requester who is over a lowered quota keeps their documents, but can't add one" {
   with_server(() => {
     use_up_quota_of_five()
-    restart_with_quota(2)
-    expect listed("rita", `{"op":"list"}`) == [2, 4]
+    restart(["TARGET_QUOTA=2"])
+    expect listed("rita") == [2, 4]
     expect take_task("ann") == "2 en>es: Hello"
     expect send("rita", delete_request(4)) == ok
     expect try_submit("rita", "d", "fr") == "too_many_targets"
@@ -1960,11 +1954,9 @@ test "a requester who is over a lowered quota keeps their documents, but can't a
 
 test "submissions that arrive at once share one quota" {
   with_server(() => {
-    restart_with_quota(5)
+    restart(["TARGET_QUOTA=5"])
     devices = ["laptop", "phone", "tablet"]
-    for device in devices {
-      _ = send(device, sign_in_request("requester", token_of("rita")))
-    }
+    for device in devices { connect(device, "rita") }
 
     replies =
       simulate(only: [], () => tasks.map(devices, device => try_submit(device, device, "fr de")))
@@ -2005,7 +1997,7 @@ fn outsiders_replies(work: RaysWork) -> List<Text> {
     replies.push(send("rita", submit_request("memo", "fr de")))
     for _ in 0..2 { replies.push(send("ann", take_request)) }
     for id in 1..=4 {
-      lines = [submit_request("memo", "fr"), `{"op":"list"}`, `{"op":"held"}`, status_request(id)]
+      lines = [submit_request("memo", "fr"), list_request, held_request, status_request(id)]
       for line in lines + guesses_about(id) + [limit_request(2, id), limit_request(0, id)] {
         for name in ["rita", "ann"] { replies.push(send(name, line)) }
       }
@@ -2053,7 +2045,7 @@ test "document numbers show how many documents others have submitted" {
     submit("first", "fr")
     for reference in ["a", "b"] { _ = send("ray", submit_request(reference, "fr")) }
     submit("second", "fr")
-    expect listed("rita", `{"op":"list"}`) == [1, 4]
+    expect listed("rita") == [1, 4]
   })
 }
 
@@ -2133,8 +2125,7 @@ fn sign_everyone_in_again() {
 
 test "whatever fails, a returned text is kept if it was confirmed, and is otherwise still held" {
   with_server(() => {
-    register("ann", "en>fr")
-    register("bo", "fr>mt")
+    register_french_relay()
     submit("memo", "mt")
     _ = take_task("ann")
     returning = return_request(held("ann")[0], "Bonjour")
