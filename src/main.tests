@@ -1,26 +1,30 @@
-// These tests run the real main on a simulated network, disk and clock. Each client has a
-// connection that's named after them.
+// A scene runs the real main on a simulated network, disk and clock.
 import json
 import runtime
 import tasks
 import time
 import server/scenarios {
-  checkpoint, close, day, kill, move_clock, power_loss, set_disk_fault, start, wait, send_sigterm,
+  checkpoint, close, day, kill, move_clock, power_loss, send_sigterm, set_disk_fault, start, wait,
   write_bytes,
 }
-import ./languages { Pair }
 import ./protocol { Reply }
+import ./scenes/helpers/clients {
+  connect, connect_as, kind, requesters, restart, send, sign_everyone_in, sign_everyone_in_again,
+  token_list, token_of, translators,
+}
+import ./scenes/helpers/requests {
+  assignment_request, correct_request, decline_request, delete_request, held_request, leave_request,
+  limit_request, list_request, read_request, register_request, request, return_request,
+  sign_in_request, status_request, submit_request, take_request, timed_request, wait_request,
+}
+import ./scenes/helpers/steps {
+  arrived, begin_waiting, correct, excluded, finish, finish_relay, held, leave, limit_of, listed,
+  ok, progress, readmit, recall, register, register_french_relay, set_limit, submit, submit_timed,
+  summary, take_task, text_of, times, translate, turn_down,
+}
 import ./work { Task }
 
 with scenarios
-
-const translators: List<Text> = ["ann", "bo", "cy", "di"]
-const requesters: List<Text> = ["rita", "ray"]
-const ok = `{"reply":"ok"}`
-
-fn token_of(name: Str) -> Text { "secret-token-of-{name}" }
-
-fn token_list(names: [Text]) -> Text { names.map(name => "{name}:{token_of(name)}").join(",") }
 
 // Starts the server, and signs everyone in.
 fn with_server(scenario: fn()) {
@@ -31,157 +35,6 @@ fn with_server(scenario: fn()) {
     sign_everyone_in()
     scenario()
   })
-}
-
-fn sign_everyone_in() {
-  for name in translators + requesters { connect(name, name) }
-}
-
-// Opens a connection, and signs one of the usual callers in on it.
-fn connect(connection: Str, name: Str) {
-  connect_as(connection, if translators.has(name) { "translator" } else { "requester" }, name)
-}
-
-fn connect_as(connection: Str, role: Str, name: Str) {
-  expect kind(send(connection, sign_in_request(role, token_of(name)))) == "welcome"
-}
-
-// Returns the reply, which is empty if there wasn't one.
-fn send(connection: Str, line: Str, patience: Duration = 10s) -> Text {
-  write_bytes(connection, "{line}\n", patience).bytes().utf8_lossy().trim_end()
-}
-
-// Returns an error's code, or else the kind of reply.
-fn kind(reply: Str) -> Text {
-  message = json.parse(reply) catch _ { return "no reply" }
-  message.at("code").as_text() else message.at("reply").as_text() else "no kind"
-}
-
-fn request(op: Str) -> json.Writer { json.object().put("op", op) }
-
-fn sign_in_request(role: Str, token: Str) -> Text {
-  request("sign_in").put("role", role).put("token", token).finish()
-}
-
-// Takes pairs such as "en>fr fr>mt".
-fn register_request(pairs: Str, capacity: Int) -> Text {
-  listed = pairs.words().map(word => {
-    (from, to) = word.cut('>')
-    Pair { from, to: to else panic("a pair has a >") }
-  })
-
-  request("register").put("pairs", listed).put("daily_capacity", capacity).finish()
-}
-
-fn register(name: Str, pairs: Str, capacity: Int = 100) {
-  expect send(name, register_request(pairs, capacity)) == ok
-}
-
-const leave_request = `{"op":"leave"}`
-
-fn leave(name: Str) { expect send(name, leave_request) == ok }
-
-fn submission(reference: Str, targets: Str, limit: Int, text: Str) -> json.Writer {
-  request("submit")
-    .put("reference", reference)
-    .put("language", "en")
-    .put("targets", targets.words().map(word => Text(word)))
-    .put("max_intermediates", limit)
-    .put("text", text)
-}
-
-fn submit_request(reference: Str, targets: Str, limit: Int = 2, text: Str = "Hello") -> Text {
-  submission(reference, targets, limit, text).finish()
-}
-
-// Rita submits an English text.
-fn submit(reference: Str, targets: Str, limit: Int = 2) {
-  expect kind(send("rita", submit_request(reference, targets, limit))) == "status"
-}
-
-fn status_request(id: Int) -> Text { request("status").put("document", id).finish() }
-
-// Sums up the translations of one of Rita's documents, as in "en>fr held, en>fr>mt blocked".
-fn progress(id: Int = 1) -> Text {
-  :status(status) = json.decode<Reply>(send("rita", status_request(id))) else return "no status"
-  routed = status.versions[1..].map(version => {
-    "en{version.route.map(leg => ">{leg.to}").join("")} {version.state.name}"
-  })
-
-  (routed + status.unrouted.map(language => "{language} unrouted")).join(", ")
-}
-
-fn limit_of(id: Int = 1) -> Int {
-  json.parse(send("rita", status_request(id))).at("max_intermediates").int()
-}
-
-const take_request = `{"op":"take_task"}`
-
-fn wait_request(seconds: Int) -> Text { request("take_task").put("wait_seconds", seconds).finish() }
-
-// Sums up a reply to take_task, as in "1 en>fr: Hello" or "at_capacity".
-fn summary(reply: Str) -> Text {
-  match json.try_decode<Reply>(reply) {
-    some(:task(given)) => "{given.task.document} {given.task.from}>{given.task.to}: {given.text}"
-    some(:no_task(idle)) => idle.reason.name
-    else => kind(reply)
-  }
-}
-
-fn take_task(name: Str) -> Text { summary(send(name, take_request)) }
-
-const held_request = `{"op":"held"}`
-
-fn held(name: Str) -> List<Task> {
-  :held(list) = json.decode<Reply>(send(name, held_request)) else panic("it isn't a list")
-  list.tasks
-}
-
-fn return_request(task: Task, text: Str) -> Text {
-  request("return_task")
-    .put("document", task.document)
-    .put("language", task.to)
-    .put("source_revision", task.source_revision)
-    .put("text", text)
-    .finish()
-}
-
-// Returns the text for the one task that this translator holds.
-fn finish(name: Str, text: Str) {
-  [task] = held(name) else panic("they don't hold exactly one task")
-  expect kind(send(name, return_request(task, text))) == "confirmed"
-}
-
-// Takes the next task and returns this text for it.
-fn translate(name: Str, text: Str) {
-  _ = take_task(name)
-  finish(name, text)
-}
-
-fn read_request(language: Str, id: Int = 1) -> Text {
-  request("read_version").put("document", id).put("language", language).finish()
-}
-
-// Returns a version of the first document, or else an error's code.
-fn text_of(name: Str, language: Str) -> Text {
-  reply = send(name, read_request(language))
-  if json.try_decode<Reply>(reply) is some(:version(version)) { version.text } else { kind(reply) }
-}
-
-fn correct_request(language: Str, revision: Int, text: Str, id: Int = 1) -> Text {
-  request("correct")
-    .put("document", id)
-    .put("language", language)
-    .put("revision", revision)
-    .put("text", text)
-    .finish()
-}
-
-// Corrects the first document. Returns what was requeued, as in "it mt", or else an error's code.
-fn correct(name: Str, language: Str, revision: Int, text: Str) -> Text {
-  reply = send(name, correct_request(language, revision, text))
-  some(:corrected(corrected)) = json.try_decode<Reply>(reply) else return kind(reply)
-  corrected.requeued.join(" ")
 }
 
 // ## Connections
@@ -713,18 +566,6 @@ test "a namesake in the other role can make none of a caller's requests" {
 
 // ## Correcting
 
-// Finishes en>fr>it>mt and en>de. Their revisions are fr 2, it 3, mt 4 and de 5.
-fn finish_relay() {
-  register("ann", "en>fr")
-  register("bo", "fr>it")
-  register("cy", "it>mt")
-  register("di", "en>de")
-  submit("memo", "mt de")
-  for (name, text) in [("ann", "Bonjour"), ("bo", "Ciao"), ("cy", "Bonġu"), ("di", "Hallo")] {
-    translate(name, text)
-  }
-}
-
 test "a correction requeues what's derived from it, and nothing else" {
   with_server(() => {
     finish_relay()
@@ -936,10 +777,6 @@ test "a return that races with a correction of its source never stays finished" 
 
 // ## Waiting
 
-fn begin_waiting(name: Str, seconds: Int = 3_600) { expect send(name, wait_request(seconds)) == "" }
-
-fn arrived(name: Str) -> Text { summary(write_bytes(name, "", 1s).bytes().utf8_lossy()) }
-
 test "a waiting translator gets the next stage as soon as its source is confirmed" {
   with_server(() => {
     register_french_relay()
@@ -1149,27 +986,6 @@ test "a task goes on down the line if whoever is called for it takes another" {
 
 // ## Declining
 
-fn decline_request(language: Str, id: Int = 1, source_revision: Int = 1) -> Text {
-  request("decline")
-    .put("document", id)
-    .put("language", language)
-    .put("source_revision", source_revision)
-    .finish()
-}
-
-// Takes the next task, and declines it.
-fn turn_down(name: Str) {
-  :task(given) = json.decode<Reply>(send(name, take_request)) else panic("it isn't a task")
-  Task { document, to, source_revision, .. } = given.task
-  expect send(name, decline_request(to, document, source_revision)) == ok
-}
-
-// Sums up the exclusions of one of Rita's documents, as in "fr ann declined, mt bo recalled".
-fn excluded(id: Int = 1) -> Text {
-  :status(status) = json.decode<Reply>(send("rita", status_request(id))) else return "no status"
-  status.excluded.map(entry => "{entry.language} {entry.translator} {entry.why.name}").join(", ")
-}
-
 test "only its holder can decline a task, and they still get the document's other languages" {
   with_server(() => {
     register("ann", "en>fr fr>mt")
@@ -1265,22 +1081,6 @@ test "a declined task goes past the waiting translators who can't take it" {
 
 // ## Recalling and readmitting
 
-fn assignment_request(op: Str, language: Str, name: Str, id: Int = 1) -> Text {
-  request(op).put("document", id).put("language", language).put("translator", name).finish()
-}
-
-// Rita sends one of those about the first document. Returns "ok" if she gets its new status, or
-// else an error's code.
-fn reassign(op: Str, language: Str, name: Str) -> Text {
-  reply = send("rita", assignment_request(op, language, name))
-  if kind(reply) != "status" { return kind(reply) }
-  expect reply == send("rita", status_request(1))
-  "ok"
-}
-
-fn recall(language: Str, name: Str) -> Text { reassign("recall", language, name) }
-fn readmit(language: Str, name: Str) -> Text { reassign("readmit", language, name) }
-
 test "only its owner can recall a task, from its holder, and the document is replanned" {
   with_server(() => {
     register_french_relay()
@@ -1334,13 +1134,6 @@ test "an exclusion covers every source, and only readmitting ends it" {
   })
 }
 
-// Kills the server, starts it with these changes to its settings, and signs everyone in.
-fn restart(settings: [Text] = []) {
-  kill()
-  start(settings)
-  sign_everyone_in_again()
-}
-
 test "a translator who is waiting gets a task as soon as they're readmitted to it" {
   with_server(() => {
     for name in ["ann", "bo"] { register(name, "en>fr") }
@@ -1380,21 +1173,6 @@ test "a return that races with a recall is either confirmed or refused" {
 }
 
 // ## Deadlines
-
-// `seconds` is JSON, so that a test can send what isn't a whole number.
-fn timed_request(reference: Str, targets: Str, seconds: Str, limit: Int = 1) -> Text {
-  submission(reference, targets, limit, "Hello").raw("task_seconds", seconds).finish()
-}
-
-fn submit_timed(reference: Str, targets: Str, seconds: Int, limit: Int = 1) {
-  expect kind(send("rita", timed_request(reference, targets, "{seconds}", limit))) == "status"
-}
-
-// Returns `taken_at` and `due_at` for the first translation of the first document.
-fn times() -> (Moment?, Moment?) {
-  :status(status) = json.decode<Reply>(send("rita", status_request(1))) else panic("no status")
-  (status.versions[1].taken_at, status.versions[1].due_at)
-}
 
 fn is_marked_overdue() -> Bool {
   listing = send("rita", list_request)
@@ -1614,29 +1392,6 @@ test "when a late return races with two takeovers, only one of the three succeed
 
 // ## Changing the limit
 
-fn limit_request(limit: Int, id: Int = 1) -> Text {
-  request("set_limit").put("document", id).put("max_intermediates", limit).finish()
-}
-
-// Rita sets a limit. Returns "ok" if she gets the new status, or else an error's code, in which
-// case her status is as it was.
-fn set_limit(limit: Int, id: Int = 1) -> Text {
-  before = send("rita", status_request(id))
-  reply = send("rita", limit_request(limit, id))
-  if kind(reply) != "status" {
-    expect send("rita", status_request(id)) == before
-    return kind(reply)
-  }
-
-  expect reply == send("rita", status_request(id)) and limit_of(id) == limit
-  "ok"
-}
-
-fn register_french_relay() {
-  register("ann", "en>fr")
-  register("bo", "fr>mt")
-}
-
 test "a higher limit routes that document alone, and a waiting translator is given its task" {
   with_server(() => {
     register_french_relay()
@@ -1793,6 +1548,7 @@ test "a higher limit that races with a registration still gets its route" {
 // ## Nobody is left waiting
 
 type Who = ann | bo | cy | di
+
 type Few = Int where 1 <= it <= 3
 
 type Event =
@@ -1874,15 +1630,6 @@ test "whoever is still waiting wouldn't be given a task if they asked" (
 }
 
 // ## Listing and deleting
-
-fn delete_request(id: Int) -> Text { request("delete").put("document", id).finish() }
-
-const list_request = `{"op":"list"}`
-
-fn listed(name: Str, line: Str = list_request) -> List<Int> {
-  :list(listing) = json.decode<Reply>(send(name, line)) else panic("it isn't a list")
-  listing.documents.map(entry => entry.document)
-}
 
 test "a requester lists their own documents, a page at a time" {
   with_server(() => {
@@ -2117,11 +1864,6 @@ test "when memory is full, a new limit is refused only if it makes the plan larg
 // ## Failures
 
 // Each of these runs many times, with a different crash, power loss or disk fault in `simulate`.
-
-fn sign_everyone_in_again() {
-  for name in translators + requesters { close(name) }
-  sign_everyone_in()
-}
 
 test "whatever fails, a returned text is kept if it was confirmed, and is otherwise still held" {
   with_server(() => {
