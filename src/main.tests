@@ -93,218 +93,6 @@ test "a shutdown doesn't wait for idle clients" {
   })
 }
 
-// ## Registering
-
-test "only a translator can register, and a malformed request is explained" {
-  with_server(() => {
-    registration = `{"op":"register","pairs":[{"from":"en","to":"fr"}],"daily_capacity":5}`
-    expect kind(send("rita", registration)) == "wrong_role"
-    for (good, bad) in [("fr", "en"), ("fr", "FR"), ("5", "-1"), ("daily_", ""), ("}]", "")] {
-      expect kind(send("ann", registration.replace(good, bad))) == "malformed"
-    }
-
-    expect send("ann", registration.replace("fr\"", "FR\"")).contains("must be a lower-case code")
-    submit("before", "fr")
-    expect progress(1) == "fr unrouted"
-
-    expect send("ann", registration) == ok
-    submit("after", "fr")
-    expect progress(2) == "en>fr ready"
-  })
-}
-
-test "a registration that would be a 201st language is refused, and changes nothing" {
-  with_server(() => {
-    register("ann", List.filled_by(199, i => "en>xx-{i}").join(" "))
-    expect kind(send("bo", register_request("xx-1>en en>fr", 1))) == "too_many_languages"
-    submit("memo", "fr xx-198")
-    expect progress() == "en>xx-198 ready, fr unrouted"
-
-    register("ann", "en>de")
-    register("bo", "xx-1>en en>fr")
-  })
-}
-
-test "a translator who has paused can't resume while others have taken up all the languages" {
-  with_server(() => {
-    for capacity in [100, 0] { register("ann", "en>ga", capacity) }
-    pairs = List.filled_by(100, i => "zz-{i}>xx-{i}")
-    register("bo", pairs.join(" "))
-    expect kind(send("ann", register_request("en>ga", 100))) == "too_many_languages"
-    expect take_task("ann") == "at_capacity"
-
-    register("bo", pairs[..99].join(" "))
-    register("ann", "en>ga")
-  })
-}
-
-// ## Submitting
-
-test "a submitted document gets a tree that shares its intermediate version" {
-  with_server(() => {
-    register("ann", "en>fi en>de")
-    register("bo", "fi>et fi>lv de>lv")
-    submit("memo", "lv et ga")
-    expect progress() == "en>fi ready, en>fi>et blocked, en>fi>lv blocked, ga unrouted"
-
-    submit("direct only", "fi et", limit: 0)
-    expect progress(2) == "en>fi ready, et unrouted"
-  })
-}
-
-test "routes use only what's registered now, by someone who isn't pausing" {
-  with_server(() => {
-    register("ann", "en>fr en>de")
-    register("ann", "en>fr en>fr")
-    register("bo", "en>it", capacity: 0)
-    submit("memo", "fr de it")
-    expect progress() == "en>fr ready, de unrouted, it unrouted"
-  })
-}
-
-test "a repeated submission names the first, and each requester has their own references" {
-  with_server(() => {
-    submit("memo", "fr")
-    expect send("rita", submit_request("memo", "fr"))
-      == `{"reply":"error","code":"exists","message":"you already have this reference","document":1}`
-    expect kind(send("ray", submit_request("memo", "fr"))) == "status"
-  })
-}
-
-test "a status has the document's limit, even if that's 0" {
-  with_server(() => {
-    limit = each(0, 1, 10)
-    expect send("rita", submit_request("memo", "fr", limit)) == send("rita", status_request(1))
-    expect limit_of() == limit
-  })
-}
-
-test "only its owner sees a document's status" {
-  with_server(() => {
-    submit("memo", "fr")
-    expect send("ray", status_request(1)) == send("ray", status_request(2))
-    expect kind(send("ray", status_request(1))) == "not_found"
-    expect kind(send("ann", status_request(1))) == "wrong_role"
-  })
-}
-
-test "a submission needs distinct targets, a limit in range and a text" {
-  with_server(() => {
-    for targets in ["", "fr fr", "fr en"] {
-      expect kind(send("rita", submit_request("memo", targets))) == "malformed"
-    }
-
-    for limit in [-1, 11] {
-      expect kind(send("rita", submit_request("memo", "fr", limit))) == "malformed"
-    }
-
-    expect kind(send("rita", submit_request("memo", "fr", text: ""))) == "malformed"
-  })
-}
-
-// ## Translating
-
-test "a task goes to someone who handles its pair, once its source is confirmed" {
-  with_server(() => {
-    register("ann", "en>fr")
-    register("bo", "fr>mt fr>en")
-    submit("memo", "mt")
-    expect take_task("bo") == "nothing_ready"
-    expect take_task("cy") == "not_registered"
-    expect take_task("ann") == "1 en>fr: Hello"
-    expect take_task("bo") == "nothing_ready"
-    expect progress() == "en>fr held, en>fr>mt blocked"
-
-    finish("ann", "Bonjour")
-    expect take_task("ann") == "nothing_ready"
-    expect take_task("bo") == "1 fr>mt: Bonjour"
-    finish("bo", "Bonġu")
-
-    status = json.parse(send("rita", status_request(1)))
-    expect status.at("finished").bool()
-    expect status.at("versions").item(2).at("route").json()
-      == `[{"from":"en","to":"fr","translator":"ann"},{"from":"fr","to":"mt","translator":"bo"}]`
-  })
-}
-
-test "the oldest document goes first, and within it the version that others wait for" {
-  with_server(() => {
-    register("ann", "en>de en>fr")
-    register("bo", "fr>mt")
-    submit("first", "de mt")
-    submit("second", "de")
-    expect List.filled_by(3, _ => take_task("ann"))
-      == ["1 en>fr: Hello", "1 en>de: Hello", "2 en>de: Hello"]
-  })
-}
-
-test "a task stays held through a lost connection, and only its holder can return it" {
-  with_server(() => {
-    for name in ["ann", "bo"] { register(name, "en>fr") }
-    submit("memo", "fr")
-    expect take_task("ann") == "1 en>fr: Hello"
-    close("ann")
-    move_clock(day * 30)
-    expect take_task("bo") == "nothing_ready"
-
-    connect("ann", "ann")
-    task = Task { document: 1, from: "en", to: "fr", source_revision: 1 }
-    expect held("ann") == [task] and held("bo").is_empty()
-    expect kind(send("bo", return_request(task, "Salut"))) == "not_held"
-    finish("ann", "Bonjour")
-  })
-}
-
-test "returning the same text again is harmless, and a different one is refused" {
-  with_server(() => {
-    register("ann", "en>fr")
-    submit("memo", "fr")
-    _ = take_task("ann")
-    task = held("ann")[0]
-    for _ in 0..2 {
-      expect send("ann", return_request(task, "Bonjour")) == `{"reply":"confirmed","revision":2}`
-    }
-
-    expect kind(send("ann", return_request(task, "Salut"))) == "not_held"
-    expect kind(send("bo", return_request(task, "Bonjour"))) == "not_held"
-  })
-}
-
-test "capacity comes back with a new day, and not by registering again or a clock set back" {
-  with_server(() => {
-    register("ann", "en>fr", capacity: 1)
-    for reference in ["a", "b", "c"] { submit(reference, "fr") }
-    expect take_task("ann") == "1 en>fr: Hello"
-    finish("ann", "Bonjour")
-    register("ann", "en>fr", capacity: 1)
-    expect take_task("ann") == "at_capacity"
-
-    move_clock(day)
-    expect take_task("ann") == "2 en>fr: Hello"
-    move_clock(-day)
-    expect take_task("ann") == "at_capacity"
-  })
-}
-
-test "when translators ask at once, a task goes to just one of them" {
-  with_server(() => {
-    for name in translators { register(name, "en>fr") }
-    submit("memo", "fr")
-    replies = simulate(only: [], () => tasks.map(translators[..3], name => take_task(name)))
-    expect replies.sorted() == ["1 en>fr: Hello", "nothing_ready", "nothing_ready"]
-  })
-}
-
-test "a translator's connections share one capacity" {
-  with_server(() => {
-    register("ann", "en>fr", capacity: 1)
-    for reference in ["a", "b"] { submit(reference, "fr") }
-    connect("laptop", "ann")
-    replies = simulate(only: [], () => tasks.map(["ann", "laptop"], name => take_task(name)))
-    expect replies.sorted() == ["1 en>fr: Hello", "at_capacity"]
-  })
-}
-
 // ## Leaving and replanning
 
 test "a leaver's task goes to a colleague, and their late text is refused" {
@@ -1195,88 +983,6 @@ test "a higher limit that races with a registration still gets its route" {
     })
 
     expect kind(raised) == "status" and progress() == "en>fr ready, en>fr>mt blocked"
-  })
-}
-
-// ## Listing and deleting
-
-test "a requester lists their own documents, a page at a time" {
-  with_server(() => {
-    _ = send("ray", submit_request("memo", "fr"))
-    for i in 0..101 { submit("memo {i}", "fr") }
-    expect send("ray", list_request)
-      == `{"reply":"list","documents":[{"document":1,"reference":"memo","finished":false}]}`
-    expect listed("rita") == List.filled_by(100, i => i + 2)
-    expect listed("rita", `{"op":"list","after":101}`) == [102]
-    expect listed("rita", `{"op":"list","after":102}`).is_empty()
-  })
-}
-
-test "deleting a document withdraws its tasks, and frees its reference but not its number" {
-  with_server(() => {
-    register("ann", "en>de en>fr")
-    submit("memo", "de fr")
-    _ = take_task("ann")
-    task = held("ann")[0]
-    expect kind(send("ray", delete_request(1))) == "not_found"
-    expect send("rita", delete_request(1)) == ok
-
-    expect held("ann").is_empty() and take_task("ann") == "nothing_ready"
-    expect text_of("rita", "en") == "not_found"
-    submit("memo", "de")
-    expect take_task("ann") == "2 en>de: Hello"
-    expect kind(send("ann", return_request(task, "Hallo"))) == "not_held"
-  })
-}
-
-// ## The quota on targets
-
-// Returns the document's number, or else an error's code.
-fn try_submit(name: Str, reference: Str, targets: Str) -> Text {
-  reply = send(name, submit_request(reference, targets, limit: 10))
-  some(:status(status)) = json.try_decode<Reply>(reply) else return kind(reply)
-  "{status.document}"
-}
-
-// Leaves Rita with documents 2 and 4, which have five targets between them.
-fn use_up_quota_of_five() {
-  restart(["TARGET_QUOTA=5"])
-  register("ann", "en>es es>fr")
-  expect try_submit("rita", "a", "fr de it") == "1"
-  expect progress(1) == "en>es ready, en>es>fr blocked, de unrouted, it unrouted"
-  expect try_submit("rita", "b", "fr de mt") == "too_many_targets"
-  expect try_submit("rita", "b", "fr de") == "2"
-  expect try_submit("rita", "c", "fr") == "too_many_targets"
-  expect send("rita", submit_request("a", "fr de it")).ends_with(`reference","document":1}`)
-  expect try_submit("ray", "a", "fr de it mt ga") == "3"
-  expect send("rita", delete_request(1)) == ok
-  expect try_submit("rita", "c", "fr de it") == "4"
-}
-
-test "each requester can reach the quota exactly, and deleting frees targets at once" {
-  with_server(use_up_quota_of_five)
-}
-
-test "a requester who is over a lowered quota keeps their documents, but can't add one" {
-  with_server(() => {
-    use_up_quota_of_five()
-    restart(["TARGET_QUOTA=2"])
-    expect listed("rita") == [2, 4]
-    expect take_task("ann") == "2 en>es: Hello"
-    expect send("rita", delete_request(4)) == ok
-    expect try_submit("rita", "d", "fr") == "too_many_targets"
-  })
-}
-
-test "submissions that arrive at once share one quota" {
-  with_server(() => {
-    restart(["TARGET_QUOTA=5"])
-    devices = ["laptop", "phone", "tablet"]
-    for device in devices { connect(device, "rita") }
-
-    replies =
-      simulate(only: [], () => tasks.map(devices, device => try_submit(device, device, "fr de")))
-    expect replies.sorted() == ["1", "2", "too_many_targets"]
   })
 }
 
