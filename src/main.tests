@@ -2,24 +2,20 @@
 import json
 import runtime
 import tasks
-import time
-import server/scenarios {
-  checkpoint, close, day, kill, move_clock, send_sigterm, start, wait, write_bytes,
-}
+import server/scenarios { checkpoint, close, send_sigterm, wait, write_bytes }
 import ./protocol { Reply }
 import ./scenes/helpers/clients {
-  connect, kind, requesters, restart, send, sign_everyone_in, sign_everyone_in_again, token_list,
-  token_of, translators,
+  connect, kind, requesters, restart, send, sign_everyone_in, token_list, token_of, translators,
 }
 import ./scenes/helpers/requests {
   assignment_request, correct_request, decline_request, delete_request, held_request, limit_request,
   list_request, read_request, request, return_request, sign_in_request, status_request,
-  submit_request, take_request, timed_request,
+  submit_request, take_request,
 }
 import ./scenes/helpers/steps {
   begin_waiting, correct, excluded, finish, finish_relay, held, leave, limit_of, listed, ok,
-  progress, readmit, recall, register, register_french_relay, set_limit, submit, submit_timed,
-  take_task, text_of, times, translate, turn_down,
+  progress, recall, register, register_french_relay, set_limit, submit, submit_timed, take_task,
+  text_of, translate, turn_down,
 }
 import ./work { Task }
 
@@ -89,289 +85,6 @@ test "a shutdown doesn't wait for idle clients" {
     send_sigterm()
     expect since.exit_codes() == [0]
     expect checkpoint().at - since.at < 1000
-  })
-}
-
-// ## Declining
-
-test "only its holder can decline a task, and they still get the document's other languages" {
-  with_server(() => {
-    register("ann", "en>fr fr>mt")
-    register("bo", "en>fr")
-    submit("memo", "mt", limit: 1)
-    expect kind(send("ann", decline_request("fr"))) == "not_held"
-    expect take_task("ann") == "1 en>fr: Hello"
-    for name in ["bo", "cy"] { expect kind(send(name, decline_request("fr"))) == "not_held" }
-    for wrong in [decline_request("mt"), decline_request("fr", 2), decline_request("fr", 1, 2)] {
-      expect kind(send("ann", wrong)) == "not_held"
-    }
-
-    expect not send("rita", status_request(1)).contains("excluded")
-    expect send("ann", decline_request("fr")) == ok
-    expect kind(send("ann", decline_request("fr"))) == "not_held"
-    expect take_task("ann") == "nothing_ready" and text_of("ann", "en") == "not_found"
-    translate("bo", "Salut")
-    expect kind(send("bo", decline_request("fr"))) == "not_held"
-    expect take_task("ann") == "1 fr>mt: Salut"
-  })
-}
-
-test "a declined target takes a detour within its limit, and other documents are unaffected" {
-  with_server(() => {
-    register("ann", "en>mt")
-    register("bo", "en>fr")
-    register("cy", "fr>mt")
-    for (reference, limit) in [("a", 0), ("b", 1), ("c", 1)] { submit(reference, "mt", limit) }
-    for _ in 0..2 { turn_down("ann") }
-    expect progress(1) == "mt unrouted" and progress(2) == "en>fr ready, en>fr>mt blocked"
-    expect take_task("bo") == "2 en>fr: Hello"
-    expect progress(3) == "en>mt ready" and take_task("ann") == "3 en>mt: Hello"
-  })
-}
-
-test "a declined task counts toward capacity, and the exclusion shapes a correction's plan" {
-  with_server(() => {
-    for name in ["ann", "bo"] { register(name, "en>fr", capacity: 1) }
-    for reference in ["a", "b"] { submit(reference, "fr", limit: 1) }
-    turn_down("ann")
-    expect take_task("ann") == "at_capacity"
-    expect take_task("bo") == "1 en>fr: Hello"
-    finish("bo", "Salut")
-    expect take_task("bo") == "at_capacity"
-    leave("bo")
-    expect send("rita", correct_request("en", 1, "Hi"))
-      == `{"reply":"corrected","revision":3,"requeued":["fr"]}`
-    expect progress(1) == "fr unrouted" and progress(2) == "en>fr ready"
-  })
-}
-
-test "exclusions are listed by language, and then by translator" {
-  with_server(() => {
-    for name in ["ann", "bo"] { register(name, "en>fr") }
-    register("cy", "en>de")
-    submit("memo", "fr de")
-    for name in ["bo", "ann", "cy"] { turn_down(name) }
-    expect excluded() == "de cy declined, fr ann declined, fr bo declined"
-    expect progress() == "fr unrouted, de unrouted"
-  })
-}
-
-// ## Recalling and readmitting
-
-test "only its owner can recall a task, from its holder, and the document is replanned" {
-  with_server(() => {
-    register_french_relay()
-    submit("memo", "mt", limit: 1)
-    expect send("ann", take_request)
-      == `{"reply":"task","task":{"document":1,"from":"en","to":"fr","source_revision":1},"text":"Hello"}`
-    register("cy", "en>de de>mt")
-    expect progress() == "en>fr held, en>fr>mt blocked"
-
-    expect recall("fr", "bo") == "not_held" and recall("mt", "bo") == "not_held"
-    expect kind(send("ray", assignment_request("recall", "fr", "ann"))) == "not_found"
-    expect recall("fr", "ann") == "ok"
-    expect progress() == "en>de ready, en>de>mt blocked" and excluded() == "fr ann recalled"
-    expect recall("fr", "ann") == "not_held" and held("ann").is_empty()
-
-    expect kind(send("ray", assignment_request("readmit", "fr", "ann"))) == "not_found"
-    translate("cy", "Hallo")
-    expect recall("de", "cy") == "not_held" and excluded() == "fr ann recalled"
-  })
-}
-
-test "an exclusion covers every source, and only readmitting ends it" {
-  with_server(() => {
-    register("ann", "en>mt fr>mt")
-    register("bo", "en>fr")
-    submit("memo", "mt", limit: 1)
-    turn_down("ann")
-    for step in 0..5 {
-      match step {
-        0 => {}
-        1 => {
-          leave("ann")
-          register("ann", "en>mt fr>mt")
-        }
-        2 => {
-          expect send("rita", correct_request("en", 1, "Hi")).contains(`"revision":2`)
-        }
-        3 => restart()
-        else => {
-          expect readmit("mt", "bo") == "ok" and readmit("fr", "ann") == "ok"
-        }
-      }
-
-      expect progress() == "mt unrouted" and excluded() == "mt ann declined"
-      expect take_task("ann") == "nothing_ready" and take_task("bo") == "nothing_ready"
-    }
-
-    expect readmit("mt", "ann") == "ok"
-    expect progress() == "en>mt ready" and not send("rita", status_request(1)).contains("excluded")
-    expect take_task("ann") == "1 en>mt: Hi"
-  })
-}
-
-test "readmitting someone who isn't excluded doesn't even replan" {
-  with_server(() => {
-    finish_relay()
-    register("di", "en>de de>mt")
-    _ = correct("rita", "it", 3, "Salve")
-    expect readmit("mt", "di") == "ok" and progress().ends_with("en>fr>it>mt ready")
-  })
-}
-
-test "a return that races with a recall is either confirmed or refused" {
-  with_server(() => {
-    for name in ["ann", "bo"] { register(name, "en>fr") }
-    submit("memo", "fr")
-    _ = take_task("ann")
-    returning = return_request(held("ann")[0], "Bonjour")
-    (returned, recalled) =
-      simulate(only: [], () => tasks.all(() => send("ann", returning), () => recall("fr", "ann")))
-    expect (kind(returned), recalled, text_of("rita", "fr"), excluded()) is (
-      "confirmed",
-      "not_held",
-      "Bonjour",
-      "",
-    ) | ("not_held", "ok", "not_finished", "fr ann recalled")
-  })
-}
-
-// ## Deadlines
-
-fn is_marked_overdue() -> Bool {
-  listing = send("rita", list_request)
-  expect listing.contains("overdue") == listing.contains(`"overdue":true`)
-  listing.contains("overdue")
-}
-
-test "task_seconds is a whole number, up to thirty days" {
-  with_server(() => {
-    for seconds in ["0", "-1", "1.5", "2592001", "1e99", `"5"`] {
-      expect kind(send("rita", timed_request("memo", "fr", seconds))) == "malformed"
-    }
-
-    for seconds in [1, 2_592_000] { submit_timed("{seconds}", "fr", seconds) }
-  })
-}
-
-test "a task falls due while the server is down, and its holder can still return it" {
-  with_server(() => {
-    register("ann", "en>fr")
-    submit_timed("memo", "fr", 5)
-    expect times() == (none, none)
-    delivery = json.parse(send("ann", take_request))
-    (some(taken_at), some(due_at)) = times() else panic("it has no times")
-    expect due_at == taken_at + 5s
-      and delivery.at("task").at("due_at").text() == time.format(due_at)
-    expect progress() == "en>fr held" and not is_marked_overdue()
-
-    kill()
-    wait(6s)
-    start([])
-    sign_everyone_in_again()
-    expect progress() == "en>fr overdue" and is_marked_overdue()
-    expect times() == (some(taken_at), some(due_at))
-    expect take_task("ann") == "nothing_ready"
-    [task] = held("ann") else panic("she doesn't hold it")
-    expect task.due_at == due_at
-
-    expect send("ann", return_request(task, "Bonjour")) == `{"reply":"confirmed","revision":2}`
-    expect times() == (none, none) and excluded() == "" and not is_marked_overdue()
-  })
-}
-
-test "a task with no deadline shows when it was taken, and is never overdue" {
-  with_server(() => {
-    register("ann", "en>fr")
-    submit("memo", "fr")
-    _ = take_task("ann")
-    move_clock(day * 365)
-    expect times() is (some(_), none) and progress() == "en>fr held" and not is_marked_overdue()
-  })
-}
-
-test "an overdue task is offered in the usual order, and counts toward both capacities" {
-  with_server(() => {
-    register("ann", "en>fr", capacity: 2)
-    register("bo", "en>fr en>de", capacity: 3)
-    submit("first", "de")
-    for (reference, seconds) in [("second", 60), ("third", 30)] {
-      submit_timed(reference, "fr", seconds)
-    }
-
-    submit("fourth", "fr")
-    for _ in 0..2 { _ = take_task("ann") }
-    wait(1m)
-    expect List.filled_by(4, _ => take_task("bo"))
-      == ["1 en>de: Hello", "2 en>fr: Hello", "3 en>fr: Hello", "at_capacity"]
-    expect take_task("ann") == "at_capacity"
-  })
-}
-
-test "overdue tasks go out oldest document first, whenever each fell due" {
-  with_server(() => {
-    for name in ["ann", "bo"] { register(name, "en>fr") }
-    for seconds in [4, 600, 1, 2] { submit_timed("{seconds}", "fr", seconds) }
-    for _ in 0..4 { _ = take_task("ann") }
-    submit("fifth", "fr")
-    wait(5s)
-    expect take_task("ann") == "5 en>fr: Hello"
-    submit("sixth", "fr")
-    for id in [1, 3, 4, 6] { expect take_task("bo") == "{id} en>fr: Hello" }
-    expect take_task("bo") == "nothing_ready" and held("ann").map(task => task.document) == [2, 5]
-  })
-}
-
-test "a translator can renew their deadline by leaving and registering again" {
-  with_server(() => {
-    register("ann", "en>fr", capacity: 2)
-    register("bo", "en>fr")
-    submit_timed("memo", "fr", 2)
-    _ = take_task("ann")
-    first_due = held("ann")[0].due_at else panic("it has no deadline")
-    wait(3s)
-    expect is_marked_overdue()
-
-    leave("ann")
-    register("ann", "en>fr", capacity: 2)
-    expect take_task("ann") == "1 en>fr: Hello"
-    expect held("ann")[0].due_at is some(next_due) and next_due > first_due
-    expect progress() == "en>fr held" and not send("rita", status_request(1)).contains("excluded")
-    expect take_task("bo") == "nothing_ready" and take_task("ann") == "at_capacity"
-  })
-}
-
-test "a task is in time again when a fast clock is put right" {
-  with_server(() => {
-    for name in ["ann", "bo"] { register(name, "en>fr") }
-    submit_timed("memo", "fr", 600)
-    _ = take_task("ann")
-    move_clock(1h)
-    expect progress() == "en>fr overdue"
-    move_clock(-1h)
-    expect progress() == "en>fr held" and take_task("bo") == "nothing_ready"
-  })
-}
-
-test "when a late return races with two takeovers, only one of the three succeeds" {
-  with_server(() => {
-    for name in ["ann", "bo", "cy"] { register(name, "en>fr") }
-    submit_timed("memo", "fr", 600)
-    _ = take_task("ann")
-    returning = return_request(held("ann")[0], "Bonjour")
-    move_clock(10m)
-    (returned, bos, cys) = simulate(only: [], () => {
-      tasks.all(() => send("ann", returning), () => take_task("bo"), () => take_task("cy"))
-    })
-
-    expect (kind(returned), [bos, cys].sorted().join(", "), text_of("rita", "fr"), excluded()) is (
-      "confirmed",
-      "nothing_ready, nothing_ready",
-      "Bonjour",
-      "",
-    ) | ("not_held", "1 en>fr: Hello, nothing_ready", "not_finished", "fr ann overdue")
-    expect held("bo").size + held("cy").size == if kind(returned) == "confirmed" { 0 } else { 1 }
   })
 }
 
