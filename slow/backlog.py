@@ -10,7 +10,7 @@ from concurrent.futures import ThreadPoolExecutor
 
 sys.dont_write_bytecode = True
 sys.path.insert(0, os.path.join(os.path.dirname(__file__), "..", "test"))
-from harness import Client, cpu_ticks, server
+from harness import Client, cpu_ticks, fresh_folder, server
 
 NAMES = [f"translator-{i}" for i in range(110)]
 
@@ -20,16 +20,8 @@ def take_most(name):
     return [(client.call("task", "take_task")["task"]["document"], name) for _ in range(500)]
 
 
-def finish_all(name):
-    client = Client(name)
-    while (reply := client.ask("take_task"))["kind"] == "task":
-        client.finish(reply["task"], "Bonjour")
-
-
 def ticks_for(count):
-    os.mkdir(str(count))
-    os.chdir(str(count))
-    with server(NAMES) as process, ThreadPoolExecutor(10) as pool:
+    with fresh_folder(str(count)), server(NAMES) as process, ThreadPoolExecutor(10) as pool:
         for name in NAMES:
             Client(name).register([("en", "fr")])
         rita = Client("rita", "requester")
@@ -39,13 +31,12 @@ def ticks_for(count):
         time.sleep(30)
 
         start = cpu_ticks(process)
-        list(pool.map(finish_all, NAMES[100:]))
+        list(pool.map(lambda name: Client(name).finish_all("Bonjour"), NAMES[100:]))
         ticks = cpu_ticks(process) - start
         for id, name in holders:
             status = rita.call("status", "status", document=id)
             assert status["finished"]
             assert status["excluded"] == [{"language": "fr", "translator": name, "why": "overdue"}]
-    os.chdir("..")
     print(f"{ticks / 100:6.1f} s of processor time to take over {count} tasks", flush=True)
     return ticks
 

@@ -4,6 +4,7 @@
 Run it in an empty folder, with PROGRAM and PORT set.
 """
 import contextlib
+import math
 import os
 import sys
 import time
@@ -11,7 +12,7 @@ from concurrent.futures import ThreadPoolExecutor
 
 sys.dont_write_bytecode = True
 sys.path.insert(0, os.path.join(os.path.dirname(__file__), "..", "test"))
-from harness import Client, server
+from harness import Client, eventually, fresh_folder, server
 
 EUROPE = "bg cs da de el es et fi fr ga hr hu it lt lv mt nl pl pt ro sk sl sv".split()
 TRANSLATORS = [f"translator-{i}" for i in range(500)]
@@ -25,14 +26,16 @@ def timed(what):
 
 
 def wait_until_routed(rita, id):
-    slowest = 0
-    while True:
+    times = []
+
+    def is_routed():
         start = time.monotonic()
         unrouted = rita.call("status", "status", document=id)["unrouted"]
-        slowest = max(slowest, time.monotonic() - start)
-        if not unrouted:
-            return print(f"{slowest:8.3f} s  the slowest reply meanwhile")
-        time.sleep(0.05)
+        times.append(time.monotonic() - start)
+        return not unrouted
+
+    eventually(is_routed, seconds=math.inf)
+    print(f"{max(times):8.3f} s  the slowest reply meanwhile")
 
 
 def full_quota():
@@ -108,11 +111,9 @@ def stuck_tasks():
 
 
 for load in [densest_roster, many_waiting, stuck_tasks, full_quota]:
-    os.mkdir(load.__name__)
-    os.chdir(load.__name__)
-    with server(TRANSLATORS, TARGET_QUOTA=str(100_000 * len(EUROPE))) as process:
-        load()
-        print(*[line for line in open(f"/proc/{process.pid}/status") if "VmHWM" in line], end="")
-    with timed("restart"), server(TRANSLATORS):
-        pass
-    os.chdir("..")
+    with fresh_folder(load.__name__):
+        with server(TRANSLATORS, TARGET_QUOTA=str(100_000 * len(EUROPE))) as process:
+            load()
+            print(*[line for line in open(f"/proc/{process.pid}/status") if "VmHWM" in line], end="")
+        with timed("restart"), server(TRANSLATORS):
+            pass

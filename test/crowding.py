@@ -7,9 +7,7 @@ import time
 from concurrent.futures import ThreadPoolExecutor
 
 sys.dont_write_bytecode = True
-from harness import Client, cpu_ticks, run_apart, server
-
-MIB = 1 << 20
+from harness import MIB, Client, cpu_ticks, run_apart, server
 
 
 def large_replies_take_turns():

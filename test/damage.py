@@ -9,18 +9,13 @@ from concurrent.futures import ThreadPoolExecutor
 from pathlib import Path
 
 sys.dont_write_bytecode = True
-from harness import Client, run_apart, server
+from harness import MIB, Client, run_apart, server, stop
 
 TRANSLATORS, REQUESTERS = ["ann", "bo", "cy"], ["rita", "ray"]
 
 
 def random_text():
     return os.urandom(50_000).hex()
-
-
-def stop(process):
-    process.terminate()
-    assert process.wait(timeout=30) == 0
 
 
 def flip_a_bit(text):
@@ -71,13 +66,6 @@ def a_crowd_passes_over_damage_and_a_backup_mends_it():
     texts = {id: random_text() for id in range(1, 201)}
     damaged = set(range(1, 100, 3))
 
-    def take_all(client):
-        ids = []
-        while (reply := client.ask("take_task"))["kind"] == "task":
-            ids.append(reply["task"]["document"])
-        assert reply["kind"] == "no_task", reply
-        return ids
-
     with server(TRANSLATORS, REQUESTERS) as process:
         Client("ann").register([("en", "fr")])
         rita = Client("rita", "requester")
@@ -89,7 +77,7 @@ def a_crowd_passes_over_damage_and_a_backup_mends_it():
         flip_a_bit(texts[id])
 
     with server(TRANSLATORS, REQUESTERS) as process, ThreadPoolExecutor(20) as pool:
-        taken = pool.map(take_all, [Client("ann") for _ in range(20)])
+        taken = pool.map(Client.take_all_ids, [Client("ann") for _ in range(20)])
         assert sorted(id for ids in taken for id in ids) == sorted(texts.keys() - damaged)
         stop(process)
 
@@ -97,13 +85,13 @@ def a_crowd_passes_over_damage_and_a_backup_mends_it():
     for path in Path("backup/store").glob("*.table"):
         shutil.copy(path, "data/store")
     with server(TRANSLATORS, REQUESTERS):
-        assert take_all(Client("ann")) == sorted(damaged)
+        assert Client("ann").take_all_ids() == sorted(damaged)
         Client("rita", "requester").call("ok", "delete", document=1)
 
     shutil.rmtree("data")
     shutil.copytree("backup", "data")
     with server(TRANSLATORS, REQUESTERS):
-        assert take_all(Client("ann")) == sorted(texts)
+        assert Client("ann").take_all_ids() == sorted(texts)
 
 
 def save_documents_at_every_stage(rng):
@@ -116,8 +104,8 @@ def save_documents_at_every_stage(rng):
         for id in range(1, 41):
             texts[id, "en"] = random_text()
             rita.submit(str(id), ["de", "mt"], texts[id, "en"], task_seconds=1)
-        while "task" in (reply := ann.ask("take_task")):
-            task, stage = reply["task"], rng.choice(["finished", "finished", "held", "declined"])
+        for task in ann.take_all():
+            stage = rng.choice(["finished", "finished", "held", "declined"])
             if stage == "finished":
                 texts[task["document"], task["to"]] = random_text()
                 ann.finish(task, texts[task["document"], task["to"]])
@@ -128,7 +116,7 @@ def save_documents_at_every_stage(rng):
 
         # These push the earlier texts out of the journal, and into a table file.
         for i in range(20):
-            Client("ray", "requester").submit(str(i), ["ga"], "x" * (1 << 20))
+            Client("ray", "requester").submit(str(i), ["ga"], "x" * MIB)
         time.sleep(1)  # so that all that Ann holds is overdue
         stop(process)
     return texts, held

@@ -5,17 +5,10 @@ import time
 from concurrent.futures import ThreadPoolExecutor
 
 sys.dont_write_bytecode = True
-from harness import Client, run_apart, server
+from harness import Client, eventually, registration, run_apart, server, submission
 
 TARGETS = [f"xx-{i}" for i in range(100)]
 CHAIN = ["en"] + [f"yy-{i}" for i in range(10)]
-
-
-def eventually(condition):
-    deadline = time.monotonic() + 60
-    while not condition():
-        assert time.monotonic() < deadline, "it didn't happen within a minute"
-        time.sleep(0.05)
 
 
 def fill_memory(count, targets, chain):
@@ -30,12 +23,7 @@ def fill_memory(count, targets, chain):
     rita = Client("rita", "requester")
     Client("bo").register(list(zip(chain, chain[1:])) + [(chain[-1], target) for target in targets])
 
-    def is_full():
-        rita.send("submit", reference=str(time.monotonic()), language="en", targets=targets,
-                  max_intermediates=10, text="Hello")
-        return rita.receive().get("code") == "try_later"
-
-    eventually(is_full)
+    eventually(lambda: rita.ask("submit", **submission(str(time.monotonic()), targets))["kind"] == "try_later")
 
 
 def a_translator_can_leave():
@@ -130,8 +118,7 @@ def only_a_limit_that_enlarges_its_plan_is_refused():
         # The runtime gives back spare memory once a second, which can make room for a few more plans.
         # So this takes that room too, and then goes well past it with registrations.
         time.sleep(1.5)
-        while rita.ask("submit", reference=str(time.monotonic()), language="en", targets=TARGETS,
-                       max_intermediates=10, text="Hello")["kind"] == "status":
+        while rita.ask("submit", **submission(str(time.monotonic()), TARGETS))["kind"] == "status":
             pass
         for i, name in enumerate(spares):
             Client(name).register([(f"zz-{10 * i + j}", target) for j in range(10) for target in TARGETS])
@@ -164,8 +151,7 @@ def save_many_plans():
 def is_full(kib):
     with server(NAMES, STET_MEMORY=f"{kib}K"):
         newcomer = Client(f"newcomer-{kib}")
-        newcomer.send("register", pairs=[{"from": "en", "to": "de"}], daily_capacity=1)
-        return newcomer.receive().get("code") == "try_later"
+        return newcomer.ask("register", **registration([("en", "de")], 1))["kind"] == "try_later"
 
 
 def the_reserve_covers_taking_and_returning():

@@ -8,8 +8,10 @@ import os
 import re
 import socket
 import subprocess
+import time
 
 PORT = int(os.environ["PORT"])
+MIB = 1 << 20
 
 
 def token(name):
@@ -39,6 +41,11 @@ def server(translators, requesters=("rita",), max_files=None, **settings):
         process.wait()
 
 
+def stop(process):
+    process.terminate()
+    assert process.wait(timeout=30) == 0
+
+
 def megabytes_at_start(translators, requesters):
     """Returns the memory that the server says it needs for its code and the saved data."""
     command, environment = command_and_environment(translators, requesters)
@@ -57,13 +64,40 @@ def cpu_ticks(process):
         return sum(map(int, stat.read().split()[13:15]))
 
 
+@contextlib.contextmanager
+def fresh_folder(name):
+    """Works in a new folder, so that a server starts with no data."""
+    os.mkdir(name)
+    os.chdir(name)
+    yield
+    os.chdir("..")
+
+
 def run_apart(*checks):
-    """Runs each check in a new folder, so that its server starts with no data."""
     for check in checks:
-        os.mkdir(check.__name__)
-        os.chdir(check.__name__)
-        check()
-        os.chdir("..")
+        with fresh_folder(check.__name__):
+            check()
+
+
+def eventually(condition, seconds=60):
+    deadline = time.monotonic() + seconds
+    while not condition():
+        assert time.monotonic() < deadline, f"it didn't happen within {seconds} s"
+        time.sleep(0.05)
+
+
+# These three return the fields of a request.
+def registration(pairs, capacity):
+    return {"pairs": [{"from": source, "to": target} for source, target in pairs], "daily_capacity": capacity}
+
+
+def submission(reference, targets, text="Hello", limit=10):
+    return {"reference": reference, "language": "en", "targets": targets, "max_intermediates": limit,
+            "text": text}
+
+
+def task_name(task):
+    return {"document": task["document"], "language": task["to"], "source_revision": task["source_revision"]}
 
 
 class Client:
@@ -100,17 +134,26 @@ class Client:
         return reply
 
     def register(self, pairs, capacity=1_000_000):
-        listed = [{"from": source, "to": target} for source, target in pairs]
-        self.call("ok", "register", pairs=listed, daily_capacity=capacity)
+        self.call("ok", "register", **registration(pairs, capacity))
 
     def submit(self, reference, targets, text="Hello", limit=10, expected="status", **fields):
-        return self.call(expected, "submit", reference=reference, language="en", targets=targets,
-                         max_intermediates=limit, text=text, **fields)
+        return self.call(expected, "submit", **submission(reference, targets, text, limit), **fields)
+
+    def take_all(self):
+        """Yields each task as it's taken, until there's no more for this translator."""
+        while (reply := self.ask("take_task"))["kind"] == "task":
+            yield reply["task"]
+        assert reply["kind"] == "no_task", reply
+
+    def take_all_ids(self):
+        return [task["document"] for task in self.take_all()]
 
     def finish(self, task, text):
-        return self.call("confirmed", "return_task", document=task["document"], language=task["to"],
-                         source_revision=task["source_revision"], text=text)
+        return self.call("confirmed", "return_task", **task_name(task), text=text)
+
+    def finish_all(self, text):
+        for task in self.take_all():
+            self.finish(task, text)
 
     def decline(self, task):
-        self.call("ok", "decline", document=task["document"], language=task["to"],
-                  source_revision=task["source_revision"])
+        self.call("ok", "decline", **task_name(task))

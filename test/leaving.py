@@ -2,22 +2,13 @@
 """Checks that other people's plans never stop a translator from leaving, or from dropping a pair."""
 import shutil
 import sys
-import time
 
 sys.dont_write_bytecode = True
-from harness import Client, megabytes_at_start, run_apart, server
+from harness import Client, eventually, megabytes_at_start, run_apart, server, submission
 
 TARGETS = [f"xx-{i}" for i in range(100)]
 CHAIN = [f"yy-{i}" for i in range(10)]
 DEEP_PAIRS = list(zip(CHAIN, CHAIN[1:])) + [(CHAIN[-1], target) for target in TARGETS]
-
-
-def take_all(translator):
-    ids = []
-    while (reply := translator.ask("take_task"))["kind"] == "task":
-        ids.append(reply["task"]["document"])
-    assert reply["kind"] == "no_task", reply
-    return ids
 
 
 def give_up_tasks_in_the_largest_plans(memory, give_up):
@@ -27,15 +18,14 @@ def give_up_tasks_in_the_largest_plans(memory, give_up):
             translator.register([("en", CHAIN[0])])
         Client("bo").register(DEEP_PAIRS)
         count = 0
-        while rita.ask("submit", reference=str(count), language="en", targets=TARGETS,
-                       max_intermediates=10, text="Hello")["kind"] == "status":
+        while rita.ask("submit", **submission(str(count), TARGETS))["kind"] == "status":
             count += 1
 
-        held = take_all(ann)
+        held = ann.take_all_ids()
         assert len(held) == min(count, 500) > 250
         give_up(ann)
         assert ann.call("held", "held")["tasks"] == []
-        assert take_all(cy) == held
+        assert cy.take_all_ids() == held
 
 
 def she_leaves_when_memory_is_full():
@@ -72,6 +62,11 @@ def save_many_plans_and_tasks():
     return tasks
 
 
+def is_released(rita, task):
+    versions = rita.call("status", "status", document=task["document"])["versions"]
+    return all(version["state"] != "held" for version in versions)
+
+
 def each_way_works_however_full_it_is():
     """These plans were saved under a higher limit, and take 60% to 81% of the present one."""
     tasks = save_many_plans_and_tasks()
@@ -85,7 +80,8 @@ def each_way_works_however_full_it_is():
         with server(names, STET_MEMORY=f"{(used << 10) * 100 // percent}K"):
             kept = [task for task in tasks if isinstance(way, list) and ("en", task["to"]) in way]
             if way == "lose her token":
-                wait_until_ready(tasks[-1])
+                rita = Client("rita", "requester")
+                eventually(lambda: is_released(rita, tasks[-1]))
             else:
                 ann = Client("ann")
                 ann.call("ok", "leave") if way == "leave" else ann.register(way)
@@ -99,14 +95,6 @@ def each_way_works_however_full_it_is():
             for id in given_up[:20 if percent < 80 else 0]:
                 assert cy.call("task", "take_task")["task"]["document"] == id
         shutil.rmtree("data")
-
-
-def wait_until_ready(task):
-    rita, deadline = Client("rita", "requester"), time.monotonic() + 60
-    while "held" in [version["state"] for version in
-                     rita.call("status", "status", document=task["document"])["versions"]]:
-        assert time.monotonic() < deadline, "it wasn't released within a minute"
-        time.sleep(0.1)
 
 
 run_apart(she_leaves_when_memory_is_full, she_drops_her_pair_when_memory_is_full,

@@ -6,7 +6,7 @@ from collections import Counter
 from concurrent.futures import ThreadPoolExecutor
 
 sys.dont_write_bytecode = True
-from harness import Client, command_and_environment, run_apart, server
+from harness import Client, command_and_environment, run_apart, server, submission
 
 
 def a_bad_value_stops_the_server():
@@ -19,16 +19,12 @@ def a_bad_value_stops_the_server():
 
 def the_default_holds_for_many_connections_at_once():
     def submit_share(share):
-        ray, outcomes = Client("ray", "requester"), []
-        for i in range(share, 5_000, 50):
-            ray.send("submit", reference=str(i), language="en", max_intermediates=10, text="Hello",
-                     targets=[f"xx-{i}" for i in range(100)])
-            outcomes.append(ray.receive().get("code", "accepted"))
-        return outcomes
+        ray, targets = Client("ray", "requester"), [f"xx-{i}" for i in range(100)]
+        return [ray.ask("submit", **submission(str(i), targets))["kind"] for i in range(share, 5_000, 50)]
 
     with server(["ann"], ["rita", "ray"], STET_MEMORY="256M"), ThreadPoolExecutor(50) as pool:
         outcomes = Counter(each for share in pool.map(submit_share, range(50)) for each in share)
-        assert outcomes == {"accepted": 2_500, "too_many_targets": 2_500}, outcomes
+        assert outcomes == {"status": 2_500, "too_many_targets": 2_500}, outcomes
         Client("ray", "requester").submit("one more", ["fr"], expected="too_many_targets")
         Client("rita", "requester").submit("memo", ["fr"])
 

@@ -10,9 +10,8 @@ import time
 from concurrent.futures import ThreadPoolExecutor
 
 sys.dont_write_bytecode = True
-from harness import Client, server
+from harness import MIB, Client, fresh_folder, registration, server, submission
 
-MIB = 1 << 20
 TARGETS = [f"xx-{i}" for i in range(100)]
 DOCUMENTS = 3_000  # Their plans don't fit, whatever their shape.
 SETTINGS = {"STET_MEMORY": "96M", "TARGET_QUOTA": str(DOCUMENTS * len(TARGETS))}
@@ -29,9 +28,8 @@ def all_at_once(name, role, op, requests):
         replies = []
         with clients[share] as client:
             for fields in requests[share::100]:
-                client.send(op, **fields)
-                replies.append(client.receive())
-                if replies[-1].get("code") == "try_later":
+                replies.append(client.ask(op, **fields))
+                if replies[-1]["kind"] == "try_later":
                     break
         return replies
 
@@ -40,19 +38,16 @@ def all_at_once(name, role, op, requests):
 
 
 def submit():
-    fields = {"language": "en", "targets": TARGETS, "max_intermediates": 10, "text": "Hello"}
-    requests = [{"reference": str(i), **fields} for i in range(DOCUMENTS)]
+    requests = [submission(str(i), TARGETS) for i in range(DOCUMENTS)]
     return [reply["document"] for reply in all_at_once("ray", "requester", "submit", requests)
-            if reply["reply"] == "status"]
+            if reply["kind"] == "status"]
 
 
 def register(intermediates):
     """Each of these registrations differs, so each replans."""
     chain = ["en"] + [f"yy-{i}" for i in range(intermediates)]
     pairs = list(zip(chain, chain[1:])) + [(chain[-1], target) for target in TARGETS]
-    listed = [{"from": source, "to": target} for source, target in pairs]
-    all_at_once("bo", "translator", "register",
-                [{"pairs": listed, "daily_capacity": i + 1} for i in range(100)])
+    all_at_once("bo", "translator", "register", [registration(pairs, i + 1) for i in range(100)])
 
 
 def by_submitting(intermediates):
@@ -104,7 +99,5 @@ for way in [by_submitting, by_replanning, by_correcting]:
     for intermediates in [0, 10]:
         name = f"{way.__name__} with {intermediates} intermediates"
         print(name, flush=True)
-        os.mkdir(name)
-        os.chdir(name)
-        check(way, intermediates)
-        os.chdir("..")
+        with fresh_folder(name):
+            check(way, intermediates)

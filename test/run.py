@@ -6,9 +6,8 @@ import sys
 from concurrent.futures import ThreadPoolExecutor
 
 sys.dont_write_bytecode = True
-from harness import Client, command_and_environment, run_apart, server
+from harness import MIB, Client, command_and_environment, run_apart, server, stop
 
-MIB = 1 << 20
 CROWD = [f"crowd-{i}" for i in range(40)]
 TRANSLATORS = ["ann"] + CROWD
 
@@ -136,5 +135,4 @@ with server(TRANSLATORS) as process:
     rita = Client("rita", "requester")
     for i, id in enumerate(ids):
         assert rita.call("version", "read_version", document=id, language="mt")["text"] == f"{i} fr mt"
-    process.terminate()
-    assert process.wait(timeout=30) == 0
+    stop(process)

@@ -5,14 +5,14 @@ import sys
 from concurrent.futures import ThreadPoolExecutor
 
 sys.dont_write_bytecode = True
-from harness import Client, megabytes_at_start, run_apart, server
+from harness import MIB, Client, megabytes_at_start, registration, run_apart, server, submission
 
 TARGETS = [f"xx-{i}" for i in range(100)]
 CROWD = [f"crowd-{i}" for i in range(9)]
 TRANSLATORS, REQUESTERS = ["ann", "bo", "cy", "di"] + CROWD, ["rita", "ray"]
 
 # JSON writes the last of these in 6 MiB.
-TEXTS = ["Hello", "x" * 100_000, "x" * 300_000, "x" * (1 << 20), "\x01" * 100_000, "\x01" * (1 << 20)]
+TEXTS = ["Hello", "x" * 100_000, "x" * 300_000, "x" * MIB, "\x01" * 100_000, "\x01" * MIB]
 
 
 def save_many_plans_and_pairs():
@@ -40,8 +40,7 @@ def the_usual_requests_work_or_are_refused():
             ann, rita, ray = Client("ann"), Client("rita", "requester"), Client("ray", "requester")
 
             before = rita.call("list", "list")["documents"]
-            reply = rita.ask("submit", reference=limit, language="en", targets=["fr"],
-                             max_intermediates=1, text="Hello")
+            reply = rita.ask("submit", **submission(limit, ["fr"], limit=1))
             added = len(rita.call("list", "list")["documents"]) - len(before)
             assert (reply["kind"], added) in [("status", 1), ("try_later", 0)], reply
 
@@ -51,7 +50,7 @@ def the_usual_requests_work_or_are_refused():
             text = rita.call("version", "read_version", document=1, language="en")["text"]
             assert (reply["kind"], text) in [("corrected", limit), ("try_later", before["text"])], reply
 
-            reply = ann.ask("register", pairs=[{"from": "en", "to": "fr"}], daily_capacity=deleted + 1)
+            reply = ann.ask("register", **registration([("en", "fr")], deleted + 1))
             assert reply["kind"] in ["ok", "try_later"], reply
 
             ids = [entry["document"] for entry in ray.call("list", "list")["documents"]]
@@ -77,7 +76,7 @@ def save_large_work():
             ann.call("task", "take_task")
         rita.submit("long versions", TARGETS)
         for _ in range(20):
-            ann.finish(ann.call("task", "take_task")["task"], "y" * (1 << 20))
+            ann.finish(ann.call("task", "take_task")["task"], "y" * MIB)
 
 
 def every_request():
@@ -89,8 +88,7 @@ def every_request():
     yield "ray", "list", {}, ["list"]
     for id, text in enumerate(TEXTS, 1):
         task = {"document": id, "language": "de", "source_revision": 1}
-        new = {"reference": f"new {id}", "language": "en", "targets": TARGETS, "max_intermediates": 10}
-        yield "rita", "submit", {**new, "text": text}, ["status"]
+        yield "rita", "submit", submission(f"new {id}", TARGETS, text), ["status"]
         yield "rita", "read_version", {"document": id, "language": "en"}, ["version"]
         yield "ann", "return_task", {**task, "text": text}, ["confirmed", "not_held"]
         yield "cy", "take_task", {"wait_seconds": 1}, ["task"]

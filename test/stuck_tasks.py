@@ -7,7 +7,7 @@ from concurrent.futures import ThreadPoolExecutor
 from datetime import datetime
 
 sys.dont_write_bytecode = True
-from harness import Client, run_apart, server
+from harness import Client, run_apart, server, task_name
 
 TARGETS = [f"xx-{i}" for i in range(100)]
 
@@ -29,23 +29,13 @@ def a_waiting_translator_takes_over_on_time():
 
 def late_returns_race_with_takeovers_and_recalls():
     """Each of a translator's 500 overdue tasks ends in exactly one of the three ways."""
-    def attempt(client, op, **fields):
-        client.send(op, **fields)
-        return client.receive()
-
     def return_all():
-        return [task["to"] for task in tasks if attempt(
-            ann, "return_task", document=task["document"], language=task["to"], source_revision=1,
-            text="late")["reply"] == "confirmed"]
+        return [task for task in tasks
+                if ann.ask("return_task", **task_name(task), text="late")["kind"] == "confirmed"]
 
     def recall_all():
-        return [task["to"] for task in tasks if attempt(
-            rita, "recall", document=task["document"], language=task["to"],
-            translator="ann")["reply"] == "status"]
-
-    def take_all():
-        while (reply := attempt(bo, "take_task"))["reply"] == "task":
-            bo.finish(reply["task"], "fresh")
+        return [task for task in tasks if rita.ask(
+            "recall", document=task["document"], language=task["to"], translator="ann")["kind"] == "status"]
 
     with server(["ann", "bo"]):
         ann, bo, rita = Client("ann"), Client("bo"), Client("rita", "requester")
@@ -57,9 +47,9 @@ def late_returns_race_with_takeovers_and_recalls():
         assert [entry["overdue"] for entry in rita.call("list", "list")["documents"]] == [True] * 5
 
         with ThreadPoolExecutor(3) as pool:
-            jobs = [pool.submit(job) for job in [return_all, recall_all, take_all]]
+            jobs = [pool.submit(return_all), pool.submit(recall_all), pool.submit(bo.finish_all, "fresh")]
             returned, recalled, _ = [job.result() for job in jobs]
-        take_all()
+        bo.finish_all("fresh")
 
         outcomes = Counter()
         for id in ids:

@@ -1,17 +1,14 @@
 #!/usr/bin/env python3
 """Checks that waiting for tasks costs the server about as much as asking for them afterwards."""
 import contextlib
-import os
 import queue
 import sys
-import tempfile
 import threading
 import time
 
 sys.dont_write_bytecode = True
-from harness import Client, cpu_ticks, server
+from harness import Client, cpu_ticks, fresh_folder, server
 
-FOLDER = os.getcwd()
 NAMES = [f"translator-{i}" for i in range(500)]
 
 
@@ -49,8 +46,7 @@ def mostly_at_capacity(rita, clients):
 
 def ticks_for(count, prepare, waiting):
     """Returns the processor time that it takes to submit and finish this many tasks."""
-    os.chdir(tempfile.mkdtemp(dir=FOLDER))
-    with server(NAMES + ["absent"]) as process:
+    with fresh_folder(f"{prepare.__name__} {waiting}"), server(NAMES + ["absent"]) as process:
         rita, clients = Client("rita", "requester"), [Client(name) for name in NAMES]
         for i, client in enumerate(clients):
             client.register([("en", "fr")] + [("en", f"xx-{(5 * i + j) % 100}") for j in range(5)])
