@@ -2,28 +2,10 @@
 """Checks what still works once one requester's documents have filled the server's memory."""
 import sys
 import time
-from concurrent.futures import ThreadPoolExecutor
 
 sys.dont_write_bytecode = True
-from harness import Client, eventually, registration, run_apart, server, submission
-
-TARGETS = [f"xx-{i}" for i in range(100)]
-CHAIN = ["en"] + [f"yy-{i}" for i in range(10)]
-
-
-def fill_memory(count, targets, chain):
-    """Ray's documents fit while they have no routes, but their plans don't."""
-    def submit_share(share):
-        client = Client("ray", "requester")
-        for i in range(share, count, 10):
-            client.submit(str(i), targets)
-
-    with ThreadPoolExecutor(10) as pool:
-        list(pool.map(submit_share, range(10)))
-    rita = Client("rita", "requester")
-    Client("bo").register(list(zip(chain, chain[1:])) + [(chain[-1], target) for target in targets])
-
-    eventually(lambda: rita.ask("submit", **submission(str(time.monotonic()), targets))["kind"] == "try_later")
+from harness import Client, eventually, registration, run_apart, server
+from workloads import TARGETS, crowd, fill_memory, register_spare_pairs, save_many_plans, submit_until_refused
 
 
 def a_translator_can_leave():
@@ -33,7 +15,7 @@ def a_translator_can_leave():
             translator.register([("en", "fr")])
         id = rita.submit("memo", ["fr"])["document"]
         ann.call("task", "take_task")
-        fill_memory(2_000, TARGETS, CHAIN)
+        fill_memory(2_000)
 
         ann.call("ok", "leave")
         assert rita.call("status", "status", document=id)["versions"][1]["state"] == "ready"
@@ -45,7 +27,7 @@ def accepted_documents_are_finished():
         ann, rita = Client("ann"), Client("rita", "requester")
         ann.register([("en", "fr"), ("fr", "mt")])
         id = rita.submit("memo", ["mt"])["document"]
-        fill_memory(18_000, TARGETS[:50], CHAIN[:2])
+        fill_memory(18_000, TARGETS[:50], intermediates=1)
 
         for text in ["Bonjour", "Bonġu"]:
             ann.finish(ann.call("task", "take_task")["task"], text)
@@ -59,7 +41,7 @@ def a_held_task_is_returned(count=2_000, memory="96M", **settings):
         ann.register([("en", "fr"), ("fr", "mt")])
         id = rita.submit("memo", ["mt"])["document"]
         french = ann.call("task", "take_task")["task"]
-        fill_memory(count, TARGETS, CHAIN)
+        fill_memory(count)
 
         assert ann.finish(french, "Bonjour")["revision"] == 2
         ann.finish(ann.call("task", "take_task")["task"], "Bonġu")
@@ -74,7 +56,7 @@ def a_held_task_is_returned_on_a_larger_server():
 def replanning_resumes_when_documents_are_deleted():
     with server(["bo"], ["rita", "ray"], STET_MEMORY="96M"):
         rita, ray = Client("rita", "requester"), Client("ray", "requester")
-        fill_memory(1_000, TARGETS, CHAIN)
+        fill_memory(1_000)
         assert ray.call("status", "status", document=1_000)["unrouted"]
 
         for id in range(1, 901):
@@ -90,7 +72,7 @@ def exclusions_work_and_their_larger_plans_wait():
         Client("cy").register([("en", "de"), ("de", "fr")])
         ids = [rita.submit(reference, ["fr"])["document"] for reference in "abc"]
         tasks = [ann.call("task", "take_task")["task"] for _ in ids]
-        fill_memory(1_000, TARGETS, CHAIN)
+        fill_memory(1_000)
 
         ann.decline(tasks[0])
         for id in ids[1:]:
@@ -107,21 +89,18 @@ def exclusions_work_and_their_larger_plans_wait():
 
 
 def only_a_limit_that_enlarges_its_plan_is_refused():
-    spares = [f"spare-{i}" for i in range(8)]
-    with server(["ann", "bo"] + spares, ["rita", "ray"], STET_MEMORY="96M"):
+    with server(["ann", "bo"] + crowd(8), ["rita", "ray"], STET_MEMORY="96M"):
         rita, ray = Client("rita", "requester"), Client("ray", "requester")
         Client("ann").register([("en", "fr"), ("fr", "mt")])
         small = rita.submit("small", ["mt"], limit=1)["document"]
         large = rita.submit("large", TARGETS, limit=0)
-        fill_memory(1_000, TARGETS, CHAIN)
+        fill_memory(1_000)
 
         # The runtime gives back spare memory once a second, which can make room for a few more plans.
         # So this takes that room too, and then goes well past it with registrations.
         time.sleep(1.5)
-        while rita.ask("submit", **submission(str(time.monotonic()), TARGETS))["kind"] == "status":
-            pass
-        for i, name in enumerate(spares):
-            Client(name).register([(f"zz-{10 * i + j}", target) for j in range(10) for target in TARGETS])
+        submit_until_refused(rita)
+        register_spare_pairs(crowd(8))
 
         rita.call("try_later", "set_limit", document=large["document"], max_intermediates=10)
         assert rita.call("status", "status", document=large["document"]) == large
@@ -137,15 +116,8 @@ def only_a_limit_that_enlarges_its_plan_is_refused():
 
 # The first has to leave room even in an unoptimized build, whose code takes about 5 MB more.
 LIMITS = range(92 << 10, 64 << 10, -512)
-CROWD = [f"crowd-{i}" for i in range(9)]
+CROWD = crowd(9)
 NAMES = ["ann", "bo"] + CROWD + [f"newcomer-{kib}" for kib in LIMITS]
-
-
-def save_many_plans():
-    ray = Client("ray", "requester")
-    Client("bo").register([("en", target) for target in TARGETS])
-    for i in range(2_200):
-        ray.submit(str(i), TARGETS)
 
 
 def is_full(kib):
@@ -175,9 +147,7 @@ def the_reserve_covers_exclusions():
     with server(NAMES, ["rita", "ray"]):
         ann, rita = Client("ann"), Client("rita", "requester")
         ann.register([("en", "fr")])
-        for i, name in enumerate(CROWD):
-            pairs = [(f"zz-{i * 10 + j}", to) for j in range(10) for to in TARGETS[1:]]
-            Client(name).register(pairs + [("en", "fr")])
+        register_spare_pairs(CROWD, targets=TARGETS[1:], also=[("en", "fr")])
         rita.submit("memo", ["fr"], task_seconds=1)
         french = ann.call("task", "take_task")["task"]
         save_many_plans()

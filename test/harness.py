@@ -6,6 +6,7 @@ import contextlib
 import json
 import os
 import re
+import shutil
 import socket
 import subprocess
 import time
@@ -71,6 +72,16 @@ def fresh_folder(name):
     os.chdir(name)
     yield
     os.chdir("..")
+
+
+@contextlib.contextmanager
+def copy_of_data():
+    """Puts the saved data back as it was at the end of the block."""
+    shutil.move("data", "original")
+    shutil.copytree("original", "data", ignore=shutil.ignore_patterns("room"))
+    yield
+    shutil.rmtree("data")
+    shutil.move("original", "data")
 
 
 def run_apart(*checks):

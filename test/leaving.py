@@ -1,25 +1,20 @@
 #!/usr/bin/env python3
 """Checks that other people's plans never stop a translator from leaving, or from dropping a pair."""
-import shutil
 import sys
 
 sys.dont_write_bytecode = True
-from harness import Client, eventually, megabytes_at_start, run_apart, server, submission
-
-TARGETS = [f"xx-{i}" for i in range(100)]
-CHAIN = [f"yy-{i}" for i in range(10)]
-DEEP_PAIRS = list(zip(CHAIN, CHAIN[1:])) + [(CHAIN[-1], target) for target in TARGETS]
+from harness import Client, copy_of_data, eventually, megabytes_at_start, run_apart, server
+from workloads import (TARGETS, chain, crowd, register_spare_pairs, save_many_plans, spare_pairs,
+                       submit_until_refused)
 
 
 def give_up_tasks_in_the_largest_plans(memory, give_up):
     with server(["ann", "bo", "cy"], STET_MEMORY=memory):
         ann, cy, rita = Client("ann"), Client("cy"), Client("rita", "requester")
         for translator in [ann, cy]:
-            translator.register([("en", CHAIN[0])])
-        Client("bo").register(DEEP_PAIRS)
-        count = 0
-        while rita.ask("submit", **submission(str(count), TARGETS))["kind"] == "status":
-            count += 1
+            translator.register(chain()[:1])
+        Client("bo").register(chain()[1:])
+        count = submit_until_refused(rita)
 
         held = ann.take_all_ids()
         assert len(held) == min(count, 500) > 250
@@ -36,29 +31,21 @@ def she_drops_her_pair_when_memory_is_full():
     give_up_tasks_in_the_largest_plans("256M", lambda ann: ann.register([("en", "de")]))
 
 
-CROWD = [f"crowd-{i}" for i in range(8)]
+CROWD = crowd(8)
 NAMES = ["ann", "bo", "cy"] + CROWD
 
-
-def spare_pairs(i):
-    return [(f"zz-{i * 9 + j}", to) for j in range(9) for to in TARGETS]
-
-
 # Ann has nearly all the pairs that she may, and holds tasks in the first two.
-ANNS_PAIRS = [("en", CHAIN[0]), ("en", TARGETS[0])] + spare_pairs(len(CROWD))
+ANNS_PAIRS = [chain()[0], ("en", TARGETS[0])] + spare_pairs(len(CROWD), sources=9)
 
 
-def save_many_plans_and_tasks():
+def give_ann_all_that_she_may_hold():
     with server(NAMES):
-        ann, rita = Client("ann"), Client("rita", "requester")
+        ann = Client("ann")
         ann.register(ANNS_PAIRS)
         Client("cy").register(ANNS_PAIRS[:2])
-        Client("bo").register(DEEP_PAIRS)
-        for i in range(900):
-            rita.submit(str(i), TARGETS[1:] if i % 5 else TARGETS[:1])
+        save_many_plans("rita", chain()[1:], [TARGETS[1:] if i % 5 else TARGETS[:1] for i in range(900)])
         tasks = [ann.call("task", "take_task")["task"] for _ in range(500)]
-        for i, name in enumerate(CROWD):
-            Client(name).register(spare_pairs(i))
+        register_spare_pairs(CROWD, sources=9)
     return tasks
 
 
@@ -69,15 +56,13 @@ def is_released(rita, task):
 
 def each_way_works_however_full_it_is():
     """These plans were saved under a higher limit, and take 60% to 81% of the present one."""
-    tasks = save_many_plans_and_tasks()
+    tasks = give_ann_all_that_she_may_hold()
     used = megabytes_at_start(NAMES, ["rita"])
-    shutil.move("data", "saved")
     ways = ["leave", "lose her token", ANNS_PAIRS[1:], ANNS_PAIRS[:1], ANNS_PAIRS[:-1], [("en", "de")]]
     for percent, way in [(60, "leave"), (81, "leave")] + [(77, way) for way in ways]:
         print(percent, str(way)[:60], flush=True)
-        shutil.copytree("saved", "data", ignore=shutil.ignore_patterns("room"))
         names = NAMES[1:] if way == "lose her token" else NAMES
-        with server(names, STET_MEMORY=f"{(used << 10) * 100 // percent}K"):
+        with copy_of_data(), server(names, STET_MEMORY=f"{(used << 10) * 100 // percent}K"):
             kept = [task for task in tasks if isinstance(way, list) and ("en", task["to"]) in way]
             if way == "lose her token":
                 rita = Client("rita", "requester")
@@ -94,7 +79,6 @@ def each_way_works_however_full_it_is():
             cy = Client("cy")
             for id in given_up[:20 if percent < 80 else 0]:
                 assert cy.call("task", "take_task")["task"]["document"] == id
-        shutil.rmtree("data")
 
 
 run_apart(she_leaves_when_memory_is_full, she_drops_her_pair_when_memory_is_full,

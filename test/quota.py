@@ -7,6 +7,7 @@ from concurrent.futures import ThreadPoolExecutor
 
 sys.dont_write_bytecode = True
 from harness import Client, command_and_environment, run_apart, server, submission
+from workloads import TARGETS
 
 
 def a_bad_value_stops_the_server():
@@ -19,8 +20,8 @@ def a_bad_value_stops_the_server():
 
 def the_default_holds_for_many_connections_at_once():
     def submit_share(share):
-        ray, targets = Client("ray", "requester"), [f"xx-{i}" for i in range(100)]
-        return [ray.ask("submit", **submission(str(i), targets))["kind"] for i in range(share, 5_000, 50)]
+        ray = Client("ray", "requester")
+        return [ray.ask("submit", **submission(str(i), TARGETS))["kind"] for i in range(share, 5_000, 50)]
 
     with server(["ann"], ["rita", "ray"], STET_MEMORY="256M"), ThreadPoolExecutor(50) as pool:
         outcomes = Counter(each for share in pool.map(submit_share, range(50)) for each in share)

@@ -11,8 +11,8 @@ from concurrent.futures import ThreadPoolExecutor
 
 sys.dont_write_bytecode = True
 from harness import MIB, Client, fresh_folder, registration, server, submission
+from workloads import TARGETS, chain
 
-TARGETS = [f"xx-{i}" for i in range(100)]
 DOCUMENTS = 3_000  # Their plans don't fit, whatever their shape.
 SETTINGS = {"STET_MEMORY": "96M", "TARGET_QUOTA": str(DOCUMENTS * len(TARGETS))}
 
@@ -45,8 +45,7 @@ def submit():
 
 def register(intermediates):
     """Each of these registrations differs, so each replans."""
-    chain = ["en"] + [f"yy-{i}" for i in range(intermediates)]
-    pairs = list(zip(chain, chain[1:])) + [(chain[-1], target) for target in TARGETS]
+    pairs = chain(intermediates)
     all_at_once("bo", "translator", "register", [registration(pairs, i + 1) for i in range(100)])
 
 

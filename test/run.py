@@ -7,8 +7,9 @@ from concurrent.futures import ThreadPoolExecutor
 
 sys.dont_write_bytecode = True
 from harness import MIB, Client, command_and_environment, run_apart, server, stop
+from workloads import TARGETS, chain, crowd
 
-CROWD = [f"crowd-{i}" for i in range(40)]
+CROWD = crowd(40)
 TRANSLATORS = ["ann"] + CROWD
 
 
@@ -44,40 +45,40 @@ def a_wait_at_the_most_held_tasks_ends_when_one_is_returned():
 
 
 def largest_document(rita, ann):
-    targets = [f"xx-{i}" for i in range(100)]
-    ann.register([("en", target) for target in targets])
-    rita.submit("too large", targets, "x" * (MIB + 1), expected="malformed")
-    id = rita.submit("largest", targets, "x" * MIB)["document"]
-    for _ in targets:
+    ann.register(chain(0))
+    rita.submit("too large", TARGETS, "x" * (MIB + 1), expected="malformed")
+    id = rita.submit("largest", TARGETS, "x" * MIB)["document"]
+    for _ in TARGETS:
         ann.finish(ann.call("task", "take_task")["task"], "y" * MIB)
     assert rita.call("status", "status", document=id)["finished"]
 
     escaped = "\x01" * MIB  # JSON writes this in 6 MiB.
     corrected = rita.call("corrected", "correct", document=id, language="en", revision=1, text=escaped)
-    assert corrected["requeued"] == sorted(targets)
+    assert corrected["requeued"] == sorted(TARGETS)
     assert ann.call("task", "take_task")["text"] == escaped
     rita.call("ok", "delete", document=id)
 
 
 def longest_route(rita, ann):
-    chain = ["en"] + [f"xx-{i}" for i in range(12)]
-    ann.register(zip(chain, chain[1:]))
-    status = rita.submit("longest", chain[-2:])
-    assert status["unrouted"] == [chain[-1]]
+    furthest, too_far = TARGETS[:2]
+    route = chain(10, [furthest])
+    ann.register(route + [(furthest, too_far)])
+    status = rita.submit("longest", [furthest, too_far])
+    assert status["unrouted"] == [too_far]
     for _ in range(11):
         ann.finish(ann.call("task", "take_task")["task"], "text")
-    version = rita.call("version", "read_version", document=status["document"], language=chain[-2])
-    assert [leg["to"] for leg in version["route"]] == chain[1:-1]
+    version = rita.call("version", "read_version", document=status["document"], language=furthest)
+    assert [(leg["from"], leg["to"]) for leg in version["route"]] == route
 
 
 def largest_change_of_limit(rita, ann):
-    chain, targets = ["en"] + [f"yy-{i}" for i in range(10)], [f"zz-{i}" for i in range(100)]
-    ann.register(list(zip(chain, chain[1:])) + [(chain[-1], target) for target in targets])
+    targets = [f"zz-{i}" for i in range(100)]  # These give no route to the document before.
+    ann.register(chain(10, targets))
     id = rita.submit("widest", targets, "x" * MIB, limit=0)["document"]
     for limit, unrouted in [(10, []), (9, targets), (10, [])]:
         status = rita.call("status", "set_limit", document=id, max_intermediates=limit)
         assert status["unrouted"] == unrouted
-    for _ in chain:
+    for _ in range(11):
         task = ann.call("task", "take_task")["task"]
         assert task["document"] == id
         ann.finish(task, "text")
@@ -87,7 +88,7 @@ def largest_change_of_limit(rita, ann):
 
 def most_held_tasks(rita, ann):
     targets = [f"yy-{i}" for i in range(100)]
-    ann.register([("en", target) for target in targets])
+    ann.register(chain(0, targets))
     for i in range(6):
         rita.submit(f"held {i}", targets)
     for _ in range(500):

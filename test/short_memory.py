@@ -1,30 +1,25 @@
 #!/usr/bin/env python3
 """Checks that requests are answered when the saved data takes about three quarters of the memory."""
-import shutil
 import sys
 from concurrent.futures import ThreadPoolExecutor
 
 sys.dont_write_bytecode = True
-from harness import MIB, Client, megabytes_at_start, registration, run_apart, server, submission
+from harness import MIB, Client, copy_of_data, megabytes_at_start, registration, run_apart, server, submission
+from workloads import TARGETS, chain, crowd, register_spare_pairs, save_many_plans, spare_pairs
 
-TARGETS = [f"xx-{i}" for i in range(100)]
-CROWD = [f"crowd-{i}" for i in range(9)]
+CROWD = crowd(9)
 TRANSLATORS, REQUESTERS = ["ann", "bo", "cy", "di"] + CROWD, ["rita", "ray"]
 
 # JSON writes the last of these in 6 MiB.
 TEXTS = ["Hello", "x" * 100_000, "x" * 300_000, "x" * MIB, "\x01" * 100_000, "\x01" * MIB]
 
 
-def save_many_plans_and_pairs():
+def fill_under_no_limit():
     with server(TRANSLATORS, REQUESTERS):
         Client("ann").register([("en", "fr")])
-        Client("bo").register([("en", target) for target in TARGETS])
         Client("rita", "requester").submit("first", ["fr"], limit=1)
-        ray = Client("ray", "requester")
-        for i in range(2_200):
-            ray.submit(str(i), TARGETS, limit=1)
-        for i, name in enumerate(CROWD):
-            Client(name).register([(f"zz-{i * 10 + j}", to) for j in range(10) for to in TARGETS])
+        save_many_plans(limit=1)
+        register_spare_pairs(CROWD)
 
 
 def limits(*megabytes):
@@ -34,7 +29,7 @@ def limits(*megabytes):
 
 
 def the_usual_requests_work_or_are_refused():
-    save_many_plans_and_pairs()
+    fill_under_no_limit()
     for deleted, limit in enumerate(limits(84, 80, 78, 74)):
         with server(TRANSLATORS, REQUESTERS, STET_MEMORY=limit):
             ann, rita, ray = Client("ann"), Client("rita", "requester"), Client("ray", "requester")
@@ -70,7 +65,7 @@ def save_large_work():
     with server(TRANSLATORS, REQUESTERS):
         ann, cy, rita = Client("ann"), Client("cy"), Client("rita", "requester")
         for translator in [ann, cy]:
-            translator.register([("en", "de")] + [("en", target) for target in TARGETS])
+            translator.register([("en", "de")] + chain(0))
         for i, text in enumerate(TEXTS):
             rita.submit(str(i), ["de"], text, task_seconds=1)
             ann.call("task", "take_task")
@@ -82,8 +77,7 @@ def save_large_work():
 def every_request():
     """Yields who asks, the request, and its reply if it works, in sizes up to the largest."""
     large = len(TEXTS) + 1
-    pairs = [{"from": f"zz-{i}", "to": to} for i in range(10) for to in TARGETS]
-    yield "di", "register", {"pairs": pairs, "daily_capacity": 1}, ["ok"]
+    yield "di", "register", registration(spare_pairs(0), 1), ["ok"]
     yield "rita", "status", {"document": large, "extra": [[]] * 500_000}, ["malformed"]
     yield "ray", "list", {}, ["list"]
     for id, text in enumerate(TEXTS, 1):
@@ -111,12 +105,9 @@ def any_request_gets_one_line_and_a_refusal_changes_nothing():
                 clients["di"].ask("take_task"))
 
     save_large_work()
-    save_many_plans_and_pairs()
-    all_limits = limits(128, 96, 88, 84, 80, 77, 74)
-    shutil.move("data", "saved")
-    for limit in all_limits:
-        shutil.copytree("saved", "data", ignore=shutil.ignore_patterns("room"))
-        with server(TRANSLATORS, REQUESTERS, STET_MEMORY=limit):
+    fill_under_no_limit()
+    for limit in limits(128, 96, 88, 84, 80, 77, 74):
+        with copy_of_data(), server(TRANSLATORS, REQUESTERS, STET_MEMORY=limit):
             clients = {name: Client(name) for name in ["ann", "cy", "di"]}
             clients |= {name: Client(name, "requester") for name in REQUESTERS}
             for name, op, fields, answers in every_request():
@@ -124,7 +115,6 @@ def any_request_gets_one_line_and_a_refusal_changes_nothing():
                 kind = clients[name].ask(op, **fields)["kind"]
                 assert kind in answers or (kind == "try_later" and all_that_shows() == before), \
                     (limit, op, fields.get("document"), kind)
-        shutil.rmtree("data")
 
 
 run_apart(the_usual_requests_work_or_are_refused,

@@ -8,8 +8,7 @@ from datetime import datetime
 
 sys.dont_write_bytecode = True
 from harness import Client, run_apart, server, task_name
-
-TARGETS = [f"xx-{i}" for i in range(100)]
+from workloads import TARGETS, chain
 
 
 def seconds(text):
@@ -40,7 +39,7 @@ def late_returns_race_with_takeovers_and_recalls():
     with server(["ann", "bo"]):
         ann, bo, rita = Client("ann"), Client("bo"), Client("rita", "requester")
         for translator in [ann, bo]:
-            translator.register([("en", target) for target in TARGETS])
+            translator.register(chain(0))
         ids = [rita.submit(str(i), TARGETS, task_seconds=1)["document"] for i in range(5)]
         tasks = [ann.call("task", "take_task")["task"] for _ in range(500)]
         time.sleep(1.1)

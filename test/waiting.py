@@ -76,5 +76,5 @@ def times_the_cost(count, prepare):
 
 # These runs are too short to time closely. slow/long_wait.py has a longer one, with a tighter bound.
 if __name__ == "__main__":
-    for crowd in plain, with_deadlines_and_several_targets, behind_tasks_that_they_all_declined, mostly_at_capacity:
-        assert times_the_cost(1_000, crowd) < 3
+    for prepare in plain, with_deadlines_and_several_targets, behind_tasks_that_they_all_declined, mostly_at_capacity:
+        assert times_the_cost(1_000, prepare) < 3
