@@ -4,8 +4,21 @@ import sys
 
 sys.dont_write_bytecode = True
 from harness import Client, copy_of_data, eventually, megabytes_at_start, run_apart, server
-from workloads import (TARGETS, chain, crowd, register_spare_pairs, save_many_plans, spare_pairs,
-                       submit_until_refused)
+from workloads import (TARGETS, chain, crowd, fill_memory, register_spare_pairs, save_many_plans,
+                       spare_pairs, submit_until_refused)
+
+
+def she_leaves_while_replanning_waits_for_room():
+    with server(["ann", "bo", "cy"], ["rita", "ray"], STET_MEMORY="96M"):
+        ann, cy, rita = Client("ann"), Client("cy"), Client("rita", "requester")
+        for translator in [ann, cy]:
+            translator.register([("en", "fr")])
+        id = rita.submit("memo", ["fr"])["document"]
+        ann.call("task", "take_task")
+        fill_memory(2_000)
+
+        ann.call("ok", "leave")
+        assert rita.call("status", "status", document=id)["versions"][1]["state"] == "ready"
 
 
 def give_up_tasks_in_the_largest_plans(memory, give_up):
@@ -81,5 +94,5 @@ def each_way_works_however_full_it_is():
                 assert cy.call("task", "take_task")["task"]["document"] == id
 
 
-run_apart(she_leaves_when_memory_is_full, she_drops_her_pair_when_memory_is_full,
-          each_way_works_however_full_it_is)
+run_apart(she_leaves_while_replanning_waits_for_room, she_leaves_when_memory_is_full,
+          she_drops_her_pair_when_memory_is_full, each_way_works_however_full_it_is)

@@ -1,5 +1,5 @@
 #!/usr/bin/env python3
-"""Checks that other people's plans always leave translators able to take and return tasks.
+"""Checks that plans at their allowance leave room to take and return even the longest texts.
 
 It fills the memory in each way that a plan can grow, with plans of each shape, from all the
 connections that a caller may have. A translator then works on texts up to the largest.

@@ -1,5 +1,8 @@
 #!/usr/bin/env python3
-"""Checks that requests are answered when the saved data takes about three quarters of the memory."""
+"""Checks data that was saved under a higher memory limit, and takes about three quarters of this one.
+
+Every request has to be answered, and the store's reserve has to cover translators' work.
+"""
 import sys
 from concurrent.futures import ThreadPoolExecutor
 
@@ -117,5 +120,55 @@ def any_request_gets_one_line_and_a_refusal_changes_nothing():
                     (limit, op, fields.get("document"), kind)
 
 
-run_apart(the_usual_requests_work_or_are_refused,
-          any_request_gets_one_line_and_a_refusal_changes_nothing)
+# The first has to leave room even in an unoptimized build, whose code takes about 5 MB more.
+FALLING_LIMITS = range(92 << 10, 64 << 10, -512)
+WITH_NEWCOMERS = ["ann", "bo"] + CROWD + [f"newcomer-{kib}" for kib in FALLING_LIMITS]
+
+
+def is_full(kib):
+    with server(WITH_NEWCOMERS, STET_MEMORY=f"{kib}K"):
+        newcomer = Client(f"newcomer-{kib}")
+        return newcomer.ask("register", **registration([("en", "de")], 1))["kind"] == "try_later"
+
+
+def the_reserve_covers_taking_and_returning():
+    """These plans were saved under a higher limit, so they take all that the store allows."""
+    with server(WITH_NEWCOMERS, ["rita", "ray"]):
+        ann, rita = Client("ann"), Client("rita", "requester")
+        ann.register([("en", "fr"), ("fr", "mt")])
+        rita.submit("memo", ["mt"])
+        french = ann.call("task", "take_task")["task"]
+        save_many_plans()
+
+    # A registration needs some room to run, so the data itself is only too much a little lower.
+    with server(WITH_NEWCOMERS, STET_MEMORY=f"{next(filter(is_full, FALLING_LIMITS)) - 1_536}K"):
+        ann = Client("ann")
+        ann.finish(french, "Bonjour")
+        ann.finish(ann.call("task", "take_task")["task"], "Bonġu")
+
+
+def the_reserve_covers_exclusions():
+    """The same, with so many pairs on offer that there's no room even to work out a plan."""
+    with server(WITH_NEWCOMERS, ["rita", "ray"]):
+        ann, rita = Client("ann"), Client("rita", "requester")
+        ann.register([("en", "fr")])
+        register_spare_pairs(CROWD, targets=TARGETS[1:], also=[("en", "fr")])
+        rita.submit("memo", ["fr"], task_seconds=1)
+        french = ann.call("task", "take_task")["task"]
+        save_many_plans()
+
+    with server(WITH_NEWCOMERS, STET_MEMORY=f"{next(filter(is_full, FALLING_LIMITS)) - 512}K"):
+        ann, rita = Client("ann"), Client("rita", "requester")
+        ann.decline(french)
+        rita.call("status", "readmit", document=1, language="fr", translator="ann")
+        assert ann.call("task", "take_task")["task"]["document"] == 1
+        assert Client(CROWD[0]).call("task", "take_task", wait_seconds=10)["task"]["document"] == 1
+        rita.call("status", "recall", document=1, language="fr", translator=CROWD[0])
+
+        # A new limit can't do without its plan.
+        rita.call("try_later", "set_limit", document=1, max_intermediates=0)
+        rita.call("status", "set_limit", document=1, max_intermediates=10)
+
+
+run_apart(the_usual_requests_work_or_are_refused, any_request_gets_one_line_and_a_refusal_changes_nothing,
+          the_reserve_covers_taking_and_returning, the_reserve_covers_exclusions)

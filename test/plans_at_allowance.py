@@ -1,24 +1,14 @@
 #!/usr/bin/env python3
-"""Checks what still works once one requester's documents have filled the server's memory."""
+"""Checks what each request does once plans have grown to their allowance, under one memory limit.
+
+lowered_memory_limit.py is for data that's past the allowance, and leaving.py for giving up tasks.
+"""
 import sys
 import time
 
 sys.dont_write_bytecode = True
-from harness import Client, eventually, registration, run_apart, server
-from workloads import TARGETS, crowd, fill_memory, register_spare_pairs, save_many_plans, submit_until_refused
-
-
-def a_translator_can_leave():
-    with server(["ann", "bo", "cy"], ["rita", "ray"], STET_MEMORY="96M"):
-        ann, cy, rita = Client("ann"), Client("cy"), Client("rita", "requester")
-        for translator in [ann, cy]:
-            translator.register([("en", "fr")])
-        id = rita.submit("memo", ["fr"])["document"]
-        ann.call("task", "take_task")
-        fill_memory(2_000)
-
-        ann.call("ok", "leave")
-        assert rita.call("status", "status", document=id)["versions"][1]["state"] == "ready"
+from harness import Client, eventually, run_apart, server
+from workloads import TARGETS, crowd, fill_memory, register_spare_pairs, submit_until_refused
 
 
 def accepted_documents_are_finished():
@@ -114,58 +104,6 @@ def only_a_limit_that_enlarges_its_plan_is_refused():
                              max_intermediates=10)["unrouted"]
 
 
-# The first has to leave room even in an unoptimized build, whose code takes about 5 MB more.
-LIMITS = range(92 << 10, 64 << 10, -512)
-CROWD = crowd(9)
-NAMES = ["ann", "bo"] + CROWD + [f"newcomer-{kib}" for kib in LIMITS]
-
-
-def is_full(kib):
-    with server(NAMES, STET_MEMORY=f"{kib}K"):
-        newcomer = Client(f"newcomer-{kib}")
-        return newcomer.ask("register", **registration([("en", "de")], 1))["kind"] == "try_later"
-
-
-def the_reserve_covers_taking_and_returning():
-    """These plans were saved under a higher limit, so they take all that the store allows."""
-    with server(NAMES, ["rita", "ray"]):
-        ann, rita = Client("ann"), Client("rita", "requester")
-        ann.register([("en", "fr"), ("fr", "mt")])
-        rita.submit("memo", ["mt"])
-        french = ann.call("task", "take_task")["task"]
-        save_many_plans()
-
-    # A registration needs some room to run, so the data itself is only too much a little lower.
-    with server(NAMES, STET_MEMORY=f"{next(filter(is_full, LIMITS)) - 1_536}K"):
-        ann = Client("ann")
-        ann.finish(french, "Bonjour")
-        ann.finish(ann.call("task", "take_task")["task"], "Bonġu")
-
-
-def the_reserve_covers_exclusions():
-    """The same, with so many pairs on offer that there's no room even to work out a plan."""
-    with server(NAMES, ["rita", "ray"]):
-        ann, rita = Client("ann"), Client("rita", "requester")
-        ann.register([("en", "fr")])
-        register_spare_pairs(CROWD, targets=TARGETS[1:], also=[("en", "fr")])
-        rita.submit("memo", ["fr"], task_seconds=1)
-        french = ann.call("task", "take_task")["task"]
-        save_many_plans()
-
-    with server(NAMES, STET_MEMORY=f"{next(filter(is_full, LIMITS)) - 512}K"):
-        ann, rita = Client("ann"), Client("rita", "requester")
-        ann.decline(french)
-        rita.call("status", "readmit", document=1, language="fr", translator="ann")
-        assert ann.call("task", "take_task")["task"]["document"] == 1
-        assert Client(CROWD[0]).call("task", "take_task", wait_seconds=10)["task"]["document"] == 1
-        rita.call("status", "recall", document=1, language="fr", translator=CROWD[0])
-
-        # A new limit can't do without its plan.
-        rita.call("try_later", "set_limit", document=1, max_intermediates=0)
-        rita.call("status", "set_limit", document=1, max_intermediates=10)
-
-
-run_apart(a_translator_can_leave, accepted_documents_are_finished, a_held_task_is_returned,
+run_apart(accepted_documents_are_finished, a_held_task_is_returned,
           a_held_task_is_returned_on_a_larger_server, replanning_resumes_when_documents_are_deleted,
-          exclusions_work_and_their_larger_plans_wait, only_a_limit_that_enlarges_its_plan_is_refused,
-          the_reserve_covers_taking_and_returning, the_reserve_covers_exclusions)
+          exclusions_work_and_their_larger_plans_wait, only_a_limit_that_enlarges_its_plan_is_refused)
