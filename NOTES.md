@@ -27,7 +27,7 @@ These are the ones that neither SPEC.md nor README.md gives.
 
 ### Planning
 - A target takes the fewest intermediates that it can, even if a longer route would share more. One that has no route is accepted, and gets one when a suitable translator registers.
-- The planner shares one stage at a time, from the furthest targets back, and may not find the fewest translations. As sources, it prefers targets and versions that are already started, then the languages that serve the most of the next stage, and then greater capacity.
+- The planner shares one stage at a time, from the furthest targets back, and may not find the fewest translations. As sources, it prefers targets and versions that are already started, then the languages that serve the most of the next stage, and then greater capacity. It plans no intermediate if the others at that stage could do its work.
 - Joining, leaving or changing a registration replans the work that nobody has started. With over 100 unfinished documents, or nearly full memory, that goes on in the background, so a status may briefly show the old plan.
 - Declining, recalling or readmitting replans the document before the reply. If its new plan has to wait for memory, the whole queue is replanned when there's room. A takeover replans nothing.
 - An intermediate version that no target needs is kept if it's held or finished, so a translator who registers detours can add any number of them. A correction requeues it like any other, and the next replan drops it if it's still waiting.
@@ -47,7 +47,7 @@ These are the ones that neither SPEC.md nor README.md gives.
 - A wait ends early, with `no_task`, if the client sends another request. If the client closes its sending side, the wait ends with no reply.
 
 ### Pausing and leaving
-- A translator keeps their tasks through a lost connection or a pause, though no route is planned through someone who is pausing. Dropping a pair gives up its tasks, and a withdrawn token gives up all of them.
+- A capacity of 0 is a pause, and no route is planned through that translator. They keep their tasks, as they do when a connection is lost. Dropping a pair gives up its tasks, and a withdrawn token gives up all of them.
 - The tasks that someone gives up are released a few at a time, before their `ok`, so others may briefly see some of them still held. If that takes over 30 s, the reply is `outcome_unknown`, and it goes on by itself. Their next registration waits for it.
 
 ### Corrections

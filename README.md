@@ -176,7 +176,7 @@ What's **proved** has been checked by `stet prove` for every possible input. Wha
 
 **Leaving.** The release of a leaver's tasks is partly only tested. It's proved that someone who leaves or drops a pair is marked if they have tasks to give up, that each batch releases only those tasks, and that the mark stays until none is left. It's only tested that the batches run, and that `ok` waits for them.
 
-**Corrections.** It's proved that a correction undoes exactly the held and finished versions that are derived from the corrected one, and names them in its reply. Only those described above can correct a version, and no translator can overwrite the requester's correction, except by correcting a version that it's derived from. If every target had a route whose pairs can all still be used, it's proved that the requeued versions keep their routes. Otherwise it's only tested that they get new ones.
+**Corrections.** It's proved that a correction undoes exactly the held and finished versions that are derived from the corrected one, and names them in its reply. Only the requester and a version's own translator can correct it, and no translator can overwrite the requester's correction, except by correcting a version that it's derived from. If every target had a route whose pairs can all still be used, it's proved that the requeued versions keep their routes. Otherwise it's only tested that they get new ones.
 
 **Deadlines and exclusions.** It's proved that a task is taken over only once it's due, and that `status` and `list` call it overdue from exactly then. Only its holder can decline it, and only the document's owner can recall it or readmit someone. Declining, recalling and taking over exclude the holder, and nothing else excludes anyone. An excluded translator is never given that version until they're readmitted. It's only tested that the document is then replanned around them.
 
@@ -186,7 +186,7 @@ What's **proved** has been checked by `stet prove` for every possible input. Wha
 
 **Status.** It's proved that `status` gives the present limit and every version, and that it and `list` call a document finished exactly when all its targets are confirmed. Which targets are unrouted, which versions are `blocked`, `ready` or `held`, the times and exclusions that are shown, and that `list` leaves nothing out are only tested.
 
-**Where the proofs stop.** They're about the functions that carry out requests, and the changes that are saved. So it's only tested that sign-in works, that each request reaches its function with the right caller, and that its reply is sent. The proofs take the store's word for what it saves and indexes, and say nothing of a request that panics, runs out of memory, meets damaged data or is refused by a full store. All that this page says about memory, damage and connections is only tested.
+**Where the proofs stop.** They're about the functions that carry out requests, and the changes that are saved. So it's only tested that sign-in works, that each request reaches its function with the right caller, and that its reply is sent. The proofs take the store's word for what it saves and indexes, and say nothing of a request that panics, runs out of memory, meets damaged data or is refused by a full store. So where they say that a request works, they assume that there's memory for it. All that this page says about memory, damage and connections is only tested.
 
 ## Working on it
 
